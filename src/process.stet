@@ -1,0 +1,60 @@
+// A process as /proc/PID/stat describes it.
+import unix
+
+// Linux never gives out a higher number (PID_MAX_LIMIT).
+pub type Pid = Int where 1 <= it <= 4_194_304
+
+// Names one process, even after its number has been reused. Ids sort in order of birth.
+pub data Id {
+  start_ticks: Size,  // hundredths of a second since the machine booted
+  pid: Pid,
+}
+
+pub Id is Ordered
+
+// Every time in this program is measured from the machine's boot.
+pub fn Id.started(self) -> Duration { Duration.from_ms(@start_ticks * 10) }
+
+pub data Stat {
+  id: Id,
+  parent: Int,
+  name: Text = "",
+  // It has ended, and its parent hasn't collected it yet.
+  is_zombie: Bool = false,
+  // It may have had a child whose exit status is now lost.
+  may_have_reaped: Bool = false,
+  // Where its environment is in memory. That moves when it turns into another program.
+  environment_span: (u64, u64) = (0, 0),
+}
+
+pub fn parse_stat(line: [u8]) -> Stat? {
+  // A process chooses its own name, which can have spaces and parentheses in it.
+  (head, tail) = line.cut_last(')')
+  (pid, name) = head.cut('(')
+  fields = (try tail).words().list()
+  state = try fields.first()
+
+  // A process whose first thread has exited looks like a zombie while the others run on.
+  thread_count = try number(fields, 20)
+  is_zombie = (state == "Z" or state == "X") and thread_count <= 1
+
+  // Each child that's collected adds its page faults here. Ignoring SIGCHLD discards them instead.
+  child_faults = try number(fields, 11)
+  ignored_signals = try number(fields, 33)
+  discards_children = ((ignored_signals >> (unix.SignalKind.chld.number - 1)) & 1) == 1
+
+  Stat {
+    id: Id {
+      start_ticks: try Size.of(try number(fields, 22)),
+      pid: try Pid.of(try pid.trim().to_int()),
+    },
+    parent: try Int.of(try number(fields, 4)),
+    name: (try name).utf8_lossy(),
+    is_zombie,
+    may_have_reaped: child_faults > 0 or discards_children,
+    environment_span: (try number(fields, 50), try number(fields, 51)),
+  }
+}
+
+// `position` counts as proc(5) does, where the first field after the name is the third.
+fn number(fields: [[u8]], position: Int) -> u64? { (try fields.get(position - 3)).to_u64() }
