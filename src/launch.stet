@@ -1,0 +1,66 @@
+// Starts the launcher, and collects exit statuses.
+import error
+import exec
+import system
+import ./ending { Ending }
+import ./process { Pid }
+
+pub data CannotStart { exit_code: u8, reason: LogLine }
+
+pub type Launch {
+  pub readonly pid: Pid,
+  // This is none once the launcher's status has been collected.
+  launcher: exec.ChildId?,
+}
+
+pub fn Launch.start(program: Setting, arguments: [Text]) -> Launch {
+  // Only a parent can see an exit status, so orphans have to become the wrapper's own children.
+  if Exec.adopt_orphans() is :failed(cause) { fail error.other("can't adopt orphans: {cause}") }
+
+  options = exec.Start {
+    input: :inherit,
+    output: :inherit,
+    error: :inherit,
+    passes_inherited_fds: true,
+  }
+
+  // It's detached so that the work doesn't die with the wrapper.
+  launcher = match exec.start_detached(exec.any_program(program, arguments), options) {
+    :started(child) => child
+    :not_runnable => fail CannotStart { exit_code: 126, reason: "it isn't a program" }
+    :failed(:missing) => fail CannotStart { exit_code: 127, reason: "not found" }
+    :failed(cause) => fail CannotStart { exit_code: 126, reason: "{cause}" }
+  }
+
+  Launch { pid: Exec.pid(launcher), launcher }
+}
+
+// The wrapper's children that have ended. They stay in /proc until they're collected.
+pub fn Launch.ended_children(self) -> List<Pid> {
+  var ended = match Exec.unreaped() {
+    :ok(pids) => pids.map(pid => Pid(pid))
+    :failed(cause) => fail error.other("can't list the orphans that have ended: {cause}")
+  }
+
+  if @launcher is some(child) and Exec.has_ended(child) { ended.push(@pid) }
+  ended
+}
+
+// `pid` has to be one of `ended_children`.
+pub fn Launch.collect(edit self, pid: Pid) -> Ending {
+  if pid == @pid and @launcher.take() is some(child) { return ending_of(child) }
+
+  match take Exec.take_adopted(pid) {
+    // Dropping a Child would kill the group that it leads, where its successor may be running.
+    :ok(child) => ending_of(child.into_id())
+    :failed(cause) => fail error.other("can't collect process {pid}: {cause}")
+  }
+}
+
+fn ending_of(child: exec.ChildId) -> Ending {
+  match exec.wait_for_end(child) {
+    :exited(code) => :exited(u8(code))
+    :killed(signal) => :killed(signal)
+    :gone | :timed_out => :unknown
+  }
+}

@@ -1,0 +1,56 @@
+"""Runs the built program on real processes. Each test gets an empty folder."""
+import os
+import subprocess
+import tempfile
+import time
+import unittest
+from pathlib import Path
+
+PROGRAM = os.path.abspath(os.environ["PROGRAM"])
+PATIENCE = 30  # seconds
+
+# `./NAME TAG CODE` stands for a real program. It writes its number to TAG.up, and exits with CODE
+# once TAG.go exists. It also gives up when its test is over, or after a minute.
+JOB = """#!/usr/bin/perl
+my ($tag, $code) = @ARGV;
+sub append { open(my $file, ">>", $_[0]) or die; print $file "$_[1]\\n" }
+append("$tag.up", $$);
+for (1..3000) { last if -e "$tag.go" or not -e "running"; select(undef, undef, undef, 0.02) }
+exit $code;
+"""
+
+
+class Scene(unittest.TestCase):
+    def setUp(self):
+        self.folder = Path(tempfile.mkdtemp(dir=".")).resolve()
+        self.write("running", "")
+        self.addCleanup((self.folder / "running").unlink)
+        self.program("job")
+
+    def write(self, name, text):
+        (self.folder / name).write_text(text)
+
+    def read(self, name):
+        path = self.folder / name
+        return path.read_text() if path.exists() else ""
+
+    def program(self, name, text=JOB):
+        self.write(name, text)
+        (self.folder / name).chmod(0o755)
+
+    def spawn(self, *command, **options):
+        child = subprocess.Popen(command, cwd=self.folder, **options)
+        self.addCleanup(child.wait)
+        self.addCleanup(child.kill)
+        return child
+
+    def shell(self, line):
+        """Runs a line that calls the wrapper as "$0", and returns when it has ended."""
+        return subprocess.run(["sh", "-c", line, PROGRAM], cwd=self.folder, timeout=PATIENCE,
+                              capture_output=True, text=True)
+
+    def until(self, condition):
+        deadline = time.monotonic() + PATIENCE
+        while not condition():
+            self.assertLess(time.monotonic(), deadline, "gave up waiting:\n" + self.read("log"))
+            time.sleep(0.02)

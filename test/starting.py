@@ -1,0 +1,31 @@
+#!/usr/bin/env python3
+"""What the launcher is given, and what happens when it can't be run."""
+import unittest
+
+from harness import Scene
+
+
+class Starting(Scene):
+    def test_the_launcher_gets_the_arguments_streams_and_variables(self):
+        run = self.shell("""echo in | V=v "$0" sh -c 'read line; echo $line $V $1' sh --help""")
+        self.assertEqual((run.returncode, run.stdout), (0, "in v --help\n"))
+
+    def test_an_argument_need_not_be_utf8(self):
+        run = self.shell(r""" "$0" printf %s "$(printf '\377')" | od -An -tx1""")
+        self.assertEqual(run.stdout.strip(), "ff")
+
+    def test_a_command_that_starts_nothing_has_its_own_ending(self):
+        self.assertEqual(self.shell(""" "$0" sh -c 'exit 3' """).returncode, 3)
+        self.assertEqual(self.shell(""" "$0" sh -c 'kill -9 $$' """).returncode, 137)
+
+    def test_a_launcher_that_cannot_run(self):
+        self.write("plain", "")
+        self.assertEqual(self.shell('"$0" ./absent').returncode, 127)
+        self.assertEqual(self.shell('"$0" ./plain').returncode, 126)
+
+    def test_a_wrong_command_line(self):
+        self.assertEqual(self.shell('"$0"').returncode, 125)
+        self.assertEqual(self.shell('"$0" --what true').returncode, 125)
+
+
+unittest.main()
