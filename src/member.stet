@@ -1,0 +1,34 @@
+// What's known about one process of the launch.
+import ./ending { Ending }
+import ./family { Evidence }
+import ./process { Id }
+
+pub data Member {
+  id: Id,
+  name: Text,
+  evidence: Evidence = :descent,
+  // Its topmost ancestor in the launch, which is itself if it has none, and how far up that is.
+  elder: Id,
+  depth: Size = 0,
+  signs: Signs = Signs {},
+  may_have_reaped: Bool = false,
+  // This is none while it's running.
+  ending: Ending? = none,
+}
+
+// What speaks for or against its being the real program.
+pub data Signs {
+  is_named: Bool = false,
+  is_helper: Bool = false,
+  is_listening: Bool = false,
+  holds_lock: Bool = false,
+}
+
+pub fn Member.is_running(self) -> Bool { @ending is none }
+
+pub fn Member.has_succeeded(self) -> Bool { @ending is some(how) and how.is_success() }
+
+pub fn Member.has_failed(self) -> Bool { @ending is some(how) and how.is_failure() }
+
+// It's gone without a complaint, as the middle process of a double fork is.
+pub fn Member.has_stepped_aside(self) -> Bool { not @is_running() and not @has_failed() }

@@ -1,0 +1,87 @@
+// Picks the likeliest real program from several candidates.
+import ./member { Member }
+
+// Processes that start within two seconds are as old as each other. A launcher starts
+// several in a row, and their order then says nothing about which one matters.
+const age_margin_ticks = 200
+
+pub table Reason | description: Str {
+  no_rival       | "no other candidate"
+  named          | "has the expected name"
+  not_a_helper   | "the others are helpers"
+  listening      | "listens on a socket"
+  topmost        | "the others are further down the process tree"
+  lock           | "holds a file lock"
+  lasting        | "the others only passed through"
+  age            | "older than the others"
+}
+
+// Weights are compared field by field, so each field outweighs all those below it.
+pub data Weight {
+  is_named: Bool,
+  is_not_helper: Bool,
+  is_listening: Bool,
+  height: Int,
+  holds_lock: Bool,
+}
+
+pub Weight is Ordered
+
+pub fn weight(candidate: Member) -> Weight {
+  Weight {
+    is_named: candidate.signs.is_named,
+    is_not_helper: not candidate.signs.is_helper,
+    is_listening: candidate.signs.is_listening,
+    height: -candidate.depth,
+    holds_lock: candidate.signs.holds_lock,
+  }
+}
+
+// Returns the best candidate, or all of the best if they tie.
+pub fn leaders(candidates: [Member]) -> List<Member> {
+  claim result.is_empty() == candidates.is_empty()
+  claim every leader in result { candidates.has(leader) }
+  claim every leader in result {
+    every other in candidates { weight(other) <= weight(leader) }
+  }
+
+  // A tie is never settled by chance: a running candidate that's as good as a leader is one too.
+  claim every other in candidates {
+    if other.is_running() and candidates.all(rival => is_match_for(other, rival)) {
+      result.has(other)
+    }
+  }
+
+  contenders = heaviest(candidates)
+  lasting = contenders.filter(each => not each.has_stepped_aside())
+  if lasting.is_empty() { contenders } else { without_latecomers(lasting) }
+}
+
+spec fn is_match_for(candidate: Member, rival: Member) -> Bool {
+  weight(rival) <= weight(candidate) and candidate.id.start_ticks <= rival.id.start_ticks + 200
+}
+
+fn heaviest(candidates: [Member]) -> List<Member> {
+  best = candidates.max_by(each => weight(each)) else return []
+  candidates.filter(each => weight(each) == weight(best))
+}
+
+// Only running processes are compared, or a failed first attempt would beat the retry that worked.
+fn without_latecomers(candidates: [Member]) -> List<Member> {
+  running = candidates.filter(each => each.is_running())
+  oldest = running.min_by(each => each.id.start_ticks) else return candidates
+  latest_start = oldest.id.start_ticks + age_margin_ticks
+  candidates.filter(each => not each.is_running() or each.id.start_ticks <= latest_start)
+}
+
+// What set a leader apart from the best of the candidates that lost.
+pub fn reason(leader: Member, losers: [Member]) -> Reason {
+  won = weight(leader)
+  lost = weight(losers.max_by(each => weight(each)) else return :no_rival)
+  if won.is_named != lost.is_named { return :named }
+  if won.is_not_helper != lost.is_not_helper { return :not_a_helper }
+  if won.is_listening != lost.is_listening { return :listening }
+  if won.height != lost.height { return :topmost }
+  if won.holds_lock != lost.holds_lock { return :lock }
+  if losers.any(each => each.is_running() and weight(each) == won) { :age } else { :lasting }
+}
