@@ -1,0 +1,52 @@
+// The launch's processes over time, including some that have ended.
+import ./member { Member }
+import ./process { Id }
+
+pub type Roster {
+  pub readonly members: Map<Id, Member> = Map(),
+  noticed_ending: Map<Id, Duration> = Map(),
+}
+
+pub fn Roster.new() -> Roster { Roster {} }
+
+pub fn Roster.get(self, id: Id) -> read Member {
+  @members.get(id) else panic("a process isn't forgotten while anything refers to it")
+}
+
+pub fn Roster.get_all(self, ids: [Id]) -> List<Member> { ids.map(id => copy @get(id)) }
+
+pub fn Roster.running(self) -> List<Member> { @members.values().filter(each => each.is_running()) }
+
+// Whether the process was already known to have ended before that time.
+pub fn Roster.ended_before(self, id: Id, time: Duration) -> Bool {
+  @noticed_ending.get(id) is some(noticed) and noticed < time
+}
+
+// `present` has all of the launch's processes that could be seen at `now`.
+pub fn Roster.update(edit self, now: Duration, present: [Member]) {
+  for sighting in present {
+    @members[sighting.id] = if @members.get(sighting.id) is some(earlier) {
+      merge(earlier, sighting)
+    } else {
+      sighting
+    }
+  }
+
+  seen = Set.of(present.map(each => each.id))
+  for id, edit each in @members {
+    // Some other parent has collected it, along with its status.
+    if each.is_running() and not seen.has(id) { each.ending = :unknown }
+    if not each.is_running() and not @noticed_ending.has(id) { @noticed_ending[id] = now }
+  }
+}
+
+// A process that has ended has no arguments or open files left, so it keeps the signs that it had.
+fn merge(earlier: Member, sighting: Member) -> Member {
+  if sighting.is_running() or sighting.name != earlier.name { return sighting }
+  Member { ..sighting, signs: earlier.signs }
+}
+
+pub fn Roster.forget(edit self, id: Id) {
+  @members.swap_remove(id)
+  @noticed_ending.swap_remove(id)
+}

@@ -1,0 +1,29 @@
+import ./member { Signs }
+import ./samples { ended, top }
+
+test "a process that vanishes has an unknown ending" {
+  var roster = Roster.new()
+  roster.update(1s, [top(2), top(3)])
+  roster.update(2s, [top(3)])
+  roster.update(3s, [top(3)])
+  expect roster.get(top(2).id).ending == :unknown
+  expect roster.running() == [top(3)]
+  expect roster.ended_before(top(2).id, 2001ms) and not roster.ended_before(top(2).id, 2s)
+}
+
+test "another parent's zombie gets a status if it's adopted, and keeps it" {
+  var roster = Roster.new()
+  roster.update(1s, [ended(top(2), :unknown)])
+  roster.update(2s, [ended(top(2), :exited(7))])
+  roster.update(3s, [])
+  expect roster.get(top(2).id).ending == :exited(7)
+}
+
+test "a process keeps its signs when it ends, unless it had become another program" {
+  var roster = Roster.new()
+  listening = Signs { is_listening: true }
+  roster.update(1s, [top(2, listening), top(3, listening)])
+  roster.update(2s, [ended(top(2)), Member { ..ended(top(3)), name: "other" }])
+  expect roster.get(top(2).id).signs == listening
+  expect roster.get(top(3).id).signs == Signs {}
+}
