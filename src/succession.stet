@@ -1,0 +1,115 @@
+// Decides who is awaited, from the launcher to the last of its successors. It's given one look at
+// the launch after another, and never touches the system itself.
+import ./ending { Ending }
+import ./member { Member }
+import ./process { Id }
+import ./roster { Roster }
+import ./weighing { Reason }
+
+pub data Rules {
+  // How long a successor has to appear, and to show its signs, after an awaited process ends.
+  settle: Duration,
+  // Whether a launcher that had no children can be taken for the program itself.
+  trusts_lone_launcher: Bool = true,
+}
+
+pub type Role = launcher | program(Reason)
+
+// A stretch of time in which the same processes are awaited.
+pub data Stage { role: Role, began: Duration, awaited: List<Id> }
+
+// One look at the launch.
+pub data Survey { now: Duration, members: List<Member> }
+
+pub type Succession {
+  rules: Rules,
+  pub readonly launcher: Id,
+  pub readonly roster: Roster = Roster.new(),
+  pub readonly stage: Stage,
+  pub readonly past_stages: List<Stage> = [],
+  // The processes whose endings make up the ending of the work.
+  pub readonly answerable: List<Id> = [],
+  // Every process that has been awaited.
+  on_record: Set<Id>,
+  // Those of them that have ended, and whose successors have been looked for.
+  spent: Set<Id> = Set(),
+}
+
+// The first survey has to include the launcher.
+pub fn Succession.new(rules: Rules, launcher: Id) -> Succession {
+  stage = Stage { role: :launcher, began: launcher.started(), awaited: [launcher] }
+  Succession { rules, launcher, stage, on_record: Set.of([launcher]) }
+}
+
+// Takes in a survey, and returns how the work ended if there's nothing more to wait for.
+pub fn Succession.advance(edit self, survey: Survey) -> Ending? {
+  claim if result is not none {
+    every id in @stage.awaited { not @roster.get(id).is_running() }
+  }
+
+  now = survey.now
+  @roster.update(now, survey.members)
+  departed = @departed()
+  if departed.is_empty() {
+    @forget_ended_before(now - @rules.settle)
+    return none
+  }
+
+  if not departed.all(each => @roster.ended_before(each.id, now - @rules.settle)) { return none }
+  if @stage.role is :launcher { @elect(now, @first_candidates()) }
+  @spent.extend(departed.map(each => each.id))
+  @conclusion()
+}
+
+// The awaited processes that are still running.
+pub fn Succession.incumbents(self) -> List<Id> {
+  @stage.awaited.filter(id => @roster.get(id).is_running())
+}
+
+// Whether a successor may be about to be picked.
+pub fn Succession.is_unsettled(self) -> Bool { not @departed().is_empty() }
+
+// The awaited processes that have ended, and may yet have successors.
+fn Succession.departed(self) -> List<Member> {
+  @roster.get_all(@stage.awaited).filter(each => not each.is_running() and not @spent.has(each.id))
+}
+
+fn Succession.conclusion(self) -> Ending? {
+  if not @incumbents().is_empty() or @is_unsettled() { return none }
+  ending.combine(@answerable.map(id => @roster.get(id).ending else panic("it was awaited")))
+}
+
+fn Succession.first_candidates(self) -> List<Member> {
+  found = @roster.members.values().filter(each => each.id != @launcher and not is_errand(each))
+  launcher = @roster.get(@launcher)
+
+  // If it collected a child, that may have been the real program, and its own status says nothing.
+  is_alone = found.is_empty() and not launcher.may_have_reaped
+  if is_alone and @rules.trusts_lone_launcher { [launcher] } else { found }
+}
+
+// It was run and collected by another process of the launch, as a script's commands are.
+fn is_errand(process: Member) -> Bool { not process.is_running() and process.depth > 0 }
+
+fn Succession.elect(edit self, now: Duration, candidates: [Member]) {
+  winners = weighing.leaders(candidates)
+  leader = winners.first() else return
+  awaited = winners.map(each => each.id).sorted()
+  reason = weighing.reason(leader, candidates.filter(each => not awaited.has(each.id)))
+  @answerable = awaited
+  @begin(Stage { role: :program(reason), began: now, awaited })
+}
+
+fn Succession.begin(edit self, take stage: Stage) {
+  @on_record.extend(stage.awaited)
+  @past_stages.push(replace(edit @stage, stage))
+}
+
+// A service may start millions of processes in its life, so those that can't matter are dropped.
+fn Succession.forget_ended_before(edit self, time: Duration) {
+  for each in @roster.members.values() {
+    may_be_picked = @stage.role is :launcher and not is_errand(each)
+    if may_be_picked or @on_record.has(each.id) { continue }
+    if @roster.ended_before(each.id, time) { @roster.forget(each.id) }
+  }
+}
