@@ -3,12 +3,15 @@ import error
 import exec
 import system
 import ./ending { Ending }
-import ./process { Pid }
+import ./process { Id, Pid }
+import ./procfs
 
 pub data CannotStart { exit_code: u8, reason: LogLine }
 
 pub type Launch {
-  pub readonly pid: Pid,
+  pub readonly id: Id,
+  // The wrapper has other children if a shell started some, and then turned into it by `exec`.
+  pub readonly is_only_child: Bool,
   // This is none once the launcher's status has been collected.
   launcher: exec.ChildId?,
 }
@@ -17,6 +20,7 @@ pub fn Launch.start(program: Setting, arguments: [Text]) -> Launch {
   // Only a parent can see an exit status, so orphans have to become the wrapper's own children.
   if Exec.adopt_orphans() is :failed(cause) { fail error.other("can't adopt orphans: {cause}") }
 
+  is_only_child = running_orphans().is_empty() and ended_orphans().is_empty()
   options = exec.Start {
     input: :inherit,
     output: :inherit,
@@ -32,23 +36,40 @@ pub fn Launch.start(program: Setting, arguments: [Text]) -> Launch {
     :failed(cause) => fail CannotStart { exit_code: 126, reason: "{cause}" }
   }
 
-  Launch { pid: Exec.pid(launcher), launcher }
+  stat = procfs.stat(Exec.pid(launcher)) else fail error.other("/proc doesn't show the launcher")
+  Launch { id: stat.id, is_only_child, launcher }
+}
+
+pub fn Launch.running_children(self) -> List<Pid> {
+  var running = running_orphans()
+  if @launcher is some(child) and not Exec.has_ended(child) { running.push(@id.pid) }
+  running
 }
 
 // The wrapper's children that have ended. They stay in /proc until they're collected.
 pub fn Launch.ended_children(self) -> List<Pid> {
-  var ended = match Exec.unreaped() {
+  var ended = ended_orphans()
+  if @launcher is some(child) and Exec.has_ended(child) { ended.push(@id.pid) }
+  ended
+}
+
+fn running_orphans() -> List<Pid> {
+  match Exec.adopted() {
+    :ok(pids) => pids.map(pid => Pid(pid))
+    :failed(cause) => fail error.other("can't list the orphans: {cause}")
+  }
+}
+
+fn ended_orphans() -> List<Pid> {
+  match Exec.unreaped() {
     :ok(pids) => pids.map(pid => Pid(pid))
     :failed(cause) => fail error.other("can't list the orphans that have ended: {cause}")
   }
-
-  if @launcher is some(child) and Exec.has_ended(child) { ended.push(@pid) }
-  ended
 }
 
 // `pid` has to be one of `ended_children`.
 pub fn Launch.collect(edit self, pid: Pid) -> Ending {
-  if pid == @pid and @launcher.take() is some(child) { return ending_of(child) }
+  if pid == @id.pid and @launcher.take() is some(child) { return ending_of(child) }
 
   match take Exec.take_adopted(pid) {
     // Dropping a Child would kill the group that it leads, where its successor may be running.

@@ -3,18 +3,28 @@ import error
 import io
 import sockets
 import ./launch { Launch }
+import ./watch
 
 const own_failure_exit_code: u8 = 125
 
 // Runs a launcher, works out which of its descendants is the real program, and waits for that.
-data Options { launcher: cli.Setting, arguments: cli.Rest }
+data Options {
+  launcher: cli.Setting,
+  arguments: cli.Rest,
+  settle: Settle = 500ms,  // how long a successor has to appear, after an awaited process ends
+  quiet: Bool,             // don't tell the succession on standard error
+}
 
-Options is cli.Cli { launcher as "LAUNCHER", arguments as "ARGUMENT" }
+type Settle = Duration where it >= 0s, "can't be negative"
+
+Options is cli.Cli {
+  launcher as "LAUNCHER", arguments as "ARGUMENT", quiet as "-q --quiet"
+}
 
 fn run(options: Options, signals: sockets.SignalQueue) -> u8 {
+  wishes = watch.Wishes { settle: options.settle, is_quiet: options.quiet }
   var launched = Launch.start(options.launcher.setting(), options.arguments.texts())
-  while not launched.ended_children().has(launched.pid) { _ = signals.next() }
-  launched.collect(launched.pid).exit_code()
+  watch.follow(edit launched, wishes, signals).exit_code()
 }
 
 fn main() -> u8 {
@@ -26,6 +36,7 @@ fn main() -> u8 {
     match e {
       launch.CannotStart(why) =>
         io.report(why.exit_code, "waitreal: can't run {options.launcher.text()}: {why.reason}")
+      io.Error(why) => io.report(own_failure_exit_code, "waitreal: {why}")
       error.Error(why) => io.report(own_failure_exit_code, "waitreal: {why}")
     }
   }

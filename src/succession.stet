@@ -18,6 +18,12 @@ pub type Role = launcher | program(Reason)
 // A stretch of time in which the same processes are awaited.
 pub data Stage { role: Role, began: Duration, awaited: List<Id> }
 
+// Why the ending of the work is unknown.
+pub table Doubt | description: Str {
+  no_program    | "no real program was found, and the launcher's status doesn't speak for one"
+  unobserved    | "only the parent of the real program could see it"
+}
+
 // One look at the launch.
 pub data Survey { now: Duration, members: List<Member> }
 
@@ -61,6 +67,11 @@ pub fn Succession.advance(edit self, survey: Survey) -> Ending? {
   @conclusion()
 }
 
+// The stages in order, without the first `count` of them.
+pub fn Succession.stages_from(self, count: Size) -> List<Stage> {
+  if count > @past_stages.size { [] } else { @past_stages[count..] + [@stage] }
+}
+
 // The awaited processes that are still running.
 pub fn Succession.incumbents(self) -> List<Id> {
   @stage.awaited.filter(id => @roster.get(id).is_running())
@@ -76,7 +87,17 @@ fn Succession.departed(self) -> List<Member> {
 
 fn Succession.conclusion(self) -> Ending? {
   if not @incumbents().is_empty() or @is_unsettled() { return none }
+  @combined_ending()
+}
+
+fn Succession.combined_ending(self) -> Ending {
   ending.combine(@answerable.map(id => @roster.get(id).ending else panic("it was awaited")))
+}
+
+// Ask this once `advance` has returned an ending.
+pub fn Succession.doubt(self) -> Doubt? {
+  if @answerable.is_empty() { return :no_program }
+  if @combined_ending() is :unknown { :unobserved } else { none }
 }
 
 fn Succession.first_candidates(self) -> List<Member> {

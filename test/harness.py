@@ -1,5 +1,6 @@
 """Runs the built program on real processes. Each test gets an empty folder."""
 import os
+import re
 import subprocess
 import tempfile
 import time
@@ -7,6 +8,7 @@ import unittest
 from pathlib import Path
 
 PROGRAM = os.path.abspath(os.environ["PROGRAM"])
+UNKNOWN = 123
 PATIENCE = 30  # seconds
 
 # `./NAME TAG CODE` stands for a real program. It writes its number to TAG.up, and exits with CODE
@@ -54,3 +56,31 @@ class Scene(unittest.TestCase):
         while not condition():
             self.assertLess(time.monotonic(), deadline, "gave up waiting:\n" + self.read("log"))
             time.sleep(0.02)
+
+    def launch(self, script, *options):
+        """Starts the wrapper on a shell script, with its standard error in the file `log`."""
+        with open(self.folder / "log", "w") as log:
+            self.wrapper = self.spawn(PROGRAM, "--settle", "1s", *options, "sh", "-c", script,
+                                      stderr=log)
+
+    def pid(self, tag):
+        self.until(lambda: self.read(tag + ".up").endswith("\n"))
+        return int(self.read(tag + ".up"))
+
+    def release(self, tag):
+        self.write(tag + ".go", "")
+
+    def expect_log(self, text):
+        self.until(lambda: text in self.read("log"))
+
+    def expect_awaited(self, tag, why=""):
+        pattern = rf"waiting for [^ ]*\[{self.pid(tag)}\]: {why}"
+        self.until(lambda: re.search(pattern, self.read("log")))
+
+    def expect_still_waiting(self):
+        time.sleep(1.5)
+        self.assertIsNone(self.wrapper.poll(), self.read("log"))
+
+    def expect_exit(self, code):
+        self.until(lambda: self.wrapper.poll() is not None)
+        self.assertEqual(self.wrapper.returncode, code, self.read("log"))

@@ -1,0 +1,74 @@
+// Tells the succession as it happens, a line at a time.
+import printf
+import unix
+import ./ending { Ending }
+import ./member { Member }
+import ./process { Id }
+import ./succession { Stage, Succession }
+
+pub type Narrator {
+  stages_told: Size = 0,
+  introduced: Set<Id> = Set(),
+  endings_told: Map<Id, Ending> = Map(),
+}
+
+pub fn Narrator.new() -> Narrator { Narrator {} }
+
+// What has happened since the last call.
+pub fn Narrator.news(edit self, line: Succession) -> List<Text> {
+  var news = @new_endings(line)
+  for stage in line.stages_from(@stages_told) {
+    news.push(describe_stage(stage, line.roster.get_all(stage.awaited)))
+    @stages_told += 1
+    @introduced.extend(stage.awaited)
+    news += @new_endings(line)
+  }
+
+  news
+}
+
+fn Narrator.new_endings(edit self, line: Succession) -> List<Text> {
+  var news = List<Text>()
+  for id in @introduced {
+    process = line.roster.get(id)
+    if process.ending is some(how) and @endings_told.get(id) != how {
+      @endings_told[id] = how
+      news.push("{label(process)} ended: {describe_ending(how)}")
+    }
+  }
+
+  news
+}
+
+pub fn closing(line: Succession, outcome: Ending) -> List<Text> {
+  leftovers = line.roster.running().map(each => "left running: {label(each)}")
+  why = if line.doubt() is some(doubt) { " ({doubt.description})" } else { "" }
+  leftovers + ["result: {describe_ending(outcome)}{why}"]
+}
+
+fn describe_stage(stage: Stage, awaited: [Member]) -> Text {
+  who = awaited.map(each => label(each)).join(", ")
+  match stage.role {
+    :launcher => "launched {who}"
+    :program(_) if awaited.size > 1 => "tie, so waiting for all of {who}"
+    :program(reason) => "waiting for {who}: {reason.description}; {awaited[0].evidence.description}"
+  }
+}
+
+fn describe_ending(how: Ending) -> Text {
+  match how {
+    :exited(code) => "exit code {code}"
+    :killed(number) => "killed by {signal_name(number)}"
+    :unknown => "exit status unknown"
+  }
+}
+
+pub fn signal_name(number: Int) -> Text {
+  kind = unix.SignalKind.of_number(number) else return "signal {number}"
+  "SIG{kind.name.upper_ascii()}"
+}
+
+// A process chooses its own name, so it mustn't be able to forge a line or control the terminal.
+fn label(process: Member) -> Text {
+  "{printf.replace_control_chars(process.name)}[{process.id.pid}]"
+}

@@ -1,0 +1,33 @@
+// Reads /proc. Any process may end between two reads, or belong to a user who hides it.
+import error
+import io
+import unix
+import ./process { Pid, Stat }
+
+// Every process that can be seen. They're read in order of number, so that a parent usually comes
+// first, and a child isn't recorded under a parent that then can't be found.
+pub fn table() -> List<Stat> {
+  pids = io.list_names("/proc").filter_map(name => Pid.of(try name.to_int())).sorted()
+  pids.filter_map(pid => stat(pid))
+}
+
+pub fn stat(pid: Pid) -> Stat? {
+  line = try read(pid, "/proc/{pid}/stat")
+  found = process.parse_stat(line) else fail error.other("can't understand /proc/{pid}/stat")
+
+  // A process loses its parent in the moment that it's collected.
+  if found.is_zombie and found.parent == 0 { none } else { found }
+}
+
+fn read(pid: Pid, path: Path) -> List<u8>? {
+  io.read(path) catch e {
+    if is_out_of_sight(pid, e) { return none } else { fail e }
+  }
+}
+
+// Any other failure has to be reported, or a process that's running would be taken to have ended.
+fn is_out_of_sight(pid: Pid, failure: io.Error) -> Bool {
+  failure.reason is :missing | :denied or not Process.is_alive(pid)
+}
+
+pub fn time_since_boot() -> Duration { 1us * (Process.read_clock(:since_boot) / 1000) }

@@ -1,0 +1,44 @@
+// The loop that keeps the wrapper in the foreground until the real program has ended.
+import io
+import sockets
+import ./ending { Ending }
+import ./launch { Launch }
+import ./narrator { Narrator }
+import ./observer { Observer }
+import ./procfs
+import ./succession { Rules, Succession }
+
+// SIGCHLD says when one of the wrapper's children ends. Everything else has to be looked for.
+const unsettled_pause = 50ms
+const steady_pause = 250ms
+
+// On a crowded machine the steady pause grows to this many times the length of a survey.
+const rest_ratio = 50
+
+pub data Wishes { settle: Duration, is_quiet: Bool }
+
+pub fn follow(edit launched: Launch, wishes: Wishes, signals: sockets.SignalQueue) -> Ending {
+  rules = Rules { settle: wishes.settle, trusts_lone_launcher: launched.is_only_child }
+  var line = Succession.new(rules, launched.id)
+  var lookout = Observer.new(launched), teller = Narrator.new()
+  loop {
+    survey = lookout.survey(edit launched)
+    conclusion = line.advance(survey)
+    tell(wishes, teller.news(line))
+    if conclusion is some(outcome) {
+      tell(wishes, narrator.closing(line, outcome))
+      return outcome
+    }
+
+    _ = signals.next(pause(line, effort: procfs.time_since_boot() - survey.now))
+  }
+}
+
+fn pause(line: Succession, effort: Duration) -> Duration {
+  if line.is_unsettled() { unsettled_pause } else { max(steady_pause, effort * rest_ratio) }
+}
+
+fn tell(wishes: Wishes, news: [Text]) {
+  if wishes.is_quiet { return }
+  for item in news { io.print_error("waitreal: {item}") }
+}
