@@ -13,7 +13,9 @@ pub data Rules {
   trusts_lone_launcher: Bool = true,
 }
 
-pub type Role = launcher | program(Reason)
+// A supervisor is an ancestor that has outlived the program. It's awaited because it may start
+// another, but its own status says nothing about the work.
+pub type Role = launcher | program(Reason) | supervisor
 
 // A stretch of time in which the same processes are awaited.
 pub data Stage { role: Role, began: Duration, awaited: List<Id> }
@@ -39,6 +41,8 @@ pub type Succession {
   on_record: Set<Id>,
   // Those of them that have ended, and whose successors have been looked for.
   spent: Set<Id> = Set(),
+  // Those that lost to the program. They don't become its successors just by outliving it.
+  passed_over: Set<Id> = Set(),
 }
 
 // The first survey has to include the launcher.
@@ -62,8 +66,7 @@ pub fn Succession.advance(edit self, survey: Survey) -> Ending? {
   }
 
   if not departed.all(each => @roster.ended_before(each.id, now - @rules.settle)) { return none }
-  if @stage.role is :launcher { @elect(now, @first_candidates()) }
-  @spent.extend(departed.map(each => each.id))
+  @fill_vacancy(now, departed)
   @conclusion()
 }
 
@@ -100,6 +103,19 @@ pub fn Succession.doubt(self) -> Doubt? {
   if @combined_ending() is :unknown { :unobserved } else { none }
 }
 
+fn Succession.fill_vacancy(edit self, now: Duration, departed: [Member]) {
+  @spent.extend(departed.map(each => each.id))
+  candidates = if @stage.role is :launcher { @first_candidates() } else { @heirs(departed) }
+  if not candidates.is_empty() {
+    // A successor only answers for those that were seen to end well.
+    @answerable.retain(id => not @roster.get(id).has_succeeded())
+    @elect(now, candidates, alongside: @incumbents())
+  } else if @incumbents().is_empty() {
+    awaited = @supervisors()
+    if not awaited.is_empty() { @begin(Stage { role: :supervisor, began: now, awaited }) }
+  }
+}
+
 fn Succession.first_candidates(self) -> List<Member> {
   found = @roster.members.values().filter(each => each.id != @launcher and not is_errand(each))
   launcher = @roster.get(@launcher)
@@ -112,13 +128,47 @@ fn Succession.first_candidates(self) -> List<Member> {
 // It was run and collected by another process of the launch, as a script's commands are.
 fn is_errand(process: Member) -> Bool { not process.is_running() and process.depth > 0 }
 
-fn Succession.elect(edit self, now: Duration, candidates: [Member]) {
+fn Succession.heirs(self, departed: [Member]) -> List<Member> {
+  // What a failed program leaves behind is debris, and waiting for that would hide the failure.
+  if departed.all(each => each.has_failed()) { return [] }
+  @roster.members.values().filter(each => @may_inherit(each))
+}
+
+fn Succession.may_inherit(self, process: Member) -> Bool {
+  if @on_record.has(process.id) or @passed_over.has(process.id) { return false }
+  process.depth == 0 and (process.signs.is_named or not process.signs.is_helper)
+}
+
+fn Succession.supervisors(self) -> List<Id> {
+  elders = Set.of(@stage.awaited.map(id => @roster.get(id).elder))
+  @roster.running().map(each => each.id).filter(id => elders.has(id))
+}
+
+fn Succession.elect(edit self, now: Duration, candidates: [Member], alongside: [Id]) {
+  require not candidates.is_empty()
+
   winners = weighing.leaders(candidates)
-  leader = winners.first() else return
-  awaited = winners.map(each => each.id).sorted()
-  reason = weighing.reason(leader, candidates.filter(each => not awaited.has(each.id)))
-  @answerable = awaited
-  @begin(Stage { role: :program(reason), began: now, awaited })
+  elected = winners.map(each => each.id).sorted()
+  reason = weighing.reason(winners[0], candidates.filter(each => not elected.has(each.id)))
+  @pass_over_rivals_of(winners)
+  @answerable += elected
+  @begin(Stage { role: :program(reason), began: now, awaited: alongside + elected })
+}
+
+fn Succession.pass_over_rivals_of(edit self, winners: [Member]) {
+  for id, other in @roster.members {
+    if other.depth == 0 and not winners.any(winner => may_follow(other, winner)) {
+      @passed_over.add(id)
+    }
+  }
+}
+
+fn may_follow(other: Member, winner: Member) -> Bool {
+  // A winner that has already gone may have been one more launcher, and started the other.
+  if winner.has_stepped_aside() and winner.id < other.id { return true }
+
+  // Age decides who goes first, but is too weak a reason to stop waiting for the younger.
+  other.is_running() and weighing.weight(other) == weighing.weight(winner)
 }
 
 fn Succession.begin(edit self, take stage: Stage) {
@@ -131,6 +181,9 @@ fn Succession.forget_ended_before(edit self, time: Duration) {
   for each in @roster.members.values() {
     may_be_picked = @stage.role is :launcher and not is_errand(each)
     if may_be_picked or @on_record.has(each.id) { continue }
-    if @roster.ended_before(each.id, time) { @roster.forget(each.id) }
+    if @roster.ended_before(each.id, time) {
+      @roster.forget(each.id)
+      @passed_over.swap_remove(each.id)
+    }
   }
 }

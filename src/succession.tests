@@ -1,6 +1,8 @@
+import ./member { Signs }
 import ./samples { below, ended, top }
 
 const launcher = top(1)
+const listening = Signs { is_listening: true }
 
 type Story { line: Succession, now: Duration = 0s }
 
@@ -81,4 +83,62 @@ test "a service's many short children aren't kept" {
   story.expect_awaited([ended(launcher), top(2)], [2])
   for pid in 3..500 { _ = story.glimpse([top(2), below(top(2), pid)]) }
   expect story.line.roster.members.size < 12
+}
+
+test "handovers are followed, one after another" {
+  var story = Story.new()
+  story.expect_awaited([ended(launcher), top(2), below(top(2), 3)], [2])
+  story.expect_awaited([ended(top(2)), top(3)], [3])
+  story.expect_awaited([ended(top(3)), ended(top(4)), top(5)], [5])
+  expect story.see([ended(top(5), :killed(9))]) == :killed(9)
+}
+
+test "a successor that fails just before its predecessor ends still counts" {
+  var story = Story.new()
+  story.expect_awaited([ended(launcher), top(2)], [2])
+  expect story.glimpse([top(2), ended(top(3), :exited(9))]) is none
+  expect story.see([ended(top(2))]) == :exited(9)
+}
+
+test "one of a tie can hand over while the other runs on" {
+  var story = Story.new()
+  story.expect_awaited([ended(launcher), top(2), top(3)], [2, 3])
+  story.expect_awaited([ended(top(2)), top(3), top(4)], [3, 4])
+  story.expect_awaited([top(3), ended(top(4), :exited(6))], [3])
+  story.expect_awaited([ended(top(3)), top(5)], [5])
+  expect story.see([ended(top(5))]) == :exited(6)
+}
+
+test "a crashed program's workers aren't its successors" {
+  var story = Story.new()
+  story.expect_awaited([ended(launcher), top(2), below(top(2), 3)], [2])
+  expect story.see([ended(top(2), :killed(11)), top(3)]) == :killed(11)
+}
+
+test "neither a beaten rival nor a helper succeeds by outliving the program" {
+  var story = Story.new()
+  story.expect_awaited([ended(launcher), top(2, listening), top(3)], [2])
+  expect story.see([ended(top(2)), top(3), top(4, Signs { is_helper: true })]) == :exited(0)
+}
+
+test "a rival that only lost by age has its turn" {
+  var story = Story.new()
+  younger = top(3, start_ticks: 900)
+  story.expect_awaited([ended(launcher), top(2), younger], [2])
+  story.expect_awaited([ended(top(2)), younger], [3])
+}
+
+test "a successor's success doesn't cover for an unknown ending" {
+  var story = Story.new()
+  story.expect_awaited([ended(launcher), top(2)], [2])
+  story.expect_awaited([top(3)], [3])
+  expect story.see([ended(top(3))]) == :unknown
+}
+
+test "a parent that outlives the program is awaited, but doesn't speak for it" {
+  var story = Story.new()
+  story.expect_awaited([ended(launcher), top(2), below(top(2), 3, listening)], [3])
+  story.expect_awaited([top(2)], [2])
+  expect story.see([ended(top(2), :exited(each(0, 1)))]) == :unknown
+  expect story.line.doubt() == :unobserved
 }

@@ -1,0 +1,30 @@
+#!/usr/bin/env python3
+"""A program that makes way for another."""
+import unittest
+
+from harness import Scene
+
+
+class Handovers(Scene):
+    def test_two_handovers_in_one_process_group(self):
+        self.program("first", "#!/bin/sh\necho $$ > first.up; ./job gate1 0; ./second &")
+        self.program("second", "#!/bin/sh\necho $$ > second.up; ./job gate2 0; ./job last 6 &")
+        self.launch("setsid ./first &")
+        self.expect_awaited("first")
+        self.release("gate1")
+        self.expect_awaited("second")
+        self.release("gate2")
+        self.expect_awaited("last")
+        self.expect_still_waiting()
+        self.release("last")
+        self.expect_exit(6)
+
+    def test_a_failure_is_reported_while_its_worker_runs_on(self):
+        self.launch("(./job worker 0 & exec ./job master 3) &")
+        self.expect_awaited("master")
+        self.release("master")
+        self.expect_exit(3)
+        self.expect_log(f"left running: job[{self.pid('worker')}]")
+
+
+unittest.main()
