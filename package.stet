@@ -5,3 +5,4 @@ limits src/main.stet
   may run anything
   may read /proc
   only src/launch may use exec.any_program
+  only src/watch may use ProcessControl

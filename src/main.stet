@@ -2,7 +2,9 @@ import cli
 import error
 import io
 import sockets
+import unix
 import ./launch { Launch }
+import ./relay
 import ./watch
 
 const own_failure_exit_code: u8 = 125
@@ -32,7 +34,8 @@ fn main() -> u8 {
     return if cli.report(e) == 0 { 0 } else { own_failure_exit_code }
   }
 
-  sockets.receive_signals([:chld], signals => run(options, signals)) catch e {
+  caught = unix.SignalKind.all.filter(kind => kind is :chld or relay.is_forwarded(kind))
+  sockets.receive_signals(caught, signals => run(options, signals)) catch e {
     match e {
       launch.CannotStart(why) =>
         io.report(why.exit_code, "waitreal: can't run {options.launcher.text()}: {why.reason}")

@@ -43,6 +43,7 @@ pub type Succession {
   spent: Set<Id> = Set(),
   // Those that lost to the program. They don't become its successors just by outliving it.
   passed_over: Set<Id> = Set(),
+  is_stopping: Bool = false,
 }
 
 // The first survey has to include the launcher.
@@ -69,6 +70,9 @@ pub fn Succession.advance(edit self, survey: Survey) -> Ending? {
   @fill_vacancy(now, departed)
   @conclusion()
 }
+
+// From now on a program that ends is taken to have obeyed, and not to have handed over.
+pub fn Succession.expect_stop(edit self) { @is_stopping = true }
 
 // The stages in order, without the first `count` of them.
 pub fn Succession.stages_from(self, count: Size) -> List<Stage> {
@@ -136,7 +140,7 @@ fn Succession.heirs(self, departed: [Member]) -> List<Member> {
 
 fn Succession.may_inherit(self, process: Member) -> Bool {
   if @on_record.has(process.id) or @passed_over.has(process.id) { return false }
-  process.depth == 0 and (process.signs.is_named or not process.signs.is_helper)
+  process.depth == 0 and (process.signs.is_named or not (process.signs.is_helper or @is_stopping))
 }
 
 fn Succession.supervisors(self) -> List<Id> {

@@ -142,3 +142,10 @@ test "a parent that outlives the program is awaited, but doesn't speak for it" {
   expect story.see([ended(top(2), :exited(each(0, 1)))]) == :unknown
   expect story.line.doubt() == :unobserved
 }
+
+test "what a program leaves when it's told to stop isn't a successor" {
+  var story = Story.new()
+  story.line.expect_stop()
+  story.expect_awaited([ended(launcher), top(2), below(top(2), 3)], [2])
+  expect story.see([ended(top(2)), top(3)]) == :exited(0)
+}

@@ -1,11 +1,13 @@
 // The loop that keeps the wrapper in the foreground until the real program has ended.
 import io
 import sockets
+import unix
 import ./ending { Ending }
 import ./launch { Launch }
 import ./narrator { Narrator }
 import ./observer { Observer }
 import ./procfs
+import ./relay { Delivery, Relay }
 import ./succession { Rules, Succession }
 
 // SIGCHLD says when one of the wrapper's children ends. Everything else has to be looked for.
@@ -20,7 +22,7 @@ pub data Wishes { settle: Duration, is_quiet: Bool }
 pub fn follow(edit launched: Launch, wishes: Wishes, signals: sockets.SignalQueue) -> Ending {
   rules = Rules { settle: wishes.settle, trusts_lone_launcher: launched.is_only_child }
   var line = Succession.new(rules, launched.id)
-  var lookout = Observer.new(launched), teller = Narrator.new()
+  var lookout = Observer.new(launched), teller = Narrator.new(), mail = Relay.new()
   loop {
     survey = lookout.survey(edit launched)
     conclusion = line.advance(survey)
@@ -30,7 +32,27 @@ pub fn follow(edit launched: Launch, wishes: Wishes, signals: sockets.SignalQueu
       return outcome
     }
 
-    _ = signals.next(pause(line, effort: procfs.time_since_boot() - survey.now))
+    for delivery in mail.deliveries(line.incumbents()) { send(delivery) }
+    receive(signals, edit mail, pause(line, effort: procfs.time_since_boot() - survey.now))
+    if mail.is_stopping { line.expect_stop() }
+  }
+}
+
+// Waits for a signal, and takes any others that are queued behind it.
+fn receive(signals: sockets.SignalQueue, edit mail: Relay, patience: Duration) {
+  mail.receive(signals.next(patience) else return)
+  while signals.next(0s) is some(kind) { mail.receive(kind) }
+}
+
+// The start time goes with the number, so that a stranger who has been given it isn't hit.
+fn send(delivery: Delivery) {
+  to = delivery.to
+  match ProcessControl.signal_exact(to.pid, to.start_ticks, delivery.kind) {
+    :done | :failed(:missing) => {}
+    :failed(cause) => {
+      name = narrator.signal_name(delivery.kind.number)
+      io.print_error("waitreal: can't forward {name} to process {to.pid}: {cause}")
+    }
   }
 }
 

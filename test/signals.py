@@ -1,0 +1,53 @@
+#!/usr/bin/env python3
+"""Signals that are sent to the wrapper."""
+import signal
+import unittest
+
+from harness import JOB, Scene
+
+# Like a job, but it notes two of its signals in TAG.got.
+LISTENER = JOB.replace('append("$tag.up"',
+                       '$SIG{USR1} = $SIG{USR2} = sub { append("$tag.got", $_[0]) };\nappend("$tag.up"')
+
+
+class Signals(Scene):
+    def test_signals_reach_all_of_a_tie_and_nobody_else(self):
+        self.program("job", LISTENER)
+        outsider = self.spawn("./job", "outsider", "0")
+        self.launch("./job a 0 & (./job worker 0 & exec ./job b 0) &")
+        self.expect_log("tie")
+        self.wrapper.send_signal(signal.SIGUSR1)
+        self.wrapper.send_signal(signal.SIGUSR2)
+        self.until(lambda: all(sorted(self.read(f"{tag}.got").split()) == ["USR1", "USR2"]
+                               for tag in "ab"))
+        self.wrapper.terminate()
+        self.expect_exit(143)
+        self.expect_log("result: killed by SIGTERM")
+        self.assertEqual(self.read("worker.got") + self.read("outsider.got"), "")
+        self.assertIsNone(outsider.poll())
+
+    def test_a_signal_is_held_until_the_program_is_picked(self):
+        self.program("job", LISTENER)
+        self.launch("./job a 0 &")
+        self.expect_log("ended")
+        self.wrapper.send_signal(signal.SIGUSR1)
+        self.until(lambda: self.read("a.got") == "USR1\n")
+
+    def test_stopping_the_launcher_stops_what_it_started(self):
+        self.launch("./job a 0 & exec ./job launcher 0")
+        self.pid("launcher")
+        job = self.pid("a")
+        self.wrapper.terminate()
+        self.expect_exit(143)
+        self.expect_log(f"job[{job}] ended: killed by SIGTERM")
+
+    def test_the_work_survives_the_wrapper(self):
+        self.launch("(./job a 0; echo yes > finished) &")
+        self.expect_log("waiting for")
+        self.wrapper.kill()
+        self.wrapper.wait()
+        self.release("a")
+        self.until(lambda: self.read("finished"))
+
+
+unittest.main()
