@@ -4,6 +4,7 @@ import io
 import sockets
 import unix
 import ./launch { Launch }
+import ./names { Names }
 import ./relay
 import ./watch
 
@@ -13,18 +14,30 @@ const own_failure_exit_code: u8 = 125
 data Options {
   launcher: cli.Setting,
   arguments: cli.Rest,
+  name: List<Name>,        // what the real program is called
+  helper: List<Name>,      // a program that only runs beside the real one
   settle: Settle = 500ms,  // how long a successor has to appear, after an awaited process ends
   quiet: Bool,             // don't tell the succession on standard error
 }
 
+type Name = Text where not it.is_empty() and not it.contains("/"), "takes a name with no folder"
 type Settle = Duration where it >= 0s, "can't be negative"
 
 Options is cli.Cli {
-  launcher as "LAUNCHER", arguments as "ARGUMENT", quiet as "-q --quiet"
+  launcher as "LAUNCHER",
+  arguments as "ARGUMENT",
+  name as "-n --name NAME",
+  helper as "--helper NAME",
+  quiet as "-q --quiet"
 }
 
 fn run(options: Options, signals: sockets.SignalQueue) -> u8 {
-  wishes = watch.Wishes { settle: options.settle, is_quiet: options.quiet }
+  wishes = watch.Wishes {
+    names: Names { expected: options.name, helpers: options.helper },
+    settle: options.settle,
+    is_quiet: options.quiet,
+  }
+
   var launched = Launch.start(options.launcher.setting(), options.arguments.texts())
   watch.follow(edit launched, wishes, signals).exit_code()
 }

@@ -5,14 +5,15 @@ import ./ending { Ending }
 import ./family { Family, Kin }
 import ./launch { Launch }
 import ./member { Member }
+import ./names { Names }
 import ./process { Pid }
 import ./procfs
 import ./succession { Survey }
 
-pub type Observer { family: Family }
+pub type Observer { family: Family, names: Names }
 
-pub fn Observer.new(launched: Launch) -> Observer {
-  Observer { family: Family.new(Process.pid(), launched.id, launched.is_only_child) }
+pub fn Observer.new(launched: Launch, names: Names) -> Observer {
+  Observer { family: Family.new(Process.pid(), launched.id, launched.is_only_child), names }
 }
 
 pub fn Observer.survey(edit self, edit launched: Launch) -> Survey {
@@ -32,10 +33,10 @@ pub fn Observer.survey(edit self, edit launched: Launch) -> Survey {
   kin = @family.trace(table, _ => none)
   var collected = Map<Pid, Ending>()
   for pid in ended { collected[pid] = launched.collect(pid) }
-  Survey { now, members: kin.map(each => describe(each, collected)) }
+  Survey { now, members: kin.map(each => @describe(each, collected)) }
 }
 
-fn describe(kin: Kin, collected: Map<Pid, Ending>) -> Member {
+fn Observer.describe(self, kin: Kin, collected: Map<Pid, Ending>) -> Member {
   stat = kin.stat
 
   // One of the wrapper's own zombies counts as running until the next survey collects it.
@@ -46,6 +47,7 @@ fn describe(kin: Kin, collected: Map<Pid, Ending>) -> Member {
     evidence: kin.evidence,
     elder: kin.elder,
     depth: kin.depth,
+    signs: @names.signs(stat.name, procfs.command_line(stat.id.pid)),
     may_have_reaped: stat.may_have_reaped,
     ending: if is_lost { :unknown } else { collected.get(stat.id.pid) },
   }

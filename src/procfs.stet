@@ -19,6 +19,9 @@ pub fn stat(pid: Pid) -> Stat? {
   if found.is_zombie and found.parent == 0 { none } else { found }
 }
 
+// This is empty if the process has ended.
+pub fn command_line(pid: Pid) -> List<u8> { read(pid, "/proc/{pid}/cmdline") else [] }
+
 fn read(pid: Pid, path: Path) -> List<u8>? {
   io.read(path) catch e {
     if is_out_of_sight(pid, e) { return none } else { fail e }

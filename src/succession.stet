@@ -39,6 +39,8 @@ pub type Succession {
   pub readonly answerable: List<Id> = [],
   // Every process that has been awaited.
   on_record: Set<Id>,
+  // Those of them that were picked by the user's hints, and not by a guess.
+  identified: Set<Id> = Set(),
   // Those of them that have ended, and whose successors have been looked for.
   spent: Set<Id> = Set(),
   // Those that lost to the program. They don't become its successors just by outliving it.
@@ -60,6 +62,7 @@ pub fn Succession.advance(edit self, survey: Survey) -> Ending? {
 
   now = survey.now
   @roster.update(now, survey.members)
+  if @stage.role is not :launcher { @reconsider(now) }
   departed = @departed()
   if departed.is_empty() {
     @forget_ended_before(now - @rules.settle)
@@ -107,6 +110,25 @@ pub fn Succession.doubt(self) -> Doubt? {
   if @combined_ending() is :unknown { :unobserved } else { none }
 }
 
+// A guess gives way as soon as a process with the expected name turns up.
+fn Succession.reconsider(edit self, now: Duration) {
+  if @stage.role is :program(_) and @stage.awaited.any(id => @identified.has(id)) { return }
+  named = @roster.running().filter(each => each.signs.is_named and @may_take_over(each))
+  if named.is_empty() { return }
+  @answerable.clear()
+  @elect(now, named, alongside: [])
+}
+
+fn Succession.may_take_over(self, process: Member) -> Bool {
+  is_supervisor = @stage.role is :supervisor and @stage.awaited.has(process.id)
+  not is_supervisor and not @is_unwanted_restart(process)
+}
+
+// If each restart were followed, a request to stop would never reach the supervisor behind them.
+fn Succession.is_unwanted_restart(self, process: Member) -> Bool {
+  @is_stopping and process.depth > 0
+}
+
 fn Succession.fill_vacancy(edit self, now: Duration, departed: [Member]) {
   @spent.extend(departed.map(each => each.id))
   candidates = if @stage.role is :launcher { @first_candidates() } else { @heirs(departed) }
@@ -123,6 +145,7 @@ fn Succession.fill_vacancy(edit self, now: Duration, departed: [Member]) {
 fn Succession.first_candidates(self) -> List<Member> {
   found = @roster.members.values().filter(each => each.id != @launcher and not is_errand(each))
   launcher = @roster.get(@launcher)
+  if launcher.signs.is_named { return found + [launcher] }
 
   // If it collected a child, that may have been the real program, and its own status says nothing.
   is_alone = found.is_empty() and not launcher.may_have_reaped
@@ -130,7 +153,9 @@ fn Succession.first_candidates(self) -> List<Member> {
 }
 
 // It was run and collected by another process of the launch, as a script's commands are.
-fn is_errand(process: Member) -> Bool { not process.is_running() and process.depth > 0 }
+fn is_errand(process: Member) -> Bool {
+  not process.is_running() and process.depth > 0 and not process.signs.is_named
+}
 
 fn Succession.heirs(self, departed: [Member]) -> List<Member> {
   // What a failed program leaves behind is debris, and waiting for that would hide the failure.
@@ -156,6 +181,8 @@ fn Succession.elect(edit self, now: Duration, candidates: [Member], alongside: [
   reason = weighing.reason(winners[0], candidates.filter(each => not elected.has(each.id)))
   @pass_over_rivals_of(winners)
   @answerable += elected
+  if winners[0].signs.is_named { @identified.extend(elected) }
+  @spent.retain(id => not elected.has(id))
   @begin(Stage { role: :program(reason), began: now, awaited: alongside + elected })
 }
 

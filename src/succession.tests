@@ -2,6 +2,7 @@ import ./member { Signs }
 import ./samples { below, ended, top }
 
 const launcher = top(1)
+const named = Signs { is_named: true }
 const listening = Signs { is_listening: true }
 
 type Story { line: Succession, now: Duration = 0s }
@@ -148,4 +149,37 @@ test "what a program leaves when it's told to stop isn't a successor" {
   story.line.expect_stop()
   story.expect_awaited([ended(launcher), top(2), below(top(2), 3)], [2])
   expect story.see([ended(top(2)), top(3)]) == :exited(0)
+}
+
+test "a name that turns up late settles a tie, or overturns a guess" {
+  var story = Story.new()
+  expect story.see([ended(launcher), top(2, each(Signs {}, listening)), top(3)]) is none
+  story.expect_awaited([top(2), top(3, named)], [3])
+  expect story.see([top(2), ended(top(3, named))]) == :exited(0)
+}
+
+test "workers of the same name don't displace their master, even when it crashes" {
+  var story = Story.new()
+  story.expect_awaited([ended(launcher), top(2, named), below(top(2), 3, named)], [2])
+  expect story.see([ended(top(2, named), :killed(11)), top(3, named)]) == :killed(11)
+}
+
+test "a launcher with the expected name can still hand over" {
+  var story = Story.new(trusts_lone_launcher: false)
+  story.expect_awaited([ended(top(1, named)), top(2)], [2])
+}
+
+test "a named program that the launcher collected has an unknown ending" {
+  var story = Story.new(trusts_lone_launcher: false)
+  story.expect_awaited([launcher, below(launcher, 2), below(launcher, 3, named)], [1])
+  story.expect_awaited([launcher, below(launcher, 2)], [1])
+  expect story.see([ended(launcher), top(2)]) == :unknown
+}
+
+test "restarts are followed, until the supervisor itself has to be stopped" {
+  var story = Story.new()
+  story.expect_awaited([ended(launcher), top(2), below(top(2), 3, named)], [3])
+  story.expect_awaited([top(2), below(top(2), 4, named)], [4])
+  story.line.expect_stop()
+  story.expect_awaited([top(2), below(top(2), 5, named)], [2])
 }

@@ -4,6 +4,7 @@ import sockets
 import unix
 import ./ending { Ending }
 import ./launch { Launch }
+import ./names { Names }
 import ./narrator { Narrator }
 import ./observer { Observer }
 import ./procfs
@@ -17,12 +18,17 @@ const steady_pause = 250ms
 // On a crowded machine the steady pause grows to this many times the length of a survey.
 const rest_ratio = 50
 
-pub data Wishes { settle: Duration, is_quiet: Bool }
+pub data Wishes { names: Names, settle: Duration, is_quiet: Bool }
 
 pub fn follow(edit launched: Launch, wishes: Wishes, signals: sockets.SignalQueue) -> Ending {
-  rules = Rules { settle: wishes.settle, trusts_lone_launcher: launched.is_only_child }
+  has_hints = not wishes.names.expected.is_empty()
+  rules = Rules {
+    settle: wishes.settle,
+    trusts_lone_launcher: launched.is_only_child and not has_hints,
+  }
+
   var line = Succession.new(rules, launched.id)
-  var lookout = Observer.new(launched), teller = Narrator.new(), mail = Relay.new()
+  var lookout = Observer.new(launched, wishes.names), teller = Narrator.new(), mail = Relay.new()
   loop {
     survey = lookout.survey(edit launched)
     conclusion = line.advance(survey)

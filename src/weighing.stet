@@ -77,7 +77,9 @@ fn without_latecomers(candidates: [Member]) -> List<Member> {
 // What set a leader apart from the best of the candidates that lost.
 pub fn reason(leader: Member, losers: [Member]) -> Reason {
   won = weight(leader)
-  lost = weight(losers.max_by(each => weight(each)) else return :no_rival)
+  lost = weight(
+    losers.max_by(each => weight(each)) else return if won.is_named { :named } else { :no_rival }
+  )
   if won.is_named != lost.is_named { return :named }
   if won.is_not_helper != lost.is_not_helper { return :not_a_helper }
   if won.is_listening != lost.is_listening { return :listening }

@@ -1,0 +1,40 @@
+#!/usr/bin/env python3
+"""Telling the real program from the others that a launcher starts."""
+import unittest
+
+from harness import UNKNOWN, Scene
+
+
+class Weighing(Scene):
+    def expect_picked(self, why):
+        self.expect_awaited("real", why)
+        self.release("real")
+        self.expect_exit(0)
+
+    def test_a_script_is_found_by_its_name(self):
+        self.program("app.pl")
+        self.launch("perl -w app.pl real 0 & ./job other 1 &", "--name", "app.pl")
+        self.expect_picked("has the expected name")
+        self.expect_log(f"left running: job[{self.pid('other')}]")
+
+    def test_helpers_are_not_awaited(self):
+        self.program("ssh-agent")
+        self.program("sidecar")
+        self.launch("./ssh-agent a 1 & ./job real 0 & ./sidecar b 1 &", "--helper", "sidecar")
+        self.expect_picked("the others are helpers")
+
+    def test_the_much_older_goes_first(self):
+        self.launch("./job real 0 & sleep 2.2; ./job late 0 &")
+        self.expect_awaited("real", "older than the others")
+
+    def test_a_launcher_with_another_name_is_not_the_program(self):
+        self.launch("exit 0", "--name", "app")
+        self.expect_exit(UNKNOWN)
+
+    def test_a_launcher_that_turns_into_the_named_program(self):
+        self.release("a")
+        self.launch("/bin/true; exec ./job a 4", "--name", "job")
+        self.expect_exit(4)
+
+
+unittest.main()
