@@ -6,6 +6,7 @@ import ./family { Family, Kin }
 import ./launch { Launch }
 import ./member { Member }
 import ./names { Names }
+import ./open_files { Listeners }
 import ./process { Pid }
 import ./procfs
 import ./succession { Survey }
@@ -16,7 +17,8 @@ pub fn Observer.new(launched: Launch, names: Names) -> Observer {
   Observer { family: Family.new(Process.pid(), launched.id, launched.is_only_child), names }
 }
 
-pub fn Observer.survey(edit self, edit launched: Launch) -> Survey {
+// A busy server has many open files, so those are only read when there's a choice to make.
+pub fn Observer.survey(edit self, edit launched: Launch, reads_open_files: Bool) -> Survey {
   // The order matters. A child is collected only after /proc is read, so that even one that lived
   // for an instant is seen. And it had ended before, so whatever it started is seen too.
   now = procfs.time_since_boot()
@@ -33,7 +35,19 @@ pub fn Observer.survey(edit self, edit launched: Launch) -> Survey {
   kin = @family.trace(table, _ => none)
   var collected = Map<Pid, Ending>()
   for pid in ended { collected[pid] = launched.collect(pid) }
-  Survey { now, members: kin.map(each => @describe(each, collected)) }
+  var members = kin.map(each => @describe(each, collected))
+  if reads_open_files and members.any(each => each.is_running()) {
+    listeners = procfs.listeners()
+    for edit each in members { add_open_files(edit each, listeners) }
+  }
+
+  Survey { now, members }
+}
+
+fn add_open_files(edit holder: Member, listeners: Listeners) {
+  descriptors = procfs.descriptors(holder.id.pid)
+  holder.signs.is_listening = descriptors.any(each => listeners.has(each))
+  holder.signs.holds_lock = descriptors.any(each => each.is_locked)
 }
 
 fn Observer.describe(self, kin: Kin, collected: Map<Pid, Ending>) -> Member {

@@ -2,6 +2,7 @@
 import error
 import io
 import unix
+import ./open_files { Descriptor, Listeners, Protocol }
 import ./process { Pid, Stat }
 
 // Every process that can be seen. They're read in order of number, so that a parent usually comes
@@ -21,6 +22,31 @@ pub fn stat(pid: Pid) -> Stat? {
 
 // This is empty if the process has ended.
 pub fn command_line(pid: Pid) -> List<u8> { read(pid, "/proc/{pid}/cmdline") else [] }
+
+// Stet's runtime doesn't let a program read the links in /proc/PID/fd, so this uses fdinfo.
+pub fn descriptors(pid: Pid) -> List<Descriptor> {
+  names = io.list_names("/proc/{pid}/fdinfo") catch e {
+    if is_out_of_sight(pid, e) { return [] } else { fail e }
+  }
+
+  names.filter_map(name => {
+    number = try name.to_int()
+    open_files.parse_descriptor(number, (try read(pid, "/proc/{pid}/fdinfo/{number}")).utf8_lossy())
+  })
+}
+
+// The listening sockets of the wrapper's own network namespace.
+pub fn listeners() -> Listeners {
+  pid = Process.pid()
+  var found = Listeners.new(io.read("/proc/{pid}/mountinfo").utf8_lossy())
+  for protocol in Protocol.all {
+    // A kernel may be built without IPv6.
+    sockets = read(pid, "/proc/{pid}/net/{protocol.name}") else continue
+    found.add_table(protocol, sockets.utf8_lossy())
+  }
+
+  found
+}
 
 fn read(pid: Pid, path: Path) -> List<u8>? {
   io.read(path) catch e {

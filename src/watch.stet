@@ -29,9 +29,11 @@ pub fn follow(edit launched: Launch, wishes: Wishes, signals: sockets.SignalQueu
 
   var line = Succession.new(rules, launched.id)
   var lookout = Observer.new(launched, wishes.names), teller = Narrator.new(), mail = Relay.new()
+  var is_unsettled = false
   loop {
-    survey = lookout.survey(edit launched)
+    survey = lookout.survey(edit launched, reads_open_files: is_unsettled)
     conclusion = line.advance(survey)
+    is_unsettled = line.is_unsettled()
     tell(wishes, teller.news(line))
     if conclusion is some(outcome) {
       tell(wishes, narrator.closing(line, outcome))
@@ -39,7 +41,7 @@ pub fn follow(edit launched: Launch, wishes: Wishes, signals: sockets.SignalQueu
     }
 
     for delivery in mail.deliveries(line.incumbents()) { send(delivery) }
-    receive(signals, edit mail, pause(line, effort: procfs.time_since_boot() - survey.now))
+    receive(signals, edit mail, pause(is_unsettled, effort: procfs.time_since_boot() - survey.now))
     if mail.is_stopping { line.expect_stop() }
   }
 }
@@ -62,8 +64,8 @@ fn send(delivery: Delivery) {
   }
 }
 
-fn pause(line: Succession, effort: Duration) -> Duration {
-  if line.is_unsettled() { unsettled_pause } else { max(steady_pause, effort * rest_ratio) }
+fn pause(is_unsettled: Bool, effort: Duration) -> Duration {
+  if is_unsettled { unsettled_pause } else { max(steady_pause, effort * rest_ratio) }
 }
 
 fn tell(wishes: Wishes, news: [Text]) {

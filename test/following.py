@@ -51,4 +51,4 @@ class Following(Scene):
         self.expect_log(f"waiting for x\ufffdresult: ok[{self.pid('a')}]")
 
 
-unittest.main()
+unittest.main(failfast=True)

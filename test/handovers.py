@@ -27,4 +27,4 @@ class Handovers(Scene):
         self.expect_log(f"left running: job[{self.pid('worker')}]")
 
 
-unittest.main()
+unittest.main(failfast=True)

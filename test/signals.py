@@ -50,4 +50,4 @@ class Signals(Scene):
         self.until(lambda: self.read("finished"))
 
 
-unittest.main()
+unittest.main(failfast=True)

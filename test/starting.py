@@ -28,4 +28,4 @@ class Starting(Scene):
         self.assertEqual(self.shell('"$0" --what true').returncode, 125)
 
 
-unittest.main()
+unittest.main(failfast=True)

@@ -2,7 +2,11 @@
 """Telling the real program from the others that a launcher starts."""
 import unittest
 
-from harness import UNKNOWN, Scene
+from harness import JOB, UNKNOWN, Scene
+
+
+def job_that(setup):
+    return JOB.replace("sub append", setup + ";\nsub append")
 
 
 class Weighing(Scene):
@@ -36,5 +40,24 @@ class Weighing(Scene):
         self.launch("/bin/true; exec ./job a 4", "--name", "job")
         self.expect_exit(4)
 
+    def test_a_tcp_server(self):
+        self.program("server", job_that(
+            "use IO::Socket; my $s = IO::Socket::INET->new(LocalAddr => '127.0.0.1', Listen => 1)"))
+        self.launch("./job other 1 & ./server real 0 &")
+        self.expect_picked("listens on a socket")
 
-unittest.main()
+    def test_a_server_under_a_shell_has_an_unknown_ending(self):
+        self.program("server", job_that(
+            "use IO::Socket; my $s = IO::Socket::UNIX->new(Local => 'socket', Listen => 1)"))
+        self.launch("(./server real 9; exit 0) &")
+        self.expect_awaited("real", "listens on a socket")
+        self.release("real")
+        self.expect_exit(UNKNOWN)
+
+    def test_the_holder_of_a_lock(self):
+        self.program("locker", job_that("open(my $lock, '>', 'lock'); flock($lock, 2)"))
+        self.launch("./job other 1 & ./locker real 0 &")
+        self.expect_picked("holds a file lock")
+
+
+unittest.main(failfast=True)
