@@ -31,7 +31,11 @@ pub fn Family.new(wrapper: Pid, launcher: Id, adopts_only_kin: Bool) -> Family {
 }
 
 // Finds the launch's processes in `table`. `token` says whether one has the marker or the pipe.
-pub fn Family.trace(edit self, table: [Stat], token: fn(Stat) -> Evidence?) -> List<Kin> {
+pub fn Family.trace<E>(
+  edit self,
+  table: [Stat],
+  token: fn(Stat) -> Evidence? fails E,
+) -> List<Kin> {
   suspects = table.filter(stat => @could_include(stat.id))
   var direct = Map<Id, Evidence>()
   for stat in suspects {

@@ -5,6 +5,7 @@ import system
 import ./ending { Ending }
 import ./process { Id, Pid }
 import ./procfs
+import ./tokens { Tokens }
 
 pub data CannotStart { exit_code: u8, reason: LogLine }
 
@@ -12,6 +13,7 @@ pub type Launch {
   pub readonly id: Id,
   // The wrapper has other children if a shell started some, and then turned into it by `exec`.
   pub readonly is_only_child: Bool,
+  pub tokens: Tokens,
   // This is none once the launcher's status has been collected.
   launcher: exec.ChildId?,
 }
@@ -21,12 +23,15 @@ pub fn Launch.start(program: Setting, arguments: [Text]) -> Launch {
   if Exec.adopt_orphans() is :failed(cause) { fail error.other("can't adopt orphans: {cause}") }
 
   is_only_child = running_orphans().is_empty() and ended_orphans().is_empty()
-  options = exec.Start {
+  var options = exec.Start {
     input: :inherit,
     output: :inherit,
     error: :inherit,
     passes_inherited_fds: true,
   }
+
+  given = Tokens.new()
+  given.add_to(edit options)
 
   // It's detached so that the work doesn't die with the wrapper.
   launcher = match exec.start_detached(exec.any_program(program, arguments), options) {
@@ -36,8 +41,9 @@ pub fn Launch.start(program: Setting, arguments: [Text]) -> Launch {
     :failed(cause) => fail CannotStart { exit_code: 126, reason: "{cause}" }
   }
 
+  given.close_write_end()
   stat = procfs.stat(Exec.pid(launcher)) else fail error.other("/proc doesn't show the launcher")
-  Launch { id: stat.id, is_only_child, launcher }
+  Launch { id: stat.id, is_only_child, tokens: given, launcher }
 }
 
 pub fn Launch.running_children(self) -> List<Pid> {

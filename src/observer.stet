@@ -7,11 +7,17 @@ import ./launch { Launch }
 import ./member { Member }
 import ./names { Names }
 import ./open_files { Listeners }
-import ./process { Pid }
+import ./process { Id, Pid, Stat }
 import ./procfs
 import ./succession { Survey }
+import ./tokens { Tokens }
 
-pub type Observer { family: Family, names: Names }
+pub type Observer {
+  family: Family,
+  names: Names,
+  // The processes that had no token. One is only searched again if it becomes another program.
+  searched: Map<Id, Stat> = Map(),
+}
 
 pub fn Observer.new(launched: Launch, names: Names) -> Observer {
   Observer { family: Family.new(Process.pid(), launched.id, launched.is_only_child), names }
@@ -32,7 +38,8 @@ pub fn Observer.survey(edit self, edit launched: Launch, reads_open_files: Bool)
     }
   }
 
-  kin = @family.trace(table, _ => none)
+  launched.tokens.check_pipe()
+  kin = @find_kin(table, launched.tokens)
   var collected = Map<Pid, Ending>()
   for pid in ended { collected[pid] = launched.collect(pid) }
   var members = kin.map(each => @describe(each, collected))
@@ -42,6 +49,19 @@ pub fn Observer.survey(edit self, edit launched: Launch, reads_open_files: Bool)
   }
 
   Survey { now, members }
+}
+
+fn Observer.find_kin(edit self, table: [Stat], given: Tokens) -> List<Kin> {
+  earlier = replace(edit @searched, Map())
+  var searched = Map<Id, Stat>()
+  kin = @family.trace(table, stat => {
+    searched[stat.id] = stat
+    is_unchanged = earlier.get(stat.id) is some(was) and was.is_same_program(stat)
+    if is_unchanged { none } else { given.found_on(stat.id.pid) }
+  })
+
+  @searched = searched
+  kin
 }
 
 fn add_open_files(edit holder: Member, listeners: Listeners) {

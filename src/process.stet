@@ -27,6 +27,10 @@ pub data Stat {
   environment_span: (u64, u64) = (0, 0),
 }
 
+pub fn Stat.is_same_program(self, later: Stat) -> Bool {
+  @name == later.name and @environment_span == later.environment_span
+}
+
 pub fn parse_stat(line: [u8]) -> Stat? {
   // A process chooses its own name, which can have spaces and parentheses in it.
   (head, tail) = line.cut_last(')')

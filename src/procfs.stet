@@ -20,8 +20,9 @@ pub fn stat(pid: Pid) -> Stat? {
   if found.is_zombie and found.parent == 0 { none } else { found }
 }
 
-// This is empty if the process has ended.
+// These two are empty if the process has ended or is hidden.
 pub fn command_line(pid: Pid) -> List<u8> { read(pid, "/proc/{pid}/cmdline") else [] }
+pub fn environment(pid: Pid) -> List<u8> { read(pid, "/proc/{pid}/environ") else [] }
 
 // Stet's runtime doesn't let a program read the links in /proc/PID/fd, so this uses fdinfo.
 pub fn descriptors(pid: Pid) -> List<Descriptor> {
@@ -56,7 +57,10 @@ fn read(pid: Pid, path: Path) -> List<u8>? {
 
 // Any other failure has to be reported, or a process that's running would be taken to have ended.
 fn is_out_of_sight(pid: Pid, failure: io.Error) -> Bool {
-  failure.reason is :missing | :denied or not Process.is_alive(pid)
+  if failure.reason is :missing | :denied { return true }
+
+  // ESRCH also comes from a process that's there but has no memory, as a zombie or a kernel thread.
+  FileInfo.take_cause(failure.reason)?.name() == "ESRCH" or not Process.is_alive(pid)
 }
 
 pub fn time_since_boot() -> Duration { 1us * (Process.read_clock(:since_boot) / 1000) }

@@ -27,5 +27,14 @@ class Starting(Scene):
         self.assertEqual(self.shell('"$0"').returncode, 125)
         self.assertEqual(self.shell('"$0" --what true').returncode, 125)
 
+    def test_the_callers_descriptors_are_passed_on(self):
+        for numbers in ["7", "3", "3 4 9", "4"]:
+            opens = " ".join(f"{number}>out{number}" for number in numbers.split())
+            run = self.shell(f""" "$0" sh -c 'for n in {numbers}; do echo $n >&$n; done' {opens}""")
+            self.assertEqual(run.returncode, 0, run.stderr)
+            for number in numbers.split():
+                self.assertEqual(self.read("out" + number), number + "\n")
+        self.assertEqual(self.shell(""" "$0" sh -c 'echo >&3' 3>/dev/null""").returncode, 0)
+
 
 unittest.main(failfast=True)
