@@ -2,6 +2,7 @@
 // the launch after another, and never touches the system itself.
 import ./ending { Ending }
 import ./member { Member }
+import ./pid_file { PidFile, Reading }
 import ./process { Id }
 import ./roster { Roster }
 import ./weighing { Reason }
@@ -11,6 +12,7 @@ pub data Rules {
   settle: Duration,
   // Whether a launcher that had no children can be taken for the program itself.
   trusts_lone_launcher: Bool = true,
+  pid_file_names: List<Text> = [],
 }
 
 // A supervisor is an ancestor that has outlived the program. It's awaited because it may start
@@ -21,18 +23,20 @@ pub type Role = launcher | program(Reason) | supervisor
 pub data Stage { role: Role, began: Duration, awaited: List<Id> }
 
 // Why the ending of the work is unknown.
-pub table Doubt | description: Str {
-  no_program    | "no real program was found, and the launcher's status doesn't speak for one"
-  unobserved    | "only the parent of the real program could see it"
+pub table Doubt  | description: Str {
+  no_program     | "no real program was found, and the launcher's status doesn't speak for one"
+  unobserved     | "only the parent of the real program could see it"
+  missed_program | "a pid file named a process that ended unseen"
 }
 
-// One look at the launch.
-pub data Survey { now: Duration, members: List<Member> }
+// One look at the launch, with a reading for each pid file.
+pub data Survey { now: Duration, members: List<Member>, readings: List<Reading> = [] }
 
 pub type Succession {
   rules: Rules,
   pub readonly launcher: Id,
   pub readonly roster: Roster = Roster.new(),
+  pub readonly pid_files: List<PidFile>,
   pub readonly stage: Stage,
   pub readonly past_stages: List<Stage> = [],
   // The processes whose endings make up the ending of the work.
@@ -45,13 +49,16 @@ pub type Succession {
   spent: Set<Id> = Set(),
   // Those that lost to the program. They don't become its successors just by outliving it.
   passed_over: Set<Id> = Set(),
+  // Who the pid files named when they were last obeyed.
+  followed_holders: List<Id> = [],
   is_stopping: Bool = false,
 }
 
 // The first survey has to include the launcher.
 pub fn Succession.new(rules: Rules, launcher: Id) -> Succession {
   stage = Stage { role: :launcher, began: launcher.started(), awaited: [launcher] }
-  Succession { rules, launcher, stage, on_record: Set.of([launcher]) }
+  pid_files = rules.pid_file_names.map(name => PidFile.new(name))
+  Succession { rules, launcher, pid_files, stage, on_record: Set.of([launcher]) }
 }
 
 // Takes in a survey, and returns how the work ended if there's nothing more to wait for.
@@ -62,6 +69,9 @@ pub fn Succession.advance(edit self, survey: Survey) -> Ending? {
 
   now = survey.now
   @roster.update(now, survey.members)
+  kin = @roster.members.keys()
+  for at, reading in survey.readings { @pid_files[at].update(reading, now, kin) }
+
   if @stage.role is not :launcher { @reconsider(now) }
   departed = @departed()
   if departed.is_empty() {
@@ -97,7 +107,7 @@ fn Succession.departed(self) -> List<Member> {
 
 fn Succession.conclusion(self) -> Ending? {
   if not @incumbents().is_empty() or @is_unsettled() { return none }
-  @combined_ending()
+  if @doubt() is none { @combined_ending() } else { :unknown }
 }
 
 fn Succession.combined_ending(self) -> Ending {
@@ -107,16 +117,38 @@ fn Succession.combined_ending(self) -> Ending {
 // Ask this once `advance` has returned an ending.
 pub fn Succession.doubt(self) -> Doubt? {
   if @answerable.is_empty() { return :no_program }
-  if @combined_ending() is :unknown { :unobserved } else { none }
+  match @combined_ending() {
+    :unknown => :unobserved
+    :exited(0) if @pid_files.any(file => file.verdict is :never_seen(_)) => :missed_program
+    else => none
+  }
 }
 
-// A guess gives way as soon as a process with the expected name turns up.
+// A guess gives way as soon as a pid file or the expected name points to a process.
 fn Succession.reconsider(edit self, now: Duration) {
+  if @has_new_holders()
+      and not @roster.get_all(@holders()).any(each => @is_unwanted_restart(each)) {
+    return @follow_holders(now)
+  }
+
   if @stage.role is :program(_) and @stage.awaited.any(id => @identified.has(id)) { return }
   named = @roster.running().filter(each => each.signs.is_named and @may_take_over(each))
   if named.is_empty() { return }
   @answerable.clear()
   @elect(now, named, alongside: [])
+}
+
+fn Succession.holders(self) -> List<Id> {
+  Set.of(@pid_files.filter_map(file => file.holder)).keys()
+}
+
+fn Succession.has_new_holders(self) -> Bool { @holders() != @followed_holders }
+
+// The user named each of the files, so their holders aren't weighed against each other.
+fn Succession.follow_holders(edit self, now: Duration) {
+  @followed_holders = @holders()
+  @answerable.clear()
+  @appoint(now, @roster.get_all(@followed_holders), :pid_file, alongside: [])
 }
 
 fn Succession.may_take_over(self, process: Member) -> Bool {
@@ -131,6 +163,8 @@ fn Succession.is_unwanted_restart(self, process: Member) -> Bool {
 
 fn Succession.fill_vacancy(edit self, now: Duration, departed: [Member]) {
   @spent.extend(departed.map(each => each.id))
+  if @stage.role is :launcher and @has_new_holders() { return @follow_holders(now) }
+
   candidates = if @stage.role is :launcher { @first_candidates() } else { @heirs(departed) }
   if not candidates.is_empty() {
     // A successor only answers for those that were seen to end well.
@@ -177,29 +211,41 @@ fn Succession.elect(edit self, now: Duration, candidates: [Member], alongside: [
   require not candidates.is_empty()
 
   winners = weighing.leaders(candidates)
-  elected = winners.map(each => each.id).sorted()
+  elected = Set.of(winners.map(each => each.id))
   reason = weighing.reason(winners[0], candidates.filter(each => not elected.has(each.id)))
-  @pass_over_rivals_of(winners)
-  @answerable += elected
-  if winners[0].signs.is_named { @identified.extend(elected) }
-  @spent.retain(id => not elected.has(id))
-  @begin(Stage { role: :program(reason), began: now, awaited: alongside + elected })
+  @appoint(now, winners, reason, alongside)
 }
 
-fn Succession.pass_over_rivals_of(edit self, winners: [Member]) {
+fn Succession.appoint(
+  edit self,
+  now: Duration,
+  winners: [Member],
+  reason: Reason,
+  alongside: [Id],
+) {
   for id, other in @roster.members {
-    if other.depth == 0 and not winners.any(winner => may_follow(other, winner)) {
+    if other.depth == 0 and not winners.any(winner => may_follow(other, winner, reason)) {
       @passed_over.add(id)
     }
   }
+
+  ids = winners.map(each => each.id).sorted()
+  @answerable += ids
+  if reason is :pid_file or winners.all(each => each.signs.is_named) { @identified.extend(ids) }
+
+  // The launcher may be picked after it has ended, and then it too may have a successor.
+  @spent.retain(id => not ids.has(id))
+  @begin(Stage { role: :program(reason), began: now, awaited: alongside + ids })
 }
 
-fn may_follow(other: Member, winner: Member) -> Bool {
+fn may_follow(other: Member, winner: Member, reason: Reason) -> Bool {
   // A winner that has already gone may have been one more launcher, and started the other.
   if winner.has_stepped_aside() and winner.id < other.id { return true }
 
   // Age decides who goes first, but is too weak a reason to stop waiting for the younger.
-  other.is_running() and weighing.weight(other) == weighing.weight(winner)
+  reason is not :pid_file
+    and other.is_running()
+    and weighing.weight(other) == weighing.weight(winner)
 }
 
 fn Succession.begin(edit self, take stage: Stage) {
@@ -209,8 +255,9 @@ fn Succession.begin(edit self, take stage: Stage) {
 
 // A service may start millions of processes in its life, so those that can't matter are dropped.
 fn Succession.forget_ended_before(edit self, time: Duration) {
+  holders = @holders()
   for each in @roster.members.values() {
-    may_be_picked = @stage.role is :launcher and not is_errand(each)
+    may_be_picked = holders.has(each.id) or (@stage.role is :launcher and not is_errand(each))
     if may_be_picked or @on_record.has(each.id) { continue }
     if @roster.ended_before(each.id, time) {
       @roster.forget(each.id)

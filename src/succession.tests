@@ -1,3 +1,4 @@
+import system
 import ./member { Signs }
 import ./samples { below, ended, top }
 
@@ -5,16 +6,25 @@ const launcher = top(1)
 const named = Signs { is_named: true }
 const listening = Signs { is_listening: true }
 
-type Story { line: Succession, now: Duration = 0s }
+type Story {
+  line: Succession,
+  now: Duration = 0s,
+  reading: Reading = Reading { contents: :nothing },
+}
 
 fn Story.new(trusts_lone_launcher: Bool = true) -> Story {
-  Story { line: Succession.new(Rules { settle: 500ms, trusts_lone_launcher }, launcher.id) }
+  rules = Rules { settle: 500ms, trusts_lone_launcher, pid_file_names: ["pid"] }
+  Story { line: Succession.new(rules, launcher.id) }
+}
+
+fn Story.write_pid_file(edit self, pid: Int) {
+  @reading.contents = :number(pid, system.FileTime.from_seconds(@now.seconds()))
 }
 
 // Takes one survey, a tenth of a second after the last.
 fn Story.glimpse(edit self, members: [Member]) -> Ending? {
   @now += 100ms
-  @line.advance(Survey { now: @now, members })
+  @line.advance(Survey { now: @now, members, readings: [@reading] })
 }
 
 // Sees these processes, and then nothing changes for three seconds.
@@ -182,4 +192,37 @@ test "restarts are followed, until the supervisor itself has to be stopped" {
   story.expect_awaited([top(2), below(top(2), 4, named)], [4])
   story.line.expect_stop()
   story.expect_awaited([top(2), below(top(2), 5, named)], [2])
+}
+
+test "a pid file outweighs every other sign" {
+  var story = Story.new()
+  story.write_pid_file(3)
+  story.expect_awaited([ended(launcher), top(2, named), top(3), top(4)], [3])
+  expect story.see([top(2, named), ended(top(3)), top(4)]) == :exited(0)
+}
+
+test "a rewritten pid file is a handover, which may be taken back" {
+  var story = Story.new()
+  story.write_pid_file(2)
+  story.expect_awaited([ended(launcher), top(2)], [2])
+  for pid in [3, 2] {
+    story.write_pid_file(pid)
+    story.expect_awaited([top(2), below(top(2), 3)], [pid])
+  }
+
+  expect story.see([ended(top(2))]) == :exited(0)
+}
+
+test "a pid file that names the parent of a daemon doesn't end the wait" {
+  var story = Story.new()
+  story.write_pid_file(2)
+  story.expect_awaited([ended(launcher), ended(top(2)), top(3)], [3])
+}
+
+test "a process that a pid file named, and that was never seen, casts doubt on a success" {
+  var story = Story.new()
+  story.write_pid_file(9)
+  story.expect_awaited([ended(launcher), top(2)], [2])
+  expect story.see([ended(top(2))]) == :unknown
+  expect story.line.doubt() == :missed_program
 }
