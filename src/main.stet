@@ -5,6 +5,7 @@ import sockets
 import unix
 import ./launch { Launch }
 import ./names { Names }
+import ./pid_source { PidSource }
 import ./relay
 import ./watch
 
@@ -14,10 +15,11 @@ const own_failure_exit_code: u8 = 125
 data Options {
   launcher: cli.Setting,
   arguments: cli.Rest,
-  name: List<Name>,        // what the real program is called
-  helper: List<Name>,      // a program that only runs beside the real one
-  settle: Settle = 500ms,  // how long a successor has to appear, after an awaited process ends
-  quiet: Bool,             // don't tell the succession on standard error
+  pid_file: List<cli.File>,  // where the launch writes the real program's process number
+  name: List<Name>,          // what the real program is called
+  helper: List<Name>,        // a program that only runs beside the real one
+  settle: Settle = 500ms,    // how long a successor has to appear, after an awaited process ends
+  quiet: Bool,               // don't tell the succession on standard error
 }
 
 type Name = Text where not it.is_empty() and not it.contains("/"), "takes a name with no folder"
@@ -26,6 +28,7 @@ type Settle = Duration where it >= 0s, "can't be negative"
 Options is cli.Cli {
   launcher as "LAUNCHER",
   arguments as "ARGUMENT",
+  pid_file as "-p --pid-file FILE",
   name as "-n --name NAME",
   helper as "--helper NAME",
   quiet as "-q --quiet"
@@ -33,6 +36,7 @@ Options is cli.Cli {
 
 fn run(options: Options, signals: sockets.SignalQueue) -> u8 {
   wishes = watch.Wishes {
+    pid_sources: options.pid_file.map(file => PidSource.new(file.text(), file.path())),
     names: Names { expected: options.name, helpers: options.helper },
     settle: options.settle,
     is_quiet: options.quiet,

@@ -3,6 +3,7 @@ import printf
 import unix
 import ./ending { Ending }
 import ./member { Member }
+import ./pid_file { PidFile }
 import ./process { Id }
 import ./succession { Stage, Succession }
 
@@ -10,6 +11,8 @@ pub type Narrator {
   stages_told: Size = 0,
   introduced: Set<Id> = Set(),
   endings_told: Map<Id, Ending> = Map(),
+  // The last thing said against each pid file, by its position.
+  objections_told: Map<Int, Text> = Map(),
 }
 
 pub fn Narrator.new() -> Narrator { Narrator {} }
@@ -17,6 +20,7 @@ pub fn Narrator.new() -> Narrator { Narrator {} }
 // What has happened since the last call.
 pub fn Narrator.news(edit self, line: Succession) -> List<Text> {
   var news = @new_endings(line)
+  news += @new_objections(line.pid_files)
   for stage in line.stages_from(@stages_told) {
     news.push(describe_stage(stage, line.roster.get_all(stage.awaited)))
     @stages_told += 1
@@ -40,10 +44,36 @@ fn Narrator.new_endings(edit self, line: Succession) -> List<Text> {
   news
 }
 
+fn Narrator.new_objections(edit self, files: [PidFile]) -> List<Text> {
+  var news = List<Text>()
+  for at, file in files {
+    if objection(file) is some(why) and @objections_told.get(at) != why {
+      @objections_told[at] = why
+      news.push("ignoring {printf.replace_control_chars(file.name)}: {why}")
+    }
+  }
+
+  news
+}
+
+fn objection(file: PidFile) -> Text? {
+  match file.verdict {
+    :unwritten | :accepted(_) => none
+    :stale => "it's from before this launch"
+    :unreadable => "it can't be read"
+    :malformed => "it doesn't hold a process number"
+    :stranger(pid) => "no evidence that process {pid} belongs to this launch"
+    :never_seen(pid) => "process {pid} isn't running, and wasn't seen in this launch"
+  }
+}
+
 pub fn closing(line: Succession, outcome: Ending) -> List<Text> {
   leftovers = line.roster.running().map(each => "left running: {label(each)}")
   why = if line.doubt() is some(doubt) { " ({doubt.description})" } else { "" }
-  leftovers + ["result: {describe_ending(outcome)}{why}"]
+  unwritten = line.pid_files
+    .filter(file => file.verdict is :unwritten)
+    .map(file => "{printf.replace_control_chars(file.name)} was never written")
+  unwritten + leftovers + ["result: {describe_ending(outcome)}{why}"]
 }
 
 fn describe_stage(stage: Stage, awaited: [Member]) -> Text {

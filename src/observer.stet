@@ -7,6 +7,8 @@ import ./launch { Launch }
 import ./member { Member }
 import ./names { Names }
 import ./open_files { Listeners }
+import ./pid_file { Contents, Reading }
+import ./pid_source { PidSource }
 import ./process { Id, Pid, Stat }
 import ./procfs
 import ./succession { Survey }
@@ -15,17 +17,25 @@ import ./tokens { Tokens }
 pub type Observer {
   family: Family,
   names: Names,
+  pid_sources: List<PidSource>,
   // The processes that had no token. One is only searched again if it becomes another program.
   searched: Map<Id, Stat> = Map(),
 }
 
-pub fn Observer.new(launched: Launch, names: Names) -> Observer {
-  Observer { family: Family.new(Process.pid(), launched.id, launched.is_only_child), names }
+pub fn Observer.new(launched: Launch, names: Names, pid_sources: [PidSource]) -> Observer {
+  Observer {
+    family: Family.new(Process.pid(), launched.id, launched.is_only_child),
+    names,
+    pid_sources,
+  }
 }
 
 // A busy server has many open files, so those are only read when there's a choice to make.
 pub fn Observer.survey(edit self, edit launched: Launch, reads_open_files: Bool) -> Survey {
-  // The order matters. A child is collected only after /proc is read, so that even one that lived
+  // These come first, so that any process that they name has started by the time /proc is read.
+  contents = @pid_sources.map(source => source.read())
+
+  // A child is collected only after /proc is read, so that even one that lived
   // for an instant is seen. And it had ended before, so whatever it started is seen too.
   now = procfs.time_since_boot()
   running = launched.running_children()
@@ -48,7 +58,12 @@ pub fn Observer.survey(edit self, edit launched: Launch, reads_open_files: Bool)
     for edit each in members { add_open_files(edit each, listeners) }
   }
 
-  Survey { now, members }
+  Survey { now, members, readings: contents.map(each => with_owner(each, table)) }
+}
+
+fn with_owner(contents: Contents, table: [Stat]) -> Reading {
+  :number(pid, _) = contents else return Reading { contents }
+  Reading { contents, owner: table.first_where(stat => stat.id.pid == pid)?.id }
 }
 
 fn Observer.find_kin(edit self, table: [Stat], given: Tokens) -> List<Kin> {

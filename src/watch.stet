@@ -7,6 +7,7 @@ import ./launch { Launch }
 import ./names { Names }
 import ./narrator { Narrator }
 import ./observer { Observer }
+import ./pid_source { PidSource }
 import ./procfs
 import ./relay { Delivery, Relay }
 import ./succession { Rules, Succession }
@@ -18,17 +19,20 @@ const steady_pause = 250ms
 // On a crowded machine the steady pause grows to this many times the length of a survey.
 const rest_ratio = 50
 
-pub data Wishes { names: Names, settle: Duration, is_quiet: Bool }
+pub data Wishes { pid_sources: List<PidSource>, names: Names, settle: Duration, is_quiet: Bool }
 
 pub fn follow(edit launched: Launch, wishes: Wishes, signals: sockets.SignalQueue) -> Ending {
-  has_hints = not wishes.names.expected.is_empty()
+  has_hints = not wishes.names.expected.is_empty() or not wishes.pid_sources.is_empty()
   rules = Rules {
     settle: wishes.settle,
     trusts_lone_launcher: launched.is_only_child and not has_hints,
+    pid_file_names: wishes.pid_sources.map(source => source.name),
   }
 
   var line = Succession.new(rules, launched.id)
-  var lookout = Observer.new(launched, wishes.names), teller = Narrator.new(), mail = Relay.new()
+  var lookout = Observer.new(launched, wishes.names, wishes.pid_sources)
+  var teller = Narrator.new()
+  var mail = Relay.new()
   var is_unsettled = false
   loop {
     survey = lookout.survey(edit launched, reads_open_files: is_unsettled)

@@ -1,0 +1,65 @@
+#!/usr/bin/env python3
+"""Files that name the real program, or claim to."""
+import os
+import signal
+import unittest
+
+from harness import UNKNOWN, Scene
+
+
+class PidFiles(Scene):
+    def test_a_stale_file_is_ignored_until_it_is_rewritten(self):
+        self.write("pid", f"{os.getpid()}\n")
+        self.launch("./job other 1 & ./job real 0 &", "--pid-file", "pid")
+        self.expect_log("ignoring pid: it's from before this launch")
+        self.expect_log("tie")
+        self.write("pid", f"{self.pid('real')}\n")
+        self.expect_awaited("real", "named in a pid file")
+        self.release("real")
+        self.expect_exit(0)
+
+    def test_a_stranger_is_neither_awaited_nor_signaled(self):
+        self.launch("./job real 0 & ./job gate 0; cp stranger.up pid", "-p", "pid")
+        self.pid("gate")
+        stranger = self.spawn("./job", "stranger", "0")
+        self.pid("stranger")
+        self.release("gate")
+        self.expect_log(f"ignoring pid: no evidence that process {stranger.pid} belongs")
+        self.expect_awaited("real", "no other candidate")
+        self.wrapper.terminate()
+        self.expect_exit(143)
+        self.assertIsNone(stranger.poll())
+
+    def test_signals_follow_a_handover_while_the_old_program_lives(self):
+        self.launch("(./job new 0 & exec ./job old 0) & echo $! > pid", "-p", "pid")
+        self.expect_awaited("old")
+        self.write("pid.new", f"{self.pid('new')}\n")
+        (self.folder / "pid.new").rename(self.folder / "pid")
+        self.expect_awaited("new")
+        self.wrapper.send_signal(signal.SIGUSR1)
+        self.expect_awaited("old", "may start the program again")
+        self.release("old")
+        self.expect_exit(128 + signal.SIGUSR1)
+
+    def test_the_holders_of_two_files_are_both_awaited(self):
+        self.launch("mkdir run; ./job run/a 0 & ./job b 3 &", "-p", "run/a.up", "-p", "b.up")
+        self.expect_log("tie")
+        self.release("run/a")
+        self.expect_still_waiting()
+        self.release("b")
+        self.expect_exit(3)
+
+    def test_a_program_that_the_launcher_collected_has_an_unknown_ending(self):
+        self.launch("sh -c 'exit 9' & echo $! > pid; wait; exit 0", "-p", "pid")
+        self.expect_exit(UNKNOWN)
+
+    def test_files_that_name_nobody(self):
+        self.launch("mkfifo fifo; echo -1 > junk; sh -c 'sleep 0.5; exit 7' &",
+                    "-p", "fifo", "-p", "junk", "-p", "absent")
+        self.expect_exit(7)
+        self.expect_log("ignoring fifo: it can't be read")
+        self.expect_log("ignoring junk: it doesn't hold a process number")
+        self.expect_log("absent was never written")
+
+
+unittest.main(failfast=True)
