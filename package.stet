@@ -4,5 +4,6 @@ stet 55 sha384:26ddffcae810c9e652173bd82c143449b901fbec22662ef3d37be99e9c436ea6b
 limits src/main.stet
   may run anything
   may read /proc, each $--pid-file
+  may edit $--report
   only src/launch may use exec.any_program
   only src/watch may use ProcessControl

@@ -7,6 +7,7 @@ import ./launch { Launch }
 import ./names { Names }
 import ./pid_source { PidSource }
 import ./relay
+import ./report
 import ./watch
 
 const own_failure_exit_code: u8 = 125
@@ -19,6 +20,7 @@ data Options {
   name: List<Name>,          // what the real program is called
   helper: List<Name>,        // a program that only runs beside the real one
   settle: Settle = 500ms,    // how long a successor has to appear, after an awaited process ends
+  report: cli.File?,         // keep a report in JSON here
   quiet: Bool,               // don't tell the succession on standard error
 }
 
@@ -40,7 +42,11 @@ fn run(options: Options, signals: sockets.SignalQueue) -> u8 {
     names: Names { expected: options.name, helpers: options.helper },
     settle: options.settle,
     is_quiet: options.quiet,
+    report_file: options.report?.path(),
   }
+
+  // This finds a bad path before anything runs, and does away with an earlier run's result.
+  if wishes.report_file is some(path) { io.save(path, report.before_launch()) }
 
   var launched = Launch.start(options.launcher.setting(), options.arguments.texts())
   watch.follow(edit launched, wishes, signals).exit_code()

@@ -81,7 +81,7 @@ fn describe_stage(stage: Stage, awaited: [Member]) -> Text {
   match stage.role {
     :launcher => "launched {who}"
     :supervisor => "waiting for {who}: may start the program again"
-    :program(_) if awaited.size > 1 => "tie, so waiting for all of {who}"
+    :program(_) if stage.is_tie() => "tie, so waiting for all of {who}"
     :program(reason) => "waiting for {who}: {reason.description}; {awaited[0].evidence.description}"
   }
 }

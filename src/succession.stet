@@ -22,6 +22,8 @@ pub type Role = launcher | program(Reason) | supervisor
 // A stretch of time in which the same processes are awaited.
 pub data Stage { role: Role, began: Duration, awaited: List<Id> }
 
+pub fn Stage.is_tie(self) -> Bool { @role is :program(_) and @awaited.size > 1 }
+
 // Why the ending of the work is unknown.
 pub table Doubt  | description: Str {
   no_program     | "no real program was found, and the launcher's status doesn't speak for one"

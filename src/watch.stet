@@ -10,6 +10,7 @@ import ./observer { Observer }
 import ./pid_source { PidSource }
 import ./procfs
 import ./relay { Delivery, Relay }
+import ./report
 import ./succession { Rules, Succession }
 
 // SIGCHLD says when one of the wrapper's children ends. Everything else has to be looked for.
@@ -19,7 +20,13 @@ const steady_pause = 250ms
 // On a crowded machine the steady pause grows to this many times the length of a survey.
 const rest_ratio = 50
 
-pub data Wishes { pid_sources: List<PidSource>, names: Names, settle: Duration, is_quiet: Bool }
+pub data Wishes {
+  pid_sources: List<PidSource>,
+  names: Names,
+  settle: Duration,
+  is_quiet: Bool,
+  report_file: Path?,
+}
 
 pub fn follow(edit launched: Launch, wishes: Wishes, signals: sockets.SignalQueue) -> Ending {
   has_hints = not wishes.names.expected.is_empty() or not wishes.pid_sources.is_empty()
@@ -38,10 +45,17 @@ pub fn follow(edit launched: Launch, wishes: Wishes, signals: sockets.SignalQueu
     survey = lookout.survey(edit launched, reads_open_files: is_unsettled)
     conclusion = line.advance(survey)
     is_unsettled = line.is_unsettled()
-    tell(wishes, teller.news(line))
+    news = teller.news(line)
+    tell(wishes, news)
     if conclusion is some(outcome) {
       tell(wishes, narrator.closing(line, outcome))
+      save_report(wishes, line, outcome)
       return outcome
+    }
+
+    // A full disk is no reason to stop waiting. It's only a failure if the last save meets it.
+    if not news.is_empty() {
+      save_report(wishes, line, none) catch e { io.print_error("waitreal: {e}") }
     }
 
     for delivery in mail.deliveries(line.incumbents()) { send(delivery) }
@@ -70,6 +84,10 @@ fn send(delivery: Delivery) {
 
 fn pause(is_unsettled: Bool, effort: Duration) -> Duration {
   if is_unsettled { unsettled_pause } else { max(steady_pause, effort * rest_ratio) }
+}
+
+fn save_report(wishes: Wishes, line: Succession, outcome: Ending?) {
+  if wishes.report_file is some(path) { io.save(path, report.render(line, outcome)) }
 }
 
 fn tell(wishes: Wishes, news: [Text]) {

@@ -1,0 +1,89 @@
+// The succession as JSON, for a scheduler to read.
+import json { Json }
+import ./ending { Ending }
+import ./member { Member }
+import ./pid_file { Verdict }
+import ./succession { Role, Stage, Succession }
+
+data Report is Json {
+  succession: List<StageEntry> = [],
+  pid_files: List<PidFileEntry> = [],
+  // These two are left out until the wait is over.
+  left_running: List<ProcessEntry>? = none,
+  result: EndingEntry? = none,
+}
+
+data StageEntry {
+  role: Text,
+  after_ms: Int,
+  reason: Text?,
+  is_tie: Bool,
+  processes: List<ProcessEntry>,
+}
+
+data ProcessEntry { pid: Int, name: Text, evidence: Text, ending: EndingEntry? }
+data EndingEntry { status: Text, code: Int? = none, signal: Int? = none, why: Text? = none }
+data PidFileEntry { file: Text, verdict: Text, accepted_pid: Int? }
+
+pub fn before_launch() -> Text { json.encode(Report {}) + "\n" }
+
+pub fn render(line: Succession, outcome: Ending?) -> Text {
+  var report = Report {
+    succession: line.stages_from(0).map(stage => stage_entry(line, stage)),
+    pid_files: line.pid_files.map(file => PidFileEntry {
+      file: file.name,
+      verdict: verdict_name(file.verdict),
+      accepted_pid: file.holder?.pid,
+    }),
+  }
+
+  if outcome is some(how) {
+    report.left_running = line.roster.running().map(each => process_entry(each))
+    report.result = EndingEntry { ..ending_entry(how), why: line.doubt()?.name }
+  }
+
+  json.encode(report) + "\n"
+}
+
+fn stage_entry(line: Succession, stage: Stage) -> StageEntry {
+  StageEntry {
+    role: role_name(stage.role),
+    after_ms: (stage.began - line.launcher.started()).ms(),
+    reason: if stage.role is :program(reason) { reason.name } else { none },
+    is_tie: stage.is_tie(),
+    processes: stage.awaited.map(id => process_entry(line.roster.get(id))),
+  }
+}
+
+fn process_entry(process: Member) -> ProcessEntry {
+  ProcessEntry {
+    pid: process.id.pid,
+    name: process.name,
+    evidence: process.evidence.name,
+    ending: process.ending.map(how => ending_entry(how)),
+  }
+}
+
+fn ending_entry(how: Ending) -> EndingEntry {
+  match how {
+    :exited(code) => EndingEntry { status: "exited", code }
+    :killed(signal) => EndingEntry { status: "killed", signal }
+    :unknown => EndingEntry { status: "unknown" }
+  }
+}
+
+table role_name(role: Role) -> Str {
+  :launcher   => "launcher"
+  :program(_) => "program"
+  :supervisor => "supervisor"
+}
+
+table verdict_name(verdict: Verdict) -> Str {
+  :unwritten     => "unwritten"
+  :stale         => "stale"
+  :unreadable    => "unreadable"
+  :malformed     => "malformed"
+  :stranger(_)   => "stranger"
+  :never_seen(_) => "never_seen"
+  :accepted(_)   => "accepted"
+}

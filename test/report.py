@@ -1,0 +1,47 @@
+#!/usr/bin/env python3
+"""The report in JSON."""
+import json
+import unittest
+from unittest.mock import ANY
+
+from harness import UNKNOWN, Scene
+
+
+class Report(Scene):
+    def report(self):
+        return json.loads(self.read("report"))
+
+    def process(self, tag, name, ending):
+        return {"pid": self.pid(tag), "name": name, "evidence": "descent", "ending": ending}
+
+    def test_it_is_kept_up_to_date(self):
+        self.launch("echo $$ > sh.up; ./job a 7 & ./job b 0 &", "--report", "report", "-p", "a.up")
+        self.until(lambda: "program" in self.read("report"))
+        self.assertNotIn("result", self.report())
+        self.release("a")
+        self.expect_exit(7)
+        failure = {"status": "exited", "code": 7}
+        self.assertEqual(self.report(), {
+            "succession": [
+                {"role": "launcher", "after_ms": 0, "is_tie": False,
+                 "processes": [self.process("sh", "sh", {"status": "exited", "code": 0})]},
+                {"role": "program", "after_ms": ANY, "reason": "pid_file", "is_tie": False,
+                 "processes": [self.process("a", "job", failure)]},
+            ],
+            "pid_files": [{"file": "a.up", "verdict": "accepted", "accepted_pid": self.pid("a")}],
+            "left_running": [{"pid": self.pid("b"), "name": "job", "evidence": "descent"}],
+            "result": failure,
+        })
+
+    def test_an_unknown_ending_has_no_code(self):
+        self.launch("/bin/false & wait", "--report", "report")
+        self.expect_exit(UNKNOWN)
+        self.assertEqual(self.report()["result"], {"status": "unknown", "why": "no_program"})
+
+    def test_nothing_runs_if_it_cannot_be_written(self):
+        self.launch("echo yes > ran", "--report", "absent/report")
+        self.expect_exit(125)
+        self.assertEqual(self.read("ran"), "")
+
+
+unittest.main(failfast=True)
