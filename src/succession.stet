@@ -10,9 +10,15 @@ import ./weighing { Reason }
 pub data Rules {
   // How long a successor has to appear, and to show its signs, after an awaited process ends.
   settle: Duration,
-  // Whether a launcher that had no children can be taken for the program itself.
-  trusts_lone_launcher: Bool = true,
+  // If this is false, an orphan that has shed its marker and its pipe goes unnoticed.
+  sees_every_orphan: Bool = true,
+  expects_name: Bool = false,
   pid_file_names: List<Text> = [],
+}
+
+// Whether a launcher that had no children can be taken for the program itself.
+fn Rules.trusts_lone_launcher(self) -> Bool {
+  @sees_every_orphan and not @expects_name and @pid_file_names.is_empty()
 }
 
 // A supervisor is an ancestor that has outlived the program. It's awaited because it may start
@@ -29,6 +35,7 @@ pub table Doubt  | description: Str {
   no_program     | "no real program was found, and the launcher's status doesn't speak for one"
   unobserved     | "only the parent of the real program could see it"
   missed_program | "a pid file named a process that ended unseen"
+  name_not_found | "no process had the expected name"
 }
 
 // One look at the launch, with a reading for each pid file.
@@ -122,6 +129,7 @@ pub fn Succession.doubt(self) -> Doubt? {
   match @combined_ending() {
     :unknown => :unobserved
     :exited(0) if @pid_files.any(file => file.verdict is :never_seen(_)) => :missed_program
+    :exited(0) if @rules.expects_name and @identified.is_empty() => :name_not_found
     else => none
   }
 }
@@ -185,7 +193,11 @@ fn Succession.first_candidates(self) -> List<Member> {
 
   // If it collected a child, that may have been the real program, and its own status says nothing.
   is_alone = found.is_empty() and not launcher.may_have_reaped
-  if is_alone and @rules.trusts_lone_launcher { [launcher] } else { found }
+  if is_alone and @rules.trusts_lone_launcher() { return [launcher] }
+
+  // Nor does the status of a helper that's all that is left, unless a helper is what was launched.
+  has_only_helpers = found.all(each => each.signs.is_helper and not each.signs.is_named)
+  if has_only_helpers and not launcher.signs.is_helper { [] } else { found }
 }
 
 // It was run and collected by another process of the launch, as a script's commands are.

@@ -12,8 +12,11 @@ type Story {
   reading: Reading = Reading { contents: :nothing },
 }
 
-fn Story.new(trusts_lone_launcher: Bool = true) -> Story {
-  rules = Rules { settle: 500ms, trusts_lone_launcher, pid_file_names: ["pid"] }
+const no_hints = Rules { settle: 500ms }
+const with_name = Rules { settle: 500ms, expects_name: true }
+const with_pid_file = Rules { settle: 500ms, pid_file_names: ["pid"] }
+
+fn Story.new(rules: Rules = no_hints) -> Story {
   Story { line: Succession.new(rules, launcher.id) }
 }
 
@@ -24,7 +27,7 @@ fn Story.write_pid_file(edit self, pid: Int) {
 // Takes one survey, a tenth of a second after the last.
 fn Story.glimpse(edit self, members: [Member]) -> Ending? {
   @now += 100ms
-  @line.advance(Survey { now: @now, members, readings: [@reading] })
+  @line.advance(Survey { now: @now, members, readings: @line.pid_files.map(_ => @reading) })
 }
 
 // Sees these processes, and then nothing changes for three seconds.
@@ -81,10 +84,11 @@ test "a program that vanishes has an unknown ending" {
 }
 
 test "a launcher is only the program if nothing else could have been" {
-  is_trusted = each(true, false)
+  rules = each(no_hints, with_name, with_pid_file, Rules { ..no_hints, sees_every_orphan: false })
+  is_trusted = rules == no_hints
   may_have_reaped = each(true, false)
   code: u8 = each(0, 3)
-  var story = Story.new(is_trusted)
+  var story = Story.new(rules)
   outcome = story.see([Member { ..launcher, may_have_reaped, ending: :exited(code) }])
   expect outcome == if is_trusted and not may_have_reaped { :exited(code) } else { :unknown }
 }
@@ -175,12 +179,12 @@ test "workers of the same name don't displace their master, even when it crashes
 }
 
 test "a launcher with the expected name can still hand over" {
-  var story = Story.new(trusts_lone_launcher: false)
+  var story = Story.new(with_name)
   story.expect_awaited([ended(top(1, named)), top(2)], [2])
 }
 
 test "a named program that the launcher collected has an unknown ending" {
-  var story = Story.new(trusts_lone_launcher: false)
+  var story = Story.new(with_name)
   story.expect_awaited([launcher, below(launcher, 2), below(launcher, 3, named)], [1])
   story.expect_awaited([launcher, below(launcher, 2)], [1])
   expect story.see([ended(launcher), top(2)]) == :unknown
@@ -195,14 +199,14 @@ test "restarts are followed, until the supervisor itself has to be stopped" {
 }
 
 test "a pid file outweighs every other sign" {
-  var story = Story.new()
+  var story = Story.new(with_pid_file)
   story.write_pid_file(3)
   story.expect_awaited([ended(launcher), top(2, named), top(3), top(4)], [3])
   expect story.see([top(2, named), ended(top(3)), top(4)]) == :exited(0)
 }
 
 test "a rewritten pid file is a handover, which may be taken back" {
-  var story = Story.new()
+  var story = Story.new(with_pid_file)
   story.write_pid_file(2)
   story.expect_awaited([ended(launcher), top(2)], [2])
   for pid in [3, 2] {
@@ -214,15 +218,29 @@ test "a rewritten pid file is a handover, which may be taken back" {
 }
 
 test "a pid file that names the parent of a daemon doesn't end the wait" {
-  var story = Story.new()
+  var story = Story.new(with_pid_file)
   story.write_pid_file(2)
   story.expect_awaited([ended(launcher), ended(top(2)), top(3)], [3])
 }
 
 test "a process that a pid file named, and that was never seen, casts doubt on a success" {
-  var story = Story.new()
+  var story = Story.new(with_pid_file)
   story.write_pid_file(9)
   story.expect_awaited([ended(launcher), top(2)], [2])
   expect story.see([ended(top(2))]) == :unknown
   expect story.line.doubt() == :missed_program
+}
+
+test "a helper's success doesn't stand in for a program that was missed" {
+  helper = Signs { is_helper: true }
+  var script = Story.new(), agent = Story.new()
+  expect script.see([ended(launcher), ended(top(2, helper))]) == :unknown
+  expect agent.see([ended(top(1, helper)), ended(top(2, helper))]) == :exited(0)
+}
+
+test "nor does the success of a process with the wrong name" {
+  var story = Story.new(with_name)
+  story.expect_awaited([ended(launcher), top(2)], [2])
+  expect story.see([ended(top(2))]) == :unknown
+  expect story.line.doubt() == :name_not_found
 }

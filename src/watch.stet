@@ -29,10 +29,10 @@ pub data Wishes {
 }
 
 pub fn follow(edit launched: Launch, wishes: Wishes, signals: sockets.SignalQueue) -> Ending {
-  has_hints = not wishes.names.expected.is_empty() or not wishes.pid_sources.is_empty()
   rules = Rules {
     settle: wishes.settle,
-    trusts_lone_launcher: launched.is_only_child and not has_hints,
+    sees_every_orphan: launched.is_only_child,
+    expects_name: not wishes.names.expected.is_empty(),
     pid_file_names: wishes.pid_sources.map(source => source.name),
   }
 
