@@ -270,12 +270,19 @@ fn Succession.begin(edit self, take stage: Stage) {
 // A service may start millions of processes in its life, so those that can't matter are dropped.
 fn Succession.forget_ended_before(edit self, time: Duration) {
   holders = @holders()
+  var kinds_kept = Set<(weighing.Weight, Ending?)>()
   for each in @roster.members.values() {
-    may_be_picked = holders.has(each.id) or (@stage.role is :launcher and not is_errand(each))
-    if may_be_picked or @on_record.has(each.id) { continue }
-    if @roster.ended_before(each.id, time) {
-      @roster.forget(each.id)
-      @passed_over.swap_remove(each.id)
+    is_needed = @on_record.has(each.id) or holders.has(each.id)
+    if is_needed or not @roster.ended_before(each.id, time) { continue }
+
+    // While the launcher runs, any of them may yet be picked. But one of each kind will do.
+    kind = (weighing.weight(each), each.ending)
+    if @stage.role is :launcher and not is_errand(each) and not kinds_kept.has(kind) {
+      kinds_kept.add(kind)
+      continue
     }
+
+    @roster.forget(each.id)
+    @passed_over.swap_remove(each.id)
   }
 }

@@ -244,3 +244,9 @@ test "nor does the success of a process with the wrong name" {
   expect story.see([ended(top(2))]) == :unknown
   expect story.line.doubt() == :name_not_found
 }
+
+test "the workers of a launcher that stays in the foreground aren't all kept" {
+  var story = Story.new(with_name)
+  for pid in 2..500 { _ = story.glimpse([launcher, below(launcher, pid, named)]) }
+  expect story.line.roster.members.size < 12
+}

@@ -20,6 +20,9 @@ const steady_pause = 250ms
 // On a crowded machine the steady pause grows to this many times the length of a survey.
 const rest_ratio = 50
 
+// A survey can seem to take hours, if the wrapper or the machine is suspended in the middle of it.
+const longest_pause = 5s
+
 pub data Wishes {
   pid_sources: List<PidSource>,
   names: Names,
@@ -83,7 +86,11 @@ fn send(delivery: Delivery) {
 }
 
 fn pause(is_unsettled: Bool, effort: Duration) -> Duration {
-  if is_unsettled { unsettled_pause } else { max(steady_pause, effort * rest_ratio) }
+  if is_unsettled {
+    unsettled_pause
+  } else {
+    (effort * rest_ratio).clamp(steady_pause, longest_pause)
+  }
 }
 
 fn save_report(wishes: Wishes, line: Succession, outcome: Ending?) {

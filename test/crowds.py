@@ -1,0 +1,27 @@
+#!/usr/bin/env python3
+"""Launches with many processes, which come and go while /proc is being read."""
+import unittest
+
+from harness import Scene
+
+
+class Crowds(Scene):
+    def test_a_tie_of_five_hundred_is_stopped_by_one_signal(self):
+        # A slow machine could take so long to start them that age would settle the tie.
+        self.launch("for i in $(seq 500); do sleep 60 & echo $! > $i; done",
+                    *[f"--pid-file={number}" for number in range(1, 501)])
+        self.expect_log("tie")
+        self.wrapper.terminate()
+        self.expect_exit(143)
+        self.assertEqual(self.read("log").count("ended: killed by SIGTERM"), 500)
+
+    def test_a_thousand_handovers_in_a_row(self):
+        self.launch("exec perl -e 'for (1..1000) { fork and exit 0 } exit 6'", "--settle", "50ms")
+        self.expect_exit(6)
+
+    def test_a_program_that_sheds_orphans(self):
+        self.launch("(for i in $(seq 1000); do (/bin/true &); done; exit 4) &")
+        self.expect_exit(4)
+
+
+unittest.main(failfast=True)
