@@ -76,6 +76,14 @@ pub fn Succession.advance(edit self, survey: Survey) -> Ending? {
     every id in @stage.awaited { not @roster.get(id).is_running() }
   }
 
+  claim if result is some(how) and how is not :unknown {
+    any id in @answerable { @roster.get(id).ending == how }
+  }
+
+  claim if result is some(:exited(0)) {
+    every id in @answerable { @roster.get(id).has_succeeded() }
+  }
+
   now = survey.now
   @roster.update(now, survey.members)
   kin = @roster.members.keys()
@@ -217,7 +225,7 @@ fn Succession.may_inherit(self, process: Member) -> Bool {
 }
 
 fn Succession.supervisors(self) -> List<Id> {
-  elders = Set.of(@stage.awaited.map(id => @roster.get(id).elder))
+  elders = Set.of((@stage.awaited + @holders()).map(id => @roster.get(id).elder))
   @roster.running().map(each => each.id).filter(id => elders.has(id))
 }
 

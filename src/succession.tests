@@ -250,3 +250,96 @@ test "the workers of a launcher that stays in the foreground aren't all kept" {
   for pid in 2..500 { _ = story.glimpse([launcher, below(launcher, pid, named)]) }
   expect story.line.roster.members.size < 12
 }
+
+test "a request to stop reaches a pid file's new holder through its parent" {
+  var story = Story.new(with_pid_file)
+  story.write_pid_file(2)
+  story.expect_awaited([ended(launcher), top(2), top(3)], [2])
+  story.line.expect_stop()
+  story.write_pid_file(4)
+  story.expect_awaited([ended(top(2)), top(3), below(top(3), 4)], [3])
+  story.expect_awaited([ended(top(3), :killed(15)), top(4)], [4])
+}
+
+type Slot = Int where 0 <= it <= 4
+
+type Happening =
+  | fork(Slot, Signs)
+  | exit(Slot, is_clean: Bool)
+  | write_pid(Slot)
+  | stop
+  | wait(Slot)
+
+// A model of the kernel, in which the wrapper only sees the status of a process with no parent.
+type World {
+  running: List<Member> = [launcher],
+  parents: Map<Id, Id> = Map(),
+  collected: List<Member> = [],
+  last_pid: Int = 1,
+}
+
+fn World.fork(edit self, parent: Member, signs: Signs, now: Duration) {
+  @last_pid += 1
+  child = top(@last_pid, signs, now.ms() / 10)
+  @parents[child.id] = parent.id
+  @running.push(child)
+}
+
+// A process that fails exits with its own number, so that a status can be traced to its source.
+fn World.exit(edit self, process: Member, is_clean: Bool) {
+  code = if is_clean { u8(0) } else { u8(process.id.pid) }
+  if not @parents.has(process.id) { @collected.push(ended(process, :exited(code))) }
+  for edit each in @running {
+    if @parents.get(process.id) == each.id { each.may_have_reaped = true }
+  }
+
+  @running.retain(each => each.id != process.id)
+  @parents.retain((_, parent) => parent != process.id)
+}
+
+fn World.survey(edit self) -> List<Member> {
+  var members = replace(edit @collected, []) + @running
+  for edit each in members {
+    while @parents.get(each.elder) is some(parent) {
+      each.elder = parent
+      each.depth += 1
+    }
+  }
+
+  members
+}
+
+test "whatever happens, the wait ends, and with an honest status" (
+  happenings: [Happening; 24],
+  has_pid_file: Bool,
+) {
+  var story = Story.new(if has_pid_file { with_pid_file } else { no_hints }), world = World {}
+  world.fork(launcher, Signs {}, 0s)
+  var observed: List<Ending> = [:unknown], was_launcher_in_file = false
+  for turn in 0..200 {
+    happening = happenings.get(turn) else :exit(0, is_clean: true)
+    running = copy world.running
+    if not running.is_empty() {
+      match happening {
+        :fork(slot, signs) => world.fork(running[slot % running.size], signs, story.now)
+        :exit(slot, is_clean) => world.exit(running[slot % running.size], is_clean)
+        :write_pid(slot) => story.write_pid_file(slot + 1)
+        :stop => story.line.expect_stop()
+        :wait(slot) => story.now += 600ms * slot
+      }
+    }
+
+    if happening is :write_pid(0) { was_launcher_in_file = has_pid_file }
+    members = world.survey()
+    observed += members.filter_map(each => each.ending)
+    if story.glimpse(members) is some(outcome) {
+      expect observed.has(outcome)
+      expect outcome != :exited(1) or was_launcher_in_file
+      expect not world.running.any(each => story.line.stage.awaited.has(each.id))
+      expect not world.running.any(each => story.line.holders().has(each.id))
+      return
+    }
+  }
+
+  panic("it's still waiting, though every process has ended")
+}
