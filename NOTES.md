@@ -1,5 +1,10 @@
 # Notes
 
+## Open questions about the spec
+- **What if the launcher leaves nothing behind?** It counts as the program if a pid file or `--name` points to it, or if neither option was given and it never had a child. Otherwise the result is unknown, even if the launcher failed, since a child that it collected may have been the real program. So a script that does all its work in the foreground needs `--name`. And a bare client such as `docker run -d`, whose work carries neither marker nor pipe, is taken for the program unless a hint says otherwise.
+- **Does age favor the older or the younger?** The older, by more than two seconds. The younger is still awaited afterward, unless the older failed or was told to stop.
+- **What's the result of a tie?** The failure of the oldest that failed, or else unknown if any is unknown, or else success.
+
 ## Rules that must always hold
 1. I'm never told that the work is over while the program that was picked is still running.
 2. A process that's named in a file is accepted only with evidence that it belongs to my launch.
@@ -7,3 +12,35 @@
 4. An exit status that nobody saw is given as unknown, whatever the launcher returned.
 5. My signals reach whoever is being awaited, and never a process outside my launch.
 6. When the program hands over to another, the waiting and the signals follow.
+
+## Other rules
+Picking the program:
+- The launcher is the one awaited for as long as it runs, whatever a pid file says.
+- A pid file or an expected name that turns up later overturns a guess or a tie. Open files only count when a choice is being made.
+- Helpers alone aren't a program, unless the launcher is a helper itself or a hint points to one.
+- A process that's older than the launch never belongs to it.
+- If the wrapper had children before the launch, an orphan that wasn't seen descending from the launcher needs the marker or the pipe, and a lone launcher needs a hint. Otherwise every adopted orphan belongs, which for process 1 is every orphan in its container.
+
+Pid files:
+- The number is the whole first line. A file that hasn't changed since before the launch is ignored.
+- Removing a file, or writing something in it that's refused, doesn't unseat the process that it named.
+- With several files, all their holders are awaited, as a tie.
+
+Handovers and the result:
+- A program that failed has no successor, unless a pid file names one, or it was a guess and a process has the expected name.
+- A helper, or a rival that lost by more than age, doesn't become a successor by outliving the program. But if the winner had already ended when it was picked, a younger rival may be its child, and is followed.
+- An ancestor that outlives the program is awaited as a supervisor, since it may restart it. Its own status isn't used. A restart is followed by its pid file or its name, and then only the new run counts.
+- Apart from that, a successor's success doesn't cover for a predecessor's unknown ending.
+- A success becomes unknown if a pid file names a process that was never seen, or if `--name` was given and no hint ever matched.
+- Processes that are left over are reported, and never killed. Nor does the work die with the wrapper.
+
+Signals:
+- All that can be caught are forwarded, except SIGCHLD, SIGTSTP, SIGXCPU, SIGPROF and SIGVTALRM. SIGPIPE, SIGURG, SIGTTIN, SIGTTOU, SIGXFSZ, SIGABRT and the faults can't be caught here.
+- One that comes during a handover is held until the successor is picked.
+- SIGTERM is repeated to each later successor. After it, only a pid file or the expected name makes a handover.
+- The launch shares the wrapper's process group, so that it can use the terminal. A signal to the whole group, such as Ctrl-C, can therefore reach the program twice.
+
+The launch's surroundings:
+- It gets the caller's streams, descriptors and variables, except for variables that begin with `STET_`.
+- The pipe is descriptor 63, or another if the caller's are in the way. It's left out if it would cost one of those, as when 3 is a device.
+- If /proc hides one of the wrapper's children, or the first or last report can't be saved, the wrapper exits with 125.
