@@ -1,0 +1,67 @@
+#!/usr/bin/env python3
+"""A forwarded signal that kills a shell or a wrapper, and not the job beneath it."""
+import signal
+import unittest
+
+from harness import JOB, Scene
+
+# Like a job, but it survives these signals, and notes each in TAG.got.
+SURVIVOR = JOB.replace(
+    'append("$tag.up"',
+    '$SIG{$_} = sub { append("$tag.got", $_[0]) } for qw(TERM USR1 USR2);\nappend("$tag.up"')
+
+
+class GoBetweens(Scene):
+    def cancel(self, script, kind, *options):
+        self.program("job", SURVIVOR)
+        self.launch(script, *options)
+        self.pid("a")
+        self.expect_log("waiting for")
+        self.wrapper.send_signal(kind)
+
+    def expect_signals(self, *names):
+        self.until(lambda: self.read("a.got").split() == list(names))
+
+    def finish(self, code, *signals):
+        self.expect_signals(*signals)
+        self.expect_still_waiting()
+        self.release("a")
+        self.expect_exit(code)
+        self.assertEqual(self.read("a.got").split(), list(signals))
+
+    def expect_left_alone(self, code):
+        self.expect_exit(code)
+        self.expect_log(f"left running: job[{self.pid('a')}]")
+        self.assertEqual(self.read("a.got"), "")
+
+    def test_a_cancelled_job_gives_its_own_failure(self):
+        self.cancel("exec bash -c 'cd . && nohup ./job a 7 >/dev/null 2>&1 &'", signal.SIGTERM)
+        self.finish(7, "TERM")
+
+    def test_a_job_that_ends_well_gives_the_death_of_the_go_between(self):
+        self.cancel("(./job a 0; true) &", signal.SIGTERM)
+        self.finish(143, "TERM")
+
+    def test_the_signal_goes_down_through_several(self):
+        self.cancel("(sh -c './job a 5; true'; true) &", signal.SIGUSR1)
+        self.finish(5, "USR1")
+
+    def test_later_signals_reach_the_job(self):
+        self.cancel("flock -o k ./job a 0 &", signal.SIGUSR1)
+        self.expect_signals("USR1")
+        self.wrapper.send_signal(signal.SIGUSR2)
+        self.finish(128 + signal.SIGUSR1, "USR1", "USR2")
+
+    def test_a_program_in_a_pid_file_is_no_go_between(self):
+        self.cancel("(./job a 7; true) & echo $! > x.pid", signal.SIGTERM, "-p", "x.pid")
+        self.expect_left_alone(143)
+
+    def test_nor_is_one_that_somebody_else_kills(self):
+        self.program("job", SURVIVOR)
+        self.launch("sh -c './job a 7 & ./job gate 0; kill $$' &")
+        self.expect_log("waiting for")
+        self.release("gate")
+        self.expect_left_alone(143)
+
+
+unittest.main(failfast=True)
