@@ -1,9 +1,11 @@
 // Decides who is awaited, from the launcher to the last of its successors. It's given one look at
 // the launch after another, and never touches the system itself.
+import unix { SignalKind }
 import ./ending { Ending }
 import ./member { Member }
 import ./pid_file { PidFile, Reading }
 import ./process { Id }
+import ./relay { Delivery, Relay }
 import ./roster { Roster }
 import ./weighing { Reason }
 
@@ -60,7 +62,7 @@ pub type Succession {
   passed_over: Set<Id> = Set(),
   // Who the pid files named when they were last obeyed.
   followed_holders: List<Id> = [],
-  is_stopping: Bool = false,
+  relay: Relay = Relay.new(),
 }
 
 // The first survey has to include the launcher.
@@ -101,8 +103,11 @@ pub fn Succession.advance(edit self, survey: Survey) -> Ending? {
   @conclusion()
 }
 
-// From now on a program that ends is taken to have obeyed, and not to have handed over.
-pub fn Succession.expect_stop(edit self) { @is_stopping = true }
+// After SIGTERM, a program that ends is taken to have obeyed, and not to have handed over.
+pub fn Succession.receive(edit self, kind: SignalKind) { @relay.receive(kind) }
+
+// The signals to send after a survey.
+pub fn Succession.deliveries(edit self) -> List<Delivery> { @relay.deliveries(@incumbents()) }
 
 // The stages in order, without the first `count` of them.
 pub fn Succession.stages_from(self, count: Size) -> List<Stage> {
@@ -176,7 +181,7 @@ fn Succession.may_take_over(self, process: Member) -> Bool {
 
 // If each restart were followed, a request to stop would never reach the supervisor behind them.
 fn Succession.is_unwanted_restart(self, process: Member) -> Bool {
-  @is_stopping and process.depth > 0
+  @relay.is_stopping and process.depth > 0
 }
 
 fn Succession.fill_vacancy(edit self, now: Duration, departed: [Member]) {
@@ -221,7 +226,8 @@ fn Succession.heirs(self, departed: [Member]) -> List<Member> {
 
 fn Succession.may_inherit(self, process: Member) -> Bool {
   if @on_record.has(process.id) or @passed_over.has(process.id) { return false }
-  process.depth == 0 and (process.signs.is_named or not (process.signs.is_helper or @is_stopping))
+  process.depth == 0
+    and (process.signs.is_named or not (process.signs.is_helper or @relay.is_stopping))
 }
 
 fn Succession.supervisors(self) -> List<Id> {

@@ -160,7 +160,7 @@ test "a parent that outlives the program is awaited, but doesn't speak for it" {
 
 test "what a program leaves when it's told to stop isn't a successor" {
   var story = Story.new()
-  story.line.expect_stop()
+  story.line.receive(:term)
   story.expect_awaited([ended(launcher), top(2), below(top(2), 3)], [2])
   expect story.see([ended(top(2)), top(3)]) == :exited(0)
 }
@@ -194,7 +194,7 @@ test "restarts are followed, until the supervisor itself has to be stopped" {
   var story = Story.new()
   story.expect_awaited([ended(launcher), top(2), below(top(2), 3, named)], [3])
   story.expect_awaited([top(2), below(top(2), 4, named)], [4])
-  story.line.expect_stop()
+  story.line.receive(:term)
   story.expect_awaited([top(2), below(top(2), 5, named)], [2])
 }
 
@@ -255,7 +255,7 @@ test "a request to stop reaches a pid file's new holder through its parent" {
   var story = Story.new(with_pid_file)
   story.write_pid_file(2)
   story.expect_awaited([ended(launcher), top(2), top(3)], [2])
-  story.line.expect_stop()
+  story.line.receive(:term)
   story.write_pid_file(4)
   story.expect_awaited([ended(top(2)), top(3), below(top(3), 4)], [3])
   story.expect_awaited([ended(top(3), :killed(15)), top(4)], [4])
@@ -324,7 +324,7 @@ test "whatever happens, the wait ends, and with an honest status" (
         :fork(slot, signs) => world.fork(running[slot % running.size], signs, story.now)
         :exit(slot, is_clean) => world.exit(running[slot % running.size], is_clean)
         :write_pid(slot) => story.write_pid_file(slot + 1)
-        :stop => story.line.expect_stop()
+        :stop => story.line.receive(:term)
         :wait(slot) => story.now += 600ms * slot
       }
     }

@@ -9,7 +9,7 @@ import ./narrator { Narrator }
 import ./observer { Observer }
 import ./pid_source { PidSource }
 import ./procfs
-import ./relay { Delivery, Relay }
+import ./relay { Delivery }
 import ./report
 import ./succession { Rules, Succession }
 
@@ -42,7 +42,6 @@ pub fn follow(edit launched: Launch, wishes: Wishes, signals: sockets.SignalQueu
   var line = Succession.new(rules, launched.id)
   var lookout = Observer.new(launched, wishes.names, wishes.pid_sources)
   var teller = Narrator.new()
-  var mail = Relay.new()
   var is_unsettled = false
   loop {
     survey = lookout.survey(edit launched, reads_open_files: is_unsettled)
@@ -61,16 +60,15 @@ pub fn follow(edit launched: Launch, wishes: Wishes, signals: sockets.SignalQueu
       save_report(wishes, line, none) catch e { io.print_error("waitreal: {e}") }
     }
 
-    for delivery in mail.deliveries(line.incumbents()) { send(delivery) }
-    receive(signals, edit mail, pause(is_unsettled, effort: procfs.time_since_boot() - survey.now))
-    if mail.is_stopping { line.expect_stop() }
+    for delivery in line.deliveries() { send(delivery) }
+    receive(signals, edit line, pause(is_unsettled, effort: procfs.time_since_boot() - survey.now))
   }
 }
 
 // Waits for a signal, and takes any others that are queued behind it.
-fn receive(signals: sockets.SignalQueue, edit mail: Relay, patience: Duration) {
-  mail.receive(signals.next(patience) else return)
-  while signals.next(0s) is some(kind) { mail.receive(kind) }
+fn receive(signals: sockets.SignalQueue, edit line: Succession, patience: Duration) {
+  line.receive(signals.next(patience) else return)
+  while signals.next(0s) is some(kind) { line.receive(kind) }
 }
 
 // The start time goes with the number, so that a stranger who has been given it isn't hit.
