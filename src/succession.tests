@@ -287,8 +287,11 @@ fn World.fork(edit self, parent: Member, signs: Signs, now: Duration) {
 
 // A process that fails exits with its own number, so that a status can be traced to its source.
 fn World.exit(edit self, process: Member, is_clean: Bool) {
-  code = if is_clean { u8(0) } else { u8(process.id.pid) }
-  if not @parents.has(process.id) { @collected.push(ended(process, :exited(code))) }
+  @end(process, :exited(if is_clean { u8(0) } else { u8(process.id.pid) }))
+}
+
+fn World.end(edit self, process: Member, how: Ending) {
+  if not @parents.has(process.id) { @collected.push(ended(process, how)) }
   for edit each in @running {
     if @parents.get(process.id) == each.id { each.may_have_reaped = true }
   }
@@ -342,4 +345,84 @@ test "whatever happens, the wait ends, and with an honest status" (
   }
 
   panic("it's still waiting, though every process has ended")
+}
+
+type Reaction = dies | succeeds_later | fails_later
+
+// A process in a tree, whose parent is one of those before it. The first one is awaited.
+data Node { parent: Slot, reaction: Reaction, delay: Slot, is_helper: Bool }
+
+fn children_to_tell(tree: [Node], at: Int) -> List<Int> {
+  List
+    .filled_by(tree.size, child => child)
+    .filter(child => child > 0 and tree[child].parent % child == at and not tree[child].is_helper)
+}
+
+// The nodes that a signal has to reach from this one, and how their work then ends.
+fn expected_fate(tree: [Node], at: Int, kind: SignalKind) -> (List<Int>, Ending) {
+  if tree[at].reaction is :succeeds_later { return ([at], :exited(0)) }
+  if tree[at].reaction is :fails_later { return ([at], :exited(u8(at + 2))) }
+  fates = children_to_tell(tree, at).map(child => expected_fate(tree, child, kind))
+  failures = fates.map(fate => fate.1).filter(how => how != :exited(0))
+  (fates.flat_map(fate => copy fate.0) + [at], failures.first() else :killed(kind.number))
+}
+
+test "a signal reaches the work beneath whatever it kills, and that work is awaited" (
+  descendants: [Node; 6],
+  unseen_count: Slot,
+  is_stop: Bool,
+) {
+  kind = if is_stop { SignalKind.term } else { SignalKind.hup }
+  var tree: List<Node> = [Node { parent: 0, reaction: :dies, delay: 0, is_helper: false }]
+  tree.extend(descendants)
+  var story = Story.new(), world = World {}
+  world.fork(launcher, Signs {}, 0s)
+  world.exit(launcher, is_clean: true)
+
+  // The last few are started between the wrapper's last look and its signal.
+  _ = story.see(world.survey())
+  for at in 1..tree.size {
+    signs = Signs { is_helper: tree[at].is_helper }
+    world.fork(world.running[tree[at].parent % at], signs, story.now)
+    if at < tree.size - unseen_count { _ = story.glimpse(world.survey()) }
+  }
+
+  processes = copy world.running
+  (reached, expected) = expected_fate(tree, 0, kind)
+  var got = List<Delivery>(), exit_turns = Map<Int, Int>()
+  story.line.receive(kind)
+  for turn in 0..100 {
+    for delivery in story.line.deliveries() {
+      got.push(delivery)
+      at = delivery.to.pid - 2
+      if tree[at].reaction is :dies {
+        world.end(processes[at], :killed(kind.number))
+      } else {
+        exit_turns[at] = turn + 4 * tree[at].delay
+      }
+    }
+
+    for at, exit_turn in exit_turns {
+      if exit_turn == turn {
+        world.wind_up(processes[at], tree[at].reaction is :succeeds_later)
+      }
+    }
+
+    if story.glimpse(world.survey()) is some(outcome) {
+      work = reached.sorted().map(at => processes[at].id)
+      expect got.sorted_by(each => each.to) == work.map(to => Delivery { to, kind })
+      expect not world.running.any(each => work.has(each.id))
+      expect outcome == expected
+      return
+    }
+  }
+
+  panic("it's still waiting, though the work has ended")
+}
+
+// The process stops its own descendants before it exits.
+fn World.wind_up(edit self, process: Member, is_clean: Bool) {
+  children = @running.filter(each => @parents.get(each.id) == process.id)
+  for child in children { @wind_up(child, is_clean: true) }
+  @exit(process, is_clean)
 }
