@@ -14,6 +14,8 @@ pub data Kin {
   // Its topmost ancestor in the launch, which is itself if it has none, and how far up that is.
   elder: Id,
   depth: Size,
+  // This is none if its parent isn't of the launch.
+  parent: Id?,
 }
 
 pub type Family {
@@ -47,7 +49,7 @@ pub fn Family.trace<E>(
     line = ancestry(stat, by_pid)
     depth = try line.find_last_where(id => direct.has(id))
     evidence = @known.get(stat.id) else if depth > 0 { :descent } else { direct[stat.id] }
-    Kin { stat, evidence, elder: line[depth], depth }
+    Kin { stat, evidence, elder: line[depth], depth, parent: line[..depth + 1].get(1) }
   })
 
   @known = Map.of(kin, each => (each.stat.id, each.evidence))

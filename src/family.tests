@@ -24,6 +24,7 @@ test "each process is placed below its topmost ancestor, in any order" {
   var family = new_family()
   kin = family.trace([child(5, 12), child(12, launcher), child(launcher, wrapper)], _ => :marker)
   expect kin.map(each => Int(each.depth)) == [2, 1, 0]
+  expect kin.map(each => each.parent) == [kin[1].stat.id, kin[2].stat.id, none]
   expect kin.all(each => each.elder.pid == launcher and each.evidence is :descent)
 }
 

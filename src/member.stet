@@ -10,6 +10,8 @@ pub data Member {
   // Its topmost ancestor in the launch, which is itself if it has none, and how far up that is.
   elder: Id,
   depth: Size = 0,
+  // The last parent that it was seen to have in the launch.
+  parent: Id? = none,
   signs: Signs = Signs {},
   may_have_reaped: Bool = false,
   // This is none while it's running.

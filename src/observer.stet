@@ -96,6 +96,7 @@ fn Observer.describe(self, kin: Kin, collected: Map<Pid, Ending>) -> Member {
     evidence: kin.evidence,
     elder: kin.elder,
     depth: kin.depth,
+    parent: kin.parent,
     signs: @names.signs(stat.name, procfs.command_line(stat.id.pid)),
     may_have_reaped: stat.may_have_reaped,
     ending: if is_lost { :unknown } else { collected.get(stat.id.pid) },

@@ -4,6 +4,7 @@ import ./process { Id }
 
 pub type Roster {
   pub readonly members: Map<Id, Member> = Map(),
+  first_seen: Map<Id, Duration> = Map(),
   noticed_ending: Map<Id, Duration> = Map(),
 }
 
@@ -22,12 +23,22 @@ pub fn Roster.ended_before(self, id: Id, time: Duration) -> Bool {
   @noticed_ending.get(id) is some(noticed) and noticed < time
 }
 
+// The children that a process left behind. It may have started some after the look at `last_look`,
+// so the orphans that have turned up since then with no known parent are included.
+pub fn Roster.orphans_of(self, parent: Id, last_look: Duration) -> List<Member> {
+  @members.filter_map((id, each) => {
+    is_child = each.parent == parent or (each.parent is none and @first_seen[id] > last_look)
+    if is_child and each.depth == 0 { each } else { none }
+  })
+}
+
 // `present` has all of the launch's processes that could be seen at `now`.
 pub fn Roster.update(edit self, now: Duration, present: [Member]) {
   for sighting in present {
     @members[sighting.id] = if @members.get(sighting.id) is some(earlier) {
       merge(earlier, sighting)
     } else {
+      @first_seen[sighting.id] = now
       sighting
     }
   }
@@ -42,11 +53,13 @@ pub fn Roster.update(edit self, now: Duration, present: [Member]) {
 
 // A process that has ended has no arguments or open files left, so it keeps the signs that it had.
 fn merge(earlier: Member, sighting: Member) -> Member {
-  if sighting.is_running() or sighting.name != earlier.name { return sighting }
-  Member { ..sighting, signs: earlier.signs }
+  merged = Member { ..sighting, parent: sighting.parent else earlier.parent }
+  if sighting.is_running() or sighting.name != earlier.name { return merged }
+  Member { ..merged, signs: earlier.signs }
 }
 
 pub fn Roster.forget(edit self, id: Id) {
   @members.swap_remove(id)
+  @first_seen.swap_remove(id)
   @noticed_ending.swap_remove(id)
 }

@@ -1,5 +1,5 @@
 import ./member { Signs }
-import ./samples { ended, top }
+import ./samples { below, ended, pids, top }
 
 test "a process that vanishes has an unknown ending" {
   var roster = Roster.new()
@@ -26,4 +26,12 @@ test "a process keeps its signs when it ends, unless it had become another progr
   roster.update(2s, [ended(top(2)), Member { ..ended(top(3)), name: "other" }])
   expect roster.get(top(2).id).signs == listening
   expect roster.get(top(3).id).signs == Signs {}
+}
+
+test "a process's orphans are the children that outlived it, and any that nobody saw start" {
+  var roster = Roster.new()
+  collected = below(top(2), 3)
+  roster.update(1s, [top(2), collected, below(collected, 4), below(top(2), 5), top(6)])
+  roster.update(2s, [ended(top(2)), top(4), top(5), top(6), top(7), below(top(7), 8)])
+  expect pids(roster.orphans_of(top(2).id, last_look: 1s)) == [5, 7]
 }

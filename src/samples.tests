@@ -10,7 +10,7 @@ pub fn top(pid: Pid, signs: Signs = Signs {}, start_ticks: Size = 0) -> Member {
 }
 
 pub fn below(parent: Member, pid: Pid, signs: Signs = Signs {}) -> Member {
-  Member { ..top(pid, signs), elder: parent.elder, depth: parent.depth + 1 }
+  Member { ..top(pid, signs), elder: parent.elder, depth: parent.depth + 1, parent: parent.id }
 }
 
 pub fn ended(process: Member, how: Ending = :exited(0)) -> Member {

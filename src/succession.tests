@@ -303,6 +303,7 @@ fn World.end(edit self, process: Member, how: Ending) {
 fn World.survey(edit self) -> List<Member> {
   var members = replace(edit @collected, []) + @running
   for edit each in members {
+    each.parent = @parents.get(each.id)
     while @parents.get(each.elder) is some(parent) {
       each.elder = parent
       each.depth += 1
