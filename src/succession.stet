@@ -50,8 +50,10 @@ pub type Succession {
   pub readonly pid_files: List<PidFile>,
   pub readonly stage: Stage,
   pub readonly past_stages: List<Stage> = [],
-  // The processes whose endings make up the ending of the work.
+  // The processes whose endings make up the ending of the work. The first failure speaks for all.
   pub readonly answerable: List<Id> = [],
+  // For each process that took the place of a go-between, that go-between.
+  pub readonly replaced: Map<Id, Id> = Map(),
   // Every process that has been awaited.
   on_record: Set<Id>,
   // Those of them that were picked by the user's hints, and not by a guess.
@@ -91,7 +93,11 @@ pub fn Succession.advance(edit self, survey: Survey) -> Ending? {
   kin = @roster.members.keys()
   for at, reading in survey.readings { @pid_files[at].update(reading, now, kin) }
 
-  if @stage.role is not :launcher { @reconsider(now) }
+  if @stage.role is not :launcher {
+    @replace_go_betweens(now, @stage.awaited.filter(id => not @roster.ended_before(id, now)))
+    @reconsider(now)
+  }
+
   departed = @departed()
   if departed.is_empty() {
     @forget_ended_before(now - @rules.settle)
@@ -106,8 +112,10 @@ pub fn Succession.advance(edit self, survey: Survey) -> Ending? {
 // After SIGTERM, a program that ends is taken to have obeyed, and not to have handed over.
 pub fn Succession.receive(edit self, kind: SignalKind) { @relay.receive(kind) }
 
-// The signals to send after a survey.
-pub fn Succession.deliveries(edit self) -> List<Delivery> { @relay.deliveries(@incumbents()) }
+// The signals to send after the survey at `now`.
+pub fn Succession.deliveries(edit self, now: Duration) -> List<Delivery> {
+  @relay.deliveries(@incumbents(), now)
+}
 
 // The stages in order, without the first `count` of them.
 pub fn Succession.stages_from(self, count: Size) -> List<Stage> {
@@ -145,6 +153,55 @@ pub fn Succession.doubt(self) -> Doubt? {
     :exited(0) if @rules.expects_name and @identified.is_empty() => :name_not_found
     else => none
   }
+}
+
+// A guess that's killed by a forwarded signal may only have stood between the wrapper and the work,
+// as a subshell does. There's no settling time, or its children could miss the next signal.
+fn Succession.replace_go_betweens(edit self, now: Duration, suspects: [Id]) {
+  var children = List<Id>()
+  for suspect in @roster.get_all(suspects) {
+    if @is_guess(suspect) { children += @hand_down(now, suspect) }
+  }
+
+  if children.is_empty() { return }
+  others = @stage.awaited.filter(id => not @spent.has(id) and not @roster.get(id).has_failed())
+
+  // As after any failure, whatever else is left is debris.
+  if others.is_empty() {
+    for id, each in @roster.members {
+      if each.depth == 0 { @passed_over.add(id) }
+    }
+  }
+
+  role = if @stage.role is :supervisor { Role.supervisor } else { Role.program(:go_between) }
+  @begin(Stage { role, began: now, awaited: others + children })
+
+  // A signal to the whole group may have killed some of the children too.
+  @replace_go_betweens(now, children)
+}
+
+// A supervisor is as much of a guess as the program that it outlived.
+fn Succession.is_guess(self, process: Member) -> Bool {
+  if @stage.role is :supervisor { return @identified.is_empty() }
+  not @identified.has(process.id) and not process.signs.is_named
+}
+
+// If a forwarded signal killed the process, this puts its children in its place and returns them.
+fn Succession.hand_down(edit self, now: Duration, process: Member) -> List<Id> {
+  signals = @relay.last_signals(process)
+  fatal = signals.first() else return []
+  children = @roster.orphans_of(process.id, fatal.last_look)
+    .filter(each => not each.signs.is_helper and not @roster.ended_before(each.id, now))
+    .map(each => each.id)
+    .filter(id => not @stage.awaited.has(id) and not @replaced.has(id))
+    .sorted()
+  for child in children {
+    @replaced[child] = process.id
+    @relay.pass_on(signals, to: child)
+    if @answerable.find(process.id) is some(at) { @answerable.insert(at, child) }
+  }
+
+  children
 }
 
 // A guess gives way as soon as a pid file or the expected name points to a process.

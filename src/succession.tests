@@ -45,6 +45,11 @@ fn Story.expect_awaited(edit self, members: [Member], pids: [Int]) {
   expect @line.incumbents().map(id => Int(id.pid)) == pids
 }
 
+fn Story.send(edit self, kinds: [SignalKind] = []) -> Text {
+  for kind in kinds { @line.receive(kind) }
+  @line.deliveries(@now).map(delivery => "{delivery.kind}>{delivery.to.pid}").join(" ")
+}
+
 test "the program's status is given, and not the launcher's" {
   var story = Story.new()
   story.expect_awaited([launcher, below(launcher, 2)], [1])
@@ -261,6 +266,81 @@ test "a request to stop reaches a pid file's new holder through its parent" {
   story.expect_awaited([ended(top(3), :killed(15)), top(4)], [4])
 }
 
+test "a go-between's child takes its place in a tie at once, and misses no signal" {
+  var story = Story.new()
+  story.expect_awaited([ended(launcher), top(2), top(3), below(top(2), 4)], [2, 3])
+  expect story.send([:winch]) == "winch>2 winch>3"
+  expect story.send([:term, :cont]) == "term>2 cont>2 term>3 cont>3"
+  expect story.glimpse([ended(top(2), :killed(15)), top(3), top(4)]) is none
+  expect story.send([:usr1]) == "usr1>3 term>4 cont>4 usr1>4"
+  story.expect_awaited([ended(top(3), :exited(3)), top(4)], [4])
+  expect story.send() == ""
+  expect story.see([ended(top(4), :exited(7))]) == :exited(7)
+}
+
+test "one of a tie can still hand over when the other turns out to be a go-between" {
+  var story = Story.new()
+  story.expect_awaited(
+    [ended(launcher), top(2), top(3), below(top(2), 4), below(top(3), 5)],
+    [2, 3],
+  )
+  expect story.send([:hup]) == "hup>2 hup>3"
+  story.expect_awaited([ended(top(2), :killed(1)), ended(top(3)), top(4), top(5)], [4, 5])
+  expect story.send() == "hup>4"
+}
+
+test "a program that a hint pointed to, or that fails in another way, is no go-between" {
+  rules = each(no_hints, with_name, with_pid_file)
+  how: Ending = if rules == no_hints { each(Ending.killed(9), :exited(129)) } else { :killed(1) }
+  program = top(2, Signs { is_named: rules.expects_name })
+  var story = Story.new(rules)
+  story.write_pid_file(2)
+  story.expect_awaited([ended(launcher), program, below(program, 3)], [2])
+  expect story.send([:hup]) == "hup>2"
+  expect story.see([ended(program, how), top(3)]) == how
+  expect story.send() == ""
+}
+
+test "nor is one that was dead before the signal came" {
+  var story = Story.new()
+  story.expect_awaited([ended(launcher), top(2), below(top(2), 3)], [2])
+  expect story.glimpse([ended(top(2), :killed(15)), top(3)]) is none
+  expect story.send([:term]) == ""
+  expect story.see([top(3)]) == :killed(15)
+}
+
+test "a signal to the whole group may kill go-betweens before it's forwarded" {
+  var story = Story.new()
+  inner = below(top(2), 3)
+  story.expect_awaited([ended(launcher), top(2), inner, below(inner, 4)], [2])
+  expect story.send() == ""
+  story.line.receive(:hup)
+  story.expect_awaited([ended(top(2), :killed(1)), ended(top(3), :killed(1)), top(4)], [4])
+  expect story.send() == "hup>4"
+  expect story.see([ended(top(4), :exited(7))]) == :exited(7)
+}
+
+test "neither an earlier orphan nor a child that had ended takes a go-between's place" {
+  var story = Story.new()
+  story.expect_awaited([ended(launcher), top(2)], [2])
+  expect story.glimpse([top(2), top(3), ended(below(top(2), 4), :unknown), below(top(2), 5)])
+    is none
+  expect story.send([:hup]) == "hup>2"
+  story.expect_awaited([ended(top(2), :killed(1)), top(3), ended(top(4), :exited(4)), top(5)], [5])
+  expect story.see([top(3), ended(top(5))]) == :killed(1)
+}
+
+test "a restart beneath the supervisor of a guess is stopped too, but doesn't speak for it" {
+  var story = Story.new()
+  story.expect_awaited([ended(launcher), top(2), below(top(2), 3, listening)], [3])
+  expect story.send([:term]) == "term>3"
+  story.expect_awaited([top(2), below(top(2), 4, listening)], [2])
+  expect story.send() == "term>2"
+  story.expect_awaited([ended(top(2), :killed(15)), top(4, listening)], [4])
+  expect story.send() == "term>4"
+  expect story.see([ended(top(4))]) == :unknown
+}
+
 type Slot = Int where 0 <= it <= 4
 
 type Happening =
@@ -393,7 +473,7 @@ test "a signal reaches the work beneath whatever it kills, and that work is awai
   var got = List<Delivery>(), exit_turns = Map<Int, Int>()
   story.line.receive(kind)
   for turn in 0..100 {
-    for delivery in story.line.deliveries() {
+    for delivery in story.line.deliveries(story.now) {
       got.push(delivery)
       at = delivery.to.pid - 2
       if tree[at].reaction is :dies {

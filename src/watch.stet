@@ -60,7 +60,7 @@ pub fn follow(edit launched: Launch, wishes: Wishes, signals: sockets.SignalQueu
       save_report(wishes, line, none) catch e { io.print_error("waitreal: {e}") }
     }
 
-    for delivery in line.deliveries() { send(delivery) }
+    for delivery in line.deliveries(survey.now) { send(delivery) }
     receive(signals, edit line, pause(is_unsettled, effort: procfs.time_since_boot() - survey.now))
   }
 }

@@ -8,6 +8,7 @@ const age_margin_ticks = 200
 pub table Reason | description: Str {
   no_rival       | "no other candidate"
   pid_file       | "named in a pid file"
+  go_between     | "a forwarded signal killed its parent"
   named          | "has the expected name"
   not_a_helper   | "the others are helpers"
   listening      | "listens on a socket"
