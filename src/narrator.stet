@@ -22,6 +22,7 @@ pub fn Narrator.news(edit self, line: Succession) -> List<Text> {
   var news = @new_endings(line)
   news += @new_objections(line.pid_files)
   for stage in line.stages_from(@stages_told) {
+    news += @new_replacements(line, stage)
     news.push(describe_stage(stage, line.roster.get_all(stage.awaited)))
     @stages_told += 1
     @introduced.extend(stage.awaited)
@@ -42,6 +43,13 @@ fn Narrator.new_endings(edit self, line: Succession) -> List<Text> {
   }
 
   news
+}
+
+fn Narrator.new_replacements(self, line: Succession, stage: Stage) -> List<Text> {
+  stage.awaited.filter(id => not @introduced.has(id)).filter_map(id => {
+    go_between = line.roster.get(try line.replaced.get(id))
+    "{label(line.roster.get(id))} takes the place of {label(go_between)}"
+  })
 }
 
 fn Narrator.new_objections(edit self, files: [PidFile]) -> List<Text> {

@@ -21,7 +21,7 @@ data StageEntry {
   processes: List<ProcessEntry>,
 }
 
-data ProcessEntry { pid: Int, name: Text, evidence: Text, ending: EndingEntry? }
+data ProcessEntry { pid: Int, name: Text, evidence: Text, replaces_pid: Int?, ending: EndingEntry? }
 data EndingEntry { status: Text, code: Int? = none, signal: Int? = none, why: Text? = none }
 data PidFileEntry { file: Text, verdict: Text, accepted_pid: Int? }
 
@@ -38,7 +38,7 @@ pub fn render(line: Succession, outcome: Ending?) -> Text {
   }
 
   if outcome is some(how) {
-    report.left_running = line.roster.running().map(each => process_entry(each))
+    report.left_running = line.roster.running().map(each => process_entry(line, each))
     report.result = EndingEntry { ..ending_entry(how), why: line.doubt()?.name }
   }
 
@@ -51,15 +51,16 @@ fn stage_entry(line: Succession, stage: Stage) -> StageEntry {
     after_ms: (stage.began - line.launcher.started()).ms(),
     reason: if stage.role is :program(reason) { reason.name } else { none },
     is_tie: stage.is_tie(),
-    processes: stage.awaited.map(id => process_entry(line.roster.get(id))),
+    processes: stage.awaited.map(id => process_entry(line, line.roster.get(id))),
   }
 }
 
-fn process_entry(process: Member) -> ProcessEntry {
+fn process_entry(line: Succession, process: Member) -> ProcessEntry {
   ProcessEntry {
     pid: process.id.pid,
     name: process.name,
     evidence: process.evidence.name,
+    replaces_pid: line.replaced.get(process.id)?.pid,
     ending: process.ending.map(how => ending_entry(how)),
   }
 }

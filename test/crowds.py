@@ -15,6 +15,14 @@ class Crowds(Scene):
         self.expect_exit(143)
         self.assertEqual(self.read("log").count("ended: killed by SIGTERM"), 500)
 
+    def test_five_hundred_go_betweens_pass_on_one_signal(self):
+        self.launch("(for i in $(seq 500); do (sleep 60 & echo >> started; wait) & done; wait) &")
+        self.until(lambda: len(self.read("started")) == 500)
+        self.expect_log("waiting for")
+        self.wrapper.terminate()
+        self.expect_exit(143)
+        self.assertEqual(self.read("log").count("ended: killed by SIGTERM"), 1001)
+
     def test_a_thousand_handovers_in_a_row(self):
         self.launch("exec perl -e 'for (1..1000) { fork and exit 0 } exit 6'", "--settle", "50ms")
         self.expect_exit(6)

@@ -33,6 +33,26 @@ class Report(Scene):
             "result": failure,
         })
 
+    def test_both_reports_show_who_replaced_a_go_between(self):
+        self.launch("sh -c 'echo $$ > sh.up; ./job a 0; true' &", "--report", "report")
+        shell, job = self.pid("sh"), self.pid("a")
+        self.expect_awaited("sh")
+        self.wrapper.terminate()
+        self.expect_exit(143)
+        self.assertEqual(self.read("log").splitlines()[3:], [
+            f"waitreal: sh[{shell}] ended: killed by SIGTERM",
+            f"waitreal: job[{job}] takes the place of sh[{shell}]",
+            f"waitreal: waiting for job[{job}]: a forwarded signal killed its parent;"
+            " descends from the launch",
+            f"waitreal: job[{job}] ended: killed by SIGTERM",
+            "waitreal: result: killed by SIGTERM",
+        ])
+        killed = {"status": "killed", "signal": 15}
+        self.assertEqual(self.report()["succession"][2:], [
+            {"role": "program", "after_ms": ANY, "reason": "go_between", "is_tie": False,
+             "processes": [{**self.process("a", "job", killed), "replaces_pid": shell}]},
+        ])
+
     def test_an_unknown_ending_has_no_code(self):
         self.launch("/bin/false & wait", "--report", "report")
         self.expect_exit(UNKNOWN)
