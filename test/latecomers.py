@@ -1,0 +1,34 @@
+#!/usr/bin/env python3
+"""Workers that start so late that they lose by age."""
+import unittest
+
+from harness import Scene
+
+
+class Latecomers(Scene):
+    def end_in_turn(self, *tags):
+        self.expect_awaited("first")
+        for tag in tags:
+            self.release(tag)
+            self.expect_still_waiting()
+        self.release("first")
+
+    def test_a_failure_counts_but_does_not_cut_the_wait_short(self):
+        self.launch("./job first 0 & sleep 2.5; ./job late 3 &")
+        self.end_in_turn("late")
+        self.expect_exit(3)
+        self.expect_log(f"job[{self.pid('late')}] ended: exit code 3")
+
+    def test_the_oldest_failure_is_the_result(self):
+        self.launch("./job first 0 & sleep 2.5; ./job late 4 & sleep 0.1; ./job later 5 &",
+                    "--name", "job")
+        self.end_in_turn("later", "late")
+        self.expect_exit(4)
+
+    def test_one_that_lost_to_a_pid_file_does_not_count(self):
+        self.launch("./job first 0 & echo $! > x.pid; sleep 2.5; ./job late 3 &", "-p", "x.pid")
+        self.end_in_turn("late")
+        self.expect_exit(0)
+
+
+unittest.main(failfast=True)
