@@ -507,3 +507,56 @@ fn World.wind_up(edit self, process: Member, is_clean: Bool) {
   for child in children { @wind_up(child, is_clean: true) }
   @exit(process, is_clean)
 }
+
+type Fate = succeeds | crashes | vanishes
+
+// It starts `gap` seconds after the one before it.
+data Worker { gap: Slot, lifetime: Slot, fate: Fate }
+
+fn Worker.ending(self, pid: Int) -> Ending {
+  match @fate {
+    :succeeds => :exited(0)
+    :crashes => :exited(u8(pid))
+    :vanishes => :unknown
+  }
+}
+
+test "staggered workers end as a tie does, in whatever order they end" (
+  workers: [Worker; 4],
+  is_named: Bool,
+) {
+  var story = Story.new(if is_named { with_name } else { no_hints }), world = World {}
+  for worker in workers {
+    story.now += 1s * worker.gap
+    world.fork(launcher, Signs { is_named }, story.now)
+  }
+
+  world.exit(launcher, is_clean: true)
+  processes = copy world.running
+  expect story.see(world.survey()) is none
+
+  var endings = List<Ending?>.filled(workers.size, none)
+  for turn in 0..100 {
+    for at, worker in workers {
+      if turn != 5 * worker.lifetime { continue }
+      how = worker.ending(processes[at].id.pid)
+      world.end(processes[at], how)
+      endings[at] = how
+    }
+
+    if story.glimpse(world.survey()) is some(outcome) {
+      first_failed = endings.find_where(how => how is some(:exited(1..=255)))
+      if first_failed is some(at) {
+        expect outcome == endings[at]
+        expect not endings[..at].has(none)
+      } else {
+        expect outcome == if endings.has(:unknown) { :unknown } else { :exited(0) }
+        expect not endings.has(none)
+      }
+
+      return
+    }
+  }
+
+  panic("it's still waiting, though every worker has ended")
+}
