@@ -28,7 +28,13 @@ fn Rules.trusts_lone_launcher(self) -> Bool {
 pub type Role = launcher | program(Reason) | supervisor
 
 // A stretch of time in which the same processes are awaited.
-pub data Stage { role: Role, began: Duration, awaited: List<Id> }
+pub data Stage {
+  role: Role,
+  began: Duration,
+  awaited: List<Id>,
+  // Those that became latecomers as it began.
+  latecomers: List<Id> = [],
+}
 
 pub fn Stage.is_tie(self) -> Bool { @role is :program(_) and @awaited.size > 1 }
 
@@ -50,11 +56,13 @@ pub type Succession {
   pub readonly pid_files: List<PidFile>,
   pub readonly stage: Stage,
   pub readonly past_stages: List<Stage> = [],
-  // The processes whose endings make up the ending of the work. The first failure speaks for all.
+  // The programs that answer for the work. A go-between comes after those that took its place.
   pub readonly answerable: List<Id> = [],
+  // Those that lost by age alone. Their endings count too, even if their turn never comes.
+  pub readonly latecomers: List<Id> = [],
   // For each process that took the place of a go-between, that go-between.
   pub readonly replaced: Map<Id, Id> = Map(),
-  // Every process that has been awaited.
+  // Every process that has been awaited, or has been a latecomer.
   on_record: Set<Id>,
   // Those of them that were picked by the user's hints, and not by a guess.
   identified: Set<Id> = Set(),
@@ -81,11 +89,22 @@ pub fn Succession.advance(edit self, survey: Survey) -> Ending? {
   }
 
   claim if result is some(how) and how is not :unknown {
-    any id in @answerable { @roster.get(id).ending == how }
+    any id in @answerable + @latecomers { @roster.get(id).ending == how }
   }
 
   claim if result is some(:exited(0)) {
     every id in @answerable { @roster.get(id).has_succeeded() }
+  }
+
+  // No late worker's failure is lost, and a success never covers for its unknown ending.
+  claim if result is some(how) {
+    every id in @latecomers {
+      if @roster.get(id).has_failed() { how.is_failure() }
+    }
+  }
+
+  claim if result is some(:exited(0)) {
+    every id in @latecomers { @roster.get(id).ending is none | some(:exited(0)) }
   }
 
   now = survey.now
@@ -141,12 +160,29 @@ fn Succession.conclusion(self) -> Ending? {
 }
 
 fn Succession.combined_ending(self) -> Ending {
-  ending.combine(@answerable.map(id => @roster.get(id).ending else panic("it was awaited")))
+  ending.combine(@counted().map(id => @roster.get(id).ending else panic("it was awaited")))
+}
+
+// Those whose endings make up the ending of the work, oldest first.
+fn Succession.counted(self) -> List<Id> {
+  claim every id in result { @answerable.has(id) or @latecomers.has(id) }
+  claim every id in @answerable { result.has(id) }
+  claim every id in @latecomers { @roster.get(id).is_running() or result.has(id) }
+
+  ended = @latecomers.filter(id => not @roster.get(id).is_running())
+  (@answerable + ended).sorted_by(id => @seniority(id))
+}
+
+// A process that took the place of a go-between ranks as that one did.
+fn Succession.seniority(self, id: Id) -> Id {
+  var first = id
+  while @replaced.get(first) is some(go_between) { first = go_between }
+  first
 }
 
 // Ask this once `advance` has returned an ending.
 pub fn Succession.doubt(self) -> Doubt? {
-  if @answerable.is_empty() { return :no_program }
+  if @counted().is_empty() { return :no_program }
   match @combined_ending() {
     :unknown => :unobserved
     :exited(0) if @pid_files.any(file => file.verdict is :never_seen(_)) => :missed_program
@@ -282,9 +318,19 @@ fn Succession.heirs(self, departed: [Member]) -> List<Member> {
 }
 
 fn Succession.may_inherit(self, process: Member) -> Bool {
-  if @on_record.has(process.id) or @passed_over.has(process.id) { return false }
-  process.depth == 0
+  is_in_line = if @on_record.has(process.id) { @is_due_a_turn(process) } else { process.depth == 0 }
+  is_in_line
+    and not @passed_over.has(process.id)
     and (process.signs.is_named or not (process.signs.is_helper or @relay.is_stopping))
+}
+
+fn Succession.is_due_a_turn(self, process: Member) -> Bool {
+  id = process.id
+  if not process.is_running() or not @latecomers.has(id) or @stage.awaited.has(id) { return false }
+  if process.depth == 0 { return true }
+
+  // A supervisor goes before a guess, since it wouldn't be looked for again afterward.
+  not @relay.is_stopping and (process.signs.is_named or @supervisors().is_empty())
 }
 
 fn Succession.supervisors(self) -> List<Id> {
@@ -297,8 +343,13 @@ fn Succession.elect(edit self, now: Duration, candidates: [Member], alongside: [
 
   winners = weighing.leaders(candidates)
   elected = Set.of(winners.map(each => each.id))
-  reason = weighing.reason(winners[0], candidates.filter(each => not elected.has(each.id)))
-  @appoint(now, winners, reason, alongside)
+  losers = candidates.filter(each => not elected.has(each.id))
+  @appoint(now, winners, weighing.reason(winners[0], losers), alongside)
+
+  younger = losers.filter(each => weighing.lost_by_age(each, winners[0])).map(each => each.id)
+  @stage.latecomers = younger.filter(id => not @latecomers.has(id)).sorted()
+  @latecomers += @stage.latecomers
+  @on_record.extend(younger)
 }
 
 fn Succession.appoint(
@@ -308,15 +359,19 @@ fn Succession.appoint(
   reason: Reason,
   alongside: [Id],
 ) {
+  // Only a hint can rule out a latecomer.
+  are_named = winners.all(each => each.signs.is_named)
+  if reason is :pid_file { @latecomers.clear() }
+  if are_named { @latecomers.retain(id => @roster.get(id).signs.is_named) }
+
   for id, other in @roster.members {
-    if other.depth == 0 and not winners.any(winner => may_follow(other, winner, reason)) {
-      @passed_over.add(id)
-    }
+    if other.depth > 0 or @latecomers.has(id) { continue }
+    if not winners.any(winner => may_follow(other, winner, reason)) { @passed_over.add(id) }
   }
 
   ids = winners.map(each => each.id).sorted()
   @answerable += ids
-  if reason is :pid_file or winners.all(each => each.signs.is_named) { @identified.extend(ids) }
+  if reason is :pid_file or are_named { @identified.extend(ids) }
 
   // The launcher may be picked after it has ended, and then it too may have a successor.
   @spent.retain(id => not ids.has(id))
@@ -328,9 +383,7 @@ fn may_follow(other: Member, winner: Member, reason: Reason) -> Bool {
   if winner.has_stepped_aside() and winner.id < other.id { return true }
 
   // Age decides who goes first, but is too weak a reason to stop waiting for the younger.
-  reason is not :pid_file
-    and other.is_running()
-    and weighing.weight(other) == weighing.weight(winner)
+  reason is not :pid_file and weighing.lost_by_age(other, winner)
 }
 
 fn Succession.begin(edit self, take stage: Stage) {

@@ -148,6 +148,73 @@ test "a rival that only lost by age has its turn" {
   story.expect_awaited([ended(top(2)), younger], [3])
 }
 
+test "a latecomer's early ending counts, after a handover or a request to stop too" {
+  how = each(Ending.exited(3), :unknown)
+  var story = Story.new()
+  late = top(3, start_ticks: 900)
+  story.expect_awaited([ended(launcher), top(2), late], [2])
+  story.expect_awaited([top(2), ended(late, how)], [2])
+  story.expect_awaited([ended(top(2)), top(4)], [4])
+  if each(true, false) { story.line.receive(:term) }
+  expect story.see([ended(top(4))]) == how
+}
+
+test "a latecomer has no turn if the older failed or was told to stop" {
+  is_stopped = each(true, false)
+  how = if is_stopped { Ending.exited(0) } else { Ending.exited(2) }
+  var story = Story.new()
+  late = top(3, start_ticks: 900)
+  story.expect_awaited([ended(launcher), top(2), late], [2])
+  if is_stopped { expect story.send([:term]) == "term>2" }
+  expect story.see([ended(top(2), how), late]) == how
+}
+
+test "a hint that turns up later rules a latecomer out" {
+  rules = each(with_name, with_pid_file)
+  var story = Story.new(rules)
+  late = top(3, start_ticks: 900)
+  story.expect_awaited([ended(launcher), top(2), late], [2])
+  story.expect_awaited([top(2), ended(late, :exited(3))], [2])
+  story.write_pid_file(2)
+  program = top(2, Signs { is_named: rules.expects_name })
+  if rules.expects_name { story.expect_awaited([program], [2]) }
+  expect story.see([ended(program)]) == :exited(0)
+}
+
+test "a name doesn't rule out a latecomer that has it" {
+  var story = Story.new(with_name)
+  late = top(3, named, start_ticks: 900)
+  story.expect_awaited([ended(launcher), top(2, named), late], [2])
+  story.expect_awaited([ended(top(2, named)), ended(late, :exited(3)), top(4)], [4])
+  story.expect_awaited([top(4, named)], [4])
+  expect story.see([ended(top(4, named))]) == :exited(3)
+}
+
+test "a latecomer keeps its turn when a successor outweighs it" {
+  var story = Story.new()
+  late = top(3, start_ticks: 900)
+  story.expect_awaited([ended(launcher), top(2), late], [2])
+  story.expect_awaited([ended(top(2)), late, top(4, listening)], [4])
+  story.expect_awaited([ended(top(4)), late], [3])
+}
+
+test "a successor that loses by age counts too, unlike one that loses by more" {
+  var story = Story.new()
+  late = top(4, listening, start_ticks: 900)
+  story.expect_awaited([ended(launcher), top(2)], [2])
+  story.expect_awaited([ended(top(2)), top(3, listening), late, top(5)], [3])
+  story.expect_awaited([top(3), ended(late, :exited(4)), ended(top(5), :exited(5))], [3])
+  expect story.see([ended(top(3))]) == :exited(4)
+}
+
+test "a latecomer beneath a shell has its turn after the older one's supervisor" {
+  var story = Story.new()
+  late = Member { ..below(top(3), 5, listening), id: top(5, start_ticks: 900).id }
+  story.expect_awaited([ended(launcher), top(2), top(3), below(top(2), 4, listening), late], [4])
+  story.expect_awaited([top(2), top(3), late], [2])
+  story.expect_awaited([ended(top(2)), top(3), late], [5])
+}
+
 test "a successor's success doesn't cover for an unknown ending" {
   var story = Story.new()
   story.expect_awaited([ended(launcher), top(2)], [2])

@@ -87,5 +87,10 @@ pub fn reason(leader: Member, losers: [Member]) -> Reason {
   if won.is_listening != lost.is_listening { return :listening }
   if won.height != lost.height { return :topmost }
   if won.holds_lock != lost.holds_lock { return :lock }
-  if losers.any(each => each.is_running() and weight(each) == won) { :age } else { :lasting }
+  if losers.any(each => lost_by_age(each, leader)) { :age } else { :lasting }
+}
+
+// Whether age is all that set a candidate that lost apart from a leader.
+pub fn lost_by_age(loser: Member, leader: Member) -> Bool {
+  loser.is_running() and weight(loser) == weight(leader)
 }
