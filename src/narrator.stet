@@ -24,8 +24,12 @@ pub fn Narrator.news(edit self, line: Succession) -> List<Text> {
   for stage in line.stages_from(@stages_told) {
     news += @new_replacements(line, stage)
     news.push(describe_stage(stage, line.roster.get_all(stage.awaited)))
+    for latecomer in line.roster.get_all(stage.latecomers) {
+      news.push("{label(latecomer)} lost by age alone, so its ending counts too")
+    }
+
     @stages_told += 1
-    @introduced.extend(stage.awaited)
+    @introduced.extend(stage.awaited + stage.latecomers)
     news += @new_endings(line)
   }
 

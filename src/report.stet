@@ -19,6 +19,8 @@ data StageEntry {
   reason: Text?,
   is_tie: Bool,
   processes: List<ProcessEntry>,
+  // This is left out if there are none.
+  latecomers: List<ProcessEntry>?,
 }
 
 data ProcessEntry { pid: Int, name: Text, evidence: Text, replaces_pid: Int?, ending: EndingEntry? }
@@ -46,12 +48,14 @@ pub fn render(line: Succession, outcome: Ending?) -> Text {
 }
 
 fn stage_entry(line: Succession, stage: Stage) -> StageEntry {
+  latecomers = stage.latecomers.map(id => process_entry(line, line.roster.get(id)))
   StageEntry {
     role: role_name(stage.role),
     after_ms: (stage.began - line.launcher.started()).ms(),
     reason: if stage.role is :program(reason) { reason.name } else { none },
     is_tie: stage.is_tie(),
     processes: stage.awaited.map(id => process_entry(line, line.roster.get(id))),
+    latecomers: if latecomers.is_empty() { none } else { latecomers },
   }
 }
 

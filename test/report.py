@@ -53,6 +53,19 @@ class Report(Scene):
              "processes": [{**self.process("a", "job", killed), "replaces_pid": shell}]},
         ])
 
+    def test_both_reports_show_a_latecomer_and_its_ending(self):
+        self.launch("./job a 0 & sleep 2.5; ./job b 3 &", "--report", "report")
+        self.expect_log(f"job[{self.pid('b')}] lost by age alone")
+        self.release("b")
+        self.expect_log(f"job[{self.pid('b')}] ended: exit code 3")
+        self.release("a")
+        self.expect_exit(3)
+        self.assertEqual(self.report()["succession"][1:], [
+            {"role": "program", "after_ms": ANY, "reason": "age", "is_tie": False,
+             "processes": [self.process("a", "job", {"status": "exited", "code": 0})],
+             "latecomers": [self.process("b", "job", {"status": "exited", "code": 3})]},
+        ])
+
     def test_an_unknown_ending_has_no_code(self):
         self.launch("/bin/false & wait", "--report", "report")
         self.expect_exit(UNKNOWN)
