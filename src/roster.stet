@@ -23,13 +23,22 @@ pub fn Roster.ended_before(self, id: Id, time: Duration) -> Bool {
   @noticed_ending.get(id) is some(noticed) and noticed < time
 }
 
-// The children that a process left behind. It may have started some after the look at `last_look`,
-// so the orphans that have turned up since then with no known parent are included.
+// The children that a process left behind. It may have started some since `last_look`, or have been
+// collecting one, so this includes new orphans with no known parent or one that has just gone.
 pub fn Roster.orphans_of(self, parent: Id, last_look: Duration) -> List<Member> {
   @members.filter_map((id, each) => {
-    is_child = each.parent == parent or (each.parent is none and @first_seen[id] > last_look)
+    is_child = match each.parent {
+      some(last) => last == parent or @was_collected_below(last, parent, since: last_look)
+      none => @first_seen[id] > last_look
+    }
+
     if is_child and each.depth == 0 { each } else { none }
   })
+}
+
+fn Roster.was_collected_below(self, id: Id, elder: Id, since: Duration) -> Bool {
+  noticed = @noticed_ending.get(id) else return false
+  noticed >= since and @get(id).elder == elder
 }
 
 // `present` has all of the launch's processes that could be seen at `now`.

@@ -32,6 +32,18 @@ test "a process's orphans are the children that outlived it, and any that nobody
   var roster = Roster.new()
   collected = below(top(2), 3)
   roster.update(1s, [top(2), collected, below(collected, 4), below(top(2), 5), top(6)])
-  roster.update(2s, [ended(top(2)), top(4), top(5), top(6), top(7), below(top(7), 8)])
-  expect pids(roster.orphans_of(top(2).id, last_look: 1s)) == [5, 7]
+  for time in [2s, 3s] {
+    roster.update(time, [top(2), top(4), below(top(2), 5), top(6)])
+  }
+
+  roster.update(4s, [ended(top(2)), top(4), top(5), top(6), top(7), below(top(7), 8)])
+  expect pids(roster.orphans_of(top(2).id, last_look: 3s)) == [5, 7]
+}
+
+test "they include the children of one that it collected as it died" {
+  var roster = Roster.new()
+  collected = below(top(2), 3)
+  roster.update(1s, [top(2), collected, below(collected, 4)])
+  roster.update(2s, [ended(top(2)), top(4)])
+  expect pids(roster.orphans_of(top(2).id, last_look: each(1s, 2s))) == [4]
 }
