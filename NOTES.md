@@ -1,9 +1,8 @@
 # Notes
 
 ## Open questions about the spec
-- **What if the launcher leaves nothing behind?** It counts as the program if a pid file or `--name` points to it, or if neither option was given and it never had a child. Otherwise the result is unknown, even if the launcher failed, since a child that it collected may have been the real program. So a script that does all its work in the foreground needs `--name`. And a bare client such as `docker run -d`, whose work carries neither marker nor pipe, is taken for the program unless a hint says otherwise.
-- **Does age favor the older or the younger?** The older, by more than two seconds. The younger is still awaited afterward, unless the older failed or was told to stop.
-- **What's the result of a tie?** The failure of the oldest that failed, or else unknown if any is unknown, or else success.
+- **Should cancelling reach a worker that lost by age?** It doesn't, since the answer on age stands. While the older one is awaited, signals go only to that. If it then stops or fails, the younger is reported as left running, and has no part in the result.
+- **Can the launcher or a supervisor be a go-between?** Neither is a program. The launcher can't: what it leaves is weighed and awaited as usual, and only SIGTERM is repeated to that. A supervisor can, unless a hint pointed to the program, or else cancelling would leave a restart running. Its children then stand in as supervisors, so their status isn't used.
 
 ## Rules that must always hold
 1. I'm never told that the work is over while the program that was picked is still running.
@@ -12,10 +11,14 @@
 4. An exit status that nobody saw is given as unknown, whatever the launcher returned.
 5. My signals reach whoever is being awaited, and never a process outside my launch.
 6. When the program hands over to another, the waiting and the signals follow.
+7. If my signal kills only a go-between, the job beneath it gets that signal, and I'm not told that the work is over while that job runs.
+8. I'm never told that the work succeeded when a worker that lost by age alone was seen to fail.
 
 ## Other rules
 Picking the program:
 - The launcher is the one awaited for as long as it runs, whatever a pid file says.
+- A launcher that leaves nothing behind is the program if a pid file or `--name` points to it, or if neither option was given and it never had a child. Otherwise the result is unknown, even if the launcher failed, since a child that it collected may have been the real program.
+- Age favors the older, by more than two seconds. The younger is still awaited afterward, unless the older failed or was told to stop.
 - A pid file or an expected name that turns up later overturns a guess or a tie. Open files only count when a choice is being made.
 - Helpers alone aren't a program, unless the launcher is a helper itself or a hint points to one.
 - A process that's older than the launch never belongs to it.
@@ -27,8 +30,10 @@ Pid files:
 - With several files, all their holders are awaited, as a tie.
 
 Handovers and the result:
-- A program that failed has no successor, unless a pid file names one, or it was a guess and a process has the expected name.
+- The result of a tie is the failure of the oldest that failed, or else unknown if any is unknown, or else success.
+- A program that failed has no successor, unless it was a go-between, a pid file names one, or it was a guess and a process has the expected name.
 - A helper, or a rival that lost by more than age, doesn't become a successor by outliving the program. But if the winner had already ended when it was picked, a younger rival may be its child, and is followed.
+- A candidate that has lost by age alone goes on counting, even if the older one's successor outweighs it. Only a pid file, or an expected name that another has and it lacks, rules it out. If it hands over before its turn, its successor is only looked for when the older one ends.
 - An ancestor that outlives the program is awaited as a supervisor, since it may restart it. Its own status isn't used. A restart is followed by its pid file or its name, and then only the new run counts.
 - Apart from that, a successor's success doesn't cover for a predecessor's unknown ending.
 - A success becomes unknown if a pid file names a process that was never seen, or if `--name` was given and no hint ever matched.
@@ -39,6 +44,12 @@ Signals:
 - One that comes during a handover is held until the successor is picked.
 - SIGTERM is repeated to each later successor. After it, only a pid file or the expected name makes a handover.
 - The launch shares the wrapper's process group, so that it can use the terminal. A signal to the whole group, such as Ctrl-C, can therefore reach the program twice.
+
+Go-betweens:
+- Its children take its place without a settling time, and rank as it did in a tie. They also get any signals that it was sent after the one that killed it.
+- One that catches the signal, and then dies of it all the same, is still a go-between.
+- A process that's orphaned between the last look and its death counts as its child, unless it's known to come from elsewhere.
+- If a signal to the whole group kills it before the wrapper's copy is forwarded, that counts as forwarded.
 
 The launch's surroundings:
 - It gets the caller's streams, descriptors and variables, except for variables that begin with `STET_`.

@@ -54,13 +54,26 @@ A program can exit with those codes too. The report tells them apart.
 7. It's still running or has failed, unlike the middle process of a double fork.
 8. It's more than two seconds older.
 
-**Handovers.** When the program ends without a failure, what it leaves behind is weighed in the same way. A rewritten pid file is a handover too. NOTES.md has the finer rules.
+**Handovers.** When the program ends without a failure, what it leaves behind is weighed in the same way. A rewritten pid file is a handover too.
+
+**Late workers.** A candidate that lost by age alone is part of the work, even if it ends before the older one. Its ending counts as in a tie: the result is the failure of the oldest that failed, or else unknown if any is unknown, or else success. Its failure doesn't cut short the wait for the older one. The JSON report lists it under its stage's `latecomers`.
+
+**Go-betweens.** In `(./job; true) &`, the subshell is taken for the program. If a forwarded signal kills such a program, its children that aren't helpers take its place: they get that signal once and are awaited, and so on down. The result is the failure of the oldest of them that fails, or else the go-between's death. So after SIGTERM, a job that exits with 7 gives 7, and one that exits with 0 gives 143. In the JSON report, each has a `replaces_pid`.
+
+That is a guess, since nothing can tell for sure whether a process is only a go-between. A hint avoids it: a program that a pid file or `--name` pointed to is never taken for one.
+
+NOTES.md has the finer rules.
+
+## Limits
+- A script that works wholly in the foreground needs `--name`, with the script's name. Otherwise its result is unknown, since a child that it collected may have been the real program.
+- A bare client of another server, such as `docker run -d`, is taken for the program unless a hint is given, since its work carries neither the marker nor the pipe.
 
 ## What's proved
 - The decision to stop waiting is never made while an awaited process is recorded as running.
-- A result that isn't unknown is the recorded ending of one of the processes that answer for the work. It's a success only if all of those exited with 0, and only a success gives exit code 0.
+- A result that isn't unknown is the recorded ending of one of the programs that answer for the work, or of a late worker. It's a success only if all of those programs, and every late worker that has ended, exited with 0. Only a success gives exit code 0.
+- If a process on the list of late workers is recorded as having failed, the result is a failure.
 - A pid file's holder only ever changes to a process that has the number in the file, and is on the list of the launch's processes.
 - If there are candidates, weighing picks at least one, and none that another beats on points 2 to 6. It never drops a running candidate that nobody beats on those points or on age.
 - The relay addresses each signal that it holds to every awaited process, and to nobody else. It keeps them while nobody is awaited.
 
-Everything else is only tested: reading /proc and pid files, who belongs to the launch, recording endings, who is a candidate or answers for the work, handovers, the sending of signals, and the reports. src/succession.tests plays generated launches, and the scripts in test/ use real processes. They need Python 3 and Perl.
+Everything else is only tested: reading /proc and pid files, who belongs to the launch, recording endings, who is a candidate or a late worker or answers for the work, which of several failures is given, handovers, go-betweens, the sending of signals, and the reports. src/succession.tests plays generated launches, cancellations and staggered workers, and the scripts in test/ use real processes. They need Python 3 and Perl.
