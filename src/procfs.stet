@@ -5,6 +5,9 @@ import unix
 import ./open_files { Descriptor, Listeners, Protocol }
 import ./process { Pid, Stat }
 
+// A zombie whose parent is outside the wrapper's pid namespace shows no parent for good.
+const max_looks = 5
+
 // Every process that can be seen. They're read in order of number, so that a parent usually comes
 // first, and a child isn't recorded under a parent that then can't be found.
 pub fn table() -> List<Stat> {
@@ -13,11 +16,21 @@ pub fn table() -> List<Stat> {
 }
 
 pub fn stat(pid: Pid) -> Stat? {
-  line = try read(pid, "/proc/{pid}/stat")
-  found = process.parse_stat(line) else fail error.other("can't understand /proc/{pid}/stat")
+  steady_stat(() => {
+    line = try read(pid, "/proc/{pid}/stat")
+    process.parse_stat(line) else fail error.other("can't understand /proc/{pid}/stat")
+  })
+}
 
-  // A process loses its parent in the moment that it's collected.
-  if found.is_zombie and found.parent == 0 { none } else { found }
+// A process loses its parent in the moment that it's collected. But so does its first thread when
+// another thread calls exec, and then the next look finds the process running.
+fn steady_stat<E>(look: fn() -> Stat? fails E) -> Stat? {
+  for _ in 0..max_looks {
+    found = try look()
+    if not found.is_zombie or found.parent != 0 { return found }
+  }
+
+  none
 }
 
 // These two are empty if the process has ended or is hidden.
