@@ -14,6 +14,8 @@ pub data Member {
   parent: Id? = none,
   signs: Signs = Signs {},
   may_have_reaped: Bool = false,
+  // It has let go of its memory, so its arguments can't be read. Its ending may not be known yet.
+  is_exiting: Bool = false,
   // This is none while it's running.
   ending: Ending? = none,
 }

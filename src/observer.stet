@@ -87,6 +87,7 @@ fn add_open_files(edit holder: Member, listeners: Listeners) {
 
 fn Observer.describe(self, kin: Kin, collected: Map<Pid, Ending>) -> Member {
   stat = kin.stat
+  command_line = procfs.command_line(stat.id.pid)
 
   // One of the wrapper's own zombies counts as running until the next survey collects it.
   is_lost = stat.is_zombie and stat.parent != Process.pid()
@@ -97,8 +98,9 @@ fn Observer.describe(self, kin: Kin, collected: Map<Pid, Ending>) -> Member {
     elder: kin.elder,
     depth: kin.depth,
     parent: kin.parent,
-    signs: @names.signs(stat.name, procfs.command_line(stat.id.pid)),
+    signs: @names.signs(stat.name, command_line),
     may_have_reaped: stat.may_have_reaped,
+    is_exiting: command_line.is_empty(),
     ending: if is_lost { :unknown } else { collected.get(stat.id.pid) },
   }
 }

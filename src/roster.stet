@@ -60,11 +60,14 @@ pub fn Roster.update(edit self, now: Duration, present: [Member]) {
   }
 }
 
-// A process that has ended has no arguments or open files left, so it keeps the signs that it had.
+// A process that's exiting has no arguments or open files left, so it keeps the signs that it had.
+// Nor does another parent's zombie come back to life by being adopted.
 fn merge(earlier: Member, sighting: Member) -> Member {
-  merged = Member { ..sighting, parent: sighting.parent else earlier.parent }
-  if sighting.is_running() or sighting.name != earlier.name { return merged }
-  Member { ..merged, signs: earlier.signs }
+  var merged = Member { ..sighting, parent: sighting.parent else earlier.parent }
+  if sighting.is_running() and not sighting.is_exiting { return merged }
+  merged.ending = sighting.ending else earlier.ending
+  if sighting.name == earlier.name { merged.signs = earlier.signs }
+  merged
 }
 
 pub fn Roster.forget(edit self, id: Id) {

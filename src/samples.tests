@@ -17,4 +17,8 @@ pub fn ended(process: Member, how: Ending = :exited(0)) -> Member {
   Member { ..process, ending: how }
 }
 
+pub fn exiting(process: Member) -> Member {
+  Member { ..process, signs: Signs {}, is_exiting: true }
+}
+
 pub fn pids(members: [Member]) -> List<Int> { members.map(each => Int(each.id.pid)) }

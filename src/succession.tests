@@ -1,6 +1,6 @@
 import system
 import ./member { Signs }
-import ./samples { below, ended, top }
+import ./samples { below, ended, exiting, top }
 
 const launcher = top(1)
 const named = Signs { is_named: true }
@@ -190,6 +190,16 @@ test "a name doesn't rule out a latecomer that has it" {
   expect story.see([ended(top(4, named))]) == :exited(3)
 }
 
+test "nor one whose name couldn't be read as it exited" {
+  var story = Story.new(with_name)
+  late = top(3, named, start_ticks: 900)
+  story.expect_awaited([ended(launcher), top(2, named), late], [2])
+  expect story.glimpse([top(2, named), exiting(late)]) is none
+  story.expect_awaited([top(2, named), ended(exiting(late), :exited(3))], [2])
+  story.expect_awaited([ended(top(2, named)), top(4, named)], [4])
+  expect story.see([ended(top(4, named))]) == :exited(3)
+}
+
 test "a latecomer keeps its turn when a successor outweighs it" {
   var story = Story.new()
   late = top(3, start_ticks: 900)
@@ -220,6 +230,16 @@ test "a successor's success doesn't cover for an unknown ending" {
   story.expect_awaited([ended(launcher), top(2)], [2])
   story.expect_awaited([top(3)], [3])
   expect story.see([ended(top(3))]) == :unknown
+}
+
+test "a predecessor's zombie may be adopted just as the wait ends" {
+  var story = Story.new()
+  program = below(top(2), 3, listening)
+  story.expect_awaited([ended(launcher), top(2), program], [3])
+  story.expect_awaited([top(2), ended(program, :unknown), top(4)], [4])
+  expect story.glimpse([top(2), ended(program, :unknown), ended(top(4))]) is none
+  story.now += 1s
+  expect story.glimpse([exiting(top(2)), exiting(top(3))]) == :unknown
 }
 
 test "a parent that outlives the program is awaited, but doesn't speak for it" {
