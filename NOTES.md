@@ -37,6 +37,7 @@ Handovers and the result:
 - An ancestor that outlives the program is awaited as a supervisor, since it may restart it. Its own status isn't used. A restart is followed by its pid file or its name, and then only the new run counts.
 - Apart from that, a successor's success doesn't cover for a predecessor's unknown ending.
 - A success becomes unknown if a pid file names a process that was never seen, or if `--name` was given and no hint ever matched.
+- A program that /proc stops showing is taken to have ended, with an unknown status. If it's seen running before the wait is over, it's awaited again, beside any successor.
 - Processes that are left over are reported, and never killed. Nor does the work die with the wrapper.
 
 Signals:

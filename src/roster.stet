@@ -56,7 +56,11 @@ pub fn Roster.update(edit self, now: Duration, present: [Member]) {
   for id, edit each in @members {
     // Some other parent has collected it, along with its status.
     if each.is_running() and not seen.has(id) { each.ending = :unknown }
-    if not each.is_running() and not @noticed_ending.has(id) { @noticed_ending[id] = now }
+    if each.is_running() {
+      @noticed_ending.swap_remove(id)
+    } else if not @noticed_ending.has(id) {
+      @noticed_ending[id] = now
+    }
   }
 }
 

@@ -112,6 +112,7 @@ pub fn Succession.advance(edit self, survey: Survey) -> Ending? {
   kin = @roster.members.keys()
   for at, reading in survey.readings { @pid_files[at].update(reading, now, kin) }
 
+  @take_back(now)
   if @stage.role is not :launcher {
     @replace_go_betweens(now, @stage.awaited.filter(id => not @roster.ended_before(id, now)))
     @reconsider(now)
@@ -189,6 +190,15 @@ pub fn Succession.doubt(self) -> Doubt? {
     :exited(0) if @rules.expects_name and @identified.is_empty() => :name_not_found
     else => none
   }
+}
+
+// A process that /proc hides is taken to have ended, but it may be seen running again.
+fn Succession.take_back(edit self, now: Duration) {
+  @spent.retain(id => not @roster.get(id).is_running())
+  awaited = Set.of(@stage.awaited)
+  returned = @answerable.filter(id => @roster.get(id).is_running() and not awaited.has(id))
+  if returned.is_empty() { return }
+  @begin(Stage { role: @stage.role, began: now, awaited: @stage.awaited + returned })
 }
 
 // A guess that's killed by a forwarded signal may only have stood between the wrapper and the work,

@@ -88,6 +88,33 @@ test "a program that vanishes has an unknown ending" {
   expect story.see([]) == :unknown
 }
 
+test "one that's seen again gets a new settling time when it next vanishes" {
+  var story = Story.new()
+  story.expect_awaited([ended(launcher), top(2)], [2])
+  for _ in 0..2 {
+    expect story.glimpse([]) is none
+    story.expect_awaited([top(2)], [2])
+  }
+}
+
+test "one of a tie that was out of sight for a while still ends the wait" {
+  var story = Story.new()
+  story.expect_awaited([ended(launcher), top(2), top(3)], [2, 3])
+  story.expect_awaited([top(3)], [3])
+  story.expect_awaited([top(2), ended(top(3))], [2])
+  expect story.see([ended(top(2), :exited(7))]) == :exited(7)
+}
+
+test "a program that was out of sight is awaited again, beside its supposed successor" {
+  var story = Story.new()
+  story.expect_awaited([ended(launcher), top(2)], [2])
+  story.expect_awaited([top(3)], [3])
+  story.expect_awaited([top(2), top(3)], [3, 2])
+  expect story.send([:usr1]) == "usr1>3 usr1>2"
+  story.expect_awaited([top(2), ended(top(3))], [2])
+  expect story.see([ended(top(2), :exited(7))]) == :exited(7)
+}
+
 test "a launcher is only the program if nothing else could have been" {
   rules = each(no_hints, with_name, with_pid_file, Rules { ..no_hints, sees_every_orphan: false })
   is_trusted = rules == no_hints
