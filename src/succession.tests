@@ -1,5 +1,7 @@
 import system
 import ./member { Signs }
+import ./narrator { Narrator }
+import ./report
 import ./samples { below, ended, exiting, top }
 
 const launcher = top(1)
@@ -540,6 +542,105 @@ test "whatever happens, the wait ends, and with an honest status" (
   }
 
   panic("it's still waiting, though every process has ended")
+}
+
+type Upset =
+  | fork(Slot, Signs)
+  | exit(Slot, is_clean: Bool)
+  | write_pid(Slot)
+  | signal(is_stop: Bool)
+  | hide(Slot)
+  | show_all
+  | wait(Slot)
+
+// A launch in which signals kill, and /proc may hide a process that isn't the wrapper's child.
+type Trial {
+  story: Story,
+  world: World = World {},
+  hidden: Set<Id> = Set(),
+  received: List<SignalKind> = [],
+  sent: List<Delivery> = [],
+}
+
+fn Trial.apply(edit self, upset: Upset) {
+  running = copy @world.running
+  if running.is_empty() { return }
+  match upset {
+    :fork(slot, signs) => @world.fork(running[slot % running.size], signs, @story.now)
+    :exit(slot, is_clean) => @world.exit(running[slot % running.size], is_clean)
+    :write_pid(slot) => @story.write_pid_file(slot + 2)
+    :signal(is_stop) => {
+      kind = if is_stop { SignalKind.term } else { SignalKind.hup }
+      @received.push(kind)
+      @story.line.receive(kind)
+    }
+    :hide(slot) => @hidden.add(running[slot % running.size].id)
+    :show_all => @hidden.clear()
+    :wait(slot) => @story.now += 600ms * slot
+  }
+}
+
+fn Trial.survey(edit self) -> List<Member> {
+  members = @world.survey()
+  @hidden.retain(id => members.any(each => each.id == id and each.depth > 0))
+  members.filter(each => not @hidden.has(each.id))
+}
+
+// Every third process survives its signals.
+fn Trial.deliver(edit self) {
+  for delivery in @story.line.deliveries(@story.now) {
+    @sent.push(delivery)
+    expect @sent.count(each => each == delivery) <= @received.count(each => each == delivery.kind)
+    target = copy @world.running.first_where(each => each.id == delivery.to)
+    if target is some(process) and process.id.pid % 3 != 0 {
+      @world.end(process, :killed(delivery.kind.number))
+    }
+  }
+}
+
+// The launcher starts the first few in a row. Those that listen are picked over their parents.
+test "nothing is sent twice, left untold or given up, when signals kill and /proc hides" (
+  first: [(Slot, Bool); 4],
+  upsets: [Upset; 30],
+  has_pid_file: Bool,
+) {
+  var trial = Trial { story: Story.new(if has_pid_file { with_pid_file } else { no_hints }) }
+  var teller = Narrator.new(), told = List<Text>()
+  for (slot, is_listening) in first { trial.apply(:fork(slot, Signs { is_listening })) }
+  trial.world.exit(launcher, is_clean: false)
+  for turn in 0..300 {
+    trial.apply(upsets.get(turn) else :exit(0, is_clean: true))
+    members = trial.survey()
+    outcome = trial.story.glimpse(members)
+    line = trial.story.line
+    told += teller.news(line)
+    in_sight = members.filter(each => each.is_running()).map(each => each.id)
+    expect in_sight.all(id => line.incumbents().has(id) or not line.answerable.has(id))
+    if outcome is some(how) {
+      expect how != :exited(1)
+      expect not in_sight.any(id => line.answerable.has(id) or line.holders().has(id))
+      expect_told(line, told, report.render(line, how))
+      return
+    }
+
+    trial.deliver()
+  }
+
+  panic("it's still waiting, though every process has ended")
+}
+
+fn expect_told(line: Succession, told: [Text], json: Str) {
+  ties = line.stages_from(0).filter(stage => stage.role is :program(_) and stage.awaited.size > 1)
+  expect json.count(`"is_tie":true`) == ties.size
+  for tie in ties {
+    labels = tie.awaited.map(id => "p{id.pid}[{id.pid}]")
+    expect told.has("tie, so waiting for all of {labels.join(", ")}")
+  }
+
+  for id in line.answerable + line.latecomers {
+    expect told.any(news => news.contains("p{id.pid}[{id.pid}]"))
+    expect json.contains("\"pid\":{id.pid},")
+  }
 }
 
 type Reaction = dies | succeeds_later | fails_later
