@@ -21,14 +21,31 @@ pub type Relay {
   // What each process has been sent, in order, with only the latest of each kind.
   sent: Map<Id, List<Forwarded>> = Map(),
   // What's owed to those that have just taken the place of a go-between.
-  passed_on: Map<Id, List<SignalKind>> = Map(),
+  passed_on: Map<Id, Set<SignalKind>> = Map(),
   last_look: Duration = 0s,
 }
 
 pub fn Relay.new() -> Relay { Relay {} }
 
+pub spec fn Relay.was_sent(self, to: Id, kind: SignalKind) -> Bool {
+  @sent.get(to) is some(history) and history.any(each => each.kind == kind)
+}
+
+pub spec fn Relay.was_passed_on(self, to: Id, kind: SignalKind) -> Bool {
+  @passed_on.get(to) is some(kinds) and kinds.has(kind)
+}
+
+// How many of that signal a process is to get, if it's awaited at the next delivery.
+pub spec fn Relay.times_due(self, to: Id, kind: SignalKind) -> Int {
+  if @held.has(kind) { return @held.count_of(kind) }
+  has_missed_stop = kind is :term and @is_stopping and not @was_sent(to, :term)
+  if @was_passed_on(to, kind) or has_missed_stop { 1 } else { 0 }
+}
+
 pub fn Relay.receive(edit self, kind: SignalKind) {
   claim @held == if is_forwarded(kind) { old @held + [kind] } else { old @held }
+  claim @is_stopping == (old @is_stopping or kind is :term)
+  claim identical(self, Relay { ..old self, held: @held, is_stopping: @is_stopping })
 
   if is_forwarded(kind) { @held.push(kind) }
   if kind is :term { @is_stopping = true }
@@ -43,37 +60,156 @@ pub fn Relay.deliveries(edit self, awaited: [Id], now: Duration) -> List<Deliver
 
   claim @held == if awaited.is_empty() { old @held } else { [] }
 
+  claim every to in awaited {
+    every kind: SignalKind {
+      result.count_of(Delivery { to, kind }) == (old self).times_due(to, kind)
+    }
+  }
+
+  // None of it is sent again, and a request to stop stands for whoever comes next.
+  claim every to in awaited {
+    every kind: SignalKind { @times_due(to, kind) == 0 }
+  }
+
+  claim @is_stopping == old @is_stopping
+  claim every to: Id {
+    every kind: SignalKind {
+      @was_sent(to, kind) == ((old self).was_sent(to, kind) or result.has(Delivery { to, kind }))
+    }
+  }
+
   @last_look = now
   if awaited.is_empty() { return [] }
-  due = awaited.flat_map(to => @owed_to(to).map(kind => Delivery { to, kind }))
+  due = @owed_to_all(awaited)
   @held.clear()
   @passed_on.clear()
-  for delivery in due {
-    edit history = @sent.get_or_insert(delivery.to, [])
-    history.retain(each => each.kind != delivery.kind)
-    history.push(Forwarded { kind: delivery.kind, last_look: now })
+  for at, delivery in due {
+    invariant every to: Id {
+      every kind: SignalKind {
+        @was_sent(to, kind)
+          == ((old self).was_sent(to, kind) or due[..at].has(Delivery { to, kind }))
+      }
+    }
+
+    @note_sent(delivery, now)
   }
 
   due
 }
 
+fn Relay.note_sent(edit self, delivery: Delivery, now: Duration) {
+  claim identical(self, Relay { ..old self, sent: @sent })
+  claim every to: Id {
+    every kind: SignalKind {
+      @was_sent(to, kind) == ((old self).was_sent(to, kind) or delivery == Delivery { to, kind })
+    }
+  }
+
+  edit history = @sent.get_or_insert(delivery.to, [])
+  history.retain(each => each.kind != delivery.kind)
+  history.push(Forwarded { kind: delivery.kind, last_look: now })
+}
+
+fn Relay.owed_to_all(self, ids: [Id]) -> List<Delivery> {
+  claim every to: Id {
+    every kind: SignalKind {
+      result.count_of(Delivery { to, kind }) == if ids.has(to) { @times_due(to, kind) } else { 0 }
+    }
+  }
+
+  var due = List<Delivery>(), served = Set<Id>()
+  for at, id in ids {
+    invariant every to: Id { served.has(to) == ids[..at].has(to) }
+    invariant every to: Id {
+      every kind: SignalKind {
+        due.count_of(Delivery { to, kind }) == if served.has(to) { @times_due(to, kind) } else { 0 }
+      }
+    }
+
+    if served.add(id) { due += addressed(@owed_to(id), id) }
+  }
+
+  due
+}
+
+fn addressed(kinds: [SignalKind], id: Id) -> List<Delivery> {
+  claim every to: Id {
+    every kind: SignalKind {
+      result.count_of(Delivery { to, kind }) == if to == id { kinds.count_of(kind) } else { 0 }
+    }
+  }
+
+  kinds.map(kind => Delivery { to: id, kind })
+}
+
 fn Relay.owed_to(self, id: Id) -> List<SignalKind> {
-  owed = (@passed_on.get(id) else []).filter(kind => not @held.has(kind)) + @held
+  claim every kind: SignalKind { result.count_of(kind) == @times_due(id, kind) }
+
+  passed_on = @passed_on.get(id)?.keys() else []
+  prove every kind: SignalKind {
+    passed_on.count_of(kind) == if @was_passed_on(id, kind) { 1 } else { 0 }
+  }
+
+  owed = passed_on.filter(kind => not @held.has(kind)) + @held
+  prove every kind: SignalKind {
+    owed.count_of(kind)
+      == if @held.has(kind) { @held.count_of(kind) } else { passed_on.count_of(kind) }
+  }
+
   was_told_to_stop = (@sent.get(id) else []).any(each => each.kind is :term)
   missed_stop = @is_stopping and not was_told_to_stop and not owed.has(:term)
   if missed_stop { owed + [SignalKind.term] } else { owed }
 }
 
+// Whether the process died of that signal, and it came from the wrapper or was about to.
+pub spec fn Relay.has_killed(self, process: Member, kind: SignalKind) -> Bool {
+  process.ending is some(:killed(number))
+    and number == kind.number
+    and (@was_sent(process.id, kind) or @times_due(process.id, kind) > 0)
+}
+
 // The forwarded signal that killed a process, if one did, and then those that came too late for it.
 // One that's yet to be sent counts too, since a signal to the whole group may get there first.
 pub fn Relay.last_signals(self, process: Member) -> List<Forwarded> {
+  claim every kind: SignalKind {
+    @has_killed(process, kind) == (result.size > 0 and result[0].kind == kind)
+  }
+
+  claim every each in result {
+    @was_sent(process.id, each.kind) or @times_due(process.id, each.kind) > 0
+  }
+
   some(:killed(number)) = process.ending else return []
   unsent = @owed_to(process.id).map(kind => Forwarded { kind, last_look: @last_look })
+  prove every kind: SignalKind {
+    unsent.any(each => each.kind == kind) == (@times_due(process.id, kind) > 0)
+  }
+
   history = (@sent.get(process.id) else []) + unsent
+  prove every kind: SignalKind {
+    history.any(each => each.kind == kind)
+      == (@was_sent(process.id, kind) or @times_due(process.id, kind) > 0)
+  }
+
+  prove every a: SignalKind {
+    every b: SignalKind { a == b or a.number != b.number }
+  }
+
   fatal = history.find_where(each => each.kind.number == number) else return []
   copy history[fatal..]
 }
 
 pub fn Relay.pass_on(edit self, signals: [Forwarded], to: Id) {
-  @passed_on[to] = signals.map(each => each.kind)
+  claim identical(self, Relay { ..old self, passed_on: @passed_on })
+  claim every kind: SignalKind {
+    @was_passed_on(to, kind) == signals.any(each => each.kind == kind)
+  }
+
+  claim every other: Id {
+    every kind: SignalKind {
+      other == to or @was_passed_on(other, kind) == (old self).was_passed_on(other, kind)
+    }
+  }
+
+  @passed_on[to] = Set.of(signals.map(each => each.kind))
 }

@@ -21,3 +21,12 @@ test "a request to stop reaches each successor once" {
   relay.receive(:term)
   expect relay.send([3]) == "term>3"
 }
+
+test "a request to stop that's passed on isn't also repeated" {
+  var relay = Relay.new()
+  relay.receive(:term)
+  expect relay.send([2, 2]) == "term>2"
+  relay.pass_on([Forwarded { kind: :term, last_look: 0s }], to: Id { start_ticks: 0, pid: 3 })
+  expect relay.send([3]) == "term>3"
+  expect relay.send([3]) == ""
+}
