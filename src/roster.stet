@@ -1,4 +1,5 @@
 // The launch's processes over time, including some that have ended.
+import ./ending { Ending }
 import ./member { Member }
 import ./process { Id }
 
@@ -7,11 +8,24 @@ pub type Roster {
   first_seen: Map<Id, Duration> = Map(),
   noticed_ending: Map<Id, Duration> = Map(),
 }
+  claim every id, each in @members { each.id == id }
+  claim every id: Id {
+    @noticed_ending.has(id) == (@members.get(id) is some(each) and not each.is_running())
+  }
 
 pub fn Roster.new() -> Roster { Roster {} }
 
 pub fn Roster.get(self, id: Id) -> read Member {
   @members.get(id) else panic("a process isn't forgotten while anything refers to it")
+}
+
+// These two are for claims, and have an answer even for a process that isn't on the roster.
+pub spec fn Roster.ending_of(self, id: Id) -> Ending? {
+  if @members.get(id) is some(each) { each.ending } else { none }
+}
+
+pub spec fn Roster.is_running(self, id: Id) -> Bool {
+  @members.get(id) is some(each) and each.ending is none
 }
 
 pub fn Roster.get_all(self, ids: [Id]) -> List<Member> { ids.map(id => copy @get(id)) }
@@ -43,7 +57,57 @@ fn Roster.was_collected_below(self, id: Id, elder: Id, since: Duration) -> Bool 
 
 // `present` has all of the launch's processes that could be seen at `now`.
 pub fn Roster.update(edit self, now: Duration, present: [Member]) {
-  for sighting in present {
+  claim every id: Id {
+    @members.has(id) == ((old @members).has(id) or present.any(each => each.id == id))
+  }
+
+  // A status is only ever recorded for the process that it was seen for.
+  claim every id: Id {
+    if @ending_of(id) is some(how) and how is not :unknown {
+      (old self).ending_of(id) == how or present.any(each => each.id == id and each.ending == how)
+    }
+  }
+
+  // One that's gone keeps the ending that it had, and otherwise that's unknown.
+  claim every id, earlier in old @members {
+    if not present.any(each => each.id == id) { @ending_of(id) == (earlier.ending else :unknown) }
+  }
+
+  // One that's there is recorded as it was seen.
+  claim every at, sighting in present {
+    if is_last_sighting(present, at) and not (sighting.is_exiting and sighting.is_running()) {
+      @ending_of(sighting.id) == sighting.ending
+    }
+  }
+
+  // An ending dates from when it's first noticed, so its settling time is neither cut nor
+  // restarted.
+  claim every id, noticed in @noticed_ending { noticed == ((old @noticed_ending).get(id) else now) }
+
+  for done, sighting in present {
+    invariant every id, each in @members { each.id == id }
+    invariant every id: Id {
+      @members.has(id) == ((old @members).has(id) or present[..done].any(each => each.id == id))
+    }
+
+    invariant every id, each in @members {
+      if each.ending is some(how) and how is not :unknown {
+        (old self).ending_of(id) == how
+          or present.any(other => other.id == id and other.ending == how)
+      }
+    }
+
+    invariant every id, earlier in old @members {
+      if not present.any(each => each.id == id) { @members[id].ending == earlier.ending }
+    }
+
+    invariant every at in 0..done {
+      if is_last_sighting(present, at)
+          and not (present[at].is_exiting and present[at].is_running()) {
+        @members[present[at].id].ending == present[at].ending
+      }
+    }
+
     @members[sighting.id] = if @members.get(sighting.id) is some(earlier) {
       merge(earlier, sighting)
     } else {
@@ -53,7 +117,28 @@ pub fn Roster.update(edit self, now: Duration, present: [Member]) {
   }
 
   seen = Set.of(present.map(each => each.id))
+  spec merged = @members
   for id, edit each in @members {
+    invariant every other: Id { @members.has(other) == merged.has(other) }
+    invariant every other, was in merged {
+      has_vanished = not _rest.has(other) and was.is_running() and not seen.has(other)
+      @members[other].id == other
+        and @members[other].ending == if has_vanished { :unknown } else { was.ending }
+    }
+
+    invariant every other: Id {
+      before = (old @noticed_ending).get(other)
+      is_done = merged.has(other) and not _rest.has(other)
+      @noticed_ending.get(other)
+        == if not is_done {
+          before
+        } else if @members[other].is_running() {
+          none
+        } else {
+          before else now
+        }
+    }
+
     // Some other parent has collected it, along with its status.
     if each.is_running() and not seen.has(id) { each.ending = :unknown }
     if each.is_running() {
@@ -62,6 +147,11 @@ pub fn Roster.update(edit self, now: Duration, present: [Member]) {
       @noticed_ending[id] = now
     }
   }
+}
+
+// A real survey lists each process once.
+spec fn is_last_sighting(present: [Member], at: Int) -> Bool {
+  every later in 0..present.size { later <= at or at < 0 or present[later].id != present[at].id }
 }
 
 // A process that's exiting has no arguments or open files left, so it keeps the signs that it had.
@@ -75,6 +165,10 @@ fn merge(earlier: Member, sighting: Member) -> Member {
 }
 
 pub fn Roster.forget(edit self, id: Id) {
+  claim every other: Id {
+    @members.get(other) == if other == id { none } else { (old @members).get(other) }
+  }
+
   @members.swap_remove(id)
   @first_seen.swap_remove(id)
   @noticed_ending.swap_remove(id)
