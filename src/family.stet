@@ -29,28 +29,93 @@ pub type Family {
 }
 
 pub fn Family.new(wrapper: Pid, launcher: Id, adopts_only_kin: Bool) -> Family {
+  claim every id: Id { result.knows(id) == (id == launcher) }
+
   Family { wrapper, launcher, adopts_only_kin, known: Map.of_pairs([(launcher, Evidence.descent)]) }
 }
 
-// Finds the launch's processes in `table`. `token` says whether one has the marker or the pipe.
-pub fn Family.trace<E>(
-  edit self,
+// Whether it's the launcher, before the first trace, or was found by the last one.
+pub spec fn Family.knows(self, id: Id) -> Bool { @known.has(id) }
+
+// Whether there's evidence for the process itself, or for an ancestor at most `generations` above
+// it.
+pub spec fn Family.has_evidence(
+  self,
+  id: Id,
   table: [Stat],
-  token: fn(Stat) -> Evidence? fails E,
-) -> List<Kin> {
+  tokens: Map<Id, Evidence>,
+  generations: Int,
+) -> Bool {
+  decreases max(generations, 0)
+
+  if id.start_ticks < @launcher.start_ticks or id.pid == @wrapper { return false }
+  is_adopted = table.any(stat => stat.id == id and stat.parent == @wrapper)
+  if @known.has(id) or tokens.has(id) or (is_adopted and @adopts_only_kin) { return true }
+  generations > 0 and any parent in table {
+    is_parent(parent.id, id, table) and @has_evidence(parent.id, table, tokens, generations - 1)
+  }
+}
+
+spec fn is_parent(parent: Id, child: Id, table: [Stat]) -> Bool {
+  parent.start_ticks <= child.start_ticks
+    and table.any(stat => stat.id == child and stat.parent == parent.pid)
+}
+
+// The processes that are worth searching for the marker or the pipe.
+pub fn Family.unproven(self, table: [Stat]) -> List<Stat> {
+  table.filter(stat => @could_include(stat.id) and @plain_evidence(stat) is none)
+}
+
+// Finds the launch's processes in `table`. `tokens` has those with the marker or the pipe.
+pub fn Family.trace(edit self, table: [Stat], tokens: Map<Id, Evidence>) -> List<Kin> {
+  // No stranger is taken in, now or by being remembered.
+  claim every each in result {
+    table.has(each.stat) and (old self).has_evidence(each.stat.id, table, tokens, each.depth)
+  }
+
+  claim every id: Id { @knows(id) == result.any(each => each.stat.id == id) }
+  claim identical(self, Family { ..old self, known: @known })
+
+  // Nobody with evidence of its own is left out.
+  claim every stat in table {
+    if (old self).has_evidence(stat.id, table, tokens, 0) { result.any(each => each.stat == stat) }
+  }
+
   suspects = table.filter(stat => @could_include(stat.id))
   var direct = Map<Id, Evidence>()
-  for stat in suspects {
-    if (@plain_evidence(stat) else token(stat)) is some(evidence) { direct[stat.id] = evidence }
+  for at, stat in suspects {
+    invariant every id, _ in direct { @has_evidence(id, table, tokens, 0) }
+    invariant every earlier in suspects[..at] {
+      if @plain_evidence(earlier) is not none or tokens.has(earlier.id) { direct.has(earlier.id) }
+    }
+
+    if (@plain_evidence(stat) else tokens.get(stat.id)) is some(evidence) {
+      direct[stat.id] = evidence
+    }
+  }
+
+  prove every stat in suspects {
+    direct.has(stat.id) == @has_evidence(stat.id, table, tokens, 0)
   }
 
   by_pid = Map.of(suspects, stat => (Int(stat.id.pid), stat))
-  kin = suspects.filter_map(stat => {
-    line = ancestry(stat, by_pid)
-    depth = try line.find_last_where(id => direct.has(id))
+  prove every pid, stat in by_pid { stat.id.pid == pid and suspects.has(stat) }
+  var kin = List<Kin>()
+  for at, stat in suspects {
+    invariant every each in kin {
+      table.has(each.stat) and @has_evidence(each.stat.id, table, tokens, each.depth)
+    }
+
+    invariant every earlier in suspects[..at] {
+      if direct.has(earlier.id) { kin.any(each => each.stat == earlier) }
+    }
+
+    line = ancestry(stat, by_pid, proof_only(table))
+    depth = line.find_last_where(id => direct.has(id)) else continue
+    proof evidence_descends(self, line, table, tokens, 0, depth)
     evidence = @known.get(stat.id) else if depth > 0 { :descent } else { direct[stat.id] }
-    Kin { stat, evidence, elder: line[depth], depth, parent: line[..depth + 1].get(1) }
-  })
+    kin.push(Kin { stat, evidence, elder: line[depth], depth, parent: line[..depth + 1].get(1) })
+  }
 
   @known = Map.of(kin, each => (each.stat.id, each.evidence))
   kin
@@ -68,9 +133,23 @@ fn Family.plain_evidence(self, stat: Stat) -> Evidence? {
 
 // The process, its parent, and so on upward. /proc isn't read all at once, so a parent's number may
 // have passed to a younger process, and the links may even form a loop.
-fn ancestry(stat: Stat, by_pid: Map<Int, Stat>) -> List<Id> {
+fn ancestry(stat: Stat, by_pid: Map<Int, Stat>, table: ProofOnly<[Stat]>) -> List<Id> {
+  proved require table.has(stat)
+  proved require every pid, each in by_pid { each.id.pid == pid and table.has(each) }
+  claim result.size > 0 and result[0] == stat.id
+  claim every at in 1..result.size {
+    is_parent(result[at], result[at - 1], table) and by_pid.get(result[at].pid)?.id == result[at]
+  }
+
   var line: List<Id> = [stat.id], next = stat.parent, child_start = stat.id.start_ticks
   while line.size < by_pid.size and by_pid.get(next) is some(parent) {
+    invariant line.size > 0 and line[0] == stat.id
+    invariant child_start == line[line.size - 1].start_ticks
+    invariant table.any(each => each.id == line[line.size - 1] and each.parent == next)
+    invariant every at in 1..line.size {
+      is_parent(line[at], line[at - 1], table) and by_pid.get(line[at].pid)?.id == line[at]
+    }
+
     if parent.id.start_ticks > child_start { break }
     line.push(parent.id)
     next = parent.parent
@@ -78,4 +157,29 @@ fn ancestry(stat: Stat, by_pid: Map<Int, Stat>) -> List<Id> {
   }
 
   line
+}
+
+// Evidence for the ancestor at `top` of a line is evidence for the one at `at`.
+proof fn evidence_descends(
+  family: Family,
+  line: [Id],
+  table: [Stat],
+  tokens: Map<Id, Evidence>,
+  at: Int,
+  top: Int,
+) {
+  require 0 <= at <= top < line.size
+  require every id in line {
+    family.could_include(id) and table.any(stat => stat.id == id)
+  }
+
+  require every up in 1..line.size { is_parent(line[up], line[up - 1], table) }
+  require family.has_evidence(line[top], table, tokens, 0)
+  claim family.has_evidence(line[at], table, tokens, top - at)
+  decreases top - at
+
+  if at < top {
+    evidence_descends(family, line, table, tokens, at + 1, top)
+    prove is_parent(line[at + 1], line[at], table)
+  }
 }

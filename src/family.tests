@@ -10,8 +10,12 @@ fn new_family(adopts_only_kin: Bool = true) -> Family {
 }
 
 fn Family.pids(edit self, table: [Stat], marked: [Int] = []) -> List<Int> {
-  kin = @trace(table, stat => if marked.has(stat.id.pid) { :marker } else { none })
+  kin = @trace(table, markers(table.filter(stat => marked.has(stat.id.pid))))
   kin.map(each => Int(each.stat.id.pid))
+}
+
+fn markers(carriers: [Stat]) -> Map<Id, Evidence> {
+  Map.of(carriers, stat => (stat.id, Evidence.marker))
 }
 
 test "descendants and adopted orphans belong, and others don't" {
@@ -22,7 +26,8 @@ test "descendants and adopted orphans belong, and others don't" {
 
 test "each process is placed below its topmost ancestor, in any order" {
   var family = new_family()
-  kin = family.trace([child(5, 12), child(12, launcher), child(launcher, wrapper)], _ => :marker)
+  table = [child(5, 12), child(12, launcher), child(launcher, wrapper)]
+  kin = family.trace(table, markers(family.unproven(table)))
   expect kin.map(each => Int(each.depth)) == [2, 1, 0]
   expect kin.map(each => each.parent) == [kin[1].stat.id, kin[2].stat.id, none]
   expect kin.all(each => each.elder.pid == launcher and each.evidence is :descent)
@@ -53,6 +58,18 @@ test "an orphan needs a token if it may come from an earlier child" {
   var family = new_family(adopts_only_kin: false)
   table = [child(launcher, wrapper), child(12, wrapper), child(13, wrapper)]
   expect family.pids(table, marked: [13]) == [launcher, 13]
+}
+
+test "only a process that could belong, and isn't known to, is searched for a token" {
+  table = [
+    child(7, 1, 99),
+    child(wrapper, 1),
+    child(launcher, wrapper),
+    child(12, wrapper),
+    child(13, 1),
+  ]
+  expect new_family().unproven(table) == table[4..]
+  expect new_family(adopts_only_kin: false).unproven(table) == table[3..]
 }
 
 type Nearby = Int where 9 <= it <= 17

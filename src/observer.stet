@@ -2,7 +2,7 @@
 import error
 import unix
 import ./ending { Ending }
-import ./family { Family, Kin }
+import ./family { Evidence, Family, Kin }
 import ./launch { Launch }
 import ./member { Member }
 import ./names { Names }
@@ -68,15 +68,14 @@ fn with_owner(contents: Contents, table: [Stat]) -> Reading {
 
 fn Observer.find_kin(edit self, table: [Stat], given: Tokens) -> List<Kin> {
   earlier = replace(edit @searched, Map())
-  var searched = Map<Id, Stat>()
-  kin = @family.trace(table, stat => {
-    searched[stat.id] = stat
-    is_unchanged = earlier.get(stat.id) is some(was) and was.is_same_program(stat)
-    if is_unchanged { none } else { given.found_on(stat.id.pid) }
-  })
+  var tokens = Map<Id, Evidence>()
+  for stat in @family.unproven(table) {
+    @searched[stat.id] = stat
+    if earlier.get(stat.id) is some(was) and was.is_same_program(stat) { continue }
+    if given.found_on(stat.id.pid) is some(evidence) { tokens[stat.id] = evidence }
+  }
 
-  @searched = searched
-  kin
+  @family.trace(table, tokens)
 }
 
 fn add_open_files(edit holder: Member, listeners: Listeners) {
