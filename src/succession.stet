@@ -74,6 +74,12 @@ pub type Succession {
   followed_holders: List<Id> = [],
   relay: Relay = Relay.new(),
 }
+  // Whoever matters is on record, and so is never forgotten.
+  claim @on_record.has(@launcher)
+  claim every id in @stage.awaited { @on_record.has(id) }
+  claim every id in @answerable { @on_record.has(id) }
+  claim every id in @latecomers { @on_record.has(id) }
+  claim every id, _ in @replaced { @on_record.has(id) }
 
 // The first survey has to include the launcher.
 pub fn Succession.new(rules: Rules, launcher: Id) -> Succession {
@@ -107,26 +113,56 @@ pub fn Succession.advance(edit self, survey: Survey) -> Ending? {
     every id in @latecomers { @roster.get(id).ending is none | some(:exited(0)) }
   }
 
-  now = survey.now
-  @roster.update(now, survey.members)
-  kin = @roster.members.keys()
-  for at, reading in survey.readings { @pid_files[at].update(reading, now, kin) }
+  // A program is awaited for as long as it runs, and only a hint ends the wait for anyone early.
+  claim @awaits_its_programs()
+  claim every id in old @stage.awaited {
+    if @roster.is_running(id) { @stage.awaited.has(id) or @has_overruled(id, old self) }
+  }
 
+  // The wait doesn't go on for nobody.
+  claim if result is none {
+    any id in @stage.awaited { @roster.is_running(id) or @has_departed(id) }
+  }
+
+  now = survey.now
+  @take_in(survey)
   @take_back(now)
   if @stage.role is not :launcher {
     @replace_go_betweens(now, @stage.awaited.filter(id => not @roster.ended_before(id, now)))
     @reconsider(now)
   }
 
-  departed = @departed()
-  if departed.is_empty() {
-    @forget_ended_before(now - @rules.settle)
-    return none
-  }
-
-  if not departed.all(each => @roster.ended_before(each.id, now - @rules.settle)) { return none }
-  @fill_vacancy(now, departed)
+  if @is_unsettled() { @fill_vacancy(now) } else { @forget_ended_before(now - @rules.settle) }
   @conclusion()
+}
+
+spec fn Succession.awaits_its_programs(self) -> Bool {
+  every id in @answerable { not @roster.is_running(id) or @stage.awaited.has(id) }
+}
+
+// It's awaited and has ended, and its successors are yet to be looked for.
+spec fn Succession.has_departed(self, id: Id) -> Bool {
+  @stage.awaited.has(id) and @roster.ending_of(id) is not none and not @spent.has(id)
+}
+
+// Since `earlier`, the pid files have named others, or the expected name has overturned a guess.
+spec fn Succession.has_overruled(self, id: Id, earlier: Succession) -> Bool {
+  was_guess = earlier.stage.role is not :program(_) or not earlier.identified.has(id)
+  @followed_holders != earlier.followed_holders or (was_guess and @awaits_the_name())
+}
+
+spec fn Succession.awaits_the_name(self) -> Bool {
+  any id in @stage.awaited { @is_named(id) }
+}
+
+spec fn Succession.is_named(self, id: Id) -> Bool {
+  @roster.members.get(id) is some(each) and each.signs.is_named
+}
+
+fn Succession.take_in(edit self, survey: Survey) {
+  @roster.update(survey.now, survey.members)
+  kin = @roster.members.keys()
+  for at, reading in survey.readings { @pid_files[at].update(reading, survey.now, kin) }
 }
 
 // After SIGTERM, a program that ends is taken to have obeyed, and not to have handed over.
@@ -144,14 +180,30 @@ pub fn Succession.stages_from(self, count: Size) -> List<Stage> {
 
 // The awaited processes that are still running.
 pub fn Succession.incumbents(self) -> List<Id> {
+  claim every id: Id {
+    result.has(id) == (@stage.awaited.has(id) and @roster.is_running(id))
+  }
+
   @stage.awaited.filter(id => @roster.get(id).is_running())
 }
 
 // Whether a successor may be about to be picked.
-pub fn Succession.is_unsettled(self) -> Bool { not @departed().is_empty() }
+pub fn Succession.is_unsettled(self) -> Bool {
+  claim result == @stage.awaited.any(id => @has_departed(id))
+
+  not @departed().is_empty()
+}
 
 // The awaited processes that have ended, and may yet have successors.
 fn Succession.departed(self) -> List<Member> {
+  claim every each in result {
+    @has_departed(each.id) and @roster.members.get(each.id) == each
+  }
+
+  claim every id in @stage.awaited {
+    if @has_departed(id) { result.any(each => each.id == id) }
+  }
+
   @roster.get_all(@stage.awaited).filter(each => not each.is_running() and not @spent.has(each.id))
 }
 
@@ -194,6 +246,11 @@ pub fn Succession.doubt(self) -> Doubt? {
 
 // A process that /proc hides is taken to have ended, but it may be seen running again.
 fn Succession.take_back(edit self, now: Duration) {
+  claim @awaits_its_programs()
+  claim every id in old @stage.awaited { @stage.awaited.has(id) }
+  claim every id in @spent { not @roster.is_running(id) }
+  claim @stage.role == old @stage.role
+
   @spent.retain(id => not @roster.get(id).is_running())
   awaited = Set.of(@stage.awaited)
   returned = @answerable.filter(id => @roster.get(id).is_running() and not awaited.has(id))
@@ -204,8 +261,16 @@ fn Succession.take_back(edit self, now: Duration) {
 // A guess that's killed by a forwarded signal may only have stood between the wrapper and the work,
 // as a subshell does. There's no settling time, or its children could miss the next signal.
 fn Succession.replace_go_betweens(edit self, now: Duration, suspects: [Id]) {
+  proved require @awaits_its_programs(), every id in @spent { not @roster.is_running(id) }
+  claim @awaits_its_programs()
+  claim every id in old @stage.awaited { not @roster.is_running(id) or @stage.awaited.has(id) }
+  claim (@stage.role is :program(_)) == (old @stage.role is :program(_))
+    or old @stage.role is :launcher
+
   var children = List<Id>()
   for suspect in @roster.get_all(suspects) {
+    invariant every id in @answerable { (old @answerable).has(id) or children.has(id) }
+
     if @is_guess(suspect) { children += @hand_down(now, suspect) }
   }
 
@@ -234,6 +299,8 @@ fn Succession.is_guess(self, process: Member) -> Bool {
 
 // If a forwarded signal killed the process, this puts its children in its place and returns them.
 fn Succession.hand_down(edit self, now: Duration, process: Member) -> List<Id> {
+  claim every id in @answerable { (old @answerable).has(id) or result.has(id) }
+
   signals = @relay.last_signals(process)
   fatal = signals.first() else return []
   children = @roster.orphans_of(process.id, fatal.last_look)
@@ -241,6 +308,7 @@ fn Succession.hand_down(edit self, now: Duration, process: Member) -> List<Id> {
     .map(each => each.id)
     .filter(id => not @stage.awaited.has(id) and not @replaced.has(id))
     .sorted()
+  @on_record.extend(children)
   for child in children {
     @replaced[child] = process.id
     @relay.pass_on(signals, to: child)
@@ -252,6 +320,14 @@ fn Succession.hand_down(edit self, now: Duration, process: Member) -> List<Id> {
 
 // A guess gives way as soon as a pid file or the expected name points to a process.
 fn Succession.reconsider(edit self, now: Duration) {
+  proved require @awaits_its_programs()
+  claim @awaits_its_programs()
+  claim every id in old @stage.awaited { @stage.awaited.has(id) or @has_overruled(id, old self) }
+  claim identical(self, old self)
+    or @followed_holders != old @followed_holders
+    or (every id in @stage.awaited { @roster.is_running(id) })
+  claim @stage.role is not :launcher or identical(self, old self)
+
   if @has_new_holders()
       and not @roster.get_all(@holders()).any(each => @is_unwanted_restart(each)) {
     return @follow_holders(now)
@@ -287,7 +363,18 @@ fn Succession.is_unwanted_restart(self, process: Member) -> Bool {
   @relay.is_stopping and process.depth > 0
 }
 
-fn Succession.fill_vacancy(edit self, now: Duration, departed: [Member]) {
+fn Succession.fill_vacancy(edit self, now: Duration) {
+  proved require @awaits_its_programs()
+  claim @awaits_its_programs()
+  claim @followed_holders == old @followed_holders or old @stage.role is :launcher
+  claim every id in old @stage.awaited {
+    if @roster.is_running(id) {
+      @stage.awaited.has(id) or @followed_holders != old @followed_holders
+    }
+  }
+
+  departed = @departed()
+  if not departed.all(each => @roster.ended_before(each.id, now - @rules.settle)) { return }
   @spent.extend(departed.map(each => each.id))
   if @stage.role is :launcher and @has_new_holders() { return @follow_holders(now) }
 
@@ -350,6 +437,11 @@ fn Succession.supervisors(self) -> List<Id> {
 
 fn Succession.elect(edit self, now: Duration, candidates: [Member], alongside: [Id]) {
   require not candidates.is_empty()
+  claim every id in alongside { @stage.awaited.has(id) }
+  claim every id in @answerable { (old @answerable).has(id) or @stage.awaited.has(id) }
+  claim every id in @stage.awaited { alongside.has(id) or candidates.any(each => each.id == id) }
+  claim candidates.any(each => @stage.awaited.has(each.id))
+  claim @stage.role is :program(_)
 
   winners = weighing.leaders(candidates)
   elected = Set.of(winners.map(each => each.id))
@@ -369,6 +461,16 @@ fn Succession.appoint(
   reason: Reason,
   alongside: [Id],
 ) {
+  claim every id: Id {
+    @stage.awaited.has(id) == (alongside.has(id) or winners.any(each => each.id == id))
+  }
+
+  claim every id: Id {
+    @answerable.has(id) == ((old @answerable).has(id) or winners.any(each => each.id == id))
+  }
+
+  claim @stage.role == :program(reason)
+
   // Only a hint can rule out a latecomer.
   are_named = winners.all(each => each.signs.is_named)
   if reason is :pid_file { @latecomers.clear() }
@@ -380,12 +482,12 @@ fn Succession.appoint(
   }
 
   ids = winners.map(each => each.id).sorted()
+  @begin(Stage { role: :program(reason), began: now, awaited: alongside + ids })
   @answerable += ids
   if reason is :pid_file or are_named { @identified.extend(ids) }
 
   // The launcher may be picked after it has ended, and then it too may have a successor.
   @spent.retain(id => not ids.has(id))
-  @begin(Stage { role: :program(reason), began: now, awaited: alongside + ids })
 }
 
 fn may_follow(other: Member, winner: Member, reason: Reason) -> Bool {
@@ -403,6 +505,11 @@ fn Succession.begin(edit self, take stage: Stage) {
 
 // A service may start millions of processes in its life, so those that can't matter are dropped.
 fn Succession.forget_ended_before(edit self, time: Duration) {
+  claim every id, each in @roster.members { (old @roster.members).get(id) == each }
+  claim every id, each in old @roster.members {
+    if each.is_running() or @on_record.has(id) { @roster.members.get(id) == each }
+  }
+
   holders = @holders()
   var kinds_kept = Set<(weighing.Weight, Ending?)>()
   for each in @roster.members.values() {
