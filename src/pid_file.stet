@@ -59,6 +59,13 @@ pub fn PidFile.update(edit self, reading: Reading, now: Duration, kin: [Id]) {
   if verdict is :accepted(_) or (is_news and verdict is not :unwritten) { @verdict = verdict }
 }
 
+// Each is listed once, even if several of the files name it.
+pub fn holders(files: [PidFile]) -> List<Id> {
+  claim every id: Id { result.has(id) == files.any(file => file.holder == id) }
+
+  Set.of(files.filter_map(file => file.holder)).keys()
+}
+
 fn judge(reading: Reading, written_by: Duration, kin: [Id]) -> Verdict {
   claim if result is :accepted(id) { kin.has(id) and id.started() <= written_by }
 

@@ -120,18 +120,24 @@ pub fn Succession.advance(edit self, survey: Survey) -> Ending? {
   }
 
   // The wait doesn't go on for nobody.
-  claim if result is none {
-    any id in @stage.awaited { @roster.is_running(id) or @has_departed(id) }
+  claim (result is none) == @is_waiting()
+
+  // It doesn't end while a successor runs, unless what came before that has failed.
+  claim if result is not none
+      and any id in @stage.awaited { not (old @spent).has(id) and @may_hand_over(id) } {
+    every _, each in @roster.members { not @is_in_line(each) }
   }
+
+  // When the pid files name others, all of those are awaited.
+  claim if old @stage.role is not :launcher and not @relay.is_stopping {
+    @followed_holders == @holders()
+  }
+
+  claim @followed_holders == old @followed_holders or @awaits_the_holders()
 
   now = survey.now
   @take_in(survey)
-  @take_back(now)
-  if @stage.role is not :launcher {
-    @replace_go_betweens(now, @stage.awaited.filter(id => not @roster.ended_before(id, now)))
-    @reconsider(now)
-  }
-
+  @react(now)
   if @is_unsettled() { @fill_vacancy(now) } else { @forget_ended_before(now - @rules.settle) }
   @conclusion()
 }
@@ -159,10 +165,83 @@ spec fn Succession.is_named(self, id: Id) -> Bool {
   @roster.members.get(id) is some(each) and each.signs.is_named
 }
 
+spec fn Succession.awaits_the_holders(self) -> Bool {
+  every file in @pid_files {
+    if file.holder is some(id) and @roster.is_running(id) { @answerable.has(id) }
+  }
+}
+
+spec fn Succession.may_hand_over(self, id: Id) -> Bool {
+  @roster.members.get(id) is some(each) and (@stage.role is :launcher or not each.has_failed())
+}
+
+// It's running, and nothing but a rival can keep it from being picked at the next vacancy.
+spec fn Succession.is_in_line(self, process: Member) -> Bool {
+  id = process.id
+  is_wanted = process.signs.is_named or not process.signs.is_helper
+  if not process.is_running() or id == @launcher or not is_wanted { return false }
+  if @stage.role is :launcher { return true }
+  is_new = not @on_record.has(id) or (@latecomers.has(id) and not @stage.awaited.has(id))
+  is_new
+    and process.depth == 0
+    and not @passed_over.has(id)
+    and (process.signs.is_named or not @relay.is_stopping)
+}
+
+// Only these can stand in the way of one that's in line.
+spec fn Succession.is_rival(self, process: Member) -> Bool {
+  id = process.id
+  if @stage.role is :launcher {
+    return process.signs.is_named
+      or (id != @launcher and (process.is_running() or process.depth == 0))
+  }
+
+  is_due = process.is_running() and @latecomers.has(id) and not @stage.awaited.has(id)
+  not @passed_over.has(id) and (is_due or (not @on_record.has(id) and process.depth == 0))
+}
+
+// The settling time is over for all that have departed, and one of them may have a successor.
+spec fn Succession.is_choice_due(self, now: Duration) -> Bool {
+  departed = @stage.awaited.filter(id => @has_departed(id))
+  departed.all(id => @roster.ended_before(id, now - @rules.settle))
+    and departed.any(id => @may_hand_over(id))
+}
+
+spec fn Succession.is_waiting(self) -> Bool {
+  any id in @stage.awaited { @roster.is_running(id) or @has_departed(id) }
+}
+
 fn Succession.take_in(edit self, survey: Survey) {
   @roster.update(survey.now, survey.members)
   kin = @roster.members.keys()
   for at, reading in survey.readings { @pid_files[at].update(reading, survey.now, kin) }
+}
+
+// Makes the changes that don't wait for a settling time.
+fn Succession.react(edit self, now: Duration) {
+  claim @awaits_its_programs()
+  claim every id in old @stage.awaited {
+    if @roster.is_running(id) { @stage.awaited.has(id) or @has_overruled(id, old self) }
+  }
+
+  claim every id in old @stage.awaited {
+    if @roster.is_running(id)
+        and not @stage.awaited.has(id)
+        and @followed_holders == old @followed_holders {
+      every other in @stage.awaited { @roster.is_running(other) }
+    }
+  }
+
+  claim (@stage.role is :launcher) == (old @stage.role is :launcher)
+  claim @stage.role is not :launcher or @followed_holders == old @followed_holders
+  claim every id in @spent { (old @spent).has(id) }
+  claim @stage.role is :launcher or @relay.is_stopping or @followed_holders == @holders()
+  claim @followed_holders == old @followed_holders or @awaits_the_holders()
+
+  @take_back(now)
+  if @stage.role is :launcher { return }
+  @replace_go_betweens(now, @stage.awaited.filter(id => not @roster.ended_before(id, now)))
+  @reconsider(now)
 }
 
 // After SIGTERM, a program that ends is taken to have obeyed, and not to have handed over.
@@ -208,6 +287,11 @@ fn Succession.departed(self) -> List<Member> {
 }
 
 fn Succession.conclusion(self) -> Ending? {
+  claim (result is none) == @is_waiting()
+  claim if result is some(how) and how is not :unknown {
+    any id in @answerable + @latecomers { @roster.get(id).ending == how }
+  }
+
   if not @incumbents().is_empty() or @is_unsettled() { return none }
   if @doubt() is none { @combined_ending() } else { :unknown }
 }
@@ -248,7 +332,7 @@ pub fn Succession.doubt(self) -> Doubt? {
 fn Succession.take_back(edit self, now: Duration) {
   claim @awaits_its_programs()
   claim every id in old @stage.awaited { @stage.awaited.has(id) }
-  claim every id in @spent { not @roster.is_running(id) }
+  claim every id in @spent { (old @spent).has(id) and not @roster.is_running(id) }
   claim @stage.role == old @stage.role
 
   @spent.retain(id => not @roster.get(id).is_running())
@@ -264,8 +348,9 @@ fn Succession.replace_go_betweens(edit self, now: Duration, suspects: [Id]) {
   proved require @awaits_its_programs(), every id in @spent { not @roster.is_running(id) }
   claim @awaits_its_programs()
   claim every id in old @stage.awaited { not @roster.is_running(id) or @stage.awaited.has(id) }
-  claim (@stage.role is :program(_)) == (old @stage.role is :program(_))
-    or old @stage.role is :launcher
+  claim @relay.is_stopping == old @relay.is_stopping
+  claim @stage.role == old @stage.role
+    or (@stage.role is :program(_) and old @stage.role is not :supervisor)
 
   var children = List<Id>()
   for suspect in @roster.get_all(suspects) {
@@ -327,6 +412,9 @@ fn Succession.reconsider(edit self, now: Duration) {
     or @followed_holders != old @followed_holders
     or (every id in @stage.awaited { @roster.is_running(id) })
   claim @stage.role is not :launcher or identical(self, old self)
+  claim every id in @spent { (old @spent).has(id) }
+  claim @relay.is_stopping or @followed_holders == @holders()
+  claim @followed_holders == old @followed_holders or @awaits_the_holders()
 
   if @has_new_holders()
       and not @roster.get_all(@holders()).any(each => @is_unwanted_restart(each)) {
@@ -340,9 +428,7 @@ fn Succession.reconsider(edit self, now: Duration) {
   @elect(now, named, alongside: [])
 }
 
-fn Succession.holders(self) -> List<Id> {
-  Set.of(@pid_files.filter_map(file => file.holder)).keys()
-}
+fn Succession.holders(self) -> List<Id> { pid_file.holders(@pid_files) }
 
 fn Succession.has_new_holders(self) -> Bool { @holders() != @followed_holders }
 
@@ -366,11 +452,39 @@ fn Succession.is_unwanted_restart(self, process: Member) -> Bool {
 fn Succession.fill_vacancy(edit self, now: Duration) {
   proved require @awaits_its_programs()
   claim @awaits_its_programs()
+  claim every id in old @answerable {
+    @answerable.has(id) or not @roster.is_running(id) or @followed_holders != old @followed_holders
+  }
+
   claim @followed_holders == old @followed_holders or old @stage.role is :launcher
   claim every id in old @stage.awaited {
     if @roster.is_running(id) {
       @stage.awaited.has(id) or @followed_holders != old @followed_holders
     }
+  }
+
+  claim @followed_holders == old @followed_holders or @awaits_the_holders()
+
+  // Everyone in line that no rival beats is awaited, so a tie is awaited in full.
+  claim if (old self).is_choice_due(now) and @followed_holders == old @followed_holders {
+    every id, each in @roster.members {
+      is_beaten = any _, rival in @roster.members {
+        (old self).is_rival(rival) and weighing.beats(rival, each)
+      }
+
+      if (old self).is_in_line(each) and not is_beaten {
+        @stage.awaited.has(id) and @answerable.has(id)
+      }
+    }
+  }
+
+  claim if not @is_waiting() and not @stage.awaited.is_empty() {
+    identical(self, Succession { ..old self, spent: @spent })
+  }
+
+  claim if not @is_waiting()
+      and any id in @stage.awaited { (old self).has_departed(id) and @may_hand_over(id) } {
+    every _, each in @roster.members { not @is_in_line(each) }
   }
 
   departed = @departed()
@@ -390,6 +504,11 @@ fn Succession.fill_vacancy(edit self, now: Duration) {
 }
 
 fn Succession.first_candidates(self) -> List<Member> {
+  proved require @stage.role is :launcher
+  claim every _, each in @roster.members { not @is_in_line(each) or result.has(each) }
+  claim every each in result { @roster.members.get(each.id) == each }
+  claim every each in result { @is_rival(each) or result == [each] }
+
   found = @roster.members.values().filter(each => each.id != @launcher and not is_errand(each))
   launcher = @roster.get(@launcher)
   if launcher.signs.is_named { return found + [launcher] }
@@ -409,6 +528,13 @@ fn is_errand(process: Member) -> Bool {
 }
 
 fn Succession.heirs(self, departed: [Member]) -> List<Member> {
+  proved require @stage.role is not :launcher
+  claim if departed.any(each => not each.has_failed()) {
+    every _, each in @roster.members { not @is_in_line(each) or result.has(each) }
+  }
+
+  claim every each in result { @roster.members.get(each.id) == each and @is_rival(each) }
+
   // What a failed program leaves behind is debris, and waiting for that would hide the failure.
   if departed.all(each => each.has_failed()) { return [] }
   @roster.members.values().filter(each => @may_inherit(each))
@@ -440,7 +566,15 @@ fn Succession.elect(edit self, now: Duration, candidates: [Member], alongside: [
   claim every id in alongside { @stage.awaited.has(id) }
   claim every id in @answerable { (old @answerable).has(id) or @stage.awaited.has(id) }
   claim every id in @stage.awaited { alongside.has(id) or candidates.any(each => each.id == id) }
-  claim candidates.any(each => @stage.awaited.has(each.id))
+  claim candidates.any(each => @stage.awaited.has(each.id) and not @spent.has(each.id))
+  claim every id in @spent { (old @spent).has(id) }
+  claim every id in old @answerable { @answerable.has(id) }
+  claim every each in candidates {
+    if not each.has_stepped_aside() and not candidates.any(rival => weighing.beats(rival, each)) {
+      @stage.awaited.has(each.id) and @answerable.has(each.id)
+    }
+  }
+
   claim @stage.role is :program(_)
 
   winners = weighing.leaders(candidates)
@@ -470,6 +604,9 @@ fn Succession.appoint(
   }
 
   claim @stage.role == :program(reason)
+  claim every id: Id {
+    @spent.has(id) == ((old @spent).has(id) and not winners.any(each => each.id == id))
+  }
 
   // Only a hint can rule out a latecomer.
   are_named = winners.all(each => each.signs.is_named)

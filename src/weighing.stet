@@ -39,17 +39,34 @@ pub fn weight(candidate: Member) -> Weight {
   }
 }
 
+// This is README.md's points 2 to 6, written without the code's weights.
+pub spec fn outweighs(rival: Member, other: Member) -> Bool {
+  if rival.signs.is_named != other.signs.is_named { return rival.signs.is_named }
+  if rival.signs.is_helper != other.signs.is_helper { return other.signs.is_helper }
+  if rival.signs.is_listening != other.signs.is_listening { return rival.signs.is_listening }
+  if rival.depth != other.depth { return rival.depth < other.depth }
+  rival.signs.holds_lock and not other.signs.holds_lock
+}
+
+// It outweighs the other, or they're both running and only age sets them apart.
+pub spec fn beats(rival: Member, other: Member) -> Bool {
+  is_older = rival.id.start_ticks + 200 < other.id.start_ticks
+  outweighs(rival, other)
+    or (not outweighs(other, rival) and rival.is_running() and other.is_running() and is_older)
+}
+
 // Returns the best candidate, or all of the best if they tie.
 pub fn leaders(candidates: [Member]) -> List<Member> {
   claim result.is_empty() == candidates.is_empty()
   claim every leader in result { candidates.has(leader) }
   claim every leader in result {
-    every other in candidates { weight(other) <= weight(leader) }
+    every other in candidates { not beats(other, leader) }
   }
 
-  // A tie is never settled by chance: a running candidate that's as good as a leader is one too.
+  // A tie is never settled by chance: a candidate that nobody beats is a leader, unless it has gone
+  // without a complaint.
   claim every other in candidates {
-    if other.is_running() and candidates.all(rival => is_match_for(other, rival)) {
+    if not other.has_stepped_aside() and not candidates.any(rival => beats(rival, other)) {
       result.has(other)
     }
   }
@@ -59,11 +76,16 @@ pub fn leaders(candidates: [Member]) -> List<Member> {
   if lasting.is_empty() { contenders } else { without_latecomers(lasting) }
 }
 
-spec fn is_match_for(candidate: Member, rival: Member) -> Bool {
-  weight(rival) <= weight(candidate) and candidate.id.start_ticks <= rival.id.start_ticks + 200
-}
-
 fn heaviest(candidates: [Member]) -> List<Member> {
+  claim result.is_empty() == candidates.is_empty()
+  claim every each in result {
+    candidates.has(each) and not candidates.any(rival => outweighs(rival, each))
+  }
+
+  claim every each in candidates {
+    result.has(each) or candidates.any(rival => outweighs(rival, each))
+  }
+
   best = candidates.max_by(each => weight(each)) else return []
   candidates.filter(each => weight(each) == weight(best))
 }
@@ -92,5 +114,8 @@ pub fn reason(leader: Member, losers: [Member]) -> Reason {
 
 // Whether age is all that set a candidate that lost apart from a leader.
 pub fn lost_by_age(loser: Member, leader: Member) -> Bool {
+  claim result
+    == (loser.is_running() and not outweighs(leader, loser) and not outweighs(loser, leader))
+
   loser.is_running() and weight(loser) == weight(leader)
 }
