@@ -135,6 +135,10 @@ pub fn Succession.advance(edit self, survey: Survey) -> Ending? {
 
   claim @followed_holders == old @followed_holders or @awaits_the_holders()
 
+  // A late worker stays on the list until a hint rules it out.
+  claim every id in old @latecomers { @latecomers.has(id) or @has_ruled_out(id, old self) }
+  claim @followed_holders == old @followed_holders or @followed_holders == @holders()
+
   now = survey.now
   @take_in(survey)
   @react(now)
@@ -155,6 +159,11 @@ spec fn Succession.has_departed(self, id: Id) -> Bool {
 spec fn Succession.has_overruled(self, id: Id, earlier: Succession) -> Bool {
   was_guess = earlier.stage.role is not :program(_) or not earlier.identified.has(id)
   @followed_holders != earlier.followed_holders or (was_guess and @awaits_the_name())
+}
+
+// Since `earlier`, the pid files have named others, or another has the expected name and it hasn't.
+spec fn Succession.has_ruled_out(self, id: Id, earlier: Succession) -> Bool {
+  @followed_holders != earlier.followed_holders or (not @is_named(id) and @awaits_the_name())
 }
 
 spec fn Succession.awaits_the_name(self) -> Bool {
@@ -237,6 +246,12 @@ fn Succession.react(edit self, now: Duration) {
   claim every id in @spent { (old @spent).has(id) }
   claim @stage.role is :launcher or @relay.is_stopping or @followed_holders == @holders()
   claim @followed_holders == old @followed_holders or @awaits_the_holders()
+
+  claim @followed_holders == old @followed_holders or @followed_holders == @holders()
+  claim every id in old @latecomers { @latecomers.has(id) or @has_ruled_out(id, old self) }
+  claim @latecomers == old @latecomers
+    or @followed_holders != old @followed_holders
+    or every id in @stage.awaited { @roster.is_running(id) }
 
   @take_back(now)
   if @stage.role is :launcher { return }
@@ -416,6 +431,9 @@ fn Succession.reconsider(edit self, now: Duration) {
   claim @relay.is_stopping or @followed_holders == @holders()
   claim @followed_holders == old @followed_holders or @awaits_the_holders()
 
+  claim @followed_holders == old @followed_holders or @followed_holders == @holders()
+  claim every id in old @latecomers { @latecomers.has(id) or @has_ruled_out(id, old self) }
+
   if @has_new_holders()
       and not @roster.get_all(@holders()).any(each => @is_unwanted_restart(each)) {
     return @follow_holders(now)
@@ -434,6 +452,13 @@ fn Succession.has_new_holders(self) -> Bool { @holders() != @followed_holders }
 
 // The user named each of the files, so their holders aren't weighed against each other.
 fn Succession.follow_holders(edit self, now: Duration) {
+  claim @followed_holders == @holders() and @stage.role == :program(:pid_file)
+  claim every id: Id { @stage.awaited.has(id) == @followed_holders.has(id) }
+  claim every id: Id { @answerable.has(id) == @followed_holders.has(id) }
+  claim every id in @stage.awaited { @roster.is_running(id) or @has_departed(id) }
+  claim every id in @spent { (old @spent).has(id) }
+  claim @latecomers.is_empty()
+
   @followed_holders = @holders()
   @answerable.clear()
   @appoint(now, @roster.get_all(@followed_holders), :pid_file, alongside: [])
@@ -487,12 +512,34 @@ fn Succession.fill_vacancy(edit self, now: Duration) {
     every _, each in @roster.members { not @is_in_line(each) }
   }
 
+  // One that loses by age alone is listed as a late worker.
+  claim if (old self).is_choice_due(now) and @followed_holders == old @followed_holders {
+    every id, each in @roster.members {
+      is_outweighed = any _, rival in @roster.members {
+        (old self).is_rival(rival) and weighing.outweighs(rival, each)
+      }
+
+      if (old self).is_in_line(each) and not is_outweighed {
+        @stage.awaited.has(id) or @latecomers.has(id)
+      }
+    }
+  }
+
+  claim @followed_holders == old @followed_holders or @followed_holders == @holders()
+  claim every id in old @latecomers { @latecomers.has(id) or @has_ruled_out(id, old self) }
+
   departed = @departed()
   if not departed.all(each => @roster.ended_before(each.id, now - @rules.settle)) { return }
   @spent.extend(departed.map(each => each.id))
   if @stage.role is :launcher and @has_new_holders() { return @follow_holders(now) }
 
   candidates = if @stage.role is :launcher { @first_candidates() } else { @heirs(departed) }
+  prove if (old self).is_choice_due(now) {
+    every _, each in @roster.members { not (old self).is_in_line(each) or candidates.has(each) }
+  }
+
+  prove candidates.size == 1 or every each in candidates { (old self).is_rival(each) }
+  prove every each in candidates { @roster.members.get(each.id) == each }
   if not candidates.is_empty() {
     // A successor only answers for those that were seen to end well.
     @answerable.retain(id => not @roster.get(id).has_succeeded())
@@ -557,12 +604,15 @@ fn Succession.is_due_a_turn(self, process: Member) -> Bool {
 }
 
 fn Succession.supervisors(self) -> List<Id> {
+  claim every id in result { @roster.is_running(id) }
+
   elders = Set.of((@stage.awaited + @holders()).map(id => @roster.get(id).elder))
   @roster.running().map(each => each.id).filter(id => elders.has(id))
 }
 
 fn Succession.elect(edit self, now: Duration, candidates: [Member], alongside: [Id]) {
   require not candidates.is_empty()
+  proved require every each in candidates { @roster.members.get(each.id) == each }
   claim every id in alongside { @stage.awaited.has(id) }
   claim every id in @answerable { (old @answerable).has(id) or @stage.awaited.has(id) }
   claim every id in @stage.awaited { alongside.has(id) or candidates.any(each => each.id == id) }
@@ -577,15 +627,49 @@ fn Succession.elect(edit self, now: Duration, candidates: [Member], alongside: [
 
   claim @stage.role is :program(_)
 
+  claim every each in candidates {
+    if each.is_running() and not candidates.any(rival => weighing.outweighs(rival, each)) {
+      @stage.awaited.has(each.id) or @latecomers.has(each.id)
+    }
+  }
+
+  claim every id in @latecomers {
+    (old @latecomers).has(id) or candidates.any(each => each.id == id)
+  }
+
+  claim every id in old @latecomers {
+    @latecomers.has(id) or (not @is_named(id) and @awaits_the_name())
+  }
+
   winners = weighing.leaders(candidates)
   elected = Set.of(winners.map(each => each.id))
   losers = candidates.filter(each => not elected.has(each.id))
   @appoint(now, winners, weighing.reason(winners[0], losers), alongside)
 
   younger = losers.filter(each => weighing.lost_by_age(each, winners[0])).map(each => each.id)
-  @stage.latecomers = younger.filter(id => not @latecomers.has(id)).sorted()
+  prove every each in candidates {
+    if each.is_running() and not candidates.any(rival => weighing.outweighs(rival, each)) {
+      elected.has(each.id) or younger.has(each.id)
+    }
+  } by {
+    prove candidates.has(winners[0])
+    prove weighing.lost_by_age(each, winners[0])
+  }
+
+  prove every id in younger { candidates.any(each => each.id == id) }
+  @list_latecomers(younger)
+}
+
+fn Succession.list_latecomers(edit self, ids: [Id]) {
+  claim every id: Id {
+    @latecomers.has(id) == ((old @latecomers).has(id) or ids.has(id))
+  }
+
+  claim @stage.awaited == old @stage.awaited and @stage.role == old @stage.role
+
+  @stage.latecomers = ids.filter(id => not @latecomers.has(id)).sorted()
   @latecomers += @stage.latecomers
-  @on_record.extend(younger)
+  @on_record.extend(ids)
 }
 
 fn Succession.appoint(
@@ -606,6 +690,13 @@ fn Succession.appoint(
   claim @stage.role == :program(reason)
   claim every id: Id {
     @spent.has(id) == ((old @spent).has(id) and not winners.any(each => each.id == id))
+  }
+
+  claim every id in @latecomers { (old @latecomers).has(id) and reason is not :pid_file }
+  claim every id in old @latecomers {
+    @latecomers.has(id)
+      or reason is :pid_file
+      or (not @is_named(id) and winners.all(each => each.signs.is_named))
   }
 
   // Only a hint can rule out a latecomer.

@@ -100,6 +100,8 @@ fn without_latecomers(candidates: [Member]) -> List<Member> {
 
 // What set a leader apart from the best of the candidates that lost.
 pub fn reason(leader: Member, losers: [Member]) -> Reason {
+  claim result is not :pid_file
+
   won = weight(leader)
   lost = weight(
     losers.max_by(each => weight(each)) else return if won.is_named { :named } else { :no_rival }
