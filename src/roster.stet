@@ -150,7 +150,7 @@ pub fn Roster.update(edit self, now: Duration, present: [Member]) {
 }
 
 // A real survey lists each process once.
-spec fn is_last_sighting(present: [Member], at: Int) -> Bool {
+pub spec fn is_last_sighting(present: [Member], at: Int) -> Bool {
   every later in 0..present.size { later <= at or at < 0 or present[later].id != present[at].id }
 }
 

@@ -139,6 +139,32 @@ pub fn Succession.advance(edit self, survey: Survey) -> Ending? {
   claim every id in old @latecomers { @latecomers.has(id) or @has_ruled_out(id, old self) }
   claim @followed_holders == old @followed_holders or @followed_holders == @holders()
 
+  // The launcher's status only comes to count if it's the program itself.
+  claim (old self).counts(@launcher) or not @counts(@launcher) or @may_trust_launcher()
+
+  // A failure or an unknown ending goes on counting, unless a hint points to another program.
+  claim every id in old @answerable {
+    @answerable.has(id) or @roster.ending_of(id) == :exited(0) or @has_followed_a_hint(old self)
+  }
+
+  // No process and no status is made up, and nobody that the survey shows running has ended.
+  claim every id, _ in @roster.members {
+    (old @roster.members).has(id) or survey.members.any(seen => seen.id == id)
+  }
+
+  claim every id, each in @roster.members {
+    if each.ending is some(how) and how is not :unknown {
+      (old @roster).ending_of(id) == how
+        or survey.members.any(seen => seen.id == id and seen.ending == how)
+    }
+  }
+
+  claim every at, seen in survey.members {
+    if roster.is_last_sighting(survey.members, at) and seen.is_running() and not seen.is_exiting {
+      @roster.is_running(seen.id)
+    }
+  }
+
   now = survey.now
   @take_in(survey)
   @react(now)
@@ -164,6 +190,28 @@ spec fn Succession.has_overruled(self, id: Id, earlier: Succession) -> Bool {
 // Since `earlier`, the pid files have named others, or another has the expected name and it hasn't.
 spec fn Succession.has_ruled_out(self, id: Id, earlier: Succession) -> Bool {
   @followed_holders != earlier.followed_holders or (not @is_named(id) and @awaits_the_name())
+}
+
+spec fn Succession.has_followed_a_hint(self, earlier: Succession) -> Bool {
+  was_sure = earlier.stage.role is :program(_)
+    and not earlier.stage.awaited.is_empty()
+    and earlier.stage.awaited.all(id => earlier.identified.has(id))
+  @followed_holders != earlier.followed_holders or (not was_sure and @awaits_the_name())
+}
+
+spec fn Succession.counts(self, id: Id) -> Bool { @answerable.has(id) or @latecomers.has(id) }
+
+// A hint points to it, or else there are no hints and nothing else could have been the program.
+spec fn Succession.may_trust_launcher(self) -> Bool {
+  if @is_named(@launcher) or @pid_files.any(file => file.holder == @launcher) { return true }
+  if @rules.expects_name or not @rules.pid_file_names.is_empty() { return false }
+  @rules.sees_every_orphan and every id, each in @roster.members {
+    if id == @launcher {
+      not each.may_have_reaped
+    } else {
+      not each.is_running() and each.depth > 0
+    }
+  }
 }
 
 spec fn Succession.awaits_the_name(self) -> Bool {
@@ -252,6 +300,17 @@ fn Succession.react(edit self, now: Duration) {
   claim @latecomers == old @latecomers
     or @followed_holders != old @followed_holders
     or every id in @stage.awaited { @roster.is_running(id) }
+
+  claim (old self).counts(@launcher)
+    or not @counts(@launcher)
+    or @is_named(@launcher)
+    or @pid_files.any(file => file.holder == @launcher)
+  claim every id in old @answerable { @answerable.has(id) or @has_followed_a_hint(old self) }
+  claim every id in old @answerable {
+    @answerable.has(id)
+      or @followed_holders != old @followed_holders
+      or every other in @stage.awaited { @roster.is_running(other) }
+  }
 
   @take_back(now)
   if @stage.role is :launcher { return }
@@ -349,6 +408,7 @@ fn Succession.take_back(edit self, now: Duration) {
   claim every id in old @stage.awaited { @stage.awaited.has(id) }
   claim every id in @spent { (old @spent).has(id) and not @roster.is_running(id) }
   claim @stage.role == old @stage.role
+  claim every id in @stage.awaited { (old @stage.awaited).has(id) or @roster.is_running(id) }
 
   @spent.retain(id => not @roster.get(id).is_running())
   awaited = Set.of(@stage.awaited)
@@ -367,9 +427,22 @@ fn Succession.replace_go_betweens(edit self, now: Duration, suspects: [Id]) {
   claim @stage.role == old @stage.role
     or (@stage.role is :program(_) and old @stage.role is not :supervisor)
 
+  claim every id in old @answerable { @answerable.has(id) }
+  claim @answerable.has(@launcher) == (old @answerable).has(@launcher)
+  claim if old @stage.role is :program(_)
+      and suspects.all(id => @identified.has(id) or @roster.is_running(id)) {
+    @stage == old @stage
+  }
+
   var children = List<Id>()
   for suspect in @roster.get_all(suspects) {
     invariant every id in @answerable { (old @answerable).has(id) or children.has(id) }
+    invariant every id in old @answerable { @answerable.has(id) }
+    invariant not children.has(@launcher)
+    invariant if @stage.role is :program(_)
+        and suspects.all(id => @identified.has(id) or @roster.is_running(id)) {
+      children.is_empty()
+    }
 
     if @is_guess(suspect) { children += @hand_down(now, suspect) }
   }
@@ -400,13 +473,16 @@ fn Succession.is_guess(self, process: Member) -> Bool {
 // If a forwarded signal killed the process, this puts its children in its place and returns them.
 fn Succession.hand_down(edit self, now: Duration, process: Member) -> List<Id> {
   claim every id in @answerable { (old @answerable).has(id) or result.has(id) }
+  claim every id in old @answerable { @answerable.has(id) }
+  claim not result.has(@launcher)
+  claim result.is_empty() or not process.is_running()
 
   signals = @relay.last_signals(process)
   fatal = signals.first() else return []
   children = @roster.orphans_of(process.id, fatal.last_look)
     .filter(each => not each.signs.is_helper and not @roster.ended_before(each.id, now))
     .map(each => each.id)
-    .filter(id => not @stage.awaited.has(id) and not @replaced.has(id))
+    .filter(id => id != @launcher and not @stage.awaited.has(id) and not @replaced.has(id))
     .sorted()
   @on_record.extend(children)
   for child in children {
@@ -434,6 +510,16 @@ fn Succession.reconsider(edit self, now: Duration) {
   claim @followed_holders == old @followed_holders or @followed_holders == @holders()
   claim every id in old @latecomers { @latecomers.has(id) or @has_ruled_out(id, old self) }
 
+  claim (old self).counts(@launcher)
+    or not @counts(@launcher)
+    or @is_named(@launcher)
+    or @pid_files.any(file => file.holder == @launcher)
+  claim identical(self, old self)
+    or @followed_holders != old @followed_holders
+    or (@awaits_the_name()
+      and not (old @stage.role is :program(_)
+        and (old @stage.awaited).any(id => (old @identified).has(id))))
+
   if @has_new_holders()
       and not @roster.get_all(@holders()).any(each => @is_unwanted_restart(each)) {
     return @follow_holders(now)
@@ -455,7 +541,7 @@ fn Succession.follow_holders(edit self, now: Duration) {
   claim @followed_holders == @holders() and @stage.role == :program(:pid_file)
   claim every id: Id { @stage.awaited.has(id) == @followed_holders.has(id) }
   claim every id: Id { @answerable.has(id) == @followed_holders.has(id) }
-  claim every id in @stage.awaited { @roster.is_running(id) or @has_departed(id) }
+  claim @is_waiting() or @stage.awaited.is_empty()
   claim every id in @spent { (old @spent).has(id) }
   claim @latecomers.is_empty()
 
@@ -476,78 +562,122 @@ fn Succession.is_unwanted_restart(self, process: Member) -> Bool {
 
 fn Succession.fill_vacancy(edit self, now: Duration) {
   proved require @awaits_its_programs()
-  claim @awaits_its_programs()
-  claim every id in old @answerable {
-    @answerable.has(id) or not @roster.is_running(id) or @followed_holders != old @followed_holders
-  }
 
-  claim @followed_holders == old @followed_holders or old @stage.role is :launcher
-  claim every id in old @stage.awaited {
-    if @roster.is_running(id) {
-      @stage.awaited.has(id) or @followed_holders != old @followed_holders
-    }
-  }
-
-  claim @followed_holders == old @followed_holders or @awaits_the_holders()
-
-  // Everyone in line that no rival beats is awaited, so a tie is awaited in full.
+  // Once the settling time is over, the pid files or the line decide who comes next.
   claim if (old self).is_choice_due(now) and @followed_holders == old @followed_holders {
-    every id, each in @roster.members {
-      is_beaten = any _, rival in @roster.members {
-        (old self).is_rival(rival) and weighing.beats(rival, each)
-      }
-
-      if (old self).is_in_line(each) and not is_beaten {
-        @stage.awaited.has(id) and @answerable.has(id)
-      }
-    }
+    @has_placed_the_line(old self)
   }
 
-  claim if not @is_waiting() and not @stage.awaited.is_empty() {
-    identical(self, Succession { ..old self, spent: @spent })
-  }
+  claim @followed_holders == old @followed_holders
+    or (old @stage.role is :launcher and @followed_holders == @holders() and @awaits_the_holders())
 
+  // The rest are for `advance`.
+  claim @awaits_its_programs()
+  claim if @followed_holders == old @followed_holders { @has_dropped_nobody(old self) }
+  claim (old self).counts(@launcher) or not @counts(@launcher) or @may_trust_launcher()
+  claim @is_waiting() or @stage.awaited.is_empty() or @stage == old @stage
   claim if not @is_waiting()
       and any id in @stage.awaited { (old self).has_departed(id) and @may_hand_over(id) } {
     every _, each in @roster.members { not @is_in_line(each) }
   }
 
-  // One that loses by age alone is listed as a late worker.
-  claim if (old self).is_choice_due(now) and @followed_holders == old @followed_holders {
-    every id, each in @roster.members {
-      is_outweighed = any _, rival in @roster.members {
-        (old self).is_rival(rival) and weighing.outweighs(rival, each)
-      }
-
-      if (old self).is_in_line(each) and not is_outweighed {
-        @stage.awaited.has(id) or @latecomers.has(id)
-      }
-    }
-  }
-
-  claim @followed_holders == old @followed_holders or @followed_holders == @holders()
-  claim every id in old @latecomers { @latecomers.has(id) or @has_ruled_out(id, old self) }
-
   departed = @departed()
   if not departed.all(each => @roster.ended_before(each.id, now - @rules.settle)) { return }
-  @spent.extend(departed.map(each => each.id))
-  if @stage.role is :launcher and @has_new_holders() { return @follow_holders(now) }
-
   candidates = if @stage.role is :launcher { @first_candidates() } else { @heirs(departed) }
   prove if (old self).is_choice_due(now) {
-    every _, each in @roster.members { not (old self).is_in_line(each) or candidates.has(each) }
+    every _, each in @roster.members { not @is_in_line(each) or candidates.has(each) }
   }
 
-  prove candidates.size == 1 or every each in candidates { (old self).is_rival(each) }
+  prove candidates.size == 1 or every each in candidates { @is_rival(each) }
   prove every each in candidates { @roster.members.get(each.id) == each }
-  if not candidates.is_empty() {
-    // A successor only answers for those that were seen to end well.
-    @answerable.retain(id => not @roster.get(id).has_succeeded())
-    @elect(now, candidates, alongside: @incumbents())
-  } else if @incumbents().is_empty() {
-    awaited = @supervisors()
-    if not awaited.is_empty() { @begin(Stage { role: :supervisor, began: now, awaited }) }
+  prove every each in candidates { each.id != @launcher or @may_trust_launcher() }
+  @spent.extend(departed.map(each => each.id))
+  if @stage.role is :launcher and @has_new_holders() { return @follow_holders(now) }
+  if candidates.is_empty() { return @await_supervisors(now) }
+  @pick_successors(now, candidates)
+  prove if (old self).is_choice_due(now) { @has_placed_the_line(old self) } by {
+    placing_candidates_places_the_line(old self, self, candidates)
   }
+}
+
+// Everyone in line that no rival beats is awaited, so a tie is awaited in full. One that loses by
+// age alone is a late worker.
+spec fn Succession.has_placed_the_line(self, earlier: Succession) -> Bool {
+  every id, each in earlier.roster.members {
+    is_beaten = any _, rival in earlier.roster.members {
+      earlier.is_rival(rival) and weighing.beats(rival, each)
+    }
+
+    is_outweighed = any _, rival in earlier.roster.members {
+      earlier.is_rival(rival) and weighing.outweighs(rival, each)
+    }
+
+    not earlier.is_in_line(each) or @has_placed(id, is_beaten, is_outweighed)
+  }
+}
+
+spec fn Succession.has_placed_all(self, candidates: [Member]) -> Bool {
+  every each in candidates {
+    is_beaten = candidates.any(rival => weighing.beats(rival, each))
+    is_outweighed = candidates.any(rival => weighing.outweighs(rival, each))
+    not each.is_running() or @has_placed(each.id, is_beaten, is_outweighed)
+  }
+}
+
+spec fn Succession.has_placed(self, id: Id, is_beaten: Bool, is_outweighed: Bool) -> Bool {
+  is_picked = @stage.awaited.has(id) and @answerable.has(id)
+  is_picked or is_outweighed or (is_beaten and @latecomers.has(id))
+}
+
+proof fn placing_candidates_places_the_line(
+  earlier: Succession,
+  later: Succession,
+  candidates: [Member],
+) {
+  require every _, each in earlier.roster.members {
+    not earlier.is_in_line(each) or candidates.has(each)
+  }
+
+  require candidates.size == 1 or every each in candidates { earlier.is_rival(each) }
+  require every each in candidates { earlier.roster.members.get(each.id) == each }
+  require later.has_placed_all(candidates)
+  claim later.has_placed_the_line(earlier)
+}
+
+// All that's lost is a success that a successor answers for, or a late worker that a name rules
+// out.
+spec fn Succession.has_dropped_nobody(self, earlier: Succession) -> Bool {
+  (every id in earlier.stage.awaited { @stage.awaited.has(id) or not @roster.is_running(id) })
+    and (every id in earlier.answerable {
+      @answerable.has(id) or @roster.ending_of(id) == :exited(0)
+    })
+    and (every id in earlier.latecomers {
+      @latecomers.has(id) or (not @is_named(id) and @awaits_the_name())
+    })
+}
+
+fn Succession.pick_successors(edit self, now: Duration, candidates: [Member]) {
+  require not candidates.is_empty()
+  proved require @awaits_its_programs()
+  proved require every each in candidates { @roster.members.get(each.id) == each }
+  claim @has_placed_all(candidates) and @has_dropped_nobody(old self)
+  claim @awaits_its_programs() and @is_waiting()
+  claim (old self).counts(@launcher)
+    or not @counts(@launcher)
+    or candidates.any(each => each.id == @launcher)
+
+  // A successor only answers for those that were seen to end well.
+  @answerable.retain(id => not @roster.get(id).has_succeeded())
+  @elect(now, candidates, alongside: @incumbents())
+}
+
+fn Succession.await_supervisors(edit self, now: Duration) {
+  claim identical(self, old self) or @is_waiting()
+  claim every id in old @stage.awaited { @stage.awaited.has(id) or not @roster.is_running(id) }
+
+  if not @incumbents().is_empty() { return }
+  awaited = @supervisors()
+  if not awaited.is_empty() { @begin(Stage { role: :supervisor, began: now, awaited }) }
 }
 
 fn Succession.first_candidates(self) -> List<Member> {
@@ -555,6 +685,7 @@ fn Succession.first_candidates(self) -> List<Member> {
   claim every _, each in @roster.members { not @is_in_line(each) or result.has(each) }
   claim every each in result { @roster.members.get(each.id) == each }
   claim every each in result { @is_rival(each) or result == [each] }
+  claim every each in result { each.id != @launcher or @may_trust_launcher() }
 
   found = @roster.members.values().filter(each => each.id != @launcher and not is_errand(each))
   launcher = @roster.get(@launcher)
@@ -580,7 +711,9 @@ fn Succession.heirs(self, departed: [Member]) -> List<Member> {
     every _, each in @roster.members { not @is_in_line(each) or result.has(each) }
   }
 
-  claim every each in result { @roster.members.get(each.id) == each and @is_rival(each) }
+  claim every each in result {
+    @roster.members.get(each.id) == each and @is_rival(each) and each.id != @launcher
+  }
 
   // What a failed program leaves behind is debris, and waiting for that would hide the failure.
   if departed.all(each => each.has_failed()) { return [] }
@@ -590,6 +723,7 @@ fn Succession.heirs(self, departed: [Member]) -> List<Member> {
 fn Succession.may_inherit(self, process: Member) -> Bool {
   is_in_line = if @on_record.has(process.id) { @is_due_a_turn(process) } else { process.depth == 0 }
   is_in_line
+    and process.id != @launcher
     and not @passed_over.has(process.id)
     and (process.signs.is_named or not (process.signs.is_helper or @relay.is_stopping))
 }
@@ -613,28 +747,24 @@ fn Succession.supervisors(self) -> List<Id> {
 fn Succession.elect(edit self, now: Duration, candidates: [Member], alongside: [Id]) {
   require not candidates.is_empty()
   proved require every each in candidates { @roster.members.get(each.id) == each }
-  claim every id in alongside { @stage.awaited.has(id) }
-  claim every id in @answerable { (old @answerable).has(id) or @stage.awaited.has(id) }
-  claim every id in @stage.awaited { alongside.has(id) or candidates.any(each => each.id == id) }
-  claim candidates.any(each => @stage.awaited.has(each.id) and not @spent.has(each.id))
-  claim every id in @spent { (old @spent).has(id) }
-  claim every id in old @answerable { @answerable.has(id) }
+  claim @has_placed_all(candidates)
+
+  // A failure counts too, if it came before the choice.
   claim every each in candidates {
-    if not each.has_stepped_aside() and not candidates.any(rival => weighing.beats(rival, each)) {
-      @stage.awaited.has(each.id) and @answerable.has(each.id)
+    if each.has_failed() and not candidates.any(rival => weighing.beats(rival, each)) {
+      @answerable.has(each.id)
     }
   }
 
   claim @stage.role is :program(_)
-
-  claim every each in candidates {
-    if each.is_running() and not candidates.any(rival => weighing.outweighs(rival, each)) {
-      @stage.awaited.has(each.id) or @latecomers.has(each.id)
-    }
-  }
-
-  claim every id in @latecomers {
-    (old @latecomers).has(id) or candidates.any(each => each.id == id)
+  claim candidates.any(each => @stage.awaited.has(each.id) and not @spent.has(each.id))
+  claim every id in alongside { @stage.awaited.has(id) }
+  claim every id in @stage.awaited { alongside.has(id) or candidates.any(each => each.id == id) }
+  claim every id in @spent { (old @spent).has(id) }
+  claim every id in old @answerable { @answerable.has(id) }
+  claim every id in @answerable { (old @answerable).has(id) or @stage.awaited.has(id) }
+  claim every id: Id {
+    (old self).counts(id) or not @counts(id) or candidates.any(each => each.id == id)
   }
 
   claim every id in old @latecomers {
@@ -738,9 +868,44 @@ fn Succession.forget_ended_before(edit self, time: Duration) {
     if each.is_running() or @on_record.has(id) { @roster.members.get(id) == each }
   }
 
+  // While the launcher runs, no kind of ending is lost, so it isn't later taken to have been alone.
+  claim if @stage.role is :launcher {
+    every id, each in old @roster.members {
+      if id != @launcher and not is_errand(each) {
+        any other, kept in @roster.members {
+          other != @launcher and not is_errand(kept) and kept.ending == each.ending
+        }
+      }
+    }
+  }
+
   holders = @holders()
   var kinds_kept = Set<(weighing.Weight, Ending?)>()
-  for each in @roster.members.values() {
+  everyone = @roster.members.values()
+  for at, each in everyone {
+    invariant every id, kept in @roster.members { (old @roster.members).get(id) == kept }
+    invariant every kept in everyone[at..] { @roster.members.has(kept.id) }
+    invariant every id, kept in old @roster.members {
+      if kept.is_running() or @on_record.has(id) { @roster.members.has(id) }
+    }
+
+    invariant every kind in kinds_kept {
+      any kept in everyone[..at] {
+        @roster.members.has(kept.id)
+          and kept.id != @launcher
+          and not is_errand(kept)
+          and kept.ending == kind.1
+      }
+    }
+
+    invariant if @stage.role is :launcher {
+      every gone in everyone[..at] {
+        @roster.members.has(gone.id)
+          or is_errand(gone)
+          or kinds_kept.has((weighing.weight(gone), gone.ending))
+      }
+    }
+
     is_needed = @on_record.has(each.id) or holders.has(each.id)
     if is_needed or not @roster.ended_before(each.id, time) { continue }
 
