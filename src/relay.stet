@@ -35,6 +35,10 @@ pub spec fn Relay.was_passed_on(self, to: Id, kind: SignalKind) -> Bool {
   @passed_on.get(to) is some(kinds) and kinds.has(kind)
 }
 
+pub spec fn Relay.has_only_passed_on_since(self, earlier: Relay) -> Bool {
+  identical(self, Relay { ..earlier, passed_on: @passed_on })
+}
+
 // How many of that signal a process is to get, if it's awaited at the next delivery.
 pub spec fn Relay.times_due(self, to: Id, kind: SignalKind) -> Int {
   if @held.has(kind) { return @held.count_of(kind) }
@@ -200,7 +204,7 @@ pub fn Relay.last_signals(self, process: Member) -> List<Forwarded> {
 }
 
 pub fn Relay.pass_on(edit self, signals: [Forwarded], to: Id) {
-  claim identical(self, Relay { ..old self, passed_on: @passed_on })
+  claim @has_only_passed_on_since(old self)
   claim every kind: SignalKind {
     @was_passed_on(to, kind) == signals.any(each => each.kind == kind)
   }

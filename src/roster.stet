@@ -40,6 +40,15 @@ pub fn Roster.ended_before(self, id: Id, time: Duration) -> Bool {
 // The children that a process left behind. It may have started some since `last_look`, or have been
 // collecting one, so this includes new orphans with no known parent or one that has just gone.
 pub fn Roster.orphans_of(self, parent: Id, last_look: Duration) -> List<Member> {
+  claim every _, each in @members {
+    if each.parent == parent and each.depth == 0 { result.has(each) }
+  }
+
+  claim every each in result { @members.get(each.id) == each }
+  claim every each in result {
+    if each.parent is some(last) { last == parent or @members.get(last)?.elder == parent }
+  }
+
   @members.filter_map((id, each) => {
     is_child = match each.parent {
       some(last) => last == parent or @was_collected_below(last, parent, since: last_look)

@@ -79,7 +79,7 @@ pub type Succession {
   claim every id in @stage.awaited { @on_record.has(id) }
   claim every id in @answerable { @on_record.has(id) }
   claim every id in @latecomers { @on_record.has(id) }
-  claim every id, _ in @replaced { @on_record.has(id) }
+  claim every id, go_between in @replaced { @on_record.has(id) and @on_record.has(go_between) }
 
 // The first survey has to include the launcher.
 pub fn Succession.new(rules: Rules, launcher: Id) -> Succession {
@@ -165,10 +165,39 @@ pub fn Succession.advance(edit self, survey: Survey) -> Ending? {
     }
   }
 
+  // The job beneath a go-between takes its place, and is owed the signal that killed it.
+  claim @has_passed_signals_on(old self)
+  claim every id, each in @roster.members {
+    if (old @roster).is_running(id) and (old self).is_go_between(each) {
+      @has_replaced(id, old self)
+        or @followed_holders != old @followed_holders
+        or @follows_the_name()
+    }
+  }
+
   now = survey.now
   @take_in(survey)
+  spec surveyed = self
   @react(now)
+  spec reacted = self
   if @is_unsettled() { @fill_vacancy(now) } else { @forget_ended_before(now - @rules.settle) }
+  prove every id in reacted.on_record { @roster.ending_of(id) == reacted.roster.ending_of(id) }
+  prove every id, each in @roster.members { reacted.roster.members.get(id) == each }
+  prove not reacted.follows_the_name() or @follows_the_name()
+  proof passing_outlasts(old self, surveyed, reacted, self)
+  prove every id, each in @roster.members {
+    if (old @roster).is_running(id) and (old self).is_go_between(each) {
+      @has_replaced(id, old self)
+        or @followed_holders != old @followed_holders
+        or @follows_the_name()
+    }
+  } by {
+    prove surveyed.is_go_between(each) and not surveyed.roster.ended_before(id, now)
+    if reacted.has_replaced(id, surveyed) and @followed_holders == old @followed_holders {
+      replacing_outlasts(id, old self, surveyed, reacted, self)
+    }
+  }
+
   @conclusion()
 }
 
@@ -184,7 +213,7 @@ spec fn Succession.has_departed(self, id: Id) -> Bool {
 // Since `earlier`, the pid files have named others, or the expected name has overturned a guess.
 spec fn Succession.has_overruled(self, id: Id, earlier: Succession) -> Bool {
   was_guess = earlier.stage.role is not :program(_) or not earlier.identified.has(id)
-  @followed_holders != earlier.followed_holders or (was_guess and @awaits_the_name())
+  @followed_holders != earlier.followed_holders or (was_guess and @follows_the_name())
 }
 
 // Since `earlier`, the pid files have named others, or another has the expected name and it hasn't.
@@ -193,17 +222,21 @@ spec fn Succession.has_ruled_out(self, id: Id, earlier: Succession) -> Bool {
 }
 
 spec fn Succession.has_followed_a_hint(self, earlier: Succession) -> Bool {
-  was_sure = earlier.stage.role is :program(_)
-    and not earlier.stage.awaited.is_empty()
-    and earlier.stage.awaited.all(id => earlier.identified.has(id))
-  @followed_holders != earlier.followed_holders or (not was_sure and @awaits_the_name())
+  @followed_holders != earlier.followed_holders or (not earlier.is_sure() and @follows_the_name())
+}
+
+// A hint pointed to everyone that's awaited.
+spec fn Succession.is_sure(self) -> Bool {
+  @stage.role is :program(_)
+    and not @stage.awaited.is_empty()
+    and @stage.awaited.all(id => @identified.has(id))
 }
 
 spec fn Succession.counts(self, id: Id) -> Bool { @answerable.has(id) or @latecomers.has(id) }
 
 // A hint points to it, or else there are no hints and nothing else could have been the program.
 spec fn Succession.may_trust_launcher(self) -> Bool {
-  if @is_named(@launcher) or @pid_files.any(file => file.holder == @launcher) { return true }
+  if @is_hinted_at(@launcher) { return true }
   if @rules.expects_name or not @rules.pid_file_names.is_empty() { return false }
   @rules.sees_every_orphan and every id, each in @roster.members {
     if id == @launcher {
@@ -214,8 +247,17 @@ spec fn Succession.may_trust_launcher(self) -> Bool {
   }
 }
 
+spec fn Succession.follows_the_name(self) -> Bool {
+  not @stage.awaited.is_empty()
+    and every id in @stage.awaited { @is_named(id) and @roster.is_running(id) }
+}
+
 spec fn Succession.awaits_the_name(self) -> Bool {
   any id in @stage.awaited { @is_named(id) }
+}
+
+spec fn Succession.is_hinted_at(self, id: Id) -> Bool {
+  @is_named(id) or @pid_files.any(file => file.holder == id)
 }
 
 spec fn Succession.is_named(self, id: Id) -> Bool {
@@ -269,6 +311,10 @@ spec fn Succession.is_waiting(self) -> Bool {
 }
 
 fn Succession.take_in(edit self, survey: Survey) {
+  claim every id: Id {
+    not (old @roster).is_running(id) or not @roster.ended_before(id, survey.now)
+  }
+
   @roster.update(survey.now, survey.members)
   kin = @roster.members.keys()
   for at, reading in survey.readings { @pid_files[at].update(reading, survey.now, kin) }
@@ -277,52 +323,76 @@ fn Succession.take_in(edit self, survey: Survey) {
 // Makes the changes that don't wait for a settling time.
 fn Succession.react(edit self, now: Duration) {
   claim @awaits_its_programs()
+  claim (@stage.role is :launcher) == (old @stage.role is :launcher)
+  claim every id in @spent { (old @spent).has(id) }
+
+  claim if @stage.role is :launcher {
+    @followed_holders == old @followed_holders
+  } else {
+    @relay.is_stopping or @followed_holders == @holders()
+  }
+
+  claim @followed_holders == old @followed_holders
+    or (@followed_holders == @holders() and @awaits_the_holders())
+
   claim every id in old @stage.awaited {
     if @roster.is_running(id) { @stage.awaited.has(id) or @has_overruled(id, old self) }
   }
 
-  claim every id in old @stage.awaited {
-    if @roster.is_running(id)
-        and not @stage.awaited.has(id)
-        and @followed_holders == old @followed_holders {
-      every other in @stage.awaited { @roster.is_running(other) }
-    }
+  claim every id in old @answerable { @answerable.has(id) or @has_followed_a_hint(old self) }
+  claim every id in old @latecomers {
+    @latecomers.has(id)
+      or @followed_holders != old @followed_holders
+      or (not @is_named(id) and @follows_the_name())
   }
 
-  claim (@stage.role is :launcher) == (old @stage.role is :launcher)
-  claim @stage.role is not :launcher or @followed_holders == old @followed_holders
-  claim every id in @spent { (old @spent).has(id) }
-  claim @stage.role is :launcher or @relay.is_stopping or @followed_holders == @holders()
-  claim @followed_holders == old @followed_holders or @awaits_the_holders()
+  claim (old self).counts(@launcher) or not @counts(@launcher) or @is_hinted_at(@launcher)
 
-  claim @followed_holders == old @followed_holders or @followed_holders == @holders()
-  claim every id in old @latecomers { @latecomers.has(id) or @has_ruled_out(id, old self) }
-  claim @latecomers == old @latecomers
-    or @followed_holders != old @followed_holders
-    or every id in @stage.awaited { @roster.is_running(id) }
-
-  claim (old self).counts(@launcher)
-    or not @counts(@launcher)
-    or @is_named(@launcher)
-    or @pid_files.any(file => file.holder == @launcher)
-  claim every id in old @answerable { @answerable.has(id) or @has_followed_a_hint(old self) }
-  claim every id in old @answerable {
-    @answerable.has(id)
-      or @followed_holders != old @followed_holders
-      or every other in @stage.awaited { @roster.is_running(other) }
+  claim @has_passed_signals_on(old self)
+  claim every id, each in @roster.members {
+    if not @roster.ended_before(id, now) and (old self).is_go_between(each) {
+      @has_replaced(id, old self)
+        or @followed_holders != old @followed_holders
+        or @follows_the_name()
+    }
   }
 
   @take_back(now)
   if @stage.role is :launcher { return }
   @replace_go_betweens(now, @stage.awaited.filter(id => not @roster.ended_before(id, now)))
+  prove if (old self).is_sure() {
+    @stage.role is :program(_)
+      and @stage.awaited.has((old @stage.awaited)[0])
+      and @identified.has((old @stage.awaited)[0])
+  }
+
   @reconsider(now)
 }
 
 // After SIGTERM, a program that ends is taken to have obeyed, and not to have handed over.
-pub fn Succession.receive(edit self, kind: SignalKind) { @relay.receive(kind) }
+pub fn Succession.receive(edit self, kind: SignalKind) {
+  claim every to: Id {
+    not relay.is_forwarded(kind) or @relay.times_due(to, kind) > 0
+  }
+
+  @relay.receive(kind)
+}
 
 // The signals to send after the survey at `now`.
 pub fn Succession.deliveries(edit self, now: Duration) -> List<Delivery> {
+  claim every delivery in result {
+    @stage.awaited.has(delivery.to) and @roster.is_running(delivery.to)
+  }
+
+  claim every to in @stage.awaited {
+    every kind: SignalKind {
+      if @roster.is_running(to) {
+        result.count_of(Delivery { to, kind }) == (old @relay).times_due(to, kind)
+          and @relay.times_due(to, kind) == 0
+      }
+    }
+  }
+
   @relay.deliveries(@incumbents(), now)
 }
 
@@ -362,8 +432,21 @@ fn Succession.departed(self) -> List<Member> {
 
 fn Succession.conclusion(self) -> Ending? {
   claim (result is none) == @is_waiting()
+  claim result is none or every id in @stage.awaited { not @roster.get(id).is_running() }
   claim if result is some(how) and how is not :unknown {
     any id in @answerable + @latecomers { @roster.get(id).ending == how }
+  }
+
+  claim if result is some(how) {
+    every id in @answerable + @latecomers {
+      if @roster.members.get(id) is some(each) and each.ending is some(own) {
+        (how.is_failure() or not own.is_failure()) and (own.is_success() or not how.is_success())
+      }
+    }
+  }
+
+  claim if result is some(:exited(0)) {
+    every id in @answerable { @roster.get(id).has_succeeded() }
   }
 
   if not @incumbents().is_empty() or @is_unsettled() { return none }
@@ -409,6 +492,7 @@ fn Succession.take_back(edit self, now: Duration) {
   claim every id in @spent { (old @spent).has(id) and not @roster.is_running(id) }
   claim @stage.role == old @stage.role
   claim every id in @stage.awaited { (old @stage.awaited).has(id) or @roster.is_running(id) }
+  claim every id: Id { @on_record.has(id) == (old @on_record).has(id) }
 
   @spent.retain(id => not @roster.get(id).is_running())
   awaited = Set.of(@stage.awaited)
@@ -417,37 +501,125 @@ fn Succession.take_back(edit self, now: Duration) {
   @begin(Stage { role: @stage.role, began: now, awaited: @stage.awaited + returned })
 }
 
+// It's an awaited guess with no parent in the launch, and one of the wrapper's signals killed it.
+spec fn Succession.is_go_between(self, process: Member) -> Bool {
+  is_guess = match @stage.role {
+    :launcher => false
+    :program(_) => not @identified.has(process.id) and not process.signs.is_named
+    :supervisor => @identified.is_empty()
+  }
+
+  is_guess
+    and @stage.awaited.has(process.id)
+    and process.elder == process.id
+    and any kind: SignalKind { @relay.has_killed(process, kind) }
+}
+
+spec fn is_orphan_of(job: Member, parent: Id) -> Bool {
+  job.is_running() and job.parent == parent and job.depth == 0 and not job.signs.is_helper
+}
+
+// Each of its orphans that had no part in the succession before has taken its place.
+spec fn Succession.has_replaced(self, go_between: Id, earlier: Succession) -> Bool {
+  every id, job in @roster.members {
+    if is_orphan_of(job, go_between) and not earlier.on_record.has(id) {
+      @replaced.get(id) == go_between
+        and @stage.awaited.has(id)
+        and (@answerable.has(id) or not earlier.answerable.has(go_between))
+    }
+  }
+}
+
+// Each that has taken a place since `earlier` is owed the signal that killed its go-between. That's
+// the only change to what anyone is owed.
+spec fn Succession.has_passed_signals_on(self, earlier: Succession) -> Bool {
+  @relay.has_only_passed_on_since(earlier.relay) and every id: Id {
+    if @replaced.get(id) is some(go_between) and not earlier.replaced.has(id) {
+      any kind: SignalKind {
+        @roster.ending_of(go_between) == :killed(kind.number) and @relay.was_passed_on(id, kind)
+      }
+    } else {
+      @replaced.get(id) == earlier.replaced.get(id) and every kind: SignalKind {
+        @relay.was_passed_on(id, kind) == earlier.relay.was_passed_on(id, kind)
+      }
+    }
+  }
+}
+
+// The go-betweens were replaced between `surveyed` and `reacted`, and nothing around that undoes
+// it.
+proof fn passing_outlasts(
+  first: Succession,
+  surveyed: Succession,
+  reacted: Succession,
+  last: Succession,
+) {
+  require identical(first.relay, surveyed.relay), identical(first.replaced, surveyed.replaced)
+  require reacted.has_passed_signals_on(surveyed)
+  require identical(last.relay, reacted.relay), identical(last.replaced, reacted.replaced)
+  require every _, id in reacted.replaced {
+    last.roster.ending_of(id) == reacted.roster.ending_of(id)
+  }
+
+  claim last.has_passed_signals_on(first)
+}
+
+proof fn replacing_outlasts(
+  go_between: Id,
+  first: Succession,
+  surveyed: Succession,
+  reacted: Succession,
+  last: Succession,
+) {
+  require identical(first.on_record, surveyed.on_record), first.answerable == surveyed.answerable
+  require reacted.has_replaced(go_between, surveyed), identical(last.replaced, reacted.replaced)
+  require every id, each in last.roster.members { reacted.roster.members.get(id) == each }
+  require last.has_dropped_nobody(reacted)
+  claim last.has_replaced(go_between, first)
+}
+
 // A guess that's killed by a forwarded signal may only have stood between the wrapper and the work,
 // as a subshell does. There's no settling time, or its children could miss the next signal.
 fn Succession.replace_go_betweens(edit self, now: Duration, suspects: [Id]) {
   proved require @awaits_its_programs(), every id in @spent { not @roster.is_running(id) }
+  proved require @stage.role is not :launcher, every id in suspects { @stage.awaited.has(id) }
+  claim @has_passed_signals_on(old self)
+  claim every id in suspects {
+    if @roster.members.get(id) is some(each) and (old self).is_go_between(each) {
+      @has_replaced(id, old self)
+    }
+  }
+
   claim @awaits_its_programs()
   claim every id in old @stage.awaited { not @roster.is_running(id) or @stage.awaited.has(id) }
-  claim @relay.is_stopping == old @relay.is_stopping
-  claim @stage.role == old @stage.role
-    or (@stage.role is :program(_) and old @stage.role is not :supervisor)
-
+  claim @stage.role is not :launcher
+    and (@stage.role is :supervisor) == (old @stage.role is :supervisor)
   claim every id in old @answerable { @answerable.has(id) }
   claim @answerable.has(@launcher) == (old @answerable).has(@launcher)
-  claim if old @stage.role is :program(_)
-      and suspects.all(id => @identified.has(id) or @roster.is_running(id)) {
-    @stage == old @stage
-  }
+  claim @stage == old @stage or suspects.any(id => (old self).may_be_go_between(id))
 
-  var children = List<Id>()
-  for suspect in @roster.get_all(suspects) {
-    invariant every id in @answerable { (old @answerable).has(id) or children.has(id) }
-    invariant every id in old @answerable { @answerable.has(id) }
-    invariant not children.has(@launcher)
-    invariant if @stage.role is :program(_)
-        and suspects.all(id => @identified.has(id) or @roster.is_running(id)) {
-      children.is_empty()
-    }
-
-    if @is_guess(suspect) { children += @hand_down(now, suspect) }
-  }
-
+  children = @hand_down_all(now, suspects)
   if children.is_empty() { return }
+  @await_stand_ins(now, children)
+
+  // A signal to the whole group may have killed some of the children too.
+  spec begun = self
+  @replace_go_betweens(now, children)
+  prove every id, go_between in begun.replaced { @replaced.get(id) == go_between }
+  prove every id in children { not @roster.is_running(id) or @stage.awaited.has(id) }
+}
+
+spec fn Succession.may_be_go_between(self, id: Id) -> Bool {
+  not @roster.is_running(id) and (@stage.role is :supervisor or not @identified.has(id))
+}
+
+fn Succession.await_stand_ins(edit self, now: Duration, children: [Id]) {
+  proved require every id in @spent { not @roster.is_running(id) }
+  claim every id in children { @stage.awaited.has(id) }
+  claim every id in old @stage.awaited { not @roster.is_running(id) or @stage.awaited.has(id) }
+  claim @stage.role is not :launcher
+    and (@stage.role is :supervisor) == (old @stage.role is :supervisor)
+
   others = @stage.awaited.filter(id => not @spent.has(id) and not @roster.get(id).has_failed())
 
   // As after any failure, whatever else is left is debris.
@@ -459,9 +631,92 @@ fn Succession.replace_go_betweens(edit self, now: Duration, suspects: [Id]) {
 
   role = if @stage.role is :supervisor { Role.supervisor } else { Role.program(:go_between) }
   @begin(Stage { role, began: now, awaited: others + children })
+}
 
-  // A signal to the whole group may have killed some of the children too.
-  @replace_go_betweens(now, children)
+fn Succession.hand_down_all(edit self, now: Duration, suspects: [Id]) -> List<Id> {
+  proved require every id in suspects { @stage.awaited.has(id) }
+  claim @has_passed_signals_on(old self) and @has_added_stand_ins(result, old self)
+  claim result.is_empty() or suspects.any(id => @may_be_go_between(id))
+  claim every id in suspects {
+    if @roster.members.get(id) is some(each) and (old self).is_go_between(each) {
+      every child, job in @roster.members {
+        if is_orphan_of(job, id) and not (old @on_record).has(child) {
+          result.has(child) and @replaced.get(child) == id
+        }
+      }
+    }
+  } by {
+    prove every child, job in @roster.members {
+      not is_orphan_of(job, id) or @direct_parent(child) == id
+    }
+  }
+
+  var children = List<Id>()
+  for at, suspect in @roster.get_all(suspects) {
+    invariant @has_passed_signals_on(old self) and @has_added_stand_ins(children, old self)
+    invariant children.is_empty() or suspects.any(id => @may_be_go_between(id))
+    invariant every id in suspects[..at] {
+      if @roster.members.get(id) is some(each) and (old self).is_go_between(each) {
+        @has_taken_orphans_of(id)
+      }
+    }
+
+    if not @is_guess(suspect) { continue }
+    spec earlier = self
+    prove every kind: SignalKind {
+      @relay.has_killed(suspect, kind) == (old @relay).has_killed(suspect, kind)
+    }
+
+    more = @hand_down(now, suspect)
+    proof stand_ins_add_up(old self, earlier, self, children, more)
+    children += more
+  }
+
+  children
+}
+
+// Since `earlier`, just these have taken a place. Each answers for the work if its go-between did.
+spec fn Succession.has_added_stand_ins(self, children: [Id], earlier: Succession) -> Bool {
+  (every id: Id {
+    children.has(id) == (@replaced.has(id) and not earlier.replaced.has(id))
+  })
+    and (every id in earlier.answerable { @answerable.has(id) })
+    and (every id in @answerable { earlier.answerable.has(id) or children.has(id) })
+    and every id in children {
+      id != @launcher
+        and not @stage.awaited.has(id)
+        and @replaced.get(id) is some(go_between)
+        and (@direct_parent(id) is none or @direct_parent(id) == go_between)
+        and (@answerable.has(id) or not earlier.answerable.has(go_between))
+    }
+}
+
+spec fn Succession.has_taken_orphans_of(self, go_between: Id) -> Bool {
+  every id, job in @roster.members {
+    not is_orphan_of(job, go_between)
+      or id == @launcher
+      or @stage.awaited.has(id)
+      or @replaced.has(id)
+  }
+}
+
+proof fn stand_ins_add_up(
+  first: Succession,
+  middle: Succession,
+  last: Succession,
+  some_ids: [Id],
+  more: [Id],
+) {
+  require identical(last.roster, middle.roster),
+    last.stage == middle.stage,
+    last.launcher == middle.launcher
+  require middle.has_passed_signals_on(first), middle.has_added_stand_ins(some_ids, first)
+  require last.has_passed_signals_on(middle), last.has_added_stand_ins(more, middle)
+  claim last.has_passed_signals_on(first)
+  claim last.has_added_stand_ins(some_ids + more, first)
+  claim every id: Id {
+    not middle.has_taken_orphans_of(id) or last.has_taken_orphans_of(id)
+  }
 }
 
 // A supervisor is as much of a guess as the program that it outlived.
@@ -472,20 +727,39 @@ fn Succession.is_guess(self, process: Member) -> Bool {
 
 // If a forwarded signal killed the process, this puts its children in its place and returns them.
 fn Succession.hand_down(edit self, now: Duration, process: Member) -> List<Id> {
-  claim every id in @answerable { (old @answerable).has(id) or result.has(id) }
-  claim every id in old @answerable { @answerable.has(id) }
-  claim not result.has(@launcher)
-  claim result.is_empty() or not process.is_running()
+  proved require @stage.awaited.has(process.id), @roster.members.get(process.id) == process
+  claim @has_passed_signals_on(old self) and @has_added_stand_ins(result, old self)
+  claim if any kind: SignalKind { (old @relay).has_killed(process, kind) } {
+    @has_taken_orphans_of(process.id)
+  } else {
+    result.is_empty()
+  }
 
   signals = @relay.last_signals(process)
   fatal = signals.first() else return []
-  children = @roster.orphans_of(process.id, fatal.last_look)
-    .filter(each => not each.signs.is_helper and not @roster.ended_before(each.id, now))
-    .map(each => each.id)
-    .filter(id => id != @launcher and not @stage.awaited.has(id) and not @replaced.has(id))
-    .sorted()
+  children = @stand_ins(process.id, fatal.last_look, now)
   @on_record.extend(children)
-  for child in children {
+  prove (old @relay).has_killed(process, fatal.kind)
+  for done, child in children {
+    invariant @relay.has_only_passed_on_since(old @relay)
+    invariant every id: Id {
+      @replaced.get(id)
+        == if children[..done].has(id) { process.id } else { (old @replaced).get(id) }
+    }
+
+    invariant every id in children[..done] { @relay.was_passed_on(id, fatal.kind) }
+    invariant every id: Id {
+      every kind: SignalKind {
+        children.has(id) or @relay.was_passed_on(id, kind) == (old @relay).was_passed_on(id, kind)
+      }
+    }
+
+    invariant every id: Id {
+      @answerable.has(id)
+        == ((old @answerable).has(id)
+          or (children[..done].has(id) and (old @answerable).has(process.id)))
+    }
+
     @replaced[child] = process.id
     @relay.pass_on(signals, to: child)
     if @answerable.find(process.id) is some(at) { @answerable.insert(at, child) }
@@ -494,31 +768,53 @@ fn Succession.hand_down(edit self, now: Duration, process: Member) -> List<Id> {
   children
 }
 
+fn Succession.stand_ins(self, go_between: Id, last_look: Duration, now: Duration) -> List<Id> {
+  claim every id in result {
+    id != @launcher and not @stage.awaited.has(id) and not @replaced.has(id)
+  }
+
+  claim every id in result {
+    if @direct_parent(id) is some(parent) { parent == go_between }
+  }
+
+  claim every id, job in @roster.members {
+    is_free = id != @launcher and not @stage.awaited.has(id) and not @replaced.has(id)
+    if is_orphan_of(job, go_between) and is_free { result.has(id) }
+  }
+
+  orphans = @roster.orphans_of(go_between, last_look)
+    .filter(each => not each.signs.is_helper and not @roster.ended_before(each.id, now))
+    .map(each => each.id)
+  prove every id, job in @roster.members { not is_orphan_of(job, go_between) or orphans.has(id) }
+  orphans
+    .filter(id => id != @launcher and not @stage.awaited.has(id) and not @replaced.has(id))
+    .sorted()
+}
+
+// Its last parent, if that was at the top of the tree. Then it can be nobody else's orphan.
+spec fn Succession.direct_parent(self, id: Id) -> Id? {
+  parent = try (try @roster.members.get(id)).parent
+  if @roster.members.get(parent)?.elder == parent { parent } else { none }
+}
+
 // A guess gives way as soon as a pid file or the expected name points to a process.
 fn Succession.reconsider(edit self, now: Duration) {
   proved require @awaits_its_programs()
   claim @awaits_its_programs()
-  claim every id in old @stage.awaited { @stage.awaited.has(id) or @has_overruled(id, old self) }
+  claim @relay.is_stopping or @followed_holders == @holders()
   claim identical(self, old self)
-    or @followed_holders != old @followed_holders
-    or (every id in @stage.awaited { @roster.is_running(id) })
+    or if @followed_holders == old @followed_holders {
+      @follows_the_name()
+        and not (old @stage.role is :program(_)
+          and (old @stage.awaited).any(id => (old @identified).has(id)))
+    } else {
+      @followed_holders == @holders() and @awaits_the_holders()
+    }
+
   claim @stage.role is not :launcher or identical(self, old self)
   claim every id in @spent { (old @spent).has(id) }
-  claim @relay.is_stopping or @followed_holders == @holders()
-  claim @followed_holders == old @followed_holders or @awaits_the_holders()
-
-  claim @followed_holders == old @followed_holders or @followed_holders == @holders()
   claim every id in old @latecomers { @latecomers.has(id) or @has_ruled_out(id, old self) }
-
-  claim (old self).counts(@launcher)
-    or not @counts(@launcher)
-    or @is_named(@launcher)
-    or @pid_files.any(file => file.holder == @launcher)
-  claim identical(self, old self)
-    or @followed_holders != old @followed_holders
-    or (@awaits_the_name()
-      and not (old @stage.role is :program(_)
-        and (old @stage.awaited).any(id => (old @identified).has(id))))
+  claim (old self).counts(@launcher) or not @counts(@launcher) or @is_hinted_at(@launcher)
 
   if @has_new_holders()
       and not @roster.get_all(@holders()).any(each => @is_unwanted_restart(each)) {
