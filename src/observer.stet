@@ -32,6 +32,21 @@ pub fn Observer.new(launched: Launch, names: Names, pid_sources: [PidSource]) ->
 
 // A busy server has many open files, so those are only read when there's a choice to make.
 pub fn Observer.survey(edit self, edit launched: Launch, reads_open_files: Bool) -> Survey {
+  claim if succeeds {
+    any Family.trace returned kin {
+      result.members.all(each => kin.any(found => found.stat.id == each.id))
+    }
+  }
+
+  // A status is only given for a process that the wrapper has collected.
+  claim if succeeds {
+    every each in result.members {
+      if each.ending is some(how) and how is not :unknown {
+        any Launch.collect(_, pid) returned status { pid == each.id.pid and status == how }
+      }
+    }
+  }
+
   // These come first, so that any process that they name has started by the time /proc is read.
   contents = @pid_sources.map(source => source.read())
 
@@ -49,13 +64,29 @@ pub fn Observer.survey(edit self, edit launched: Launch, reads_open_files: Bool)
   }
 
   launched.tokens.check_pipe()
-  kin = @find_kin(table, launched.tokens)
+  relatives = @find_kin(table, launched.tokens)
   var collected = Map<Pid, Ending>()
-  for pid in ended { collected[pid] = launched.collect(pid) }
-  var members = kin.map(each => @describe(each, collected))
+  for pid in ended {
+    invariant every child, how in collected {
+      any Launch.collect(_, asked) returned status { asked == child and status == how }
+    }
+
+    collected[pid] = launched.collect(pid)
+  }
+
+  var members = relatives.map(each => @describe(each, collected))
+  prove every at in 0..members.size { members[at].id == relatives[at].stat.id }
   if reads_open_files and members.any(each => each.is_running()) {
     listeners = procfs.listeners()
-    for edit each in members { add_open_files(edit each, listeners) }
+    spec described = members
+    for edit each in members {
+      invariant members.size == described.size
+      invariant every at in 0..members.size {
+        members[at].id == described[at].id and members[at].ending == described[at].ending
+      }
+
+      add_open_files(edit each, listeners)
+    }
   }
 
   Survey { now, members, readings: contents.map(each => with_owner(each, table)) }
@@ -67,6 +98,15 @@ fn with_owner(contents: Contents, table: [Stat]) -> Reading {
 }
 
 fn Observer.find_kin(edit self, table: [Stat], given: Tokens) -> List<Kin> {
+  claim if succeeds {
+    any Family.trace returned kin { identical(kin, result) }
+  }
+
+  // A process is only said to have a token if one was found on it.
+  claim before Family.trace(_, _, claimed) {
+    every id, _ in claimed { Tokens.found_on(pid: id.pid) returned some(_) }
+  }
+
   earlier = replace(edit @searched, Map())
   var tokens = Map<Id, Evidence>()
   for stat in @family.unproven(table) {
@@ -85,6 +125,12 @@ fn add_open_files(edit holder: Member, listeners: Listeners) {
 }
 
 fn Observer.describe(self, kin: Kin, collected: Map<Pid, Ending>) -> Member {
+  claim if succeeds { result.id == kin.stat.id }
+
+  claim if succeeds and result.ending is some(how) and how is not :unknown {
+    collected.get(kin.stat.id.pid) == how
+  }
+
   stat = kin.stat
   command_line = procfs.command_line(stat.id.pid)
 

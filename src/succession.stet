@@ -74,6 +74,11 @@ pub type Succession {
   followed_holders: List<Id> = [],
   relay: Relay = Relay.new(),
 }
+  // A pid file's holder is a process that a survey has shown.
+  claim every file in @pid_files {
+    if file.holder is some(id) { @roster.members.has(id) }
+  }
+
   // Whoever matters is on record, and so is never forgotten.
   claim @on_record.has(@launcher)
   claim every id in @stage.awaited { @on_record.has(id) }
@@ -83,6 +88,8 @@ pub type Succession {
 
 // The first survey has to include the launcher.
 pub fn Succession.new(rules: Rules, launcher: Id) -> Succession {
+  claim result.roster.members.is_empty()
+
   stage = Stage { role: :launcher, began: launcher.started(), awaited: [launcher] }
   pid_files = rules.pid_file_names.map(name => PidFile.new(name))
   Succession { rules, launcher, pid_files, stage, on_record: Set.of([launcher]) }
@@ -317,7 +324,13 @@ fn Succession.take_in(edit self, survey: Survey) {
 
   @roster.update(survey.now, survey.members)
   kin = @roster.members.keys()
-  for at, reading in survey.readings { @pid_files[at].update(reading, survey.now, kin) }
+  for at, reading in survey.readings {
+    invariant every file in @pid_files {
+      if file.holder is some(id) { @roster.members.has(id) }
+    }
+
+    @pid_files[at].update(reading, survey.now, kin)
+  }
 }
 
 // Makes the changes that don't wait for a settling time.
@@ -1182,7 +1195,7 @@ fn Succession.forget_ended_before(edit self, time: Duration) {
     invariant every id, kept in @roster.members { (old @roster.members).get(id) == kept }
     invariant every kept in everyone[at..] { @roster.members.has(kept.id) }
     invariant every id, kept in old @roster.members {
-      if kept.is_running() or @on_record.has(id) { @roster.members.has(id) }
+      if kept.is_running() or @on_record.has(id) or holders.has(id) { @roster.members.has(id) }
     }
 
     invariant every kind in kinds_kept {

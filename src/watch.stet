@@ -3,11 +3,13 @@ import io
 import sockets
 import unix
 import ./ending { Ending }
+import ./family { Family }
 import ./launch { Launch }
 import ./names { Names }
 import ./narrator { Narrator }
 import ./observer { Observer }
 import ./pid_source { PidSource }
+import ./process { Id }
 import ./procfs
 import ./relay { Delivery }
 import ./report
@@ -32,6 +34,21 @@ pub data Wishes {
 }
 
 pub fn follow(edit launched: Launch, wishes: Wishes, signals: sockets.SignalQueue) -> Ending {
+  // No signal goes to a process that wasn't traced to the launch.
+  claim before ProcessControl.signal_exact(pid, start_ticks, _) {
+    any Family.trace returned kin {
+      kin.any(each => each.stat.id.pid == pid and each.stat.id.start_ticks == start_ticks)
+    }
+  }
+
+  claim never uses ProcessControl except [ProcessControl.signal_exact]
+
+  // All that the succession decides to send is sent.
+  claim after Succession.deliveries returned due { send_all(due) called }
+
+  // The wait only ends as the succession says.
+  claim if succeeds { last Succession.advance returned some(how) and how == result }
+
   rules = Rules {
     settle: wishes.settle,
     sees_every_orphan: launched.is_only_child,
@@ -44,6 +61,8 @@ pub fn follow(edit launched: Launch, wishes: Wishes, signals: sockets.SignalQueu
   var teller = Narrator.new()
   var is_unsettled = false
   loop {
+    invariant every id, _ in line.roster.members { was_traced(id) }
+
     survey = lookout.survey(edit launched, reads_open_files: is_unsettled)
     conclusion = line.advance(survey)
     is_unsettled = line.is_unsettled()
@@ -60,15 +79,36 @@ pub fn follow(edit launched: Launch, wishes: Wishes, signals: sockets.SignalQueu
       save_report(wishes, line, none) catch e { io.print_error("waitreal: {e}") }
     }
 
-    for delivery in line.deliveries(survey.now) { send(delivery) }
+    prove every id, _ in line.roster.members { was_traced(id) }
+    deliveries = line.deliveries(survey.now)
+    prove every delivery in deliveries { was_traced(delivery.to) }
+    send_all(deliveries)
     receive(signals, edit line, pause(is_unsettled, effort: procfs.time_since_boot() - survey.now))
   }
+}
+
+spec fn was_traced(id: Id) -> Bool {
+  any Family.trace returned kin { kin.any(each => each.stat.id == id) }
 }
 
 // Waits for a signal, and takes any others that are queued behind it.
 fn receive(signals: sockets.SignalQueue, edit line: Succession, patience: Duration) {
   line.receive(signals.next(patience) else return)
   while signals.next(0s) is some(kind) { line.receive(kind) }
+}
+
+fn send_all(due: [Delivery]) {
+  claim before ProcessControl.signal_exact(pid, start_ticks, _) {
+    due.any(each => each.to.pid == pid and each.to.start_ticks == start_ticks)
+  }
+
+  // Each is sent once, in order, and one that can't be sent doesn't hold up the rest.
+  claim ProcessControl.signal_exact.calls.size == due.size
+  claim every at, call in ProcessControl.signal_exact.calls {
+    call.args.pid == due[at].to.pid and call.args.what == due[at].kind
+  }
+
+  for delivery in due { send(delivery) }
 }
 
 // The start time goes with the number, so that a stranger who has been given it isn't hit.
