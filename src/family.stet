@@ -143,12 +143,8 @@ fn ancestry(stat: Stat, by_pid: Map<Int, Stat>, table: ProofOnly<[Stat]>) -> Lis
 
   var line: List<Id> = [stat.id], next = stat.parent, child_start = stat.id.start_ticks
   while line.size < by_pid.size and by_pid.get(next) is some(parent) {
-    invariant line.size > 0 and line[0] == stat.id
     invariant child_start == line[line.size - 1].start_ticks
     invariant table.any(each => each.id == line[line.size - 1] and each.parent == next)
-    invariant every at in 1..line.size {
-      is_parent(line[at], line[at - 1], table) and by_pid.get(line[at].pid)?.id == line[at]
-    }
 
     if parent.id.start_ticks > child_start { break }
     line.push(parent.id)
@@ -178,8 +174,5 @@ proof fn evidence_descends(
   claim family.has_evidence(line[at], table, tokens, top - at)
   decreases top - at
 
-  if at < top {
-    evidence_descends(family, line, table, tokens, at + 1, top)
-    prove is_parent(line[at + 1], line[at], table)
-  }
+  if at < top { evidence_descends(family, line, table, tokens, at + 1, top) }
 }

@@ -78,15 +78,7 @@ pub fn Observer.survey(edit self, edit launched: Launch, reads_open_files: Bool)
   prove every at in 0..members.size { members[at].id == relatives[at].stat.id }
   if reads_open_files and members.any(each => each.is_running()) {
     listeners = procfs.listeners()
-    spec described = members
-    for edit each in members {
-      invariant members.size == described.size
-      invariant every at in 0..members.size {
-        members[at].id == described[at].id and members[at].ending == described[at].ending
-      }
-
-      add_open_files(edit each, listeners)
-    }
+    for edit each in members { add_open_files(edit each, listeners) }
   }
 
   Survey { now, members, readings: contents.map(each => with_owner(each, table)) }

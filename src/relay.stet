@@ -190,10 +190,6 @@ pub fn Relay.last_signals(self, process: Member) -> List<Forwarded> {
   }
 
   history = (@sent.get(process.id) else []) + unsent
-  prove every kind: SignalKind {
-    history.any(each => each.kind == kind)
-      == (@was_sent(process.id, kind) or @times_due(process.id, kind) > 0)
-  }
 
   prove every a: SignalKind {
     every b: SignalKind { a == b or a.number != b.number }

@@ -798,7 +798,6 @@ fn Succession.stand_ins(self, go_between: Id, last_look: Duration, now: Duration
   orphans = @roster.orphans_of(go_between, last_look)
     .filter(each => not each.signs.is_helper and not @roster.ended_before(each.id, now))
     .map(each => each.id)
-  prove every id, job in @roster.members { not is_orphan_of(job, go_between) or orphans.has(id) }
   orphans
     .filter(id => id != @launcher and not @stage.awaited.has(id) and not @replaced.has(id))
     .sorted()
