@@ -1,0 +1,357 @@
+// Picks who is awaited next, when a hint turns up or an awaited process has ended.
+part of succession
+
+// A guess gives way as soon as a pid file or the expected name points to a process.
+fn Succession.reconsider(edit self, now: Duration) {
+  proved require @awaits_its_programs()
+  claim @awaits_its_programs()
+  claim @relay.is_stopping or @followed_holders == @holders()
+  claim identical(self, old self)
+    or if @followed_holders == old @followed_holders {
+      @follows_the_name()
+        and not (old @stage.role is :program(_)
+          and (old @stage.awaited).any(id => (old @identified).has(id)))
+    } else {
+      @followed_holders == @holders() and @awaits_the_holders()
+    }
+
+  claim @stage.role is not :launcher or identical(self, old self)
+  claim every id in @spent { (old @spent).has(id) }
+  claim every id in old @latecomers { @latecomers.has(id) or @has_ruled_out(id, old self) }
+  claim (old self).counts(@launcher) or not @counts(@launcher) or @is_hinted_at(@launcher)
+
+  if @has_new_holders()
+      and not @roster.get_all(@holders()).any(each => @is_unwanted_restart(each)) {
+    return @follow_holders(now)
+  }
+
+  if @stage.role is :program(_) and @stage.awaited.any(id => @identified.has(id)) { return }
+  named = @roster.running().filter(each => each.signs.is_named and @may_take_over(each))
+  if named.is_empty() { return }
+  @answerable.clear()
+  @elect(now, named, alongside: [])
+}
+
+fn Succession.holders(self) -> List<Id> { pid_file.holders(@pid_files) }
+
+fn Succession.has_new_holders(self) -> Bool { @holders() != @followed_holders }
+
+// The user named each of the files, so their holders aren't weighed against each other.
+fn Succession.follow_holders(edit self, now: Duration) {
+  claim @followed_holders == @holders() and @stage.role == :program(:pid_file)
+  claim every id: Id { @stage.awaited.has(id) == @followed_holders.has(id) }
+  claim every id: Id { @answerable.has(id) == @followed_holders.has(id) }
+  claim @is_waiting() or @stage.awaited.is_empty()
+  claim every id in @spent { (old @spent).has(id) }
+  claim @latecomers.is_empty()
+
+  @followed_holders = @holders()
+  @answerable.clear()
+  @appoint(now, @roster.get_all(@followed_holders), :pid_file, alongside: [])
+}
+
+fn Succession.may_take_over(self, process: Member) -> Bool {
+  is_supervisor = @stage.role is :supervisor and @stage.awaited.has(process.id)
+  not is_supervisor and not @is_unwanted_restart(process)
+}
+
+// If each restart were followed, a request to stop would never reach the supervisor behind them.
+fn Succession.is_unwanted_restart(self, process: Member) -> Bool {
+  @relay.is_stopping and process.depth > 0
+}
+
+fn Succession.fill_vacancy(edit self, now: Duration) {
+  proved require @awaits_its_programs()
+
+  // Once the settling time is over, the pid files or the line decide who comes next.
+  claim if (old self).is_choice_due(now) and @followed_holders == old @followed_holders {
+    @has_placed_the_line(old self)
+  }
+
+  claim @followed_holders == old @followed_holders
+    or (old @stage.role is :launcher and @followed_holders == @holders() and @awaits_the_holders())
+
+  // The rest are for `advance`.
+  claim @awaits_its_programs()
+  claim if @followed_holders == old @followed_holders { @has_dropped_nobody(old self) }
+  claim (old self).counts(@launcher) or not @counts(@launcher) or @may_trust_launcher()
+  claim @is_waiting() or @stage.awaited.is_empty() or @stage == old @stage
+  claim if not @is_waiting()
+      and any id in @stage.awaited { (old self).has_departed(id) and @may_hand_over(id) } {
+    every _, each in @roster.members { not @is_in_line(each) }
+  }
+
+  departed = @departed()
+  if not departed.all(each => @roster.ended_before(each.id, now - @rules.settle)) { return }
+  candidates = if @stage.role is :launcher { @first_candidates() } else { @heirs(departed) }
+  prove if (old self).is_choice_due(now) {
+    every _, each in @roster.members { not @is_in_line(each) or candidates.has(each) }
+  }
+
+  prove candidates.size == 1 or every each in candidates { @is_rival(each) }
+  prove every each in candidates { @roster.members.get(each.id) == each }
+  prove every each in candidates { each.id != @launcher or @may_trust_launcher() }
+  @spent.extend(departed.map(each => each.id))
+  if @stage.role is :launcher and @has_new_holders() { return @follow_holders(now) }
+  if candidates.is_empty() { return @await_supervisors(now) }
+  @pick_successors(now, candidates)
+  prove if (old self).is_choice_due(now) { @has_placed_the_line(old self) } by {
+    placing_candidates_places_the_line(old self, self, candidates)
+  }
+}
+
+// Everyone in line that no rival beats is awaited, so a tie is awaited in full. One that loses by
+// age alone is a late worker.
+spec fn Succession.has_placed_the_line(self, earlier: Succession) -> Bool {
+  every id, each in earlier.roster.members {
+    is_beaten = any _, rival in earlier.roster.members {
+      earlier.is_rival(rival) and weighing.beats(rival, each)
+    }
+
+    is_outweighed = any _, rival in earlier.roster.members {
+      earlier.is_rival(rival) and weighing.outweighs(rival, each)
+    }
+
+    not earlier.is_in_line(each) or @has_placed(id, is_beaten, is_outweighed)
+  }
+}
+
+spec fn Succession.has_placed_all(self, candidates: [Member]) -> Bool {
+  every each in candidates {
+    is_beaten = candidates.any(rival => weighing.beats(rival, each))
+    is_outweighed = candidates.any(rival => weighing.outweighs(rival, each))
+    not each.is_running() or @has_placed(each.id, is_beaten, is_outweighed)
+  }
+}
+
+spec fn Succession.has_placed(self, id: Id, is_beaten: Bool, is_outweighed: Bool) -> Bool {
+  is_picked = @stage.awaited.has(id) and @answerable.has(id)
+  is_picked or is_outweighed or (is_beaten and @latecomers.has(id))
+}
+
+proof fn placing_candidates_places_the_line(
+  earlier: Succession,
+  later: Succession,
+  candidates: [Member],
+) {
+  require every _, each in earlier.roster.members {
+    not earlier.is_in_line(each) or candidates.has(each)
+  }
+
+  require candidates.size == 1 or every each in candidates { earlier.is_rival(each) }
+  require every each in candidates { earlier.roster.members.get(each.id) == each }
+  require later.has_placed_all(candidates)
+  claim later.has_placed_the_line(earlier)
+}
+
+// All that's lost is a success that a successor answers for, or a late worker that a name rules
+// out.
+spec fn Succession.has_dropped_nobody(self, earlier: Succession) -> Bool {
+  (every id in earlier.stage.awaited { @stage.awaited.has(id) or not @roster.is_running(id) })
+    and (every id in earlier.answerable {
+      @answerable.has(id) or @roster.ending_of(id) == :exited(0)
+    })
+    and (every id in earlier.latecomers {
+      @latecomers.has(id) or (not @is_named(id) and @awaits_the_name())
+    })
+}
+
+fn Succession.pick_successors(edit self, now: Duration, candidates: [Member]) {
+  require not candidates.is_empty()
+  proved require @awaits_its_programs()
+  proved require every each in candidates { @roster.members.get(each.id) == each }
+  claim @has_placed_all(candidates) and @has_dropped_nobody(old self)
+  claim @awaits_its_programs() and @is_waiting()
+  claim (old self).counts(@launcher)
+    or not @counts(@launcher)
+    or candidates.any(each => each.id == @launcher)
+
+  // A successor only answers for those that were seen to end well.
+  @answerable.retain(id => not @roster.get(id).has_succeeded())
+  @elect(now, candidates, alongside: @incumbents())
+}
+
+fn Succession.await_supervisors(edit self, now: Duration) {
+  claim identical(self, old self) or @is_waiting()
+  claim every id in old @stage.awaited { @stage.awaited.has(id) or not @roster.is_running(id) }
+
+  if not @incumbents().is_empty() { return }
+  awaited = @supervisors()
+  if not awaited.is_empty() { @begin(Stage { role: :supervisor, began: now, awaited }) }
+}
+
+fn Succession.first_candidates(self) -> List<Member> {
+  proved require @stage.role is :launcher
+  claim every _, each in @roster.members { not @is_in_line(each) or result.has(each) }
+  claim every each in result { @roster.members.get(each.id) == each }
+  claim every each in result { @is_rival(each) or result == [each] }
+  claim every each in result { each.id != @launcher or @may_trust_launcher() }
+
+  found = @roster.members.values().filter(each => each.id != @launcher and not is_errand(each))
+  launcher = @roster.get(@launcher)
+  if launcher.signs.is_named { return found + [launcher] }
+
+  // If it collected a child, that may have been the real program, and its own status says nothing.
+  is_alone = found.is_empty() and not launcher.may_have_reaped
+  if is_alone and @rules.trusts_lone_launcher() { return [launcher] }
+
+  // Nor does the status of a helper that's all that is left, unless a helper is what was launched.
+  has_only_helpers = found.all(each => each.signs.is_helper and not each.signs.is_named)
+  if has_only_helpers and not launcher.signs.is_helper { [] } else { found }
+}
+
+// It was run and collected by another process of the launch, as a script's commands are.
+fn is_errand(process: Member) -> Bool {
+  not process.is_running() and process.depth > 0 and not process.signs.is_named
+}
+
+fn Succession.heirs(self, departed: [Member]) -> List<Member> {
+  proved require @stage.role is not :launcher
+  claim if departed.any(each => not each.has_failed()) {
+    every _, each in @roster.members { not @is_in_line(each) or result.has(each) }
+  }
+
+  claim every each in result {
+    @roster.members.get(each.id) == each and @is_rival(each) and each.id != @launcher
+  }
+
+  // What a failed program leaves behind is debris, and waiting for that would hide the failure.
+  if departed.all(each => each.has_failed()) { return [] }
+  @roster.members.values().filter(each => @may_inherit(each))
+}
+
+fn Succession.may_inherit(self, process: Member) -> Bool {
+  is_in_line = if @on_record.has(process.id) { @is_due_a_turn(process) } else { process.depth == 0 }
+  is_in_line
+    and process.id != @launcher
+    and not @passed_over.has(process.id)
+    and (process.signs.is_named or not (process.signs.is_helper or @relay.is_stopping))
+}
+
+fn Succession.is_due_a_turn(self, process: Member) -> Bool {
+  id = process.id
+  if not process.is_running() or not @latecomers.has(id) or @stage.awaited.has(id) { return false }
+  if process.depth == 0 { return true }
+
+  // A supervisor goes before a guess, since it wouldn't be looked for again afterward.
+  not @relay.is_stopping and (process.signs.is_named or @supervisors().is_empty())
+}
+
+fn Succession.supervisors(self) -> List<Id> {
+  claim every id in result { @roster.is_running(id) }
+
+  elders = Set.of((@stage.awaited + @holders()).map(id => @roster.get(id).elder))
+  @roster.running().map(each => each.id).filter(id => elders.has(id))
+}
+
+fn Succession.elect(edit self, now: Duration, candidates: [Member], alongside: [Id]) {
+  require not candidates.is_empty()
+  proved require every each in candidates { @roster.members.get(each.id) == each }
+  claim @has_placed_all(candidates)
+
+  // A failure counts too, if it came before the choice.
+  claim every each in candidates {
+    if each.has_failed() and not candidates.any(rival => weighing.beats(rival, each)) {
+      @answerable.has(each.id)
+    }
+  }
+
+  claim @stage.role is :program(_)
+  claim candidates.any(each => @stage.awaited.has(each.id) and not @spent.has(each.id))
+  claim every id in alongside { @stage.awaited.has(id) }
+  claim every id in @stage.awaited { alongside.has(id) or candidates.any(each => each.id == id) }
+  claim every id in @spent { (old @spent).has(id) }
+  claim every id in old @answerable { @answerable.has(id) }
+  claim every id in @answerable { (old @answerable).has(id) or @stage.awaited.has(id) }
+  claim every id: Id {
+    (old self).counts(id) or not @counts(id) or candidates.any(each => each.id == id)
+  }
+
+  claim every id in old @latecomers {
+    @latecomers.has(id) or (not @is_named(id) and @awaits_the_name())
+  }
+
+  winners = weighing.leaders(candidates)
+  elected = Set.of(winners.map(each => each.id))
+  losers = candidates.filter(each => not elected.has(each.id))
+  @appoint(now, winners, weighing.reason(winners[0], losers), alongside)
+
+  younger = losers.filter(each => weighing.lost_by_age(each, winners[0])).map(each => each.id)
+  prove every each in candidates {
+    if each.is_running() and not candidates.any(rival => weighing.outweighs(rival, each)) {
+      elected.has(each.id) or younger.has(each.id)
+    }
+  } by {
+    prove candidates.has(winners[0])
+    prove weighing.lost_by_age(each, winners[0])
+  }
+
+  prove every id in younger { candidates.any(each => each.id == id) }
+  @list_latecomers(younger)
+}
+
+fn Succession.list_latecomers(edit self, ids: [Id]) {
+  claim every id: Id {
+    @latecomers.has(id) == ((old @latecomers).has(id) or ids.has(id))
+  }
+
+  claim @stage.awaited == old @stage.awaited and @stage.role == old @stage.role
+
+  @stage.latecomers = ids.filter(id => not @latecomers.has(id)).sorted()
+  @latecomers += @stage.latecomers
+  @on_record.extend(ids)
+}
+
+fn Succession.appoint(
+  edit self,
+  now: Duration,
+  winners: [Member],
+  reason: Reason,
+  alongside: [Id],
+) {
+  claim every id: Id {
+    @stage.awaited.has(id) == (alongside.has(id) or winners.any(each => each.id == id))
+  }
+
+  claim every id: Id {
+    @answerable.has(id) == ((old @answerable).has(id) or winners.any(each => each.id == id))
+  }
+
+  claim @stage.role == :program(reason)
+  claim every id: Id {
+    @spent.has(id) == ((old @spent).has(id) and not winners.any(each => each.id == id))
+  }
+
+  claim every id in @latecomers { (old @latecomers).has(id) and reason is not :pid_file }
+  claim every id in old @latecomers {
+    @latecomers.has(id)
+      or reason is :pid_file
+      or (not @is_named(id) and winners.all(each => each.signs.is_named))
+  }
+
+  // Only a hint can rule out a latecomer.
+  are_named = winners.all(each => each.signs.is_named)
+  if reason is :pid_file { @latecomers.clear() }
+  if are_named { @latecomers.retain(id => @roster.get(id).signs.is_named) }
+
+  for id, other in @roster.members {
+    if other.depth > 0 or @latecomers.has(id) { continue }
+    if not winners.any(winner => may_follow(other, winner, reason)) { @passed_over.add(id) }
+  }
+
+  ids = winners.map(each => each.id).sorted()
+  @begin(Stage { role: :program(reason), began: now, awaited: alongside + ids })
+  @answerable += ids
+  if reason is :pid_file or are_named { @identified.extend(ids) }
+
+  // The launcher may be picked after it has ended, and then it too may have a successor.
+  @spent.retain(id => not ids.has(id))
+}
+
+fn may_follow(other: Member, winner: Member, reason: Reason) -> Bool {
+  // A winner that has already gone may have been one more launcher, and started the other.
+  if winner.has_stepped_aside() and winner.id < other.id { return true }
+
+  // Age decides who goes first, but is too weak a reason to stop waiting for the younger.
+  reason is not :pid_file and weighing.lost_by_age(other, winner)
+}

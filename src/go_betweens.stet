@@ -1,0 +1,297 @@
+// Puts the children of a go-between in its place.
+part of succession
+
+// It's an awaited guess with no parent in the launch, and one of the wrapper's signals killed it.
+spec fn Succession.is_go_between(self, process: Member) -> Bool {
+  is_guess = match @stage.role {
+    :launcher => false
+    :program(_) => not @identified.has(process.id) and not process.signs.is_named
+    :supervisor => @identified.is_empty()
+  }
+
+  is_guess
+    and @stage.awaited.has(process.id)
+    and process.elder == process.id
+    and any kind: SignalKind { @relay.has_killed(process, kind) }
+}
+
+spec fn is_orphan_of(job: Member, parent: Id) -> Bool {
+  job.is_running() and job.parent == parent and job.depth == 0 and not job.signs.is_helper
+}
+
+// Each of its orphans that had no part in the succession before has taken its place.
+spec fn Succession.has_replaced(self, go_between: Id, earlier: Succession) -> Bool {
+  every id, job in @roster.members {
+    if is_orphan_of(job, go_between) and not earlier.on_record.has(id) {
+      @replaced.get(id) == go_between
+        and @stage.awaited.has(id)
+        and (@answerable.has(id) or not earlier.answerable.has(go_between))
+    }
+  }
+}
+
+// Each that has taken a place since `earlier` is owed the signal that killed its go-between. That's
+// the only change to what anyone is owed.
+spec fn Succession.has_passed_signals_on(self, earlier: Succession) -> Bool {
+  @relay.has_only_passed_on_since(earlier.relay) and every id: Id {
+    if @replaced.get(id) is some(go_between) and not earlier.replaced.has(id) {
+      any kind: SignalKind {
+        @roster.ending_of(go_between) == :killed(kind.number) and @relay.was_passed_on(id, kind)
+      }
+    } else {
+      @replaced.get(id) == earlier.replaced.get(id) and every kind: SignalKind {
+        @relay.was_passed_on(id, kind) == earlier.relay.was_passed_on(id, kind)
+      }
+    }
+  }
+}
+
+// The go-betweens were replaced between `surveyed` and `reacted`, and nothing around that undoes
+// it.
+proof fn passing_outlasts(
+  first: Succession,
+  surveyed: Succession,
+  reacted: Succession,
+  last: Succession,
+) {
+  require identical(first.relay, surveyed.relay), identical(first.replaced, surveyed.replaced)
+  require reacted.has_passed_signals_on(surveyed)
+  require identical(last.relay, reacted.relay), identical(last.replaced, reacted.replaced)
+  require every _, id in reacted.replaced {
+    last.roster.ending_of(id) == reacted.roster.ending_of(id)
+  }
+
+  claim last.has_passed_signals_on(first)
+}
+
+proof fn replacing_outlasts(
+  go_between: Id,
+  first: Succession,
+  surveyed: Succession,
+  reacted: Succession,
+  last: Succession,
+) {
+  require identical(first.on_record, surveyed.on_record), first.answerable == surveyed.answerable
+  require reacted.has_replaced(go_between, surveyed), identical(last.replaced, reacted.replaced)
+  require every id, each in last.roster.members { reacted.roster.members.get(id) == each }
+  require last.has_dropped_nobody(reacted)
+  claim last.has_replaced(go_between, first)
+}
+
+// A guess that's killed by a forwarded signal may only have stood between the wrapper and the work,
+// as a subshell does. There's no settling time, or its children could miss the next signal.
+fn Succession.replace_go_betweens(edit self, now: Duration, suspects: [Id]) {
+  proved require @awaits_its_programs(), every id in @spent { not @roster.is_running(id) }
+  proved require @stage.role is not :launcher, every id in suspects { @stage.awaited.has(id) }
+  claim @has_passed_signals_on(old self)
+  claim every id in suspects {
+    if @roster.members.get(id) is some(each) and (old self).is_go_between(each) {
+      @has_replaced(id, old self)
+    }
+  }
+
+  claim @awaits_its_programs()
+  claim every id in old @stage.awaited { not @roster.is_running(id) or @stage.awaited.has(id) }
+  claim @stage.role is not :launcher
+    and (@stage.role is :supervisor) == (old @stage.role is :supervisor)
+  claim every id in old @answerable { @answerable.has(id) }
+  claim @answerable.has(@launcher) == (old @answerable).has(@launcher)
+  claim @stage == old @stage or suspects.any(id => (old self).may_be_go_between(id))
+
+  children = @hand_down_all(now, suspects)
+  if children.is_empty() { return }
+  @await_stand_ins(now, children)
+
+  // A signal to the whole group may have killed some of the children too.
+  spec begun = self
+  @replace_go_betweens(now, children)
+  prove every id, go_between in begun.replaced { @replaced.get(id) == go_between }
+  prove every id in children { not @roster.is_running(id) or @stage.awaited.has(id) }
+}
+
+spec fn Succession.may_be_go_between(self, id: Id) -> Bool {
+  not @roster.is_running(id) and (@stage.role is :supervisor or not @identified.has(id))
+}
+
+fn Succession.await_stand_ins(edit self, now: Duration, children: [Id]) {
+  proved require every id in @spent { not @roster.is_running(id) }
+  claim every id in children { @stage.awaited.has(id) }
+  claim every id in old @stage.awaited { not @roster.is_running(id) or @stage.awaited.has(id) }
+  claim @stage.role is not :launcher
+    and (@stage.role is :supervisor) == (old @stage.role is :supervisor)
+
+  others = @stage.awaited.filter(id => not @spent.has(id) and not @roster.get(id).has_failed())
+
+  // As after any failure, whatever else is left is debris.
+  if others.is_empty() {
+    for id, each in @roster.members {
+      if each.depth == 0 { @passed_over.add(id) }
+    }
+  }
+
+  role = if @stage.role is :supervisor { Role.supervisor } else { Role.program(:go_between) }
+  @begin(Stage { role, began: now, awaited: others + children })
+}
+
+fn Succession.hand_down_all(edit self, now: Duration, suspects: [Id]) -> List<Id> {
+  proved require every id in suspects { @stage.awaited.has(id) }
+  claim @has_passed_signals_on(old self) and @has_added_stand_ins(result, old self)
+  claim result.is_empty() or suspects.any(id => @may_be_go_between(id))
+  claim every id in suspects {
+    if @roster.members.get(id) is some(each) and (old self).is_go_between(each) {
+      every child, job in @roster.members {
+        if is_orphan_of(job, id) and not (old @on_record).has(child) {
+          result.has(child) and @replaced.get(child) == id
+        }
+      }
+    }
+  } by {
+    prove every child, job in @roster.members {
+      not is_orphan_of(job, id) or @direct_parent(child) == id
+    }
+  }
+
+  var children = List<Id>()
+  for at, suspect in @roster.get_all(suspects) {
+    invariant @has_passed_signals_on(old self) and @has_added_stand_ins(children, old self)
+    invariant children.is_empty() or suspects.any(id => @may_be_go_between(id))
+    invariant every id in suspects[..at] {
+      if @roster.members.get(id) is some(each) and (old self).is_go_between(each) {
+        @has_taken_orphans_of(id)
+      }
+    }
+
+    if not @is_guess(suspect) { continue }
+    spec earlier = self
+    prove every kind: SignalKind {
+      @relay.has_killed(suspect, kind) == (old @relay).has_killed(suspect, kind)
+    }
+
+    more = @hand_down(now, suspect)
+    proof stand_ins_add_up(old self, earlier, self, children, more)
+    children += more
+  }
+
+  children
+}
+
+// Since `earlier`, just these have taken a place. Each answers for the work if its go-between did.
+spec fn Succession.has_added_stand_ins(self, children: [Id], earlier: Succession) -> Bool {
+  (every id: Id {
+    children.has(id) == (@replaced.has(id) and not earlier.replaced.has(id))
+  })
+    and (every id in earlier.answerable { @answerable.has(id) })
+    and (every id in @answerable { earlier.answerable.has(id) or children.has(id) })
+    and every id in children {
+      id != @launcher
+        and not @stage.awaited.has(id)
+        and @replaced.get(id) is some(go_between)
+        and (@direct_parent(id) is none or @direct_parent(id) == go_between)
+        and (@answerable.has(id) or not earlier.answerable.has(go_between))
+    }
+}
+
+spec fn Succession.has_taken_orphans_of(self, go_between: Id) -> Bool {
+  every id, job in @roster.members {
+    not is_orphan_of(job, go_between)
+      or id == @launcher
+      or @stage.awaited.has(id)
+      or @replaced.has(id)
+  }
+}
+
+proof fn stand_ins_add_up(
+  first: Succession,
+  middle: Succession,
+  last: Succession,
+  some_ids: [Id],
+  more: [Id],
+) {
+  require identical(last.roster, middle.roster),
+    last.stage == middle.stage,
+    last.launcher == middle.launcher
+  require middle.has_passed_signals_on(first), middle.has_added_stand_ins(some_ids, first)
+  require last.has_passed_signals_on(middle), last.has_added_stand_ins(more, middle)
+  claim last.has_passed_signals_on(first)
+  claim last.has_added_stand_ins(some_ids + more, first)
+  claim every id: Id {
+    not middle.has_taken_orphans_of(id) or last.has_taken_orphans_of(id)
+  }
+}
+
+// A supervisor is as much of a guess as the program that it outlived.
+fn Succession.is_guess(self, process: Member) -> Bool {
+  if @stage.role is :supervisor { return @identified.is_empty() }
+  not @identified.has(process.id) and not process.signs.is_named
+}
+
+// If a forwarded signal killed the process, this puts its children in its place and returns them.
+fn Succession.hand_down(edit self, now: Duration, process: Member) -> List<Id> {
+  proved require @stage.awaited.has(process.id), @roster.members.get(process.id) == process
+  claim @has_passed_signals_on(old self) and @has_added_stand_ins(result, old self)
+  claim if any kind: SignalKind { (old @relay).has_killed(process, kind) } {
+    @has_taken_orphans_of(process.id)
+  } else {
+    result.is_empty()
+  }
+
+  signals = @relay.last_signals(process)
+  fatal = signals.first() else return []
+  children = @stand_ins(process.id, fatal.last_look, now)
+  @on_record.extend(children)
+  prove (old @relay).has_killed(process, fatal.kind)
+  for done, child in children {
+    invariant @relay.has_only_passed_on_since(old @relay)
+    invariant every id: Id {
+      @replaced.get(id)
+        == if children[..done].has(id) { process.id } else { (old @replaced).get(id) }
+    }
+
+    invariant every id in children[..done] { @relay.was_passed_on(id, fatal.kind) }
+    invariant every id: Id {
+      every kind: SignalKind {
+        children.has(id) or @relay.was_passed_on(id, kind) == (old @relay).was_passed_on(id, kind)
+      }
+    }
+
+    invariant every id: Id {
+      @answerable.has(id)
+        == ((old @answerable).has(id)
+          or (children[..done].has(id) and (old @answerable).has(process.id)))
+    }
+
+    @replaced[child] = process.id
+    @relay.pass_on(signals, to: child)
+    if @answerable.find(process.id) is some(at) { @answerable.insert(at, child) }
+  }
+
+  children
+}
+
+fn Succession.stand_ins(self, go_between: Id, last_look: Duration, now: Duration) -> List<Id> {
+  claim every id in result {
+    id != @launcher and not @stage.awaited.has(id) and not @replaced.has(id)
+  }
+
+  claim every id in result {
+    if @direct_parent(id) is some(parent) { parent == go_between }
+  }
+
+  claim every id, job in @roster.members {
+    is_free = id != @launcher and not @stage.awaited.has(id) and not @replaced.has(id)
+    if is_orphan_of(job, go_between) and is_free { result.has(id) }
+  }
+
+  orphans = @roster.orphans_of(go_between, last_look)
+    .filter(each => not each.signs.is_helper and not @roster.ended_before(each.id, now))
+    .map(each => each.id)
+  orphans
+    .filter(id => id != @launcher and not @stage.awaited.has(id) and not @replaced.has(id))
+    .sorted()
+}
+
+// Its last parent, if that was at the top of the tree. Then it can be nobody else's orphan.
+spec fn Succession.direct_parent(self, id: Id) -> Id? {
+  parent = try (try @roster.members.get(id)).parent
+  if @roster.members.get(parent)?.elder == parent { parent } else { none }
+}

@@ -1,0 +1,111 @@
+// The words that the succession's claims use. None of this is built.
+part of succession
+
+spec fn Succession.awaits_its_programs(self) -> Bool {
+  every id in @answerable { not @roster.is_running(id) or @stage.awaited.has(id) }
+}
+
+// It's awaited and has ended, and its successors are yet to be looked for.
+spec fn Succession.has_departed(self, id: Id) -> Bool {
+  @stage.awaited.has(id) and @roster.ending_of(id) is not none and not @spent.has(id)
+}
+
+// Since `earlier`, the pid files have named others, or the expected name has overturned a guess.
+spec fn Succession.has_overruled(self, id: Id, earlier: Succession) -> Bool {
+  was_guess = earlier.stage.role is not :program(_) or not earlier.identified.has(id)
+  @followed_holders != earlier.followed_holders or (was_guess and @follows_the_name())
+}
+
+// Since `earlier`, the pid files have named others, or another has the expected name and it hasn't.
+spec fn Succession.has_ruled_out(self, id: Id, earlier: Succession) -> Bool {
+  @followed_holders != earlier.followed_holders or (not @is_named(id) and @awaits_the_name())
+}
+
+spec fn Succession.has_followed_a_hint(self, earlier: Succession) -> Bool {
+  @followed_holders != earlier.followed_holders or (not earlier.is_sure() and @follows_the_name())
+}
+
+// A hint pointed to everyone that's awaited.
+spec fn Succession.is_sure(self) -> Bool {
+  @stage.role is :program(_)
+    and not @stage.awaited.is_empty()
+    and @stage.awaited.all(id => @identified.has(id))
+}
+
+spec fn Succession.counts(self, id: Id) -> Bool { @answerable.has(id) or @latecomers.has(id) }
+
+// A hint points to it, or else there are no hints and nothing else could have been the program.
+spec fn Succession.may_trust_launcher(self) -> Bool {
+  if @is_hinted_at(@launcher) { return true }
+  if @rules.expects_name or not @rules.pid_file_names.is_empty() { return false }
+  @rules.sees_every_orphan and every id, each in @roster.members {
+    if id == @launcher {
+      not each.may_have_reaped
+    } else {
+      not each.is_running() and each.depth > 0
+    }
+  }
+}
+
+spec fn Succession.follows_the_name(self) -> Bool {
+  not @stage.awaited.is_empty()
+    and every id in @stage.awaited { @is_named(id) and @roster.is_running(id) }
+}
+
+spec fn Succession.awaits_the_name(self) -> Bool {
+  any id in @stage.awaited { @is_named(id) }
+}
+
+spec fn Succession.is_hinted_at(self, id: Id) -> Bool {
+  @is_named(id) or @pid_files.any(file => file.holder == id)
+}
+
+spec fn Succession.is_named(self, id: Id) -> Bool {
+  @roster.members.get(id) is some(each) and each.signs.is_named
+}
+
+spec fn Succession.awaits_the_holders(self) -> Bool {
+  every file in @pid_files {
+    if file.holder is some(id) and @roster.is_running(id) { @answerable.has(id) }
+  }
+}
+
+spec fn Succession.may_hand_over(self, id: Id) -> Bool {
+  @roster.members.get(id) is some(each) and (@stage.role is :launcher or not each.has_failed())
+}
+
+// It's running, and nothing but a rival can keep it from being picked at the next vacancy.
+spec fn Succession.is_in_line(self, process: Member) -> Bool {
+  id = process.id
+  is_wanted = process.signs.is_named or not process.signs.is_helper
+  if not process.is_running() or id == @launcher or not is_wanted { return false }
+  if @stage.role is :launcher { return true }
+  is_new = not @on_record.has(id) or (@latecomers.has(id) and not @stage.awaited.has(id))
+  is_new
+    and process.depth == 0
+    and not @passed_over.has(id)
+    and (process.signs.is_named or not @relay.is_stopping)
+}
+
+// Only these can stand in the way of one that's in line.
+spec fn Succession.is_rival(self, process: Member) -> Bool {
+  id = process.id
+  if @stage.role is :launcher {
+    return process.signs.is_named
+      or (id != @launcher and (process.is_running() or process.depth == 0))
+  }
+
+  is_due = process.is_running() and @latecomers.has(id) and not @stage.awaited.has(id)
+  not @passed_over.has(id) and (is_due or (not @on_record.has(id) and process.depth == 0))
+}
+
+// The settling time is over for all that have departed, and one of them may have a successor.
+spec fn Succession.is_choice_due(self, now: Duration) -> Bool {
+  departed = @stage.awaited.filter(id => @has_departed(id))
+  departed.all(id => @roster.ended_before(id, now - @rules.settle))
+    and departed.any(id => @may_hand_over(id))
+}
+
+spec fn Succession.is_waiting(self) -> Bool {
+  any id in @stage.awaited { @roster.is_running(id) or @has_departed(id) }
+}
