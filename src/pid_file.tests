@@ -38,3 +38,23 @@ test "a stranger isn't mistaken for a process of the launch that had its number"
   file.update(names_seven(reuser), 10s, [daemon])
   expect file.holder is none and file.verdict == :stranger(7)
 }
+
+test "a file that's written again may name a later process with the same number" {
+  var file = PidFile.new("pid")
+  file.update(names_seven(daemon), 1s, [daemon])
+  rewritten = Contents.number(7, system.FileTime.from_seconds(10))
+  file.update(Reading { contents: rewritten, owner: reuser }, 10s, [daemon, reuser])
+  expect file.holder == reuser
+}
+
+test "a file that's refused says why, and doesn't unseat its holder" {
+  (contents, verdict) = each(
+    (Contents.stale, Verdict.stale),
+    (Contents.unreadable, Verdict.unreadable),
+    (Contents.malformed, Verdict.malformed),
+  )
+  var file = PidFile.new("pid")
+  file.update(names_seven(daemon), 1s, [daemon])
+  file.update(Reading { contents }, 2s, [daemon])
+  expect file.holder == daemon and file.verdict == verdict
+}

@@ -45,3 +45,10 @@ test "a line that's cut short is refused" {
 test "ids sort by birth, even when the numbers have wrapped" {
   expect Id { start_ticks: 5, pid: 32_000 } < Id { start_ticks: 6, pid: 300 }
 }
+
+test "a process has become another program if its name or its environment has changed" {
+  shell = Stat { id: Id { start_ticks: 0, pid: 7 }, parent: 6, name: "sh" }
+  expect shell.is_same_program(Stat { ..shell, parent: 1 })
+  expect not shell.is_same_program(Stat { ..shell, name: "perl" })
+  expect not shell.is_same_program(Stat { ..shell, environment_span: (1, 2) })
+}

@@ -149,6 +149,15 @@ test "a successor that fails just before its predecessor ends still counts" {
   expect story.see([ended(top(2))]) == :exited(9)
 }
 
+test "it counts for as long as the settling time, and no longer" {
+  looks = each(4, 7)
+  var story = Story.new()
+  story.expect_awaited([ended(launcher), top(2)], [2])
+  expect story.glimpse([top(2), ended(top(3), :exited(9))]) is none
+  for _ in 0..looks { expect story.glimpse([top(2)]) is none }
+  expect story.see([ended(top(2))]) == if looks == 4 { :exited(9) } else { :exited(0) }
+}
+
 test "one of a tie can hand over while the other runs on" {
   var story = Story.new()
   story.expect_awaited([ended(launcher), top(2), top(3)], [2, 3])
@@ -254,6 +263,26 @@ test "a latecomer beneath a shell has its turn after the older one's supervisor"
   story.expect_awaited([ended(top(2)), top(3), late], [5])
 }
 
+test "with the expected name it goes first, and after a request to stop it has no turn" {
+  is_stopped = each(true, false)
+  var story = Story.new(with_name)
+  late = Member { ..below(top(3), 5, named), id: top(5, start_ticks: 900).id }
+  story.expect_awaited([ended(launcher), top(2), top(3), below(top(2), 4, named), late], [4])
+  if is_stopped { story.line.receive(:term) }
+  for _ in 0..7 { expect story.glimpse([top(2), top(3), late]) is none }
+  expect story.line.stages_from(2)[0].awaited == [if is_stopped { top(2).id } else { late.id }]
+  story.expect_awaited([top(2), top(3), late], [if is_stopped { 2 } else { 5 }])
+}
+
+test "a latecomer that loses twice is reported once" {
+  var story = Story.new()
+  later = [top(3, start_ticks: 900), top(4, start_ticks: 1800)]
+  story.expect_awaited([ended(launcher), top(2)] + later, [2])
+  story.expect_awaited([ended(top(2))] + later, [3])
+  expect story.line.stages_from(0).flat_map(stage => copy stage.latecomers)
+    == later.map(each => each.id)
+}
+
 test "a successor's success doesn't cover for an unknown ending" {
   var story = Story.new()
   story.expect_awaited([ended(launcher), top(2)], [2])
@@ -277,6 +306,15 @@ test "a parent that outlives the program is awaited, but doesn't speak for it" {
   story.expect_awaited([top(2)], [2])
   expect story.see([ended(top(2), :exited(each(0, 1)))]) == :unknown
   expect story.line.doubt() == :unobserved
+}
+
+test "nor does it if it has the program's name" {
+  var story = Story.new(with_name)
+  parent = top(2, named)
+  program = below(parent, 3, Signs { ..named, is_listening: true })
+  story.expect_awaited([ended(launcher), parent, program], [3])
+  story.expect_awaited([parent], [2])
+  expect story.see([ended(parent)]) == :unknown
 }
 
 test "what a program leaves when it's told to stop isn't a successor" {
@@ -405,6 +443,15 @@ test "one of a tie can still hand over when the other turns out to be a go-betwe
   expect story.send() == "hup>4"
 }
 
+test "a go-between's child isn't said to tie with one that has long since ended" {
+  var story = Story.new()
+  story.expect_awaited([ended(launcher), top(2), top(3), below(top(2), 4)], [2, 3])
+  story.expect_awaited([top(2), ended(top(3)), below(top(2), 4)], [2])
+  expect story.send([:hup]) == "hup>2"
+  story.expect_awaited([ended(top(2), :killed(1)), top(4)], [4])
+  expect not story.line.stage.is_tie()
+}
+
 test "a program that a hint pointed to, or that fails in another way, is no go-between" {
   rules = each(no_hints, with_name, with_pid_file)
   how: Ending = if rules == no_hints { each(Ending.killed(9), :exited(129)) } else { :killed(1) }
@@ -415,6 +462,22 @@ test "a program that a hint pointed to, or that fails in another way, is no go-b
   expect story.send([:hup]) == "hup>2"
   expect story.see([ended(program, how), top(3)]) == how
   expect story.send() == ""
+}
+
+test "nor is the supervisor of such a program" {
+  var story = Story.new(with_name)
+  story.expect_awaited([ended(launcher), top(2), below(top(2), 3, named)], [3])
+  story.expect_awaited([top(2), below(top(2), 4)], [2])
+  expect story.send([:hup]) == "hup>2"
+  expect story.see([ended(top(2), :killed(1)), top(4)]) == :unknown
+}
+
+test "nor is a guess that has taken the expected name by the time that it dies" {
+  var story = Story.new(with_name)
+  story.expect_awaited([ended(launcher), top(2), below(top(2), 3)], [2])
+  expect story.send([:hup]) == "hup>2"
+  renamed = Member { ..top(2, named), name: "server" }
+  expect story.see([ended(renamed, :killed(1)), top(3)]) == :killed(1)
 }
 
 test "nor is one that was dead before the signal came" {
