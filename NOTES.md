@@ -2,6 +2,7 @@
 
 ## Open questions about the spec
 - **Should cancelling reach a worker that lost by age?** It doesn't, since the answer on age stands. While the older one is awaited, signals go only to that. If it then stops or fails, the younger is reported as left running, and has no part in the result.
+- **Can a guess that isn't the wrapper's child be a go-between?** It can't, which falls short of rule 7. Only its parent sees how it ended, so nothing says that the signal killed it, as when a process that listens is picked over the shell above it. After SIGTERM, its children are reported as left running, and the result is unknown. Treating any unseen ending after a signal as a death would reach them, but also the debris of a program that stopped cleanly.
 - **Can the launcher or a supervisor be a go-between?** Neither is a program. The launcher can't: what it leaves is weighed and awaited as usual, and only SIGTERM is repeated to that. A supervisor can, unless a hint pointed to the program, or else cancelling would leave a restart running. Its children then stand in as supervisors, so their status isn't used.
 
 ## Rules that must always hold

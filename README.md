@@ -69,11 +69,40 @@ NOTES.md has the finer rules.
 - A bare client of another server, such as `docker run -d`, is taken for the program unless a hint is given, since its work carries neither the marker nor the pipe.
 
 ## What's proved
-- The decision to stop waiting is never made while an awaited process is recorded as running.
-- A result that isn't unknown is the recorded ending of one of the programs that answer for the work, or of a late worker. It's a success only if all of those programs, and every late worker that has ended, exited with 0. Only a success gives exit code 0.
-- If a process on the list of late workers is recorded as having failed, the result is a failure.
-- A pid file's holder only ever changes to a process that has the number in the file, and is on the list of the launch's processes.
-- If there are candidates, weighing picks at least one, and none that another beats on points 2 to 6. It never drops a running candidate that nobody beats on those points or on age.
-- The relay addresses each signal that it holds to every awaited process, and to nobody else. It keeps them while nobody is awaited.
+The proofs start from what was read in /proc and the pid files, so "running" means that the last look showed it so. They cover the calls that return. That waitreal doesn't panic or loop forever is only tested.
 
-Everything else is only tested: reading /proc and pid files, who belongs to the launch, recording endings, who is a candidate or a late worker or answers for the work, which of several failures is given, handovers, go-betweens, the sending of signals, and the reports. src/succession.tests plays generated launches, cancellations and staggered workers, and the scripts in test/ use real processes. They need Python 3 and Perl.
+**Who belongs** (src/family.stet, src/watch.stet)
+- A process is counted in the launch only with evidence for it or an ancestor: that's the launcher, or was counted at the last look, or was adopted by a wrapper with no earlier children, or was found with the marker or the pipe. The wrapper and anything older than the launcher are never counted. Any other with such evidence of its own always is.
+- No signal is sent to a process that hasn't been counted.
+- A pid file's holder only ever changes to a process that has the number in the file, and has been counted.
+
+Finding every descendant, recognizing the marker and the pipe, and accepting a good pid file are only tested.
+
+**Waiting** (src/succession.stet, src/election.stet, src/weighing.stet)
+- The wait goes on exactly while an awaited process is running, or has ended and its successors are yet to be looked for.
+- A program that answers for the work is awaited while it runs. A running process only stops being awaited when a pid file names another, or the expected name overturns a guess.
+- Weighing never picks a candidate that another beats on points 2 to 6 or on age. Each running candidate that nobody beats is awaited and answers for the work, so a tie is awaited in full. One that loses by age alone becomes a late worker.
+- That goes for successors too. Unless what came before it has failed, the wait doesn't end while a process that's in line to succeed is running.
+- When the pid files name others, each of those that's running is awaited. That can be put off only while the launcher is awaited, or after SIGTERM.
+
+Who has been passed over, and so isn't in line, is only tested. So are supervisors, point 7, that a late name does overturn a guess, and that a successor is looked for on time.
+
+**The result** (src/succession.stet, src/roster.stet, src/observer.stet)
+- A status is only recorded if the wrapper collected it for that process's number. A process that vanishes without one has an unknown ending.
+- A result that isn't unknown is the recorded ending of one of the programs that answer for the work, or of a late worker. It's a success only if all of those programs, and every late worker that has ended, exited with 0. If any of them is recorded as having failed, it's a failure. Only a success gives exit code 0.
+- The launcher's status only comes to count if a hint points to it, or if there are no hints, it collected no child, and no other candidate was seen.
+- A program's failure or unknown ending goes on counting until a hint points to another program.
+- A late worker stays on the list until the pid files name a new holder, or an awaited process has the expected name and it hasn't.
+
+Which of several failures is given, and when a success is turned into unknown, are only tested.
+
+**Signals** (src/relay.stet, src/go_betweens.stet, src/watch.stet)
+- Signals go only to awaited processes that are running, and are held while there are none. Each of those is sent a held signal as many times as the wrapper got it.
+- After SIGTERM, each later awaited process that hasn't been sent one is sent it once.
+- If a forwarded signal kills a guess at the top of the process tree, each running child that it was seen to have takes its place, unless that's a helper or already had a part in the succession. The child is awaited, unless a hint points elsewhere at that same look. It's sent that signal once, or if the wrapper is holding more of them, just those.
+- Nobody takes the place of a process that wasn't killed by a signal.
+
+Children that nobody saw start, go-betweens that die together, that a hint rules a go-between out, the order of signals, and catching them in the first place are only tested.
+
+## What's tested
+Everything else is only tested too: reading /proc and pid files, names and open files, starting the launcher, and the reports. src/succession.tests plays generated launches, cancellations, hidden processes and staggered workers, and the scripts in test/ use real processes. They need Python 3 and Perl.
