@@ -111,6 +111,12 @@ pub fn Succession.advance(edit self, survey: Survey) -> Ending? {
     every id in @answerable { @roster.get(id).has_succeeded() }
   }
 
+  claim if result is some(how) {
+    every id in @answerable {
+      if @roster.ending_of(id) is some(own) and own.is_failure() { how.is_failure() }
+    }
+  }
+
   // No late worker's failure is lost, and a success never covers for its unknown ending.
   claim if result is some(how) {
     every id in @latecomers {
@@ -142,11 +148,11 @@ pub fn Succession.advance(edit self, survey: Survey) -> Ending? {
     @followed_holders == @holders()
   }
 
-  claim @followed_holders == old @followed_holders or @awaits_the_holders()
+  claim @followed_holders == old @followed_holders
+    or (@followed_holders == @holders() and @awaits_the_holders())
 
   // A late worker stays on the list until a hint rules it out.
   claim every id in old @latecomers { @latecomers.has(id) or @has_ruled_out(id, old self) }
-  claim @followed_holders == old @followed_holders or @followed_holders == @holders()
 
   // The launcher's status only comes to count if it's the program itself.
   claim (old self).counts(@launcher) or not @counts(@launcher) or @may_trust_launcher()
@@ -277,9 +283,9 @@ fn Succession.react(edit self, now: Duration) {
 
 // After SIGTERM, a program that ends is taken to have obeyed, and not to have handed over.
 pub fn Succession.receive(edit self, kind: SignalKind) {
-  claim every to: Id {
-    not relay.is_forwarded(kind) or @relay.times_due(to, kind) > 0
-  }
+  claim @relay.held
+    == if relay.is_forwarded(kind) { old @relay.held + [kind] } else { old @relay.held }
+  claim @relay.is_stopping == (old @relay.is_stopping or kind is :term)
 
   @relay.receive(kind)
 }
@@ -298,6 +304,9 @@ pub fn Succession.deliveries(edit self, now: Duration) -> List<Delivery> {
       }
     }
   }
+
+  claim @relay.is_stopping == old @relay.is_stopping
+  claim @relay.held == old @relay.held or @stage.awaited.any(id => @roster.is_running(id))
 
   @relay.deliveries(@incumbents(), now)
 }
