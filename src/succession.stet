@@ -199,6 +199,11 @@ pub fn Succession.advance(edit self, survey: Survey) -> Ending? {
   prove every id in reacted.on_record { @roster.ending_of(id) == reacted.roster.ending_of(id) }
   prove every id, each in @roster.members { reacted.roster.members.get(id) == each }
   prove not reacted.follows_the_name() or @follows_the_name()
+  prove every id in old @latecomers { @latecomers.has(id) or @has_ruled_out(id, old self) } by {
+    cases reacted.latecomers.has(id)
+    prove @is_named(id) == reacted.is_named(id)
+  }
+
   proof passing_outlasts(old self, surveyed, reacted, self)
   prove every id, each in @roster.members {
     if (old @roster).is_running(id) and (old self).is_go_between(each) {
