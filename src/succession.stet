@@ -369,6 +369,10 @@ fn Succession.conclusion(self) -> Ending? {
     every id in @answerable { @roster.get(id).has_succeeded() }
   }
 
+  claim if result is some(:exited(0)) {
+    every id in @latecomers { @roster.get(id).ending is none | some(:exited(0)) }
+  }
+
   if not @incumbents().is_empty() or @is_unsettled() { return none }
   if @doubt() is none { @combined_ending() } else { :unknown }
 }
