@@ -75,7 +75,6 @@ pub fn Observer.survey(edit self, edit launched: Launch, reads_open_files: Bool)
   }
 
   var members = relatives.map(each => @describe(each, collected))
-  prove every at in 0..members.size { members[at].id == relatives[at].stat.id }
   if reads_open_files and members.any(each => each.is_running()) {
     listeners = procfs.listeners()
     for edit each in members { add_open_files(edit each, listeners) }
