@@ -324,6 +324,16 @@ test "what a program leaves when it's told to stop isn't a successor" {
   expect story.see([ended(top(2)), top(3)]) == :exited(0)
 }
 
+test "a request to stop that comes between the older and a latecomer reaches the latecomer" {
+  var story = Story.new()
+  late = top(3, start_ticks: 900)
+  story.expect_awaited([ended(launcher), top(2), late], [2])
+  expect story.glimpse([ended(top(2)), late]) is none
+  expect story.send([:term]) == ""
+  story.expect_awaited([late], [3])
+  expect story.send() == "term>3"
+}
+
 test "a name that turns up late settles a tie, or overturns a guess" {
   var story = Story.new()
   expect story.see([ended(launcher), top(2, each(Signs {}, listening)), top(3)]) is none

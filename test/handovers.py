@@ -26,5 +26,14 @@ class Handovers(Scene):
         self.expect_exit(3)
         self.expect_log(f"left running: job[{self.pid('worker')}]")
 
+    def test_a_request_to_stop_in_the_middle_reaches_the_successor(self):
+        self.launch("(./job new 0 & exec ./job old 0) &")
+        self.expect_awaited("old")
+        self.release("old")
+        self.expect_log(f"job[{self.pid('old')}] ended")
+        self.wrapper.terminate()
+        self.expect_exit(143)
+        self.expect_log(f"job[{self.pid('new')}] ended: killed by SIGTERM")
+
 
 unittest.main(failfast=True)
