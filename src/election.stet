@@ -76,18 +76,16 @@ fn Succession.fill_vacancy(edit self, now: Duration) {
   claim if @followed_holders == old @followed_holders { @has_dropped_nobody(old self) }
   claim (old self).counts(@launcher) or not @counts(@launcher) or @may_trust_launcher()
   claim @is_waiting() or @stage.awaited.is_empty() or @stage == old @stage
-  claim if not @is_waiting()
-      and any id in @stage.awaited { (old self).has_departed(id) and @may_hand_over(id) } {
-    every _, each in @roster.members { not @is_in_line(each) }
+  claim every id in @stage.awaited {
+    if not @is_waiting() and (old self).has_departed(id) {
+      every _, each in @roster.members { not @may_succeed(each, id) }
+    }
   }
 
   departed = @departed()
   if not departed.all(each => @roster.ended_before(each.id, now - @rules.settle)) { return }
   candidates = if @stage.role is :launcher { @first_candidates() } else { @heirs(departed) }
-  prove if (old self).is_choice_due(now) {
-    every _, each in @roster.members { not @is_in_line(each) or candidates.has(each) }
-  }
-
+  prove every _, each in @roster.members { not @may_fill_vacancy(each) or candidates.has(each) }
   prove candidates.size == 1 or every each in candidates { @is_rival(each) }
   prove every each in candidates { @roster.members.get(each.id) == each }
   prove every each in candidates { each.id != @launcher or @may_trust_launcher() }
@@ -112,7 +110,7 @@ spec fn Succession.has_placed_the_line(self, earlier: Succession) -> Bool {
       earlier.is_rival(rival) and weighing.outweighs(rival, each)
     }
 
-    not earlier.is_in_line(each) or @has_placed(id, is_beaten, is_outweighed)
+    not earlier.may_fill_vacancy(each) or @has_placed(id, is_beaten, is_outweighed)
   }
 }
 
@@ -135,7 +133,7 @@ proof fn placing_candidates_places_the_line(
   candidates: [Member],
 ) {
   require every _, each in earlier.roster.members {
-    not earlier.is_in_line(each) or candidates.has(each)
+    not earlier.may_fill_vacancy(each) or candidates.has(each)
   }
 
   require candidates.size == 1 or every each in candidates { earlier.is_rival(each) }
@@ -207,8 +205,9 @@ fn is_errand(process: Member) -> Bool {
 
 fn Succession.heirs(self, departed: [Member]) -> List<Member> {
   proved require @stage.role is not :launcher
-  claim if departed.any(each => not each.has_failed()) {
-    every _, each in @roster.members { not @is_in_line(each) or result.has(each) }
+  proved require every each in departed { @roster.members.get(each.id) == each }
+  claim every gone in departed {
+    every _, each in @roster.members { not @may_succeed(each, gone.id) or result.has(each) }
   }
 
   claim every each in result {

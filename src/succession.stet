@@ -137,10 +137,11 @@ pub fn Succession.advance(edit self, survey: Survey) -> Ending? {
   // The wait doesn't go on for nobody.
   claim (result is none) == @is_waiting()
 
-  // It doesn't end while a successor runs, unless what came before that has failed.
-  claim if result is not none
-      and any id in @stage.awaited { not (old @spent).has(id) and @may_hand_over(id) } {
-    every _, each in @roster.members { not @is_in_line(each) }
+  // It doesn't end while a successor runs, unless what came before that has failed or was stopped.
+  claim every id in @stage.awaited {
+    if result is not none and not (old @spent).has(id) {
+      every _, each in @roster.members { not @may_succeed(each, id) }
+    }
   }
 
   // When the pid files name others, all of those are awaited.

@@ -81,10 +81,18 @@ spec fn Succession.is_in_line(self, process: Member) -> Bool {
   if not process.is_running() or id == @launcher or not is_wanted { return false }
   if @stage.role is :launcher { return true }
   is_new = not @on_record.has(id) or (@latecomers.has(id) and not @stage.awaited.has(id))
-  is_new
-    and process.depth == 0
-    and not @passed_over.has(id)
-    and (process.signs.is_named or not @relay.is_stopping)
+  is_new and process.depth == 0 and not @passed_over.has(id)
+}
+
+// It's in line to follow that one. A program that was sent SIGTERM may have obeyed instead.
+spec fn Succession.may_succeed(self, process: Member, id: Id) -> Bool {
+  @is_in_line(process)
+    and @may_hand_over(id)
+    and (@stage.role is :launcher or process.signs.is_named or not @relay.was_sent(id, :term))
+}
+
+spec fn Succession.may_fill_vacancy(self, process: Member) -> Bool {
+  any id in @stage.awaited { @has_departed(id) and @may_succeed(process, id) }
 }
 
 // Only these can stand in the way of one that's in line.
@@ -99,11 +107,11 @@ spec fn Succession.is_rival(self, process: Member) -> Bool {
   not @passed_over.has(id) and (is_due or (not @on_record.has(id) and process.depth == 0))
 }
 
-// The settling time is over for all that have departed, and one of them may have a successor.
+// The settling time is over for all that have departed.
 spec fn Succession.is_choice_due(self, now: Duration) -> Bool {
-  departed = @stage.awaited.filter(id => @has_departed(id))
-  departed.all(id => @roster.ended_before(id, now - @rules.settle))
-    and departed.any(id => @may_hand_over(id))
+  every id in @stage.awaited {
+    not @has_departed(id) or @roster.ended_before(id, now - @rules.settle)
+  }
 }
 
 spec fn Succession.is_waiting(self) -> Bool {
