@@ -44,7 +44,7 @@ Handovers and the result:
 Signals:
 - All that can be caught are forwarded, except SIGCHLD, SIGTSTP, SIGXCPU, SIGPROF and SIGVTALRM. SIGPIPE, SIGURG, SIGTTIN, SIGTTOU, SIGXFSZ, SIGABRT and the faults can't be caught here.
 - One that comes during a handover is held until the successor is picked.
-- SIGTERM is repeated to each later successor. After it, only a pid file or the expected name makes a handover.
+- SIGTERM is repeated to each later successor. Once a program has been sent it, only a pid file or the expected name makes its ending a handover.
 - The launch shares the wrapper's process group, so that it can use the terminal. A signal to the whole group, such as Ctrl-C, can therefore reach the program twice.
 
 Go-betweens:

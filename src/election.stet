@@ -216,24 +216,32 @@ fn Succession.heirs(self, departed: [Member]) -> List<Member> {
 
   // What a failed program leaves behind is debris, and waiting for that would hide the failure.
   if departed.all(each => each.has_failed()) { return [] }
-  @roster.members.values().filter(each => @may_inherit(each))
+
+  // One that ends after it's sent SIGTERM is taken to have obeyed, and not to have handed over.
+  was_stopped = departed.all(each => each.has_failed() or @relay.has_told_to_stop(each.id))
+  @roster.members.values().filter(each => @may_inherit(each, was_stopped))
 }
 
-fn Succession.may_inherit(self, process: Member) -> Bool {
-  is_in_line = if @on_record.has(process.id) { @is_due_a_turn(process) } else { process.depth == 0 }
+fn Succession.may_inherit(self, process: Member, was_stopped: Bool) -> Bool {
+  is_in_line = if @on_record.has(process.id) {
+    @is_due_a_turn(process, was_stopped)
+  } else {
+    process.depth == 0
+  }
+
   is_in_line
     and process.id != @launcher
     and not @passed_over.has(process.id)
-    and (process.signs.is_named or not (process.signs.is_helper or @relay.is_stopping))
+    and (process.signs.is_named or not (process.signs.is_helper or was_stopped))
 }
 
-fn Succession.is_due_a_turn(self, process: Member) -> Bool {
+fn Succession.is_due_a_turn(self, process: Member, was_stopped: Bool) -> Bool {
   id = process.id
   if not process.is_running() or not @latecomers.has(id) or @stage.awaited.has(id) { return false }
   if process.depth == 0 { return true }
 
   // A supervisor goes before a guess, since it wouldn't be looked for again afterward.
-  not @relay.is_stopping and (process.signs.is_named or @supervisors().is_empty())
+  not was_stopped and (process.signs.is_named or @supervisors().is_empty())
 }
 
 fn Succession.supervisors(self) -> List<Id> {

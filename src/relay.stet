@@ -160,9 +160,14 @@ fn Relay.owed_to(self, id: Id) -> List<SignalKind> {
       == if @held.has(kind) { @held.count_of(kind) } else { passed_on.count_of(kind) }
   }
 
-  was_told_to_stop = (@sent.get(id) else []).any(each => each.kind is :term)
-  missed_stop = @is_stopping and not was_told_to_stop and not owed.has(:term)
+  missed_stop = @is_stopping and not @has_told_to_stop(id) and not owed.has(:term)
   if missed_stop { owed + [SignalKind.term] } else { owed }
+}
+
+pub fn Relay.has_told_to_stop(self, id: Id) -> Bool {
+  claim result == @was_sent(id, :term)
+
+  (@sent.get(id) else []).any(each => each.kind is :term)
 }
 
 // Whether the process died of that signal, and it came from the wrapper or was about to.

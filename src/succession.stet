@@ -287,7 +287,6 @@ fn Succession.react(edit self, now: Duration) {
   @reconsider(now)
 }
 
-// After SIGTERM, a program that ends is taken to have obeyed, and not to have handed over.
 pub fn Succession.receive(edit self, kind: SignalKind) {
   claim @relay.held
     == if relay.is_forwarded(kind) { old @relay.held + [kind] } else { old @relay.held }

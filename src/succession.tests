@@ -193,7 +193,7 @@ test "a latecomer's early ending counts, after a handover or a request to stop t
   story.expect_awaited([ended(launcher), top(2), late], [2])
   story.expect_awaited([top(2), ended(late, how)], [2])
   story.expect_awaited([ended(top(2)), top(4)], [4])
-  if each(true, false) { story.line.receive(:term) }
+  if each(true, false) { expect story.send([:term]) == "term>4" }
   expect story.see([ended(top(4))]) == how
 }
 
@@ -268,7 +268,7 @@ test "with the expected name it goes first, and after a request to stop it has n
   var story = Story.new(with_name)
   late = Member { ..below(top(3), 5, named), id: top(5, start_ticks: 900).id }
   story.expect_awaited([ended(launcher), top(2), top(3), below(top(2), 4, named), late], [4])
-  if is_stopped { story.line.receive(:term) }
+  if is_stopped { expect story.send([:term]) == "term>4" }
   for _ in 0..7 { expect story.glimpse([top(2), top(3), late]) is none }
   expect story.line.stages_from(2)[0].awaited == [if is_stopped { top(2).id } else { late.id }]
   story.expect_awaited([top(2), top(3), late], [if is_stopped { 2 } else { 5 }])
@@ -321,6 +321,7 @@ test "what a program leaves when it's told to stop isn't a successor" {
   var story = Story.new()
   story.line.receive(:term)
   story.expect_awaited([ended(launcher), top(2), below(top(2), 3)], [2])
+  expect story.send() == "term>2"
   expect story.see([ended(top(2)), top(3)]) == :exited(0)
 }
 
