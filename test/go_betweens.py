@@ -1,7 +1,10 @@
 #!/usr/bin/env python3
 """A forwarded signal that kills a shell or a wrapper, and not the job beneath it."""
+import os
 import signal
+import time
 import unittest
+from pathlib import Path
 
 from harness import JOB, Scene
 
@@ -62,6 +65,23 @@ class GoBetweens(Scene):
         self.expect_log("waiting for")
         self.release("gate")
         self.expect_left_alone(143)
+
+    def test_a_signal_to_the_whole_group_in_the_middle_of_a_survey(self):
+        self.program("job", SURVIVOR)
+        # Looking for so many files draws out the start of each survey.
+        absent = [f"--pid-file=absent{number}" for number in range(500)]
+        self.launch("(./job a 7; true) &", *absent, start_new_session=True)
+        self.pid("a")
+        self.expect_log("waiting for")
+        time.sleep(0.1)
+        threads = list(Path(f"/proc/{self.wrapper.pid}/task").glob("*/stat"))
+        deadline = time.monotonic() + 6
+        while time.monotonic() < deadline and not any(") R" in t.read_text() for t in threads):
+            pass
+        os.killpg(self.wrapper.pid, signal.SIGTERM)
+        self.expect_still_waiting()
+        self.release("a")
+        self.expect_exit(7)
 
 
 unittest.main(failfast=True)

@@ -57,11 +57,11 @@ class Scene(unittest.TestCase):
             self.assertLess(time.monotonic(), deadline, "gave up waiting:\n" + self.read("log"))
             time.sleep(0.02)
 
-    def launch(self, script, *options):
+    def launch(self, script, *options, **how):
         """Starts the wrapper on a shell script, with its standard error in the file `log`."""
         with open(self.folder / "log", "w") as log:
             self.wrapper = self.spawn(PROGRAM, "--settle", "1s", *options, "sh", "-c", script,
-                                      stderr=log)
+                                      stderr=log, **how)
 
     def pid(self, tag):
         self.until(lambda: self.read(tag + ".up").endswith("\n"))
