@@ -43,6 +43,11 @@ pub fn follow(edit launched: Launch, wishes: Wishes, signals: sockets.SignalQueu
 
   claim never uses ProcessControl except [ProcessControl.signal_exact]
 
+  // A survey is only judged once every signal that may have killed someone in it has been read.
+  claim before Succession.advance(_, _) {
+    after Observer.survey returned _ { sockets.SignalQueue.next returned none }
+  }
+
   // All that the succession decides to send is sent.
   claim after Succession.deliveries returned due { send_all(due) called }
 
