@@ -69,6 +69,9 @@ pub fn follow(edit launched: Launch, wishes: Wishes, signals: sockets.SignalQueu
     invariant every id, _ in line.roster.members { was_traced(id) }
 
     survey = lookout.survey(edit launched, reads_open_files: is_unsettled)
+
+    // A signal to the whole group may have come during the survey, and killed a go-between.
+    was_interrupted = receive(signals, edit line, patience: 0s)
     conclusion = line.advance(survey)
     is_unsettled = line.is_unsettled()
     news = teller.news(line)
@@ -88,7 +91,11 @@ pub fn follow(edit launched: Launch, wishes: Wishes, signals: sockets.SignalQueu
     deliveries = line.deliveries(survey.now)
     prove every delivery in deliveries { was_traced(delivery.to) }
     send_all(deliveries)
-    receive(signals, edit line, pause(is_unsettled, effort: procfs.time_since_boot() - survey.now))
+
+    // It may have been SIGCHLD, for an ending that the survey was too early to see.
+    if was_interrupted { continue }
+    effort = procfs.time_since_boot() - survey.now
+    _ = receive(signals, edit line, pause(is_unsettled, effort))
   }
 }
 
@@ -96,10 +103,11 @@ spec fn was_traced(id: Id) -> Bool {
   any Family.trace returned kin { kin.any(each => each.stat.id == id) }
 }
 
-// Waits for a signal, and takes any others that are queued behind it.
-fn receive(signals: sockets.SignalQueue, edit line: Succession, patience: Duration) {
-  line.receive(signals.next(patience) else return)
+// Waits for a signal, and takes any others that are queued behind it. Returns whether any came.
+fn receive(signals: sockets.SignalQueue, edit line: Succession, patience: Duration) -> Bool {
+  line.receive(signals.next(patience) else return false)
   while signals.next(0s) is some(kind) { line.receive(kind) }
+  true
 }
 
 fn send_all(due: [Delivery]) {
