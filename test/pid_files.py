@@ -61,5 +61,15 @@ class PidFiles(Scene):
         self.expect_log("ignoring junk: it doesn't hold a process number")
         self.expect_log("absent was never written")
 
+    def test_a_second_file_does_not_unseat_the_successor_of_the_first(self):
+        self.launch("(./job a 7 &) & echo $! > first; ./job b 0 &", "-p", "first", "-p", "second")
+        self.expect_log(f"job[{self.pid('a')}]")
+        self.write("second", f"{self.pid('b')}\n")
+        self.expect_still_waiting()
+        self.release("b")
+        self.expect_still_waiting()
+        self.release("a")
+        self.expect_exit(7)
+
 
 unittest.main(failfast=True)
