@@ -849,3 +849,44 @@ test "staggered workers end as a tie does, in whatever order they end" (
 
   panic("it's still waiting, though every worker has ended")
 }
+
+// It writes its own pid file, and may then hand over to a daemon that writes none.
+data Service { writes_at: Slot, hands_over_after: Slot?, lifetime: Slot, is_clean: Bool }
+
+test "services with a pid file each end as a tie does, in whatever order they write them" (
+  services: [Service; 3],
+) {
+  var line = Succession.new(Rules { ..no_hints, pid_file_names: ["a", "b", "c"] }, launcher.id)
+  var world = World {}, readings = services.map(_ => Reading { contents: :nothing })
+  for _ in services { world.fork(launcher, Signs {}, 0s) }
+  world.exit(launcher, is_clean: true)
+
+  var workers = copy world.running
+  for turn in 0..200 {
+    now = 100ms * turn
+    for at, service in services {
+      if turn == 10 * service.writes_at {
+        readings[at].contents = :number(workers[at].id.pid, system.FileTime.from_seconds(0))
+      }
+
+      if service.hands_over_after is some(delay) and turn == 10 * (service.writes_at + delay) + 1 {
+        world.fork(workers[at], Signs {}, now)
+        world.exit(workers[at], is_clean: true)
+        workers[at] = world.running[world.running.size - 1]
+      }
+
+      if turn == 100 + 10 * service.lifetime { world.exit(workers[at], service.is_clean) }
+    }
+
+    if line.advance(Survey { now, members: world.survey(), readings }) is some(outcome) {
+      expect outcome.is_success() == services.all(service => service.is_clean)
+      expect outcome is not :unknown
+
+      // A daemon that has only lost by age has no turn after a failure.
+      expect not world.running.any(each => not line.latecomers.has(each.id))
+      return
+    }
+  }
+
+  panic("it's still waiting, though every service has ended")
+}
