@@ -28,7 +28,7 @@ Picking the program:
 Pid files:
 - The number is the whole first line. A file that hasn't changed since before the launch is ignored.
 - Removing a file, or writing something in it that's refused, doesn't unseat the process that it named.
-- With several files, all their holders are awaited, as a tie.
+- With several files, all their holders are awaited, as a tie. While one file names a process that has ended without a failure, a change to another only unseats that file's own holder, and no successor or late worker.
 
 Handovers and the result:
 - The result of a tie is the failure of the oldest that failed, or else unknown if any is unknown, or else success.

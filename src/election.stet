@@ -3,7 +3,7 @@ part of succession
 
 // A guess gives way as soon as a pid file or the expected name points to a process.
 fn Succession.reconsider(edit self, now: Duration) {
-  proved require @awaits_its_programs()
+  proved require @awaits_its_programs(), every id in @spent { not @roster.is_running(id) }
   claim @awaits_its_programs()
   claim @relay.is_stopping or @followed_holders == @holders()
   claim identical(self, old self)
@@ -38,16 +38,44 @@ fn Succession.has_new_holders(self) -> Bool { @holders() != @followed_holders }
 
 // The user named each of the files, so their holders aren't weighed against each other.
 fn Succession.follow_holders(edit self, now: Duration) {
+  proved require @awaits_its_programs(), every id in @spent { not @roster.is_running(id) }
   claim @followed_holders == @holders() and @stage.role == :program(:pid_file)
-  claim every id: Id { @stage.awaited.has(id) == @followed_holders.has(id) }
-  claim every id: Id { @answerable.has(id) == @followed_holders.has(id) }
+  claim every id in @followed_holders { @stage.awaited.has(id) }
+  claim every id: Id {
+    is_successor = (old @answerable).has(id) and not (old @followed_holders).has(id)
+    @answerable.has(id)
+      == (@followed_holders.has(id) or (is_successor and (old self).has_a_holder_handed_over()))
+  }
+
+  claim @awaits_its_programs()
   claim @is_waiting() or @stage.awaited.is_empty()
   claim every id in @spent { (old @spent).has(id) }
-  claim @latecomers.is_empty()
+  claim every id in @latecomers {
+    (old @latecomers).has(id) and (old self).has_a_holder_handed_over()
+  }
 
-  @followed_holders = @holders()
-  @answerable.clear()
-  @appoint(now, @roster.get_all(@followed_holders), :pid_file, alongside: [])
+  holders = @holders()
+  if @has_a_holder_handed_over() {
+    // One file has no say over the successors of a process that another still names.
+    named = Set.of(@followed_holders + holders)
+    @answerable.retain(id => not named.has(id))
+  } else {
+    @answerable.clear()
+    @latecomers.clear()
+  }
+
+  @followed_holders = holders
+  successors = @stage.awaited.filter(id => @answerable.has(id) and not @spent.has(id))
+  @appoint(now, @roster.get_all(holders), :pid_file, alongside: successors)
+  prove if not holders.is_empty() {
+    @stage.awaited.has(holders[0]) and not @spent.has(holders[0])
+  }
+
+  prove if holders.is_empty() { successors.is_empty() }
+}
+
+fn Succession.has_a_holder_handed_over(self) -> Bool {
+  @holders().any(id => @followed_holders.has(id) and @roster.get(id).has_stepped_aside())
 }
 
 fn Succession.may_take_over(self, process: Member) -> Bool {
@@ -61,7 +89,7 @@ fn Succession.is_unwanted_restart(self, process: Member) -> Bool {
 }
 
 fn Succession.fill_vacancy(edit self, now: Duration) {
-  proved require @awaits_its_programs()
+  proved require @awaits_its_programs(), every id in @spent { not @roster.is_running(id) }
 
   // Once the settling time is over, the pid files or the line decide who comes next.
   claim if (old self).is_choice_due(now) and @followed_holders == old @followed_holders {
@@ -329,16 +357,13 @@ fn Succession.appoint(
     @spent.has(id) == ((old @spent).has(id) and not winners.any(each => each.id == id))
   }
 
-  claim every id in @latecomers { (old @latecomers).has(id) and reason is not :pid_file }
+  claim every id in @latecomers { (old @latecomers).has(id) }
   claim every id in old @latecomers {
-    @latecomers.has(id)
-      or reason is :pid_file
-      or (not @is_named(id) and winners.all(each => each.signs.is_named))
+    @latecomers.has(id) or (not @is_named(id) and winners.all(each => each.signs.is_named))
   }
 
   // Only a hint can rule out a latecomer.
   are_named = winners.all(each => each.signs.is_named)
-  if reason is :pid_file { @latecomers.clear() }
   if are_named { @latecomers.retain(id => @roster.get(id).signs.is_named) }
 
   for id, other in @roster.members {
