@@ -342,6 +342,15 @@ test "a name that turns up late settles a tie, or overturns a guess" {
   expect story.see([top(2), ended(top(3, named))]) == :exited(0)
 }
 
+test "one of a named tie that restarts doesn't cover for the other's failure" {
+  var story = Story.new(with_name)
+  story.expect_awaited([ended(launcher), top(2, named), top(3, named)], [2, 3])
+  story.expect_awaited([ended(top(2, named), :exited(3)), top(3, named)], [3])
+  story.expect_awaited([ended(top(3, named)), top(4)], [4])
+  story.expect_awaited([top(4, named)], [4])
+  expect story.see([ended(top(4, named))]) == :exited(3)
+}
+
 test "workers of the same name don't displace their master, even when it crashes" {
   var story = Story.new()
   story.expect_awaited([ended(launcher), top(2, named), below(top(2), 3, named)], [2])
