@@ -15,6 +15,7 @@ fn Succession.reconsider(edit self, now: Duration) {
       @followed_holders == @holders() and @awaits_the_holders()
     }
 
+  claim @has_kept_sure_failures(old self)
   claim @stage.role is not :launcher or identical(self, old self)
   claim every id in @spent { (old @spent).has(id) }
   claim every id in old @latecomers { @latecomers.has(id) or @has_ruled_out(id, old self) }

@@ -163,6 +163,9 @@ pub fn Succession.advance(edit self, survey: Survey) -> Ending? {
     @answerable.has(id) or @roster.ending_of(id) == :exited(0) or @has_followed_a_hint(old self)
   }
 
+  // If a hint pointed to the one that failed, only the pid files can do that.
+  claim @has_kept_sure_failures(old self)
+
   // No process and no status is made up, and nobody that the survey shows running has ended.
   claim every id, _ in @roster.members {
     (old @roster.members).has(id) or survey.members.any(seen => seen.id == id)
@@ -258,6 +261,7 @@ fn Succession.react(edit self, now: Duration) {
   }
 
   claim every id in old @answerable { @answerable.has(id) or @has_followed_a_hint(old self) }
+  claim @has_kept_sure_failures(old self)
   claim every id in old @latecomers {
     @latecomers.has(id)
       or @followed_holders != old @followed_holders

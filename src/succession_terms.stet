@@ -25,6 +25,13 @@ spec fn Succession.has_followed_a_hint(self, earlier: Succession) -> Bool {
   @followed_holders != earlier.followed_holders or (not earlier.is_sure() and @follows_the_name())
 }
 
+spec fn Succession.has_kept_sure_failures(self, earlier: Succession) -> Bool {
+  @followed_holders != earlier.followed_holders or every id in earlier.answerable {
+    has_failed = @roster.ending_of(id) is some(how) and how.is_failure()
+    @answerable.has(id) or not has_failed or not earlier.identified.has(id)
+  }
+}
+
 // A hint pointed to everyone that's awaited.
 spec fn Succession.is_sure(self) -> Bool {
   @stage.role is :program(_)
