@@ -91,7 +91,7 @@ Who has been passed over, and so isn't in line, is only tested. So are superviso
 - A status is only recorded if the wrapper collected it for that process's number. A process that vanishes without one has an unknown ending.
 - A result that isn't unknown is the recorded ending of one of the programs that answer for the work, or of a late worker. It's a success only if all of those programs, and every late worker that has ended, exited with 0. If any of them is recorded as having failed, it's a failure. Only a success gives exit code 0.
 - The launcher's status only comes to count if a hint points to it, or if there are no hints, it collected no child, and no other candidate was seen.
-- A program's failure or unknown ending goes on counting until a hint points to another program.
+- A program's failure or unknown ending goes on counting until a hint points to another program. If a hint pointed to the one that failed, that takes a change in the pid files.
 - A late worker stays on the list until the pid files name a new holder, or an awaited process has the expected name and it hasn't.
 
 Which of several failures is given, and when a success is turned into unknown, are only tested.

@@ -29,7 +29,9 @@ fn Succession.reconsider(edit self, now: Duration) {
   if @stage.role is :program(_) and @stage.awaited.any(id => @identified.has(id)) { return }
   named = @roster.running().filter(each => each.signs.is_named and @may_take_over(each))
   if named.is_empty() { return }
-  @answerable.clear()
+
+  // The failure of another in a tie is no guess, if a hint pointed to that one.
+  @answerable.retain(id => @identified.has(id) and @roster.get(id).has_failed())
   @elect(now, named, alongside: [])
 }
 
