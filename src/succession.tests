@@ -308,7 +308,15 @@ test "a parent that outlives the program is awaited, but doesn't speak for it" {
   expect story.line.doubt() == :unobserved
 }
 
-test "nor does it if it has the program's name" {
+test "it's still awaited if the program left a successor" {
+  var story = Story.new()
+  story.expect_awaited([ended(launcher), top(2), below(top(2), 3, listening)], [3])
+  story.expect_awaited([top(2), top(4), below(top(2), 5, listening)], [4])
+  story.expect_awaited([top(2), ended(top(4)), below(top(2), 5, listening)], [2])
+  expect story.see([ended(top(2))]) == :unknown
+}
+
+test "nor does it speak for the program by having its name" {
   var story = Story.new(with_name)
   parent = top(2, named)
   program = below(parent, 3, Signs { ..named, is_listening: true })
