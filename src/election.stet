@@ -107,6 +107,7 @@ fn Succession.fill_vacancy(edit self, now: Duration) {
   claim if @followed_holders == old @followed_holders { @has_dropped_nobody(old self) }
   claim (old self).counts(@launcher) or not @counts(@launcher) or @may_trust_launcher()
   claim @is_waiting() or @stage.awaited.is_empty() or @stage == old @stage
+  claim if (old self).is_unsettled() { @is_waiting() or not @has_a_supervisor() }
   claim every id in @stage.awaited {
     if not @is_waiting() and (old self).has_departed(id) {
       every _, each in @roster.members { not @may_succeed(each, id) }
@@ -201,7 +202,7 @@ fn Succession.pick_successors(edit self, now: Duration, candidates: [Member]) {
 }
 
 fn Succession.await_supervisors(edit self, now: Duration) {
-  claim identical(self, old self) or @is_waiting()
+  claim @is_waiting() or (identical(self, old self) and not @has_a_supervisor())
   claim every id in old @stage.awaited { @stage.awaited.has(id) or not @roster.is_running(id) }
 
   if not @incumbents().is_empty() { return }

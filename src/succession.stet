@@ -144,6 +144,11 @@ pub fn Succession.advance(edit self, survey: Survey) -> Ending? {
     }
   }
 
+  // Nor does it end while anything that may restart one of the programs runs.
+  claim if result is not none and any id in @stage.awaited { not (old @spent).has(id) } {
+    not @has_a_supervisor()
+  }
+
   // When the pid files name others, all of those are awaited.
   claim if old @stage.role is not :launcher and not @relay.is_stopping {
     @followed_holders == @holders()

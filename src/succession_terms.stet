@@ -124,3 +124,10 @@ spec fn Succession.is_choice_due(self, now: Duration) -> Bool {
 spec fn Succession.is_waiting(self) -> Bool {
   any id in @stage.awaited { @roster.is_running(id) or @has_departed(id) }
 }
+
+// A process is running that was last seen at the top of the tree above one of the programs.
+spec fn Succession.has_a_supervisor(self) -> Bool {
+  any id in @answerable {
+    @roster.members.get(id) is some(each) and @roster.is_running(each.elder)
+  }
+}
