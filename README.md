@@ -83,9 +83,10 @@ Finding every descendant, recognizing the marker and the pipe, and accepting a g
 - A program that answers for the work is awaited while it runs. A running process only stops being awaited when a pid file names another, or the expected name overturns a guess.
 - Weighing never picks a candidate that another beats on points 2 to 6 or on age. Each running candidate that nobody beats is awaited and answers for the work, so a tie is awaited in full. One that loses by age alone becomes a late worker.
 - That goes for successors too. Unless what came before it has failed or was sent SIGTERM, the wait doesn't end while a process that's in line to succeed is running.
+- Nor does it end while the topmost ancestor that a program answering for the work was last seen to have is running. That's its supervisor.
 - When the pid files name others, each of those that's running is awaited. That can be put off only while the launcher is awaited, or after SIGTERM.
 
-Who has been passed over, and so isn't in line, is only tested. So are supervisors, point 7, that a late name does overturn a guess, and that a successor is looked for on time.
+Who has been passed over, and so isn't in line, is only tested. So are following a supervisor's restarts, point 7, that a late name does overturn a guess, and that a successor is looked for on time.
 
 **The result** (src/succession.stet, src/roster.stet, src/observer.stet)
 - A status is only recorded if the wrapper collected it for that process's number. A process that vanishes without one has an unknown ending.

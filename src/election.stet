@@ -272,14 +272,15 @@ fn Succession.is_due_a_turn(self, process: Member, was_stopped: Bool) -> Bool {
   if not process.is_running() or not @latecomers.has(id) or @stage.awaited.has(id) { return false }
   if process.depth == 0 { return true }
 
-  // A supervisor goes before a guess, since it wouldn't be looked for again afterward.
+  // A supervisor goes before a guess, since it may be restarting the older one.
   not was_stopped and (process.signs.is_named or @supervisors().is_empty())
 }
 
 fn Succession.supervisors(self) -> List<Id> {
   claim every id in result { @roster.is_running(id) }
+  claim not (result.is_empty() and @has_a_supervisor())
 
-  elders = Set.of((@stage.awaited + @holders()).map(id => @roster.get(id).elder))
+  elders = Set.of((@stage.awaited + @answerable + @holders()).map(id => @roster.get(id).elder))
   @roster.running().map(each => each.id).filter(id => elders.has(id))
 }
 

@@ -297,7 +297,7 @@ test "a predecessor's zombie may be adopted just as the wait ends" {
   story.expect_awaited([top(2), ended(program, :unknown), top(4)], [4])
   expect story.glimpse([top(2), ended(program, :unknown), ended(top(4))]) is none
   story.now += 1s
-  expect story.glimpse([exiting(top(2)), exiting(top(3))]) == :unknown
+  expect story.glimpse([ended(top(2)), exiting(top(3))]) == :unknown
 }
 
 test "a parent that outlives the program is awaited, but doesn't speak for it" {
