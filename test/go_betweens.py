@@ -6,12 +6,21 @@ import time
 import unittest
 from pathlib import Path
 
-from harness import JOB, Scene
+from harness import JOB, UNKNOWN, Scene
 
 # Like a job, but it survives these signals, and notes each in TAG.got.
 SURVIVOR = JOB.replace(
     'append("$tag.up"',
     '$SIG{$_} = sub { append("$tag.got", $_[0]) } for qw(TERM USR1 USR2);\nappend("$tag.up"')
+
+# It listens, so it's picked over a shell above it. Given a signal's name, it exits cleanly on that.
+SERVER = """#!/usr/bin/perl
+use IO::Socket;
+my $socket = IO::Socket::INET->new(LocalAddr => '127.0.0.1', Listen => 1);
+$SIG{$_} = sub { exit 0 } for @ARGV;
+exec qw(./job a 7) unless fork;
+wait;
+"""
 
 
 class GoBetweens(Scene):
@@ -65,6 +74,16 @@ class GoBetweens(Scene):
         self.expect_log("waiting for")
         self.release("gate")
         self.expect_left_alone(143)
+
+    def test_one_whose_death_only_its_parent_sees(self):
+        self.program("server", SERVER)
+        self.cancel("(./server; true) &", signal.SIGTERM)
+        self.finish(7, "TERM")
+
+    def test_but_not_if_it_handles_the_signal(self):
+        self.program("server", SERVER)
+        self.cancel("(./server TERM; true) &", signal.SIGTERM)
+        self.expect_left_alone(UNKNOWN)
 
     def test_a_signal_to_the_whole_group_in_the_middle_of_a_survey(self):
         self.program("job", SURVIVOR)
