@@ -1,7 +1,7 @@
 // What's known about one process of the launch.
 import ./ending { Ending }
 import ./family { Evidence }
-import ./process { Id }
+import ./process { Id, SignalSet }
 
 pub data Member {
   id: Id,
@@ -14,6 +14,8 @@ pub data Member {
   parent: Id? = none,
   signs: Signs = Signs {},
   may_have_reaped: Bool = false,
+  // The signals that would kill it, since it doesn't catch, ignore or block them.
+  fatal_signals: SignalSet = SignalSet {},
   // It has let go of its memory, so its arguments can't be read. Its ending may not be known yet.
   is_exiting: Bool = false,
   // This is none while it's running.

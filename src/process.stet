@@ -15,6 +15,13 @@ pub Id is Ordered
 // Every time in this program is measured from the machine's boot.
 pub fn Id.started(self) -> Duration { Duration.from_ms(@start_ticks * 10) }
 
+// Signal 1 is the lowest bit.
+pub data SignalSet { bits: u64 = 0 }
+
+pub fn SignalSet.has(self, kind: unix.SignalKind) -> Bool {
+  ((@bits >> (kind.number - 1)) & 1) == 1
+}
+
 pub data Stat {
   id: Id,
   parent: Int,

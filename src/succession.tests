@@ -1,12 +1,14 @@
 import system
 import ./member { Signs }
 import ./narrator { Narrator }
+import ./process { SignalSet }
 import ./report
 import ./samples { below, ended, exiting, top }
 
 const launcher = top(1)
 const named = Signs { is_named: true }
 const listening = Signs { is_listening: true }
+const hup_and_term = SignalSet { bits: 0x4001 }
 
 type Story {
   line: Succession,
@@ -746,18 +748,25 @@ fn children_to_tell(tree: [Node], at: Int) -> List<Int> {
 }
 
 // The nodes that a signal has to reach from this one, and how their work then ends.
-fn expected_fate(tree: [Node], at: Int, kind: SignalKind) -> (List<Int>, Ending) {
+fn expected_fate(
+  tree: [Node],
+  at: Int,
+  kind: SignalKind,
+  is_seen: Bool = true,
+) -> (List<Int>, Ending) {
   if tree[at].reaction is :succeeds_later { return ([at], :exited(0)) }
   if tree[at].reaction is :fails_later { return ([at], :exited(u8(at + 2))) }
   fates = children_to_tell(tree, at).map(child => expected_fate(tree, child, kind))
   failures = fates.map(fate => fate.1).filter(how => how != :exited(0))
-  (fates.flat_map(fate => copy fate.0) + [at], failures.first() else :killed(kind.number))
+  death: Ending = if is_seen { :killed(kind.number) } else { :unknown }
+  (fates.flat_map(fate => copy fate.0) + [at], failures.first() else death)
 }
 
 test "a signal reaches the work beneath whatever it kills, and that work is awaited" (
   descendants: [Node; 6],
   unseen_count: Slot,
   is_stop: Bool,
+  is_beneath_shell: Bool,
 ) {
   kind = if is_stop { SignalKind.term } else { SignalKind.hup }
   var tree: List<Node> = [Node { parent: 0, reaction: :dies, delay: 0, is_helper: false }]
@@ -766,24 +775,32 @@ test "a signal reaches the work beneath whatever it kills, and that work is awai
   world.fork(launcher, Signs {}, 0s)
   world.exit(launcher, is_clean: true)
 
+  // The shell collects the first node, and then exits.
+  shell = copy world.running[0]
+  if is_beneath_shell { world.fork(shell, listening, 0s) }
+  first = world.running.size - 1
+  world.running[first].fatal_signals = hup_and_term
+
   // The last few are started between the wrapper's last look and its signal.
   _ = story.see(world.survey())
   for at in 1..tree.size {
     signs = Signs { is_helper: tree[at].is_helper }
-    world.fork(world.running[tree[at].parent % at], signs, story.now)
+    world.fork(world.running[first + tree[at].parent % at], signs, story.now)
+    if tree[at].reaction is :dies { world.running[first + at].fatal_signals = hup_and_term }
     if at < tree.size - unseen_count { _ = story.glimpse(world.survey()) }
   }
 
-  processes = copy world.running
-  (reached, expected) = expected_fate(tree, 0, kind)
+  processes = copy world.running[first..]
+  (reached, expected) = expected_fate(tree, 0, kind, is_seen: not is_beneath_shell)
   var got = List<Delivery>(), exit_turns = Map<Int, Int>()
   story.line.receive(kind)
   for turn in 0..100 {
     for delivery in story.line.deliveries(story.now) {
       got.push(delivery)
-      at = delivery.to.pid - 2
+      at = delivery.to.pid - processes[0].id.pid
       if tree[at].reaction is :dies {
         world.end(processes[at], :killed(kind.number))
+        if at == 0 and is_beneath_shell { world.exit(shell, is_clean: true) }
       } else {
         exit_turns[at] = turn + 4 * tree[at].delay
       }
