@@ -2,7 +2,6 @@
 
 ## Open questions about the spec
 - **Should cancelling reach a worker that lost by age?** It doesn't, since the answer on age stands. While the older one is awaited, signals go only to that. If it then stops or fails, the younger is reported as left running, and has no part in the result.
-- **Can a guess that isn't the wrapper's child be a go-between?** It can't, which falls short of rule 7. Only its parent sees how it ended, so nothing says that the signal killed it, as when a process that listens is picked over the shell above it. After SIGTERM, its children are reported as left running, and the result is unknown. Treating any unseen ending after a signal as a death would reach them, but also the debris of a program that stopped cleanly.
 - **Can the launcher or a supervisor be a go-between?** Neither is a program. The launcher can't: what it leaves is weighed and awaited as usual, and only SIGTERM is repeated to that. A supervisor can, unless a hint pointed to the program, or else cancelling would leave a restart running. Its children then stand in as supervisors, so their status isn't used.
 
 ## Rules that must always hold
@@ -50,6 +49,7 @@ Signals:
 Go-betweens:
 - Its children take its place without a settling time, and rank as it did in a tie. They also get any signals that it was sent after the one that killed it.
 - One that catches the signal, and then dies of it all the same, is still a go-between.
+- If only its parent sees how it ends, it's taken to have died of a signal that it wasn't catching, ignoring or blocking when that was sent. This can't be told for a real-time signal. Its own status stays unknown, so that's the result unless a child fails.
 - A process that's orphaned between the last look and its death counts as its child, unless it's known to come from elsewhere.
 - If a signal to the whole group kills it before the wrapper's copy is forwarded, that counts as forwarded.
 

@@ -36,7 +36,8 @@ spec fn Succession.has_passed_signals_on(self, earlier: Succession) -> Bool {
   @relay.has_only_passed_on_since(earlier.relay) and every id: Id {
     if @replaced.get(id) is some(go_between) and not earlier.replaced.has(id) {
       any kind: SignalKind {
-        @roster.ending_of(go_between) == :killed(kind.number) and @relay.was_passed_on(id, kind)
+        @relay.cause_of_death(go_between, @roster.ending_of(go_between)) == kind.number
+          and @relay.was_passed_on(id, kind)
       }
     } else {
       @replaced.get(id) == earlier.replaced.get(id) and every kind: SignalKind {
@@ -120,7 +121,12 @@ fn Succession.await_stand_ins(edit self, now: Duration, children: [Id]) {
   claim @stage.role is not :launcher
     and (@stage.role is :supervisor) == (old @stage.role is :supervisor)
 
-  others = @stage.awaited.filter(id => not @spent.has(id) and not @roster.get(id).has_failed())
+  others = @stage.awaited.filter(id => {
+    other = @roster.get(id)
+    not @spent.has(id)
+      and not other.has_failed()
+      and @relay.cause_of_death(id, other.ending) is none
+  })
 
   // As after any failure, whatever else is left is debris.
   if others.is_empty() {

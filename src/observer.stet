@@ -136,6 +136,7 @@ fn Observer.describe(self, kin: Kin, collected: Map<Pid, Ending>) -> Member {
     parent: kin.parent,
     signs: @names.signs(stat.name, command_line),
     may_have_reaped: stat.may_have_reaped,
+    fatal_signals: stat.fatal_signals,
     is_exiting: command_line.is_empty(),
     ending: if is_lost { :unknown } else { collected.get(stat.id.pid) },
   }

@@ -22,6 +22,9 @@ pub fn SignalSet.has(self, kind: unix.SignalKind) -> Bool {
   ((@bits >> (kind.number - 1)) & 1) == 1
 }
 
+// Those that end a process by default, as signal(7) lists them. A stat line stops at signal 31.
+const deadly_signals: u64 = 0b111_0111_1000_0000_0111_1111_1111_1111
+
 pub data Stat {
   id: Id,
   parent: Int,
@@ -30,6 +33,8 @@ pub data Stat {
   is_zombie: Bool = false,
   // It may have had a child whose exit status is now lost.
   may_have_reaped: Bool = false,
+  // The signals that would kill it, since it doesn't catch, ignore or block them.
+  fatal_signals: SignalSet = SignalSet {},
   // Where its environment is in memory. That moves when it turns into another program.
   environment_span: (u64, u64) = (0, 0),
 }
@@ -51,8 +56,9 @@ pub fn parse_stat(line: [u8]) -> Stat? {
 
   // Each child that's collected adds its page faults here. Ignoring SIGCHLD discards them instead.
   child_faults = try number(fields, 11)
-  ignored_signals = try number(fields, 33)
-  discards_children = ((ignored_signals >> (unix.SignalKind.chld.number - 1)) & 1) == 1
+  ignored = SignalSet { bits: try number(fields, 33) }
+  blocked = try number(fields, 32)
+  caught = try number(fields, 34)
 
   Stat {
     id: Id {
@@ -62,7 +68,8 @@ pub fn parse_stat(line: [u8]) -> Stat? {
     parent: try Int.of(try number(fields, 4)),
     name: (try name).utf8_lossy(),
     is_zombie,
-    may_have_reaped: child_faults > 0 or discards_children,
+    may_have_reaped: child_faults > 0 or ignored.has(:chld),
+    fatal_signals: SignalSet { bits: deadly_signals & ~(blocked | ignored.bits | caught) },
     environment_span: (try number(fields, 50), try number(fields, 51)),
   }
 }

@@ -4,9 +4,11 @@ fn stat_line(
   child_faults: Int = 0,
   threads: Int = 1,
   ignored: Int = 0,
+  blocked: Int = 0,
+  caught: Int = 0,
 ) -> Text {
   "412 ({name}) {state} 400 412 400 0 -1 4194304 81 {child_faults} 0 0 0 0 0 0 20 0 {threads} 0 "
-    + "9150 2703360 287 18446744073709551615 1 2 3 0 0 0 0 {ignored} 0 0 0 0 17 3 0 0 0 0 0 "
+    + "9150 2703360 287 18446744073709551615 1 2 3 0 0 0 {blocked} {ignored} {caught} 0 0 0 17 3 0 0 0 0 0 "
     + "4 5 6 7 8 7000 7900 0\n"
 }
 
@@ -15,6 +17,7 @@ test "reads a process" {
     id: Id { start_ticks: 9150, pid: 412 },
     parent: 400,
     name: "cat",
+    fatal_signals: SignalSet { bits: deadly_signals },
     environment_span: (7000, 7900),
   }
 }
@@ -36,6 +39,19 @@ test "notices that a child's status may have been lost" {
   expect parse_stat(stat_line(child_faults: 30))?.may_have_reaped == true
   expect parse_stat(stat_line(ignored: 0x10000))?.may_have_reaped == true
   expect parse_stat(stat_line(ignored: 6))?.may_have_reaped == false
+}
+
+fn is_fatal(kind: unix.SignalKind, line: Str) -> Bool {
+  (parse_stat(line) else panic("it's a whole line")).fatal_signals.has(kind)
+}
+
+test "a signal is known to kill unless it's harmless, real-time, caught, ignored or blocked" {
+  kind = each(unix.SignalKind.all)
+  is_harmless = kind is :chld | :cont | :stop | :tstp | :ttin | :ttou | :urg | :winch
+  expect is_fatal(kind, stat_line()) == (kind.number < 32 and not is_harmless)
+
+  line = each(stat_line(caught: 0x4000), stat_line(ignored: 0x4000), stat_line(blocked: 0x4000))
+  expect is_fatal(:hup, line) and not is_fatal(:term, line)
 }
 
 test "a line that's cut short is refused" {

@@ -1,5 +1,6 @@
 // Decides which of the wrapper's signals go to which processes.
-import unix { SignalKind }
+import unix { SignalKind, SignalNumber }
+import ./ending { Ending }
 import ./member { Member }
 import ./process { Id }
 
@@ -22,6 +23,8 @@ pub type Relay {
   sent: Map<Id, List<Forwarded>> = Map(),
   // What's owed to those that have just taken the place of a go-between.
   passed_on: Map<Id, Set<SignalKind>> = Map(),
+  // For each process that has been sent a signal that it can't survive, the first of those.
+  doomed: Map<Id, SignalKind> = Map(),
   last_look: Duration = 0s,
 }
 
@@ -53,6 +56,31 @@ pub fn Relay.receive(edit self, kind: SignalKind) {
 
   if is_forwarded(kind) { @held.push(kind) }
   if kind is :term { @is_stopping = true }
+}
+
+// Call this just before `deliveries`. A later look won't do, since a process that has caught a
+// signal often drops its handlers as it exits.
+pub fn Relay.foresee_deaths(edit self, awaited: [Member]) {
+  claim identical(self, Relay { ..old self, doomed: @doomed })
+
+  for process in awaited {
+    if @doomed.has(process.id) { continue }
+    if @owed_to(process.id).first_where(kind => process.fatal_signals.has(kind)) is some(kind) {
+      @doomed[process.id] = kind
+    }
+  }
+}
+
+// Only a parent sees a status. But one that's gone after a signal that it can't survive died of it.
+pub fn Relay.cause_of_death(self, id: Id, how: Ending?) -> SignalNumber? {
+  claim if how is some(:killed(number)) { result == number }
+  claim result is none or how is some(:killed(_) | :unknown)
+
+  match how {
+    some(:killed(number)) => number
+    some(:unknown) => @doomed.get(id)?.number
+    else => none
+  }
 }
 
 // What to send after the survey at `now`, given who is being awaited.
@@ -172,8 +200,7 @@ pub fn Relay.has_told_to_stop(self, id: Id) -> Bool {
 
 // Whether the process died of that signal, and it came from the wrapper or was about to.
 pub spec fn Relay.has_killed(self, process: Member, kind: SignalKind) -> Bool {
-  process.ending is some(:killed(number))
-    and number == kind.number
+  @cause_of_death(process.id, process.ending) == kind.number
     and (@was_sent(process.id, kind) or @times_due(process.id, kind) > 0)
 }
 
@@ -188,7 +215,7 @@ pub fn Relay.last_signals(self, process: Member) -> List<Forwarded> {
     @was_sent(process.id, each.kind) or @times_due(process.id, each.kind) > 0
   }
 
-  some(:killed(number)) = process.ending else return []
+  number = @cause_of_death(process.id, process.ending) else return []
   unsent = @owed_to(process.id).map(kind => Forwarded { kind, last_look: @last_look })
   prove every kind: SignalKind {
     unsent.any(each => each.kind == kind) == (@times_due(process.id, kind) > 0)

@@ -322,7 +322,9 @@ pub fn Succession.deliveries(edit self, now: Duration) -> List<Delivery> {
   claim @relay.is_stopping == old @relay.is_stopping
   claim @relay.held == old @relay.held or @stage.awaited.any(id => @roster.is_running(id))
 
-  @relay.deliveries(@incumbents(), now)
+  awaited = @incumbents()
+  @relay.foresee_deaths(@roster.get_all(awaited))
+  @relay.deliveries(awaited, now)
 }
 
 // The stages in order, without the first `count` of them.

@@ -494,6 +494,19 @@ test "a program that a hint pointed to, or that fails in another way, is no go-b
   expect story.send() == ""
 }
 
+test "nor is one beneath a shell that could survive the signal when it was sent" {
+  var story = Story.new()
+  server = below(top(2), 3, listening)
+  story.expect_awaited([ended(launcher), top(2), server, below(server, 4)], [3])
+  expect story.send([:term]) == "term>3"
+  story.expect_awaited(
+    [top(2), Member { ..server, fatal_signals: hup_and_term }, below(server, 4)],
+    [3],
+  )
+  expect story.send() == ""
+  expect story.see([ended(top(2)), top(4)]) == :unknown
+}
+
 test "nor is the supervisor of such a program" {
   var story = Story.new(with_name)
   story.expect_awaited([ended(launcher), top(2), below(top(2), 3, named)], [3])
@@ -548,6 +561,18 @@ test "a restart beneath the supervisor of a guess is stopped too, but doesn't sp
   story.expect_awaited([ended(top(2), :killed(15)), top(4, listening)], [4])
   expect story.send() == "term>4"
   expect story.see([ended(top(4))]) == :unknown
+}
+
+test "the job of a go-between beneath a restart loop is stopped, and then the loop" {
+  var story = Story.new()
+  server = Member { ..below(top(2), 3, listening), fatal_signals: hup_and_term }
+  story.expect_awaited([ended(launcher), top(2), server, below(server, 4)], [3])
+  expect story.send([:term]) == "term>3"
+  story.expect_awaited([top(2), top(4)], [4])
+  expect story.send() == "term>4" and not story.line.stage.is_tie()
+  story.expect_awaited([top(2), ended(top(4))], [2])
+  expect story.send() == "term>2"
+  expect story.see([ended(top(2), :killed(15))]) == :unknown
 }
 
 type Slot = Int where 0 <= it <= 4
@@ -748,17 +773,13 @@ fn children_to_tell(tree: [Node], at: Int) -> List<Int> {
 }
 
 // The nodes that a signal has to reach from this one, and how their work then ends.
-fn expected_fate(
-  tree: [Node],
-  at: Int,
-  kind: SignalKind,
-  is_seen: Bool = true,
-) -> (List<Int>, Ending) {
+fn expected_fate(tree: [Node], at: Int, kind: SignalKind, has_shell: Bool) -> (List<Int>, Ending) {
   if tree[at].reaction is :succeeds_later { return ([at], :exited(0)) }
-  if tree[at].reaction is :fails_later { return ([at], :exited(u8(at + 2))) }
-  fates = children_to_tell(tree, at).map(child => expected_fate(tree, child, kind))
+  pid = at + if has_shell { 3 } else { 2 }
+  if tree[at].reaction is :fails_later { return ([at], :exited(u8(pid))) }
+  fates = children_to_tell(tree, at).map(child => expected_fate(tree, child, kind, has_shell))
   failures = fates.map(fate => fate.1).filter(how => how != :exited(0))
-  death: Ending = if is_seen { :killed(kind.number) } else { :unknown }
+  death: Ending = if at == 0 and has_shell { :unknown } else { :killed(kind.number) }
   (fates.flat_map(fate => copy fate.0) + [at], failures.first() else death)
 }
 
@@ -791,7 +812,7 @@ test "a signal reaches the work beneath whatever it kills, and that work is awai
   }
 
   processes = copy world.running[first..]
-  (reached, expected) = expected_fate(tree, 0, kind, is_seen: not is_beneath_shell)
+  (reached, expected) = expected_fate(tree, 0, kind, is_beneath_shell)
   var got = List<Delivery>(), exit_turns = Map<Int, Int>()
   story.line.receive(kind)
   for turn in 0..100 {
