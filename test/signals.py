@@ -1,9 +1,11 @@
 #!/usr/bin/env python3
 """Signals that are sent to the wrapper."""
+import fcntl
+import os
 import signal
 import unittest
 
-from harness import JOB, Scene
+from harness import JOB, PROGRAM, Scene
 
 # Like a job, but it notes two of its signals in TAG.got.
 LISTENER = JOB.replace('append("$tag.up"',
@@ -48,6 +50,22 @@ class Signals(Scene):
         self.wrapper.wait()
         self.release("a")
         self.until(lambda: self.read("finished"))
+
+    def test_a_reader_that_stalls_holds_up_no_signal_and_loses_no_line(self):
+        reader, writer = os.pipe()
+        os.write(writer, b"\n" * fcntl.fcntl(writer, fcntl.F_GETPIPE_SZ))
+        self.wrapper = self.spawn(PROGRAM, "--report", "report", "sh", "-c", "./job a 0 &",
+                                  stderr=writer)
+        os.close(writer)
+        job = self.pid("a")
+        self.wrapper.terminate()
+        self.until(lambda: '"result"' in self.read("report"))
+        with open(reader) as stream:
+            lines = stream.read().strip().splitlines()
+        self.assertRegex(lines[0], "^waitreal: launched")
+        self.assertEqual(lines[-2:], [f"waitreal: job[{job}] ended: killed by SIGTERM",
+                                      "waitreal: result: killed by SIGTERM"])
+        self.expect_exit(143)
 
 
 unittest.main(failfast=True)
