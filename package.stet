@@ -7,3 +7,4 @@ limits src/main.stet
   may edit $--report
   only src/launch may use exec.any_program
   only src/watch may use ProcessControl
+  only src/outlet may use Stderr
