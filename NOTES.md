@@ -56,4 +56,5 @@ Go-betweens:
 The launch's surroundings:
 - It gets the caller's streams, descriptors and variables, except for variables that begin with `STET_`.
 - The pipe is descriptor 63, or another if the caller's are in the way. It's left out if it would cost one of those, as when 3 is a device.
+- If standard error is full, the wrapper's lines are kept back, and it only waits for the reader once the work is over.
 - If /proc hides one of the wrapper's children, or the first or last report can't be saved, the wrapper exits with 125.

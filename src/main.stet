@@ -5,6 +5,7 @@ import sockets
 import unix
 import ./launch { Launch }
 import ./names { Names }
+import ./outlet { Outlet }
 import ./pid_source { PidSource }
 import ./relay
 import ./report
@@ -36,7 +37,7 @@ Options is cli.Cli {
   quiet as "-q --quiet"
 }
 
-fn run(options: Options, signals: sockets.SignalQueue) -> u8 {
+fn run(options: Options, signals: sockets.SignalQueue, edit errors: Outlet) -> u8 {
   wishes = watch.Wishes {
     pid_sources: options.pid_file.map(file => PidSource.new(file.text(), file.path())),
     names: Names { expected: options.name, helpers: options.helper },
@@ -49,7 +50,7 @@ fn run(options: Options, signals: sockets.SignalQueue) -> u8 {
   if wishes.report_file is some(path) { io.save(path, report.before_launch()) }
 
   var launched = Launch.start(options.launcher.setting(), options.arguments.texts())
-  watch.follow(edit launched, wishes, signals).exit_code()
+  watch.follow(edit launched, wishes, signals, edit errors).exit_code()
 }
 
 fn main() -> u8 {
@@ -58,12 +59,21 @@ fn main() -> u8 {
   }
 
   caught = unix.SignalKind.all.filter(kind => kind is :chld or relay.is_forwarded(kind))
-  sockets.receive_signals(caught, signals => run(options, signals)) catch e {
-    match e {
+  var errors = Outlet.new()
+  exit_code = sockets.receive_signals(
+    caught,
+    signals => run(options, signals, edit errors),
+  ) catch e {
+    errors.write_all()
+    return match e {
       launch.CannotStart(why) =>
         io.report(why.exit_code, "waitreal: can't run {options.launcher.text()}: {why.reason}")
       io.Error(why) => io.report(own_failure_exit_code, "waitreal: {why}")
       error.Error(why) => io.report(own_failure_exit_code, "waitreal: {why}")
     }
   }
+
+  // Signals are no longer caught, so a stalled reader can't keep the wrapper from being stopped.
+  errors.write_all()
+  exit_code
 }

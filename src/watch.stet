@@ -8,6 +8,7 @@ import ./launch { Launch }
 import ./names { Names }
 import ./narrator { Narrator }
 import ./observer { Observer }
+import ./outlet { Outlet }
 import ./pid_source { PidSource }
 import ./process { Id }
 import ./procfs
@@ -33,7 +34,12 @@ pub data Wishes {
   report_file: Path?,
 }
 
-pub fn follow(edit launched: Launch, wishes: Wishes, signals: sockets.SignalQueue) -> Ending {
+pub fn follow(
+  edit launched: Launch,
+  wishes: Wishes,
+  signals: sockets.SignalQueue,
+  edit errors: Outlet,
+) -> Ending {
   // No signal goes to a process that wasn't traced to the launch.
   claim before ProcessControl.signal_exact(pid, start_ticks, _) {
     any Family.trace returned kin {
@@ -49,7 +55,7 @@ pub fn follow(edit launched: Launch, wishes: Wishes, signals: sockets.SignalQueu
   }
 
   // All that the succession decides to send is sent.
-  claim after Succession.deliveries returned due { send_all(due) called }
+  claim after Succession.deliveries returned due { send_all(due, _) called }
 
   // The wait only ends as the succession says.
   claim if succeeds { last Succession.advance returned some(how) and how == result }
@@ -75,22 +81,22 @@ pub fn follow(edit launched: Launch, wishes: Wishes, signals: sockets.SignalQueu
     conclusion = line.advance(survey)
     is_unsettled = line.is_unsettled()
     news = teller.news(line)
-    tell(wishes, news)
+    tell(edit errors, wishes, news)
     if conclusion is some(outcome) {
-      tell(wishes, narrator.closing(line, outcome))
+      tell(edit errors, wishes, narrator.closing(line, outcome))
       save_report(wishes, line, outcome)
       return outcome
     }
 
     // A full disk is no reason to stop waiting. It's only a failure if the last save meets it.
     if not news.is_empty() {
-      save_report(wishes, line, none) catch e { io.print_error("waitreal: {e}") }
+      save_report(wishes, line, none) catch e { errors.add("{e}") }
     }
 
     prove every id, _ in line.roster.members { was_traced(id) }
     deliveries = line.deliveries(survey.now)
     prove every delivery in deliveries { was_traced(delivery.to) }
-    send_all(deliveries)
+    send_all(deliveries, edit errors)
 
     // It may have been SIGCHLD, for an ending that the survey was too early to see.
     if was_interrupted { continue }
@@ -110,7 +116,7 @@ fn receive(signals: sockets.SignalQueue, edit line: Succession, patience: Durati
   true
 }
 
-fn send_all(due: [Delivery]) {
+fn send_all(due: [Delivery], edit errors: Outlet) {
   claim before ProcessControl.signal_exact(pid, start_ticks, _) {
     due.any(each => each.to.pid == pid and each.to.start_ticks == start_ticks)
   }
@@ -121,17 +127,17 @@ fn send_all(due: [Delivery]) {
     call.args.pid == due[at].to.pid and call.args.what == due[at].kind
   }
 
-  for delivery in due { send(delivery) }
+  for delivery in due { send(delivery, edit errors) }
 }
 
 // The start time goes with the number, so that a stranger who has been given it isn't hit.
-fn send(delivery: Delivery) {
+fn send(delivery: Delivery, edit errors: Outlet) {
   to = delivery.to
   match ProcessControl.signal_exact(to.pid, to.start_ticks, delivery.kind) {
     :done | :failed(:missing) => {}
     :failed(cause) => {
       name = narrator.signal_name(delivery.kind.number)
-      io.print_error("waitreal: can't forward {name} to process {to.pid}: {cause}")
+      errors.add("can't forward {name} to process {to.pid}: {cause}")
     }
   }
 }
@@ -148,7 +154,10 @@ fn save_report(wishes: Wishes, line: Succession, outcome: Ending?) {
   if wishes.report_file is some(path) { io.save(path, report.render(line, outcome)) }
 }
 
-fn tell(wishes: Wishes, news: [Text]) {
-  if wishes.is_quiet { return }
-  for item in news { io.print_error("waitreal: {item}") }
+fn tell(edit errors: Outlet, wishes: Wishes, news: [Text]) {
+  if not wishes.is_quiet {
+    for item in news { errors.add(item) }
+  }
+
+  errors.write_some()
 }
