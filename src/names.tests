@@ -22,3 +22,8 @@ test "the user's helpers are added to the known ones" {
   expect names.signs(each("tee", "sidecar"), []).is_helper
   expect not names.signs("sleep", []).is_helper
 }
+
+test "neither code nor an option's value is taken for the script" {
+  expect not is_named("app", "sh", "sh -ec /srv/app")
+  expect is_named("app.py", "python3", "python3 -W ignore app.py")
+}
