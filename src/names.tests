@@ -27,3 +27,24 @@ test "neither code nor an option's value is taken for the script" {
   expect not is_named("app", "sh", "sh -ec /srv/app")
   expect is_named("app.py", "python3", "python3 -W ignore app.py")
 }
+
+// Each interpreter, some of its options, and the ways to give it code, from its manual.
+const usages: List<(Text, List<Text>, List<Text>)> = [
+  ("sh", ["-e", "-o errexit", "+x"], ["-c", "-ec", "-ce", "-s", "-"]),
+  ("bash", ["-euxo pipefail", "-O extglob", "+o history", "--norc", "--rcfile rc"], ["-c", "-lc"]),
+  ("python3.12", ["-u", "-W ignore", "-Werror", "-X dev", "-Xtracemalloc"], ["-c", "-uc", "-"]),
+  ("perl", ["-w", "-I lib", "-Ivendor", "-Mfeature=say", "-i.save", "-c"], ["-e", "-E", "-lne"]),
+  ("ruby", ["-w", "-I lib", "-r set", "-rdate", "-C dir", "-Wverbose"], ["-e", "-ne"]),
+  ("node", ["--inspect", "-r hook", "--require hook", "--import=x"], ["-e", "-p", "--eval"]),
+  ("php", ["-n", "-c php.ini", "-d memory_limit=1G", "-derror_log=x"], ["-r", "-nr"]),
+  ("lua5.4", ["-W", "-l socket"], ["-e"]),
+]
+
+test "an interpreter goes by its script and by no other word, whatever its options" {
+  (program, options, code_options) = each(usages)
+  start = "{program} {each(options)} {each(options)}"
+  run = "{start} /srv/app last"
+  expect is_named("app", program, run)
+  expect run.split(' ').all(word => word == program or not is_named(word, program, run))
+  expect not is_named("app", program, "{start} {each(code_options)} /srv/app")
+}
