@@ -8,9 +8,21 @@ const known_helpers: List<Text> = [
   "dbus-daemon", "dbus-launch", "Xvfb", "epmd",
 ]
 
-const interpreters: List<Text> = [
-  "sh", "bash", "dash", "ksh", "zsh", "python", "perl", "ruby", "node", "php", "lua",
-]
+// The letters of the options that run code in place of a script, of those that take a value, and of
+// those that only take one in the same word.
+table Interpreter | code: Str | valued: Str | attached: Str {
+  sh              | "cs"      | "oO"        | ""
+  python          | "c"       | "WX"        | ""
+  perl            | "eE"      | "I"         | "CDFMVdimx"
+  ruby            | "e"       | "CEIr"      | "FWix"
+  node            | "ep"      | "Cr"        | ""
+  php             | "BERr"    | "cdz"       | ""
+  lua             | "e"       | "l"         | ""
+}
+
+const other_shells: List<Text> = ["bash", "dash", "ksh", "zsh"]
+const long_code_options: List<Text> = ["--eval", "--print"]
+const long_valued_options: List<Text> = ["--require", "--import", "--rcfile", "--init-file"]
 
 const version_characters = ascii_set("0123456789.")
 
@@ -37,11 +49,40 @@ fn goes_by(name: Str, short_name: Str, long_names: [Text]) -> Bool {
 fn names_in(command_line: [u8]) -> List<Text> {
   words = command_line.split(0).list()
   program = file_name(words.first() else return [])
-  if not interpreters.has(program.trim_chars(version_characters)) { return [program] }
+  kind = program.trim_chars(version_characters)
+  interpreter =
+    Interpreter.from_name(if other_shells.has(kind) { "sh" } else { kind }) else return [program]
 
-  // After -c comes code, which may end in the name of any program that it runs.
-  script = words[1..].first_where(word => word == "-c" or not word.starts_with("-"))
-  if script is some(word) and word != "-c" { [program, file_name(word)] } else { [program] }
+  var at = 1
+  while words.get(at) is some(word) {
+    match interpreter.meaning(word) {
+      :flag => at += 1
+      :takes_value => at += 2
+      :script => return [program, file_name(word)]
+      // Code may end in the name of any program that it runs.
+      :runs_code => break
+    }
+  }
+
+  [program]
+}
+
+type Meaning = script | flag | takes_value | runs_code
+
+fn Interpreter.meaning(self, word: [u8]) -> Meaning {
+  if word == "-" or long_code_options.any(option => word.cut('=').0 == option) { return :runs_code }
+  if long_valued_options.any(option => word == option) { return :takes_value }
+  if word.starts_with("--") { return :flag }
+  if not word.starts_with("-") and not (self is :sh and word.starts_with("+")) { return :script }
+
+  // Several options may share a word, as in `-euo pipefail`.
+  for at, letter in word {
+    if @code.has(letter) { return :runs_code }
+    if @valued.has(letter) and at == word.size - 1 { return :takes_value }
+    if @valued.has(letter) or @attached.has(letter) { break }
+  }
+
+  :flag
 }
 
 fn file_name(path: [u8]) -> Text { system.decode_file_name(path.cut_last('/').1 else path) }
