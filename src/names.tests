@@ -48,3 +48,8 @@ test "an interpreter goes by its script and by no other word, whatever its optio
   expect run.split(' ').all(word => word == program or not is_named(word, program, run))
   expect not is_named("app", program, "{start} {each(code_options)} /srv/app")
 }
+
+test "a helper's long name doesn't make a helper of a program whose name begins alike" {
+  names = Names { helpers: ["backup-database-monitor"] }
+  expect not names.signs("backup-database", "./backup-database-main").is_helper
+}
