@@ -53,3 +53,14 @@ test "a helper's long name doesn't make a helper of a program whose name begins 
   names = Names { helpers: ["backup-database-monitor"] }
   expect not names.signs("backup-database", "./backup-database-main").is_helper
 }
+
+const long_names = ["backup-database-main", "backup-database-main2", "backup-database-monitor"]
+
+test "a long name only matches its owner, however that was started" {
+  (given, actual) = (each(long_names), each(long_names))
+  command = each("{actual}", "/bin/{actual} -v", "/bin/sh ./{actual}", "{actual}: master")
+  expect is_named(given, "backup-database", command) == (given == actual)
+
+  // The short name is still what `ps` shows.
+  expect is_named("backup-database", "backup-database", command)
+}
