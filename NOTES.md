@@ -20,6 +20,7 @@ Picking the program:
 - A launcher that leaves nothing behind is the program if a pid file or `--name` points to it, or if neither option was given and it never had a child. Otherwise the result is unknown, even if the launcher failed, since a child that it collected may have been the real program.
 - Age favors the older, by more than two seconds. The younger is still awaited afterward, unless the older failed or was told to stop.
 - A pid file or an expected name that turns up later overturns a guess or a tie. Open files only count when a choice is being made.
+- Linux's own name for a process stops at 15 bytes. A longer name matches on that much, unless the process's arguments spell out another.
 - Helpers alone aren't a program, unless the launcher is a helper itself or a hint points to one.
 - A process that's older than the launch never belongs to it.
 - If the wrapper had children before the launch, an orphan that wasn't seen descending from the launcher needs the marker or the pipe, and a lone launcher needs a hint. Otherwise every adopted orphan belongs, which for process 1 is every orphan in its container.

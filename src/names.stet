@@ -41,8 +41,19 @@ pub fn Names.signs(self, short_name: Str, command_line: [u8]) -> Signs {
 }
 
 fn goes_by(name: Str, short_name: Str, long_names: [Text]) -> Bool {
-  long_names.has(name)
-    or system.raw_name_bytes(name).first_items(short_name_size).utf8_lossy() == short_name
+  if long_names.has(name) { return true }
+  if shortened(name) != short_name { return false }
+  if name == short_name { return true }
+
+  // Only the start has matched, so the arguments decide if they have the rest. A server may have
+  // added to it there, as in `nginx: master`.
+  fuller = long_names.filter(each => shortened(each) == short_name)
+  fuller.is_empty()
+    or fuller.any(each => each.starts_with("{name}:") or each.starts_with("{name} "))
+}
+
+fn shortened(name: Str) -> Text {
+  system.raw_name_bytes(name).first_items(short_name_size).utf8_lossy()
 }
 
 // The name of the program's file, and of its script if it's an interpreter.
