@@ -1,6 +1,8 @@
 #!/usr/bin/env python3
 """Processes whose ancestry doesn't say whether they belong to the launch."""
 import os
+import socket
+import sys
 import unittest
 
 from harness import PROGRAM, UNKNOWN, Scene
@@ -27,6 +29,23 @@ class Evidence(Scene):
         self.follow_through_server(
             lambda launcher: {"pass_fds": [os.open(f"/proc/{launcher}/fd/63", os.O_WRONLY)]},
             "holds the launch's pipe")
+
+    def test_the_pipe_when_it_is_handed_to_a_worker_that_has_already_started(self):
+        self.launch("exec ./job launcher 0")
+        launcher = self.pid("launcher")
+        ours, theirs = socket.socketpair()
+        worker = self.spawn(sys.executable, "-c", """import socket
+server = socket.socket(fileno=0)
+socket.recv_fds(server, 1, 1)
+server.send(b"k")
+server.recv(1)""", stdin=theirs)
+        self.expect_still_waiting()
+        socket.send_fds(ours, [b"p"], [os.open(f"/proc/{launcher}/fd/63", os.O_WRONLY)])
+        ours.recv(1)
+        self.release("launcher")
+        self.expect_log(f"[{worker.pid}]: no other candidate; holds the launch's pipe")
+        ours.close()
+        self.expect_exit(UNKNOWN)
 
     def test_an_inner_wrapper_keeps_the_outer_marker(self):
         run = self.shell('WAITREAL_LAUNCH=outer "$0" printenv WAITREAL_LAUNCH')
