@@ -47,6 +47,13 @@ pub fn Observer.survey(edit self, edit launched: Launch, reads_open_files: Bool)
     }
   }
 
+  // When there's a choice to make, no stranger is left out on the word of an earlier search.
+  claim if succeeds and reads_open_files {
+    any Family.unproven returned strangers {
+      every each in strangers { Tokens.found_on(pid: each.id.pid) called }
+    }
+  }
+
   // These come first, so that any process that they name has started by the time /proc is read.
   contents = @pid_sources.map(source => source.read())
 
