@@ -73,6 +73,7 @@ The proofs start from what was read in /proc and the pid files, so "running" mea
 
 **Who belongs** (src/family.stet, src/watch.stet)
 - A process is counted in the launch only with evidence for it or an ancestor: that's the launcher, or was counted at the last look, or was adopted by a wrapper with no earlier children, or was found with the marker or the pipe. The wrapper and anything older than the launcher are never counted. Any other with such evidence of its own always is.
+- While a choice is being made, every process that could belong and has no other evidence of its own is searched afresh for the marker and the pipe.
 - No signal is sent to a process that hasn't been counted.
 - A pid file's holder only ever changes to a process that has the number in the file, and has been counted.
 

@@ -18,7 +18,8 @@ pub type Observer {
   family: Family,
   names: Names,
   pid_sources: List<PidSource>,
-  // The processes that had no token. One is only searched again if it becomes another program.
+  // The processes that had no token. Until there's a choice to make, one is only searched again if
+  // it becomes another program.
   searched: Map<Id, Stat> = Map(),
 }
 
@@ -71,6 +72,9 @@ pub fn Observer.survey(edit self, edit launched: Launch, reads_open_files: Bool)
   }
 
   launched.tokens.check_pipe()
+
+  // A process can be handed the pipe at any time.
+  if reads_open_files { @searched.clear() }
   relatives = @find_kin(table, launched.tokens)
   var collected = Map<Pid, Ending>()
   for pid in ended {
@@ -105,9 +109,20 @@ fn Observer.find_kin(edit self, table: [Stat], given: Tokens) -> List<Kin> {
     every id, _ in claimed { Tokens.found_on(pid: id.pid) returned some(_) }
   }
 
+  claim if succeeds and (old @searched).is_empty() {
+    any Family.unproven returned suspects {
+      every each in suspects { Tokens.found_on(pid: each.id.pid) called }
+    }
+  }
+
   earlier = replace(edit @searched, Map())
   var tokens = Map<Id, Evidence>()
-  for stat in @family.unproven(table) {
+  strangers = @family.unproven(table)
+  for at, stat in strangers {
+    invariant every each in strangers[..at] {
+      earlier.has(each.id) or Tokens.found_on(pid: each.id.pid) called
+    }
+
     @searched[stat.id] = stat
     if earlier.get(stat.id) is some(was) and was.is_same_program(stat) { continue }
     if given.found_on(stat.id.pid) is some(evidence) { tokens[stat.id] = evidence }
