@@ -175,6 +175,13 @@ test "a crashed program's workers aren't its successors" {
   expect story.see([ended(top(2), :killed(11)), top(3)]) == :killed(11)
 }
 
+test "nor are they the successors of the other in its tie" {
+  var story = Story.new()
+  story.expect_awaited([ended(launcher), top(2), top(3), below(top(2), 4)], [2, 3])
+  story.expect_awaited([ended(top(2), :killed(11)), top(3), top(4)], [3])
+  expect story.see([ended(top(3)), top(4)]) == :killed(11)
+}
+
 test "neither a beaten rival nor a helper succeeds by outliving the program" {
   var story = Story.new()
   story.expect_awaited([ended(launcher), top(2, listening), top(3)], [2])
