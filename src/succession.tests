@@ -952,3 +952,32 @@ test "services with a pid file each end as a tie does, in whatever order they wr
 
   panic("it's still waiting, though every service has ended")
 }
+
+data Parent { lifetime: Slot, is_clean: Bool }
+
+test "in a tie, just the children of those that end well are awaited, in whatever order they end" (
+  parents: [Parent; 3],
+) {
+  var story = Story.new(), world = World {}
+  for _ in parents { world.fork(launcher, Signs {}, 0s) }
+  world.exit(launcher, is_clean: true)
+  tie = copy world.running
+  for each in tie { world.fork(each, Signs {}, 0s) }
+  children = copy world.running[tie.size..]
+  expect story.see(world.survey()) is none
+
+  for turn in 0..100 {
+    for at, parent in parents {
+      if turn == 4 * parent.lifetime { world.exit(tie[at], parent.is_clean) }
+      if turn == 50 and parent.is_clean { world.exit(children[at], is_clean: true) }
+    }
+
+    if story.glimpse(world.survey()) is some(outcome) {
+      expect world.running.size == parents.count(parent => not parent.is_clean)
+      expect outcome.is_success() == world.running.is_empty()
+      return
+    }
+  }
+
+  panic("it's still waiting, though only debris is left")
+}
