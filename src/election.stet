@@ -254,6 +254,16 @@ fn Succession.heirs(self, departed: [Member]) -> List<Member> {
   @roster.members.values().filter(each => @may_inherit(each, was_stopped))
 }
 
+// Nor may such debris pass for the successor of another in the tie.
+fn Succession.pass_over_debris(edit self) {
+  for id, each in @roster.members {
+    if each.depth > 0 or @on_record.has(id) or @passed_over.has(id) { continue }
+    parent = each.parent else continue
+    has_part = @answerable.has(parent) or @latecomers.has(parent)
+    if has_part and @roster.get(parent).has_failed() { @passed_over.add(id) }
+  }
+}
+
 fn Succession.may_inherit(self, process: Member, was_stopped: Bool) -> Bool {
   is_in_line = if @on_record.has(process.id) {
     @is_due_a_turn(process, was_stopped)

@@ -293,6 +293,7 @@ fn Succession.react(edit self, now: Duration) {
       and @identified.has((old @stage.awaited)[0])
   }
 
+  @pass_over_debris()
   @reconsider(now)
 }
 
