@@ -30,5 +30,13 @@ class Latecomers(Scene):
         self.end_in_turn("late")
         self.expect_exit(0)
 
+    def test_the_failure_of_its_successor_counts_too(self):
+        self.launch("./job first 0 & sleep 2.5; (./job starter 0; ./job late 3 &) &",
+                    "--report", "report")
+        self.end_in_turn("starter", "late")
+        self.expect_exit(3)
+        self.expect_log(f"job[{self.pid('late')}] ended: exit code 3")
+        self.assertIn(f'"pid":{self.pid("late")},', self.read("report"))
+
 
 unittest.main(failfast=True)
