@@ -981,3 +981,44 @@ test "in a tie, just the children of those that end well are awaited, in whateve
 
   panic("it's still waiting, though only debris is left")
 }
+
+// After `lifetime`, it starts the next and exits. That may come between two looks.
+data Link { lifetime: Slot, is_seen_forking: Bool }
+
+test "a late worker's last successor speaks for it, whenever the older one ends" (
+  links: [Link; 3],
+  older_lifetime: Slot,
+  is_clean: Bool,
+) {
+  var story = Story.new(), world = World {}, teller = Narrator.new(), told = List<Text>()
+  for start in [0s, 3s] { world.fork(launcher, Signs {}, start) }
+  world.exit(launcher, is_clean: true)
+  older = copy world.running[0]
+  var worker = copy world.running[1], done = 0, due = 0
+  expect story.see(world.survey()) is none
+
+  for turn in 0..200 {
+    if turn == 30 * older_lifetime { world.exit(older, is_clean: true) }
+    while done < links.size and turn == due {
+      world.fork(worker, Signs {}, story.now)
+      next = copy world.running[world.running.size - 1]
+      if links[done].is_seen_forking { expect story.glimpse(world.survey()) is none }
+      world.exit(worker, is_clean: true)
+      worker = next
+      due += 7 * links[done].lifetime
+      done += 1
+    }
+
+    if turn == due { world.exit(worker, is_clean) }
+    outcome = story.glimpse(world.survey())
+    told += teller.news(story.line)
+    if outcome is some(how) {
+      expect how == :exited(if is_clean { u8(0) } else { u8(worker.id.pid) })
+      expect world.running.is_empty()
+      expect_told(story.line, told, report.render(story.line, how))
+      return
+    }
+  }
+
+  panic("it's still waiting, though every worker has ended")
+}
