@@ -34,7 +34,7 @@ Handovers and the result:
 - The result of a tie is the failure of the oldest that failed, or else unknown if any is unknown, or else success.
 - A program that failed has no successor, unless it was a go-between, a pid file names one, or it was a guess and a process has the expected name.
 - A helper, or a rival that lost by more than age, doesn't become a successor by outliving the program. But if the winner had already ended when it was picked, a younger rival may be its child, and is followed.
-- A candidate that has lost by age alone goes on counting, even if the older one's successor outweighs it. Only a pid file, or an expected name that another has and it lacks, rules it out. If it hands over before its turn, its successor is only looked for when the older one ends.
+- A candidate that has lost by age alone goes on counting, even if the older one's successor outweighs it. Only a pid file, or an expected name that another has and it lacks, rules it out. If it hands over before its turn, what it leaves is weighed when the older one ends. Any of that which ends first, and isn't a helper, counts as a late worker. That includes an orphan whose parent nobody saw, if it turned up within the settling time of the handover.
 - An ancestor that outlives the program is awaited as a supervisor, after any successors, since it may restart it. Its own status isn't used. A restart is followed by its pid file or its name, and then only the new run counts.
 - Apart from that, a successor's success doesn't cover for a predecessor's unknown ending.
 - A success becomes unknown if a pid file names a process that was never seen, or if `--name` was given and no hint ever matched.

@@ -56,7 +56,7 @@ A program can exit with those codes too. The report tells them apart.
 
 **Handovers.** When the program ends without a failure, what it leaves behind is weighed in the same way. A rewritten pid file is a handover too.
 
-**Late workers.** A candidate that lost by age alone is part of the work, even if it ends before the older one. Its ending counts as in a tie: the result is the failure of the oldest that failed, or else unknown if any is unknown, or else success. Its failure doesn't cut short the wait for the older one. The JSON report lists it under its stage's `latecomers`.
+**Late workers.** A candidate that lost by age alone is part of the work, even if it ends before the older one. Its ending counts as in a tie: the result is the failure of the oldest that failed, or else unknown if any is unknown, or else success. Its failure doesn't cut short the wait for the older one. The JSON report lists it under its stage's `latecomers`, along with any successor of its own that ends before its turn.
 
 **Go-betweens.** In `(./job; true) &`, the subshell is taken for the program. If a forwarded signal kills such a program, its children that aren't helpers take its place: they get that signal once and are awaited, and so on down. The result is the failure of the oldest of them that fails, or else the go-between's death. So after SIGTERM, a job that exits with 7 gives 7, and one that exits with 0 gives 143. In the JSON report, each has a `replaces_pid`.
 

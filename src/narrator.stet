@@ -33,7 +33,12 @@ pub fn Narrator.news(edit self, line: Succession) -> List<Text> {
     news += @new_endings(line)
   }
 
-  news
+  for id in line.latecomers {
+    if not @introduced.add(id) { continue }
+    news.push("{label(line.roster.get(id))} was left by a late worker, so its ending counts too")
+  }
+
+  news + @new_endings(line)
 }
 
 fn Narrator.new_endings(edit self, line: Succession) -> List<Text> {

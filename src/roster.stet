@@ -59,6 +59,18 @@ pub fn Roster.orphans_of(self, parent: Id, last_look: Duration) -> List<Member> 
   })
 }
 
+// Whether it's an orphan of one that has ended. If nobody saw its parent, that's taken to be so if
+// it turned up within `margin` of that ending.
+pub fn Roster.was_left_by(self, id: Id, parent: Id, margin: Duration) -> Bool {
+  orphan = @get(id)
+  noticed = @noticed_ending.get(parent) else return false
+  if orphan.depth > 0 { return false }
+  match orphan.parent {
+    some(last) => last == parent or @was_collected_below(last, parent, since: noticed)
+    none => noticed - margin <= @first_seen[id] <= noticed + margin
+  }
+}
+
 fn Roster.was_collected_below(self, id: Id, elder: Id, since: Duration) -> Bool {
   noticed = @noticed_ending.get(id) else return false
   noticed >= since and @get(id).elder == elder

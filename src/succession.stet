@@ -34,7 +34,7 @@ pub data Stage {
   role: Role,
   began: Duration,
   awaited: List<Id>,
-  // Those that became latecomers as it began.
+  // Those that became latecomers in it.
   latecomers: List<Id> = [],
 }
 
@@ -60,7 +60,8 @@ pub type Succession {
   pub readonly past_stages: List<Stage> = [],
   // The programs that answer for the work. A go-between comes after those that took its place.
   pub readonly answerable: List<Id> = [],
-  // Those that lost by age alone. Their endings count too, even if their turn never comes.
+  // Those that lost by age alone, and their successors that ended before anyone weighed them. Their
+  // endings count too, even if their turn never comes.
   pub readonly latecomers: List<Id> = [],
   // For each process that took the place of a go-between, that go-between.
   pub readonly replaced: Map<Id, Id> = Map(),
@@ -294,6 +295,7 @@ fn Succession.react(edit self, now: Duration) {
   }
 
   @pass_over_debris()
+  @list_early_successors()
   @reconsider(now)
 }
 
