@@ -469,6 +469,20 @@ test "a go-between's child takes its place in a tie at once, and misses no signa
   expect story.see([ended(top(4), :exited(7))]) == :exited(7)
 }
 
+test "a go-between's child that has had the signal only gets it again if the wrapper did" {
+  is_repeated = each(true, false)
+  var story = Story.new(with_pid_file)
+  parent = below(top(2), 3)
+  story.expect_awaited([ended(launcher), top(2), parent, below(parent, 4, named)], [4])
+  expect story.send([:term]) == "term>4"
+  story.write_pid_file(2)
+  story.expect_awaited([ended(top(2)), top(3), below(top(3), 4)], [3])
+  if is_repeated { story.line.receive(:term) }
+  expect story.send() == "term>3"
+  story.expect_awaited([ended(top(3), :killed(15)), top(4)], [4])
+  expect story.send() == if is_repeated { "term>4" } else { "" }
+}
+
 test "one of a tie can still hand over when the other turns out to be a go-between" {
   var story = Story.new()
   story.expect_awaited(
