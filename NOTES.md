@@ -48,7 +48,7 @@ Signals:
 - The launch shares the wrapper's process group, so that it can use the terminal. A signal to the whole group, such as Ctrl-C, can therefore reach the program twice.
 
 Go-betweens:
-- Its children take its place without a settling time, and rank as it did in a tie. They also get any signals that it was sent after the one that killed it.
+- Its children take its place without a settling time, and rank as it did in a tie. They also get any signals that it was sent after the one that killed it, but not one that they've already had.
 - One that catches the signal, and then dies of it all the same, is still a go-between.
 - If only its parent sees how it ends, it's taken to have died of a signal that it wasn't catching, ignoring or blocking when that was sent. This can't be told for a real-time signal. Its own status stays unknown, so that's the result unless a child fails.
 - A process that's orphaned between the last look and its death counts as its child, unless it's known to come from elsewhere.

@@ -101,7 +101,7 @@ Which of several failures is given, and when a success is turned into unknown, a
 **Signals** (src/relay.stet, src/go_betweens.stet, src/watch.stet)
 - Signals go only to awaited processes that are running, and are held while there are none. Each of those is sent a held signal as many times as the wrapper got it.
 - After SIGTERM, each later awaited process that hasn't been sent one is sent it once.
-- If a forwarded signal kills a guess at the top of the process tree, each running child that it was seen to have, and has left behind, takes its place, unless that's a helper or already had a part in the succession. The child is awaited, unless a hint points elsewhere at that same look. It's sent that signal once, or if the wrapper is holding more of them, just those.
+- If a forwarded signal kills a guess at the top of the process tree, each running child that it was seen to have, and has left behind, takes its place, unless that's a helper or already had a part in the succession. The child is awaited, unless a hint points elsewhere at that same look. Unless it has been sent that signal before, it's sent it once, or if the wrapper is holding more of them, just those.
 - Nobody takes the place of a process that was seen to exit.
 
 Telling that a signal killed a process whose status nobody saw, go-betweens further down the tree, children that nobody saw start, go-betweens that die together, that a hint rules a go-between out, the order of signals, and catching them in the first place are only tested.

@@ -21,6 +21,8 @@ pub type Relay {
   pub readonly is_stopping: Bool = false,
   // What each process has been sent, in order, with only the latest of each kind.
   sent: Map<Id, List<Forwarded>> = Map(),
+  // The last look before the latest signal of each kind came.
+  received_after: Map<SignalKind, Duration> = Map(),
   // What's owed to those that have just taken the place of a go-between.
   passed_on: Map<Id, Set<SignalKind>> = Map(),
   // For each process that has been sent a signal that it can't survive, the first of those.
@@ -46,16 +48,23 @@ pub spec fn Relay.has_only_passed_on_since(self, earlier: Relay) -> Bool {
 pub spec fn Relay.times_due(self, to: Id, kind: SignalKind) -> Int {
   if @held.has(kind) { return @held.count_of(kind) }
   has_missed_stop = kind is :term and @is_stopping and not @was_sent(to, :term)
-  if @was_passed_on(to, kind) or has_missed_stop { 1 } else { 0 }
+  is_owed = @was_passed_on(to, kind) and not @has_had_latest(to, kind)
+  if is_owed or has_missed_stop { 1 } else { 0 }
 }
 
 pub fn Relay.receive(edit self, kind: SignalKind) {
   claim @held == if is_forwarded(kind) { old @held + [kind] } else { old @held }
   claim @is_stopping == (old @is_stopping or kind is :term)
-  claim identical(self, Relay { ..old self, held: @held, is_stopping: @is_stopping })
+  claim identical(self, Relay {
+    ..old self,
+    held: @held,
+    is_stopping: @is_stopping,
+    received_after: @received_after,
+  })
 
   if is_forwarded(kind) { @held.push(kind) }
   if kind is :term { @is_stopping = true }
+  @received_after[kind] = @last_look
 }
 
 // Call this just before `deliveries`. A later look won't do, since a process that has caught a
@@ -177,9 +186,14 @@ fn addressed(kinds: [SignalKind], id: Id) -> List<Delivery> {
 fn Relay.owed_to(self, id: Id) -> List<SignalKind> {
   claim every kind: SignalKind { result.count_of(kind) == @times_due(id, kind) }
 
-  passed_on = @passed_on.get(id)?.keys() else []
+  inherited = @passed_on.get(id)?.keys() else []
   prove every kind: SignalKind {
-    passed_on.count_of(kind) == if @was_passed_on(id, kind) { 1 } else { 0 }
+    inherited.count_of(kind) == if @was_passed_on(id, kind) { 1 } else { 0 }
+  }
+
+  passed_on = inherited.filter(kind => not @has_had_latest(id, kind))
+  prove every kind: SignalKind {
+    passed_on.count_of(kind) == if @has_had_latest(id, kind) { 0 } else { inherited.count_of(kind) }
   }
 
   owed = passed_on.filter(kind => not @held.has(kind)) + @held
@@ -190,6 +204,14 @@ fn Relay.owed_to(self, id: Id) -> List<SignalKind> {
 
   missed_stop = @is_stopping and not @has_told_to_stop(id) and not owed.has(:term)
   if missed_stop { owed + [SignalKind.term] } else { owed }
+}
+
+// A go-between's child may have been awaited before, and had the signal then.
+fn Relay.has_had_latest(self, id: Id, kind: SignalKind) -> Bool {
+  claim not result or @was_sent(id, kind)
+
+  came_after = @received_after.get(kind) else return false
+  (@sent.get(id) else []).any(each => each.kind == kind and each.last_look > came_after)
 }
 
 pub fn Relay.has_told_to_stop(self, id: Id) -> Bool {
