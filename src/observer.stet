@@ -31,8 +31,8 @@ pub fn Observer.new(launched: Launch, names: Names, pid_sources: [PidSource]) ->
   }
 }
 
-// A busy server has many open files, so those are only read when there's a choice to make.
-pub fn Observer.survey(edit self, edit launched: Launch, reads_open_files: Bool) -> Survey {
+// A busy server has many open files, so those are only read while `is_choosing`.
+pub fn Observer.survey(edit self, edit launched: Launch, is_choosing: Bool) -> Survey {
   claim if succeeds {
     any Family.trace returned kin {
       result.members.all(each => kin.any(found => found.stat.id == each.id))
@@ -49,7 +49,7 @@ pub fn Observer.survey(edit self, edit launched: Launch, reads_open_files: Bool)
   }
 
   // When there's a choice to make, no stranger is left out on the word of an earlier search.
-  claim if succeeds and reads_open_files {
+  claim if succeeds and is_choosing {
     any Family.unproven returned strangers {
       every each in strangers { Tokens.found_on(pid: each.id.pid) called }
     }
@@ -74,7 +74,7 @@ pub fn Observer.survey(edit self, edit launched: Launch, reads_open_files: Bool)
   launched.tokens.check_pipe()
 
   // A process can be handed the pipe at any time.
-  if reads_open_files { @searched.clear() }
+  if is_choosing { @searched.clear() }
   relatives = @find_kin(table, launched.tokens)
   var collected = Map<Pid, Ending>()
   for pid in ended {
@@ -86,7 +86,7 @@ pub fn Observer.survey(edit self, edit launched: Launch, reads_open_files: Bool)
   }
 
   var members = relatives.map(each => @describe(each, collected))
-  if reads_open_files and members.any(each => each.is_running()) {
+  if is_choosing and members.any(each => each.is_running()) {
     listeners = procfs.listeners()
     for edit each in members { add_open_files(edit each, listeners) }
   }

@@ -74,7 +74,7 @@ pub fn follow(
   loop {
     invariant every id, _ in line.roster.members { was_traced(id) }
 
-    survey = lookout.survey(edit launched, reads_open_files: is_unsettled)
+    survey = lookout.survey(edit launched, is_choosing: is_unsettled)
 
     // A signal to the whole group may have come during the survey, and killed a go-between.
     was_interrupted = receive(signals, edit line, patience: 0s)
