@@ -1,8 +1,12 @@
 # Notes
 
 ## Open questions about the spec
+- **Should a cancelled launcher count as a go-between?** It doesn't, since its status never speaks for the work. If SIGTERM kills the launcher of `sh -c './step1; ./step2'` and step1 then exits with 0, the result is 0, though step2 never ran. If SIGHUP kills it, step1 is awaited but doesn't get the signal. Rule 7 would give 143 and 129, and pass SIGHUP on, but also to a daemon that the launcher had finished starting.
+- **Should the failure of an orphan that was never a candidate count?** It only does if it comes within the settling time of a choice, or the orphan succeeded a late worker. So `(sleep 1; setsid -f ./job; sleep 2; true) &` gives 0 if the job crashes at once. So does `(./job & sleep 3; ./job &) &` with `--name job`, if the second fails before the first ends. Counting them would also count every stray process that a service sheds.
+- **Should success wait for every pid file?** It doesn't. If the holder of one succeeds before another is written, the result is 0, and the report says that the other was never written and lists what's left running. It could be unknown, as with a `--name` that never matches, or the wait could go on.
+- **Should a signal be kept for one of a tie that's in the middle of a handover?** Only SIGTERM is. Any other goes at once to those that are running, and the successor misses it, though it's awaited. Holding it would delay it for them all.
 - **Should cancelling reach a worker that lost by age?** It doesn't, since the answer on age stands. While the older one is awaited, signals go only to that. If it then stops or fails, the younger is reported as left running, and has no part in the result.
-- **Can the launcher or a supervisor be a go-between?** Neither is a program. The launcher can't: what it leaves is weighed and awaited as usual, and only SIGTERM is repeated to that. A supervisor can, unless a hint pointed to the program, or else cancelling would leave a restart running. Its children then stand in as supervisors, so their status isn't used.
+- **Can a supervisor be a go-between?** It isn't a program, but it can, unless a hint pointed to the program, or else cancelling would leave a restart running. Its children then stand in as supervisors, so their status isn't used.
 
 ## Rules that must always hold
 1. I'm never told that the work is over while the program that was picked is still running.
@@ -33,6 +37,7 @@ Pid files:
 Handovers and the result:
 - The result of a tie is the failure of the oldest that failed, or else unknown if any is unknown, or else success.
 - A program that failed has no successor, unless it was a go-between, a pid file names one, or it was a guess and a process has the expected name.
+- Nor does a child that it was seen to have become the successor of another in its tie.
 - A helper, or a rival that lost by more than age, doesn't become a successor by outliving the program. But if the winner had already ended when it was picked, a younger rival may be its child, and is followed.
 - A candidate that has lost by age alone goes on counting, even if the older one's successor outweighs it. Only a pid file, or an expected name that another has and it lacks, rules it out. If it hands over before its turn, what it leaves is weighed when the older one ends. Any of that which ends first, and isn't a helper, counts as a late worker. That includes an orphan whose parent nobody saw, if it turned up within the settling time of the handover.
 - An ancestor that outlives the program is awaited as a supervisor, after any successors, since it may restart it. Its own status isn't used. A restart is followed by its pid file or its name, and then only the new run counts.
@@ -42,8 +47,8 @@ Handovers and the result:
 - Processes that are left over are reported, and never killed. Nor does the work die with the wrapper.
 
 Signals:
-- All that can be caught are forwarded, except SIGCHLD, SIGTSTP, SIGXCPU, SIGPROF and SIGVTALRM. SIGPIPE, SIGURG, SIGTTIN, SIGTTOU, SIGXFSZ, SIGABRT and the faults can't be caught here.
-- One that comes during a handover is held until the successor is picked.
+- All that can be caught are forwarded, except SIGCHLD, SIGTSTP, SIGXCPU, SIGPROF and SIGVTALRM. SIGPIPE, SIGURG, SIGTTIN, SIGTTOU, SIGXFSZ, SIGABRT and the faults can't be caught here, and nor can SIGHUP under nohup.
+- One that comes during a handover is held until the successor is picked, if nobody else is awaited.
 - SIGTERM is repeated to each later successor. Once a program has been sent it, only a pid file or the expected name makes its ending a handover.
 - The launch shares the wrapper's process group, so that it can use the terminal. A signal to the whole group, such as Ctrl-C, can therefore reach the program twice.
 

@@ -73,11 +73,10 @@ The proofs start from what was read in /proc and the pid files, so "running" mea
 
 **Who belongs** (src/family.stet, src/watch.stet)
 - A process is counted in the launch only with evidence for it or an ancestor: that's the launcher, or was counted at the last look, or was adopted by a wrapper with no earlier children, or was found with the marker or the pipe. The wrapper and anything older than the launcher are never counted. Any other with such evidence of its own always is.
-- While a choice is being made, every process that could belong and has no other evidence of its own is searched afresh for the marker and the pipe.
 - No signal is sent to a process that hasn't been counted.
 - A pid file's holder only ever changes to a process that has the number in the file, and has been counted.
 
-Finding every descendant, recognizing the marker and the pipe, and accepting a good pid file are only tested.
+Finding every descendant, searching the right processes for the marker and the pipe, recognizing those, and accepting a good pid file are only tested.
 
 **Waiting** (src/succession.stet, src/election.stet, src/weighing.stet)
 - The wait goes on exactly while an awaited process is running, or has ended and its successors are yet to be looked for.
@@ -87,7 +86,7 @@ Finding every descendant, recognizing the marker and the pipe, and accepting a g
 - Nor does it end while the topmost ancestor that a program answering for the work was last seen to have is running. That's its supervisor.
 - When the pid files name others, each of those that's running is awaited. That can be put off only while the launcher is awaited, or after SIGTERM.
 
-Who has been passed over, and so isn't in line, is only tested. So are following a supervisor's restarts, point 7, that a late name does overturn a guess, and that a successor is looked for on time.
+Who has been passed over, and so isn't in line, is only tested. So are keeping one pid file's successors when another changes, following a supervisor's restarts, point 7, that a late name does overturn a guess, and that a successor is looked for on time.
 
 **The result** (src/succession.stet, src/roster.stet, src/observer.stet)
 - A status is only recorded if the wrapper collected it for that process's number. A process that vanishes without one has an unknown ending.
@@ -96,7 +95,7 @@ Who has been passed over, and so isn't in line, is only tested. So are following
 - A program's failure or unknown ending goes on counting until a hint points to another program. If a hint pointed to the one that failed, that takes a change in the pid files.
 - A late worker stays on the list until the pid files name a new holder, or an awaited process has the expected name and it hasn't.
 
-Which of several failures is given, and when a success is turned into unknown, are only tested.
+Finding a late worker's successors, which of several failures is given, and when a success is turned into unknown, are only tested.
 
 **Signals** (src/relay.stet, src/go_betweens.stet, src/watch.stet)
 - Signals go only to awaited processes that are running, and are held while there are none. Each of those is sent a held signal as many times as the wrapper got it.
@@ -107,4 +106,4 @@ Which of several failures is given, and when a success is turned into unknown, a
 Telling that a signal killed a process whose status nobody saw, go-betweens further down the tree, children that nobody saw start, go-betweens that die together, that a hint rules a go-between out, the order of signals, and catching them in the first place are only tested.
 
 ## What's tested
-Everything else is only tested too: reading /proc and pid files, names and open files, starting the launcher, and the reports. src/succession.tests plays generated launches, cancellations, hidden processes and staggered workers, and the scripts in test/ use real processes. They need Python 3 and Perl.
+Everything else is only tested too: reading /proc and pid files, names and open files, starting the launcher, the reports, and that a full standard error holds nothing up. src/succession.tests plays generated launches, cancellations, hidden processes, several pid files and staggered workers, and the scripts in test/ use real processes. They need Python 3 and Perl.
