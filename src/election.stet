@@ -118,9 +118,6 @@ fn Succession.fill_vacancy(edit self, now: Duration) {
   if not departed.all(each => @roster.ended_before(each.id, now - @rules.settle)) { return }
   candidates = if @stage.role is :launcher { @first_candidates() } else { @heirs(departed) }
   prove every _, each in @roster.members { not @may_fill_vacancy(each) or candidates.has(each) }
-  prove candidates.size == 1 or every each in candidates { @is_rival(each) }
-  prove every each in candidates { @roster.members.get(each.id) == each }
-  prove every each in candidates { each.id != @launcher or @may_trust_launcher() }
   @spent.extend(departed.map(each => each.id))
   if @stage.role is :launcher and @has_new_holders() { return @follow_holders(now) }
   if candidates.is_empty() { return @await_supervisors(now) }

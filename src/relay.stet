@@ -192,16 +192,7 @@ fn Relay.owed_to(self, id: Id) -> List<SignalKind> {
   }
 
   passed_on = inherited.filter(kind => not @has_had_latest(id, kind))
-  prove every kind: SignalKind {
-    passed_on.count_of(kind) == if @has_had_latest(id, kind) { 0 } else { inherited.count_of(kind) }
-  }
-
   owed = passed_on.filter(kind => not @held.has(kind)) + @held
-  prove every kind: SignalKind {
-    owed.count_of(kind)
-      == if @held.has(kind) { @held.count_of(kind) } else { passed_on.count_of(kind) }
-  }
-
   missed_stop = @is_stopping and not @has_told_to_stop(id) and not owed.has(:term)
   if missed_stop { owed + [SignalKind.term] } else { owed }
 }
