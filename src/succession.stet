@@ -214,6 +214,11 @@ pub fn Succession.advance(edit self, survey: Survey) -> Ending? {
     prove @is_named(id) == reacted.is_named(id)
   }
 
+  // Without this step, the claim about supervisors needs a long search.
+  prove if not @is_waiting() and any id in @stage.awaited { not (old @spent).has(id) } {
+    reacted.is_unsettled()
+  }
+
   proof passing_outlasts(old self, surveyed, reacted, self)
   prove every id, each in @roster.members {
     if (old @roster).is_running(id) and (old self).is_go_between(each) {
