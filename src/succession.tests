@@ -427,6 +427,14 @@ test "a process that a pid file named, and that was never seen, casts doubt on a
   expect story.line.doubt() == :missed_program
 }
 
+test "so does a pid file that's never written, though a failure stands" {
+  code: u8 = each(0, 4)
+  var story = Story.new(with_pid_file)
+  story.expect_awaited([ended(launcher), top(2)], [2])
+  outcome = story.see([ended(top(2), :exited(code))])
+  expect outcome == if code == 0 { :unknown } else { :exited(code) }
+}
+
 test "a helper's success doesn't stand in for a program that was missed" {
   helper = Signs { is_helper: true }
   var script = Story.new(), agent = Story.new()

@@ -71,5 +71,19 @@ class PidFiles(Scene):
         self.release("a")
         self.expect_exit(7)
 
+    def test_a_service_that_crashes_before_writing_its_file(self):
+        self.launch("./job a 0 & echo $! > a.pid; ./job b 4 &", "-p", "a.pid", "-p", "b.pid")
+        self.expect_awaited("a")
+        self.release("b")
+        self.release("a")
+        self.expect_exit(UNKNOWN)
+        self.assertRegex(self.read("log"), r"result: exit status unknown \(.* b\.pid\)")
+
+    def test_one_that_is_still_starting_is_not_awaited(self):
+        self.launch("./job a 0 & echo $! > a.pid; ./job b 0 &", "-p", "a.pid", "-p", "b.pid")
+        self.release("a")
+        self.expect_exit(UNKNOWN)
+        self.expect_log(f"left running: job[{self.pid('b')}]")
+
 
 unittest.main(failfast=True)
