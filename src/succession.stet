@@ -129,6 +129,11 @@ pub fn Succession.advance(edit self, survey: Survey) -> Ending? {
     every id in @latecomers { @roster.get(id).ending is none | some(:exited(0)) }
   }
 
+  // It's never a success unless each pid file has named a process of the launch.
+  claim if result is some(:exited(0)) {
+    every file in @pid_files { file.holder is some(id) and @roster.members.has(id) }
+  }
+
   // A program is awaited for as long as it runs, and only a hint ends the wait for anyone early.
   claim @awaits_its_programs()
   claim every id in old @stage.awaited {
