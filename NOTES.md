@@ -3,7 +3,6 @@
 ## Open questions about the spec
 - **Should a cancelled launcher count as a go-between?** It doesn't, since its status never speaks for the work. If SIGTERM kills the launcher of `sh -c './step1; ./step2'` and step1 then exits with 0, the result is 0, though step2 never ran. If SIGHUP kills it, step1 is awaited but doesn't get the signal. Rule 7 would give 143 and 129, and pass SIGHUP on, but also to a daemon that the launcher had finished starting.
 - **Should the failure of an orphan that was never a candidate count?** It only does if it comes within the settling time of a choice, or the orphan succeeded a late worker. So `(sleep 1; setsid -f ./job; sleep 2; true) &` gives 0 if the job crashes at once. So does `(./job & sleep 3; ./job &) &` with `--name job`, if the second fails before the first ends. Counting them would also count every stray process that a service sheds.
-- **Should success wait for every pid file?** It doesn't. If the holder of one succeeds before another is written, the result is 0, and the report says that the other was never written and lists what's left running. It could be unknown, as with a `--name` that never matches, or the wait could go on.
 - **Should a signal be kept for one of a tie that's in the middle of a handover?** Only SIGTERM is. Any other goes at once to those that are running, and the successor misses it, though it's awaited. Holding it would delay it for them all.
 - **Should cancelling reach a worker that lost by age?** It doesn't, since the answer on age stands. While the older one is awaited, signals go only to that. If it then stops or fails, the younger is reported as left running, and has no part in the result.
 - **Can a supervisor be a go-between?** It isn't a program, but it can, unless a hint pointed to the program, or else cancelling would leave a restart running. Its children then stand in as supervisors, so their status isn't used.
@@ -17,6 +16,7 @@
 6. When the program hands over to another, the waiting and the signals follow.
 7. If my signal kills only a go-between, the job beneath it gets that signal, and I'm not told that the work is over while that job runs.
 8. I'm never told that the work succeeded when a worker that lost by age alone was seen to fail.
+9. I'm never told that the work succeeded unless each of my pid files named a process of my launch.
 
 ## Other rules
 Picking the program:

@@ -56,6 +56,8 @@ A program can exit with those codes too. The report tells them apart.
 
 **Handovers.** When the program ends without a failure, what it leaves behind is weighed in the same way. A rewritten pid file is a handover too.
 
+**Pid files.** If one of them never names a process of the launch, because it's missing, empty, stale or refused, a success becomes unknown. A failure stands, and the wait gets no longer. The reason names the file, as does `pid_files` in the JSON report's `result`.
+
 **Late workers.** A candidate that lost by age alone is part of the work, even if it ends before the older one. Its ending counts as in a tie: the result is the failure of the oldest that failed, or else unknown if any is unknown, or else success. Its failure doesn't cut short the wait for the older one. The JSON report lists it under its stage's `latecomers`, along with any successor of its own that ends before its turn.
 
 **Go-betweens.** In `(./job; true) &`, the subshell is taken for the program. If a forwarded signal kills such a program, its children that aren't helpers take its place: they get that signal once and are awaited, and so on down. The result is the failure of the oldest of them that fails, or else the go-between's death. So after SIGTERM, a job that exits with 7 gives 7, and one that exits with 0 gives 143. In the JSON report, each has a `replaces_pid`.
@@ -91,11 +93,12 @@ Who has been passed over, and so isn't in line, is only tested. So are keeping o
 **The result** (src/succession.stet, src/roster.stet, src/observer.stet)
 - A status is only recorded if the wrapper collected it for that process's number. A process that vanishes without one has an unknown ending.
 - A result that isn't unknown is the recorded ending of one of the programs that answer for the work, or of a late worker. It's a success only if all of those programs, and every late worker that has ended, exited with 0. If any of them is recorded as having failed, it's a failure. Only a success gives exit code 0.
+- It's a success only if each pid file has named a process of the launch.
 - The launcher's status only comes to count if a hint points to it, or if there are no hints, it collected no child, and no other candidate was seen.
 - A program's failure or unknown ending goes on counting until a hint points to another program. If a hint pointed to the one that failed, that takes a change in the pid files.
 - A late worker stays on the list until the pid files name a new holder, or an awaited process has the expected name and it hasn't.
 
-Finding a late worker's successors, which of several failures is given, and when a success is turned into unknown, are only tested.
+Finding a late worker's successors, which of several failures is given, and when else a success is turned into unknown, are only tested.
 
 **Signals** (src/relay.stet, src/go_betweens.stet, src/watch.stet)
 - Signals go only to awaited processes that are running, and are held while there are none. Each of those is sent a held signal as many times as the wrapper got it.

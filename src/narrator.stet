@@ -86,7 +86,9 @@ fn objection(file: PidFile) -> Text? {
 
 pub fn closing(line: Succession, outcome: Ending) -> List<Text> {
   leftovers = line.roster.running().map(each => "left running: {label(each)}")
-  why = if line.doubt() is some(doubt) { " ({doubt.description})" } else { "" }
+  files = line.doubted_files().map(name => printf.replace_control_chars(name))
+  see = if files.is_empty() { "" } else { "; see {files.join(", ")}" }
+  why = if line.doubt() is some(doubt) { " ({doubt.description}{see})" } else { "" }
   unwritten = line.pid_files
     .filter(file => file.verdict is :unwritten)
     .map(file => "{printf.replace_control_chars(file.name)} was never written")

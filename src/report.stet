@@ -24,7 +24,15 @@ data StageEntry {
 }
 
 data ProcessEntry { pid: Int, name: Text, evidence: Text, replaces_pid: Int?, ending: EndingEntry? }
-data EndingEntry { status: Text, code: Int? = none, signal: Int? = none, why: Text? = none }
+
+data EndingEntry {
+  status: Text,
+  code: Int? = none,
+  signal: Int? = none,
+  why: Text? = none,
+  pid_files: List<Text>? = none,
+}
+
 data PidFileEntry { file: Text, verdict: Text, accepted_pid: Int? }
 
 pub fn before_launch() -> Text { json.encode(Report {}) + "\n" }
@@ -41,7 +49,12 @@ pub fn render(line: Succession, outcome: Ending?) -> Text {
 
   if outcome is some(how) {
     report.left_running = line.roster.running().map(each => process_entry(line, each))
-    report.result = EndingEntry { ..ending_entry(how), why: line.doubt()?.name }
+    files = line.doubted_files()
+    report.result = EndingEntry {
+      ..ending_entry(how),
+      why: line.doubt()?.name,
+      pid_files: if files.is_empty() { none } else { files },
+    }
   }
 
   json.encode(report) + "\n"

@@ -45,6 +45,7 @@ pub table Doubt  | description: Str {
   no_program     | "no real program was found, and the launcher's status doesn't speak for one"
   unobserved     | "only the parent of the real program could see it"
   missed_program | "a pid file named a process that ended unseen"
+  no_holder      | "a pid file never named a process of the launch"
   name_not_found | "no process had the expected name"
 }
 
@@ -397,6 +398,10 @@ fn Succession.conclusion(self) -> Ending? {
     every id in @latecomers { @roster.get(id).ending is none | some(:exited(0)) }
   }
 
+  claim if result is some(:exited(0)) {
+    every file in @pid_files { file.holder is not none }
+  }
+
   if not @incumbents().is_empty() or @is_unsettled() { return none }
   if @doubt() is none { @combined_ending() } else { :unknown }
 }
@@ -428,9 +433,18 @@ pub fn Succession.doubt(self) -> Doubt? {
   match @combined_ending() {
     :unknown => :unobserved
     :exited(0) if @pid_files.any(file => file.verdict is :never_seen(_)) => :missed_program
+    :exited(0) if @pid_files.any(file => file.holder is none) => :no_holder
     :exited(0) if @rules.expects_name and @identified.is_empty() => :name_not_found
     else => none
   }
+}
+
+// The names of the pid files that the doubt is about.
+pub fn Succession.doubted_files(self) -> List<Text> {
+  if @doubt() is not some(:missed_program | :no_holder) { return [] }
+  @pid_files
+    .filter(file => file.holder is none or file.verdict is :never_seen(_))
+    .map(file => copy file.name)
 }
 
 // A process that /proc hides is taken to have ended, but it may be seen running again.

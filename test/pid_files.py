@@ -81,6 +81,7 @@ class PidFiles(Scene):
 
     def test_one_that_is_still_starting_is_not_awaited(self):
         self.launch("./job a 0 & echo $! > a.pid; ./job b 0 &", "-p", "a.pid", "-p", "b.pid")
+        self.expect_awaited("a")
         self.release("a")
         self.expect_exit(UNKNOWN)
         self.expect_log(f"left running: job[{self.pid('b')}]")

@@ -71,6 +71,18 @@ class Report(Scene):
         self.expect_exit(UNKNOWN)
         self.assertEqual(self.report()["result"], {"status": "unknown", "why": "no_program"})
 
+    def test_the_reason_names_each_pid_file_that_named_nobody(self):
+        self.write("stale", "1\n")
+        files = ["absent", "empty", "stale", "stranger"]
+        self.launch("touch empty; echo 1 > stranger; ./job a 0 & echo $! > good",
+                    "--report", "report", *[f"--pid-file={name}" for name in ["good", *files]])
+        self.expect_awaited("a")
+        self.release("a")
+        self.expect_exit(UNKNOWN)
+        self.expect_log("a process of the launch; see absent, empty, stale, stranger)")
+        self.assertEqual(self.report()["result"],
+                         {"status": "unknown", "why": "no_holder", "pid_files": files})
+
     def test_nothing_runs_if_it_cannot_be_written(self):
         self.launch("echo yes > ran", "--report", "absent/report")
         self.expect_exit(125)
