@@ -216,6 +216,17 @@ test "a latecomer has no turn if the older failed or was told to stop" {
   expect story.see([ended(top(2), how), late]) == how
 }
 
+test "a latecomer gets a signal before its turn, and is then awaited however the older ends" {
+  older: u8 = each(0, 2)
+  var story = Story.new()
+  late = top(3, start_ticks: 900)
+  story.expect_awaited([ended(launcher), top(2), late], [2])
+  expect story.send([:term]) == "term>2 term>3"
+  story.expect_awaited([ended(top(2), :exited(older)), late], [3])
+  expect story.send() == ""
+  expect story.see([ended(late, :exited(7))]) == :exited(if older == 0 { u8(7) } else { older })
+}
+
 test "a hint that turns up later rules a latecomer out" {
   rules = each(with_name, with_pid_file)
   var story = Story.new(rules)

@@ -6,12 +6,7 @@ import time
 import unittest
 from pathlib import Path
 
-from harness import JOB, UNKNOWN, Scene
-
-# Like a job, but it survives these signals, and notes each in TAG.got.
-SURVIVOR = JOB.replace(
-    'append("$tag.up"',
-    '$SIG{$_} = sub { append("$tag.got", $_[0]) } for qw(TERM USR1 USR2);\nappend("$tag.up"')
+from harness import SURVIVOR, UNKNOWN, Scene
 
 # It listens, so it's picked over a shell above it. Given a signal's name, it exits cleanly on that.
 SERVER = """#!/usr/bin/perl
@@ -31,11 +26,8 @@ class GoBetweens(Scene):
         self.expect_log("waiting for")
         self.wrapper.send_signal(kind)
 
-    def expect_signals(self, *names):
-        self.until(lambda: self.read("a.got").split() == list(names))
-
     def finish(self, code, *signals):
-        self.expect_signals(*signals)
+        self.expect_got("a", *signals)
         self.expect_still_waiting()
         self.release("a")
         self.expect_exit(code)
@@ -60,7 +52,7 @@ class GoBetweens(Scene):
 
     def test_later_signals_reach_the_job(self):
         self.cancel("flock -o k ./job a 0 &", signal.SIGUSR1)
-        self.expect_signals("USR1")
+        self.expect_got("a", "USR1")
         self.wrapper.send_signal(signal.SIGUSR2)
         self.finish(128 + signal.SIGUSR1, "USR1", "USR2")
 

@@ -21,6 +21,11 @@ for (1..3000) { last if -e "$tag.go" or not -e "running"; select(undef, undef, u
 exit $code;
 """
 
+# Like a job, but it survives these signals, and notes each in TAG.got.
+SURVIVOR = JOB.replace(
+    'append("$tag.up"',
+    '$SIG{$_} = sub { append("$tag.got", $_[0]) } for qw(TERM USR1 USR2);\nappend("$tag.up"')
+
 
 class Scene(unittest.TestCase):
     def setUp(self):
@@ -76,6 +81,9 @@ class Scene(unittest.TestCase):
     def expect_awaited(self, tag, why=""):
         pattern = rf"waiting for [^ ]*\[{self.pid(tag)}\]: {why}"
         self.until(lambda: re.search(pattern, self.read("log")))
+
+    def expect_got(self, tag, *signals):
+        self.until(lambda: self.read(tag + ".got").split() == list(signals))
 
     def expect_still_waiting(self):
         time.sleep(1.5)

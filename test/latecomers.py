@@ -2,7 +2,7 @@
 """Workers that start so late that they lose by age."""
 import unittest
 
-from harness import Scene
+from harness import SURVIVOR, Scene
 
 
 class Latecomers(Scene):
@@ -37,6 +37,17 @@ class Latecomers(Scene):
         self.expect_exit(3)
         self.expect_log(f"job[{self.pid('late')}] ended: exit code 3")
         self.assertIn(f'"pid":{self.pid("late")},', self.read("report"))
+
+    def test_a_cancel_reaches_the_job_beneath_one(self):
+        self.program("survivor", SURVIVOR)
+        self.launch("./job first 0 & sleep 2.5; (./survivor late 7; true) &")
+        self.expect_awaited("first")
+        self.pid("late")
+        self.wrapper.terminate()
+        self.expect_still_waiting()
+        self.release("late")
+        self.expect_exit(143)
+        self.expect_got("late", "TERM")
 
 
 unittest.main(failfast=True)
