@@ -1055,3 +1055,122 @@ test "a late worker's last successor speaks for it, whenever the older one ends"
 
   panic("it's still waiting, though every worker has ended")
 }
+
+// A launch that's looked at and sent its signals in turn, as the wrapper does it.
+type Drill {
+  story: Story,
+  world: World = World {},
+  sent: List<Delivery> = [],
+  teller: Narrator = Narrator.new(),
+  told: List<Text> = [],
+}
+
+fn Drill.start(edit self, parent: Member, signs: Signs = Signs {}) -> Member {
+  @world.fork(parent, signs, @story.now)
+  @world.running[@world.running.size - 1]
+}
+
+// Those in `mortal` die of any signal, and the rest carry on.
+fn Drill.turn(edit self, mortal: [Member] = []) -> Ending? {
+  outcome = @story.glimpse(@world.survey())
+  if outcome is none {
+    for delivery in @story.line.deliveries(@story.now) {
+      @sent.push(delivery)
+      victim = mortal.first_where(each => each.id == delivery.to) else continue
+      @world.end(victim, :killed(delivery.kind.number))
+    }
+  }
+
+  @told += @teller.news(@story.line)
+  if outcome is some(how) {
+    expect_told(@story.line, @told, report.render(@story.line, how))
+  }
+
+  outcome
+}
+
+fn Drill.expect_waiting(edit self, turns: Int, mortal: [Member] = []) {
+  for _ in 0..turns { expect @turn(mortal) is none }
+}
+
+fn Drill.hand_over(edit self, process: Member, is_seen_forking: Bool) -> Member {
+  successor = @start(process, process.signs)
+  if is_seen_forking { @expect_waiting(1) }
+  @world.exit(process, is_clean: true)
+  successor
+}
+
+fn Drill.signals_to(self, process: Member) -> List<SignalKind> {
+  @sent.filter(each => each.to == process.id).map(each => each.kind)
+}
+
+// The wait has to be over within two seconds.
+fn Drill.outcome(edit self) -> Ending {
+  for _ in 0..20 {
+    if @turn() is some(how) { return how }
+  }
+
+  panic("it's still waiting, though the work has ended")
+}
+
+// If `is_go_between`, a signal kills it, and a job beneath it does the work.
+data Shift { gap: Slot, handover: Link?, is_go_between: Bool, is_clean: Bool }
+
+test "a signal reaches each staggered worker at once, and then all of them are awaited" (
+  shifts: [Shift; 4],
+  is_stop: Bool,
+  is_to_group: Bool,
+  oldest_ended_ago: Slot?,
+) {
+  kind = if is_stop { SignalKind.term } else { SignalKind.hup }
+  var drill = Drill { story: Story.new() }, workers = List<Member>()
+  for shift in shifts {
+    drill.story.now += 1s * shift.gap
+    workers.push(drill.start(launcher))
+  }
+
+  drill.world.exit(launcher, is_clean: true)
+  drill.expect_waiting(10)
+
+  var mortal = List<Member>(), failures = List<(Id, Ending)>()
+  for at, shift in shifts {
+    if shift.handover is some(link) {
+      workers[at] = drill.hand_over(workers[at], link.is_seen_forking)
+      drill.expect_waiting(1 + link.lifetime)
+      while drill.story.line.is_unsettled() { drill.expect_waiting(1) }
+    }
+
+    rank = workers[at].id
+    is_go_between = shift.is_go_between and (at > 0 or oldest_ended_ago is none)
+    if is_go_between {
+      mortal.push(workers[at])
+      workers[at] = drill.start(workers[at])
+      drill.expect_waiting(1)
+    }
+
+    if not shift.is_clean { failures.push((rank, :exited(u8(workers[at].id.pid)))) }
+    if is_go_between { failures.push((rank, :killed(kind.number))) }
+  }
+
+  // The signal may come as late as the look that ends the oldest's settling time.
+  if oldest_ended_ago is some(turns) {
+    drill.world.exit(workers[0], shifts[0].is_clean)
+    drill.expect_waiting(2 + turns)
+  }
+
+  drill.story.line.receive(kind)
+  if is_to_group {
+    for each in mortal { drill.world.end(each, :killed(kind.number)) }
+  }
+
+  drill.expect_waiting(2, mortal)
+  expect drill.world.running.all(each => drill.signals_to(each) == [kind])
+  for at, shift in shifts {
+    if at == 0 and oldest_ended_ago is not none { continue }
+    drill.expect_waiting(10)
+    expect drill.signals_to(workers[at]) == [kind]
+    drill.world.exit(workers[at], shift.is_clean)
+  }
+
+  expect drill.outcome() == (failures.min_by(each => each.0).map(each => each.1) else :exited(0))
+}
