@@ -1,6 +1,6 @@
 // Decides who is awaited, from the launcher to the last of its successors. It's given one look at
 // the launch after another, and never touches the system itself.
-part election, go_betweens, succession_terms
+part election, go_betweens, latecomers, succession_terms
 
 import unix { SignalKind }
 import ./ending { Ending }
