@@ -4,7 +4,6 @@
 - **Should a cancelled launcher count as a go-between?** It doesn't, since its status never speaks for the work. If SIGTERM kills the launcher of `sh -c './step1; ./step2'` and step1 then exits with 0, the result is 0, though step2 never ran. If SIGHUP kills it, step1 is awaited but doesn't get the signal. Rule 7 would give 143 and 129, and pass SIGHUP on, but also to a daemon that the launcher had finished starting.
 - **Should the failure of an orphan that was never a candidate count?** It only does if it comes within the settling time of a choice, or the orphan succeeded a late worker. So `(sleep 1; setsid -f ./job; sleep 2; true) &` gives 0 if the job crashes at once. So does `(./job & sleep 3; ./job &) &` with `--name job`, if the second fails before the first ends. Counting them would also count every stray process that a service sheds.
 - **Should a signal be kept for one of a tie that's in the middle of a handover?** Only SIGTERM is. Any other goes at once to those that are running, and the successor misses it, though it's awaited. Holding it would delay it for them all.
-- **Should cancelling reach a worker that lost by age?** It doesn't, since the answer on age stands. While the older one is awaited, signals go only to that. If it then stops or fails, the younger is reported as left running, and has no part in the result.
 - **Can a supervisor be a go-between?** It isn't a program, but it can, unless a hint pointed to the program, or else cancelling would leave a restart running. Its children then stand in as supervisors, so their status isn't used.
 
 ## Rules that must always hold
@@ -17,12 +16,13 @@
 7. If my signal kills only a go-between, the job beneath it gets that signal, and I'm not told that the work is over while that job runs.
 8. I'm never told that the work succeeded when a worker that lost by age alone was seen to fail.
 9. I'm never told that the work succeeded unless each of my pid files named a process of my launch.
+10. When I cancel, every running worker whose ending counts gets my signal, and I'm not told that the work is over while it runs.
 
 ## Other rules
 Picking the program:
 - The launcher is the one awaited for as long as it runs, whatever a pid file says.
 - A launcher that leaves nothing behind is the program if a pid file or `--name` points to it, or if neither option was given and it never had a child. Otherwise the result is unknown, even if the launcher failed, since a child that it collected may have been the real program.
-- Age favors the older, by more than two seconds. The younger is still awaited afterward, unless the older failed or was told to stop.
+- Age favors the older, by more than two seconds. The younger is still awaited afterward, unless the older failed and no signal was forwarded.
 - A pid file or an expected name that turns up later overturns a guess or a tie. Open files only count when a choice is being made.
 - Linux's own name for a process stops at 15 bytes. A longer name matches on that much, unless the process's arguments spell out another.
 - Helpers alone aren't a program, unless the launcher is a helper itself or a hint points to one.
@@ -49,6 +49,7 @@ Handovers and the result:
 Signals:
 - All that can be caught are forwarded, except SIGCHLD, SIGTSTP, SIGXCPU, SIGPROF and SIGVTALRM. SIGPIPE, SIGURG, SIGTTIN, SIGTTOU, SIGXFSZ, SIGABRT and the faults can't be caught here, and nor can SIGHUP under nohup.
 - One that comes during a handover is held until the successor is picked, if nobody else is awaited.
+- Any forwarded signal, even SIGWINCH, makes a late worker awaited. If it has handed over, all that it left gets the signal without being weighed, except for helpers.
 - SIGTERM is repeated to each later successor. Once a program has been sent it, only a pid file or the expected name makes its ending a handover.
 - The launch shares the wrapper's process group, so that it can use the terminal. A signal to the whole group, such as Ctrl-C, can therefore reach the program twice.
 

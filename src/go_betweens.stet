@@ -128,10 +128,11 @@ fn Succession.await_stand_ins(edit self, now: Duration, children: [Id]) {
       and @relay.cause_of_death(id, other.ending) is none
   })
 
-  // As after any failure, whatever else is left is debris.
+  // As after any failure, whatever else is left is debris, unless a late worker left it.
   if others.is_empty() {
+    spared = Set.of(@early_successors())
     for id, each in @roster.members {
-      if each.depth == 0 { @passed_over.add(id) }
+      if each.depth == 0 and not spared.has(id) { @passed_over.add(id) }
     }
   }
 

@@ -21,20 +21,48 @@ fn Succession.list_early_successors(edit self) {
   claim @latecomers.has(@launcher) == (old @latecomers).has(@launcher)
   claim @stage.awaited == old @stage.awaited and @stage.role == old @stage.role
 
+  successors = @early_successors().filter(id => not @roster.get(id).is_running())
+  if successors.is_empty() { return }
+  @list_latecomers(successors)
+  @list_early_successors()
+}
+
+// What latecomers have left before their turn, and nobody has weighed yet.
+fn Succession.early_successors(self) -> List<Id> {
+  claim every id in result { not @on_record.has(id) }
+
   gone = @latecomers.filter(id => {
     @roster.get(id).has_stepped_aside() and not @stage.awaited.has(id) and not @spent.has(id)
   })
 
-  successors = @roster.members.keys().filter(id => {
+  @roster.members.keys().filter(id => {
     is_new = not @on_record.has(id) and not @passed_over.has(id)
-    each = @roster.get(id)
     is_new
-      and not each.is_running()
-      and not each.signs.is_helper
+      and not @roster.get(id).signs.is_helper
       and gone.any(worker => @roster.was_left_by(id, worker, margin: @rules.settle))
   })
+}
 
-  if successors.is_empty() { return }
-  @list_latecomers(successors)
-  @list_early_successors()
+// A signal doesn't wait for a latecomer's turn. From then on, it's awaited as one of a tie.
+fn Succession.call_up_latecomers(edit self, now: Duration) {
+  due = @due_a_signal(now)
+  if due.is_empty() { return }
+  others = @stage.awaited.filter(id => not @spent.has(id))
+  role = if @stage.role is :program(_) { Role.program(:signaled) } else { @stage.role }
+  @begin(Stage { role, began: now, awaited: others + due })
+  @answerable += due
+  @identified.extend(due.filter(id => @roster.get(id).signs.is_named))
+  @replace_go_betweens(now, due)
+}
+
+// The latecomers and their successors that are owed a signal, and aren't awaited yet.
+fn Succession.due_a_signal(self, now: Duration) -> List<Id> {
+  awaited = Set.of(@stage.awaited)
+  (@latecomers + @early_successors()).filter(id => {
+    each = @roster.get(id)
+    if awaited.has(id) or @roster.ended_before(id, now) { return false }
+
+    // A signal to the whole group may just have killed it, and then it may be a go-between.
+    if each.is_running() { @relay.owes(id) } else { not @relay.last_signals(each).is_empty() }
+  })
 }

@@ -183,6 +183,12 @@ fn addressed(kinds: [SignalKind], id: Id) -> List<Delivery> {
   kinds.map(kind => Delivery { to: id, kind })
 }
 
+pub fn Relay.owes(self, id: Id) -> Bool {
+  claim result == any kind: SignalKind { @times_due(id, kind) > 0 }
+
+  not @owed_to(id).is_empty()
+}
+
 fn Relay.owed_to(self, id: Id) -> List<SignalKind> {
   claim every kind: SignalKind { result.count_of(kind) == @times_due(id, kind) }
 

@@ -142,7 +142,7 @@ pub fn Succession.advance(edit self, survey: Survey) -> Ending? {
   }
 
   // The wait doesn't go on for nobody.
-  claim (result is none) == @is_waiting()
+  claim (result is none) == (@is_waiting() or not @due_a_signal(survey.now).is_empty())
 
   // It doesn't end while a successor runs, unless what came before that has failed or was stopped.
   claim every id in @stage.awaited {
@@ -239,7 +239,7 @@ pub fn Succession.advance(edit self, survey: Survey) -> Ending? {
     }
   }
 
-  @conclusion()
+  if @due_a_signal(now).is_empty() { @conclusion() } else { none }
 }
 
 fn Succession.take_in(edit self, survey: Survey) {
@@ -318,7 +318,7 @@ pub fn Succession.receive(edit self, kind: SignalKind) {
   @relay.receive(kind)
 }
 
-// The signals to send after the survey at `now`.
+// The signals to send after the survey at `now`. Call this whenever `advance` has returned none.
 pub fn Succession.deliveries(edit self, now: Duration) -> List<Delivery> {
   claim every delivery in result {
     @stage.awaited.has(delivery.to) and @roster.is_running(delivery.to)
@@ -336,6 +336,7 @@ pub fn Succession.deliveries(edit self, now: Duration) -> List<Delivery> {
   claim @relay.is_stopping == old @relay.is_stopping
   claim @relay.held == old @relay.held or @stage.awaited.any(id => @roster.is_running(id))
 
+  @call_up_latecomers(now)
   awaited = @incumbents()
   @relay.foresee_deaths(@roster.get_all(awaited))
   @relay.deliveries(awaited, now)

@@ -206,14 +206,12 @@ test "a latecomer's early ending counts, after a handover or a request to stop t
   expect story.see([ended(top(4))]) == how
 }
 
-test "a latecomer has no turn if the older failed or was told to stop" {
-  is_stopped = each(true, false)
-  how = if is_stopped { Ending.exited(0) } else { Ending.exited(2) }
+test "a latecomer has no turn if the older failed, and no signal was forwarded" {
   var story = Story.new()
   late = top(3, start_ticks: 900)
   story.expect_awaited([ended(launcher), top(2), late], [2])
-  if is_stopped { expect story.send([:term]) == "term>2" }
-  expect story.see([ended(top(2), how), late]) == how
+  expect story.send([:chld]) == ""
+  expect story.see([ended(top(2), :exited(2)), late]) == :exited(2)
 }
 
 test "a latecomer gets a signal before its turn, and is then awaited however the older ends" {
@@ -283,15 +281,16 @@ test "a latecomer beneath a shell has its turn after the older one's supervisor"
   story.expect_awaited([ended(top(2)), top(3), late], [5])
 }
 
-test "with the expected name it goes first, and after a request to stop it has no turn" {
+test "with the expected name it goes first, as it does once it's told to stop" {
   is_stopped = each(true, false)
   var story = Story.new(with_name)
   late = Member { ..below(top(3), 5, named), id: top(5, start_ticks: 900).id }
   story.expect_awaited([ended(launcher), top(2), top(3), below(top(2), 4, named), late], [4])
-  if is_stopped { expect story.send([:term]) == "term>4" }
+  if is_stopped { expect story.send([:term]) == "term>4 term>5" }
   for _ in 0..7 { expect story.glimpse([top(2), top(3), late]) is none }
-  expect story.line.stages_from(2)[0].awaited == [if is_stopped { top(2).id } else { late.id }]
-  story.expect_awaited([top(2), top(3), late], [if is_stopped { 2 } else { 5 }])
+  expect story.line.stages_from(2)[0].awaited.filter(id => id.pid != 4) == [late.id]
+  story.expect_awaited([top(2), top(3), late], [5])
+  story.expect_awaited([top(2), top(3)], [2, 3])
 }
 
 test "a latecomer that loses twice is reported once" {
@@ -358,9 +357,9 @@ test "a request to stop that comes between the older and a latecomer reaches the
   late = top(3, start_ticks: 900)
   story.expect_awaited([ended(launcher), top(2), late], [2])
   expect story.glimpse([ended(top(2)), late]) is none
-  expect story.send([:term]) == ""
+  expect story.send([:term]) == "term>3"
   story.expect_awaited([late], [3])
-  expect story.send() == "term>3"
+  expect story.send() == ""
 }
 
 test "a name that turns up late settles a tie, or overturns a guess" {

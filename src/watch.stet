@@ -79,6 +79,11 @@ pub fn follow(
     // A signal to the whole group may have come during the survey, and killed a go-between.
     was_interrupted = receive(signals, edit line, patience: 0s)
     conclusion = line.advance(survey)
+    prove every id, _ in line.roster.members { was_traced(id) }
+    deliveries = if conclusion is none { line.deliveries(survey.now) } else { [] }
+    prove every delivery in deliveries { was_traced(delivery.to) }
+    send_all(deliveries, edit errors)
+
     is_unsettled = line.is_unsettled()
     news = teller.news(line)
     tell(edit errors, wishes, news)
@@ -92,11 +97,6 @@ pub fn follow(
     if not news.is_empty() {
       save_report(wishes, line, none) catch e { errors.add("{e}") }
     }
-
-    prove every id, _ in line.roster.members { was_traced(id) }
-    deliveries = line.deliveries(survey.now)
-    prove every delivery in deliveries { was_traced(delivery.to) }
-    send_all(deliveries, edit errors)
 
     // It may have been SIGCHLD, for an ending that the survey was too early to see.
     if was_interrupted { continue }

@@ -9,6 +9,7 @@ pub table Reason | description: Str {
   no_rival       | "no other candidate"
   pid_file       | "named in a pid file"
   go_between     | "a forwarded signal killed its parent"
+  signaled       | "a late worker, and a signal came for it"
   named          | "has the expected name"
   not_a_helper   | "the others are helpers"
   listening      | "listens on a socket"
