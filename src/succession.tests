@@ -169,6 +169,16 @@ test "one of a tie can hand over while the other runs on" {
   expect story.see([ended(top(5))]) == :exited(6)
 }
 
+test "its successor gets a signal that came during that handover" {
+  var story = Story.new()
+  story.expect_awaited([ended(launcher), top(2), top(3)], [2, 3])
+  expect story.glimpse([ended(top(2)), top(3), top(4)]) is none
+  expect story.send([:hup]) == "hup>3"
+  story.expect_awaited([top(3), top(4)], [3, 4])
+  expect story.send() == "hup>4"
+  expect story.send() == ""
+}
+
 test "a crashed program's workers aren't its successors" {
   var story = Story.new()
   story.expect_awaited([ended(launcher), top(2), below(top(2), 3)], [2])

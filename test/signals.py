@@ -67,5 +67,15 @@ class Signals(Scene):
                                       "waitreal: result: killed by SIGTERM"])
         self.expect_exit(143)
 
+    def test_a_successor_in_a_tie_gets_a_signal_from_its_handover(self):
+        self.program("job", LISTENER)
+        self.launch("./job a 0 & (./job new 0 & exec ./job old 0) &")
+        self.expect_log("tie")
+        self.release("old")
+        self.expect_log(f"job[{self.pid('old')}] ended")
+        self.wrapper.send_signal(signal.SIGUSR1)
+        self.expect_got("new", "USR1")
+        self.expect_got("a", "USR1")
+
 
 unittest.main(failfast=True)
