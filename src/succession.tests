@@ -1183,3 +1183,43 @@ test "a signal reaches each staggered worker at once, and then all of them are a
 
   expect drill.outcome() == (failures.min_by(each => each.0).map(each => each.1) else :exited(0))
 }
+
+data Interruption { after: Slot, is_reload: Bool }
+
+test "each line of a tie gets each signal once and in order, whenever it hands over" (
+  lines: [Link?; 3],
+  interruptions: [Interruption; 4],
+  is_named: Bool,
+) {
+  var drill = Drill { story: Story.new(if is_named { with_name } else { no_hints }) }
+  tie = lines.map(_ => drill.start(launcher, Signs { is_named }))
+  drill.world.exit(launcher, is_clean: true)
+  drill.expect_waiting(10)
+
+  var successors = Map<Int, Member>(), received = List<SignalKind>()
+  for turn in 0..30 {
+    for at, line in lines {
+      link = line else continue
+      if turn == 3 * link.lifetime + if link.is_seen_forking { 0 } else { 1 } {
+        successors[at] = drill.start(tie[at], tie[at].signs)
+      }
+
+      if turn == 3 * link.lifetime + 1 { drill.world.exit(tie[at], is_clean: true) }
+    }
+
+    for each in interruptions.filter(each => turn == 4 * each.after) {
+      kind = if each.is_reload { SignalKind.hup } else { SignalKind.usr1 }
+      received.push(kind)
+      drill.story.line.receive(kind)
+    }
+
+    drill.expect_waiting(1)
+    for each in tie {
+      if drill.world.running.has(each) { expect drill.signals_to(each) == received }
+    }
+  }
+
+  for at, successor in successors {
+    expect drill.signals_to(tie[at]) + drill.signals_to(successor) == received
+  }
+}
