@@ -3,7 +3,6 @@
 ## Open questions about the spec
 - **Should a cancelled launcher count as a go-between?** It doesn't, since its status never speaks for the work. If SIGTERM kills the launcher of `sh -c './step1; ./step2'` and step1 then exits with 0, the result is 0, though step2 never ran. If SIGHUP kills it, step1 is awaited but doesn't get the signal. Rule 7 would give 143 and 129, and pass SIGHUP on, but also to a daemon that the launcher had finished starting.
 - **Should the failure of an orphan that was never a candidate count?** It only does if it comes within the settling time of a choice, or the orphan succeeded a late worker. So `(sleep 1; setsid -f ./job; sleep 2; true) &` gives 0 if the job crashes at once. So does `(./job & sleep 3; ./job &) &` with `--name job`, if the second fails before the first ends. Counting them would also count every stray process that a service sheds.
-- **Should a signal be kept for one of a tie that's in the middle of a handover?** Only SIGTERM is. Any other goes at once to those that are running, and the successor misses it, though it's awaited. Holding it would delay it for them all.
 - **Can a supervisor be a go-between?** It isn't a program, but it can, unless a hint pointed to the program, or else cancelling would leave a restart running. Its children then stand in as supervisors, so their status isn't used.
 
 ## Rules that must always hold
@@ -48,7 +47,7 @@ Handovers and the result:
 
 Signals:
 - All that can be caught are forwarded, except SIGCHLD, SIGTSTP, SIGXCPU, SIGPROF and SIGVTALRM. SIGPIPE, SIGURG, SIGTTIN, SIGTTOU, SIGXFSZ, SIGABRT and the faults can't be caught here, and nor can SIGHUP under nohup.
-- One that comes during a handover is held until the successor is picked, if nobody else is awaited.
+- One that comes during a handover goes at once to the rest of a tie, and to the successor when that's picked. If several are handing over, a successor whose parent nobody saw is taken to follow the one that ended nearest to when it turned up.
 - Any forwarded signal, even SIGWINCH, makes a late worker awaited. If it has handed over, all that it left gets the signal without being weighed, except for helpers.
 - SIGTERM is repeated to each later successor. Once a program has been sent it, only a pid file or the expected name makes its ending a handover.
 - The launch shares the wrapper's process group, so that it can use the terminal. A signal to the whole group, such as Ctrl-C, can therefore reach the program twice.

@@ -17,6 +17,8 @@ pub data Forwarded { kind: SignalKind, last_look: Duration }
 pub type Relay {
   // Signals wait here while there's nobody to take them, as in the middle of a handover.
   pub readonly held: List<SignalKind> = [],
+  // What went to others while each of these was handing over. It's kept for their successors.
+  missed: Map<Id, List<SignalKind>> = Map(),
   // SIGTERM asks for the work to stop, so each later successor gets one too.
   pub readonly is_stopping: Bool = false,
   // What each process has been sent, in order, with only the latest of each kind.
@@ -44,9 +46,14 @@ pub spec fn Relay.has_only_passed_on_since(self, earlier: Relay) -> Bool {
   identical(self, Relay { ..earlier, passed_on: @passed_on })
 }
 
+pub spec fn Relay.times_missed(self, id: Id, kind: SignalKind) -> Int {
+  if @missed.get(id) is some(kinds) { kinds.count_of(kind) } else { 0 }
+}
+
 // How many of that signal a process is to get, if it's awaited at the next delivery.
 pub spec fn Relay.times_due(self, to: Id, kind: SignalKind) -> Int {
-  if @held.has(kind) { return @held.count_of(kind) }
+  waiting = @times_missed(to, kind) + @held.count_of(kind)
+  if waiting > 0 { return waiting }
   has_missed_stop = kind is :term and @is_stopping and not @was_sent(to, :term)
   is_owed = @was_passed_on(to, kind) and not @has_had_latest(to, kind)
   if is_owed or has_missed_stop { 1 } else { 0 }
@@ -92,8 +99,10 @@ pub fn Relay.cause_of_death(self, id: Id, how: Ending?) -> SignalNumber? {
   }
 }
 
-// What to send after the survey at `now`, given who is being awaited.
-pub fn Relay.deliveries(edit self, awaited: [Id], now: Duration) -> List<Delivery> {
+// What to send after the survey at `now`, given who is running and awaited, and who is handing
+// over.
+pub fn Relay.deliveries(edit self, awaited: [Id], departed: [Id], now: Duration) -> List<Delivery> {
+  proved require every id in departed { not awaited.has(id) }
   claim every delivery in result { awaited.has(delivery.to) }
   claim every to in awaited {
     every kind in old @held { result.has(Delivery { to, kind }) }
@@ -119,9 +128,18 @@ pub fn Relay.deliveries(edit self, awaited: [Id], now: Duration) -> List<Deliver
     }
   }
 
+  // Nothing is lost to one that's handing over, or doubled.
+  claim every id in departed {
+    every kind: SignalKind {
+      @times_missed(id, kind) + @held.count_of(kind)
+        == (old self).times_missed(id, kind) + (old @held).count_of(kind)
+    }
+  }
+
   @last_look = now
   if awaited.is_empty() { return [] }
   due = @owed_to_all(awaited)
+  @missed = Map.of(departed, id => (id, @waiting_for(id)))
   @held.clear()
   @passed_on.clear()
   for at, delivery in due {
@@ -198,9 +216,28 @@ fn Relay.owed_to(self, id: Id) -> List<SignalKind> {
   }
 
   passed_on = inherited.filter(kind => not @has_had_latest(id, kind))
-  owed = passed_on.filter(kind => not @held.has(kind)) + @held
+  waiting = @waiting_for(id)
+  owed = passed_on.filter(kind => not waiting.has(kind)) + waiting
   missed_stop = @is_stopping and not @has_told_to_stop(id) and not owed.has(:term)
   if missed_stop { owed + [SignalKind.term] } else { owed }
+}
+
+fn Relay.waiting_for(self, id: Id) -> List<SignalKind> {
+  claim every kind: SignalKind {
+    result.count_of(kind) == @times_missed(id, kind) + @held.count_of(kind)
+  }
+
+  (@missed.get(id) else []) + @held
+}
+
+pub fn Relay.has_missed(self, id: Id) -> Bool {
+  @missed.get(id) is some(kinds) and not kinds.is_empty()
+}
+
+pub fn Relay.pass_on_missed(edit self, predecessor: Id, to: Id) {
+  claim identical(self, Relay { ..old self, missed: @missed })
+
+  @missed[to] = @missed.get(predecessor) else return
 }
 
 // A go-between's child may have been awaited before, and had the signal then.

@@ -1,7 +1,7 @@
 import ./samples { ended, top }
 
 fn Relay.send(edit self, pids: [Int]) -> Text {
-  due = @deliveries(pids.map(pid => Id { start_ticks: 0, pid }), now: 0s)
+  due = @deliveries(pids.map(pid => Id { start_ticks: 0, pid }), departed: [], now: 0s)
   due.map(delivery => "{delivery.kind}>{delivery.to.pid}").join(" ")
 }
 

@@ -71,6 +71,20 @@ pub fn Roster.was_left_by(self, id: Id, parent: Id, margin: Duration) -> Bool {
   }
 }
 
+// Which of `earlier` a process came from. If it wasn't seen to descend from one, that's taken to be
+// the one that ended nearest to when it turned up.
+pub fn Roster.origin(self, id: Id, earlier: [Id]) -> Id? {
+  var line: List<Id> = [id]
+  while @members.get(line[line.size - 1])?.parent is some(parent) and not line.has(parent) {
+    if earlier.has(parent) { return parent }
+    line.push(parent)
+  }
+
+  appeared = try line.filter_map(each => @first_seen.get(each)).min()
+  ended = earlier.filter(each => @noticed_ending.has(each))
+  ended.min_by(each => max(@noticed_ending[each] - appeared, appeared - @noticed_ending[each]))
+}
+
 fn Roster.was_collected_below(self, id: Id, elder: Id, since: Duration) -> Bool {
   noticed = @noticed_ending.get(id) else return false
   noticed >= since and @get(id).elder == elder

@@ -76,6 +76,8 @@ pub type Succession {
   passed_over: Set<Id> = Set(),
   // Who the pid files named when they were last obeyed.
   followed_holders: List<Id> = [],
+  // Who was awaited, or handing over, when signals were last sent.
+  served: List<Id> = [],
   relay: Relay = Relay.new(),
 }
   // A pid file's holder is a process that a survey has shown.
@@ -336,10 +338,25 @@ pub fn Succession.deliveries(edit self, now: Duration) -> List<Delivery> {
   claim @relay.is_stopping == old @relay.is_stopping
   claim @relay.held == old @relay.held or @stage.awaited.any(id => @roster.is_running(id))
 
+  @catch_up_successors()
   @call_up_latecomers(now)
+  @served = @stage.awaited.filter(id => not @spent.has(id))
   awaited = @incumbents()
   @relay.foresee_deaths(@roster.get_all(awaited))
-  @relay.deliveries(awaited, now)
+  @relay.deliveries(awaited, @departed().map(each => each.id), now)
+}
+
+// Those that have just been picked are owed the signals that came during the handover.
+fn Succession.catch_up_successors(edit self) {
+  if not @served.any(id => @relay.has_missed(id)) { return }
+  served = Set.of(@served)
+  late = @latecomers.filter(id => @roster.get(id).is_running())
+  for id in @stage.awaited + late {
+    if served.has(id) or @spent.has(id) or @replaced.has(id) { continue }
+    if @roster.origin(id, @served) is some(predecessor) {
+      @relay.pass_on_missed(predecessor, to: id)
+    }
+  }
 }
 
 // The stages in order, without the first `count` of them.

@@ -179,6 +179,16 @@ test "its successor gets a signal that came during that handover" {
   expect story.send() == ""
 }
 
+test "so does a successor after a double fork, or one that loses by age" {
+  var story = Story.new()
+  late = top(6, start_ticks: 900)
+  story.expect_awaited([ended(launcher), top(2), top(3), below(top(2), 4)], [2, 3])
+  expect story.glimpse([ended(top(2)), top(3), top(4), below(top(4), 5), late]) is none
+  expect story.send([:hup]) == "hup>3"
+  story.expect_awaited([top(3), ended(top(4)), top(5), late], [3, 5])
+  expect story.send() == "hup>5 hup>6"
+}
+
 test "a crashed program's workers aren't its successors" {
   var story = Story.new()
   story.expect_awaited([ended(launcher), top(2), below(top(2), 3)], [2])
