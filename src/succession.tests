@@ -634,6 +634,16 @@ test "the job of a go-between beneath a restart loop is stopped, and then the lo
   expect story.see([ended(top(2), :killed(15))]) == :unknown
 }
 
+test "a signal that kills the launcher reaches its child, and the result is no success" {
+  kind = each(SignalKind.term, :hup)
+  var story = Story.new()
+  story.expect_awaited([launcher, below(launcher, 2)], [1])
+  expect story.send([kind]) == "{kind}>1"
+  story.expect_awaited([ended(launcher, :killed(kind.number)), top(2)], [2])
+  expect story.send() == "{kind}>2"
+  expect story.see([ended(top(2))]) == :killed(kind.number)
+}
+
 type Slot = Int where 0 <= it <= 4
 
 type Happening =

@@ -1,0 +1,33 @@
+#!/usr/bin/env python3
+"""A forwarded signal that kills the launcher."""
+import signal
+import unittest
+
+from harness import SURVIVOR, Scene
+
+
+class Cancelling(Scene):
+    def cancel(self, script, tags, kind, *options):
+        """Each of the jobs has to get the signal once, and be awaited."""
+        self.program("job", SURVIVOR)
+        self.launch(script, *options)
+        for tag in tags:
+            self.pid(tag)
+        self.wrapper.send_signal(kind)
+        for tag in tags:
+            self.expect_got(tag, kind.name[3:])
+        for tag in tags:
+            self.expect_still_waiting()
+            self.expect_got(tag, kind.name[3:])
+            self.release(tag)
+
+    def test_a_first_step_that_stops_cleanly_is_no_success(self):
+        self.cancel("./job a 0; ./job b 0", ["a"], signal.SIGTERM)
+        self.expect_exit(143)
+
+    def test_another_signal_reaches_the_first_step_too(self):
+        self.cancel("./job a 7; ./job b 0", ["a"], signal.SIGUSR1)
+        self.expect_exit(7)
+
+
+unittest.main(failfast=True)
