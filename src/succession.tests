@@ -1243,3 +1243,72 @@ test "each line of a tie gets each signal once and in order, whenever it hands o
     expect drill.signals_to(tie[at]) + drill.signals_to(successor) == received
   }
 }
+
+type Hint = no_hint | name | pid_file | late_name | late_pid_file
+
+test "when a signal kills the launcher, the work beneath it and its daemon get it and are awaited" (
+  descendants: [Node; 5],
+  is_stop: Bool,
+  is_to_group: Bool,
+  hint: Hint,
+  is_daemon_clean: Bool,
+) {
+  kind = if is_stop { SignalKind.term } else { SignalKind.hup }
+  rules = match hint {
+    :no_hint => no_hints
+    :name | :late_name => with_name
+    :pid_file | :late_pid_file => with_pid_file
+  }
+
+  var drill = Drill { story: Story.new(rules) }
+  daemon = drill.start(launcher, Signs { is_named: hint is :name })
+  drill.world.parents.clear()
+  if hint is :pid_file { drill.story.write_pid_file(daemon.id.pid) }
+
+  var tree: List<Node> = [Node { parent: 0, reaction: :dies, delay: 0, is_helper: false }]
+  tree.extend(descendants)
+  var processes: List<Member> = [launcher]
+  for at in 1..tree.size {
+    signs = Signs { is_helper: tree[at].is_helper }
+    processes.push(drill.start(processes[tree[at].parent % at], signs))
+  }
+
+  (reached, _) = expected_fate(tree, 0, kind, has_shell: false)
+  mortal = reached.filter(at => tree[at].reaction is :dies).map(at => copy processes[at])
+  jobs = reached.filter(at => tree[at].reaction is not :dies).sorted_by(at => tree[at].delay)
+  drill.expect_waiting(2)
+  drill.story.line.receive(kind)
+  if is_to_group {
+    for each in mortal.reversed() { drill.world.end(each, :killed(kind.number)) }
+  }
+
+  drill.expect_waiting(mortal.size + 1, mortal)
+  for at in jobs { expect drill.signals_to(processes[at]) == [kind] }
+  for at in jobs.filter(at => tree[at].delay == 0) {
+    drill.world.wind_up(processes[at], tree[at].reaction is :succeeds_later)
+  }
+
+  drill.expect_waiting(10)
+  if hint is :late_name { drill.world.running[0].signs.is_named = true }
+  if hint is :late_pid_file { drill.story.write_pid_file(daemon.id.pid) }
+  drill.expect_waiting(2)
+  drill.world.exit(daemon, is_daemon_clean)
+  for at in jobs.filter(at => tree[at].delay > 0) {
+    drill.expect_waiting(10)
+    drill.world.wind_up(processes[at], tree[at].reaction is :succeeds_later)
+  }
+
+  // `reached` lists each process after the work beneath it, and ends with the launcher.
+  blamed = reached.first_where(at => tree[at].reaction is not :succeeds_later) else 0
+  expect drill.outcome()
+    == if not is_daemon_clean {
+      :exited(u8(daemon.id.pid))
+    } else if tree[blamed].reaction is :dies {
+      :killed(kind.number)
+    } else {
+      :exited(u8(processes[blamed].id.pid))
+    }
+
+  work = jobs.map(at => copy processes[at]) + [daemon] + if is_to_group { [] } else { mortal }
+  expect work.all(each => drill.signals_to(each) == [kind]) and drill.sent.size == work.size
+}
