@@ -1,7 +1,6 @@
 # Notes
 
 ## Open questions about the spec
-- **Should a cancelled launcher count as a go-between?** It doesn't, since its status never speaks for the work. If SIGTERM kills the launcher of `sh -c './step1; ./step2'` and step1 then exits with 0, the result is 0, though step2 never ran. If SIGHUP kills it, step1 is awaited but doesn't get the signal. Rule 7 would give 143 and 129, and pass SIGHUP on, but also to a daemon that the launcher had finished starting.
 - **Should the failure of an orphan that was never a candidate count?** It only does if it comes within the settling time of a choice, or the orphan succeeded a late worker. So `(sleep 1; setsid -f ./job; sleep 2; true) &` gives 0 if the job crashes at once. So does `(./job & sleep 3; ./job &) &` with `--name job`, if the second fails before the first ends. Counting them would also count every stray process that a service sheds.
 - **Can a supervisor be a go-between?** It isn't a program, but it can, unless a hint pointed to the program, or else cancelling would leave a restart running. Its children then stand in as supervisors, so their status isn't used.
 
@@ -16,6 +15,7 @@
 8. I'm never told that the work succeeded when a worker that lost by age alone was seen to fail.
 9. I'm never told that the work succeeded unless each of my pid files named a process of my launch.
 10. When I cancel, every running worker whose ending counts gets my signal, and I'm not told that the work is over while it runs.
+11. If my signal kills the launcher, I'm never told that the work succeeded.
 
 ## Other rules
 Picking the program:
@@ -58,6 +58,11 @@ Go-betweens:
 - If only its parent sees how it ends, it's taken to have died of a signal that it wasn't catching, ignoring or blocking when that was sent. This can't be told for a real-time signal. Its own status stays unknown, so that's the result unless a child fails.
 - A process that's orphaned between the last look and its death counts as its child, unless it's known to come from elsewhere.
 - If a signal to the whole group kills it before the wrapper's copy is forwarded, that counts as forwarded.
+
+A cancelled launcher:
+- Its children get the signal at once, and the program gets it when it's picked, after the settling time. The children are weighed along with the rest, so a daemon that one of them outweighs isn't picked.
+- The children, and those that take their places, stay awaited whatever a hint says. Their endings count as in a tie, where each child ranks by its own age.
+- What one of them leaves by failing, or by obeying SIGTERM, is only a candidate if it outweighs that one.
 
 The launch's surroundings:
 - It gets the caller's streams, descriptors and variables, except for variables that begin with `STET_`.

@@ -66,6 +66,8 @@ A running late worker, or the successor that it has left, gets each forwarded si
 
 That is a guess, since nothing can tell for sure whether a process is only a go-between. A hint avoids it: a program that a pid file or `--name` pointed to is never taken for one.
 
+**A cancelled launcher.** If a forwarded signal kills the launcher, a result that would be a success becomes that death, so cancelling `sh -c './step1; ./step2'` gives 143 even if step1 stops cleanly. A failure or an unknown stands. Unless a hint points to the launcher, its children that aren't helpers take its place, as a go-between's do, and whatever is then picked as the program gets the signal too. The JSON report lists those that took its place in the launcher's stage.
+
 NOTES.md has the finer rules.
 
 ## Limits

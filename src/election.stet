@@ -31,8 +31,11 @@ fn Succession.reconsider(edit self, now: Duration) {
   if named.is_empty() { return }
 
   // The failure of another in a tie is no guess, if a hint pointed to that one.
-  @answerable.retain(id => @identified.has(id) and @roster.get(id).has_failed())
-  @elect(now, named, alongside: [])
+  @answerable.retain(id => {
+    @interrupted.has(id) or (@identified.has(id) and @roster.get(id).has_failed())
+  })
+
+  @elect(now, named, alongside: @incumbents().filter(id => @interrupted.has(id)))
 }
 
 fn Succession.holders(self) -> List<Id> { pid_file.holders(@pid_files) }
@@ -61,9 +64,9 @@ fn Succession.follow_holders(edit self, now: Duration) {
   if @has_a_holder_handed_over() {
     // One file has no say over the successors of a process that another still names.
     named = Set.of(@followed_holders + holders)
-    @answerable.retain(id => not named.has(id))
+    @answerable.retain(id => @interrupted.has(id) or not named.has(id))
   } else {
-    @answerable.clear()
+    @answerable.retain(id => @interrupted.has(id))
     @latecomers.clear()
   }
 
@@ -214,7 +217,8 @@ fn Succession.first_candidates(self) -> List<Member> {
   claim every each in result { @is_rival(each) or result == [each] }
   claim every each in result { each.id != @launcher or @may_trust_launcher() }
 
-  found = @roster.members.values().filter(each => each.id != @launcher and not is_errand(each))
+  found = @roster.members.values()
+    .filter(each => each.id != @launcher and not is_errand(each) and not @is_left_by_cancel(each))
   launcher = @roster.get(@launcher)
   if launcher.signs.is_named { return found + [launcher] }
 
@@ -230,6 +234,16 @@ fn Succession.first_candidates(self) -> List<Member> {
 // It was run and collected by another process of the launch, as a script's commands are.
 fn is_errand(process: Member) -> Bool {
   not process.is_running() and process.depth > 0 and not process.signs.is_named
+}
+
+// The work beneath a cancelled launcher may fail or stop before the first choice. What it leaves is
+// debris, unless that would have been picked over it.
+fn Succession.is_left_by_cancel(self, process: Member) -> Bool {
+  id = process.parent else return false
+  if process.depth > 0 or not @interrupted.has(id) or @interrupted.has(process.id) { return false }
+  parent = @roster.get(id)
+  (parent.has_failed() or @relay.has_told_to_stop(id))
+    and weighing.weight(process) <= weighing.weight(parent)
 }
 
 fn Succession.heirs(self, departed: [Member]) -> List<Member> {
@@ -372,7 +386,8 @@ fn Succession.appoint(
   }
 
   ids = winners.map(each => each.id).sorted()
-  @begin(Stage { role: :program(reason), began: now, awaited: alongside + ids })
+  awaited = alongside.filter(id => not ids.has(id)) + ids
+  @begin(Stage { role: :program(reason), began: now, awaited })
   @answerable += ids
   if reason is :pid_file or are_named { @identified.extend(ids) }
 

@@ -121,6 +121,12 @@ fn Succession.await_stand_ins(edit self, now: Duration, children: [Id]) {
   claim @stage.role is not :launcher
     and (@stage.role is :supervisor) == (old @stage.role is :supervisor)
 
+  if @stage.role is :launcher {
+    @on_record.extend(children)
+    @stage.awaited += children
+    return
+  }
+
   others = @stage.awaited.filter(id => {
     other = @roster.get(id)
     not @spent.has(id)
@@ -229,6 +235,7 @@ proof fn stand_ins_add_up(
 // A supervisor is as much of a guess as the program that it outlived.
 fn Succession.is_guess(self, process: Member) -> Bool {
   if @stage.role is :supervisor { return @identified.is_empty() }
+  if @stage.role is :launcher and @holders().has(process.id) { return false }
   not @identified.has(process.id) and not process.signs.is_named
 }
 
@@ -246,6 +253,8 @@ fn Succession.hand_down(edit self, now: Duration, process: Member) -> List<Id> {
   fatal = signals.first() else return []
   children = @stand_ins(process.id, fatal.last_look, now)
   @on_record.extend(children)
+  if process.id == @launcher { @answerable += children }
+  if process.id == @launcher or @interrupted.has(process.id) { @interrupted.extend(children) }
   prove (old @relay).has_killed(process, fatal.kind)
   for done, child in children {
     invariant @relay.has_only_passed_on_since(old @relay)

@@ -33,6 +33,10 @@ pub fn Narrator.news(edit self, line: Succession) -> List<Text> {
     news += @new_endings(line)
   }
 
+  // Those that take the launcher's place have no stage of their own.
+  news += @new_replacements(line, line.stage)
+  @introduced.extend(line.stage.awaited)
+
   for id in line.latecomers {
     if not @introduced.add(id) { continue }
     news.push("{label(line.roster.get(id))} was left by a late worker, so its ending counts too")
@@ -98,7 +102,7 @@ pub fn closing(line: Succession, outcome: Ending) -> List<Text> {
 fn describe_stage(stage: Stage, awaited: [Member]) -> Text {
   who = awaited.map(each => label(each)).join(", ")
   match stage.role {
-    :launcher => "launched {who}"
+    :launcher => "launched {label(awaited[0])}"
     :supervisor => "waiting for {who}: may start the program again"
     :program(_) if stage.is_tie() => "tie, so waiting for all of {who}"
     :program(reason) => "waiting for {who}: {reason.description}; {awaited[0].evidence.description}"

@@ -234,6 +234,14 @@ pub fn Relay.has_missed(self, id: Id) -> Bool {
   @missed.get(id) is some(kinds) and not kinds.is_empty()
 }
 
+pub fn Relay.count_last_signals_as_missed(edit self, process: Member) {
+  claim identical(self, Relay { ..old self, missed: @missed })
+
+  waiting = @waiting_for(process.id)
+  sent = @last_signals(process).map(each => each.kind).filter(kind => not waiting.has(kind))
+  @missed[process.id] = sent + (copy @missed.get(process.id) else [])
+}
+
 pub fn Relay.pass_on_missed(edit self, predecessor: Id, to: Id) {
   claim identical(self, Relay { ..old self, missed: @missed })
 

@@ -29,7 +29,8 @@ fn Rules.trusts_lone_launcher(self) -> Bool {
 // another, but its own status says nothing about the work.
 pub type Role = launcher | program(Reason) | supervisor
 
-// A stretch of time in which the same processes are awaited.
+// A stretch of time in which the same processes are awaited. The launcher's lasts until the first
+// choice, so any that take its place are added to it.
 pub data Stage {
   role: Role,
   began: Duration,
@@ -66,6 +67,10 @@ pub type Succession {
   pub readonly latecomers: List<Id> = [],
   // For each process that took the place of a go-between, that go-between.
   pub readonly replaced: Map<Id, Id> = Map(),
+  // The forwarded signal that killed the launcher, if one did.
+  cancelled_by: SignalKind? = none,
+  // Those that took the launcher's place then, or the place of one of these. No hint unseats them.
+  interrupted: Set<Id> = Set(),
   // Every process that has been awaited, or has been a latecomer.
   on_record: Set<Id>,
   // Those of them that were picked by the user's hints, and not by a guess.
@@ -77,7 +82,7 @@ pub type Succession {
   // Who the pid files named when they were last obeyed.
   followed_holders: List<Id> = [],
   // Who was awaited, or handing over, when signals were last sent.
-  served: List<Id> = [],
+  served: List<Id>,
   relay: Relay = Relay.new(),
 }
   // A pid file's holder is a process that a survey has shown.
@@ -98,7 +103,14 @@ pub fn Succession.new(rules: Rules, launcher: Id) -> Succession {
 
   stage = Stage { role: :launcher, began: launcher.started(), awaited: [launcher] }
   pid_files = rules.pid_file_names.map(name => PidFile.new(name))
-  Succession { rules, launcher, pid_files, stage, on_record: Set.of([launcher]) }
+  Succession {
+    rules,
+    launcher,
+    pid_files,
+    stage,
+    on_record: Set.of([launcher]),
+    served: [launcher],
+  }
 }
 
 // Takes in a survey, and returns how the work ended if there's nothing more to wait for.
@@ -299,8 +311,9 @@ fn Succession.react(edit self, now: Duration) {
   }
 
   @take_back(now)
-  if @stage.role is :launcher { return }
+  @note_cancellation(now)
   @replace_go_betweens(now, @stage.awaited.filter(id => not @roster.ended_before(id, now)))
+  if @stage.role is :launcher { return }
   prove if (old self).is_sure() {
     @stage.role is :program(_)
       and @stage.awaited.has((old @stage.awaited)[0])
@@ -310,6 +323,13 @@ fn Succession.react(edit self, now: Duration) {
   @pass_over_debris()
   @list_early_successors()
   @reconsider(now)
+}
+
+fn Succession.note_cancellation(edit self, now: Duration) {
+  if @roster.ended_before(@launcher, now) { return }
+  if @relay.last_signals(@roster.get(@launcher)).first() is some(fatal) {
+    @cancelled_by = fatal.kind
+  }
 }
 
 pub fn Succession.receive(edit self, kind: SignalKind) {
@@ -346,16 +366,22 @@ pub fn Succession.deliveries(edit self, now: Duration) -> List<Delivery> {
   @relay.deliveries(awaited, @departed().map(each => each.id), now)
 }
 
-// Those that have just been picked are owed the signals that came during the handover.
+// Those that have just been picked are owed the signals that came during the handover. For the
+// first program, that includes one that killed the launcher.
 fn Succession.catch_up_successors(edit self) {
+  is_first = @served.has(@launcher)
+  launcher = @roster.get(@launcher)
+  if is_first and @cancelled_by is not none and @is_guess(launcher) {
+    @relay.count_last_signals_as_missed(launcher)
+  }
+
   if not @served.any(id => @relay.has_missed(id)) { return }
   served = Set.of(@served)
   late = @latecomers.filter(id => @roster.get(id).is_running())
   for id in @stage.awaited + late {
     if served.has(id) or @spent.has(id) or @replaced.has(id) { continue }
-    if @roster.origin(id, @served) is some(predecessor) {
-      @relay.pass_on_missed(predecessor, to: id)
-    }
+    predecessor = if is_first { @launcher } else { @roster.origin(id, @served) else continue }
+    @relay.pass_on_missed(predecessor, to: id)
   }
 }
 
@@ -421,7 +447,9 @@ fn Succession.conclusion(self) -> Ending? {
   }
 
   if not @incumbents().is_empty() or @is_unsettled() { return none }
-  if @doubt() is none { @combined_ending() } else { :unknown }
+  if @doubt() is not none { return :unknown }
+  how = @combined_ending()
+  if how.is_success() and @cancelled_by is some(kind) { :killed(kind.number) } else { how }
 }
 
 fn Succession.combined_ending(self) -> Ending {
@@ -438,10 +466,11 @@ fn Succession.counted(self) -> List<Id> {
   (@answerable + ended).sorted_by(id => @seniority(id))
 }
 
-// A process that took the place of a go-between ranks as that one did.
+// A process that took the place of a go-between ranks as that one did, unless that was the
+// launcher.
 fn Succession.seniority(self, id: Id) -> Id {
   var first = id
-  while @replaced.get(first) is some(go_between) { first = go_between }
+  while @replaced.get(first) is some(go_between) and go_between != @launcher { first = go_between }
   first
 }
 

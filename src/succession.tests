@@ -644,6 +644,88 @@ test "a signal that kills the launcher reaches its child, and the result is no s
   expect story.see([ended(top(2))]) == :killed(kind.number)
 }
 
+test "nor is it a success if a hint points to the launcher, though no child takes its place" {
+  rules = each(with_name, with_pid_file)
+  hinted = top(1, Signs { is_named: rules.expects_name })
+  server = top(3, Signs { ..hinted.signs, is_listening: true })
+  var story = Story.new(rules)
+  story.write_pid_file(1)
+  story.expect_awaited([hinted, below(hinted, 2), server], [1])
+  expect story.send([:term]) == "term>1"
+  expect story.glimpse([ended(hinted, :killed(15)), top(2), server]) is none
+  story.write_pid_file(3)
+  story.expect_awaited([top(2), server], [3])
+  expect story.send() == "term>3"
+  expect story.see([top(2), ended(server)]) == :killed(15)
+}
+
+test "a launcher that ends in any other way hasn't been cancelled" {
+  how = each(Ending.exited(0), :exited(129), :killed(15))
+  var story = Story.new()
+  story.expect_awaited([launcher, below(launcher, 2)], [1])
+  expect story.send([:hup]) == "hup>1"
+  expect story.glimpse([ended(launcher, how), top(2)]) is none
+  expect story.send([:term]) == ""
+  story.expect_awaited([top(2)], [2])
+  expect story.send() == "term>2"
+  expect story.see([ended(top(2))]) == :exited(0)
+}
+
+test "an unknown result stands when the launcher is cancelled" {
+  var story = Story.new(each(with_name, with_pid_file))
+  story.expect_awaited([launcher, below(launcher, 2)], [1])
+  expect story.send([:term]) == "term>1"
+  story.expect_awaited([ended(launcher, :killed(15)), top(2)], [2])
+  expect story.see([ended(top(2))]) == :unknown
+}
+
+test "a cancelled launcher's child leaves only debris if it fails or obeys, and is no go-between" {
+  rules = each(no_hints, with_name, with_pid_file)
+  how: Ending = if rules == no_hints { each(Ending.exited(0), :exited(7)) } else { :killed(15) }
+  signs = Signs { is_named: rules.expects_name }
+  step = below(launcher, 2, signs)
+  var story = Story.new(rules)
+  story.write_pid_file(2)
+  story.expect_awaited([launcher, step, below(step, 3, signs)], [1])
+  expect story.send([:term]) == "term>1"
+  expect story.glimpse([ended(launcher, :killed(15)), top(2, signs), below(top(2), 3, signs)])
+    is none
+  expect story.send() == "term>2"
+  outcome = story.see([ended(top(2, signs), how), top(3, signs)])
+  expect outcome == if how.is_success() { :killed(15) } else { how }
+}
+
+test "a server beneath that child is picked and gets the signal, whether or not the child stays" {
+  step = below(launcher, 2)
+  var story = Story.new()
+  story.expect_awaited([launcher, step, below(step, 3)], [1])
+  expect story.send([:hup]) == "hup>1"
+  expect story.glimpse([ended(launcher, :killed(1)), top(2), below(top(2), 3)]) is none
+  expect story.send([:usr1]) == "hup>2 usr1>2"
+  if each(true, false) {
+    story.expect_awaited([top(2), below(top(2), 3, listening)], [2, 3])
+  } else {
+    story.expect_awaited([ended(top(2), :exited(1)), top(3, listening)], [3])
+  }
+
+  expect story.send() == "hup>3 usr1>3"
+}
+
+test "the signal that killed the launcher reaches a daemon whose pid file names its parent" {
+  var story = Story.new(with_pid_file)
+  story.write_pid_file(2)
+  story.expect_awaited([launcher, ended(top(2)), top(3)], [1])
+  expect story.send([:hup]) == "hup>1"
+  expect story.glimpse([ended(launcher, :killed(1)), top(3)]) is none
+  var sent = ""
+  for _ in 0..20 {
+    sent += story.send()
+    expect story.glimpse([top(3)]) is none
+  }
+
+  expect sent == "hup>3"
+}
+
 type Slot = Int where 0 <= it <= 4
 
 type Happening =

@@ -29,5 +29,11 @@ class Cancelling(Scene):
         self.cancel("./job a 7; ./job b 0", ["a"], signal.SIGUSR1)
         self.expect_exit(7)
 
+    def test_the_step_is_awaited_beside_a_daemon_in_a_pid_file(self):
+        self.cancel("setsid -f ./job daemon 0; sh -c './job a 7; true'; true", ["daemon", "a"],
+                    signal.SIGUSR1, "-p", "daemon.up")
+        self.expect_exit(7)
+        self.expect_log(f"job[{self.pid('a')}] takes the place of sh")
+
 
 unittest.main(failfast=True)
