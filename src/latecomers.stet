@@ -57,10 +57,10 @@ fn Succession.call_up_latecomers(edit self, now: Duration) {
 
 // The latecomers and their successors that are owed a signal, and aren't awaited yet.
 fn Succession.due_a_signal(self, now: Duration) -> List<Id> {
-  awaited = Set.of(@stage.awaited)
+  have_had_turn = Set.of(@stage.awaited + @answerable)
   (@latecomers + @early_successors()).filter(id => {
     each = @roster.get(id)
-    if awaited.has(id) or @roster.ended_before(id, now) { return false }
+    if have_had_turn.has(id) or @roster.ended_before(id, now) { return false }
 
     // A signal to the whole group may just have killed it, and then it may be a go-between.
     if each.is_running() { @relay.owes(id) } else { not @relay.last_signals(each).is_empty() }

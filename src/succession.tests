@@ -245,6 +245,15 @@ test "a latecomer gets a signal before its turn, and is then awaited however the
   expect story.see([ended(late, :exited(7))]) == :exited(if older == 0 { u8(7) } else { older })
 }
 
+test "a late go-between isn't said to tie with the child that has taken its place" {
+  var story = Story.new()
+  late = top(3, start_ticks: 900)
+  story.expect_awaited([ended(launcher), top(2), late, below(late, 4)], [2])
+  expect story.send([:hup]) == "hup>2 hup>3"
+  expect story.glimpse([ended(top(2), :killed(1)), ended(late, :killed(1)), top(4)]) is none
+  expect story.send() == "hup>4" and not story.line.stage.is_tie()
+}
+
 test "a hint that turns up later rules a latecomer out" {
   rules = each(with_name, with_pid_file)
   var story = Story.new(rules)
