@@ -285,6 +285,17 @@ test "nor one whose name couldn't be read as it exited" {
   expect story.see([ended(top(4, named))]) == :exited(3)
 }
 
+test "a new orphan with the expected name is a latecomer, unless a pid file names the program" {
+  has_pid_file = each(false, true)
+  var story =
+    Story.new(if has_pid_file { Rules { ..with_pid_file, expects_name: true } } else { with_name })
+  story.write_pid_file(3)
+  story.expect_awaited([ended(launcher), top(2), below(top(2), 3, named)], [3])
+  story.expect_awaited([ended(top(2)), top(3, named), top(4, named)], [3])
+  story.expect_awaited([top(3, named), ended(top(4, named), :exited(5))], [3])
+  expect story.see([ended(top(3, named))]) == if has_pid_file { :exited(0) } else { :exited(5) }
+}
+
 test "a latecomer keeps its turn when a successor outweighs it" {
   var story = Story.new()
   late = top(3, start_ticks: 900)

@@ -59,5 +59,17 @@ class Weighing(Scene):
         self.launch("./job other 1 & ./locker real 0 &")
         self.expect_picked("holds a file lock")
 
+    def test_the_failure_of_a_later_orphan_with_the_name_counts(self):
+        self.launch("(./job real 0 & until [ -e gate.go ]; do sleep 0.1; done; ./job late 5 &) &",
+                    "--name", "job")
+        self.addCleanup(self.release, "gate")
+        self.expect_awaited("real", "has the expected name")
+        self.release("gate")
+        self.expect_log(f"job[{self.pid('late')}] has the expected name, so its ending counts too")
+        self.release("late")
+        self.expect_still_waiting()
+        self.release("real")
+        self.expect_exit(5)
+
 
 unittest.main(failfast=True)
