@@ -1414,3 +1414,74 @@ test "when a signal kills the launcher, the work beneath it and its daemon get i
   work = jobs.map(at => copy processes[at]) + [daemon] + if is_to_group { [] } else { mortal }
   expect work.all(each => drill.signals_to(each) == [kind]) and drill.sent.size == work.size
 }
+
+type Source = shell | program | crashed | child_of_crashed
+
+// It's orphaned by a double fork, and one with no `lifetime` is first seen when it has ended.
+data Stray { source: Source, is_seen_forking: Bool, is_named: Bool, lifetime: Slot, is_clean: Bool }
+
+test "of the orphans that turn up beside a named program, the named count unless they're debris" (
+  strays: [Stray; 4],
+  is_cancelled: Bool,
+) {
+  var drill = Drill { story: Story.new(with_name) }
+  shell = drill.start(launcher)
+  program = drill.start(launcher, named)
+  rival = drill.start(launcher, named)
+  rivals_child = drill.start(rival)
+  drill.world.exit(launcher, is_clean: true)
+  drill.expect_waiting(10)
+
+  var failures = List<Ending>(), lasting = List<Member>()
+  if strays.any(stray => stray.source is :crashed | :child_of_crashed) {
+    for stray in strays.filter(stray => stray.source is :crashed) {
+      _ = drill.start(rival, Signs { is_named: stray.is_named })
+      if stray.is_seen_forking { drill.expect_waiting(1) }
+    }
+
+    drill.world.exit(rival, is_clean: false)
+    failures.push(:exited(u8(rival.id.pid)))
+  } else {
+    drill.world.wind_up(rival, is_clean: true)
+  }
+
+  drill.expect_waiting(10)
+  var counted = List<Id>()
+  for stray in strays {
+    middle = drill.start(match stray.source {
+      :shell => shell
+      :program => program
+      :child_of_crashed => rivals_child
+      :crashed => continue
+    })
+
+    orphan = drill.start(middle, Signs { is_named: stray.is_named })
+    if stray.is_seen_forking { drill.expect_waiting(1) }
+    drill.world.exit(middle, is_clean: true)
+
+    // So long after the crash, only a parent that was seen can show that it's debris.
+    counts = stray.is_named and not (stray.source is :child_of_crashed and stray.is_seen_forking)
+    if counts { counted.push(orphan.id) }
+    if counts and stray.lifetime == 4 {
+      lasting.push(orphan)
+    } else {
+      drill.expect_waiting(stray.lifetime)
+      drill.world.exit(orphan, stray.is_clean)
+      if counts and not stray.is_clean { failures.push(:exited(u8(orphan.id.pid))) }
+    }
+
+    drill.expect_waiting(10)
+  }
+
+  expect drill.story.line.latecomers == counted
+  if is_cancelled {
+    drill.story.line.receive(:term)
+    drill.expect_waiting(1)
+    expect drill.sent.map(each => each.to) == [program.id] + lasting.map(each => each.id)
+  }
+
+  drill.world.exit(program, is_clean: true)
+  if not lasting.is_empty() { drill.expect_waiting(10) }
+  for each in copy drill.world.running { drill.world.exit(each, is_clean: true) }
+  expect drill.outcome() == (failures.first() else :exited(0))
+}
