@@ -58,7 +58,7 @@ A program can exit with those codes too. The report tells them apart.
 
 **Pid files.** If one of them never names a process of the launch, because it's missing, empty, stale or refused, a success becomes unknown. A failure stands, and the wait gets no longer. The reason names the file, as does `pid_files` in the JSON report's `result`.
 
-**Late workers.** A candidate that lost by age alone is part of the work, even if it ends before the older one. Its ending counts as in a tie: the result is the failure of the oldest that failed, or else unknown if any is unknown, or else success. Its failure doesn't cut short the wait for the older one. The JSON report lists it under its stage's `latecomers`, along with any successor of its own that ends before its turn.
+**Late workers.** A candidate that lost by age alone is part of the work, even if it ends before the older one. So is a new orphan that's seen to have the expected name, while a program that `--name` picked is awaited and no pid file names one, unless it's a failed program's debris. Its ending counts as in a tie: the result is the failure of the oldest that failed, or else unknown if any is unknown, or else success. Its failure doesn't cut short the wait for the older one. The JSON report lists it under its stage's `latecomers`, along with any successor of its own that ends before its turn.
 
 A running late worker, or the successor that it has left, gets each forwarded signal without waiting for its turn. From then on it's awaited as one of a tie, however the older one ends, and it can be a go-between. That starts a stage whose `reason` is `signaled`.
 
@@ -72,6 +72,7 @@ NOTES.md has the finer rules.
 
 ## Limits
 - A script that works wholly in the foreground needs `--name`, with the script's name. Otherwise its result is unknown, since a child that it collected may have been the real program.
+- An orphan that was never a candidate doesn't count, unless it's a late worker or follows one. So `(sleep 1; setsid -f ./job; sleep 2; true) &` gives 0 even if the job crashes at once.
 - A bare client of another server, such as `docker run -d`, is taken for the program unless a hint is given, since its work carries neither the marker nor the pipe.
 
 ## What's proved

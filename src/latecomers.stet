@@ -14,6 +14,44 @@ fn Succession.list_latecomers(edit self, ids: [Id]) {
   @on_record.extend(ids)
 }
 
+// The name picked the program, so an orphan that turns up with it is part of the work too.
+fn Succession.list_named_orphans(edit self) {
+  claim every id in old @latecomers { @latecomers.has(id) }
+  claim @latecomers.has(@launcher) == (old @latecomers).has(@launcher)
+  claim @stage.awaited == old @stage.awaited and @stage.role == old @stage.role
+
+  if not @holders().is_empty() or not @incumbents().any(id => @identified.has(id)) { return }
+  @trace_debris()
+  workers = @unweighed_orphans().filter(id => {
+    orphan = @roster.get(id)
+
+    // A parent's status may only come at the next look, and show that this is debris.
+    is_undecided =
+      orphan.parent is some(parent) and @roster.members.get(parent)?.is_running() == true
+    orphan.signs.is_named and not @debris.has(id) and not is_undecided
+  })
+
+  @list_latecomers(workers)
+}
+
+// Descendants are marked as they're seen, since their parents may be forgotten by the time that
+// they're orphaned.
+fn Succession.trace_debris(edit self) {
+  failed = (@answerable + @latecomers).filter(id => @roster.get(id).has_failed())
+  for id, each in @roster.members {
+    if @on_record.has(id) { continue }
+    is_left = each.depth == 0
+      and failed.any(program => @roster.was_left_by(id, program, margin: @rules.settle))
+    if is_left or (@debris.has(each.elder) and not @on_record.has(each.elder)) { @debris.add(id) }
+  }
+}
+
+fn Succession.unweighed_orphans(self) -> List<Id> {
+  @roster.members.keys().filter(id => {
+    not @on_record.has(id) and not @passed_over.has(id) and @roster.get(id).depth == 0
+  })
+}
+
 // A latecomer may hand over before its turn. What it leaves is only weighed when the older one
 // ends, so any of that which ends first is listed in its stead.
 fn Succession.list_early_successors(edit self) {
@@ -35,10 +73,8 @@ fn Succession.early_successors(self) -> List<Id> {
     @roster.get(id).has_stepped_aside() and not @stage.awaited.has(id) and not @spent.has(id)
   })
 
-  @roster.members.keys().filter(id => {
-    is_new = not @on_record.has(id) and not @passed_over.has(id)
-    is_new
-      and not @roster.get(id).signs.is_helper
+  @unweighed_orphans().filter(id => {
+    not @roster.get(id).signs.is_helper
       and gone.any(worker => @roster.was_left_by(id, worker, margin: @rules.settle))
   })
 }

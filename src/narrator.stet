@@ -39,7 +39,9 @@ pub fn Narrator.news(edit self, line: Succession) -> List<Text> {
 
   for id in line.latecomers {
     if not @introduced.add(id) { continue }
-    news.push("{label(line.roster.get(id))} was left by a late worker, so its ending counts too")
+    worker = line.roster.get(id)
+    why = if worker.signs.is_named { "has the expected name" } else { "was left by a late worker" }
+    news.push("{label(worker)} {why}, so its ending counts too")
   }
 
   news + @new_endings(line)

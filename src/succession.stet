@@ -62,8 +62,8 @@ pub type Succession {
   pub readonly past_stages: List<Stage> = [],
   // The programs that answer for the work. A go-between comes after those that took its place.
   pub readonly answerable: List<Id> = [],
-  // Those that lost by age alone, and their successors that ended before anyone weighed them. Their
-  // endings count too, even if their turn never comes.
+  // Those that lost by age alone or turned up with the program's name, and their successors that
+  // ended before anyone weighed them. Their endings count too, even if their turn never comes.
   pub readonly latecomers: List<Id> = [],
   // For each process that took the place of a go-between, that go-between.
   pub readonly replaced: Map<Id, Id> = Map(),
@@ -79,6 +79,8 @@ pub type Succession {
   spent: Set<Id> = Set(),
   // Those that lost to the program. They don't become its successors just by outliving it.
   passed_over: Set<Id> = Set(),
+  // Those that come from a failed program. Having the expected name doesn't make them latecomers.
+  debris: Set<Id> = Set(),
   // Who the pid files named when they were last obeyed.
   followed_holders: List<Id> = [],
   // Who was awaited, or handing over, when signals were last sent.
@@ -321,6 +323,7 @@ fn Succession.react(edit self, now: Duration) {
   }
 
   @pass_over_debris()
+  @list_named_orphans()
   @list_early_successors()
   @reconsider(now)
 }
@@ -572,5 +575,6 @@ fn Succession.forget_ended_before(edit self, time: Duration) {
 
     @roster.forget(each.id)
     @passed_over.swap_remove(each.id)
+    @debris.swap_remove(each.id)
   }
 }

@@ -296,6 +296,16 @@ test "a new orphan with the expected name is a latecomer, unless a pid file name
   expect story.see([ended(top(3, named))]) == if has_pid_file { :exited(0) } else { :exited(5) }
 }
 
+test "nor is a worker that's orphaned one look before its master's failure is collected" {
+  master = top(2, named)
+  var story = Story.new(with_name)
+  story.expect_awaited([ended(launcher), master, below(master, 3, named)], [2])
+  expect story.send([:term]) == "term>2"
+  expect story.glimpse([exiting(master), top(3, named)]) is none
+  expect story.send() == ""
+  expect story.see([ended(master, :killed(15)), top(3, named)]) == :killed(15)
+}
+
 test "a latecomer keeps its turn when a successor outweighs it" {
   var story = Story.new()
   late = top(3, start_ticks: 900)
