@@ -10,7 +10,7 @@
 4. An exit status that nobody saw is given as unknown, whatever the launcher returned.
 5. My signals reach whoever is being awaited, and never a process outside my launch.
 6. When the program hands over to another, the waiting and the signals follow.
-7. If my signal kills only a go-between, the job beneath it gets that signal, and I'm not told that the work is over while that job runs.
+7. If my signal kills only a go-between, the job beneath it gets that signal, and I'm not told that the work is over while that job runs. A supervisor can be a go-between.
 8. I'm never told that the work succeeded when a worker that lost by age alone was seen to fail.
 9. I'm never told that the work succeeded unless each of my pid files named a process of my launch.
 10. When I cancel, every running worker whose ending counts gets my signal, and I'm not told that the work is over while it runs.
@@ -54,6 +54,7 @@ Signals:
 
 Go-betweens:
 - Its children take its place without a settling time, and rank as it did in a tie. They also get any signals that it was sent after the one that killed it, but not one that they've already had.
+- A supervisor isn't one if a hint pointed to the program. Otherwise its children stand in as supervisors, so their status isn't used.
 - One that catches the signal, and then dies of it all the same, is still a go-between.
 - If only its parent sees how it ends, it's taken to have died of a signal that it wasn't catching, ignoring or blocking when that was sent. This can't be told for a real-time signal. Its own status stays unknown, so that's the result unless a child fails.
 - A process that's orphaned between the last look and its death counts as its child, unless it's known to come from elsewhere.

@@ -62,9 +62,9 @@ A program can exit with those codes too. The report tells them apart.
 
 A running late worker, or the successor that it has left, gets each forwarded signal without waiting for its turn. From then on it's awaited as one of a tie, however the older one ends, and it can be a go-between. That starts a stage whose `reason` is `signaled`.
 
-**Go-betweens.** In `(./job; true) &`, the subshell is taken for the program. If a forwarded signal kills such a program, its children that aren't helpers take its place: they get that signal once and are awaited, and so on down. The result is the failure of the oldest of them that fails, or else the go-between's death. So after SIGTERM, a job that exits with 7 gives 7, and one that exits with 0 gives 143. In the JSON report, each has a `replaces_pid`.
+**Go-betweens.** In `(./job; true) &`, the subshell is taken for the program. If a forwarded signal kills such a program, its children that aren't helpers take its place: they get that signal once and are awaited, and so on down. The result is the failure of the oldest of them that fails, or else the go-between's death. So after SIGTERM, a job that exits with 7 gives 7, and one that exits with 0 gives 143. In the JSON report, each has a `replaces_pid`. A supervisor, which is an ancestor that's awaited because it has outlived the program, can be a go-between too.
 
-That is a guess, since nothing can tell for sure whether a process is only a go-between. A hint avoids it: a program that a pid file or `--name` pointed to is never taken for one.
+That is a guess, since nothing can tell for sure whether a process is only a go-between. A hint avoids it: a program that a pid file or `--name` pointed to is never taken for one, and nor is its supervisor.
 
 **A cancelled launcher.** If a forwarded signal kills the launcher, a result that would be a success becomes that death, so cancelling `sh -c './step1; ./step2'` gives 143 even if step1 stops cleanly. A failure or an unknown stands. Unless a hint points to the launcher, its children that aren't helpers take its place, as a go-between's do, and whatever is then picked as the program gets the signal too. The JSON report lists those that took its place in the launcher's stage.
 
@@ -73,6 +73,7 @@ NOTES.md has the finer rules.
 ## Limits
 - A script that works wholly in the foreground needs `--name`, with the script's name. Otherwise its result is unknown, since a child that it collected may have been the real program.
 - An orphan that was never a candidate doesn't count, unless it's a late worker or follows one. So `(sleep 1; setsid -f ./job; sleep 2; true) &` gives 0 even if the job crashes at once.
+- SIGHUP isn't forwarded if waitreal runs under nohup.
 - A bare client of another server, such as `docker run -d`, is taken for the program unless a hint is given, since its work carries neither the marker nor the pipe.
 
 ## What's proved

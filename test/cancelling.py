@@ -35,5 +35,11 @@ class Cancelling(Scene):
         self.expect_exit(7)
         self.expect_log(f"job[{self.pid('a')}] takes the place of sh")
 
+    def test_a_launcher_that_kills_itself_is_not_cancelled(self):
+        self.launch("./job a 0 & kill $$")
+        self.expect_awaited("a")
+        self.release("a")
+        self.expect_exit(0)
+
 
 unittest.main(failfast=True)
