@@ -322,9 +322,9 @@ fn Succession.react(edit self, now: Duration) {
       and @identified.has((old @stage.awaited)[0])
   }
 
-  @pass_over_debris()
   @list_named_orphans()
   @list_early_successors()
+  @pass_over_debris()
   @reconsider(now)
 }
 

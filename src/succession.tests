@@ -254,6 +254,19 @@ test "a late go-between isn't said to tie with the child that has taken its plac
   expect story.send() == "hup>4" and not story.line.stage.is_tie()
 }
 
+test "a latecomer's successor is a go-between even if it dies just as a choice is made" {
+  var story = Story.new()
+  late = top(3, start_ticks: 900)
+  story.expect_awaited([ended(launcher), top(2), late], [2])
+  story.expect_awaited([top(2), ended(late), top(4), below(top(4), 5)], [2])
+  expect story.glimpse([ended(top(2)), top(4), below(top(4), 5)]) is none
+  story.now += 1s
+  story.line.receive(:hup)
+  expect story.glimpse([ended(top(4), :killed(1)), top(5)]) is none
+  expect story.send() == "hup>5"
+  expect story.see([ended(top(5), :exited(7))]) == :exited(7)
+}
+
 test "a hint that turns up later rules a latecomer out" {
   rules = each(with_name, with_pid_file)
   var story = Story.new(rules)
