@@ -25,7 +25,7 @@ pub type Relay {
   sent: Map<Id, List<Forwarded>> = Map(),
   // The last look before the latest signal of each kind came.
   received_after: Map<SignalKind, Duration> = Map(),
-  // What's owed to those that have just taken the place of a go-between.
+  // What's owed to those that have just taken another's place, unless they've already had it.
   passed_on: Map<Id, Set<SignalKind>> = Map(),
   // For each process that has been sent a signal that it can't survive, the first of those.
   doomed: Map<Id, SignalKind> = Map(),
@@ -243,9 +243,12 @@ pub fn Relay.count_last_signals_as_missed(edit self, process: Member) {
 }
 
 pub fn Relay.pass_on_missed(edit self, predecessor: Id, to: Id) {
-  claim identical(self, Relay { ..old self, missed: @missed })
+  claim identical(self, Relay { ..old self, missed: @missed, passed_on: @passed_on })
 
-  @missed[to] = @missed.get(predecessor) else return
+  kinds = @missed.get(predecessor) else return
+
+  // One that has been awaited before may have had them then.
+  if @sent.has(to) { @passed_on[to] = Set.of(kinds) } else { @missed[to] = kinds }
 }
 
 // A go-between's child may have been awaited before, and had the signal then.

@@ -189,6 +189,18 @@ test "so does a successor after a double fork, or one that loses by age" {
   expect story.send() == "hup>5 hup>6"
 }
 
+test "but not one that had it while it was awaited before" {
+  var story = Story.new(with_pid_file)
+  story.expect_awaited([ended(launcher), top(2), top(3)], [2, 3])
+  expect story.glimpse([ended(top(2)), top(3)]) is none
+  expect story.send([:hup]) == "hup>3"
+  for pid in [2, 3] {
+    story.write_pid_file(pid)
+    expect story.glimpse([top(3)]) is none
+    expect story.send() == ""
+  }
+}
+
 test "a crashed program's workers aren't its successors" {
   var story = Story.new()
   story.expect_awaited([ended(launcher), top(2), below(top(2), 3)], [2])
@@ -915,11 +927,12 @@ test "nothing is sent twice, left untold or given up, when signals kill and /pro
   first: [(Slot, Bool); 4],
   upsets: [Upset; 30],
   has_pid_file: Bool,
+  launcher_stays: Bool,
 ) {
   var trial = Trial { story: Story.new(if has_pid_file { with_pid_file } else { no_hints }) }
   var teller = Narrator.new(), told = List<Text>()
   for (slot, is_listening) in first { trial.apply(:fork(slot, Signs { is_listening })) }
-  trial.world.exit(launcher, is_clean: false)
+  if not launcher_stays { trial.world.exit(launcher, is_clean: false) }
   for turn in 0..300 {
     trial.apply(upsets.get(turn) else :exit(0, is_clean: true))
     members = trial.survey()
@@ -930,6 +943,8 @@ test "nothing is sent twice, left untold or given up, when signals kill and /pro
     expect in_sight.all(id => line.incumbents().has(id) or not line.answerable.has(id))
     if outcome is some(how) {
       expect how != :exited(1)
+      expect not (how.is_success() and trial.sent.any(each => each.to == launcher.id))
+      expect not (trial.received.has(:term) and in_sight.any(id => line.latecomers.has(id)))
       expect not in_sight.any(id => line.answerable.has(id) or line.holders().has(id))
       expect_told(line, told, report.render(line, how))
       return
