@@ -45,16 +45,19 @@ fn Succession.has_new_holders(self) -> Bool { @holders() != @followed_holders }
 // The user named each of the files, so their holders aren't weighed against each other.
 fn Succession.follow_holders(edit self, now: Duration) {
   proved require @awaits_its_programs(), every id in @spent { not @roster.is_running(id) }
+  proved require @has_new_holders()
   claim @followed_holders == @holders() and @stage.role == :program(:pid_file)
   claim every id in @followed_holders { @stage.awaited.has(id) }
   claim every id: Id {
     is_successor = (old @answerable).has(id) and not (old @followed_holders).has(id)
     @answerable.has(id)
-      == (@followed_holders.has(id) or (is_successor and (old self).has_a_holder_handed_over()))
+      == (@followed_holders.has(id)
+        or ((old @answerable).has(id) and @interrupted.has(id))
+        or (is_successor and (old self).has_a_holder_handed_over()))
   }
 
   claim @awaits_its_programs()
-  claim @is_waiting() or @stage.awaited.is_empty()
+  claim @is_waiting()
   claim every id in @spent { (old @spent).has(id) }
   claim every id in @latecomers {
     (old @latecomers).has(id) and (old self).has_a_holder_handed_over()
@@ -73,11 +76,8 @@ fn Succession.follow_holders(edit self, now: Duration) {
   @followed_holders = holders
   successors = @stage.awaited.filter(id => @answerable.has(id) and not @spent.has(id))
   @appoint(now, @roster.get_all(holders), :pid_file, alongside: successors)
-  prove if not holders.is_empty() {
-    @stage.awaited.has(holders[0]) and not @spent.has(holders[0])
-  }
-
-  prove if holders.is_empty() { successors.is_empty() }
+  prove not holders.is_empty()
+  prove @stage.awaited.has(holders[0]) and not @spent.has(holders[0])
 }
 
 fn Succession.has_a_holder_handed_over(self) -> Bool {
@@ -106,7 +106,7 @@ fn Succession.fill_vacancy(edit self, now: Duration) {
     or (old @stage.role is :launcher and @followed_holders == @holders() and @awaits_the_holders())
 
   // The rest are for `advance`.
-  claim @awaits_its_programs()
+  claim @is_up_to_date()
   claim if @followed_holders == old @followed_holders { @has_dropped_nobody(old self) }
   claim (old self).counts(@launcher) or not @counts(@launcher) or @may_trust_launcher()
   claim @is_waiting() or @stage.awaited.is_empty() or @stage == old @stage
@@ -192,6 +192,7 @@ fn Succession.pick_successors(edit self, now: Duration, candidates: [Member]) {
   proved require every each in candidates { @roster.members.get(each.id) == each }
   claim @has_placed_all(candidates) and @has_dropped_nobody(old self)
   claim @awaits_its_programs() and @is_waiting()
+  claim every id in @spent { (old @spent).has(id) }
   claim (old self).counts(@launcher)
     or not @counts(@launcher)
     or candidates.any(each => each.id == @launcher)
@@ -217,13 +218,13 @@ fn Succession.first_candidates(self) -> List<Member> {
   claim every each in result { @is_rival(each) or result == [each] }
   claim every each in result { each.id != @launcher or @may_trust_launcher() }
 
-  found = @roster.members.values()
-    .filter(each => each.id != @launcher and not is_errand(each) and not @is_left_by_cancel(each))
+  others = @roster.members.values().filter(each => each.id != @launcher and not is_errand(each))
+  found = others.filter(each => not @is_left_by_cancel(each))
   launcher = @roster.get(@launcher)
   if launcher.signs.is_named { return found + [launcher] }
 
   // If it collected a child, that may have been the real program, and its own status says nothing.
-  is_alone = found.is_empty() and not launcher.may_have_reaped
+  is_alone = others.is_empty() and not launcher.may_have_reaped
   if is_alone and @rules.trusts_lone_launcher() { return [launcher] }
 
   // Nor does the status of a helper that's all that is left, unless a helper is what was launched.

@@ -2,9 +2,9 @@
 part of succession
 
 // It's an awaited guess with no parent in the launch, and one of the wrapper's signals killed it.
-spec fn Succession.is_go_between(self, process: Member) -> Bool {
+spec fn Succession.is_go_between(self, process: Member, files: [PidFile]) -> Bool {
   is_guess = match @stage.role {
-    :launcher => false
+    :launcher => not process.signs.is_named and not files.any(file => file.holder == process.id)
     :program(_) => not @identified.has(process.id) and not process.signs.is_named
     :supervisor => @identified.is_empty()
   }
@@ -25,9 +25,14 @@ spec fn Succession.has_replaced(self, go_between: Id, earlier: Succession) -> Bo
     if is_orphan_of(job, go_between) and not earlier.on_record.has(id) {
       @replaced.get(id) == go_between
         and @stage.awaited.has(id)
-        and (@answerable.has(id) or not earlier.answerable.has(go_between))
+        and (@answerable.has(id) or not earlier.hands_down_a_part(go_between))
     }
   }
+}
+
+// Those that take its place answer for the work.
+spec fn Succession.hands_down_a_part(self, go_between: Id) -> Bool {
+  go_between == @launcher or @answerable.has(go_between)
 }
 
 // Each that has taken a place since `earlier` is owed the signal that killed its go-between. That's
@@ -73,6 +78,7 @@ proof fn replacing_outlasts(
   last: Succession,
 ) {
   require identical(first.on_record, surveyed.on_record), first.answerable == surveyed.answerable
+  require first.launcher == surveyed.launcher
   require reacted.has_replaced(go_between, surveyed), identical(last.replaced, reacted.replaced)
   require every id, each in last.roster.members { reacted.roster.members.get(id) == each }
   require last.has_dropped_nobody(reacted)
@@ -83,20 +89,24 @@ proof fn replacing_outlasts(
 // as a subshell does. There's no settling time, or its children could miss the next signal.
 fn Succession.replace_go_betweens(edit self, now: Duration, suspects: [Id]) {
   proved require @awaits_its_programs(), every id in @spent { not @roster.is_running(id) }
-  proved require @stage.role is not :launcher, every id in suspects { @stage.awaited.has(id) }
+  proved require every id in suspects { @stage.awaited.has(id) }
   claim @has_passed_signals_on(old self)
   claim every id in suspects {
-    if @roster.members.get(id) is some(each) and (old self).is_go_between(each) {
+    if @roster.members.get(id) is some(each) and (old self).is_go_between(each, @pid_files) {
       @has_replaced(id, old self)
     }
   }
 
   claim @awaits_its_programs()
   claim every id in old @stage.awaited { not @roster.is_running(id) or @stage.awaited.has(id) }
-  claim @stage.role is not :launcher
+  claim (@stage.role is :launcher) == (old @stage.role is :launcher)
     and (@stage.role is :supervisor) == (old @stage.role is :supervisor)
   claim every id in old @answerable { @answerable.has(id) }
   claim @answerable.has(@launcher) == (old @answerable).has(@launcher)
+  claim every id in old @stage.awaited {
+    not @roster.is_running(id) or @replaced.has(id) == (old @replaced).has(id)
+  }
+
   claim @stage == old @stage or suspects.any(id => (old self).may_be_go_between(id))
 
   children = @hand_down_all(now, suspects)
@@ -111,14 +121,14 @@ fn Succession.replace_go_betweens(edit self, now: Duration, suspects: [Id]) {
 }
 
 spec fn Succession.may_be_go_between(self, id: Id) -> Bool {
-  not @roster.is_running(id) and (@stage.role is :supervisor or not @identified.has(id))
+  not @roster.is_running(id) and (@stage.role is not :program(_) or not @identified.has(id))
 }
 
 fn Succession.await_stand_ins(edit self, now: Duration, children: [Id]) {
   proved require every id in @spent { not @roster.is_running(id) }
   claim every id in children { @stage.awaited.has(id) }
   claim every id in old @stage.awaited { not @roster.is_running(id) or @stage.awaited.has(id) }
-  claim @stage.role is not :launcher
+  claim (@stage.role is :launcher) == (old @stage.role is :launcher)
     and (@stage.role is :supervisor) == (old @stage.role is :supervisor)
 
   if @stage.role is :launcher {
@@ -151,7 +161,7 @@ fn Succession.hand_down_all(edit self, now: Duration, suspects: [Id]) -> List<Id
   claim @has_passed_signals_on(old self) and @has_added_stand_ins(result, old self)
   claim result.is_empty() or suspects.any(id => @may_be_go_between(id))
   claim every id in suspects {
-    if @roster.members.get(id) is some(each) and (old self).is_go_between(each) {
+    if @roster.members.get(id) is some(each) and (old self).is_go_between(each, @pid_files) {
       every child, job in @roster.members {
         if is_orphan_of(job, id) and not (old @on_record).has(child) {
           result.has(child) and @replaced.get(child) == id
@@ -169,7 +179,7 @@ fn Succession.hand_down_all(edit self, now: Duration, suspects: [Id]) -> List<Id
     invariant @has_passed_signals_on(old self) and @has_added_stand_ins(children, old self)
     invariant children.is_empty() or suspects.any(id => @may_be_go_between(id))
     invariant every id in suspects[..at] {
-      if @roster.members.get(id) is some(each) and (old self).is_go_between(each) {
+      if @roster.members.get(id) is some(each) and (old self).is_go_between(each, @pid_files) {
         @has_taken_orphans_of(id)
       }
     }
@@ -200,7 +210,7 @@ spec fn Succession.has_added_stand_ins(self, children: [Id], earlier: Succession
         and not @stage.awaited.has(id)
         and @replaced.get(id) is some(go_between)
         and (@direct_parent(id) is none or @direct_parent(id) == go_between)
-        and (@answerable.has(id) or not earlier.answerable.has(go_between))
+        and (@answerable.has(id) or not earlier.hands_down_a_part(go_between))
     }
 }
 
@@ -222,7 +232,8 @@ proof fn stand_ins_add_up(
 ) {
   require identical(last.roster, middle.roster),
     last.stage == middle.stage,
-    last.launcher == middle.launcher
+    last.launcher == middle.launcher,
+    middle.launcher == first.launcher
   require middle.has_passed_signals_on(first), middle.has_added_stand_ins(some_ids, first)
   require last.has_passed_signals_on(middle), last.has_added_stand_ins(more, middle)
   claim last.has_passed_signals_on(first)
@@ -235,8 +246,15 @@ proof fn stand_ins_add_up(
 // A supervisor is as much of a guess as the program that it outlived.
 fn Succession.is_guess(self, process: Member) -> Bool {
   if @stage.role is :supervisor { return @identified.is_empty() }
-  if @stage.role is :launcher and @holders().has(process.id) { return false }
-  not @identified.has(process.id) and not process.signs.is_named
+
+  // Nobody has been picked by a hint while the launcher's stage lasts.
+  is_pointed_to = if @stage.role is :launcher {
+    @holders().has(process.id)
+  } else {
+    @identified.has(process.id)
+  }
+
+  not is_pointed_to and not process.signs.is_named
 }
 
 // If a forwarded signal killed the process, this puts its children in its place and returns them.
@@ -273,6 +291,7 @@ fn Succession.hand_down(edit self, now: Duration, process: Member) -> List<Id> {
     invariant every id: Id {
       @answerable.has(id)
         == ((old @answerable).has(id)
+          or (children.has(id) and process.id == @launcher)
           or (children[..done].has(id) and (old @answerable).has(process.id)))
     }
 

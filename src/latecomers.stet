@@ -81,6 +81,22 @@ fn Succession.early_successors(self) -> List<Id> {
 
 // A signal doesn't wait for a latecomer's turn. From then on, it's awaited as one of a tie.
 fn Succession.call_up_latecomers(edit self, now: Duration) {
+  proved require @is_up_to_date()
+  claim @awaits_its_programs() and @has_only_added_to(old self)
+  claim @relay.has_only_passed_on_since(old @relay)
+  claim every id in @latecomers {
+    not @roster.is_running(id) or @relay.held.is_empty() or @stage.awaited.has(id)
+  }
+
+  claim every to in old @stage.awaited {
+    not @roster.is_running(to) or @relay.is_due_the_same(to, old @relay)
+  } by {
+    prove every kind: SignalKind {
+      not @roster.is_running(to)
+        or @relay.was_passed_on(to, kind) == (old @relay).was_passed_on(to, kind)
+    }
+  }
+
   due = @due_a_signal(now)
   if due.is_empty() { return }
   others = @stage.awaited.filter(id => not @spent.has(id))
@@ -93,6 +109,13 @@ fn Succession.call_up_latecomers(edit self, now: Duration) {
 
 // The latecomers and their successors that are owed a signal, and aren't awaited yet.
 fn Succession.due_a_signal(self, now: Duration) -> List<Id> {
+  claim every id in result { @latecomers.has(id) or not @on_record.has(id) }
+  claim every id in @latecomers {
+    if @roster.is_running(id) and not @relay.held.is_empty() {
+      result.has(id) or @answerable.has(id) or @stage.awaited.has(id)
+    }
+  }
+
   have_had_turn = Set.of(@stage.awaited + @answerable)
   (@latecomers + @early_successors()).filter(id => {
     each = @roster.get(id)

@@ -46,17 +46,22 @@ pub spec fn Relay.has_only_passed_on_since(self, earlier: Relay) -> Bool {
   identical(self, Relay { ..earlier, passed_on: @passed_on })
 }
 
-pub spec fn Relay.times_missed(self, id: Id, kind: SignalKind) -> Int {
-  if @missed.get(id) is some(kinds) { kinds.count_of(kind) } else { 0 }
+pub spec fn Relay.times_waiting(self, id: Id, kind: SignalKind) -> Int {
+  @held.count_of(kind) + if @missed.get(id) is some(kinds) { kinds.count_of(kind) } else { 0 }
 }
 
 // How many of that signal a process is to get, if it's awaited at the next delivery.
 pub spec fn Relay.times_due(self, to: Id, kind: SignalKind) -> Int {
-  waiting = @times_missed(to, kind) + @held.count_of(kind)
+  waiting = @times_waiting(to, kind)
   if waiting > 0 { return waiting }
   has_missed_stop = kind is :term and @is_stopping and not @was_sent(to, :term)
   is_owed = @was_passed_on(to, kind) and not @has_had_latest(to, kind)
   if is_owed or has_missed_stop { 1 } else { 0 }
+}
+
+// It's due just what it was due `earlier`.
+pub spec fn Relay.is_due_the_same(self, id: Id, earlier: Relay) -> Bool {
+  every kind: SignalKind { @times_due(id, kind) == earlier.times_due(id, kind) }
 }
 
 pub fn Relay.receive(edit self, kind: SignalKind) {
@@ -131,15 +136,14 @@ pub fn Relay.deliveries(edit self, awaited: [Id], departed: [Id], now: Duration)
   // Nothing is lost to one that's handing over, or doubled.
   claim every id in departed {
     every kind: SignalKind {
-      @times_missed(id, kind) + @held.count_of(kind)
-        == (old self).times_missed(id, kind) + (old @held).count_of(kind)
+      @times_waiting(id, kind) == (old self).times_waiting(id, kind)
     }
   }
 
   @last_look = now
   if awaited.is_empty() { return [] }
   due = @owed_to_all(awaited)
-  @missed = Map.of(departed, id => (id, @waiting_for(id)))
+  @missed = @waiting_for_all(departed)
   @held.clear()
   @passed_on.clear()
   for at, delivery in due {
@@ -203,8 +207,12 @@ fn addressed(kinds: [SignalKind], id: Id) -> List<Delivery> {
 
 pub fn Relay.owes(self, id: Id) -> Bool {
   claim result == any kind: SignalKind { @times_due(id, kind) > 0 }
+  claim result or @held.is_empty()
 
-  not @owed_to(id).is_empty()
+  owed = @owed_to(id)
+  prove owed.is_empty() or @times_due(id, owed[0]) > 0
+  prove @held.is_empty() or @times_due(id, @held[0]) > 0
+  not owed.is_empty()
 }
 
 fn Relay.owed_to(self, id: Id) -> List<SignalKind> {
@@ -217,17 +225,49 @@ fn Relay.owed_to(self, id: Id) -> List<SignalKind> {
 
   passed_on = inherited.filter(kind => not @has_had_latest(id, kind))
   waiting = @waiting_for(id)
-  owed = passed_on.filter(kind => not waiting.has(kind)) + waiting
+  extra = passed_on.filter(kind => not waiting.has(kind))
+  prove every kind: SignalKind { waiting.has(kind) == (@times_waiting(id, kind) > 0) }
+  prove every kind: SignalKind {
+    extra.count_of(kind) == if waiting.has(kind) { 0 } else { passed_on.count_of(kind) }
+  }
+
+  owed = extra + waiting
+  prove every kind: SignalKind {
+    owed.count_of(kind)
+      == if @times_waiting(id, kind) > 0 {
+        @times_waiting(id, kind)
+      } else {
+        passed_on.count_of(kind)
+      }
+  }
+
   missed_stop = @is_stopping and not @has_told_to_stop(id) and not owed.has(:term)
   if missed_stop { owed + [SignalKind.term] } else { owed }
 }
 
 fn Relay.waiting_for(self, id: Id) -> List<SignalKind> {
-  claim every kind: SignalKind {
-    result.count_of(kind) == @times_missed(id, kind) + @held.count_of(kind)
-  }
+  claim every kind: SignalKind { result.count_of(kind) == @times_waiting(id, kind) }
 
   (@missed.get(id) else []) + @held
+}
+
+fn Relay.waiting_for_all(self, ids: [Id]) -> Map<Id, List<SignalKind>> {
+  claim every id: Id { result.has(id) == ids.has(id) }
+  claim every id, kinds in result {
+    every kind: SignalKind { kinds.count_of(kind) == @times_waiting(id, kind) }
+  }
+
+  var waiting = Map<Id, List<SignalKind>>()
+  for at, id in ids {
+    invariant every other: Id { waiting.has(other) == ids[..at].has(other) }
+    invariant every other, kinds in waiting {
+      every kind: SignalKind { kinds.count_of(kind) == @times_waiting(other, kind) }
+    }
+
+    waiting[id] = @waiting_for(id)
+  }
+
+  waiting
 }
 
 pub fn Relay.has_missed(self, id: Id) -> Bool {
@@ -236,6 +276,7 @@ pub fn Relay.has_missed(self, id: Id) -> Bool {
 
 pub fn Relay.count_last_signals_as_missed(edit self, process: Member) {
   claim identical(self, Relay { ..old self, missed: @missed })
+  claim every id: Id { id == process.id or @is_due_the_same(id, old self) }
 
   waiting = @waiting_for(process.id)
   sent = @last_signals(process).map(each => each.kind).filter(kind => not waiting.has(kind))
@@ -244,6 +285,7 @@ pub fn Relay.count_last_signals_as_missed(edit self, process: Member) {
 
 pub fn Relay.pass_on_missed(edit self, predecessor: Id, to: Id) {
   claim identical(self, Relay { ..old self, missed: @missed, passed_on: @passed_on })
+  claim every id: Id { id == to or @is_due_the_same(id, old self) }
 
   kinds = @missed.get(predecessor) else return
 

@@ -1,6 +1,6 @@
 // Decides who is awaited, from the launcher to the last of its successors. It's given one look at
 // the launch after another, and never touches the system itself.
-part election, go_betweens, latecomers, succession_terms
+part election, forwarding, go_betweens, latecomers, succession_terms
 
 import unix { SignalKind }
 import ./ending { Ending }
@@ -92,6 +92,9 @@ pub type Succession {
     if file.holder is some(id) { @roster.members.has(id) }
   }
 
+  // A file that has had a holder always has one.
+  claim @followed_holders.is_empty() or @pid_files.any(file => file.holder is not none)
+
   // Whoever matters is on record, and so is never forgotten.
   claim @on_record.has(@launcher)
   claim every id in @stage.awaited { @on_record.has(id) }
@@ -122,7 +125,7 @@ pub fn Succession.advance(edit self, survey: Survey) -> Ending? {
   }
 
   claim if result is some(how) and how is not :unknown {
-    any id in @answerable + @latecomers { @roster.get(id).ending == how }
+    @is_cancellation(how) or any id in @answerable + @latecomers { @roster.get(id).ending == how }
   }
 
   claim if result is some(:exited(0)) {
@@ -146,13 +149,17 @@ pub fn Succession.advance(edit self, survey: Survey) -> Ending? {
     every id in @latecomers { @roster.get(id).ending is none | some(:exited(0)) }
   }
 
+  // It's never a success once one of the wrapper's signals has killed the launcher.
+  claim @has_noted_cancellation(old self)
+  claim @cancelled_by is none or result is not some(:exited(0))
+
   // It's never a success unless each pid file has named a process of the launch.
   claim if result is some(:exited(0)) {
     every file in @pid_files { file.holder is some(id) and @roster.members.has(id) }
   }
 
   // A program is awaited for as long as it runs, and only a hint ends the wait for anyone early.
-  claim @awaits_its_programs()
+  claim @is_up_to_date()
   claim every id in old @stage.awaited {
     if @roster.is_running(id) { @stage.awaited.has(id) or @has_overruled(id, old self) }
   }
@@ -195,27 +202,12 @@ pub fn Succession.advance(edit self, survey: Survey) -> Ending? {
   claim @has_kept_sure_failures(old self)
 
   // No process and no status is made up, and nobody that the survey shows running has ended.
-  claim every id, _ in @roster.members {
-    (old @roster.members).has(id) or survey.members.any(seen => seen.id == id)
-  }
-
-  claim every id, each in @roster.members {
-    if each.ending is some(how) and how is not :unknown {
-      (old @roster).ending_of(id) == how
-        or survey.members.any(seen => seen.id == id and seen.ending == how)
-    }
-  }
-
-  claim every at, seen in survey.members {
-    if roster.is_last_sighting(survey.members, at) and seen.is_running() and not seen.is_exiting {
-      @roster.is_running(seen.id)
-    }
-  }
+  claim @has_recorded(survey, old @roster)
 
   // The job beneath a go-between takes its place, and is owed the signal that killed it.
   claim @has_passed_signals_on(old self)
   claim every id, each in @roster.members {
-    if (old @roster).is_running(id) and (old self).is_go_between(each) {
+    if (old @roster).is_running(id) and (old self).is_go_between(each, @pid_files) {
       @has_replaced(id, old self)
         or @followed_holders != old @followed_holders
         or @follows_the_name()
@@ -224,12 +216,15 @@ pub fn Succession.advance(edit self, survey: Survey) -> Ending? {
 
   now = survey.now
   @take_in(survey)
+  @note_cancellation(now)
   spec surveyed = self
+  prove @has_noted_cancellation(old self)
   @react(now)
   spec reacted = self
   if @is_unsettled() { @fill_vacancy(now) } else { @forget_ended_before(now - @rules.settle) }
   prove every id in reacted.on_record { @roster.ending_of(id) == reacted.roster.ending_of(id) }
   prove every id, each in @roster.members { reacted.roster.members.get(id) == each }
+  prove @roster.members.get(@launcher) == surveyed.roster.members.get(@launcher)
   prove not reacted.follows_the_name() or @follows_the_name()
   prove every id in old @latecomers { @latecomers.has(id) or @has_ruled_out(id, old self) } by {
     cases reacted.latecomers.has(id)
@@ -243,13 +238,13 @@ pub fn Succession.advance(edit self, survey: Survey) -> Ending? {
 
   proof passing_outlasts(old self, surveyed, reacted, self)
   prove every id, each in @roster.members {
-    if (old @roster).is_running(id) and (old self).is_go_between(each) {
+    if (old @roster).is_running(id) and (old self).is_go_between(each, @pid_files) {
       @has_replaced(id, old self)
         or @followed_holders != old @followed_holders
         or @follows_the_name()
     }
   } by {
-    prove surveyed.is_go_between(each) and not surveyed.roster.ended_before(id, now)
+    prove surveyed.is_go_between(each, @pid_files) and not surveyed.roster.ended_before(id, now)
     if reacted.has_replaced(id, surveyed) and @followed_holders == old @followed_holders {
       replacing_outlasts(id, old self, surveyed, reacted, self)
     }
@@ -259,8 +254,9 @@ pub fn Succession.advance(edit self, survey: Survey) -> Ending? {
 }
 
 fn Succession.take_in(edit self, survey: Survey) {
+  claim @has_recorded(survey, old @roster)
   claim every id: Id {
-    not (old @roster).is_running(id) or not @roster.ended_before(id, survey.now)
+    (old @roster).ending_of(id) is not none or not @roster.ended_before(id, survey.now)
   }
 
   @roster.update(survey.now, survey.members)
@@ -268,6 +264,11 @@ fn Succession.take_in(edit self, survey: Survey) {
   for at, reading in survey.readings {
     invariant every file in @pid_files {
       if file.holder is some(id) { @roster.members.has(id) }
+    }
+
+    invariant @pid_files.size == (old @pid_files).size
+    invariant every other, file in old @pid_files {
+      file.holder is none or @pid_files[other].holder is not none
     }
 
     @pid_files[at].update(reading, survey.now, kin)
@@ -278,7 +279,7 @@ fn Succession.take_in(edit self, survey: Survey) {
 fn Succession.react(edit self, now: Duration) {
   claim @awaits_its_programs()
   claim (@stage.role is :launcher) == (old @stage.role is :launcher)
-  claim every id in @spent { (old @spent).has(id) }
+  claim every id in @spent { (old @spent).has(id) and not @roster.is_running(id) }
 
   claim if @stage.role is :launcher {
     @followed_holders == old @followed_holders
@@ -305,7 +306,7 @@ fn Succession.react(edit self, now: Duration) {
 
   claim @has_passed_signals_on(old self)
   claim every id, each in @roster.members {
-    if not @roster.ended_before(id, now) and (old self).is_go_between(each) {
+    if not @roster.ended_before(id, now) and (old self).is_go_between(each, @pid_files) {
       @has_replaced(id, old self)
         or @followed_holders != old @followed_holders
         or @follows_the_name()
@@ -313,7 +314,6 @@ fn Succession.react(edit self, now: Duration) {
   }
 
   @take_back(now)
-  @note_cancellation(now)
   @replace_go_betweens(now, @stage.awaited.filter(id => not @roster.ended_before(id, now)))
   if @stage.role is :launcher { return }
   prove if (old self).is_sure() {
@@ -329,62 +329,20 @@ fn Succession.react(edit self, now: Duration) {
 }
 
 fn Succession.note_cancellation(edit self, now: Duration) {
-  if @roster.ended_before(@launcher, now) { return }
-  if @relay.last_signals(@roster.get(@launcher)).first() is some(fatal) {
-    @cancelled_by = fatal.kind
-  }
-}
-
-pub fn Succession.receive(edit self, kind: SignalKind) {
-  claim @relay.held
-    == if relay.is_forwarded(kind) { old @relay.held + [kind] } else { old @relay.held }
-  claim @relay.is_stopping == (old @relay.is_stopping or kind is :term)
-
-  @relay.receive(kind)
-}
-
-// The signals to send after the survey at `now`. Call this whenever `advance` has returned none.
-pub fn Succession.deliveries(edit self, now: Duration) -> List<Delivery> {
-  claim every delivery in result {
-    @stage.awaited.has(delivery.to) and @roster.is_running(delivery.to)
-  }
-
-  claim every to in @stage.awaited {
-    every kind: SignalKind {
-      if @roster.is_running(to) {
-        result.count_of(Delivery { to, kind }) == (old @relay).times_due(to, kind)
-          and @relay.times_due(to, kind) == 0
-      }
+  claim @roster.members.get(@launcher) is some(seen) and every kind: SignalKind {
+    if not @roster.ended_before(@launcher, now) and @relay.has_killed(seen, kind) {
+      @cancelled_by == kind
     }
   }
 
-  claim @relay.is_stopping == old @relay.is_stopping
-  claim @relay.held == old @relay.held or @stage.awaited.any(id => @roster.is_running(id))
+  claim @cancelled_by == old @cancelled_by
+    or (@cancelled_by is some(kind)
+      and @roster.members.get(@launcher) is some(seen)
+      and @relay.has_killed(seen, kind))
 
-  @catch_up_successors()
-  @call_up_latecomers(now)
-  @served = @stage.awaited.filter(id => not @spent.has(id))
-  awaited = @incumbents()
-  @relay.foresee_deaths(@roster.get_all(awaited))
-  @relay.deliveries(awaited, @departed().map(each => each.id), now)
-}
-
-// Those that have just been picked are owed the signals that came during the handover. For the
-// first program, that includes one that killed the launcher.
-fn Succession.catch_up_successors(edit self) {
-  is_first = @served.has(@launcher)
-  launcher = @roster.get(@launcher)
-  if is_first and @cancelled_by is not none and @is_guess(launcher) {
-    @relay.count_last_signals_as_missed(launcher)
-  }
-
-  if not @served.any(id => @relay.has_missed(id)) { return }
-  served = Set.of(@served)
-  late = @latecomers.filter(id => @roster.get(id).is_running())
-  for id in @stage.awaited + late {
-    if served.has(id) or @spent.has(id) or @replaced.has(id) { continue }
-    predecessor = if is_first { @launcher } else { @roster.origin(id, @served) else continue }
-    @relay.pass_on_missed(predecessor, to: id)
+  if @roster.ended_before(@launcher, now) { return }
+  if @relay.last_signals(@roster.get(@launcher)).first() is some(fatal) {
+    @cancelled_by = fatal.kind
   }
 }
 
@@ -426,7 +384,7 @@ fn Succession.conclusion(self) -> Ending? {
   claim (result is none) == @is_waiting()
   claim result is none or every id in @stage.awaited { not @roster.get(id).is_running() }
   claim if result is some(how) and how is not :unknown {
-    any id in @answerable + @latecomers { @roster.get(id).ending == how }
+    @is_cancellation(how) or any id in @answerable + @latecomers { @roster.get(id).ending == how }
   }
 
   claim if result is some(how) {
@@ -445,6 +403,7 @@ fn Succession.conclusion(self) -> Ending? {
     every id in @latecomers { @roster.get(id).ending is none | some(:exited(0)) }
   }
 
+  claim @cancelled_by is none or result is not some(:exited(0))
   claim if result is some(:exited(0)) {
     every file in @pid_files { file.holder is not none }
   }

@@ -5,6 +5,28 @@ spec fn Succession.awaits_its_programs(self) -> Bool {
   every id in @answerable { not @roster.is_running(id) or @stage.awaited.has(id) }
 }
 
+spec fn Succession.has_recorded(self, survey: Survey, earlier: Roster) -> Bool {
+  (every id, _ in @roster.members {
+    earlier.members.has(id) or survey.members.any(seen => seen.id == id)
+  })
+    and (every id, each in @roster.members {
+      if each.ending is some(how) and how is not :unknown {
+        earlier.ending_of(id) == how
+          or survey.members.any(seen => seen.id == id and seen.ending == how)
+      }
+    })
+    and every at, seen in survey.members {
+      if roster.is_last_sighting(survey.members, at) and seen.is_running() and not seen.is_exiting {
+        @roster.is_running(seen.id)
+      }
+    }
+}
+
+// It has reacted to its last survey.
+pub spec fn Succession.is_up_to_date(self) -> Bool {
+  @awaits_its_programs() and every id in @spent { not @roster.is_running(id) }
+}
+
 // It's awaited and has ended, and its successors are yet to be looked for.
 spec fn Succession.has_departed(self, id: Id) -> Bool {
   @stage.awaited.has(id) and @roster.ending_of(id) is not none and not @spent.has(id)
@@ -39,6 +61,21 @@ spec fn Succession.is_sure(self) -> Bool {
     and @stage.awaited.all(id => @identified.has(id))
 }
 
+// The signal is recorded if one has killed the launcher since `earlier`, and only if one has.
+spec fn Succession.has_noted_cancellation(self, earlier: Succession) -> Bool {
+  launcher = @roster.members.get(@launcher) else return @cancelled_by == earlier.cancelled_by
+  is_news = earlier.roster.ending_of(@launcher) is none
+  (@cancelled_by == earlier.cancelled_by
+      or (@cancelled_by is some(kind) and earlier.relay.has_killed(launcher, kind)))
+    and every kind: SignalKind {
+      not (is_news and earlier.relay.has_killed(launcher, kind)) or @cancelled_by == kind
+    }
+}
+
+spec fn Succession.is_cancellation(self, how: Ending) -> Bool {
+  @cancelled_by is some(kind) and how is :killed(number) and number == kind.number
+}
+
 spec fn Succession.counts(self, id: Id) -> Bool { @answerable.has(id) or @latecomers.has(id) }
 
 // A hint points to it, or else there are no hints and nothing else could have been the program.
@@ -55,8 +92,10 @@ spec fn Succession.may_trust_launcher(self) -> Bool {
 }
 
 spec fn Succession.follows_the_name(self) -> Bool {
-  not @stage.awaited.is_empty()
-    and every id in @stage.awaited { @is_named(id) and @roster.is_running(id) }
+  (any id in @stage.awaited { @is_named(id) and @roster.is_running(id) })
+    and every id in @stage.awaited {
+      (@is_named(id) or @interrupted.has(id)) and @roster.is_running(id)
+    }
 }
 
 spec fn Succession.awaits_the_name(self) -> Bool {
@@ -86,7 +125,10 @@ spec fn Succession.is_in_line(self, process: Member) -> Bool {
   id = process.id
   is_wanted = process.signs.is_named or not process.signs.is_helper
   if not process.is_running() or id == @launcher or not is_wanted { return false }
-  if @stage.role is :launcher { return true }
+  if @stage.role is :launcher {
+    return not (process.depth == 0 and process.parent is some(parent) and @interrupted.has(parent))
+  }
+
   is_new = not @on_record.has(id) or (@latecomers.has(id) and not @stage.awaited.has(id))
   is_new and process.depth == 0 and not @passed_over.has(id)
 }

@@ -1,0 +1,124 @@
+// Tells the relay who is to get the wrapper's signals.
+part of succession
+
+pub fn Succession.receive(edit self, kind: SignalKind) {
+  claim @relay.held
+    == if relay.is_forwarded(kind) { old @relay.held + [kind] } else { old @relay.held }
+  claim @relay.is_stopping == (old @relay.is_stopping or kind is :term)
+
+  @relay.receive(kind)
+}
+
+// The signals to send after the survey at `now`. Call this whenever `advance` has returned none.
+pub fn Succession.deliveries(edit self, now: Duration) -> List<Delivery> {
+  proved require @is_up_to_date()
+  claim every delivery in result {
+    @stage.awaited.has(delivery.to) and @roster.is_running(delivery.to)
+  }
+
+  // Every running worker whose ending counts gets each signal, and is awaited from then on.
+  claim every to in @answerable + @latecomers {
+    every kind in old @relay.held {
+      not @roster.is_running(to) or (result.has(Delivery { to, kind }) and @stage.awaited.has(to))
+    }
+  }
+
+  // Nobody gets less than it's due, or anything again later.
+  claim every to in @stage.awaited {
+    every kind: SignalKind {
+      if @roster.is_running(to) {
+        result.count_of(Delivery { to, kind }) >= (old @relay.held).count_of(kind)
+          and @relay.times_due(to, kind) == 0
+      }
+    }
+  }
+
+  // Only one that has just been picked or called up may get more than it was due.
+  claim every to in old @stage.awaited {
+    every kind: SignalKind {
+      if @roster.is_running(to) and not (old self).may_catch_up(to) {
+        result.count_of(Delivery { to, kind }) == (old @relay).times_due(to, kind)
+      }
+    }
+  }
+
+  claim @relay.is_stopping == old @relay.is_stopping
+  claim @relay.held == old @relay.held or @stage.awaited.any(id => @roster.is_running(id))
+  claim @has_only_added_to(old self)
+
+  @catch_up_successors()
+  @call_up_latecomers(now)
+  @serve_awaited(now)
+}
+
+spec fn Succession.may_catch_up(self, id: Id) -> Bool {
+  not @served.has(id)
+    and not @replaced.has(id)
+    and (@cancelled_by is not none or @served.any(other => @relay.has_missed(other)))
+}
+
+// Nothing that `advance` decided has been undone.
+spec fn Succession.has_only_added_to(self, earlier: Succession) -> Bool {
+  (every id in earlier.stage.awaited { @stage.awaited.has(id) or not @roster.is_running(id) })
+    and (every id in earlier.answerable { @answerable.has(id) })
+    and @latecomers == earlier.latecomers
+    and @counts(@launcher) == earlier.counts(@launcher)
+    and @cancelled_by == earlier.cancelled_by
+}
+
+fn Succession.serve_awaited(edit self, now: Duration) -> List<Delivery> {
+  claim every delivery in result {
+    @stage.awaited.has(delivery.to) and @roster.is_running(delivery.to)
+  }
+
+  claim every to in @stage.awaited {
+    every kind: SignalKind {
+      if @roster.is_running(to) {
+        result.count_of(Delivery { to, kind }) == (old @relay).times_due(to, kind)
+          and @relay.times_due(to, kind) == 0
+      }
+    }
+  }
+
+  claim @relay.is_stopping == old @relay.is_stopping
+  claim @relay.held == old @relay.held or @stage.awaited.any(id => @roster.is_running(id))
+
+  @served = @stage.awaited.filter(id => not @spent.has(id))
+  awaited = @incumbents()
+  @relay.foresee_deaths(@roster.get_all(awaited))
+  @relay.deliveries(awaited, @departed().map(each => each.id), now)
+}
+
+// Those that have just been picked are owed the signals that came during the handover. For the
+// first program, that includes one that killed the launcher.
+fn Succession.catch_up_successors(edit self) {
+  claim @relay.held == old @relay.held and @relay.is_stopping == old @relay.is_stopping
+  claim every to: Id {
+    not @roster.is_running(to)
+      or (old self).may_catch_up(to)
+      or @relay.is_due_the_same(to, old @relay)
+  }
+
+  is_first = @served.has(@launcher)
+  launcher = @roster.get(@launcher)
+  if is_first and @cancelled_by is not none and @is_guess(launcher) {
+    @relay.count_last_signals_as_missed(launcher)
+  }
+
+  if not @served.any(id => @relay.has_missed(id)) { return }
+  served = Set.of(@served)
+  late = @latecomers.filter(id => @roster.get(id).is_running())
+  prove @cancelled_by is not none or @served.any(other => (old @relay).has_missed(other))
+  for id in @stage.awaited + late {
+    invariant @relay.held == old @relay.held and @relay.is_stopping == old @relay.is_stopping
+    invariant every to: Id {
+      if @roster.is_running(to) and (@served.has(to) or @replaced.has(to)) {
+        @relay.is_due_the_same(to, old @relay)
+      }
+    }
+
+    if served.has(id) or @spent.has(id) or @replaced.has(id) { continue }
+    predecessor = if is_first { @launcher } else { @roster.origin(id, @served) else continue }
+    @relay.pass_on_missed(predecessor, to: id)
+  }
+}
