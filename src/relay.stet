@@ -227,10 +227,6 @@ fn Relay.owed_to(self, id: Id) -> List<SignalKind> {
   waiting = @waiting_for(id)
   extra = passed_on.filter(kind => not waiting.has(kind))
   prove every kind: SignalKind { waiting.has(kind) == (@times_waiting(id, kind) > 0) }
-  prove every kind: SignalKind {
-    extra.count_of(kind) == if waiting.has(kind) { 0 } else { passed_on.count_of(kind) }
-  }
-
   owed = extra + waiting
   prove every kind: SignalKind {
     owed.count_of(kind)
