@@ -1,7 +1,9 @@
 # Notes
 
 ## Open questions about the spec
-- **Can a supervisor be a go-between?** It isn't a program, but it can, unless a hint pointed to the program, or else cancelling would leave a restart running. Its children then stand in as supervisors, so their status isn't used.
+- **What does a cancelled launch give if a pid file was never written?** It gives 123, unless something failed. The missing file makes the success unknown, and an unknown stands. Taking the two rules in the other order would give 143.
+- **Is a beaten rival that later takes the expected name a "new orphan"?** It isn't, since it was a candidate. So `--name job` on `./job 6 0 & (sleep 3; exec ./job 1 5) &` gives 0, though it gives 5 without the hint.
+- **Should the signal that kills a hinted launcher reach a program that's picked beside it?** Only SIGTERM does, since the ticket passes signals on from a launcher that no hint points to. Rule 11 holds for any launcher.
 
 ## Rules that must always hold
 1. I'm never told that the work is over while the program that was picked is still running.

@@ -58,7 +58,7 @@ A program can exit with those codes too. The report tells them apart.
 
 **Pid files.** If one of them never names a process of the launch, because it's missing, empty, stale or refused, a success becomes unknown. A failure stands, and the wait gets no longer. The reason names the file, as does `pid_files` in the JSON report's `result`.
 
-**Late workers.** A candidate that lost by age alone is part of the work, even if it ends before the older one. So is a new orphan that's seen to have the expected name, while a program that `--name` picked is awaited and no pid file names one, unless it's a failed program's debris. Its ending counts as in a tie: the result is the failure of the oldest that failed, or else unknown if any is unknown, or else success. Its failure doesn't cut short the wait for the older one. The JSON report lists it under its stage's `latecomers`, along with any successor of its own that ends before its turn.
+**Late workers.** A candidate that lost by age alone is part of the work, even if it ends before the older one. So is a new orphan that's seen to have the expected name, while a program that `--name` picked is awaited and no pid file names one, unless it's a failed program's debris. Its ending counts as in a tie: the result is the failure of the oldest that failed, or else unknown if any is unknown, or else success. Its failure doesn't cut short the wait for the older one. The JSON report lists it under its stage's `latecomers`, along with any successor of its own that ends before its turn. Each stays in the report, and in memory, until the wait is over.
 
 A running late worker, or the successor that it has left, gets each forwarded signal without waiting for its turn. From then on it's awaited as one of a tie, however the older one ends, and it can be a go-between. That starts a stage whose `reason` is `signaled`.
 
@@ -87,32 +87,35 @@ The proofs start from what was read in /proc and the pid files, so "running" mea
 Finding every descendant, searching the right processes for the marker and the pipe, recognizing those, and accepting a good pid file are only tested.
 
 **Waiting** (src/succession.stet, src/election.stet, src/weighing.stet)
-- The wait goes on exactly while an awaited process is running, or has ended and its successors are yet to be looked for.
+- The wait goes on exactly while an awaited process is running, or has ended and its successors are yet to be looked for, or a late worker has been found that's owed a signal.
 - A program that answers for the work is awaited while it runs. A running process only stops being awaited when a pid file names another, or the expected name overturns a guess.
 - Weighing never picks a candidate that another beats on points 2 to 6 or on age. Each running candidate that nobody beats is awaited and answers for the work, so a tie is awaited in full. One that loses by age alone becomes a late worker.
 - That goes for successors too. Unless what came before it has failed or was sent SIGTERM, the wait doesn't end while a process that's in line to succeed is running.
 - Nor does it end while the topmost ancestor that a program answering for the work was last seen to have is running. That's its supervisor.
 - When the pid files name others, each of those that's running is awaited. That can be put off only while the launcher is awaited, or after SIGTERM.
 
-Who has been passed over, and so isn't in line, is only tested. So are keeping one pid file's successors when another changes, following a supervisor's restarts, point 7, that a late name does overturn a guess, and that a successor is looked for on time.
+Who has been passed over, and so isn't in line, is only tested. So are which orphans of a cancelled launcher's children are candidates, that no hint unseats those children, keeping one pid file's successors when another changes, following a supervisor's restarts, point 7, that a late name does overturn a guess, and that a successor is looked for on time.
 
 **The result** (src/succession.stet, src/roster.stet, src/observer.stet)
 - A status is only recorded if the wrapper collected it for that process's number. A process that vanishes without one has an unknown ending.
-- A result that isn't unknown is the recorded ending of one of the programs that answer for the work, or of a late worker. It's a success only if all of those programs, and every late worker that has ended, exited with 0. If any of them is recorded as having failed, it's a failure. Only a success gives exit code 0.
+- A result that isn't unknown is the recorded ending of one of the programs that answer for the work, or of a late worker, or else a cancelled launcher's death. It's a success only if all of those programs, and every late worker that has ended, exited with 0. If any of them is recorded as having failed, it's a failure. Only a success gives exit code 0.
 - It's a success only if each pid file has named a process of the launch.
-- The launcher's status only comes to count if a hint points to it, or if there are no hints, it collected no child, and no other candidate was seen.
+- Once the launcher is seen to have died of a forwarded signal, it's never a success. No other ending counts as its being cancelled.
+- Otherwise the launcher's status only comes to count if a hint points to it, or if there are no hints, it collected no child, and no other candidate was seen.
 - A program's failure or unknown ending goes on counting until a hint points to another program. If a hint pointed to the one that failed, that takes a change in the pid files.
 - A late worker stays on the list until the pid files name a new holder, or an awaited process has the expected name and it hasn't.
 
-Finding a late worker's successors, which of several failures is given, and when else a success is turned into unknown, are only tested.
+Finding a late worker's successors and the orphans with the expected name, which of several failures is given, and when else a success is turned into unknown, are only tested.
 
-**Signals** (src/relay.stet, src/go_betweens.stet, src/watch.stet)
-- Signals go only to awaited processes that are running, and are held while there are none. Each of those is sent a held signal as many times as the wrapper got it.
+**Signals** (src/forwarding.stet, src/relay.stet, src/go_betweens.stet, src/watch.stet)
+- Signals go only to awaited processes that are running, and are held while there are none. Each of those is sent a held signal as many times as the wrapper got it, along with any that were kept for it from a handover.
+- Every running late worker, and every running program that answers for the work, is sent each signal at the next look, and is awaited.
+- A signal that goes to others during a handover is kept, as many times as it came.
 - After SIGTERM, each later awaited process that hasn't been sent one is sent it once.
-- If a forwarded signal kills a guess at the top of the process tree, each running child that it was seen to have, and has left behind, takes its place, unless that's a helper or already had a part in the succession. The child is awaited, unless a hint points elsewhere at that same look. Unless it has been sent that signal before, it's sent it once, or if the wrapper is holding more of them, just those.
+- If a forwarded signal kills a guess at the top of the process tree, or a launcher that no hint points to, each running child that it was seen to have, and has left behind, takes its place, unless that's a helper or already had a part in the succession. The child is awaited, unless a hint points elsewhere at that same look. Unless it has been sent that signal before, it's sent it once, or if the wrapper is holding more of them, just those.
 - Nobody takes the place of a process that was seen to exit.
 
-Telling that a signal killed a process whose status nobody saw, go-betweens further down the tree, children that nobody saw start, go-betweens that die together, that a hint rules a go-between out, the order of signals, and catching them in the first place are only tested.
+Telling that a signal killed a process whose status nobody saw, go-betweens further down the tree, children that nobody saw start, go-betweens that die together, a late worker that a signal to the whole group kills, signalling a late worker's successor, giving a kept signal to the right successor, giving a cancelled launcher's signal to the program that's then picked, that a hint rules a go-between out, the order of signals, and catching them in the first place are only tested.
 
 ## What's tested
-Everything else is only tested too: reading /proc and pid files, names and open files, starting the launcher, the reports, and that a full standard error holds nothing up. src/succession.tests plays generated launches, cancellations, hidden processes, several pid files and staggered workers, and the scripts in test/ use real processes. They need Python 3 and Perl.
+Everything else is only tested too: reading /proc and pid files, names and open files, starting the launcher, the reports, and that a full standard error holds nothing up. src/succession.tests plays generated launches, cancellations, hidden processes, several pid files, staggered workers, handovers amid signals and named orphans, and the scripts in test/ use real processes. They need Python 3 and Perl.

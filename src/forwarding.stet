@@ -23,7 +23,7 @@ pub fn Succession.deliveries(edit self, now: Duration) -> List<Delivery> {
     }
   }
 
-  // Nobody gets less than it's due, or anything again later.
+  // Each that's awaited gets all of the held signals, and none of them again later.
   claim every to in @stage.awaited {
     every kind: SignalKind {
       if @roster.is_running(to) {
