@@ -536,4 +536,7 @@ fn Succession.forget_ended_before(edit self, time: Duration) {
     @passed_over.swap_remove(each.id)
     @debris.swap_remove(each.id)
   }
+
+  // Without this step, the claim about the launcher needs a long search.
+  prove every id, each in old @roster.members { each.id == id and everyone.has(each) }
 }
