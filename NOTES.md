@@ -1,9 +1,8 @@
 # Notes
 
 ## Open questions about the spec
-- **What does a cancelled launch give if a pid file was never written?** It gives 123, unless something failed. The missing file makes the success unknown, and an unknown stands. Taking the two rules in the other order would give 143.
-- **Is a beaten rival that later takes the expected name a "new orphan"?** It isn't, since it was a candidate. So `--name job` on `./job 6 0 & (sleep 3; exec ./job 1 5) &` gives 0, though it gives 5 without the hint.
-- **Should the signal that kills a hinted launcher reach a program that's picked beside it?** Only SIGTERM does, since the ticket passes signals on from a launcher that no hint points to. Rule 11 holds for any launcher.
+- **Should the wrapper stay to finish a grace once the work is over?** It doesn't without `--stop-leftovers`, since leftovers are then left alone. So a process that's sent SIGTERM, and then unseated by a hint, is only killed if its grace ends before the wait does.
+- **Has work timed out if the wrapper alone was suspended over the limit, and finds it ended?** It hasn't. Linux doesn't say when a process ended, so the limit is judged by the first look after it, which is otherwise taken at once.
 
 ## Rules that must always hold
 1. I'm never told that the work is over while the program that was picked is still running.
@@ -17,6 +16,9 @@
 9. I'm never told that the work succeeded unless each of my pid files named a process of my launch.
 10. When I cancel, every running worker whose ending counts gets my signal, and I'm not told that the work is over while it runs.
 11. If my signal kills the launcher, I'm never told that the work succeeded.
+12. The wrapper sends SIGKILL only to a process of my launch that it has sent SIGTERM, and that has had its whole grace.
+13. I'm never told that work which timed out succeeded.
+14. With `--stop-leftovers`, I get no result while a process of my launch that the wrapper can see and signal is running.
 
 ## Other rules
 Picking the program:
@@ -40,12 +42,13 @@ Handovers and the result:
 - Nor does a child that it was seen to have become the successor of another in its tie.
 - A helper, or a rival that lost by more than age, doesn't become a successor by outliving the program. But if the winner had already ended when it was picked, a younger rival may be its child, and is followed.
 - A candidate that has lost by age alone goes on counting, even if the older one's successor outweighs it. Only a pid file, or an expected name that another has and it lacks, rules it out. If it hands over before its turn, what it leaves is weighed when the older one ends. Any of that which ends first, and isn't a helper, counts as a late worker. That includes an orphan whose parent nobody saw, if it turned up within the settling time of the handover.
+- A beaten rival that takes the expected name is a late worker if it's seen with that name while a program that the name picked is running. That includes a guess that the name overturned, but not a rival that already had the name when it lost.
 - A failed program's debris, which the expected name doesn't make a late worker, is what it left and whatever is seen beneath that. It includes an orphan whose parent nobody saw, if that turned up within the settling time of the failure.
 - An ancestor that outlives the program is awaited as a supervisor, after any successors, since it may restart it. Its own status isn't used. A restart is followed by its pid file or its name, and then only the new run counts.
 - Apart from that, a successor's success doesn't cover for a predecessor's unknown ending.
 - A success becomes unknown if a pid file names a process that was never seen, or if `--name` was given and no hint ever matched.
 - A program that /proc stops showing is taken to have ended, with an unknown status. If it's seen running before the wait is over, it's awaited again, beside any successor.
-- Processes that are left over are reported, and never killed. Nor does the work die with the wrapper.
+- Without `--stop-leftovers`, processes that are left over are reported, and left alone. The work never dies with the wrapper.
 
 Signals:
 - All that can be caught are forwarded, except SIGCHLD, SIGTSTP, SIGXCPU, SIGPROF and SIGVTALRM. SIGPIPE, SIGURG, SIGTTIN, SIGTTOU, SIGXFSZ, SIGABRT and the faults can't be caught here, and nor can SIGHUP under nohup.
@@ -66,9 +69,19 @@ A cancelled launcher:
 - Its children get the signal at once, and the program gets it when it's picked, after the settling time. The children are weighed along with the rest, so a daemon that one of them outweighs isn't picked.
 - The children, and those that take their places, stay awaited whatever a hint says. Their endings count as in a tie, where each child ranks by its own age.
 - What one of them leaves by failing, or by obeying SIGTERM, is only a candidate if it outweighs that one.
+- If a pid file was never written, the result is 123 and not the launcher's death, unless something failed.
+- If a hint points to the launcher, a program that's picked beside it only gets the signal if that's SIGTERM.
+
+Time limits, graces and leftovers:
+- A grace starts when SIGTERM is really sent. One that the system refuses starts none.
+- A SIGKILL or a leftover's SIGTERM that's refused is tried again at each look, and complained of once.
+- Leftovers get SIGTERM from the top of the tree down. So does a command that one of them runs to clean up, once it's seen.
+- A signal that was held for a successor that never came doesn't go to the leftovers.
+- A leftover that /proc hides isn't stopped, waited for or reported, and doesn't change the result.
+- `--quiet` also leaves out the lines about a timeout, SIGKILL and leftovers.
 
 The launch's surroundings:
 - It gets the caller's streams, descriptors and variables, except for variables that begin with `STET_`.
 - The pipe is descriptor 63, or another if the caller's are in the way. It's left out if it would cost one of those, as when 3 is a device.
 - If standard error is full, the wrapper's lines are kept back, and it only waits for the reader once the work is over.
-- If /proc hides one of the wrapper's children, or the first or last report can't be saved, the wrapper exits with 125.
+- If /proc hides one of the wrapper's children before the work is over, or the first or last report can't be saved, the wrapper exits with 125.
