@@ -383,7 +383,9 @@ fn Succession.appoint(
 
   for id, other in @roster.members {
     if other.depth > 0 or @latecomers.has(id) { continue }
-    if not winners.any(winner => may_follow(other, winner, reason)) { @passed_over.add(id) }
+    if winners.any(winner => may_follow(other, winner, reason)) { continue }
+    has_just_lost = @passed_over.add(id) or @stage.awaited.has(id)
+    if has_just_lost and not other.signs.is_named { @unnamed_rivals.add(id) }
   }
 
   ids = winners.map(each => each.id).sorted()

@@ -14,7 +14,8 @@ fn Succession.list_latecomers(edit self, ids: [Id]) {
   @on_record.extend(ids)
 }
 
-// The name picked the program, so an orphan that turns up with it is part of the work too.
+// The name picked the program, so an orphan that turns up with it is part of the work too, and so
+// is a beaten rival that takes it.
 fn Succession.list_named_orphans(edit self) {
   claim every id in old @latecomers { @latecomers.has(id) }
   claim @latecomers.has(@launcher) == (old @latecomers).has(@launcher)
@@ -22,7 +23,7 @@ fn Succession.list_named_orphans(edit self) {
 
   if not @holders().is_empty() or not @incumbents().any(id => @identified.has(id)) { return }
   @trace_debris()
-  workers = @unweighed_orphans().filter(id => {
+  workers = (@unweighed_orphans() + @idle_rivals()).filter(id => {
     orphan = @roster.get(id)
 
     // A parent's status may only come at the next look, and show that this is debris.
@@ -31,7 +32,19 @@ fn Succession.list_named_orphans(edit self) {
     orphan.signs.is_named and not @debris.has(id) and not is_undecided
   })
 
+  for id in workers {
+    @passed_over.swap_remove(id)
+    @unnamed_rivals.swap_remove(id)
+  }
+
   @list_latecomers(workers)
+}
+
+// Those that lost without the expected name, and have been given no part in the work since.
+fn Succession.idle_rivals(self) -> List<Id> {
+  @unnamed_rivals.keys().filter(id => {
+    id != @launcher and not @identified.has(id) and not @answerable.has(id)
+  })
 }
 
 // Descendants are marked as they're seen, since their parents may be forgotten by the time that

@@ -10,6 +10,7 @@ import ./succession { Stage, Succession }
 pub type Narrator {
   stages_told: Size = 0,
   introduced: Set<Id> = Set(),
+  latecomers_told: Set<Id> = Set(),
   endings_told: Map<Id, Ending> = Map(),
   // The last thing said against each pid file, by its position.
   objections_told: Map<Int, Text> = Map(),
@@ -30,6 +31,7 @@ pub fn Narrator.news(edit self, line: Succession) -> List<Text> {
 
     @stages_told += 1
     @introduced.extend(stage.awaited + stage.latecomers)
+    @latecomers_told.extend(stage.latecomers)
     news += @new_endings(line)
   }
 
@@ -38,12 +40,15 @@ pub fn Narrator.news(edit self, line: Succession) -> List<Text> {
   @introduced.extend(line.stage.awaited)
 
   for id in line.latecomers {
-    if not @introduced.add(id) { continue }
+    if @latecomers_told.has(id) or line.stage.awaited.has(id) { continue }
+    @introduced.add(id)
     worker = line.roster.get(id)
     why = if worker.signs.is_named { "has the expected name" } else { "was left by a late worker" }
     news.push("{label(worker)} {why}, so its ending counts too")
   }
 
+  // One that a name has ruled out is news again if it takes that name.
+  @latecomers_told = Set.of(line.latecomers)
   news + @new_endings(line)
 }
 

@@ -79,6 +79,8 @@ pub type Succession {
   spent: Set<Id> = Set(),
   // Those that lost to the program. They don't become its successors just by outliving it.
   passed_over: Set<Id> = Set(),
+  // Those of them that lacked the expected name when they lost. Taking it makes them latecomers.
+  unnamed_rivals: Set<Id> = Set(),
   // Those that come from a failed program. Having the expected name doesn't make them latecomers.
   debris: Set<Id> = Set(),
   // Who the pid files named when they were last obeyed.
@@ -534,6 +536,7 @@ fn Succession.forget_ended_before(edit self, time: Duration) {
 
     @roster.forget(each.id)
     @passed_over.swap_remove(each.id)
+    @unnamed_rivals.swap_remove(each.id)
     @debris.swap_remove(each.id)
   }
 

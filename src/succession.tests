@@ -331,6 +331,35 @@ test "nor is a worker that's orphaned one look before its master's failure is co
   expect story.see([ended(master, :killed(15)), top(3, named)]) == :killed(15)
 }
 
+test "a beaten rival that takes the name is a latecomer, unless a pid file names the program" {
+  has_pid_file = each(false, true)
+  var story =
+    Story.new(if has_pid_file { Rules { ..with_pid_file, expects_name: true } } else { with_name })
+  story.write_pid_file(2)
+  story.expect_awaited([ended(launcher), top(2, named), top(3)], [2])
+  renamed = Member { ..top(3, named), name: "job" }
+  story.expect_awaited([top(2, named), ended(renamed, :exited(5))], [2])
+  expect story.see([ended(top(2, named))]) == if has_pid_file { :exited(0) } else { :exited(5) }
+}
+
+test "but not one that had the name when it lost" {
+  server = top(2, Signs { ..named, is_listening: true })
+  var story = Story.new(with_name)
+  story.expect_awaited([ended(launcher), server, top(3, named)], [2])
+  story.expect_awaited([server, ended(top(3, named), :exited(5))], [2])
+  expect story.see([ended(server)]) == :exited(0)
+}
+
+test "nor debris that takes the name after a later choice" {
+  crasher = top(3, named)
+  var story = Story.new(with_name)
+  story.expect_awaited([ended(launcher), top(2, named), crasher, below(crasher, 4)], [2, 3])
+  story.expect_awaited([top(2, named), ended(crasher, :exited(3)), top(4)], [2])
+  story.expect_awaited([ended(top(2, named)), top(4), top(5, named)], [5])
+  story.expect_awaited([top(4, named), top(5, named)], [5])
+  expect story.see([top(4, named), ended(top(5, named))]) == :exited(3)
+}
+
 test "a latecomer keeps its turn when a successor outweighs it" {
   var story = Story.new()
   late = top(3, start_ticks: 900)
@@ -1522,4 +1551,53 @@ test "of the orphans that turn up beside a named program, the named count unless
   if not lasting.is_empty() { drill.expect_waiting(10) }
   for each in copy drill.world.running { drill.world.exit(each, is_clean: true) }
   expect drill.outcome() == (failures.first() else :exited(0))
+}
+
+fn Drill.give_name(edit self, process: Member) {
+  for edit each in @world.running {
+    if each.id == process.id { each.signs.is_named = true }
+  }
+
+  @expect_waiting(1)
+}
+
+data Rival { gap: Slot, takes_name: Bool, outlives_program: Bool, is_clean: Bool }
+
+test "of the rivals that the name beats, sooner or later, just those that take it count" (
+  rivals: [Rival; 3],
+  is_named_late: Bool,
+  is_signaled: Bool,
+) {
+  var drill = Drill { story: Story.new(with_name) }, processes = List<Member>()
+  program = drill.start(launcher, Signs { is_named: not is_named_late })
+  for rival in rivals {
+    drill.story.now += 500ms * rival.gap
+    processes.push(drill.start(launcher))
+  }
+
+  drill.world.exit(launcher, is_clean: true)
+  drill.expect_waiting(10)
+  drill.give_name(program)
+  for at, rival in rivals {
+    if rival.takes_name { drill.give_name(processes[at]) }
+    if not rival.outlives_program { drill.world.exit(processes[at], rival.is_clean) }
+  }
+
+  if is_signaled { drill.story.line.receive(:hup) }
+  drill.expect_waiting(10)
+  expect drill.told.count(news => news.contains("has the expected name, so"))
+    == rivals.count(rival => rival.takes_name)
+
+  // The youngest go first, since they'd have no turn after an older one's failure.
+  drill.world.exit(program, is_clean: true)
+  for at, rival in reverse rivals {
+    is_working = rival.takes_name and rival.outlives_program
+    expect drill.signals_to(processes[at]).size == if is_working and is_signaled { 1 } else { 0 }
+    if not is_working { continue }
+    drill.expect_waiting(10)
+    drill.world.exit(processes[at], rival.is_clean)
+  }
+
+  blamed = rivals.find_where(rival => rival.takes_name and not rival.is_clean)
+  expect drill.outcome() == :exited(blamed.map(at => u8(processes[at].id.pid)) else 0)
 }

@@ -30,6 +30,12 @@ class Latecomers(Scene):
         self.end_in_turn("late")
         self.expect_exit(0)
 
+    def test_a_beaten_rival_that_takes_the_name_counts(self):
+        self.launch("./job first 0 & (sleep 3; exec ./job late 5) &", "--name", "job")
+        self.expect_log(f"job[{self.pid('late')}] has the expected name")
+        self.end_in_turn("late")
+        self.expect_exit(5)
+
     def test_the_failure_of_its_successor_counts_too(self):
         self.launch("./job first 0 & sleep 2.5; (./job starter 0; ./job late 3 &) &",
                     "--report", "report")
