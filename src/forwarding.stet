@@ -9,6 +9,11 @@ pub fn Succession.receive(edit self, kind: SignalKind) {
   @relay.receive(kind)
 }
 
+// These were sent SIGKILL after the survey at `now`, since their graces were over.
+pub fn Succession.note_killed(edit self, ids: [Id], now: Duration) {
+  for id in ids { @relay.note_killed(id, now) }
+}
+
 // The signals to send after the survey at `now`. Call this whenever `advance` has returned none.
 pub fn Succession.deliveries(edit self, now: Duration) -> List<Delivery> {
   proved require @is_up_to_date()

@@ -35,14 +35,14 @@ spec fn Succession.hands_down_a_part(self, go_between: Id) -> Bool {
   go_between == @launcher or @answerable.has(go_between)
 }
 
-// Each that has taken a place since `earlier` is owed the signal that killed its go-between. That's
-// the only change to what anyone is owed.
+// Each that has taken a place since `earlier` is owed the signal that killed its go-between, or
+// SIGTERM for SIGKILL. That's the only change to what anyone is owed.
 spec fn Succession.has_passed_signals_on(self, earlier: Succession) -> Bool {
   @relay.has_only_passed_on_since(earlier.relay) and every id: Id {
     if @replaced.get(id) is some(go_between) and not earlier.replaced.has(id) {
       any kind: SignalKind {
         @relay.cause_of_death(go_between, @roster.ending_of(go_between)) == kind.number
-          and @relay.was_passed_on(id, kind)
+          and @relay.was_passed_on(id, relay.as_passed_on(kind))
       }
     } else {
       @replaced.get(id) == earlier.replaced.get(id) and every kind: SignalKind {
@@ -281,7 +281,10 @@ fn Succession.hand_down(edit self, now: Duration, process: Member) -> List<Id> {
         == if children[..done].has(id) { process.id } else { (old @replaced).get(id) }
     }
 
-    invariant every id in children[..done] { @relay.was_passed_on(id, fatal.kind) }
+    invariant every id in children[..done] {
+      @relay.was_passed_on(id, relay.as_passed_on(fatal.kind))
+    }
+
     invariant every id: Id {
       every kind: SignalKind {
         children.has(id) or @relay.was_passed_on(id, kind) == (old @relay).was_passed_on(id, kind)

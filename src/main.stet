@@ -21,12 +21,14 @@ data Options {
   name: List<Name>,          // what the real program is called
   helper: List<Name>,        // a program that only runs beside the real one
   settle: Settle = 500ms,    // how long a successor has to appear, after an awaited process ends
+  grace: Period?,            // send SIGKILL to a process this long after its SIGTERM
   report: cli.File?,         // keep a report in JSON here
   quiet: Bool,               // don't tell the succession on standard error
 }
 
 type Name = Text where not it.is_empty() and not it.contains("/"), "takes a name with no folder"
 type Settle = Duration where it >= 0s, "can't be negative"
+type Period = Duration where it > 0s, "must be above zero"
 
 Options is cli.Cli {
   launcher as "LAUNCHER",
@@ -42,6 +44,7 @@ fn run(options: Options, signals: sockets.SignalQueue, edit errors: Outlet) -> u
     pid_sources: options.pid_file.map(file => PidSource.new(file.text(), file.path())),
     names: Names { expected: options.name, helpers: options.helper },
     settle: options.settle,
+    grace: options.grace,
     is_quiet: options.quiet,
     report_file: options.report?.path(),
   }

@@ -95,6 +95,10 @@ fn objection(file: PidFile) -> Text? {
   }
 }
 
+pub fn kills(killed: [Member]) -> List<Text> {
+  killed.map(each => "sent SIGKILL to {label(each)}, whose grace is over")
+}
+
 pub fn closing(line: Succession, outcome: Ending) -> List<Text> {
   leftovers = line.roster.running().map(each => "left running: {label(each)}")
   files = line.doubted_files().map(name => printf.replace_control_chars(name))

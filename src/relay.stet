@@ -11,6 +11,13 @@ pub fn is_forwarded(kind: SignalKind) -> Bool {
 
 pub data Delivery { to: Id, kind: SignalKind }
 
+pub fn Delivery.is_stop(self) -> Bool { @kind is :term | :kill }
+
+// Whoever follows a process that outlasted its grace is asked to stop, and has a grace of its own.
+pub fn as_passed_on(kind: SignalKind) -> SignalKind {
+  if kind is :kill { :term } else { kind }
+}
+
 // `last_look` is the time of the last survey before the signal was sent.
 pub data Forwarded { kind: SignalKind, last_look: Duration }
 
@@ -27,7 +34,8 @@ pub type Relay {
   received_after: Map<SignalKind, Duration> = Map(),
   // What's owed to those that have just taken another's place, unless they've already had it.
   passed_on: Map<Id, Set<SignalKind>> = Map(),
-  // For each process that has been sent a signal that it can't survive, the first of those.
+  // For each process that has been sent a signal that it can't survive, the first of those, or
+  // SIGKILL if it took that.
   doomed: Map<Id, SignalKind> = Map(),
   last_look: Duration = 0s,
 }
@@ -160,6 +168,12 @@ pub fn Relay.deliveries(edit self, awaited: [Id], departed: [Id], now: Duration)
   due
 }
 
+// From here on, that SIGKILL counts as a forwarded signal.
+pub fn Relay.note_killed(edit self, id: Id, now: Duration) {
+  @note_sent(Delivery { to: id, kind: :kill }, now)
+  @doomed[id] = :kill
+}
+
 fn Relay.note_sent(edit self, delivery: Delivery, now: Duration) {
   claim identical(self, Relay { ..old self, sent: @sent })
   claim every to: Id {
@@ -275,7 +289,7 @@ pub fn Relay.count_last_signals_as_missed(edit self, process: Member) {
   claim every id: Id { id == process.id or @is_due_the_same(id, old self) }
 
   waiting = @waiting_for(process.id)
-  sent = @last_signals(process).map(each => each.kind).filter(kind => not waiting.has(kind))
+  sent = kinds_to_pass_on(@last_signals(process)).keys().filter(kind => not waiting.has(kind))
   @missed[process.id] = sent + (copy @missed.get(process.id) else [])
 }
 
@@ -339,7 +353,7 @@ pub fn Relay.last_signals(self, process: Member) -> List<Forwarded> {
 pub fn Relay.pass_on(edit self, signals: [Forwarded], to: Id) {
   claim @has_only_passed_on_since(old self)
   claim every kind: SignalKind {
-    @was_passed_on(to, kind) == signals.any(each => each.kind == kind)
+    @was_passed_on(to, kind) == signals.any(each => as_passed_on(each.kind) == kind)
   }
 
   claim every other: Id {
@@ -348,5 +362,9 @@ pub fn Relay.pass_on(edit self, signals: [Forwarded], to: Id) {
     }
   }
 
-  @passed_on[to] = Set.of(signals.map(each => each.kind))
+  @passed_on[to] = kinds_to_pass_on(signals)
+}
+
+fn kinds_to_pass_on(signals: [Forwarded]) -> Set<SignalKind> {
+  Set.of(signals.map(each => as_passed_on(each.kind)))
 }

@@ -810,6 +810,53 @@ test "the signal that killed the launcher reaches a daemon whose pid file names 
   expect sent == "hup>3"
 }
 
+fn Story.kill(edit self, process: Member) { @line.note_killed([process.id], @now) }
+
+test "a go-between that outlasts its grace passes on SIGTERM, and has failed" {
+  code: u8 = each(0, 7)
+  var story = Story.new()
+  story.expect_awaited([ended(launcher), top(2), below(top(2), 3)], [2])
+  expect story.send([:term, :hup]) == "term>2 hup>2"
+  story.kill(top(2))
+  story.expect_awaited([ended(top(2), :killed(9)), top(3)], [3])
+  expect story.send() == "term>3"
+  expect story.see([ended(top(3), :exited(code))])
+    == if code == 0 { :killed(9) } else { :exited(7) }
+}
+
+test "so does one whose ending only a shell sees, though that stays unknown" {
+  var story = Story.new()
+  server = below(top(2), 3, listening)
+  story.expect_awaited([ended(launcher), top(2), server, below(server, 4)], [3])
+  expect story.send([:term]) == "term>3"
+  story.kill(server)
+  story.expect_awaited([ended(top(2)), top(4)], [4])
+  expect story.send() == "term>4"
+  expect story.see([ended(top(4))]) == :unknown
+}
+
+test "but not one that a hint pointed to, or that someone else killed" {
+  is_named = each(true, false)
+  program = top(2, Signs { is_named })
+  var story = Story.new(with_name)
+  story.expect_awaited([ended(launcher), program, below(program, 3)], [2])
+  expect story.send([:term]) == "term>2"
+  if is_named { story.kill(program) }
+  expect story.see([ended(program, :killed(9)), top(3)]) == :killed(9)
+}
+
+test "a launcher that outlasts its grace is cancelled, and its step and daemon get SIGTERM" {
+  var story = Story.new()
+  story.expect_awaited([launcher, below(launcher, 2), top(3, listening)], [1])
+  expect story.send([:term]) == "term>1"
+  story.kill(launcher)
+  expect story.glimpse([ended(launcher, :killed(9)), top(2), top(3, listening)]) is none
+  expect story.send() == "term>2"
+  story.expect_awaited([top(2), top(3, listening)], [2, 3])
+  expect story.send() == "term>3"
+  expect story.see([ended(top(2)), ended(top(3))]) == :killed(9)
+}
+
 type Slot = Int where 0 <= it <= 4
 
 type Happening =

@@ -4,6 +4,7 @@ import sockets
 import unix
 import ./ending { Ending }
 import ./family { Family }
+import ./grace { Graces }
 import ./launch { Launch }
 import ./names { Names }
 import ./narrator { Narrator }
@@ -14,6 +15,7 @@ import ./process { Id }
 import ./procfs
 import ./relay { Delivery }
 import ./report
+import ./roster { Roster }
 import ./succession { Rules, Succession }
 
 // SIGCHLD says when one of the wrapper's children ends. Everything else has to be looked for.
@@ -30,6 +32,7 @@ pub data Wishes {
   pid_sources: List<PidSource>,
   names: Names,
   settle: Duration,
+  grace: Duration?,
   is_quiet: Bool,
   report_file: Path?,
 }
@@ -55,7 +58,7 @@ pub fn follow(
   }
 
   // All that the succession decides to send is sent.
-  claim after Succession.deliveries returned due { send_all(due, _) called }
+  claim after Succession.deliveries returned due { send_all(due, _, _) called }
 
   // The wait only ends as the succession says.
   claim if succeeds { last Succession.advance returned some(how) and how == result }
@@ -69,6 +72,7 @@ pub fn follow(
 
   var line = Succession.new(rules, launched.id)
   var lookout = Observer.new(launched, wishes.names, wishes.pid_sources)
+  var graces = Graces.new(wishes.grace)
   var teller = Narrator.new()
   var is_unsettled = false
   loop {
@@ -82,10 +86,17 @@ pub fn follow(
     prove every id, _ in line.roster.members { was_traced(id) }
     deliveries = if conclusion is none { line.deliveries(survey.now) } else { [] }
     prove every delivery in deliveries { was_traced(delivery.to) }
-    send_all(deliveries, edit errors)
+    send_all(deliveries, edit graces, edit errors)
+    killed = if conclusion is none {
+      kill_overdue(line.roster, survey.now, edit graces, edit errors)
+    } else {
+      []
+    }
+
+    line.note_killed(killed, survey.now)
 
     is_unsettled = line.is_unsettled()
-    news = teller.news(line)
+    news = teller.news(line) + narrator.kills(line.roster.get_all(killed))
     tell(edit errors, wishes, news)
     if conclusion is some(outcome) {
       tell(edit errors, wishes, narrator.closing(line, outcome))
@@ -100,8 +111,8 @@ pub fn follow(
 
     // It may have been SIGCHLD, for an ending that the survey was too early to see.
     if was_interrupted { continue }
-    effort = procfs.time_since_boot() - survey.now
-    _ = receive(signals, edit line, pause(is_unsettled, effort))
+    alarm = graces.next_end(line.roster, survey.now)
+    _ = receive(signals, edit line, pause(is_unsettled, survey.now, alarm))
   }
 }
 
@@ -116,7 +127,7 @@ fn receive(signals: sockets.SignalQueue, edit line: Succession, patience: Durati
   true
 }
 
-fn send_all(due: [Delivery], edit errors: Outlet) {
+fn send_all(due: [Delivery], edit graces: Graces, edit errors: Outlet) {
   claim before ProcessControl.signal_exact(pid, start_ticks, _) {
     due.any(each => each.to.pid == pid and each.to.start_ticks == start_ticks)
   }
@@ -127,27 +138,61 @@ fn send_all(due: [Delivery], edit errors: Outlet) {
     call.args.pid == due[at].to.pid and call.args.what == due[at].kind
   }
 
-  for delivery in due { send(delivery, edit errors) }
+  for delivery in due {
+    if send(delivery, edit graces) is :refused(complaint) { errors.add(complaint) }
+  }
 }
 
+// Returns those that were sent SIGKILL.
+fn kill_overdue(
+  roster: Roster,
+  now: Duration,
+  edit graces: Graces,
+  edit errors: Outlet,
+) -> List<Id> {
+  overdue = graces.overdue(roster, now)
+  for to in overdue {
+    insist(Delivery { to, kind: :kill }, edit graces, edit errors)
+  }
+
+  overdue.filter(id => graces.killed.has(id))
+}
+
+// Sends a signal that's tried at each look until it gets through, so a refusal is only told once.
+fn insist(delivery: Delivery, edit graces: Graces, edit errors: Outlet) {
+  is_retry = graces.unreachable.has(delivery.to)
+  if send(delivery, edit graces) is :refused(complaint) and not is_retry { errors.add(complaint) }
+}
+
+type Attempt = sent | gone | refused(complaint: Text)
+
 // The start time goes with the number, so that a stranger who has been given it isn't hit.
-fn send(delivery: Delivery, edit errors: Outlet) {
+fn send(delivery: Delivery, edit graces: Graces) -> Attempt {
   to = delivery.to
   match ProcessControl.signal_exact(to.pid, to.start_ticks, delivery.kind) {
-    :done | :failed(:missing) => {}
+    :done => {
+      graces.note_sent(delivery, procfs.time_since_boot())
+      :sent
+    }
+    :failed(:missing) => :gone
     :failed(cause) => {
+      graces.note_refused(delivery)
       name = narrator.signal_name(delivery.kind.number)
-      errors.add("can't forward {name} to process {to.pid}: {cause}")
+      :refused("can't forward {name} to process {to.pid}: {cause}")
     }
   }
 }
 
-fn pause(is_unsettled: Bool, effort: Duration) -> Duration {
-  if is_unsettled {
+// How long to rest after the survey at `last_look`. The next one comes no later than `alarm`.
+fn pause(is_unsettled: Bool, last_look: Duration, alarm: Duration?) -> Duration {
+  now = procfs.time_since_boot()
+  usual = if is_unsettled {
     unsettled_pause
   } else {
-    (effort * rest_ratio).clamp(steady_pause, longest_pause)
+    ((now - last_look) * rest_ratio).clamp(steady_pause, longest_pause)
   }
+
+  if alarm is some(time) { (time - now).clamp(0s, usual) } else { usual }
 }
 
 fn save_report(wishes: Wishes, line: Succession, outcome: Ending?) {

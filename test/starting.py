@@ -27,6 +27,12 @@ class Starting(Scene):
         self.assertEqual(self.shell('"$0"').returncode, 125)
         self.assertEqual(self.shell('"$0" --what true').returncode, 125)
 
+    def test_nothing_is_launched_with_a_time_that_is_not_above_zero(self):
+        for option in ["--grace"]:
+            for time in ["0s", "-1s", "soon"]:
+                run = self.shell(f'"$0" {option}={time} echo ran')
+                self.assertEqual((run.returncode, run.stdout), (125, ""))
+
     def test_the_callers_descriptors_are_passed_on(self):
         for numbers in ["7", "3", "3 4 9", "4"]:
             opens = " ".join(f"{number}>out{number}" for number in numbers.split())

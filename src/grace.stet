@@ -1,0 +1,46 @@
+// Keeps a clock for each process that has been sent SIGTERM, and says when SIGKILL is due.
+import ./process { Id }
+import ./relay { Delivery }
+import ./roster { Roster }
+
+pub type Graces {
+  // If this is none, nothing is killed.
+  pub readonly length: Duration?,
+  // When each process was first sent SIGTERM.
+  pub readonly began: Map<Id, Duration> = Map(),
+  pub readonly killed: Set<Id> = Set(),
+  // Those whose latest SIGTERM or SIGKILL the system refused to send.
+  pub readonly unreachable: Set<Id> = Set(),
+}
+
+pub fn Graces.new(length: Duration?) -> Graces { Graces { length } }
+
+// `time` is read after the signal has gone, so that a slow look takes nothing from the grace.
+pub fn Graces.note_sent(edit self, delivery: Delivery, time: Duration) {
+  if not delivery.is_stop() { return }
+  @unreachable.swap_remove(delivery.to)
+  if delivery.kind is :kill {
+    @killed.add(delivery.to)
+  } else if not @began.has(delivery.to) {
+    @began[delivery.to] = time
+  }
+}
+
+pub fn Graces.note_refused(edit self, delivery: Delivery) {
+  if delivery.is_stop() { @unreachable.add(delivery.to) }
+}
+
+// Those that are due SIGKILL after the survey at `now`, in the order that they were sent SIGTERM.
+pub fn Graces.overdue(self, roster: Roster, now: Duration) -> List<Id> {
+  @began.keys().filter(id => @end(id, roster) is some(end) and end <= now)
+}
+
+// The first time after `now` that a grace ends.
+pub fn Graces.next_end(self, roster: Roster, now: Duration) -> Duration? {
+  @began.keys().filter_map(id => @end(id, roster)).filter(end => end > now).min()
+}
+
+fn Graces.end(self, id: Id, roster: Roster) -> Duration? {
+  length = try @length
+  if @killed.has(id) or not roster.get(id).is_running() { none } else { @began[id] + length }
+}
