@@ -6,6 +6,9 @@ pub type Ending = exited(u8) | killed(unix.SignalNumber) | unknown
 // This is just below the codes that timeout, env and the shell keep for themselves.
 pub const unknown_exit_code: u8 = 123
 
+// This is the one that timeout gives.
+const timed_out_exit_code: u8 = 124
+
 pub fn Ending.is_success(self) -> Bool { self is :exited(0) }
 
 // An unknown ending is neither a success nor a failure.
@@ -19,6 +22,19 @@ pub fn Ending.exit_code(self) -> u8 {
     :exited(code) => code
     :killed(signal) => u8(128 + signal)
     :unknown => unknown_exit_code
+  }
+}
+
+// What the wrapper's caller is told. Work that has timed out has no ending of its own.
+pub type Outcome = ended(Ending) | timed_out
+
+pub fn Outcome.exit_code(self) -> u8 {
+  claim (result == 0) == (self is :ended(:exited(0)))
+  claim if self is :timed_out { result == 124 }
+
+  match self {
+    :ended(how) => how.exit_code()
+    :timed_out => timed_out_exit_code
   }
 }
 

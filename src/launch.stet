@@ -11,6 +11,8 @@ pub data CannotStart { exit_code: u8, reason: LogLine }
 
 pub type Launch {
   pub readonly id: Id,
+  // The start time in `id` is rounded down, so a limit that counted from that could pass early.
+  pub readonly began: Duration,
   // The wrapper has other children if a shell started some, and then turned into it by `exec`.
   pub readonly is_only_child: Bool,
   pub tokens: Tokens,
@@ -41,9 +43,10 @@ pub fn Launch.start(program: Setting, arguments: [Text]) -> Launch {
     :failed(cause) => fail CannotStart { exit_code: 126, reason: "{cause}" }
   }
 
+  began = procfs.time_since_boot()
   given.close_write_end()
   stat = procfs.stat(Exec.pid(launcher)) else fail error.other("/proc doesn't show the launcher")
-  Launch { id: stat.id, is_only_child, tokens: given, launcher }
+  Launch { id: stat.id, began, is_only_child, tokens: given, launcher }
 }
 
 pub fn Launch.running_children(self) -> List<Pid> {

@@ -12,6 +12,7 @@ import ./report
 import ./watch
 
 const own_failure_exit_code: u8 = 125
+const default_grace = 10s
 
 // Runs a launcher, works out which of its descendants is the real program, and waits for that.
 data Options {
@@ -21,6 +22,7 @@ data Options {
   name: List<Name>,          // what the real program is called
   helper: List<Name>,        // a program that only runs beside the real one
   settle: Settle = 500ms,    // how long a successor has to appear, after an awaited process ends
+  timeout: Period?,          // send SIGTERM if the work is still running this long after the launch
   grace: Period?,            // send SIGKILL to a process this long after its SIGTERM
   report: cli.File?,         // keep a report in JSON here
   quiet: Bool,               // don't tell the succession on standard error
@@ -39,12 +41,18 @@ Options is cli.Cli {
   quiet as "-q --quiet"
 }
 
+fn Options.grace_or_default(self) -> Duration? {
+  if @grace is some(given) { return given }
+  if @timeout is not none { default_grace } else { none }
+}
+
 fn run(options: Options, signals: sockets.SignalQueue, edit errors: Outlet) -> u8 {
   wishes = watch.Wishes {
     pid_sources: options.pid_file.map(file => PidSource.new(file.text(), file.path())),
     names: Names { expected: options.name, helpers: options.helper },
     settle: options.settle,
-    grace: options.grace,
+    timeout: options.timeout,
+    grace: options.grace_or_default(),
     is_quiet: options.quiet,
     report_file: options.report?.path(),
   }

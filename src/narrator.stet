@@ -1,7 +1,7 @@
 // Tells the succession as it happens, a line at a time.
 import printf
 import unix
-import ./ending { Ending }
+import ./ending { Ending, Outcome }
 import ./member { Member }
 import ./pid_file { PidFile }
 import ./process { Id }
@@ -14,6 +14,7 @@ pub type Narrator {
   endings_told: Map<Id, Ending> = Map(),
   // The last thing said against each pid file, by its position.
   objections_told: Map<Int, Text> = Map(),
+  is_timeout_told: Bool = false,
 }
 
 pub fn Narrator.new() -> Narrator { Narrator {} }
@@ -49,7 +50,13 @@ pub fn Narrator.news(edit self, line: Succession) -> List<Text> {
 
   // One that a name has ruled out is news again if it takes that name.
   @latecomers_told = Set.of(line.latecomers)
-  news + @new_endings(line)
+  news + @new_endings(line) + @new_timeout(line)
+}
+
+fn Narrator.new_timeout(edit self, line: Succession) -> List<Text> {
+  if @is_timeout_told or not line.has_timed_out { return [] }
+  @is_timeout_told = true
+  ["timed out, so sending SIGTERM"]
 }
 
 fn Narrator.new_endings(edit self, line: Succession) -> List<Text> {
@@ -99,15 +106,20 @@ pub fn kills(killed: [Member]) -> List<Text> {
   killed.map(each => "sent SIGKILL to {label(each)}, whose grace is over")
 }
 
-pub fn closing(line: Succession, outcome: Ending) -> List<Text> {
+pub fn closing(line: Succession, outcome: Outcome) -> List<Text> {
   leftovers = line.roster.running().map(each => "left running: {label(each)}")
-  files = line.doubted_files().map(name => printf.replace_control_chars(name))
-  see = if files.is_empty() { "" } else { "; see {files.join(", ")}" }
-  why = if line.doubt() is some(doubt) { " ({doubt.description}{see})" } else { "" }
   unwritten = line.pid_files
     .filter(file => file.verdict is :unwritten)
     .map(file => "{printf.replace_control_chars(file.name)} was never written")
-  unwritten + leftovers + ["result: {describe_ending(outcome)}{why}"]
+  unwritten + leftovers + ["result: {describe_outcome(line, outcome)}"]
+}
+
+fn describe_outcome(line: Succession, outcome: Outcome) -> Text {
+  :ended(how) = outcome else return "timed out"
+  files = line.doubted_files().map(name => printf.replace_control_chars(name))
+  see = if files.is_empty() { "" } else { "; see {files.join(", ")}" }
+  why = if line.doubt() is some(doubt) { " ({doubt.description}{see})" } else { "" }
+  "{describe_ending(how)}{why}"
 }
 
 fn describe_stage(stage: Stage, awaited: [Member]) -> Text {

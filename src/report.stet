@@ -1,6 +1,6 @@
 // The succession as JSON, for a scheduler to read.
 import json { Json }
-import ./ending { Ending }
+import ./ending { Ending, Outcome }
 import ./member { Member }
 import ./pid_file { Verdict }
 import ./succession { Role, Stage, Succession }
@@ -37,7 +37,7 @@ data PidFileEntry { file: Text, verdict: Text, accepted_pid: Int? }
 
 pub fn before_launch() -> Text { json.encode(Report {}) + "\n" }
 
-pub fn render(line: Succession, outcome: Ending?) -> Text {
+pub fn render(line: Succession, outcome: Outcome?) -> Text {
   var report = Report {
     succession: line.stages_from(0).map(stage => stage_entry(line, stage)),
     pid_files: line.pid_files.map(file => PidFileEntry {
@@ -47,17 +47,22 @@ pub fn render(line: Succession, outcome: Ending?) -> Text {
     }),
   }
 
-  if outcome is some(how) {
+  if outcome is some(known) {
     report.left_running = line.roster.running().map(each => process_entry(line, each))
-    files = line.doubted_files()
-    report.result = EndingEntry {
-      ..ending_entry(how),
-      why: line.doubt()?.name,
-      pid_files: if files.is_empty() { none } else { files },
-    }
+    report.result = result_entry(line, known)
   }
 
   json.encode(report) + "\n"
+}
+
+fn result_entry(line: Succession, outcome: Outcome) -> EndingEntry {
+  :ended(how) = outcome else return EndingEntry { status: "timed_out" }
+  files = line.doubted_files()
+  EndingEntry {
+    ..ending_entry(how),
+    why: line.doubt()?.name,
+    pid_files: if files.is_empty() { none } else { files },
+  }
 }
 
 fn stage_entry(line: Succession, stage: Stage) -> StageEntry {

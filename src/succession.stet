@@ -1,9 +1,9 @@
 // Decides who is awaited, from the launcher to the last of its successors. It's given one look at
 // the launch after another, and never touches the system itself.
-part election, forwarding, go_betweens, latecomers, succession_terms
+part election, forwarding, go_betweens, latecomers, succession_terms, time_limit
 
 import unix { SignalKind }
-import ./ending { Ending }
+import ./ending { Ending, Outcome }
 import ./member { Member }
 import ./pid_file { PidFile, Reading }
 import ./process { Id }
@@ -18,6 +18,8 @@ pub data Rules {
   sees_every_orphan: Bool = true,
   expects_name: Bool = false,
   pid_file_names: List<Text> = [],
+  // When the time limit passes.
+  deadline: Duration? = none,
 }
 
 // Whether a launcher that had no children can be taken for the program itself.
@@ -67,6 +69,7 @@ pub type Succession {
   pub readonly latecomers: List<Id> = [],
   // For each process that took the place of a go-between, that go-between.
   pub readonly replaced: Map<Id, Id> = Map(),
+  pub readonly has_timed_out: Bool = false,
   // The forwarded signal that killed the launcher, if one did.
   cancelled_by: SignalKind? = none,
   // Those that took the launcher's place then, or the place of one of these. No hint unseats them.

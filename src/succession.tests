@@ -857,6 +857,57 @@ test "a launcher that outlasts its grace is cancelled, and its step and daemon g
   expect story.see([ended(top(2)), ended(top(3))]) == :killed(9)
 }
 
+const deadline = 1m
+const with_deadline = Rules { ..no_hints, deadline }
+
+fn Story.times_out(edit self) -> Bool { @line.enforce_deadline(@now) }
+
+test "a launcher or a program that's running at the deadline gets one SIGTERM, and has timed out" {
+  members: List<Member> = if each(true, false) { [launcher] } else { [ended(launcher), top(2)] }
+  awaited = members[members.size - 1]
+  var story = Story.new(with_deadline)
+  expect story.see(members) is none
+  story.now = deadline - 1us
+  expect not story.times_out()
+  story.now = deadline
+  expect story.times_out() and not story.times_out()
+  expect story.send() == "term>{awaited.id.pid}"
+  how = story.see([ended(awaited, each(Ending.exited(0), :exited(7), :unknown))])
+  expect how.map(own => story.line.outcome(own)) == :timed_out
+}
+
+test "a launch that has been sent SIGTERM doesn't time out, but no other signal saves it" {
+  kind = each(SignalKind.term, :int)
+  var story = Story.new(with_deadline)
+  story.expect_awaited([ended(launcher), top(2)], [2])
+  expect story.send([kind]) == "{kind}>2"
+  story.now = deadline
+  expect story.times_out() == (kind is :int)
+}
+
+test "a deadline in the settling time only counts if a running successor is then picked" {
+  is_helper = each(true, false)
+  orphan = top(3, Signs { is_helper })
+  var story = Story.new(with_deadline)
+  story.expect_awaited([ended(launcher), top(2)], [2])
+  story.now = deadline - 200ms
+  for _ in 0..4 {
+    expect story.glimpse([ended(top(2)), orphan]) is none and not story.times_out()
+  }
+
+  _ = story.see([orphan])
+  expect story.times_out() == not is_helper
+}
+
+test "or if a signal makes a late worker awaited" {
+  late = top(3, start_ticks: 900)
+  var story = Story.new(with_deadline)
+  story.expect_awaited([ended(launcher), top(2), late], [2])
+  story.now = deadline
+  expect story.glimpse([ended(top(2), :exited(2)), late]) is none and not story.times_out()
+  expect story.send([:hup]) == "hup>3" and story.times_out()
+}
+
 type Slot = Int where 0 <= it <= 4
 
 type Happening =
@@ -1022,7 +1073,7 @@ test "nothing is sent twice, left untold or given up, when signals kill and /pro
       expect not (how.is_success() and trial.sent.any(each => each.to == launcher.id))
       expect not (trial.received.has(:term) and in_sight.any(id => line.latecomers.has(id)))
       expect not in_sight.any(id => line.answerable.has(id) or line.holders().has(id))
-      expect_told(line, told, report.render(line, how))
+      expect_told(line, told, report.render(line, :ended(how)))
       return
     }
 
@@ -1293,7 +1344,7 @@ test "a late worker's last successor speaks for it, whenever the older one ends"
     if outcome is some(how) {
       expect how == :exited(if is_clean { u8(0) } else { u8(worker.id.pid) })
       expect world.running.is_empty()
-      expect_told(story.line, told, report.render(story.line, how))
+      expect_told(story.line, told, report.render(story.line, :ended(how)))
       return
     }
   }
@@ -1328,7 +1379,7 @@ fn Drill.turn(edit self, mortal: [Member] = []) -> Ending? {
 
   @told += @teller.news(@story.line)
   if outcome is some(how) {
-    expect_told(@story.line, @told, report.render(@story.line, how))
+    expect_told(@story.line, @told, report.render(@story.line, :ended(how)))
   }
 
   outcome

@@ -2,7 +2,7 @@
 import io
 import sockets
 import unix
-import ./ending { Ending }
+import ./ending { Outcome }
 import ./family { Family }
 import ./grace { Graces }
 import ./launch { Launch }
@@ -32,6 +32,7 @@ pub data Wishes {
   pid_sources: List<PidSource>,
   names: Names,
   settle: Duration,
+  timeout: Duration?,
   grace: Duration?,
   is_quiet: Bool,
   report_file: Path?,
@@ -42,7 +43,7 @@ pub fn follow(
   wishes: Wishes,
   signals: sockets.SignalQueue,
   edit errors: Outlet,
-) -> Ending {
+) -> Outcome {
   // No signal goes to a process that wasn't traced to the launch.
   claim before ProcessControl.signal_exact(pid, start_ticks, _) {
     any Family.trace returned kin {
@@ -61,13 +62,16 @@ pub fn follow(
   claim after Succession.deliveries returned due { send_all(due, _, _) called }
 
   // The wait only ends as the succession says.
-  claim if succeeds { last Succession.advance returned some(how) and how == result }
+  claim if succeeds {
+    last Succession.advance returned some(how) and (result is :timed_out or result == :ended(how))
+  }
 
   rules = Rules {
     settle: wishes.settle,
     sees_every_orphan: launched.is_only_child,
     expects_name: not wishes.names.expected.is_empty(),
     pid_file_names: wishes.pid_sources.map(source => source.name),
+    deadline: wishes.timeout.map(limit => launched.began + limit),
   }
 
   var line = Succession.new(rules, launched.id)
@@ -94,11 +98,13 @@ pub fn follow(
     }
 
     line.note_killed(killed, survey.now)
+    has_just_timed_out = line.enforce_deadline(survey.now)
 
     is_unsettled = line.is_unsettled()
     news = teller.news(line) + narrator.kills(line.roster.get_all(killed))
     tell(edit errors, wishes, news)
-    if conclusion is some(outcome) {
+    if conclusion is some(how) {
+      outcome = line.outcome(how)
       tell(edit errors, wishes, narrator.closing(line, outcome))
       save_report(wishes, line, outcome)
       return outcome
@@ -110,8 +116,9 @@ pub fn follow(
     }
 
     // It may have been SIGCHLD, for an ending that the survey was too early to see.
-    if was_interrupted { continue }
-    alarm = graces.next_end(line.roster, survey.now)
+    if was_interrupted or has_just_timed_out { continue }
+    alarms = [rules.deadline, graces.next_end(line.roster, survey.now)].filter_map(time => time)
+    alarm = alarms.filter(time => time > survey.now).min()
     _ = receive(signals, edit line, pause(is_unsettled, survey.now, alarm))
   }
 }
@@ -195,7 +202,7 @@ fn pause(is_unsettled: Bool, last_look: Duration, alarm: Duration?) -> Duration 
   if alarm is some(time) { (time - now).clamp(0s, usual) } else { usual }
 }
 
-fn save_report(wishes: Wishes, line: Succession, outcome: Ending?) {
+fn save_report(wishes: Wishes, line: Succession, outcome: Outcome?) {
   if wishes.report_file is some(path) { io.save(path, report.render(line, outcome)) }
 }
 

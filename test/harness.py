@@ -62,10 +62,10 @@ class Scene(unittest.TestCase):
             self.assertLess(time.monotonic(), deadline, "gave up waiting:\n" + self.read("log"))
             time.sleep(0.02)
 
-    def launch(self, script, *options, **how):
+    def launch(self, script, *options, settle="1s", **how):
         """Starts the wrapper on a shell script, with its standard error in the file `log`."""
         with open(self.folder / "log", "w") as log:
-            self.wrapper = self.spawn(PROGRAM, "--settle", "1s", *options, "sh", "-c", script,
+            self.wrapper = self.spawn(PROGRAM, "--settle", settle, *options, "sh", "-c", script,
                                       stderr=log, **how)
 
     def pid(self, tag):

@@ -28,7 +28,7 @@ class Starting(Scene):
         self.assertEqual(self.shell('"$0" --what true').returncode, 125)
 
     def test_nothing_is_launched_with_a_time_that_is_not_above_zero(self):
-        for option in ["--grace"]:
+        for option in ["--timeout", "--grace"]:
             for time in ["0s", "-1s", "soon"]:
                 run = self.shell(f'"$0" {option}={time} echo ran')
                 self.assertEqual((run.returncode, run.stdout), (125, ""))

@@ -1,0 +1,17 @@
+// Cancels work that's still running when its time is up.
+part of succession
+
+// Call this after `deliveries`, which may make a late worker awaited. Returns whether the launch
+// has just timed out, and so has a SIGTERM waiting to be sent.
+pub fn Succession.enforce_deadline(edit self, now: Duration) -> Bool {
+  deadline = @rules.deadline else return false
+  if now < deadline or @relay.is_stopping or @incumbents().is_empty() { return false }
+  @has_timed_out = true
+  @receive(:term)
+  true
+}
+
+// `how` is the ending that `advance` returned.
+pub fn Succession.outcome(self, how: Ending) -> Outcome {
+  if @has_timed_out { :timed_out } else { :ended(how) }
+}
