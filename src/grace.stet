@@ -9,7 +9,7 @@ pub type Graces {
   // When each process was first sent SIGTERM.
   pub readonly began: Map<Id, Duration> = Map(),
   pub readonly killed: Set<Id> = Set(),
-  // Those whose latest SIGTERM or SIGKILL the system refused to send.
+  // Those that are due their first SIGTERM or their SIGKILL, which the system has refused to send.
   pub readonly unreachable: Set<Id> = Set(),
 }
 
@@ -17,17 +17,17 @@ pub fn Graces.new(length: Duration?) -> Graces { Graces { length } }
 
 // `time` is read after the signal has gone, so that a slow look takes nothing from the grace.
 pub fn Graces.note_sent(edit self, delivery: Delivery, time: Duration) {
-  if not delivery.is_stop() { return }
+  if not @starts_or_ends_one(delivery) { return }
   @unreachable.swap_remove(delivery.to)
-  if delivery.kind is :kill {
-    @killed.add(delivery.to)
-  } else if not @began.has(delivery.to) {
-    @began[delivery.to] = time
-  }
+  if delivery.kind is :kill { @killed.add(delivery.to) } else { @began[delivery.to] = time }
 }
 
 pub fn Graces.note_refused(edit self, delivery: Delivery) {
-  if delivery.is_stop() { @unreachable.add(delivery.to) }
+  if @starts_or_ends_one(delivery) { @unreachable.add(delivery.to) }
+}
+
+fn Graces.starts_or_ends_one(self, delivery: Delivery) -> Bool {
+  delivery.kind is :kill or (delivery.kind is :term and not @began.has(delivery.to))
 }
 
 // Those that are due SIGKILL after the survey at `now`, in the order that they were sent SIGTERM.

@@ -24,6 +24,7 @@ data Options {
   settle: Settle = 500ms,    // how long a successor has to appear, after an awaited process ends
   timeout: Period?,          // send SIGTERM if the work is still running this long after the launch
   grace: Period?,            // send SIGKILL to a process this long after its SIGTERM
+  stop_leftovers: Bool,      // stop all of the launch's processes once the work is over
   report: cli.File?,         // keep a report in JSON here
   quiet: Bool,               // don't tell the succession on standard error
 }
@@ -43,7 +44,7 @@ Options is cli.Cli {
 
 fn Options.grace_or_default(self) -> Duration? {
   if @grace is some(given) { return given }
-  if @timeout is not none { default_grace } else { none }
+  if @timeout is not none or @stop_leftovers { default_grace } else { none }
 }
 
 fn run(options: Options, signals: sockets.SignalQueue, edit errors: Outlet) -> u8 {
@@ -53,6 +54,7 @@ fn run(options: Options, signals: sockets.SignalQueue, edit errors: Outlet) -> u
     settle: options.settle,
     timeout: options.timeout,
     grace: options.grace_or_default(),
+    stops_leftovers: options.stop_leftovers,
     is_quiet: options.quiet,
     report_file: options.report?.path(),
   }

@@ -5,12 +5,15 @@ import ./ending { Ending, Outcome }
 import ./member { Member }
 import ./pid_file { PidFile }
 import ./process { Id }
+import ./roster { Roster }
 import ./succession { Stage, Succession }
+import ./sweep { Sweep }
 
 pub type Narrator {
   stages_told: Size = 0,
   introduced: Set<Id> = Set(),
   latecomers_told: Set<Id> = Set(),
+  leftovers_told: Set<Id> = Set(),
   endings_told: Map<Id, Ending> = Map(),
   // The last thing said against each pid file, by its position.
   objections_told: Map<Int, Text> = Map(),
@@ -21,7 +24,7 @@ pub fn Narrator.new() -> Narrator { Narrator {} }
 
 // What has happened since the last call.
 pub fn Narrator.news(edit self, line: Succession) -> List<Text> {
-  var news = @new_endings(line)
+  var news = @new_endings(line.roster)
   news += @new_objections(line.pid_files)
   for stage in line.stages_from(@stages_told) {
     news += @new_replacements(line, stage)
@@ -33,7 +36,7 @@ pub fn Narrator.news(edit self, line: Succession) -> List<Text> {
     @stages_told += 1
     @introduced.extend(stage.awaited + stage.latecomers)
     @latecomers_told.extend(stage.latecomers)
-    news += @new_endings(line)
+    news += @new_endings(line.roster)
   }
 
   // Those that take the launcher's place have no stage of their own.
@@ -50,7 +53,16 @@ pub fn Narrator.news(edit self, line: Succession) -> List<Text> {
 
   // One that a name has ruled out is news again if it takes that name.
   @latecomers_told = Set.of(line.latecomers)
-  news + @new_endings(line) + @new_timeout(line)
+  news + @new_endings(line.roster) + @new_timeout(line)
+}
+
+// The same, once the work is over and its leftovers are being stopped.
+pub fn Narrator.sweep_news(edit self, cleanup: Sweep) -> List<Text> {
+  found = cleanup.stopped.keys().filter(id => not @leftovers_told.has(id))
+  @leftovers_told.extend(found)
+  @introduced.extend(found)
+  news = cleanup.roster.get_all(found).map(each => "stopping a leftover: {label(each)}")
+  news + @new_endings(cleanup.roster)
 }
 
 fn Narrator.new_timeout(edit self, line: Succession) -> List<Text> {
@@ -59,10 +71,10 @@ fn Narrator.new_timeout(edit self, line: Succession) -> List<Text> {
   ["timed out, so sending SIGTERM"]
 }
 
-fn Narrator.new_endings(edit self, line: Succession) -> List<Text> {
+fn Narrator.new_endings(edit self, roster: Roster) -> List<Text> {
   var news = List<Text>()
   for id in @introduced {
-    process = line.roster.get(id)
+    process = roster.get(id)
     if process.ending is some(how) and @endings_told.get(id) != how {
       @endings_told[id] = how
       news.push("{label(process)} ended: {describe_ending(how)}")
@@ -106,8 +118,9 @@ pub fn kills(killed: [Member]) -> List<Text> {
   killed.map(each => "sent SIGKILL to {label(each)}, whose grace is over")
 }
 
-pub fn closing(line: Succession, outcome: Outcome) -> List<Text> {
-  leftovers = line.roster.running().map(each => "left running: {label(each)}")
+// `latest` is the roster as of the very last look.
+pub fn closing(line: Succession, latest: Roster, outcome: Outcome) -> List<Text> {
+  leftovers = latest.running().map(each => "left running: {label(each)}")
   unwritten = line.pid_files
     .filter(file => file.verdict is :unwritten)
     .map(file => "{printf.replace_control_chars(file.name)} was never written")

@@ -31,8 +31,14 @@ pub fn Observer.new(launched: Launch, names: Names, pid_sources: [PidSource]) ->
   }
 }
 
-// A busy server has many open files, so those are only read while `is_choosing`.
-pub fn Observer.survey(edit self, edit launched: Launch, is_choosing: Bool) -> Survey {
+// A busy server has many open files, so those are only read while `is_choosing`. A child that /proc
+// hides is a failure until `is_work_over`, since it may be the real program.
+pub fn Observer.survey(
+  edit self,
+  edit launched: Launch,
+  is_choosing: Bool,
+  is_work_over: Bool = false,
+) -> Survey {
   claim if succeeds {
     any Family.trace returned kin {
       result.members.all(each => kin.any(found => found.stat.id == each.id))
@@ -66,7 +72,7 @@ pub fn Observer.survey(edit self, edit launched: Launch, is_choosing: Bool) -> S
   table = procfs.table()
   visible = Set.of(table.map(stat => stat.id.pid))
   for pid in running + ended {
-    if not visible.has(pid) {
+    if not visible.has(pid) and not is_work_over {
       fail error.other("/proc hides process {pid}, so it can't be followed")
     }
   }

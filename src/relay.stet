@@ -11,8 +11,6 @@ pub fn is_forwarded(kind: SignalKind) -> Bool {
 
 pub data Delivery { to: Id, kind: SignalKind }
 
-pub fn Delivery.is_stop(self) -> Bool { @kind is :term | :kill }
-
 // Whoever follows a process that outlasted its grace is asked to stop, and has a grace of its own.
 pub fn as_passed_on(kind: SignalKind) -> SignalKind {
   if kind is :kill { :term } else { kind }

@@ -3,11 +3,15 @@ import json { Json }
 import ./ending { Ending, Outcome }
 import ./member { Member }
 import ./pid_file { Verdict }
+import ./roster { Roster }
 import ./succession { Role, Stage, Succession }
+import ./sweep { Sweep }
 
 data Report is Json {
   succession: List<StageEntry> = [],
   pid_files: List<PidFileEntry> = [],
+  // This is left out unless leftovers are stopped, and then until the work is over.
+  stopped: List<ProcessEntry>? = none,
   // These two are left out until the wait is over.
   left_running: List<ProcessEntry>? = none,
   result: EndingEntry? = none,
@@ -37,18 +41,20 @@ data PidFileEntry { file: Text, verdict: Text, accepted_pid: Int? }
 
 pub fn before_launch() -> Text { json.encode(Report {}) + "\n" }
 
-pub fn render(line: Succession, outcome: Outcome?) -> Text {
+pub fn render(line: Succession, outcome: Outcome?, cleanup: read Sweep? = none) -> Text {
+  latest = cleanup?.roster else line.roster
   var report = Report {
-    succession: line.stages_from(0).map(stage => stage_entry(line, stage)),
+    succession: line.stages_from(0).map(stage => stage_entry(line, latest, stage)),
     pid_files: line.pid_files.map(file => PidFileEntry {
       file: file.name,
       verdict: verdict_name(file.verdict),
       accepted_pid: file.holder?.pid,
     }),
+    stopped: cleanup.map(done => done.stopped.map(id => process_entry(line, latest.get(id)))),
   }
 
   if outcome is some(known) {
-    report.left_running = line.roster.running().map(each => process_entry(line, each))
+    report.left_running = latest.running().map(each => process_entry(line, each))
     report.result = result_entry(line, known)
   }
 
@@ -65,14 +71,14 @@ fn result_entry(line: Succession, outcome: Outcome) -> EndingEntry {
   }
 }
 
-fn stage_entry(line: Succession, stage: Stage) -> StageEntry {
-  latecomers = stage.latecomers.map(id => process_entry(line, line.roster.get(id)))
+fn stage_entry(line: Succession, latest: Roster, stage: Stage) -> StageEntry {
+  latecomers = stage.latecomers.map(id => process_entry(line, latest.get(id)))
   StageEntry {
     role: role_name(stage.role),
     after_ms: (stage.began - line.launcher.started()).ms(),
     reason: if stage.role is :program(reason) { reason.name } else { none },
     is_tie: stage.is_tie(),
-    processes: stage.awaited.map(id => process_entry(line, line.roster.get(id))),
+    processes: stage.awaited.map(id => process_entry(line, latest.get(id))),
     latecomers: if latecomers.is_empty() { none } else { latecomers },
   }
 }

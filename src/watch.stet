@@ -16,7 +16,8 @@ import ./procfs
 import ./relay { Delivery }
 import ./report
 import ./roster { Roster }
-import ./succession { Rules, Succession }
+import ./succession { Rules, Succession, Survey }
+import ./sweep { Sweep }
 
 // SIGCHLD says when one of the wrapper's children ends. Everything else has to be looked for.
 const unsettled_pause = 50ms
@@ -34,6 +35,7 @@ pub data Wishes {
   settle: Duration,
   timeout: Duration?,
   grace: Duration?,
+  stops_leftovers: Bool,
   is_quiet: Bool,
   report_file: Path?,
 }
@@ -88,16 +90,12 @@ pub fn follow(
     was_interrupted = receive(signals, edit line, patience: 0s)
     conclusion = line.advance(survey)
     prove every id, _ in line.roster.members { was_traced(id) }
-    deliveries = if conclusion is none { line.deliveries(survey.now) } else { [] }
-    prove every delivery in deliveries { was_traced(delivery.to) }
-    send_all(deliveries, edit graces, edit errors)
     killed = if conclusion is none {
-      kill_overdue(line.roster, survey.now, edit graces, edit errors)
+      signal_work(edit line, survey.now, edit graces, edit errors)
     } else {
       []
     }
 
-    line.note_killed(killed, survey.now)
     has_just_timed_out = line.enforce_deadline(survey.now)
 
     is_unsettled = line.is_unsettled()
@@ -105,15 +103,18 @@ pub fn follow(
     tell(edit errors, wishes, news)
     if conclusion is some(how) {
       outcome = line.outcome(how)
-      tell(edit errors, wishes, narrator.closing(line, outcome))
-      save_report(wishes, line, outcome)
+      cleanup = if wishes.stops_leftovers {
+        stop_leftovers(line, edit launched, lookout, teller, graces, wishes, signals, edit errors)
+      } else {
+        none
+      }
+
+      tell(edit errors, wishes, narrator.closing(line, cleanup?.roster else line.roster, outcome))
+      save_report(wishes, line, outcome, cleanup)
       return outcome
     }
 
-    // A full disk is no reason to stop waiting. It's only a failure if the last save meets it.
-    if not news.is_empty() {
-      save_report(wishes, line, none) catch e { errors.add("{e}") }
-    }
+    if not news.is_empty() { save_progress(wishes, line, none, edit errors) }
 
     // It may have been SIGCHLD, for an ending that the survey was too early to see.
     if was_interrupted or has_just_timed_out { continue }
@@ -123,15 +124,87 @@ pub fn follow(
   }
 }
 
+// Carries on from the look at which the work was over, until all that can be stopped have gone.
+fn stop_leftovers(
+  line: Succession,
+  edit launched: Launch,
+  take lookout: Observer,
+  take teller: Narrator,
+  take graces: Graces,
+  wishes: Wishes,
+  signals: sockets.SignalQueue,
+  edit errors: Outlet,
+) -> Sweep {
+  var cleanup = Sweep.new(line.roster), patience = 0s
+  loop {
+    received = next_signals(signals, patience)
+
+    // The look that may be the last searches every stranger again.
+    survey = lookout.survey(edit launched, is_choosing: cleanup.is_clear(), is_work_over: true)
+    killed = signal_leftovers(edit cleanup, survey, received, edit graces, edit errors)
+    news = teller.sweep_news(cleanup) + narrator.kills(cleanup.roster.get_all(killed))
+    tell(edit errors, wishes, news)
+    if cleanup.is_over() { return cleanup }
+    if not news.is_empty() { save_progress(wishes, line, cleanup, edit errors) }
+
+    alarm = graces.next_end(cleanup.roster, survey.now)
+    patience = if cleanup.is_clear() {
+      0s
+    } else {
+      pause(is_unsettled: false, last_look: survey.now, alarm: alarm)
+    }
+  }
+}
+
 spec fn was_traced(id: Id) -> Bool {
   any Family.trace returned kin { kin.any(each => each.stat.id == id) }
 }
 
-// Waits for a signal, and takes any others that are queued behind it. Returns whether any came.
+// Returns whether any signal came.
 fn receive(signals: sockets.SignalQueue, edit line: Succession, patience: Duration) -> Bool {
-  line.receive(signals.next(patience) else return false)
-  while signals.next(0s) is some(kind) { line.receive(kind) }
-  true
+  kinds = next_signals(signals, patience)
+  for kind in kinds { line.receive(kind) }
+  not kinds.is_empty()
+}
+
+// Waits for a signal, and takes any others that are queued behind it.
+fn next_signals(signals: sockets.SignalQueue, patience: Duration) -> List<unix.SignalKind> {
+  var kinds: List<unix.SignalKind> = [signals.next(patience) else return []]
+  while signals.next(0s) is some(kind) { kinds.push(kind) }
+  kinds
+}
+
+// These two send all that's due after a survey, and return those that were sent SIGKILL.
+fn signal_work(
+  edit line: Succession,
+  now: Duration,
+  edit graces: Graces,
+  edit errors: Outlet,
+) -> List<Id> {
+  send_all(line.deliveries(now), edit graces, edit errors)
+  killed = kill_overdue(line.roster, now, edit graces, edit errors)
+  line.note_killed(killed, now)
+  killed
+}
+
+fn signal_leftovers(
+  edit cleanup: Sweep,
+  survey: Survey,
+  received: [unix.SignalKind],
+  edit graces: Graces,
+  edit errors: Outlet,
+) -> List<Id> {
+  cleanup.take_in(survey.now, survey.members)
+  send_all(cleanup.deliveries(received), edit graces, edit errors)
+  for to in cleanup.leftovers() {
+    if not graces.began.has(to) {
+      insist(Delivery { to, kind: :term }, edit graces, edit errors)
+    }
+  }
+
+  killed = kill_overdue(cleanup.roster, survey.now, edit graces, edit errors)
+  cleanup.take_stock(graces)
+  killed
 }
 
 fn send_all(due: [Delivery], edit graces: Graces, edit errors: Outlet) {
@@ -146,7 +219,7 @@ fn send_all(due: [Delivery], edit graces: Graces, edit errors: Outlet) {
   }
 
   for delivery in due {
-    if send(delivery, edit graces) is :refused(complaint) { errors.add(complaint) }
+    if send(delivery, edit graces) is :refused(details) { errors.add("can't forward {details}") }
   }
 }
 
@@ -168,10 +241,12 @@ fn kill_overdue(
 // Sends a signal that's tried at each look until it gets through, so a refusal is only told once.
 fn insist(delivery: Delivery, edit graces: Graces, edit errors: Outlet) {
   is_retry = graces.unreachable.has(delivery.to)
-  if send(delivery, edit graces) is :refused(complaint) and not is_retry { errors.add(complaint) }
+  if send(delivery, edit graces) is :refused(details) and not is_retry {
+    errors.add("can't send {details}")
+  }
 }
 
-type Attempt = sent | gone | refused(complaint: Text)
+type Attempt = sent | gone | refused(details: Text)
 
 // The start time goes with the number, so that a stranger who has been given it isn't hit.
 fn send(delivery: Delivery, edit graces: Graces) -> Attempt {
@@ -185,7 +260,7 @@ fn send(delivery: Delivery, edit graces: Graces) -> Attempt {
     :failed(cause) => {
       graces.note_refused(delivery)
       name = narrator.signal_name(delivery.kind.number)
-      :refused("can't forward {name} to process {to.pid}: {cause}")
+      :refused("{name} to process {to.pid}: {cause}")
     }
   }
 }
@@ -202,8 +277,13 @@ fn pause(is_unsettled: Bool, last_look: Duration, alarm: Duration?) -> Duration 
   if alarm is some(time) { (time - now).clamp(0s, usual) } else { usual }
 }
 
-fn save_report(wishes: Wishes, line: Succession, outcome: Outcome?) {
-  if wishes.report_file is some(path) { io.save(path, report.render(line, outcome)) }
+// A full disk is no reason to stop waiting. It's only a failure if the last save meets it.
+fn save_progress(wishes: Wishes, line: Succession, cleanup: read Sweep?, edit errors: Outlet) {
+  save_report(wishes, line, none, cleanup) catch e { errors.add("{e}") }
+}
+
+fn save_report(wishes: Wishes, line: Succession, outcome: Outcome?, cleanup: read Sweep?) {
+  if wishes.report_file is some(path) { io.save(path, report.render(line, outcome, cleanup)) }
 }
 
 fn tell(edit errors: Outlet, wishes: Wishes, news: [Text]) {

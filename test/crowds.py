@@ -23,6 +23,12 @@ class Crowds(Scene):
         self.expect_exit(143)
         self.assertEqual(self.read("log").count("ended: killed by SIGTERM"), 1001)
 
+    def test_five_hundred_deaf_leftovers_are_killed(self):
+        self.launch("trap '' TERM; for i in $(seq 500); do sleep 60 & done; true & echo $! > x.pid",
+                    "-p", "x.pid", "--stop-leftovers", "--grace", "1s")
+        self.expect_exit(0)
+        self.assertEqual(self.read("log").count("ended: killed by SIGKILL"), 500)
+
     def test_a_thousand_handovers_in_a_row(self):
         self.launch("exec perl -e 'for (1..1000) { fork and exit 0 } exit 6'", "--settle", "50ms")
         self.expect_exit(6)
