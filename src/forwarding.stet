@@ -21,6 +21,8 @@ pub fn Succession.deliveries(edit self, now: Duration) -> List<Delivery> {
     @stage.awaited.has(delivery.to) and @roster.is_running(delivery.to)
   }
 
+  claim every delivery in result { delivery.kind is not :kill }
+
   // Every running worker whose ending counts gets each signal, and is awaited from then on.
   claim every to in @answerable + @latecomers {
     every kind in old @relay.held {
@@ -75,6 +77,8 @@ fn Succession.serve_awaited(edit self, now: Duration) -> List<Delivery> {
   claim every delivery in result {
     @stage.awaited.has(delivery.to) and @roster.is_running(delivery.to)
   }
+
+  claim every delivery in result { delivery.kind is not :kill }
 
   claim every to in @stage.awaited {
     every kind: SignalKind {

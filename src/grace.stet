@@ -15,6 +15,10 @@ pub type Graces {
 
 pub fn Graces.new(length: Duration?) -> Graces { Graces { length } }
 
+pub spec fn Graces.has_run_out(self, id: Id, now: Duration) -> Bool {
+  @length is some(length) and @began.get(id) is some(start) and start + length <= now
+}
+
 // `time` is read after the signal has gone, so that a slow look takes nothing from the grace.
 pub fn Graces.note_sent(edit self, delivery: Delivery, time: Duration) {
   if not @starts_or_ends_one(delivery) { return }
@@ -32,6 +36,10 @@ fn Graces.starts_or_ends_one(self, delivery: Delivery) -> Bool {
 
 // Those that are due SIGKILL after the survey at `now`, in the order that they were sent SIGTERM.
 pub fn Graces.overdue(self, roster: Roster, now: Duration) -> List<Id> {
+  claim every id: Id {
+    result.has(id) == (roster.is_running(id) and @has_run_out(id, now) and not @killed.has(id))
+  }
+
   @began.keys().filter(id => @end(id, roster) is some(end) and end <= now)
 }
 

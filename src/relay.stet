@@ -37,6 +37,10 @@ pub type Relay {
   doomed: Map<Id, SignalKind> = Map(),
   last_look: Duration = 0s,
 }
+  // SIGKILL is never owed to anyone.
+  claim not @held.has(:kill)
+  claim every _, kinds in @missed { not kinds.has(:kill) }
+  claim every _, kinds in @passed_on { not kinds.has(:kill) }
 
 pub fn Relay.new() -> Relay { Relay {} }
 
@@ -115,6 +119,7 @@ pub fn Relay.cause_of_death(self, id: Id, how: Ending?) -> SignalNumber? {
 pub fn Relay.deliveries(edit self, awaited: [Id], departed: [Id], now: Duration) -> List<Delivery> {
   proved require every id in departed { not awaited.has(id) }
   claim every delivery in result { awaited.has(delivery.to) }
+  claim every delivery in result { delivery.kind is not :kill }
   claim every to in awaited {
     every kind in old @held { result.has(Delivery { to, kind }) }
   }
@@ -149,6 +154,10 @@ pub fn Relay.deliveries(edit self, awaited: [Id], departed: [Id], now: Duration)
   @last_look = now
   if awaited.is_empty() { return [] }
   due = @owed_to_all(awaited)
+  prove every delivery in due { awaited.has(delivery.to) and delivery.kind is not :kill } by {
+    prove due.count_of(Delivery { to: delivery.to, kind: delivery.kind }) > 0
+  }
+
   @missed = @waiting_for_all(departed)
   @held.clear()
   @passed_on.clear()
@@ -288,7 +297,10 @@ pub fn Relay.count_last_signals_as_missed(edit self, process: Member) {
 
   waiting = @waiting_for(process.id)
   sent = kinds_to_pass_on(@last_signals(process)).keys().filter(kind => not waiting.has(kind))
-  @missed[process.id] = sent + (copy @missed.get(process.id) else [])
+  prove not sent.has(:kill)
+  kinds = sent + (copy @missed.get(process.id) else [])
+  prove not kinds.has(:kill)
+  @missed[process.id] = kinds
 }
 
 pub fn Relay.pass_on_missed(edit self, predecessor: Id, to: Id) {
@@ -364,5 +376,7 @@ pub fn Relay.pass_on(edit self, signals: [Forwarded], to: Id) {
 }
 
 fn kinds_to_pass_on(signals: [Forwarded]) -> Set<SignalKind> {
+  claim not result.has(:kill)
+
   Set.of(signals.map(each => as_passed_on(each.kind)))
 }

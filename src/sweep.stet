@@ -20,21 +20,46 @@ pub type Sweep {
 
 pub fn Sweep.new(take roster: Roster) -> Sweep { Sweep { roster } }
 
-pub fn Sweep.take_in(edit self, now: Duration, present: [Member]) { @roster.update(now, present) }
+pub fn Sweep.take_in(edit self, now: Duration, present: [Member]) {
+  claim every id: Id {
+    not @roster.is_running(id) or present.any(each => each.id == id)
+  }
+
+  claim every at, each in present {
+    not is_seen_running(present, at) or @roster.is_running(each.id)
+  }
+
+  @roster.update(now, present)
+}
+
+pub spec fn is_seen_running(present: [Member], at: Int) -> Bool {
+  present.get(at) is some(each)
+    and each.is_running()
+    and not each.is_exiting
+    and roster.is_last_sighting(present, at)
+}
 
 // A parent comes before its children, so that it doesn't go on to its next step when they stop.
 pub fn Sweep.leftovers(self) -> List<Id> {
+  claim every id: Id { result.has(id) == @roster.is_running(id) }
+
   @roster.running().sorted_by(each => (each.depth, each.id)).map(each => each.id)
 }
 
 // Where the signals that the wrapper has received are to go.
 pub fn Sweep.deliveries(self, received: [SignalKind]) -> List<Delivery> {
+  claim every delivery in result {
+    @roster.is_running(delivery.to) and delivery.kind is not :kill
+  }
+
   kinds = received.filter(kind => relay.is_forwarded(kind))
   @leftovers().flat_map(to => kinds.map(kind => Delivery { to, kind }))
 }
 
 // Call this once a look's signals have been sent, since that shows who is out of reach.
 pub fn Sweep.take_stock(edit self, graces: Graces) {
+  claim @is_clear() == every id: Id { not @roster.is_running(id) or graces.unreachable.has(id) }
+
   awaited = @leftovers().filter(id => not graces.unreachable.has(id))
   @stopped.retain(id => not graces.unreachable.has(id))
   @stopped.extend(awaited)

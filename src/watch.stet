@@ -68,6 +68,32 @@ pub fn follow(
     last Succession.advance returned some(how) and (result is :timed_out or result == :ended(how))
   }
 
+  // It times out just if the limit was found to have passed, however the work then ends.
+  claim if succeeds {
+    (result is :timed_out) == (Succession.enforce_deadline returned true)
+  }
+
+  // SIGKILL only goes to a process whose grace was over at the last look, and only `send` starts
+  // a grace or gives up on a process.
+  claim before ProcessControl.signal_exact(pid, start_ticks, kind) {
+    kind is not :kill or was_overdue(pid, start_ticks)
+  }
+
+  claim before Graces.overdue(clocks, _, now) {
+    clocks.length == wishes.grace and last Observer.survey returned look and look.now == now
+  }
+
+  claim never uses Graces.note_sent except [send]
+  claim never uses Graces.note_refused except [send]
+
+  // If leftovers are to be stopped, no result is told, saved or returned until they have been.
+  claim before narrator.closing(_, _, _) { not wishes.stops_leftovers or stop_leftovers returned _ }
+  claim before report.render(_, known, _) {
+    known is none or not wishes.stops_leftovers or stop_leftovers returned _
+  }
+
+  claim if succeeds and wishes.stops_leftovers { stop_leftovers returned _ }
+
   rules = Rules {
     settle: wishes.settle,
     sees_every_orphan: launched.is_only_child,
@@ -83,6 +109,7 @@ pub fn follow(
   var is_unsettled = false
   loop {
     invariant every id, _ in line.roster.members { was_traced(id) }
+    invariant line.has_timed_out == (Succession.enforce_deadline returned true)
 
     survey = lookout.survey(edit launched, is_choosing: is_unsettled)
 
@@ -104,7 +131,16 @@ pub fn follow(
     if conclusion is some(how) {
       outcome = line.outcome(how)
       cleanup = if wishes.stops_leftovers {
-        stop_leftovers(line, edit launched, lookout, teller, graces, wishes, signals, edit errors)
+        stop_leftovers(
+          line,
+          edit launched,
+          lookout,
+          teller,
+          edit graces,
+          wishes,
+          signals,
+          edit errors,
+        )
       } else {
         none
       }
@@ -130,11 +166,25 @@ fn stop_leftovers(
   edit launched: Launch,
   take lookout: Observer,
   take teller: Narrator,
-  take graces: Graces,
+  edit graces: Graces,
   wishes: Wishes,
   signals: sockets.SignalQueue,
   edit errors: Outlet,
 ) -> Sweep {
+  claim before ProcessControl.signal_exact(pid, start_ticks, kind) {
+    (kind is not :kill or was_overdue(pid, start_ticks))
+      and any Family.trace returned kin {
+        kin.any(each => each.stat.id.pid == pid and each.stat.id.start_ticks == start_ticks)
+      }
+  }
+
+  // It only ends if all that the last look shows running are out of reach.
+  claim if succeeds {
+    last Observer.survey returned look and every at, each in look.members {
+      not sweep.is_seen_running(look.members, at) or graces.unreachable.has(each.id)
+    }
+  }
+
   var cleanup = Sweep.new(line.roster), patience = 0s
   loop {
     received = next_signals(signals, patience)
@@ -160,6 +210,12 @@ spec fn was_traced(id: Id) -> Bool {
   any Family.trace returned kin { kin.any(each => each.stat.id == id) }
 }
 
+spec fn was_overdue(pid: Int, start_ticks: Int) -> Bool {
+  any Graces.overdue returned ids {
+    ids.any(id => id.pid == pid and id.start_ticks == start_ticks)
+  }
+}
+
 // Returns whether any signal came.
 fn receive(signals: sockets.SignalQueue, edit line: Succession, patience: Duration) -> Bool {
   kinds = next_signals(signals, patience)
@@ -181,6 +237,8 @@ fn signal_work(
   edit graces: Graces,
   edit errors: Outlet,
 ) -> List<Id> {
+  proved require line.is_up_to_date()
+
   send_all(line.deliveries(now), edit graces, edit errors)
   killed = kill_overdue(line.roster, now, edit graces, edit errors)
   line.note_killed(killed, now)
@@ -194,6 +252,17 @@ fn signal_leftovers(
   edit graces: Graces,
   edit errors: Outlet,
 ) -> List<Id> {
+  claim before ProcessControl.signal_exact(pid, start_ticks, kind) {
+    (kind is not :kill or was_overdue(pid, start_ticks))
+      and survey.members.any(each => each.id.pid == pid and each.id.start_ticks == start_ticks)
+  }
+
+  claim every at, each in survey.members {
+    if cleanup.is_clear() and sweep.is_seen_running(survey.members, at) {
+      graces.unreachable.has(each.id)
+    }
+  }
+
   cleanup.take_in(survey.now, survey.members)
   send_all(cleanup.deliveries(received), edit graces, edit errors)
   for to in cleanup.leftovers() {
@@ -250,6 +319,26 @@ type Attempt = sent | gone | refused(details: Text)
 
 // The start time goes with the number, so that a stranger who has been given it isn't hit.
 fn send(delivery: Delivery, edit graces: Graces) -> Attempt {
+  // A grace starts at a time that's read after SIGTERM has gone, and is never restarted.
+  claim before procfs.time_since_boot() { ProcessControl.signal_exact returned :done }
+  claim every id, start in old graces.began { graces.began.get(id) == start }
+  claim every id, start in graces.began {
+    (old graces.began).has(id)
+      or (delivery == Delivery { to: id, kind: :term }
+        and last procfs.time_since_boot returned time
+        and time == start)
+  }
+
+  claim if delivery.kind is :term and ProcessControl.signal_exact returned :done {
+    graces.began.has(delivery.to)
+  }
+
+  // A process is only out of reach if the system has refused to signal it.
+  claim every id in graces.unreachable {
+    (old graces.unreachable).has(id)
+      or (id == delivery.to and ProcessControl.signal_exact returned :failed(_))
+  }
+
   to = delivery.to
   match ProcessControl.signal_exact(to.pid, to.start_ticks, delivery.kind) {
     :done => {
