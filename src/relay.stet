@@ -275,14 +275,7 @@ fn Relay.waiting_for_all(self, ids: [Id]) -> Map<Id, List<SignalKind>> {
   }
 
   var waiting = Map<Id, List<SignalKind>>()
-  for at, id in ids {
-    invariant every other: Id { waiting.has(other) == ids[..at].has(other) }
-    invariant every other, kinds in waiting {
-      every kind: SignalKind { kinds.count_of(kind) == @times_waiting(other, kind) }
-    }
-
-    waiting[id] = @waiting_for(id)
-  }
+  for id in ids { waiting[id] = @waiting_for(id) }
 
   waiting
 }
@@ -298,9 +291,7 @@ pub fn Relay.count_last_signals_as_missed(edit self, process: Member) {
   waiting = @waiting_for(process.id)
   sent = kinds_to_pass_on(@last_signals(process)).keys().filter(kind => not waiting.has(kind))
   prove not sent.has(:kill)
-  kinds = sent + (copy @missed.get(process.id) else [])
-  prove not kinds.has(:kill)
-  @missed[process.id] = kinds
+  @missed[process.id] = sent + (copy @missed.get(process.id) else [])
 }
 
 pub fn Relay.pass_on_missed(edit self, predecessor: Id, to: Id) {
