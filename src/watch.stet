@@ -319,6 +319,10 @@ type Attempt = sent | gone | refused(details: Text)
 
 // The start time goes with the number, so that a stranger who has been given it isn't hit.
 fn send(delivery: Delivery, edit graces: Graces) -> Attempt {
+  claim before ProcessControl.signal_exact(pid, start_ticks, kind) {
+    pid == delivery.to.pid and start_ticks == delivery.to.start_ticks and kind == delivery.kind
+  }
+
   // A grace starts at a time that's read after SIGTERM has gone, and is never restarted.
   claim before procfs.time_since_boot() { ProcessControl.signal_exact returned :done }
   claim every id, start in old graces.began { graces.began.get(id) == start }

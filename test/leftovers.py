@@ -4,6 +4,7 @@ import json
 import os
 import signal
 import sys
+import time
 import unittest
 
 from harness import SURVIVOR, Scene
@@ -48,6 +49,15 @@ class Leftovers(Scene):
         self.expect_log(f"sent SIGKILL to survivor[{self.pid('child')}]")
         self.assertEqual(self.endings()[self.pid("child")], {"status": "killed", "signal": 9})
         self.assertEqual([os.path.exists(f"/proc/{pid}") for pid in self.endings()], [False] * 3)
+
+    def test_the_grace_is_ten_seconds(self):
+        self.sweep("./survivor side 0 & ./job a 0 &", "--name", "job")
+        self.expect_awaited("a")
+        began = time.monotonic()
+        self.release("a")
+        self.expect_exit(0)
+        self.assertGreaterEqual(time.monotonic() - began, 10)
+        self.assertEqual(self.endings(), {self.pid("side"): {"status": "killed", "signal": 9}})
 
     def test_one_that_a_server_started_is_stopped_and_a_stranger_is_not(self):
         self.sweep('printf %s "$WAITREAL_LAUNCH" > marker; ./job a 4 &')
