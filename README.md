@@ -24,6 +24,9 @@ They go before the launcher. The first three can be repeated.
 | `-n`, `--name NAME` | What the real program, or its script, is called |
 | `--helper NAME` | A program that only runs beside the real one. Some, such as tee and ssh-agent, are known already (src/names.stet) |
 | `--settle TIME` | How long a successor has to appear after an awaited process ends. The default is `500ms` |
+| `--timeout TIME` | Send SIGTERM if the work is still running this long after the launcher's start, and give 124 |
+| `--grace TIME` | Send SIGKILL to a process that's still running this long after waitreal sent it SIGTERM. The default is `10s` with `--timeout` or `--stop-leftovers`, and otherwise nothing is killed |
+| `--stop-leftovers` | Once the work is over, stop every process of the launch that's still running, and wait for it |
 | `--report FILE` | Keep a report in JSON there. It's replaced as things happen, and has a `result` once the wait is over |
 | `-q`, `--quiet` | Don't tell the succession on standard error |
 
@@ -35,10 +38,24 @@ This one waits for the second sleep only, and reports the first as left running:
 |-|-|
 | the program's, or 128 + its signal | Its ending was observed |
 | 123 | Its exit status is unknown |
+| 124 | The launch timed out |
 | 125 | waitreal itself failed, or its command line is wrong |
 | 126, 127 | The launcher can't be run, or wasn't found |
 
 A program can exit with those codes too. The report tells them apart.
+
+## Under a scheduler
+This gives a job an hour, and leaves nothing running:
+
+    tmp/main --timeout 1h --grace 30s --stop-leftovers --report tmp/job.json ./start-job
+
+**The limit** counts across all handovers. The launch has timed out if an awaited process is running when it passes, or a running one becomes awaited afterward. waitreal then acts as if you had sent it one SIGTERM. It gives 124 however the processes end, and the report's `result` has the status `timed_out`. Work that ended in time hasn't timed out, even if settling or stopping leftovers passes the limit. Nor has a launch that you had already sent SIGTERM.
+
+**A grace** starts with the first SIGTERM that waitreal sends a process, forwarded or its own. A program that's then killed has failed, with 137 if its ending was seen. If it was a go-between or the launcher, that SIGKILL counts as a forwarded signal, but what's passed on is SIGTERM.
+
+**Graces can add up,** since each process has its own clock. If a launcher, the subshell beneath it, its job and a leftover all ignore SIGTERM, the line above takes an hour and four graces, plus settling times. Allow for that in the scheduler's own limit.
+
+**Leftovers** are helpers, beaten rivals, debris, their descendants, and any that appear while those are being stopped. Each gets SIGTERM, unless waitreal has sent it one already, and any signals that you send meanwhile. None changes the result or becomes a successor. The report lists them under `stopped`, with their endings, and only has a `result` once they're gone. One that waitreal isn't permitted to signal is reported as left running. A program that it can't signal is still awaited, even past the limit. Without `--stop-leftovers`, leftovers are left alone, even after a timeout.
 
 ## How it decides
 **Who belongs to the launch.** waitreal adopts its descendants' orphans, so it keeps track of a daemon and sees its exit status. The launch also inherits a marker (`WAITREAL_LAUNCH`) and a pipe, which identify a process that some other server starts on its behalf. Only a parent can see an exit status, so for such a process, or one that a shell collects, it's unknown.
@@ -58,7 +75,7 @@ A program can exit with those codes too. The report tells them apart.
 
 **Pid files.** If one of them never names a process of the launch, because it's missing, empty, stale or refused, a success becomes unknown. A failure stands, and the wait gets no longer. The reason names the file, as does `pid_files` in the JSON report's `result`.
 
-**Late workers.** A candidate that lost by age alone is part of the work, even if it ends before the older one. So is a new orphan that's seen to have the expected name, while a program that `--name` picked is awaited and no pid file names one, unless it's a failed program's debris. Its ending counts as in a tie: the result is the failure of the oldest that failed, or else unknown if any is unknown, or else success. Its failure doesn't cut short the wait for the older one. The JSON report lists it under its stage's `latecomers`, along with any successor of its own that ends before its turn. Each stays in the report, and in memory, until the wait is over.
+**Late workers.** A candidate that lost by age alone is part of the work, even if it ends before the older one. So is a new orphan that's seen to have the expected name, or a beaten rival that takes it, while a program that `--name` picked is awaited and no pid file names one, unless it's a failed program's debris. Its ending counts as in a tie: the result is the failure of the oldest that failed, or else unknown if any is unknown, or else success. Its failure doesn't cut short the wait for the older one. The JSON report lists it under its stage's `latecomers`, along with any successor of its own that ends before its turn. Each stays in the report, and in memory, until the wait is over.
 
 A running late worker, or the successor that it has left, gets each forwarded signal without waiting for its turn. From then on it's awaited as one of a tie, however the older one ends, and it can be a go-between. That starts a stage whose `reason` is `signaled`.
 
@@ -87,7 +104,7 @@ The proofs start from what was read in /proc and the pid files, so "running" mea
 Finding every descendant, searching the right processes for the marker and the pipe, recognizing those, and accepting a good pid file are only tested.
 
 **Waiting** (src/succession.stet, src/election.stet, src/weighing.stet)
-- The wait goes on exactly while an awaited process is running, or has ended and its successors are yet to be looked for, or a late worker has been found that's owed a signal.
+- The wait for the work goes on exactly while an awaited process is running, or has ended and its successors are yet to be looked for, or a late worker has been found that's owed a signal.
 - A program that answers for the work is awaited while it runs. A running process only stops being awaited when a pid file names another, or the expected name overturns a guess.
 - Weighing never picks a candidate that another beats on points 2 to 6 or on age. Each running candidate that nobody beats is awaited and answers for the work, so a tie is awaited in full. One that loses by age alone becomes a late worker.
 - That goes for successors too. Unless what came before it has failed or was sent SIGTERM, the wait doesn't end while a process that's in line to succeed is running.
@@ -98,6 +115,7 @@ Who has been passed over, and so isn't in line, is only tested. So are which orp
 
 **The result** (src/succession.stet, src/roster.stet, src/observer.stet)
 - A status is only recorded if the wrapper collected it for that process's number. A process that vanishes without one has an unknown ending.
+- A launch that has timed out gives 124, and so is never a success. The rest of this list is about those that haven't.
 - A result that isn't unknown is the recorded ending of one of the programs that answer for the work, or of a late worker, or else a cancelled launcher's death. It's a success only if all of those programs, and every late worker that has ended, exited with 0. If any of them is recorded as having failed, it's a failure. Only a success gives exit code 0.
 - It's a success only if each pid file has named a process of the launch.
 - Once the launcher is seen to have died of a forwarded signal, it's never a success. No other ending counts as its being cancelled.
@@ -105,17 +123,24 @@ Who has been passed over, and so isn't in line, is only tested. So are which orp
 - A program's failure or unknown ending goes on counting until a hint points to another program. If a hint pointed to the one that failed, that takes a change in the pid files.
 - A late worker stays on the list until the pid files name a new holder, or an awaited process has the expected name and it hasn't.
 
-Finding a late worker's successors and the orphans with the expected name, which of several failures is given, and when else a success is turned into unknown, are only tested.
+Finding a late worker's successors and the orphans and rivals with the expected name, which of several failures is given, and when else a success is turned into unknown, are only tested.
 
 **Signals** (src/forwarding.stet, src/relay.stet, src/go_betweens.stet, src/watch.stet)
-- Signals go only to awaited processes that are running, and are held while there are none. Each of those is sent a held signal as many times as the wrapper got it, along with any that were kept for it from a handover.
+- Until the work is over, forwarded signals go only to awaited processes that are running, and are held while there are none. Each of those is sent a held signal as many times as the wrapper got it, along with any that were kept for it from a handover.
 - Every running late worker, and every running program that answers for the work, is sent each signal at the next look, and is awaited.
 - A signal that goes to others during a handover is kept, as many times as it came.
 - After SIGTERM, each later awaited process that hasn't been sent one is sent it once.
-- If a forwarded signal kills a guess at the top of the process tree, or a launcher that no hint points to, each running child that it was seen to have, and has left behind, takes its place, unless that's a helper or already had a part in the succession. The child is awaited, unless a hint points elsewhere at that same look. Unless it has been sent that signal before, it's sent it once, or if the wrapper is holding more of them, just those.
+- If a forwarded signal kills a guess at the top of the process tree, or a launcher that no hint points to, each running child that it was seen to have, and has left behind, takes its place, unless that's a helper or already had a part in the succession. The child is awaited, unless a hint points elsewhere at that same look. Unless it has been sent that signal before, it's sent it once, or if the wrapper is holding more of them, just those. For the wrapper's SIGKILL, that signal is SIGTERM.
 - Nobody takes the place of a process that was seen to exit.
 
 Telling that a signal killed a process whose status nobody saw, go-betweens further down the tree, children that nobody saw start, go-betweens that die together, a late worker that a signal to the whole group kills, signalling a late worker's successor, giving a kept signal to the right successor, giving a cancelled launcher's signal to the program that's then picked, that a hint rules a go-between out, the order of signals, and catching them in the first place are only tested.
 
+**Limits, graces and leftovers** (src/time_limit.stet, src/grace.stet, src/sweep.stet, src/watch.stet)
+- A check of the limit times the launch out just if the limit has passed, an awaited process is running, and no SIGTERM has come before. One SIGTERM is then held for forwarding.
+- SIGKILL goes only to a process of the launch whose whole grace had run out by the time of a look. A grace only starts once SIGTERM has been sent to that process, and is never restarted.
+- With `--stop-leftovers`, no result is told, saved or returned until a look shows nothing running but processes that the system has refused to signal. That leaves out a process whose arguments can't be read, as when it's exiting.
+
+Working out when the limit passes, checking it at each look, looking on time, that a SIGKILL that's due is sent and counts as forwarded, that each leftover gets SIGTERM and your signals, trying a refused one again, waiting for one that's exiting, and not waiting for one that's out of reach are only tested. Refusals are only tested against a fake kernel. Passing over a leftover that /proc hides isn't tested.
+
 ## What's tested
-Everything else is only tested too: reading /proc and pid files, names and open files, starting the launcher, the reports, and that a full standard error holds nothing up. src/succession.tests plays generated launches, cancellations, hidden processes, several pid files, staggered workers, handovers amid signals and named orphans, and the scripts in test/ use real processes. They need Python 3 and Perl.
+Everything else is only tested too: reading /proc and pid files, names and open files, starting the launcher, the reports, and that a full standard error holds nothing up. src/succession.tests plays generated launches, cancellations, hidden processes, several pid files, staggered workers, handovers amid signals, named orphans and renamed rivals. src/watch.tests plays launches that resist SIGTERM, and the scripts in test/ use real processes. They need Python 3 and Perl.
