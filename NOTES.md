@@ -1,8 +1,7 @@
 # Notes
 
 ## Open questions about the spec
-- **Should the wrapper stay to finish a grace once the work is over?** It doesn't without `--stop-leftovers`, since leftovers are then left alone. So a process that's sent SIGTERM, and then unseated by a hint, is only killed if its grace ends before the wait does.
-- **Has work timed out if the wrapper alone was suspended over the limit, and finds it ended?** It hasn't. Linux doesn't say when a process ended, so the limit is judged by the first look after it, which is otherwise taken at once.
+- **Do `--group`'s "workers and helpers" take in supervisors, beaten rivals and debris?** They do: every running process of the launch in the group gets the signal, as with Ctrl-C. So a SIGHUP that's meant as a reload kills any of them that doesn't catch it. By rule 5, others in the group, such as the wrapper's caller, get nothing.
 
 ## Rules that must always hold
 1. I'm never told that the work is over while the program that was picked is still running.
@@ -19,6 +18,7 @@
 12. The wrapper sends SIGKILL only to a process of my launch that it has sent SIGTERM, and that has had its whole grace.
 13. I'm never told that work which timed out succeeded.
 14. With `--stop-leftovers`, I get no result while a process of my launch that the wrapper can see and signal is running.
+15. With `--group`, the wrapper gives no process the same signal of mine twice.
 
 ## Other rules
 Picking the program:
@@ -55,7 +55,16 @@ Signals:
 - One that comes during a handover goes at once to the rest of a tie, and to the successor when that's picked. If several are handing over, a successor whose parent nobody saw is taken to follow the one that ended nearest to when it turned up.
 - Any forwarded signal, even SIGWINCH, makes a late worker awaited. If it has handed over, all that it left gets the signal without being weighed, except for helpers.
 - SIGTERM is repeated to each later successor. Once a program has been sent it, only a pid file or the expected name makes its ending a handover.
-- The launch shares the wrapper's process group, so that it can use the terminal. A signal to the whole group, such as Ctrl-C, can therefore reach the program twice.
+- The launch shares the wrapper's process group, so that it can use the terminal. A signal to the whole group, such as Ctrl-C, can therefore reach the program twice, once directly and once through the wrapper. With `--group`, that goes for the rest of the launch in that group too.
+
+With `--group`:
+- All of the awaited processes that are due a signal get it first, and then the rest of their groups, from the top of the tree down.
+- A signal that's passed on, kept or repeated for a later awaited process goes to that one's group too, to those that haven't had it. That can include a command that another has since started to clean up. If the later one has had it already, nothing is sent.
+- Getting a signal through the group doesn't make a process awaited, or its ending count. A late worker that has had one that way is awaited just when it would otherwise have been sent it.
+- A process that got SIGTERM through the group has been told to stop, so its ending isn't a handover.
+- If a go-between's signal also reaches processes beneath it, and they end too soon to take its place, their orphans count as its children. That leaves out the orphans of a helper, or of one that a hint points to.
+- SIGKILL doesn't go to the group, since each process has its own grace.
+- A signal that the system refuses isn't forwarded to that process again.
 
 Go-betweens:
 - Its children take its place without a settling time, and rank as it did in a tie. They also get any signals that it was sent after the one that killed it, but not one that they've already had.
@@ -74,6 +83,8 @@ A cancelled launcher:
 
 Time limits, graces and leftovers:
 - A grace starts when SIGTERM is really sent. One that the system refuses starts none.
+- Without `--stop-leftovers`, the wrapper doesn't stay to finish a grace. So a process that isn't awaited, as when a hint has unseated it or its SIGTERM came through the group, is only killed if its grace ends before the wait does.
+- The limit is judged by the first look after it, since Linux doesn't say when a process ended.
 - A SIGKILL or a leftover's SIGTERM that's refused is tried again at each look, and complained of once.
 - Leftovers get SIGTERM from the top of the tree down. So does a command that one of them runs to clean up, once it's seen.
 - A signal that was held for a successor that never came doesn't go to the leftovers.

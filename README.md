@@ -92,6 +92,8 @@ NOTES.md has the finer rules.
 - An orphan that was never a candidate doesn't count, unless it's a late worker or follows one. So `(sleep 1; setsid -f ./job; sleep 2; true) &` gives 0 even if the job crashes at once.
 - SIGHUP isn't forwarded if waitreal runs under nohup.
 - A bare client of another server, such as `docker run -d`, is taken for the program unless a hint is given, since its work carries neither the marker nor the pipe.
+- Work that overruns its limit and ends while waitreal alone is suspended hasn't timed out, since Linux doesn't say when a process ended.
+- With `--stop-leftovers`, leftovers that keep starting others hold back the result.
 
 ## What's proved
 The proofs start from what was read in /proc and the pid files, so "running" means that the last look showed it so. They cover the calls that return. That waitreal doesn't panic or loop forever is only tested.
