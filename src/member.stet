@@ -12,6 +12,8 @@ pub data Member {
   depth: Size = 0,
   // The last parent that it was seen to have in the launch.
   parent: Id? = none,
+  // The number of its process group.
+  group: Int = 0,
   signs: Signs = Signs {},
   may_have_reaped: Bool = false,
   // The signals that would kill it, since it doesn't catch, ignore or block them.

@@ -162,6 +162,7 @@ fn Observer.describe(self, kin: Kin, collected: Map<Pid, Ending>) -> Member {
     elder: kin.elder,
     depth: kin.depth,
     parent: kin.parent,
+    group: stat.group,
     signs: @names.signs(stat.name, command_line),
     may_have_reaped: stat.may_have_reaped,
     fatal_signals: stat.fatal_signals,

@@ -28,6 +28,8 @@ const deadly_signals: u64 = 0b111_0111_1000_0000_0111_1111_1111_1111
 pub data Stat {
   id: Id,
   parent: Int,
+  // Its process group. That's -1 in the moment that it's collected.
+  group: Int = 0,
   name: Text = "",
   // It has ended, and its parent hasn't collected it yet.
   is_zombie: Bool = false,
@@ -66,6 +68,7 @@ pub fn parse_stat(line: [u8]) -> Stat? {
       pid: try Pid.of(try pid.trim().to_int()),
     },
     parent: try Int.of(try number(fields, 4)),
+    group: try (try field(fields, 5)).to_int(),
     name: (try name).utf8_lossy(),
     is_zombie,
     may_have_reaped: child_faults > 0 or ignored.has(:chld),
@@ -75,4 +78,6 @@ pub fn parse_stat(line: [u8]) -> Stat? {
 }
 
 // `position` counts as proc(5) does, where the first field after the name is the third.
-fn number(fields: [[u8]], position: Int) -> u64? { (try fields.get(position - 3)).to_u64() }
+fn field(fields: [[u8]], position: Int) -> [u8]? { fields.get(position - 3) }
+
+fn number(fields: [[u8]], position: Int) -> u64? { (try field(fields, position)).to_u64() }

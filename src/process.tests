@@ -6,8 +6,9 @@ fn stat_line(
   ignored: Int = 0,
   blocked: Int = 0,
   caught: Int = 0,
+  group: Int = 405,
 ) -> Text {
-  "412 ({name}) {state} 400 412 400 0 -1 4194304 81 {child_faults} 0 0 0 0 0 0 20 0 {threads} 0 "
+  "412 ({name}) {state} 400 {group} 400 0 -1 4194304 81 {child_faults} 0 0 0 0 0 0 20 0 {threads} 0 "
     + "9150 2703360 287 18446744073709551615 1 2 3 0 0 0 {blocked} {ignored} {caught} 0 0 0 17 3 0 0 0 0 0 "
     + "4 5 6 7 8 7000 7900 0\n"
 }
@@ -16,10 +17,15 @@ test "reads a process" {
   expect parse_stat(stat_line()) == Stat {
     id: Id { start_ticks: 9150, pid: 412 },
     parent: 400,
+    group: 405,
     name: "cat",
     fatal_signals: SignalSet { bits: deadly_signals },
     environment_span: (7000, 7900),
   }
+}
+
+test "reads one that has lost its group by being collected" {
+  expect parse_stat(stat_line(state: "X", group: -1))?.group == -1
 }
 
 test "a name can't pose as other fields" {
