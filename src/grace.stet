@@ -48,7 +48,9 @@ pub fn Graces.next_end(self, roster: Roster, now: Duration) -> Duration? {
   @began.keys().filter_map(id => @end(id, roster)).filter(end => end > now).min()
 }
 
+// The roster forgets a process that has ended without ever being awaited.
 fn Graces.end(self, id: Id, roster: Roster) -> Duration? {
   length = try @length
-  if @killed.has(id) or not roster.get(id).is_running() { none } else { @began[id] + length }
+  process = try roster.members.get(id)
+  if @killed.has(id) or not process.is_running() { none } else { @began[id] + length }
 }

@@ -38,3 +38,10 @@ test "nothing is killed if there's no grace" {
   graces.send(:term, 2, 0s)
   expect graces.overdue_pids(1h) == []
 }
+
+test "a process that has been forgotten has no grace to finish" {
+  var graces = Graces.new(5s)
+  graces.send(:term, 9, 0s)
+  expect graces.overdue_pids(1h) == []
+  expect graces.next_end(roster_of_three(), 0s) is none
+}
