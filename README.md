@@ -26,6 +26,7 @@ They go before the launcher. The first three can be repeated.
 | `--settle TIME` | How long a successor has to appear after an awaited process ends. The default is `500ms` |
 | `--timeout TIME` | Send SIGTERM if the work is still running this long after the launcher's start, and give 124 |
 | `--grace TIME` | Send SIGKILL to a process that's still running this long after waitreal sent it SIGTERM. The default is `10s` with `--timeout` or `--stop-leftovers`, and otherwise nothing is killed |
+| `--group` | Send each forwarded signal to the launch's other processes in the awaited one's process group too |
 | `--stop-leftovers` | Once the work is over, stop every process of the launch that's still running, and wait for it |
 | `--report FILE` | Keep a report in JSON there. It's replaced as things happen, and has a `result` once the wait is over |
 | `-q`, `--quiet` | Don't tell the succession on standard error |

@@ -55,7 +55,7 @@ pub fn Succession.deliveries(edit self, now: Duration) -> List<Delivery> {
 
   @catch_up_successors()
   @call_up_latecomers(now)
-  @serve_awaited(now)
+  if @rules.signals_groups { @serve_groups(now) } else { @serve_awaited(now) }
 }
 
 spec fn Succession.may_catch_up(self, id: Id) -> Bool {
@@ -96,6 +96,17 @@ fn Succession.serve_awaited(edit self, now: Duration) -> List<Delivery> {
   awaited = @incumbents()
   @relay.foresee_deaths(@roster.get_all(awaited))
   @relay.deliveries(awaited, @departed().map(each => each.id), now)
+}
+
+// The relay isn't told who else gets a signal, so it owes the same to the same processes, and a
+// late worker is still called up for a signal that it has had through its group.
+fn Succession.serve_groups(edit self, now: Duration) -> List<Delivery> {
+  fresh = copy @relay.held
+  owed = @serve_awaited(now)
+  if owed.is_empty() { return [] }
+  due = @groups.deliveries(fresh, owed, @roster)
+  if not @is_unsettled() { @groups.forget_superseded() }
+  due
 }
 
 // Those that have just been picked are owed the signals that came during the handover. For the

@@ -24,6 +24,7 @@ data Options {
   settle: Settle = 500ms,    // how long a successor has to appear, after an awaited process ends
   timeout: Period?,          // send SIGTERM if the work is still running this long after the launch
   grace: Period?,            // send SIGKILL to a process this long after its SIGTERM
+  group: Bool,               // also signal the launch's processes in an awaited one's process group
   stop_leftovers: Bool,      // stop all of the launch's processes once the work is over
   report: cli.File?,         // keep a report in JSON here
   quiet: Bool,               // don't tell the succession on standard error
@@ -54,6 +55,7 @@ fn run(options: Options, signals: sockets.SignalQueue, edit errors: Outlet) -> u
     settle: options.settle,
     timeout: options.timeout,
     grace: options.grace_or_default(),
+    signals_groups: options.group,
     stops_leftovers: options.stop_leftovers,
     is_quiet: options.quiet,
     report_file: options.report?.path(),

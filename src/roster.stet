@@ -32,6 +32,12 @@ pub fn Roster.get_all(self, ids: [Id]) -> List<Member> { ids.map(id => copy @get
 
 pub fn Roster.running(self) -> List<Member> { @members.values().filter(each => each.is_running()) }
 
+// The running processes in the order to signal them. A parent comes before its children, so that it
+// doesn't go on to its next step when they stop.
+pub fn Roster.top_down(self) -> List<Id> {
+  @running().sorted_by(each => (each.depth, each.id)).map(each => each.id)
+}
+
 // Whether the process was already known to have ended before that time.
 pub fn Roster.ended_before(self, id: Id, time: Duration) -> Bool {
   @noticed_ending.get(id) is some(noticed) and noticed < time

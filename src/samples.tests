@@ -13,6 +13,8 @@ pub fn below(parent: Member, pid: Pid, signs: Signs = Signs {}) -> Member {
   Member { ..top(pid, signs), elder: parent.elder, depth: parent.depth + 1, parent: parent.id }
 }
 
+pub fn in_group(process: Member, group: Int) -> Member { Member { ..process, group } }
+
 pub fn ended(process: Member, how: Ending = :exited(0)) -> Member {
   Member { ..process, ending: how }
 }

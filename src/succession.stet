@@ -4,6 +4,7 @@ part election, forwarding, go_betweens, latecomers, succession_terms, time_limit
 
 import unix { SignalKind }
 import ./ending { Ending, Outcome }
+import ./groups { Groups }
 import ./member { Member }
 import ./pid_file { PidFile, Reading }
 import ./process { Id }
@@ -20,6 +21,8 @@ pub data Rules {
   pid_file_names: List<Text> = [],
   // When the time limit passes.
   deadline: Duration? = none,
+  // Whether a signal for an awaited process goes to the rest of its process group too.
+  signals_groups: Bool = false,
 }
 
 // Whether a launcher that had no children can be taken for the program itself.
@@ -91,6 +94,7 @@ pub type Succession {
   // Who was awaited, or handing over, when signals were last sent.
   served: List<Id>,
   relay: Relay = Relay.new(),
+  groups: Groups = Groups.new(),
 }
   // A pid file's holder is a process that a survey has shown.
   claim every file in @pid_files {

@@ -3,7 +3,7 @@ import ./member { Signs }
 import ./narrator { Narrator }
 import ./process { SignalSet }
 import ./report
-import ./samples { below, ended, exiting, top }
+import ./samples { below, ended, exiting, in_group, top }
 import ./worlds { World, launcher }
 
 const named = Signs { is_named: true }
@@ -906,6 +906,54 @@ test "or if a signal makes a late worker awaited" {
   story.now = deadline
   expect story.glimpse([ended(top(2), :exited(2)), late]) is none and not story.times_out()
   expect story.send([:hup]) == "hup>3" and story.times_out()
+}
+
+const with_groups = Rules { ..no_hints, signals_groups: true }
+
+test "a go-between's child only gets its signal if the group didn't bring it" {
+  var story = Story.new(with_groups)
+  moved = in_group(below(top(2), 4), 4)
+  story.expect_awaited([ended(launcher), top(2), below(top(2), 3), moved], [2])
+  expect story.send([:hup]) == "hup>2 hup>3"
+  apart = [top(4), below(top(4), 5)].map(each => in_group(each, 4))
+  story.expect_awaited([ended(top(2), :killed(1)), top(3)] + apart, [3, 4])
+  expect story.send() == "hup>4 hup>5"
+  expect story.see([ended(top(3), :exited(7)), ended(top(4))]) == :exited(7)
+}
+
+test "a held signal goes to the group that the program is in by the time that it's sent" {
+  var story = Story.new(with_groups)
+  expect story.glimpse([ended(launcher), top(2, listening), top(3), in_group(top(4), 4)]) is none
+  expect story.send([:hup]) == ""
+  story.expect_awaited([in_group(top(2, listening), 4), top(3), in_group(top(4), 4)], [2])
+  expect story.send() == "hup>2 hup>4"
+}
+
+test "a successor in a tie gets just those of the kept signals that the group didn't bring" {
+  var story = Story.new(with_groups)
+  story.expect_awaited([ended(launcher), top(2), top(3)], [2, 3])
+  expect story.glimpse([ended(top(2)), top(3)]) is none
+  expect story.send([:hup, :hup]) == "hup>3 hup>3"
+  expect story.glimpse([top(3), top(4)]) is none
+  expect story.send([:hup, :term]) == "hup>3 term>3 hup>4 term>4"
+  story.expect_awaited([top(3), top(4)], [3, 4])
+  expect story.send() == "hup>4 hup>4"
+}
+
+test "one that becomes a late worker after its group was cancelled is awaited all the same" {
+  var story = Story.new(Rules { ..with_groups, expects_name: true })
+  story.expect_awaited([ended(launcher), top(2, named), top(3)], [2])
+  expect story.send([:term]) == "term>2 term>3"
+  story.expect_awaited([top(2, named), top(3, named)], [2])
+  expect story.send() == ""
+  story.expect_awaited([ended(top(2, named), :exited(2)), top(3, named)], [3])
+}
+
+test "a rival that only gets a signal through the group isn't awaited, and doesn't count" {
+  var story = Story.new(with_groups)
+  story.expect_awaited([ended(launcher), top(2, listening), top(3), top(4)], [2])
+  expect story.send([:term]) == "term>2 term>3 term>4"
+  expect story.see([ended(top(2)), ended(top(3), :killed(15)), top(4)]) == :exited(0)
 }
 
 type Slot = Int where 0 <= it <= 4

@@ -39,11 +39,10 @@ pub spec fn is_seen_running(present: [Member], at: Int) -> Bool {
     and roster.is_last_sighting(present, at)
 }
 
-// A parent comes before its children, so that it doesn't go on to its next step when they stop.
 pub fn Sweep.leftovers(self) -> List<Id> {
   claim every id: Id { result.has(id) == @roster.is_running(id) }
 
-  @roster.running().sorted_by(each => (each.depth, each.id)).map(each => each.id)
+  @roster.top_down()
 }
 
 // Where the signals that the wrapper has received are to go.

@@ -35,6 +35,7 @@ pub data Wishes {
   settle: Duration,
   timeout: Duration?,
   grace: Duration?,
+  signals_groups: Bool,
   stops_leftovers: Bool,
   is_quiet: Bool,
   report_file: Path?,
@@ -100,6 +101,7 @@ pub fn follow(
     expects_name: not wishes.names.expected.is_empty(),
     pid_file_names: wishes.pid_sources.map(source => source.name),
     deadline: wishes.timeout.map(limit => launched.began + limit),
+    signals_groups: wishes.signals_groups,
   }
 
   var line = Succession.new(rules, launched.id)
