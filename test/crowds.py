@@ -23,6 +23,15 @@ class Crowds(Scene):
         self.expect_exit(143)
         self.assertEqual(self.read("log").count("ended: killed by SIGTERM"), 1001)
 
+    def test_five_hundred_steps_of_a_script_that_traps_are_stopped_through_its_group(self):
+        self.launch("(trap 'wait; exit 5' TERM;"
+                    " for i in $(seq 500); do (echo >> started; exec sleep 60) & done; wait) &",
+                    "--group")
+        self.until(lambda: len(self.read("started")) == 500)
+        self.expect_log("waiting for")
+        self.wrapper.terminate()
+        self.expect_exit(5)
+
     def test_five_hundred_deaf_leftovers_are_killed(self):
         self.launch("trap '' TERM; for i in $(seq 500); do sleep 60 & done; true & echo $! > x.pid",
                     "-p", "x.pid", "--stop-leftovers", "--grace", "1s")
