@@ -243,7 +243,7 @@ fn Succession.is_left_by_cancel(self, process: Member) -> Bool {
   id = process.parent else return false
   if process.depth > 0 or not @interrupted.has(id) or @interrupted.has(process.id) { return false }
   parent = @roster.get(id)
-  (parent.has_failed() or @relay.has_told_to_stop(id))
+  (parent.has_failed() or @has_told_to_stop(id))
     and weighing.weight(process) <= weighing.weight(parent)
 }
 
@@ -262,7 +262,7 @@ fn Succession.heirs(self, departed: [Member]) -> List<Member> {
   if departed.all(each => each.has_failed()) { return [] }
 
   // One that ends after it's sent SIGTERM is taken to have obeyed, and not to have handed over.
-  was_stopped = departed.all(each => each.has_failed() or @relay.has_told_to_stop(each.id))
+  was_stopped = departed.all(each => each.has_failed() or @has_told_to_stop(each.id))
   @roster.members.values().filter(each => @may_inherit(each, was_stopped))
 }
 

@@ -14,6 +14,11 @@ pub fn Succession.note_killed(edit self, ids: [Id], now: Duration) {
   for id in ids { @relay.note_killed(id, now) }
 }
 
+// One that got SIGTERM through its group may have ended before the relay heard of it.
+fn Succession.has_told_to_stop(self, id: Id) -> Bool {
+  @relay.has_told_to_stop(id) or @groups.has_reached(id, :term)
+}
+
 // The signals to send after the survey at `now`. Call this whenever `advance` has returned none.
 pub fn Succession.deliveries(edit self, now: Duration) -> List<Delivery> {
   proved require @is_up_to_date()

@@ -16,6 +16,8 @@ pub type Groups {
   // The signals that may yet be owed to someone, oldest first, and who has been sent them.
   recent: List<Signal> = [],
   sent: Set<Dispatch> = Set(),
+  // The kinds that each process has been sent.
+  reached: Set<Delivery> = Set(),
 }
 
 pub fn Groups.new() -> Groups { Groups {} }
@@ -34,7 +36,9 @@ pub fn Groups.deliveries(
   }
 
   direct = @identify(due).filter(each => not @sent.has(each))
-  @without_repeats(direct + @widen(direct, roster))
+  widened = @without_repeats(direct + @widen(direct, roster))
+  @note_reached(widened, roster)
+  widened
 }
 
 // Signals are held and kept in the order that they came, so one who is owed two of a kind is owed
@@ -76,4 +80,14 @@ pub fn Groups.forget_superseded(edit self) {
   latest = Map.of(@recent, signal => (signal.kind, signal))
   @recent.retain(signal => latest[signal.kind] == signal)
   @sent.retain(each => latest[each.signal.kind] == each.signal)
+}
+
+// A service's children come and go, so those that the roster has dropped are dropped here too.
+fn Groups.note_reached(edit self, deliveries: [Delivery], roster: Roster) {
+  @reached.retain(delivery => roster.members.has(delivery.to))
+  @reached.extend(deliveries)
+}
+
+pub fn Groups.has_reached(self, to: Id, kind: SignalKind) -> Bool {
+  @reached.has(Delivery { to, kind })
 }

@@ -40,3 +40,13 @@ test "a signal that's owed later only goes to those that haven't had it" {
   expect groups.send([], [(:hup, 3)], members) == ""
   expect groups.send([], [(:hup, 5)], members) == "hup>5 hup>4"
 }
+
+test "a service's many short children aren't remembered" {
+  var groups = Groups.new()
+  for pid in 3..500 {
+    _ = groups.send([:hup], [(:hup, 2)], [top(2), below(top(2), pid)])
+    groups.forget_superseded()
+  }
+
+  expect groups.recent.size + groups.sent.size + groups.reached.size < 10
+}

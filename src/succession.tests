@@ -956,6 +956,14 @@ test "a rival that only gets a signal through the group isn't awaited, and doesn
   expect story.see([ended(top(2)), ended(top(3), :killed(15)), top(4)]) == :exited(0)
 }
 
+test "a step that obeys its group's SIGTERM before it's awaited leaves only debris" {
+  step = below(launcher, 2)
+  var story = Story.new(with_groups)
+  story.expect_awaited([launcher, step, below(step, 3)], [1])
+  expect story.send([:term]) == "term>1 term>2 term>3"
+  expect story.see([ended(launcher, :killed(15)), ended(top(2)), top(3)]) == :killed(15)
+}
+
 type Slot = Int where 0 <= it <= 4
 
 type Happening =

@@ -135,9 +135,10 @@ spec fn Succession.is_in_line(self, process: Member) -> Bool {
 
 // It's in line to follow that one. A program that was sent SIGTERM may have obeyed instead.
 spec fn Succession.may_succeed(self, process: Member, id: Id) -> Bool {
+  was_stopped = @relay.was_sent(id, :term) or @groups.has_reached(id, :term)
   @is_in_line(process)
     and @may_hand_over(id)
-    and (@stage.role is :launcher or process.signs.is_named or not @relay.was_sent(id, :term))
+    and (@stage.role is :launcher or process.signs.is_named or not was_stopped)
 }
 
 spec fn Succession.may_fill_vacancy(self, process: Member) -> Bool {
