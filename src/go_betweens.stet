@@ -269,7 +269,7 @@ fn Succession.hand_down(edit self, now: Duration, process: Member) -> List<Id> {
 
   signals = @relay.last_signals(process)
   fatal = signals.first() else return []
-  children = @stand_ins(process.id, fatal.last_look, now)
+  children = @stand_ins(process.id, fatal, now)
   @on_record.extend(children)
   if process.id == @launcher { @answerable += children }
   if process.id == @launcher or @interrupted.has(process.id) { @interrupted.extend(children) }
@@ -306,7 +306,7 @@ fn Succession.hand_down(edit self, now: Duration, process: Member) -> List<Id> {
   children
 }
 
-fn Succession.stand_ins(self, go_between: Id, last_look: Duration, now: Duration) -> List<Id> {
+fn Succession.stand_ins(self, go_between: Id, fatal: Forwarded, now: Duration) -> List<Id> {
   claim every id in result {
     id != @launcher and not @stage.awaited.has(id) and not @replaced.has(id)
   }
@@ -320,16 +320,42 @@ fn Succession.stand_ins(self, go_between: Id, last_look: Duration, now: Duration
     if is_orphan_of(job, go_between) and is_free { result.has(id) }
   }
 
-  orphans = @roster.orphans_of(go_between, last_look)
+  cut_off = @cut_off_from(go_between, relay.as_passed_on(fatal.kind), now)
+  orphans = (@roster.orphans_of(go_between, fatal.last_look) + cut_off)
     .filter(each => not each.signs.is_helper and not @roster.ended_before(each.id, now))
     .map(each => each.id)
-  orphans
+  Set.of(orphans)
+    .keys()
     .filter(id => id != @launcher and not @stage.awaited.has(id) and not @replaced.has(id))
     .sorted()
 }
 
-// Its last parent, if that was at the top of the tree. Then it can be nobody else's orphan.
+// With `--group`, the signal may end those between a go-between and its job before they can take
+// its place. These are the orphans that they left.
+fn Succession.cut_off_from(self, go_between: Id, kind: SignalKind, now: Duration) -> List<Member> {
+  links = @groups.reached_beneath(go_between, kind, each => @has_missed_its_turn(each, now))
+  if links.is_empty() { return [] }
+  @roster.members.values().filter(each => {
+    each.depth == 0 and each.parent is some(parent) and links.has(parent)
+  })
+}
+
+// It could have been a go-between too, if it hadn't ended too soon to be awaited.
+fn Succession.has_missed_its_turn(self, process: Member, now: Duration) -> Bool {
+  id = process.id
+  is_pointed_to = process.signs.is_named or @holders().has(id)
+  if process.signs.is_helper or is_pointed_to or @on_record.has(id) { return false }
+  latest = @roster.members.get(id) else return true
+  not latest.is_running() and (latest.depth > 0 or @roster.ended_before(id, now))
+}
+
+// Its last parent, if that was at the top of the tree and can't have missed its turn. Then it can
+// be nobody else's orphan.
 spec fn Succession.direct_parent(self, id: Id) -> Id? {
   parent = try (try @roster.members.get(id)).parent
+  if not @on_record.has(parent) and any kind: SignalKind { @groups.has_reached(parent, kind) } {
+    return none
+  }
+
   if @roster.members.get(parent)?.elder == parent { parent } else { none }
 }

@@ -2,6 +2,7 @@
 // signalled by itself, since a group can also hold strangers, the wrapper, and some that have had
 // the signal already.
 import unix { SignalKind }
+import ./member { Member }
 import ./process { Id }
 import ./relay { Delivery }
 import ./roster { Roster }
@@ -16,8 +17,8 @@ pub type Groups {
   // The signals that may yet be owed to someone, oldest first, and who has been sent them.
   recent: List<Signal> = [],
   sent: Set<Dispatch> = Set(),
-  // The kinds that each process has been sent.
-  reached: Set<Delivery> = Set(),
+  // The kinds that each process has been sent, and how it looked when it was first sent each.
+  reached: Map<Delivery, Member> = Map(),
 }
 
 pub fn Groups.new() -> Groups { Groups {} }
@@ -82,12 +83,32 @@ pub fn Groups.forget_superseded(edit self) {
   @sent.retain(each => latest[each.signal.kind] == each.signal)
 }
 
-// A service's children come and go, so those that the roster has dropped are dropped here too.
+// A service's children come and go, so one that the roster has dropped is only kept as a parent.
 fn Groups.note_reached(edit self, deliveries: [Delivery], roster: Roster) {
-  @reached.retain(delivery => roster.members.has(delivery.to))
-  @reached.extend(deliveries)
+  parents = Set.of((roster.members.values() + @reached.values()).filter_map(each => each.parent))
+  @reached.retain((_, each) => roster.members.has(each.id) or parents.has(each.id))
+  for delivery in deliveries {
+    if not @reached.has(delivery) { @reached[delivery] = roster.get(delivery.to) }
+  }
 }
 
 pub fn Groups.has_reached(self, to: Id, kind: SignalKind) -> Bool {
   @reached.has(Delivery { to, kind })
+}
+
+// Those that were sent that signal while they were beneath `elder`, and that pass the test, as all
+// between them and it do. One pass finds them, since a group is signalled from the top down.
+pub fn Groups.reached_beneath(
+  self,
+  elder: Id,
+  kind: SignalKind,
+  passes: fn(Member) -> Bool,
+) -> Set<Id> {
+  var found = Set<Id>()
+  for delivery, each in @reached {
+    is_beneath = each.parent is some(parent) and (parent == elder or found.has(parent))
+    if delivery.kind == kind and is_beneath and passes(each) { found.add(each.id) }
+  }
+
+  found
 }

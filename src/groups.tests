@@ -1,4 +1,3 @@
-import ./member { Member }
 import ./samples { below, ended, in_group, top }
 
 fn Groups.send(

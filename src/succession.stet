@@ -8,7 +8,7 @@ import ./groups { Groups }
 import ./member { Member }
 import ./pid_file { PidFile, Reading }
 import ./process { Id }
-import ./relay { Delivery, Relay }
+import ./relay { Delivery, Forwarded, Relay }
 import ./roster { Roster }
 import ./weighing { Reason }
 

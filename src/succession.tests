@@ -964,6 +964,41 @@ test "a step that obeys its group's SIGTERM before it's awaited leaves only debr
   expect story.see([ended(launcher, :killed(15)), ended(top(2)), top(3)]) == :killed(15)
 }
 
+test "a job takes a slow go-between's place if the signal killed the subshell between them" {
+  is_helper = each(false, true)
+  inner = below(top(2), 3, Signs { is_helper })
+  job = in_group(top(4), 4)
+  var story = Story.new(with_groups)
+  story.expect_awaited([ended(launcher), top(2), inner, in_group(below(inner, 4), 4)], [2])
+  expect story.send([:term]) == "term>2 term>3"
+
+  // The subshell is either collected and forgotten, or left as a zombie for the wrapper.
+  zombies: List<Member> = if each(false, true) { [inner] } else { [] }
+  for _ in 0..10 {
+    expect story.glimpse([top(2), job] + zombies.map(each => ended(each, :unknown))) is none
+  }
+
+  expect story.send([:term]) == "term>2"
+  dead = [top(2)] + zombies.map(each => top(each.id.pid))
+  outcome = story.see(dead.map(each => ended(each, :killed(15))) + [job])
+  if is_helper {
+    expect outcome == :killed(15)
+  } else {
+    expect outcome is none and story.send() == "term>4"
+    expect story.see([ended(job, :exited(7))]) == :exited(7)
+  }
+}
+
+test "but not if that subshell only had some other signal" {
+  inner = below(top(2), 3)
+  var story = Story.new(with_groups)
+  story.expect_awaited([ended(launcher), top(2), inner, below(inner, 4)], [2])
+  expect story.send([:winch]) == "winch>2 winch>3 winch>4"
+  story.expect_awaited([top(2), top(4)], [2])
+  expect story.send([:term]) == "term>2 term>4"
+  expect story.see([ended(top(2), :killed(15)), top(4)]) == :killed(15)
+}
+
 type Slot = Int where 0 <= it <= 4
 
 type Happening =
@@ -1711,4 +1746,71 @@ test "of the rivals that the name beats, sooner or later, just those that take i
 
   blamed = rivals.find_where(rival => rival.takes_name and not rival.is_clean)
   expect drill.outcome() == :exited(blamed.map(at => u8(processes[at].id.pid)) else 0)
+}
+
+fn Drill.start_apart(edit self, parent: Member, signs: Signs) -> Member {
+  @start(in_group(parent, @world.last_pid + 1), signs)
+}
+
+// Each ends `delay` after its signal. So one that dies may outlast its children, as a shell does
+// that cleans up and then raises the signal again.
+test "in whatever order a group's signal ends them, the work beneath a go-between is awaited" (
+  descendants: [(Node, Bool); 6],
+  delay: Slot,
+  is_stop: Bool,
+  is_launcher: Bool,
+) {
+  kind = if is_stop { SignalKind.term } else { SignalKind.hup }
+  var drill = Drill { story: Story.new(with_groups) }
+  var tree: List<Node> = [Node { parent: 0, reaction: :dies, delay, is_helper: false }]
+  var processes: List<Member> = [if is_launcher { launcher } else { drill.start(launcher) }]
+  if not is_launcher { drill.world.exit(launcher, is_clean: true) }
+  for (node, moves) in descendants {
+    parent = copy processes[node.parent % tree.size]
+    signs = Signs { is_helper: node.is_helper }
+    processes.push(
+      if moves { drill.start_apart(parent, signs) } else { drill.start(parent, signs) }
+    )
+    tree.push(node)
+  }
+
+  work = expected_fate(tree, 0, kind, has_shell: false).0.map(at => copy processes[at])
+  drill.expect_waiting(10)
+  drill.story.line.receive(kind)
+  drill.expect_waiting(1)
+  expect drill.sent[0].to == processes[0].id
+  expect processes.all(each => drill.signals_to(each).is_empty() == (each.group != 0))
+
+  var last_turns = Map<Int, Int>()
+  for turn in 0..200 {
+    for at, each in processes {
+      if drill.signals_to(each).is_empty() { continue }
+      expect drill.signals_to(each) == [kind]
+      if last_turns.get_or_insert(at, turn + 4 * tree[at].delay) != turn { continue }
+      match tree[at].reaction {
+        :dies => drill.world.end(each, :killed(kind.number))
+        :succeeds_later => drill.world.exit(each, is_clean: true)
+        :fails_later => drill.world.exit(each, is_clean: false)
+      }
+    }
+
+    // One that ends well may leave a successor, which is owed no SIGHUP and ends in its own time.
+    if turn == 150 {
+      for each in processes.filter(each => drill.signals_to(each).is_empty()) {
+        drill.world.exit(each, is_clean: true)
+      }
+    }
+
+    if drill.turn() is some(outcome) {
+      expect work.all(each => drill.signals_to(each) == [kind])
+      expect not drill.world.running.any(each => work.any(job => job.id == each.id))
+
+      // An unknown stands if a launcher leaves no program, or one that a helper then collects.
+      is_unseen = is_launcher and drill.story.line.doubt() is some(:no_program | :unobserved)
+      expect if is_unseen { outcome is :unknown } else { outcome.is_failure() }
+      return
+    }
+  }
+
+  panic("it's still waiting, though the work has ended")
 }

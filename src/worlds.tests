@@ -2,7 +2,7 @@
 import ./ending { Ending }
 import ./member { Member, Signs }
 import ./process { Id }
-import ./samples { ended, top }
+import ./samples { ended, in_group, top }
 
 pub const launcher = top(1)
 
@@ -16,7 +16,7 @@ pub data World {
 
 pub fn World.fork(edit self, parent: Member, signs: Signs, now: Duration) {
   @last_pid += 1
-  child = top(@last_pid, signs, now.ms() / 10)
+  child = in_group(top(@last_pid, signs, now.ms() / 10), parent.group)
   @parents[child.id] = parent.id
   @running.push(child)
 }
