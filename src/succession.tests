@@ -1050,6 +1050,7 @@ type Upset =
   | signal(is_stop: Bool)
   | hide(Slot)
   | show_all
+  | regroup(Slot, group: Slot)
   | wait(Slot)
 
 // A launch in which signals kill, and /proc may hide a process that isn't the wrapper's child.
@@ -1075,6 +1076,7 @@ fn Trial.apply(edit self, upset: Upset) {
     }
     :hide(slot) => @hidden.add(running[slot % running.size].id)
     :show_all => @hidden.clear()
+    :regroup(slot, group) => @world.running[slot % running.size].group = group
     :wait(slot) => @story.now += 600ms * slot
   }
 }
@@ -1103,8 +1105,10 @@ test "nothing is sent twice, left untold or given up, when signals kill and /pro
   upsets: [Upset; 30],
   has_pid_file: Bool,
   launcher_stays: Bool,
+  signals_groups: Bool,
 ) {
-  var trial = Trial { story: Story.new(if has_pid_file { with_pid_file } else { no_hints }) }
+  hints = if has_pid_file { with_pid_file } else { no_hints }
+  var trial = Trial { story: Story.new(Rules { ..hints, signals_groups }) }
   var teller = Narrator.new(), told = List<Text>()
   for (slot, is_listening) in first { trial.apply(:fork(slot, Signs { is_listening })) }
   if not launcher_stays { trial.world.exit(launcher, is_clean: false) }
@@ -1465,9 +1469,11 @@ test "a signal reaches each staggered worker at once, and then all of them are a
   is_stop: Bool,
   is_to_group: Bool,
   oldest_ended_ago: Slot?,
+  signals_groups: Bool,
 ) {
   kind = if is_stop { SignalKind.term } else { SignalKind.hup }
-  var drill = Drill { story: Story.new() }, workers = List<Member>()
+  var drill = Drill { story: Story.new(Rules { ..no_hints, signals_groups }) }
+  var workers = List<Member>()
   for shift in shifts {
     drill.story.now += 1s * shift.gap
     workers.push(drill.start(launcher))
@@ -1525,18 +1531,23 @@ test "each line of a tie gets each signal once and in order, whenever it hands o
   lines: [Link?; 3],
   interruptions: [Interruption; 4],
   is_named: Bool,
+  signals_groups: Bool,
+  group_numbers: [Slot; 3],
 ) {
-  var drill = Drill { story: Story.new(if is_named { with_name } else { no_hints }) }
-  tie = lines.map(_ => drill.start(launcher, Signs { is_named }))
+  hints = if is_named { with_name } else { no_hints }
+  var drill = Drill { story: Story.new(Rules { ..hints, signals_groups }) }
+  tie = group_numbers.map(group => drill.start(in_group(launcher, group), Signs { is_named }))
   drill.world.exit(launcher, is_clean: true)
   drill.expect_waiting(10)
 
   var successors = Map<Int, Member>(), received = List<SignalKind>()
+  var received_before = Map<Int, Size>()
   for turn in 0..30 {
     for at, line in lines {
       link = line else continue
       if turn == 3 * link.lifetime + if link.is_seen_forking { 0 } else { 1 } {
         successors[at] = drill.start(tie[at], tie[at].signs)
+        received_before[at] = received.size
       }
 
       if turn == 3 * link.lifetime + 1 { drill.world.exit(tie[at], is_clean: true) }
@@ -1555,7 +1566,11 @@ test "each line of a tie gets each signal once and in order, whenever it hands o
   }
 
   for at, successor in successors {
-    expect drill.signals_to(tie[at]) + drill.signals_to(successor) == received
+    if signals_groups {
+      expect drill.signals_to(successor) == received[received_before[at]..]
+    } else {
+      expect drill.signals_to(tie[at]) + drill.signals_to(successor) == received
+    }
   }
 }
 

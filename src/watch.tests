@@ -124,13 +124,13 @@ fn Play.look(edit self) -> Survey {
   Survey { now: now(), members: @world.survey() }
 }
 
-// Each of these happens after so many seconds.
-data Script { cancel: Slot?, pid_file_writes: [(Slot, Slot)?; 2] }
+// The first two happen after so many seconds. The whole launch is in one process group.
+data Script { cancel: Slot?, pid_file_writes: [(Slot, Slot)?; 2], signals_groups: Bool = false }
 
 // Plays until the work is over, and returns whether it should have timed out.
 fn Play.run_work(edit self, edit line: Succession, script: Script, deadline: Duration?) -> Bool {
   var is_cancelled = false, is_late = false, reading = Reading { contents: :nothing }
-  var ever_awaited = Set<Int>()
+  var ever_awaited = Set<Int>(), requests_served = 0
   loop {
     survey = @look()
     for (second, node) in script.pid_file_writes.filter_map(write => write) {
@@ -152,8 +152,15 @@ fn Play.run_work(edit self, edit line: Succession, script: Script, deadline: Dur
 
     awaited = line.stage.awaited.filter(id => @is_running(id)).map(id => Int(id.pid))
     ever_awaited.extend(awaited)
-    expect ProcessControl.sent.all(each => ever_awaited.has(each.pid))
+    expect script.signals_groups or ProcessControl.sent.all(each => ever_awaited.has(each.pid))
     requests = [is_late, is_cancelled].count(was_made => was_made)
+    expect @actors.all((pid, _) => times_sent(pid, :term).size <= requests)
+    if script.signals_groups and not awaited.is_empty() and requests > requests_served {
+      reachable = @world.running.filter(each => not ProcessControl.foreign.has(each.id.pid))
+      expect reachable.all(each => times_sent(each.id.pid, :term).last() == now())
+      requests_served = requests
+    }
+
     for pid in awaited.filter(pid => not ProcessControl.foreign.has(pid)) {
       expect min(requests, 1) <= times_sent(pid, :term).size <= requests
     }
@@ -199,7 +206,13 @@ test "whatever a launch does about SIGTERM, its limit and graces are kept, and n
 ) {
   var play = Play.new(nodes, 300ms * (grace + 1))
   deadline = timeout.map(slot => now() + 600ms * (slot + 1))
-  rules = Rules { settle: 500ms, deadline, pid_file_names: if has_pid_file { ["pid"] } else { [] } }
+  rules = Rules {
+    settle: 500ms,
+    deadline,
+    pid_file_names: if has_pid_file { ["pid"] } else { [] },
+    signals_groups: script.signals_groups,
+  }
+
   var line = Succession.new(rules, launcher.id)
   is_late = play.run_work(edit line, script, deadline)
   expect line.outcome(:exited(0)).exit_code() == if is_late { 124 } else { 0 }

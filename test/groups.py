@@ -71,7 +71,15 @@ class Groups(Scene):
         self.finish(["a"], 7, a="TERM")
         self.assertEqual(self.read("out"), "")
 
-    def test_nor_does_a_leftover_whose_grace_has_begun(self):
+    def test_a_job_is_awaited_though_its_subshell_dies_before_the_go_between(self):
+        self.write("run.sh", "trap 'sleep 2; trap - TERM; kill $$' TERM\n(./job a 7; true)\ntrue\n")
+        self.launch("sh run.sh &", "--group", "--grace", "1m")
+        self.expect_log("waiting for")
+        self.send(signal.SIGTERM, once_up=["a"])
+        self.expect_awaited("a")
+        self.finish(["a"], 7, a="TERM")
+
+    def test_a_leftover_keeps_its_grace_and_gets_no_second_sigterm(self):
         self.launch("setsid sh -c './job slow 9 & ./job deaf 9 & exec ./job main 0' &", "--group",
                     "--timeout", "2s", "--grace", "6s", "--stop-leftovers", "-p", "main.up")
         for tag in ["main", "slow", "deaf"]:
