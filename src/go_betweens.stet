@@ -320,12 +320,17 @@ fn Succession.stand_ins(self, go_between: Id, fatal: Forwarded, now: Duration) -
     if is_orphan_of(job, go_between) and is_free { result.has(id) }
   }
 
-  cut_off = @cut_off_from(go_between, relay.as_passed_on(fatal.kind), now)
-  orphans = (@roster.orphans_of(go_between, fatal.last_look) + cut_off)
+  kind = relay.as_passed_on(fatal.kind)
+  own = @roster.orphans_of(go_between, fatal.last_look).filter(each => {
+    // If the signal reached its parent, it's known whether that was beneath a nearer go-between.
+    parent = each.parent else return true
+    parent == go_between or @on_record.has(parent) or not @groups.has_reached(parent, kind)
+  })
+
+  orphans = (own + @cut_off_from(go_between, kind, now))
     .filter(each => not each.signs.is_helper and not @roster.ended_before(each.id, now))
     .map(each => each.id)
-  Set.of(orphans)
-    .keys()
+  orphans
     .filter(id => id != @launcher and not @stage.awaited.has(id) and not @replaced.has(id))
     .sorted()
 }

@@ -999,6 +999,16 @@ test "but not if that subshell only had some other signal" {
   expect story.see([ended(top(2), :killed(15)), top(4)]) == :killed(15)
 }
 
+test "a job takes the place of the nearest go-between, when that collects a subshell as it dies" {
+  outer = below(top(2), 3)
+  inner = below(outer, 4)
+  var story = Story.new(with_groups)
+  story.expect_awaited([ended(launcher), top(2), outer, inner, below(inner, 5)], [2])
+  expect story.send([:term]) == "term>2 term>3 term>4 term>5"
+  story.expect_awaited([ended(top(2), :killed(15)), ended(top(3), :killed(15)), top(5)], [5])
+  expect story.see([ended(top(5), :exited(7))]) == :exited(7)
+}
+
 type Slot = Int where 0 <= it <= 4
 
 type Happening =
@@ -1789,7 +1799,6 @@ test "in whatever order a group's signal ends them, the work beneath a go-betwee
     tree.push(node)
   }
 
-  work = expected_fate(tree, 0, kind, has_shell: false).0.map(at => copy processes[at])
   drill.expect_waiting(10)
   drill.story.line.receive(kind)
   drill.expect_waiting(1)
@@ -1817,11 +1826,33 @@ test "in whatever order a group's signal ends them, the work beneath a go-betwee
     }
 
     if drill.turn() is some(outcome) {
+      line = drill.story.line
+
+      // An early orphan may first be picked as the successor of one that ended well after SIGHUP.
+      var due = expected_fate(tree, 0, kind, has_shell: false).0
+      for at in 1..tree.size {
+        id = processes[at].id
+        if not is_stop and line.on_record.has(id) and not line.replaced.has(id) {
+          due.retain(other => not expected_fate(tree, at, kind, has_shell: false).0.has(other))
+        }
+      }
+
+      work = due.map(at => copy processes[at])
       expect work.all(each => drill.signals_to(each) == [kind])
       expect not drill.world.running.any(each => work.any(job => job.id == each.id))
 
+      // Nobody takes a place over the head of an ancestor that has taken one.
+      for at, each in processes {
+        go_between = line.replaced.get(each.id) else continue
+        var above = tree[at].parent % at
+        while processes[above].id != go_between {
+          expect above > 0 and not line.replaced.has(processes[above].id)
+          above = tree[above].parent % above
+        }
+      }
+
       // An unknown stands if a launcher leaves no program, or one that a helper then collects.
-      is_unseen = is_launcher and drill.story.line.doubt() is some(:no_program | :unobserved)
+      is_unseen = is_launcher and line.doubt() is some(:no_program | :unobserved)
       expect if is_unseen { outcome is :unknown } else { outcome.is_failure() }
       return
     }
