@@ -62,7 +62,8 @@ With `--group`:
 - A signal that's passed on, kept or repeated for a later awaited process goes to that one's group too, to those that haven't had it. That can include a command that another has since started to clean up. If the later one has had it already, nothing is sent.
 - Getting a signal through the group doesn't make a process awaited, or its ending count. A late worker that has had one that way is awaited just when it would otherwise have been sent it.
 - A process that got SIGTERM through the group has been told to stop, so its ending isn't a handover.
-- If a go-between's signal also reaches processes beneath it, and they end too soon to take its place, their orphans count as its children. That leaves out the orphans of a helper, or of one that a hint points to.
+- If a go-between's signal also reaches processes beneath it, and they end too soon to take its place, their orphans count as its children. That leaves out the orphans of a helper, or of one that a hint points to, and any that are awaited by then.
+- A process that the signal kills just before the launcher isn't a candidate, if a job from beneath it takes a place.
 - SIGKILL doesn't go to the group, since each process has its own grace.
 - A signal that the system refuses isn't forwarded to that process again.
 

@@ -219,7 +219,7 @@ fn Succession.first_candidates(self) -> List<Member> {
   claim every each in result { each.id != @launcher or @may_trust_launcher() }
 
   others = @roster.members.values().filter(each => each.id != @launcher and not is_errand(each))
-  found = others.filter(each => not @is_left_by_cancel(each))
+  found = others.filter(each => not @is_left_by_cancel(each) and not @was_bypassed(each))
   launcher = @roster.get(@launcher)
   if launcher.signs.is_named { return found + [launcher] }
 
@@ -245,6 +245,17 @@ fn Succession.is_left_by_cancel(self, process: Member) -> Bool {
   parent = @roster.get(id)
   (parent.has_failed() or @has_told_to_stop(id))
     and weighing.weight(process) <= weighing.weight(parent)
+}
+
+// The group's signal killed it before the launcher, and the job beneath it has taken a place.
+fn Succession.was_bypassed(self, process: Member) -> Bool {
+  kind = relay.as_passed_on(@cancelled_by else return false)
+  is_victim = process.ending is some(:killed(_)) and @groups.has_reached(process.id, kind)
+  if not is_victim or @on_record.has(process.id) { return false }
+  beneath = @groups.reached_beneath(process.id, kind, _ => true)
+  @interrupted.any(id => {
+    @roster.get(id).parent is some(parent) and (parent == process.id or beneath.has(parent))
+  })
 }
 
 fn Succession.heirs(self, departed: [Member]) -> List<Member> {

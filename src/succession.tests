@@ -1009,6 +1009,16 @@ test "a job takes the place of the nearest go-between, when that collects a subs
   expect story.see([ended(top(5), :exited(7))]) == :exited(7)
 }
 
+test "a subshell that dies just before the launcher doesn't hide its job's failure" {
+  inner = below(launcher, 2)
+  var story = Story.new(with_groups)
+  story.expect_awaited([launcher, inner, below(inner, 3)], [1])
+  expect story.send([:term]) == "term>1 term>2 term>3"
+  expect story.glimpse([launcher, ended(inner, :unknown), top(3)]) is none
+  story.expect_awaited([ended(launcher, :killed(15)), ended(top(2), :killed(15)), top(3)], [3])
+  expect story.see([ended(top(3), :exited(7))]) == :exited(7)
+}
+
 type Slot = Int where 0 <= it <= 4
 
 type Happening =
