@@ -7,21 +7,25 @@ import ./process { Id }
 import ./relay { Delivery }
 import ./roster { Roster }
 
-// One of the signals that the wrapper got. Its serial number tells it from others of its kind.
-data Signal { serial: Size, kind: SignalKind }
-
-data Dispatch { to: Id, signal: Signal }
+// `number` says which of the wrapper's signals of that kind it is, counting from 1.
+data Dispatch { delivery: Delivery, number: Int }
 
 pub type Groups {
-  next_serial: Size = 0,
-  // The signals that may yet be owed to someone, oldest first, and who has been sent them.
-  recent: List<Signal> = [],
+  // How many of each kind have come, and how many had come when the superseded were last forgotten.
+  received: Map<SignalKind, Int> = Map(),
+  oldest_kept: Map<SignalKind, Int> = Map(),
   sent: Set<Dispatch> = Set(),
   // The kinds that each process has been sent, and how it looked when it was first sent each.
   reached: Map<Delivery, Member> = Map(),
 }
 
 pub fn Groups.new() -> Groups { Groups {} }
+
+fn Groups.latest(self, kind: SignalKind) -> Int { @received.get(kind) else 0 }
+
+fn Groups.is_forgotten(self, dispatch: Dispatch) -> Bool {
+  dispatch.number < (@oldest_kept.get(dispatch.delivery.kind) else 1)
+}
 
 // What to send in place of `due`, which is what the awaited processes are owed. `fresh` has the
 // signals that are being forwarded for the first time.
@@ -31,56 +35,58 @@ pub fn Groups.deliveries(
   due: [Delivery],
   roster: Roster,
 ) -> List<Delivery> {
-  for kind in fresh {
-    @recent.push(Signal { serial: @next_serial, kind })
-    @next_serial += 1
-  }
-
-  direct = @identify(due).filter(each => not @sent.has(each))
-  widened = @without_repeats(direct + @widen(direct, roster))
-  @note_reached(widened, roster)
-  widened
+  for kind in fresh { @received.increment(kind) }
+  direct = @admit(@number(due))
+  shared = @admit(widen(direct, roster))
+  admitted = (direct + shared).map(each => each.delivery)
+  @note_reached(admitted, roster)
+  admitted
 }
 
 // Signals are held and kept in the order that they came, so one who is owed two of a kind is owed
 // the latest two.
-fn Groups.identify(self, due: [Delivery]) -> List<Dispatch> {
-  by_kind = @recent.group_by(signal => signal.kind)
-  var owed = Map<Delivery, Int>(), found = List<Dispatch>()
-  for delivery in due { owed.increment(delivery) }
+fn Groups.number(self, due: [Delivery]) -> List<Dispatch> {
+  var to_come = Map<Delivery, Int>(), numbered = List<Dispatch>()
+  for delivery in due { to_come.increment(delivery) }
   for delivery in due {
-    signals = by_kind[delivery.kind]
-    found.push(Dispatch { to: delivery.to, signal: signals[signals.size - owed[delivery]] })
-    owed[delivery] -= 1
+    to_come[delivery] -= 1
+    numbered.push(Dispatch { delivery, number: @latest(delivery.kind) - to_come[delivery] })
   }
 
-  found
+  numbered
 }
 
 // The same signals, for everyone in the groups that they go to.
-fn Groups.widen(self, direct: [Dispatch], roster: Roster) -> List<Dispatch> {
-  wanted = Set.of(direct.map(each => (roster.get(each.to).group, each.signal)))
+fn widen(direct: [Dispatch], roster: Roster) -> List<Dispatch> {
+  var by_group = Map<Int, Set<(SignalKind, Int)>>()
+  for each in direct {
+    group = roster.get(each.delivery.to).group
+    by_group.get_or_insert(group, Set()).add((each.delivery.kind, each.number))
+  }
+
   roster.top_down().flat_map(to => {
-    group = roster.get(to).group
-    @recent.filter(signal => wanted.has((group, signal))).map(signal => Dispatch { to, signal })
+    signals = by_group.get(roster.get(to).group)?.keys() else []
+    signals.map(((kind, number)) => Dispatch { delivery: Delivery { to, kind }, number })
   })
 }
 
-fn Groups.without_repeats(edit self, wanted: [Dispatch]) -> List<Delivery> {
-  var due = List<Delivery>()
+// Returns those that haven't been sent before, and records them as sent.
+fn Groups.admit(edit self, wanted: [Dispatch]) -> List<Dispatch> {
+  require wanted.all(each => not @is_forgotten(each))
+
+  var admitted = List<Dispatch>()
   for each in wanted {
-    if @sent.add(each) { due.push(Delivery { to: each.to, kind: each.signal.kind }) }
+    if @sent.add(each) { admitted.push(each) }
   }
 
-  due
+  admitted
 }
 
 // Call this when nothing is being kept for a successor. Only the latest signal of each kind can
 // then be passed on or repeated.
 pub fn Groups.forget_superseded(edit self) {
-  latest = Map.of(@recent, signal => (signal.kind, signal))
-  @recent.retain(signal => latest[signal.kind] == signal)
-  @sent.retain(each => latest[each.signal.kind] == each.signal)
+  @oldest_kept = @received
+  @sent = @sent.filter(each => not @is_forgotten(each))
 }
 
 // A service's children come and go, so one that the roster has dropped is only kept as a parent.

@@ -47,5 +47,5 @@ test "a service's many short children aren't remembered" {
     groups.forget_superseded()
   }
 
-  expect groups.recent.size + groups.sent.size + groups.reached.size < 10
+  expect groups.sent.size + groups.reached.size < 10
 }
