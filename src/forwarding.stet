@@ -22,8 +22,10 @@ fn Succession.has_told_to_stop(self, id: Id) -> Bool {
 // The signals to send after the survey at `now`. Call this whenever `advance` has returned none.
 pub fn Succession.deliveries(edit self, now: Duration) -> List<Delivery> {
   proved require @is_up_to_date()
-  claim every delivery in result {
-    @stage.awaited.has(delivery.to) and @roster.is_running(delivery.to)
+  claim every at, delivery in result {
+    @roster.is_running(delivery.to)
+      and (@stage.awaited.has(delivery.to)
+        or (@rules.signals_groups and @follows_one_awaited(delivery, result[..at])))
   }
 
   claim every delivery in result { delivery.kind is not :kill }
@@ -45,10 +47,13 @@ pub fn Succession.deliveries(edit self, now: Duration) -> List<Delivery> {
     }
   }
 
-  // Only one that has just been picked or called up may get more than it was due.
+  // With `--group`, the held signals go at once to all that are running in those processes' groups.
+  claim not @rules.signals_groups or @covers_the_groups(result, old @relay.held)
+
+  // Without it, only one that has just been picked or called up may get more than it was due.
   claim every to in old @stage.awaited {
     every kind: SignalKind {
-      if @roster.is_running(to) and not (old self).may_catch_up(to) {
+      if @roster.is_running(to) and not (old self).may_catch_up(to) and not @rules.signals_groups {
         result.count_of(Delivery { to, kind }) == (old @relay).times_due(to, kind)
       }
     }
@@ -61,6 +66,26 @@ pub fn Succession.deliveries(edit self, now: Duration) -> List<Delivery> {
   @catch_up_successors()
   @call_up_latecomers(now)
   if @rules.signals_groups { @serve_groups(now) } else { @serve_awaited(now) }
+}
+
+spec fn Succession.follows_one_awaited(self, delivery: Delivery, earlier: [Delivery]) -> Bool {
+  any first in earlier {
+    @stage.awaited.has(first.to)
+      and first.kind == delivery.kind
+      and groups.share_a_group(@roster, first.to, delivery.to)
+  }
+}
+
+spec fn Succession.covers_the_groups(self, sent: [Delivery], kinds: [SignalKind]) -> Bool {
+  every id in @stage.awaited {
+    every to: Id {
+      if @roster.is_running(id)
+          and @roster.is_running(to)
+          and groups.share_a_group(@roster, id, to) {
+        every kind in kinds { sent.has(Delivery { to, kind }) }
+      }
+    }
+  }
 }
 
 spec fn Succession.may_catch_up(self, id: Id) -> Bool {
@@ -106,8 +131,36 @@ fn Succession.serve_awaited(edit self, now: Duration) -> List<Delivery> {
 // The relay isn't told who else gets a signal, so it owes the same to the same processes, and a
 // late worker is still called up for a signal that it has had through its group.
 fn Succession.serve_groups(edit self, now: Duration) -> List<Delivery> {
+  claim every at, delivery in result {
+    @roster.is_running(delivery.to)
+      and delivery.kind is not :kill
+      and (@stage.awaited.has(delivery.to) or @follows_one_awaited(delivery, result[..at]))
+  }
+
+  claim every to in @stage.awaited {
+    every kind: SignalKind {
+      if @roster.is_running(to) {
+        result.count_of(Delivery { to, kind }) >= (old @relay.held).count_of(kind)
+          and ((old @relay).times_due(to, kind) == 0
+            or @groups.has_had_latest(Delivery { to, kind }))
+          and @relay.times_due(to, kind) == 0
+      }
+    }
+  }
+
+  claim @covers_the_groups(result, old @relay.held)
+  claim @relay.is_stopping == old @relay.is_stopping
+  claim @relay.held == old @relay.held or @stage.awaited.any(id => @roster.is_running(id))
+
   fresh = copy @relay.held
   owed = @serve_awaited(now)
+  prove every to in @stage.awaited {
+    every kind: SignalKind {
+      is_due = fresh.has(kind) or (old @relay).times_due(to, kind) > 0
+      if @roster.is_running(to) and is_due { owed.has(Delivery { to, kind }) }
+    }
+  }
+
   if owed.is_empty() { return [] }
   due = @groups.deliveries(fresh, owed, @roster)
   if not @is_unsettled() { @groups.forget_superseded() }

@@ -231,6 +231,7 @@ proof fn stand_ins_add_up(
   more: [Id],
 ) {
   require identical(last.roster, middle.roster),
+    identical(last.groups, middle.groups),
     last.stage == middle.stage,
     last.launcher == middle.launcher,
     middle.launcher == first.launcher
@@ -320,14 +321,7 @@ fn Succession.stand_ins(self, go_between: Id, fatal: Forwarded, now: Duration) -
     if is_orphan_of(job, go_between) and is_free { result.has(id) }
   }
 
-  kind = relay.as_passed_on(fatal.kind)
-  own = @roster.orphans_of(go_between, fatal.last_look).filter(each => {
-    // If the signal reached its parent, it's known whether that was beneath a nearer go-between.
-    parent = each.parent else return true
-    parent == go_between or @on_record.has(parent) or not @groups.has_reached(parent, kind)
-  })
-
-  orphans = (own + @cut_off_from(go_between, kind, now))
+  orphans = @orphans_of(go_between, fatal, now)
     .filter(each => not each.signs.is_helper and not @roster.ended_before(each.id, now))
     .map(each => each.id)
   orphans
@@ -335,9 +329,30 @@ fn Succession.stand_ins(self, go_between: Id, fatal: Forwarded, now: Duration) -
     .sorted()
 }
 
+fn Succession.orphans_of(self, go_between: Id, fatal: Forwarded, now: Duration) -> List<Member> {
+  claim every _, job in @roster.members { not is_orphan_of(job, go_between) or result.has(job) }
+  claim every each in result {
+    if @direct_parent(each.id) is some(parent) { parent == go_between }
+  }
+
+  kind = relay.as_passed_on(fatal.kind)
+  own = @roster.orphans_of(go_between, fatal.last_look).filter(each => {
+    // If the signal reached its parent, it's known whether that was beneath a nearer go-between.
+    parent = each.parent else return true
+    parent == go_between or @on_record.has(parent) or not @groups.has_reached(parent, kind)
+  })
+
+  prove every _, job in @roster.members { not is_orphan_of(job, go_between) or own.has(job) }
+  own + @cut_off_from(go_between, kind, now)
+}
+
 // With `--group`, the signal may end those between a go-between and its job before they can take
 // its place. These are the orphans that they left.
 fn Succession.cut_off_from(self, go_between: Id, kind: SignalKind, now: Duration) -> List<Member> {
+  claim every each in result {
+    @roster.members.get(each.id) == each and @direct_parent(each.id) is none
+  }
+
   links = @groups.reached_beneath(go_between, kind, each => @has_missed_its_turn(each, now))
   if links.is_empty() { return [] }
   @roster.members.values().filter(each => {
@@ -358,7 +373,7 @@ fn Succession.has_missed_its_turn(self, process: Member, now: Duration) -> Bool 
 // be nobody else's orphan.
 spec fn Succession.direct_parent(self, id: Id) -> Id? {
   parent = try (try @roster.members.get(id)).parent
-  if not @on_record.has(parent) and any kind: SignalKind { @groups.has_reached(parent, kind) } {
+  if not @stage.awaited.has(parent) and any kind: SignalKind { @groups.has_reached(parent, kind) } {
     return none
   }
 

@@ -35,6 +35,8 @@ pub fn Roster.running(self) -> List<Member> { @members.values().filter(each => e
 // The running processes in the order to signal them. A parent comes before its children, so that it
 // doesn't go on to its next step when they stop.
 pub fn Roster.top_down(self) -> List<Id> {
+  claim every id: Id { result.has(id) == @is_running(id) }
+
   @running().sorted_by(each => (each.depth, each.id)).map(each => each.id)
 }
 
