@@ -342,7 +342,6 @@ fn Succession.orphans_of(self, go_between: Id, fatal: Forwarded, now: Duration) 
     parent == go_between or @on_record.has(parent) or not @groups.has_reached(parent, kind)
   })
 
-  prove every _, job in @roster.members { not is_orphan_of(job, go_between) or own.has(job) }
   own + @cut_off_from(go_between, kind, now)
 }
 

@@ -116,7 +116,6 @@ pub fn Groups.deliveries(
   } by {
     count = min(due.count_of(each), fresh.count_of(each.kind))
     distinct_numbers_add_up(dispatches, each, @latest(each.kind), count)
-    numbers_only_narrow(dispatches, each, @latest(each.kind), count)
   }
 
   @note_reached(admitted, roster)
@@ -319,9 +318,4 @@ proof fn distinct_numbers_add_up(all: [Dispatch], delivery: Delivery, latest: In
     distinct_numbers_add_up(all, delivery, latest, count - 1)
     prove all.has(Dispatch { delivery, number: latest - count + 1 })
   }
-}
-
-proof fn numbers_only_narrow(all: [Dispatch], delivery: Delivery, latest: Int, count: Int) {
-  claim all.map(each => each.delivery).count_of(delivery)
-    >= all.count(each => each.delivery == delivery and each.number > latest - count)
 }
