@@ -48,7 +48,7 @@ Handovers and the result:
 - Apart from that, a successor's success doesn't cover for a predecessor's unknown ending.
 - A success becomes unknown if a pid file names a process that was never seen, or if `--name` was given and no hint ever matched.
 - A program that /proc stops showing is taken to have ended, with an unknown status. If it's seen running before the wait is over, it's awaited again, beside any successor.
-- Without `--stop-leftovers`, processes that are left over are reported, and left alone. The work never dies with the wrapper.
+- Without `--stop-leftovers`, processes that are left over when the wait ends are reported, and left alone. The work never dies with the wrapper.
 
 Signals:
 - All that can be caught are forwarded, except SIGCHLD, SIGTSTP, SIGXCPU, SIGPROF and SIGVTALRM. SIGPIPE, SIGURG, SIGTTIN, SIGTTOU, SIGXFSZ, SIGABRT and the faults can't be caught here, and nor can SIGHUP under nohup.

@@ -56,7 +56,16 @@ This gives a job an hour, and leaves nothing running:
 
 **Graces can add up,** since each process has its own clock. If a launcher, the subshell beneath it, its job and a leftover all ignore SIGTERM, the line above takes an hour and four graces, plus settling times. Allow for that in the scheduler's own limit.
 
-**Leftovers** are helpers, beaten rivals, debris, their descendants, and any that appear while those are being stopped. Each gets SIGTERM, unless waitreal has sent it one already, and any signals that you send meanwhile. None changes the result or becomes a successor. The report lists them under `stopped`, with their endings, and only has a `result` once they're gone. One that waitreal isn't permitted to signal is reported as left running. A program that it can't signal is still awaited, even past the limit. Without `--stop-leftovers`, leftovers are left alone, even after a timeout.
+**Leftovers** are helpers, beaten rivals, debris, their descendants, and any that appear while those are being stopped. Each gets SIGTERM, unless waitreal has sent it one already, and any signals that you send meanwhile. None changes the result or becomes a successor. The report lists them under `stopped`, with their endings, and only has a `result` once they're gone. One that waitreal isn't permitted to signal is reported as left running. A program that it can't signal is still awaited, even past the limit. Without `--stop-leftovers`, leftovers are left alone once the work is over, even after a timeout.
+
+## Signalling a script's steps
+A shell only runs its trap once the current step has ended, so a script that cleans up on SIGTERM needs its step to get the signal too:
+
+    tmp/main --group --timeout 1h sh -c 'setsid ./batch-script &'
+
+With `--group`, each signal that's forwarded to an awaited process, including a timeout's SIGTERM, also goes at once to the launch's other running processes in its process group, helpers included. The awaited process gets it first, so that a script doesn't go on to its next step. The group is the one that it's in at the time. A worker that has moved to another isn't reached this way, and nor is a process outside the launch that shares the group.
+
+Each process gets the signal once, however many awaited processes share its group, and not again on taking a go-between's place or becoming a successor or a leftover. Such a SIGTERM starts a grace like any other. But getting a signal doesn't make a process awaited, or its ending count, so add `--stop-leftovers` to see every grace through.
 
 ## How it decides
 **Who belongs to the launch.** waitreal adopts its descendants' orphans, so it keeps track of a daemon and sees its exit status. The launch also inherits a marker (`WAITREAL_LAUNCH`) and a pipe, which identify a process that some other server starts on its behalf. Only a parent can see an exit status, so for such a process, or one that a shell collects, it's unknown.
@@ -95,6 +104,8 @@ NOTES.md has the finer rules.
 - A bare client of another server, such as `docker run -d`, is taken for the program unless a hint is given, since its work carries neither the marker nor the pipe.
 - Work that overruns its limit and ends while waitreal alone is suspended hasn't timed out, since Linux doesn't say when a process ended.
 - With `--stop-leftovers`, leftovers that keep starting others hold back the result.
+- `--group` goes by a look at /proc just before the signal is sent, so it misses a step that starts in between.
+- With `--group`, as with Ctrl-C, a step that stops at once may be collected by its dying shell, and then nobody sees its status. The result is the go-between's death, or unknown if a cancelled launcher leaves no program.
 
 ## What's proved
 The proofs start from what was read in /proc and the pid files, so "running" means that the last look showed it so. They cover the calls that return. That waitreal doesn't panic or loop forever is only tested.
@@ -129,7 +140,7 @@ Who has been passed over, and so isn't in line, is only tested. So are which orp
 Finding a late worker's successors and the orphans and rivals with the expected name, which of several failures is given, and when else a success is turned into unknown, are only tested.
 
 **Signals** (src/forwarding.stet, src/relay.stet, src/go_betweens.stet, src/watch.stet)
-- Until the work is over, forwarded signals go only to awaited processes that are running, and are held while there are none. Each of those is sent a held signal as many times as the wrapper got it, along with any that were kept for it from a handover.
+- Until the work is over, forwarded signals go only to awaited processes that are running, or with `--group` to their groups, and are held while there are none. Each of those awaited is sent a held signal as many times as the wrapper got it. Without `--group`, it's also sent all that were kept for it from a handover.
 - Every running late worker, and every running program that answers for the work, is sent each signal at the next look, and is awaited.
 - A signal that goes to others during a handover is kept, as many times as it came.
 - After SIGTERM, each later awaited process that hasn't been sent one is sent it once.
@@ -137,6 +148,13 @@ Finding a late worker's successors and the orphans and rivals with the expected 
 - Nobody takes the place of a process that was seen to exit.
 
 Telling that a signal killed a process whose status nobody saw, go-betweens further down the tree, children that nobody saw start, go-betweens that die together, a late worker that a signal to the whole group kills, signalling a late worker's successor, giving a kept signal to the right successor, giving a cancelled launcher's signal to the program that's then picked, that a hint rules a go-between out, the order of signals, and catching them in the first place are only tested.
+
+**Groups** (src/groups.stet, src/forwarding.stet)
+- With `--group`, a held signal goes at once to every running process of the launch that's in the group of a running awaited one.
+- Until the work is over, one that isn't awaited only gets a forwarded signal after an awaited process in its group has been sent one of that kind, at the same look.
+- The wrapper numbers its signals of each kind, and the code that picks a group's recipients never gives a process the same number twice.
+
+That a kept, repeated or passed-on signal is given the right number, and so isn't sent twice or lost, is only tested. So are that it reaches a later process's group, that a leftover gets no second SIGTERM, reading a process's group, the order within a group, calling up a late worker that has had the signal, and finding a job whose subshell died before the go-between.
 
 **Limits, graces and leftovers** (src/time_limit.stet, src/grace.stet, src/sweep.stet, src/watch.stet)
 - A check of the limit times the launch out just if the limit has passed, an awaited process is running, and no SIGTERM has come before. One SIGTERM is then held for forwarding.
@@ -146,4 +164,4 @@ Telling that a signal killed a process whose status nobody saw, go-betweens furt
 Working out when the limit passes, checking it at each look, looking on time, that a SIGKILL that's due is sent and counts as forwarded, that each leftover gets SIGTERM and your signals, trying a refused one again, waiting for one that's exiting, and not waiting for one that's out of reach are only tested. Refusals are only tested against a fake kernel. Passing over a leftover that /proc hides isn't tested.
 
 ## What's tested
-Everything else is only tested too: reading /proc and pid files, names and open files, starting the launcher, the reports, and that a full standard error holds nothing up. src/succession.tests plays generated launches, cancellations, hidden processes, several pid files, staggered workers, handovers amid signals, named orphans and renamed rivals. src/watch.tests plays launches that resist SIGTERM, and the scripts in test/ use real processes. They need Python 3 and Perl.
+Everything else is only tested too: reading /proc and pid files, names and open files, starting the launcher, the reports, and that a full standard error holds nothing up. src/succession.tests plays generated launches, cancellations, hidden processes, several pid files, staggered workers, handovers amid signals, named orphans, renamed rivals and process groups. src/watch.tests plays launches that resist SIGTERM, and the scripts in test/ use real processes. They need Python 3 and Perl.
