@@ -1,0 +1,84 @@
+# Reviews
+
+## 2027-01-08, at 92b4acb
+I read all of the code, and ran the built program on real processes: cancels with and without `--group`, ties that hand over, hints together, one wrapper inside another, stale and linked pid files, linked reports, bytes that aren't UTF-8, closed streams, huge times, and a program whose first thread exits. In 700 random launches with `--group` and random signals, none panicked, hung or gave a job more signals than were sent. Cancelling a group of 2,000 nested go-betweens took 1.5 s. I didn't try refused signals, a /proc that hides processes, `docker run -d`, Ctrl-C at a terminal, or the two races in README.md's limits on `--group`.
+
+Below, `waitreal` is tmp/main, `sh` is dash, and the rules are NOTES.md's. `./job S C` runs for S seconds and exits with C, or with 7 a second after SIGTERM. `./server` is a copy, which listens, and exits with 0 after SIGTERM.
+
+    #!/usr/bin/perl
+    $|=1; use IO::Socket::INET;
+    $s = IO::Socket::INET->new(Listen => 1, LocalAddr => "127.0.0.1") if $0 =~ /server/;
+    $SIG{TERM} = sub { print "$0 got TERM\n"; sleep 1; exit($s ? 0 : 7) };
+    sleep $ARGV[0]; exit $ARGV[1];
+
+### Bugs, worst first
+All but 5 happened on every run.
+
+**1. A beaten rival that has the expected name displaces the real program, and gives a false success.**
+
+    waitreal -p p -n job sh -c '(./job 1 5 & echo $! > p; wait; sleep 2) & ./job 4 0 &'
+
+- Right: 123, as without `-n job`. The pid file's program failed unseen (rule 4), and nothing restarted it. A rival that lost by more than age doesn't become a successor.
+- Got: 0, the rival's status. `-n server -n job sh -c '(./server 1 5; sleep 2) & ./job 4 0 &'` gives 0 too.
+
+It also displaces a running successor:
+
+    waitreal -p p -n job sh -c '(sleep 1; ./server 6 5 &) & echo $! > p; ./job 3 0 &'
+
+- Right: 5 after 7.5 s, as without `-n job` (rules 1 and 6). The name didn't turn up later: the rival had it when it lost.
+- Got: 0 after 3.6 s, with the server, which had been picked, left running.
+
+**2. With `--group`, a cancel kills a supervisor, and its job runs on unsignalled.** Send SIGTERM after 2 s to:
+
+    waitreal --group sh -c '(./server 9 0 & timeout 60 ./job 9 0; true) &'
+
+- Right: the job gets SIGTERM and is awaited, as without `--group`. A supervisor can be a go-between (rule 7), and the ticket leaves who is awaited to today's rules.
+- Got: 0 after 3.6 s, with `timeout` and the job left running. They're in a group of their own, and got no signal. A job that stays in the group gets the signal, but isn't awaited either.
+
+**3. When two of a tie hand over together, one's successor is dropped, and its failure is lost.**
+
+    waitreal -p p1 -p p2 sh -c '(sleep 1; ./server 2 0 &) & echo $! > p1; (sleep 1; ./job 6 5 &) & echo $! > p2'
+
+- Right: 5, once the job ends. Each program left just one successor, and the waiting follows a handover (rules 3 and 6).
+- Got: 0 after 3.6 s, with the job left running. It's the same without the pid files, where making the second sleep `sleep 2` does give 5.
+
+**4. While others in a tie keep ending, a successor isn't picked, and a cancel doesn't reach it.** Send SIGTERM after 3 s to this, whose sleeps stand for workers that finish their items:
+
+    waitreal sh -c '(sleep 1; ./job 5 0 &) & trap "" TERM; for t in $(seq 1 0.2 8); do sleep $t & done'
+
+- Right: 7. The settling time was over at 1.5 s, so the job gets the signal at once (rules 6 and 10). It does with a single `sleep 8 &` in place of the loop.
+- Got: 0. The job never got the signal, ran for three more seconds to its end, and was only picked after the last sleep. In such a tie, bug 3 also struck two handovers that were 4 s apart.
+
+**5. `--report` can break a launcher that clears its output folder.**
+
+    mkdir -p out; waitreal --report out/r.json sh -c 'rm -rf out && mkdir out && { ./job 0 0 & }'
+
+- Right: the job starts, and gives 0, as in 100 of 100 runs without `--report`.
+- Got: in 13 of 100, "rm: cannot remove 'out': Directory not empty", no job, and 123.
+
+**6. With `--group`, a subshell's death hides its job's failure when the launcher is cancelled.** Send SIGTERM after 2 s to:
+
+    waitreal --group sh -c '( (./job 9 0; true) & ); exec sleep 5'
+
+- Right: 7, as without `--group`. README.md says that a go-between's job that exits with 7 gives 7.
+- Got: 143, and a report that the subshell tied with its own job.
+
+**7. A named program that ends quickly gives unknown, for a reason that's false.**
+
+    waitreal -n job sh -c '(sleep 1; exec ./job 0 0) &'
+
+- Right: 0, as with `./job 1 0`. The awaited process had the name, and its status was seen.
+- Got: "job[…] ended: exit code 0", then "no process had the expected name", and 123.
+
+### For the owner to decide
+Each of these follows a rule or a limit in README.md or NOTES.md, and could hurt a user. I ran each.
+
+- **A script that succeeds gives 143 if it tidies up its own child.** The dead child is taken for a failed successor: `sh -c '(sleep 20 & m=$!; ./job 1 0; kill $m) &'`. No hint to the script helps. A foreground script with `--name`, a progress loop and `trap "kill $!" EXIT` gives 143 too. This one matters most.
+- **`--group` can turn a cancel into a success.** After SIGTERM, `sh -c 'trap "sleep 0.3; exit 1" TERM; sleep 9 & (trap "" TERM; sleep 4) & wait'` gives 143, but 0 with `--group`, since the launcher collects the killed worker.
+- **With `--group`, a job beneath a killed subshell is lost if the script above traps the signal.** After SIGTERM, `--grace 1s sh -c '(trap "exit 0" TERM; (timeout 60 ./job 9 0; true); true) &'` stops the job and gives 7. With `--group` it gives 0, and the job runs on unsignalled.
+- **A daemon that detaches early loses to the script that the pid file names.** `-p p sh -c '(setsid -f ./job 4 5; sleep 1) & echo $! > p'` gives 0 after 1.6 s, with the job running.
+- **A stray process speaks for a foreground script.** `sh -c 'sleep 2 & ./job 1 5; exit $?'` gives 0. Without the sleep, such a script gives 123.
+- **Work can overrun its limit during a settling time.** `--timeout 1s --settle 5s sh -c './job 4 0 &'` gives 0.
+- **With `--group`, SIGHUP kills a helper.** A program that ignored it and wrote to `tee` then died of SIGPIPE (NOTES.md's open question).
+- **With `--group`, a cancel can reach a trap's cleanup command,** if the trap also leaves an orphan while a cancelled launcher is settling.
+- The limits that the owner has accepted behave as written, and each gave 0: an orphan that was never a candidate, SIGHUP under nohup, a suspended wrapper, and a grace that outlasts the wait.
