@@ -108,58 +108,61 @@ NOTES.md has the finer rules.
 - With `--group`, as with Ctrl-C, a step that stops at once may be collected by its dying shell, and then nobody sees its status. The result is the go-between's death, or unknown if a cancelled launcher leaves no program.
 
 ## What's proved
-The proofs start from what was read in /proc and the pid files, so "running" means that the last look showed it so. They cover the calls that return. That waitreal doesn't panic or loop forever is only tested.
+The proofs start from what was read in /proc and the pid files, so "running" means that the last look showed it so. They cover the calls that return. That waitreal doesn't panic or loop forever is only tested, and so is that your options reach the proved code. REVIEWS.md lists bugs that were found outside the proofs.
 
 **Who belongs** (src/family.stet, src/watch.stet)
-- A process is counted in the launch only with evidence for it or an ancestor: that's the launcher, or was counted at the last look, or was adopted by a wrapper with no earlier children, or was found with the marker or the pipe. The wrapper and anything older than the launcher are never counted. Any other with such evidence of its own always is.
+- A process is counted in the launch only if there's evidence for it or for an ancestor. Evidence is being the launcher, having been counted at the last look, being adopted by a wrapper with no earlier children, or being found with the marker or the pipe.
+- The wrapper and anything older than the launcher are never counted. Any other process with evidence of its own always is.
 - No signal is sent to a process that hasn't been counted.
 - A pid file's holder only ever changes to a process that has the number in the file, and has been counted.
 
-Finding every descendant, searching the right processes for the marker and the pipe, recognizing those, and accepting a good pid file are only tested.
+Finding every descendant, searching the right processes for the marker and the pipe, recognizing those, handing each counted process on to the rules below, and accepting a good pid file are only tested.
 
 **Waiting** (src/succession.stet, src/election.stet, src/weighing.stet)
 - The wait for the work goes on exactly while an awaited process is running, or has ended and its successors are yet to be looked for, or a late worker has been found that's owed a signal.
-- A program that answers for the work is awaited while it runs. A running process only stops being awaited when a pid file names another, or the expected name overturns a guess.
-- Weighing never picks a candidate that another beats on points 2 to 6 or on age. Each running candidate that nobody beats is awaited and answers for the work, so a tie is awaited in full. One that loses by age alone becomes a late worker.
-- That goes for successors too. Unless what came before it has failed or was sent SIGTERM, the wait doesn't end while a process that's in line to succeed is running.
-- Nor does it end while the topmost ancestor that a program answering for the work was last seen to have is running. That's its supervisor.
+- A program that was picked is awaited while it runs. A running process only stops being awaited when any of the pid files names a new process, or when it's a guess and another has the expected name. A successor that no hint points to is a guess, even if a hint pointed to its predecessor.
+- Weighing never picks a candidate that another beats on points 2 to 6 or on age. Each running candidate that nobody beats is awaited and its ending counts, so a tie is awaited in full. One that loses by age alone becomes a late worker.
+- That goes for successors too. The wait doesn't end while a possible successor is running, unless that has been passed over, or its predecessor failed or was sent SIGTERM. It isn't proved that each program in a tie keeps a successor of its own.
+- Nor does the wait end while a program's supervisor is running. That's the topmost ancestor that the program was last seen to have.
 - When the pid files name others, each of those that's running is awaited. That can be put off only while the launcher is awaited, or after SIGTERM.
 
-Who has been passed over, and so isn't in line, is only tested. So are which orphans of a cancelled launcher's children are candidates, that no hint unseats those children, keeping one pid file's successors when another changes, following a supervisor's restarts, point 7, that a late name does overturn a guess, and that a successor is looked for on time.
+Who is passed over, as a beaten rival or as debris, is only tested. So are which orphans of a cancelled launcher's children are candidates, that no hint unseats those children, keeping one pid file's successors when another changes, following a supervisor's restarts, point 7, that a late name does overturn a guess, and that a successor is looked for on time.
 
 **The result** (src/succession.stet, src/roster.stet, src/observer.stet)
 - A status is only recorded if the wrapper collected it for that process's number. A process that vanishes without one has an unknown ending.
 - A launch that has timed out gives 124, and so is never a success. The rest of this list is about those that haven't.
-- A result that isn't unknown is the recorded ending of one of the programs that answer for the work, or of a late worker, or else a cancelled launcher's death. It's a success only if all of those programs, and every late worker that has ended, exited with 0. If any of them is recorded as having failed, it's a failure. Only a success gives exit code 0.
+- A result that isn't unknown is the recorded ending of a picked program whose ending still counts, or of a late worker, or else a cancelled launcher's death. It's a success only if all such programs, and every late worker that has ended, exited with 0. If any of them is recorded as having failed, it's a failure. Only a success gives exit code 0.
 - It's a success only if each pid file has named a process of the launch.
 - Once the launcher is seen to have died of a forwarded signal, it's never a success. No other ending counts as its being cancelled.
 - Otherwise the launcher's status only comes to count if a hint points to it, or if there are no hints, it collected no child, and no other candidate was seen.
-- A program's failure or unknown ending goes on counting until a hint points to another program. If a hint pointed to the one that failed, that takes a change in the pid files.
+- A program's failure or unknown ending goes on counting until a hint points to another program. If a hint pointed to it and it was seen to fail, that takes a change in the pid files. An unknown ending has no such protection: the proof lets any running process with the expected name replace it, restart or not.
 - A late worker stays on the list until the pid files name a new holder, or an awaited process has the expected name and it hasn't.
 
-Finding a late worker's successors and the orphans and rivals with the expected name, which of several failures is given, and when else a success is turned into unknown, are only tested.
+Finding a late worker's successors and the orphans and rivals with the expected name, which of several failures is given, and that work which succeeded gives 0 and not unknown, are only tested.
 
 **Signals** (src/forwarding.stet, src/relay.stet, src/go_betweens.stet, src/watch.stet)
-- Until the work is over, forwarded signals go only to awaited processes that are running, or with `--group` to their groups, and are held while there are none. Each of those awaited is sent a held signal as many times as the wrapper got it. Without `--group`, it's also sent all that were kept for it from a handover.
-- Every running late worker, and every running program that answers for the work, is sent each signal at the next look, and is awaited.
+- Until the work is over, forwarded signals go only to awaited processes that are running, or with `--group` to their groups, and are held while there are none. Each of those awaited is sent a signal at least as many times as the wrapper got it. Without `--group`, it's also sent all that were kept for it from a handover.
+- Every running late worker, and every running program whose ending counts, is sent each signal at the next look, and is awaited.
 - A signal that goes to others during a handover is kept, as many times as it came.
 - After SIGTERM, each later awaited process that hasn't been sent one is sent it once.
-- If a forwarded signal kills a guess at the top of the process tree, or a launcher that no hint points to, each running child that it was seen to have, and has left behind, takes its place, unless that's a helper or already had a part in the succession. The child is awaited, unless a hint points elsewhere at that same look. Unless it has been sent that signal before, it's sent it once, or if the wrapper is holding more of them, just those. For the wrapper's SIGKILL, that signal is SIGTERM.
+- If a forwarded signal kills an awaited guess at the top of the process tree, or a launcher that no hint points to, the running children that it was seen to leave take its place. They're awaited, unless a hint points elsewhere at that same look. This leaves out helpers, and children that already had a part in the succession. It says nothing of a subshell or supervisor that `--group` kills before it's awaited.
+- A child that takes a place is sent the signal that killed its parent, unless it has been sent one of that kind before. For the wrapper's SIGKILL, it's sent SIGTERM.
 - Nobody takes the place of a process that was seen to exit.
 
-Telling that a signal killed a process whose status nobody saw, go-betweens further down the tree, children that nobody saw start, go-betweens that die together, a late worker that a signal to the whole group kills, signalling a late worker's successor, giving a kept signal to the right successor, giving a cancelled launcher's signal to the program that's then picked, that a hint rules a go-between out, the order of signals, and catching them in the first place are only tested.
+Telling that a signal killed a process whose status nobody saw, go-betweens further down the tree, children that nobody saw start, go-betweens that die together, a late worker that a signal to the whole group kills, signalling a late worker's successor, giving a kept signal to the right successor, giving a cancelled launcher's signal to the program that's then picked, that a hint rules a go-between out, that a newly picked program or a late worker gets no signal twice, the order of signals, and catching them in the first place are only tested.
 
 **Groups** (src/groups.stet, src/forwarding.stet)
-- With `--group`, a held signal goes at once to every running process of the launch that's in the group of a running awaited one.
-- Until the work is over, one that isn't awaited only gets a forwarded signal after an awaited process in its group has been sent one of that kind, at the same look.
-- The wrapper numbers its signals of each kind, and the code that picks a group's recipients never gives a process the same number twice.
+- With `--group`, when a signal is first forwarded, it goes at once to every running process of the launch that shares a group with a running awaited one.
+- Until the work is over, a process that isn't awaited only gets a forwarded signal just after an awaited one in its group does.
 
-That a kept, repeated or passed-on signal is given the right number, and so isn't sent twice or lost, is only tested. So are that it reaches a later process's group, that a leftover gets no second SIGTERM, reading a process's group, the order within a group, calling up a late worker that has had the signal, and finding a job whose subshell died before the go-between.
+That no process gets the same signal twice is only partly proved. The wrapper numbers your signals, as the first SIGHUP, the second and so on, and it's proved that until the work is over, no process is sent the same one twice. That a signal which goes to a later process keeps the right number, and so isn't doubled or lost, is only tested.
+
+Also only tested are that such a signal reaches the later process's group, that a leftover gets no second SIGTERM, reading a process's group, the order within a group, awaiting a late worker that has had the signal, and finding a job whose subshell died before the go-between.
 
 **Limits, graces and leftovers** (src/time_limit.stet, src/grace.stet, src/sweep.stet, src/watch.stet)
 - A check of the limit times the launch out just if the limit has passed, an awaited process is running, and no SIGTERM has come before. One SIGTERM is then held for forwarding.
 - SIGKILL goes only to a process of the launch whose whole grace had run out by the time of a look. A grace only starts once SIGTERM has been sent to that process, and is never restarted.
-- With `--stop-leftovers`, no result is told, saved or returned until a look shows nothing running but processes that the system has refused to signal. That leaves out a process whose arguments can't be read, as when it's exiting.
+- With `--stop-leftovers`, no result is told, saved or returned until a look shows nothing running but processes that the system has refused to signal. The proof doesn't cover a process whose arguments can't be read, as when it's exiting.
 
 Working out when the limit passes, checking it at each look, looking on time, that a SIGKILL that's due is sent and counts as forwarded, that each leftover gets SIGTERM and your signals, trying a refused one again, waiting for one that's exiting, and not waiting for one that's out of reach are only tested. Refusals are only tested against a fake kernel. Passing over a leftover that /proc hides isn't tested.
 
