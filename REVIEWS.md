@@ -82,3 +82,85 @@ Each of these follows a rule or a limit in README.md or NOTES.md, and could hurt
 - **With `--group`, SIGHUP kills a helper.** A program that ignored it and wrote to `tee` then died of SIGPIPE (NOTES.md's open question).
 - **With `--group`, a cancel can reach a trap's cleanup command,** if the trap also leaves an orphan while a cancelled launcher is settling.
 - The limits that the owner has accepted behave as written, and each gave 0: an orphan that was never a candidate, SIGHUP under nohup, a suspended wrapper, and a grace that outlasts the wait.
+
+## 2027-01-08, at f3ede6f
+The code is the same, so the findings above stand. I read it all, and tried what that review didn't: signals that race with a handover, failures before the first choice, helpers and rivals that have children, process titles, a terminal, `2> >(tee log)`, and the caller's signal settings, descriptors and limits.
+
+These worked: Ctrl-Z and `fg`, a launcher that reads the terminal, an upgrade that's rolled back through a pid file, and a chain of 10,000 handovers. So did refused signals and a hidden child, with the errors injected by strace. A tie of 3,000 and a timeout of 4,000 gave the right result within two seconds. A job with 35,000 named orphans took 43 MB, and kept one core busy while they came. I didn't try `docker run -d`, another user's processes, or the two races in the limits on `--group`.
+
+`./job` and `./server` are as above. These are Perl scripts too:
+
+    # chain: hands over every 5 ms
+    for (1..1000) { select undef, undef, undef, 0.005; exit 0 if fork } exit 5;
+
+    # big: starts a job, and is slow to exit since it has 2 GB to free
+    use POSIX; $x = "x"; $x x= 2e9; sleep 2; system "./job 6 5 &"; open F, ">gone"; POSIX::_exit(0);
+
+    # master S: starts a worker, and fails after S seconds
+    use IO::Socket::INET; $s = IO::Socket::INET->new(Listen => 1, LocalAddr => "127.0.0.1");
+    if (!fork) { sleep 3; exit 0 } sleep $ARGV[0]; exit 5;
+
+    # worker: sets its title after a second
+    sleep 1; $0 = "worker: idle"; sleep 3;
+
+### Bugs, worst first
+They're numbered on from those above. Each happened on every run, unless a count is given.
+
+**8. A cancel that comes as the program exits is lost, and gives success while the successor runs.** Send SIGTERM 20 ms after the file `gone` appears:
+
+    waitreal sh -c './big &'
+
+- Right: the job gets SIGTERM and gives 7, as when the signal comes after 300 ms (rule 6). `big` doesn't catch SIGTERM and had already called exit, so it can't have obeyed.
+- Got: 0, with the job left running and unsignalled. With `--group`, the job was killed as it started, and the result was still 0.
+
+It needs no large program. SIGTERM after 1 to 2 s to `waitreal sh -c './chain &'` gave 0 with the chain left running in 47 of 50 runs, and in 4 of 10 on another try. The rest gave 143, which is right. With `--timeout 2s`, 7 of 10 gave 124 and left the chain running.
+
+**9. A server that crashes before the first choice gives success, if another process listens.**
+
+    waitreal sh -c './master 0 &'
+    waitreal sh -c './server 0 5 & ./server 3 0 &'
+
+- Right: 5 for each, as when the crash comes a second later (`./master 1`, `./server 1 5`), or with `./job` for both servers. The wrapper collected that status. The dead server only loses on README.md's point 4 because it's dead.
+- Got: 0, and standard error doesn't mention the one that failed. In the first, the crashed master's own worker speaks for it, even with `-n master`.
+
+A slow launcher widens the gap: `-n server sh -c 'setsid -f ./server 1 5; setsid -f ./server 4 0; sleep 2'` gives 0, and 5 without the sleep.
+
+**10. A helper's child is taken for the program.** `./tunnel` is the shell script `./server 9 0; true`, and `./monitor` is `for i in $(seq 15); do sleep 1; done`.
+
+    waitreal --helper tunnel sh -c './tunnel & ./job 2 5 &'
+
+- Right: 5 after 2.5 s. The user said that the tunnel only runs beside the real program.
+- Got: 123 after 9.6 s, when the tunnel ended. With `./job 8 5` and SIGTERM after 2 s, the tunnel's server got the signal, and the job was left running without it.
+
+And when a launcher fails before it starts the job:
+
+    waitreal --helper monitor sh -c './monitor & exit 1'
+
+- Right: 123 at once, as with `tail -f`. NOTES.md says that helpers alone aren't a program.
+- Got: it picked the monitor's `sleep`, and then awaited the monitor as a supervisor for all 15 s. A real monitor never ends.
+
+**11. A rival that lost to a pid file becomes the successor, if its own start script was still running at the choice.**
+
+    waitreal -p p sh -c './job 3 0 & echo $! > p; (./server 9 5 & sleep 1) &'
+
+- Right: 0 after 3.6 s, as with `sleep 0.1`. NOTES.md says that a rival that lost by more than age doesn't become a successor by outliving the program.
+- Got: the server's 5, after 9.6 s. A server that stays up would hold the wrapper for good.
+
+**12. Three ordinary names are misread.**
+
+- `-n worker sh -c './worker & sleep 2'` should give 0, as it does without the sleep. The program had the name for a second, before it set its title. It gave 123, "no process had the expected name". Put beside a `./server`, it lost the choice.
+- `-n app.js sh -c 'node --env-file vars app.js &'` should give the script's 0, as it does with `--env-file=vars`. It gave 123, for the same false reason.
+- `sh -c 'perl -e "\$0 = q(resize /pics/cat); sleep 3; exit 5" &'` should give 5, as it does with `dog`. The job was taken for the helper `cat`, and left running, with 123 after 0.6 s.
+
+### For the owner to decide
+Each of these follows today's rules, and could hurt a user. I ran each.
+
+- **`--stop-leftovers` can destroy a job's output, and give 0.** `--stop-leftovers -n job sh -c '{ seq 2000000; exec ./job 1 0; } | sort -R > out &'` killed the sort half a second after the job ended, and left `out` empty. This one matters most.
+- **Logging with bash's `2> >(tee log)` changes the result,** since the wrapper then has an earlier child. `sh -c 'ls /nowhere & ./job 2 0 &'` gives 2 without it, but gave 0 in 7 of 10 runs with it. `./job 1 5` gives 123 in place of 5. README.md doesn't warn of this.
+- **A worker that fails while the launcher sleeps doesn't count,** even if it was seen with the name. `-n job sh -c './job 1 5 & ./job 4 0 & sleep 2'` gives 0, not unknown.
+- **A named worker under `timeout` isn't awaited beside a bare one.** `-n job sh -c './job 2 0 & timeout 60 ./job 5 5 &'` gives 0, with the second still running.
+- **A launcher that fails halfway gives 0.** `sh -c 'set -e; ./job 1 0 & false; ./job 1 0 &'` never starts its second job.
+- **A child that ended long before, and was never collected, speaks for its parent.** `sh -c 'true & exec ./job 2 5'` gives 0. `-p p -n job sh -c '(false & exec ./job 3 0) & echo $! > p'` gives 1.
+- **Ctrl-C doesn't stop a bash loop around waitreal,** which exits with 130 and doesn't die of SIGINT. Nor does it stop `sh -c './job 4 0 &'`, whose shell has the job ignore it. That gives 0 when the job ends.
+- **A wrong command line leaves the last run's report,** with its success. `--report r.json --timeout 30 false` gives 125 and doesn't touch r.json.
+- **A suspended job gets no chance to clean up.** A timeout's SIGTERM comes without the SIGCONT that `timeout` adds, so the job is killed when its grace ends.
