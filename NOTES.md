@@ -1,7 +1,7 @@
 # Notes
 
 ## Open questions about the spec
-- **Do `--group`'s "workers and helpers" take in supervisors, beaten rivals and debris?** They do: every running process of the launch in the group gets the signal, as with Ctrl-C. So a SIGHUP that's meant as a reload kills any of them that doesn't catch it. By rule 5, others in the group, such as the wrapper's caller, get nothing.
+None.
 
 ## Rules that must always hold
 1. I'm never told that the work is over while the program that was picked is still running.
@@ -58,6 +58,7 @@ Signals:
 - The launch shares the wrapper's process group, so that it can use the terminal. A signal to the whole group, such as Ctrl-C, can therefore reach the program twice, once directly and once through the wrapper. With `--group`, that goes for the rest of the launch in that group too.
 
 With `--group`:
+- Supervisors, beaten rivals and debris in the group get the signal too, as with Ctrl-C. So a SIGHUP that's meant as a reload kills any of them that doesn't catch it.
 - All of the awaited processes that are due a signal get it first, and then the rest of their groups, from the top of the tree down.
 - A signal that's passed on, kept or repeated for a later awaited process goes to that one's group too, to those that haven't had it. That can include a command that another has since started to clean up. If the later one has had it already, nothing is sent.
 - Getting a signal through the group doesn't make a process awaited, or its ending count. A late worker that has had one that way is awaited just when it would otherwise have been sent it.
