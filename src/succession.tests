@@ -72,6 +72,12 @@ test "a daemon that fails long before its launcher ends isn't forgotten" {
   expect story.see([ended(launcher)]) == :exited(7)
 }
 
+test "a server that crashes before the choice counts, though another listens" {
+  var story = Story.new()
+  story.expect_awaited([ended(launcher), ended(top(2), :exited(5)), top(3, listening)], [3])
+  expect story.see([ended(top(3))]) == :exited(5)
+}
+
 test "a program may appear a little after the launcher has ended" {
   var story = Story.new()
   expect story.glimpse([ended(launcher)]) is none

@@ -2,11 +2,7 @@
 """Telling the real program from the others that a launcher starts."""
 import unittest
 
-from harness import JOB, UNKNOWN, Scene
-
-
-def job_that(setup):
-    return JOB.replace("sub append", setup + ";\nsub append")
+from harness import LISTEN, SERVER, UNKNOWN, Scene, job_that
 
 
 class Weighing(Scene):
@@ -41,8 +37,7 @@ class Weighing(Scene):
         self.expect_exit(4)
 
     def test_a_tcp_server(self):
-        self.program("server", job_that(
-            "use IO::Socket; my $s = IO::Socket::INET->new(LocalAddr => '127.0.0.1', Listen => 1)"))
+        self.program("server", SERVER)
         self.launch("./job other 1 & ./server real 0 &")
         self.expect_picked("listens on a socket")
 
@@ -70,6 +65,26 @@ class Weighing(Scene):
         self.expect_still_waiting()
         self.release("real")
         self.expect_exit(5)
+
+    def test_a_server_that_crashes_at_once_counts_beside_one_that_listens(self):
+        self.program("server", SERVER)
+        self.launch("setsid -f sh -c 'exit 5'; ./server sound 0 &")
+        self.expect_log("ended: exit code 5")
+        self.expect_still_waiting()
+        self.release("sound")
+        self.expect_exit(5)
+
+    def test_so_does_one_whose_own_worker_listens(self):
+        self.program("master", job_that(LISTEN + "; exit 5 if fork"))
+        self.launch("./master worker 0 &")
+        self.expect_log("tie")
+        self.release("worker")
+        self.expect_exit(5)
+
+    def test_but_not_a_spinner_that_the_launcher_stops(self):
+        self.program("server", SERVER)
+        self.launch("(sleep 60 & echo $! > spinner); ./server real 0 & kill $(cat spinner)")
+        self.expect_picked("listens on a socket")
 
 
 unittest.main(failfast=True)
