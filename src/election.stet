@@ -329,6 +329,14 @@ fn Succession.elect(edit self, now: Duration, candidates: [Member], alongside: [
     }
   }
 
+  // Nobody's open files hide one, unless SIGTERM caused it.
+  claim every each in candidates {
+    if each.has_failed() and each.ending != :killed(15) {
+      @answerable.has(each.id)
+        or candidates.any(rival => weighing.outweighs_without_files(rival, each))
+    }
+  }
+
   claim @stage.role is :program(_)
   claim candidates.any(each => @stage.awaited.has(each.id) and not @spent.has(each.id))
   claim every id in alongside { @stage.awaited.has(id) }

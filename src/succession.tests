@@ -1876,3 +1876,47 @@ test "in whatever order a group's signal ends them, the work beneath a go-betwee
 
   panic("it's still waiting, though the work has ended")
 }
+
+table Crash  | how: Ending {
+  exits      | :exited(5)
+  faults     | :killed(11)
+  is_stopped | :killed(15)
+}
+
+// One that crashes does so before anyone has seen its open files.
+data Entrant { is_listening: Bool, holds_lock: Bool, is_helper: Bool, crash: Crash? }
+
+test "no socket or lock hides a failure that came before the choice, unless that was SIGTERM" (
+  entrants: [Entrant; 4],
+  has_socket: Bool,
+  is_named: Bool,
+  is_handover: Bool,
+) {
+  var drill = Drill { story: Story.new() }, starter = launcher
+  if is_handover {
+    starter = drill.start(launcher, Signs { is_named })
+    drill.world.exit(launcher, is_clean: true)
+    drill.expect_waiting(10)
+  }
+
+  var sound: List<Member> = [
+    drill.start(starter, Signs { is_named, is_listening: has_socket, holds_lock: not has_socket }),
+  ]
+  var crashes = List<(Member, Ending)>()
+  for Entrant { is_listening, holds_lock, is_helper, crash } in entrants {
+    if crash is some(kind) {
+      crashes.push((drill.start(starter, Signs { is_named, is_helper }), kind.how))
+    } else {
+      sound.push(drill.start(starter, Signs { is_named, is_listening, holds_lock }))
+    }
+  }
+
+  drill.world.exit(starter, is_clean: true)
+  for (process, how) in crashes { drill.world.end(process, how) }
+  drill.expect_waiting(20)
+
+  // Those that were running, and lost, are left alone.
+  for each in weighing.leaders(sound) { drill.world.exit(each, is_clean: true) }
+  counted = crashes.filter(((process, how)) => not process.signs.is_helper and how != :killed(15))
+  expect drill.outcome() == (counted.first().map(each => each.1) else :exited(0))
+}

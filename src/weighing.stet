@@ -49,6 +49,13 @@ pub spec fn outweighs(rival: Member, other: Member) -> Bool {
   rival.signs.holds_lock and not other.signs.holds_lock
 }
 
+// It would outweigh the other even if neither had a socket or a lock.
+pub spec fn outweighs_without_files(rival: Member, other: Member) -> Bool {
+  if rival.signs.is_named != other.signs.is_named { return rival.signs.is_named }
+  if rival.signs.is_helper != other.signs.is_helper { return other.signs.is_helper }
+  rival.depth < other.depth
+}
+
 // It outweighs the other, or they're both running and only age sets them apart.
 pub spec fn beats(rival: Member, other: Member) -> Bool {
   is_older = rival.id.start_ticks + 200 < other.id.start_ticks
