@@ -1,7 +1,7 @@
 # Notes
 
 ## Open questions about the spec
-None.
+- **Does rule 16 cover a rival that's running when it loses by open files, and only fails afterward?** It's taken not to. That one had the chance to show a socket or a lock, so it's a leftover, and `sh -c './job 1 5 & ./server 3 0 &'` gives the server's 0.
 
 ## Rules that must always hold
 1. I'm never told that the work is over while the program that was picked is still running.
@@ -19,6 +19,7 @@ None.
 13. I'm never told that work which timed out succeeded.
 14. With `--stop-leftovers`, I get no result while a process of my launch that the wrapper can see and signal is running.
 15. With `--group`, the wrapper gives no process the same signal of mine twice.
+16. I'm never told that the work succeeded when a candidate that lost only by open files was seen to fail, other than by SIGTERM.
 
 ## Other rules
 Picking the program:

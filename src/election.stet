@@ -75,7 +75,9 @@ fn Succession.follow_holders(edit self, now: Duration) {
 
   @followed_holders = holders
   successors = @stage.awaited.filter(id => @answerable.has(id) and not @spent.has(id))
-  @appoint(now, @roster.get_all(holders), :pid_file, alongside: successors)
+  winners = @roster.get_all(holders)
+  undecided = @roster.ids_where(other => winners.any(winner => may_have_started(winner, other)))
+  @appoint(now, winners, :pid_file, successors, undecided)
   prove not holders.is_empty()
   prove @stage.awaited.has(holders[0]) and not @spent.has(holders[0])
 }
@@ -355,7 +357,9 @@ fn Succession.elect(edit self, now: Duration, candidates: [Member], alongside: [
   winners = weighing.leaders(candidates)
   elected = Set.of(winners.map(each => each.id))
   losers = candidates.filter(each => not elected.has(each.id))
-  @appoint(now, winners, weighing.reason(winners[0], losers), alongside)
+  crashed = losers.filter(each => weighing.crashed_unweighed(each, winners[0]))
+  undecided = @roster.ids_where(other => winners.any(winner => may_follow(other, winner)))
+  @appoint(now, winners + crashed, weighing.reason(winners[0], losers), alongside, undecided)
 
   younger = losers.filter(each => weighing.lost_by_age(each, winners[0])).map(each => each.id)
   prove every each in candidates {
@@ -371,12 +375,14 @@ fn Succession.elect(edit self, now: Duration, candidates: [Member], alongside: [
   @list_latecomers(younger)
 }
 
+// The others at the top of the tree are passed over, except for latecomers and the `undecided`.
 fn Succession.appoint(
   edit self,
   now: Duration,
   winners: [Member],
   reason: Reason,
   alongside: [Id],
+  undecided: Set<Id>,
 ) {
   claim every id: Id {
     @stage.awaited.has(id) == (alongside.has(id) or winners.any(each => each.id == id))
@@ -401,8 +407,7 @@ fn Succession.appoint(
   if are_named { @latecomers.retain(id => @roster.get(id).signs.is_named) }
 
   for id, other in @roster.members {
-    if other.depth > 0 or @latecomers.has(id) { continue }
-    if winners.any(winner => may_follow(other, winner, reason)) { continue }
+    if other.depth > 0 or @latecomers.has(id) or undecided.has(id) { continue }
     has_just_lost = @passed_over.add(id) or @stage.awaited.has(id)
     if has_just_lost and not other.signs.is_named { @unnamed_rivals.add(id) }
   }
@@ -417,10 +422,12 @@ fn Succession.appoint(
   @spent.retain(id => not ids.has(id))
 }
 
-fn may_follow(other: Member, winner: Member, reason: Reason) -> Bool {
-  // A winner that has already gone may have been one more launcher, and started the other.
-  if winner.has_stepped_aside() and winner.id < other.id { return true }
+// Age decides who goes first, but is too weak a reason to stop waiting for the younger.
+fn may_follow(other: Member, winner: Member) -> Bool {
+  may_have_started(winner, other) or weighing.lost_by_age(other, winner)
+}
 
-  // Age decides who goes first, but is too weak a reason to stop waiting for the younger.
-  reason is not :pid_file and weighing.lost_by_age(other, winner)
+// A winner that has already gone may have been one more launcher.
+fn may_have_started(winner: Member, other: Member) -> Bool {
+  winner.has_stepped_aside() and winner.id < other.id
 }

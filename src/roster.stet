@@ -32,6 +32,10 @@ pub fn Roster.get_all(self, ids: [Id]) -> List<Member> { ids.map(id => copy @get
 
 pub fn Roster.running(self) -> List<Member> { @members.values().filter(each => each.is_running()) }
 
+pub fn Roster.ids_where(self, passes: fn(Member) -> Bool) -> Set<Id> {
+  Set.of(@members.filter_map((id, each) => if passes(each) { id } else { none }))
+}
+
 // The running processes in the order to signal them. A parent comes before its children, so that it
 // doesn't go on to its next step when they stop.
 pub fn Roster.top_down(self) -> List<Id> {

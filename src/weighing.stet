@@ -1,4 +1,5 @@
 // Picks the likeliest real program from several candidates.
+import unix { SignalKind }
 import ./member { Member }
 
 // Processes that start within two seconds are as old as each other. A launcher starts
@@ -128,4 +129,14 @@ pub fn lost_by_age(loser: Member, leader: Member) -> Bool {
     == (loser.is_running() and not outweighs(leader, loser) and not outweighs(loser, leader))
 
   loser.is_running() and weight(loser) == weight(leader)
+}
+
+// Whether a candidate that lost had failed, and would have tied with a leader but for open files. A
+// dead process has none to show. One that SIGTERM killed is taken to have been stopped on purpose.
+pub fn crashed_unweighed(loser: Member, leader: Member) -> Bool {
+  loser.has_failed()
+    and loser.ending != :killed(SignalKind.term.number)
+    and loser.signs.is_named == leader.signs.is_named
+    and loser.signs.is_helper == leader.signs.is_helper
+    and loser.depth <= leader.depth
 }
