@@ -207,6 +207,14 @@ test "but not one that had it while it was awaited before" {
   }
 }
 
+test "when two of a tie hand over together, one's successor doesn't push out the other's" {
+  var story = Story.new()
+  story.expect_awaited([ended(launcher), top(2), top(3)], [2, 3])
+  story.expect_awaited([ended(top(2)), ended(top(3)), top(4, listening), top(5)], [4, 5])
+  story.expect_awaited([ended(top(4)), top(5)], [5])
+  expect story.see([ended(top(5), :exited(5))]) == :exited(5)
+}
+
 test "a crashed program's workers aren't its successors" {
   var story = Story.new()
   story.expect_awaited([ended(launcher), top(2), below(top(2), 3)], [2])

@@ -2,7 +2,7 @@
 """A program that makes way for another."""
 import unittest
 
-from harness import Scene
+from harness import SERVER, Scene
 
 
 class Handovers(Scene):
@@ -34,6 +34,24 @@ class Handovers(Scene):
         self.wrapper.terminate()
         self.expect_exit(143)
         self.expect_log(f"job[{self.pid('new')}] ended: killed by SIGTERM")
+
+    def hand_over_together(self, *options):
+        self.program("server", SERVER)
+        self.launch("(./job gate 0; ./server web 0 &) & echo $! > a;"
+                    " (./job gate 0; ./job batch 5 &) & echo $! > b", *options)
+        self.expect_log("tie")
+        self.release("gate")
+        self.expect_log(f"server[{self.pid('web')}]")
+        self.release("web")
+        self.expect_still_waiting()
+        self.release("batch")
+        self.expect_exit(5)
+
+    def test_two_of_a_tie_hand_over_together(self):
+        self.hand_over_together()
+
+    def test_so_do_the_holders_of_two_pid_files(self):
+        self.hand_over_together("-p", "a", "-p", "b")
 
 
 unittest.main(failfast=True)
