@@ -1928,3 +1928,57 @@ test "no socket or lock hides a failure that came before the choice, unless that
   counted = crashes.filter(((process, how)) => not process.signs.is_helper and how != :killed(15))
   expect drill.outcome() == (counted.first().map(each => each.1) else :exited(0))
 }
+
+data Heir { is_listening: Bool, holds_lock: Bool }
+
+// How a program's heirs start: as its children, beneath a shell that it collects, or unseen.
+type Descent = seen | through_shell | unseen | detached_unseen
+
+data Estate { heirs: [Heir; 2], descent: Descent, lifetime: Slot }
+
+// Returns the heirs that have to be picked.
+fn Drill.start_heirs(edit self, program: Member, estate: Estate) -> List<Member> {
+  has_shell = estate.descent is :through_shell | :detached_unseen
+  parent = if has_shell { @start(program) } else { copy program }
+  var heirs = List<Member>()
+  for Heir { is_listening, holds_lock } in estate.heirs {
+    heirs.push(@start(parent, Signs { is_listening, holds_lock }))
+  }
+
+  is_seen = estate.descent is :seen | :through_shell
+  if is_seen { @expect_waiting(1) }
+  if has_shell { @world.exit(parent, is_clean: true) }
+  if is_seen { weighing.leaders(heirs) } else { heirs }
+}
+
+test "each program in a tie keeps its own best successors, whatever the others leave" (
+  estates: [Estate; 3],
+  failing: Slot,
+) {
+  var drill = Drill { story: Story.new() }, successors = List<Member>()
+  tie = estates.map(_ => drill.start(launcher))
+  drill.world.exit(launcher, is_clean: true)
+
+  // Each has run a command, so any of them could have left an orphan.
+  for program in tie { drill.world.exit(drill.start(program), is_clean: true) }
+  drill.expect_waiting(10)
+  for at, estate in estates {
+    if estate.descent is not :unseen { successors += drill.start_heirs(tie[at], estate) }
+  }
+
+  drill.expect_waiting(10)
+  for turn in 0..20 {
+    for at, estate in estates {
+      if turn != estate.lifetime { continue }
+      if estate.descent is :unseen { successors += drill.start_heirs(tie[at], estate) }
+      drill.world.exit(tie[at], is_clean: true)
+    }
+
+    drill.expect_waiting(1)
+  }
+
+  expect drill.story.line.incumbents() == successors.map(each => each.id)
+  failed = successors[failing % successors.size].id
+  for each in successors { drill.world.exit(each, is_clean: each.id != failed) }
+  expect drill.outcome() == :exited(u8(failed.pid))
+}
