@@ -2,6 +2,7 @@
 
 ## Open questions about the spec
 - **Does rule 16 cover a rival that's running when it loses by open files, and only fails afterward?** It's taken not to. That one had the chance to show a socket or a lock, so it's a leftover, and `sh -c './job 1 5 & ./server 3 0 &'` gives the server's 0.
+- **Does rule 17 keep `--name` from settling a tie of guesses?** It's taken not to. Until a hint has matched, a process with the expected name still overturns the whole tie, even if it's the successor of one of them.
 
 ## Rules that must always hold
 1. I'm never told that the work is over while the program that was picked is still running.
@@ -20,13 +21,14 @@
 14. With `--stop-leftovers`, I get no result while a process of my launch that the wrapper can see and signal is running.
 15. With `--group`, the wrapper gives no process the same signal of mine twice.
 16. I'm never told that the work succeeded when a candidate that lost only by open files was seen to fail, other than by SIGTERM.
+17. When programs in a tie hand over, one's successor never pushes out another's.
 
 ## Other rules
 Picking the program:
 - The launcher is the one awaited for as long as it runs, whatever a pid file says.
 - A launcher that leaves nothing behind is the program if a pid file or `--name` points to it, or if neither option was given and it never had a child. Otherwise the result is unknown, even if the launcher failed, since a child that it collected may have been the real program.
 - Age favors the older, by more than two seconds. The younger is still awaited afterward, unless the older failed and no signal was forwarded.
-- A pid file or an expected name that turns up later overturns a guess or a tie. Open files only count when a choice is being made.
+- A pid file or an expected name that turns up later overturns a guess or a tie. But once a hint has matched, a name doesn't overturn the successors of several programs. Open files only count when a choice is being made.
 - Linux's own name for a process stops at 15 bytes. A longer name matches on that much, unless the process's arguments spell out another.
 - Helpers alone aren't a program, unless the launcher is a helper itself or a hint points to one.
 - A process that's older than the launch never belongs to it.
@@ -42,7 +44,8 @@ Handovers and the result:
 - A program that failed has no successor, unless it was a go-between, a pid file names one, or it was a guess and a process has the expected name.
 - Nor does a child that it was seen to have become the successor of another in its tie.
 - A helper, or a rival that lost by more than age, doesn't become a successor by outliving the program. But if the winner had already ended when it was picked, a younger rival may be its child, and is followed.
-- A candidate that has lost by age alone goes on counting, even if the older one's successor outweighs it. Only a pid file, or an expected name that another has and it lacks, rules it out. If it hands over before its turn, what it leaves is weighed when the older one ends. Any of that which ends first, and isn't a helper, counts as a late worker. That includes an orphan whose parent nobody saw, if it turned up within the settling time of the handover.
+- An orphan that was seen to come from a beaten rival has to hold its own against every other candidate, and pushes out no program's successor. Once that rival has been gone for the settling time, the orphan is treated as one whose parent nobody saw.
+- A candidate that has lost by age alone goes on counting, even if the older one's successor outweighs it. Only a pid file, or an expected name that another has and it lacks, rules it out. It never pushes that successor out. If it hands over before its turn, what it leaves is weighed when the older one ends, as the successors of another program. Any of that which ends first, and isn't a helper, counts as a late worker. That includes an orphan whose parent nobody saw, if it turned up within the settling time of the handover.
 - A beaten rival that takes the expected name is a late worker if it's seen with that name while a program that the name picked is running. That includes a guess that the name overturned, but not a rival that already had the name when it lost.
 - A failed program's debris, which the expected name doesn't make a late worker, is what it left and whatever is seen beneath that. It includes an orphan whose parent nobody saw, if that turned up within the settling time of the failure.
 - An ancestor that outlives the program is awaited as a supervisor, after any successors, since it may restart it. Its own status isn't used. A restart is followed by its pid file or its name, and then only the new run counts.

@@ -83,7 +83,7 @@ Each process gets the signal once, however many awaited processes share its grou
 
 **Early crashes.** A dead process has no open files. So a candidate that was seen to fail, and then loses only by point 4 or 6, is reported and counts as in a tie, unless SIGTERM killed it. The winner is still awaited.
 
-**Handovers.** When the program ends without a failure, what it leaves behind is weighed in the same way. A rewritten pid file is a handover too.
+**Handovers.** When the program ends without a failure, what it leaves behind is weighed in the same way. A successor is weighed only against others from the same program, and an orphan that could have come from several only against its own descendants. A rewritten pid file is a handover too.
 
 **Pid files.** If one of them never names a process of the launch, because it's missing, empty, stale or refused, a success becomes unknown. A failure stands, and the wait gets no longer. The reason names the file, as does `pid_files` in the JSON report's `result`.
 
@@ -103,6 +103,7 @@ NOTES.md has the finer rules.
 - A script that works wholly in the foreground needs `--name`, with the script's name. Otherwise its result is unknown, since a child that it collected may have been the real program.
 - An orphan that was never a candidate doesn't count, unless it's a late worker or follows one. So `(sleep 1; setsid -f ./job; sleep 2; true) &` gives 0 even if the job crashes at once.
 - Counting an early crash is a guess. A side job that fails before the choice fails the launch, as does one that's stopped by another signal than SIGTERM, or that catches SIGTERM and exits with an error. A server doesn't count if SIGTERM killed it, if only its parent saw it fail, or if it was still starting up when it lost.
+- Which program an orphan comes from is a guess, if nobody saw its parent. It could be any in the tie that had ended by a settling time after it turned up, or beneath which some process has ended. So in a tie, a side process that would have lost to its own program's successor may be awaited too, and its ending counts.
 - SIGHUP isn't forwarded if waitreal runs under nohup.
 - A bare client of another server, such as `docker run -d`, is taken for the program unless a hint is given, since its work carries neither the marker nor the pipe.
 - Work that overruns its limit and ends while waitreal alone is suspended hasn't timed out, since Linux doesn't say when a process ended.

@@ -26,7 +26,8 @@ fn Succession.reconsider(edit self, now: Duration) {
     return @follow_holders(now)
   }
 
-  if @stage.role is :program(_) and @stage.awaited.any(id => @identified.has(id)) { return }
+  is_hinted = @stage.awaited.any(id => @identified.has(id)) or @continues_a_hinted_tie()
+  if @stage.role is :program(_) and is_hinted { return }
   named = @roster.running().filter(each => each.signs.is_named and @may_take_over(each))
   if named.is_empty() { return }
 
@@ -35,7 +36,7 @@ fn Succession.reconsider(edit self, now: Duration) {
     @interrupted.has(id) or (@identified.has(id) and @roster.get(id).has_failed())
   })
 
-  @elect(now, named, alongside: @incumbents().filter(id => @interrupted.has(id)))
+  @elect(now, named, lines: Map(), alongside: @incumbents().filter(id => @interrupted.has(id)))
 }
 
 fn Succession.holders(self) -> List<Id> { pid_file.holders(@pid_files) }
@@ -76,7 +77,8 @@ fn Succession.follow_holders(edit self, now: Duration) {
   @followed_holders = holders
   successors = @stage.awaited.filter(id => @answerable.has(id) and not @spent.has(id))
   winners = @roster.get_all(holders)
-  undecided = @roster.ids_where(other => winners.any(winner => may_have_started(winner, other)))
+  undecided =
+    @roster.ids_where(other => winners.any(winner => weighing.may_have_started(winner, other)))
   @appoint(now, winners, :pid_file, successors, undecided)
   prove not holders.is_empty()
   prove @stage.awaited.has(holders[0]) and not @spent.has(holders[0])
@@ -123,10 +125,11 @@ fn Succession.fill_vacancy(edit self, now: Duration) {
   if not departed.all(each => @roster.ended_before(each.id, now - @rules.settle)) { return }
   candidates = if @stage.role is :launcher { @first_candidates() } else { @heirs(departed) }
   prove every _, each in @roster.members { not @may_fill_vacancy(each) or candidates.has(each) }
+  lines = @lines_of(candidates)
   @spent.extend(departed.map(each => each.id))
   if @stage.role is :launcher and @has_new_holders() { return @follow_holders(now) }
   if candidates.is_empty() { return @await_supervisors(now) }
-  @pick_successors(now, candidates)
+  @pick_successors(now, candidates, lines)
   prove if (old self).is_choice_due(now) { @has_placed_the_line(old self) } by {
     placing_candidates_places_the_line(old self, self, candidates)
   }
@@ -188,7 +191,7 @@ spec fn Succession.has_dropped_nobody(self, earlier: Succession) -> Bool {
     })
 }
 
-fn Succession.pick_successors(edit self, now: Duration, candidates: [Member]) {
+fn Succession.pick_successors(edit self, now: Duration, candidates: [Member], lines: Map<Id, Id>) {
   require not candidates.is_empty()
   proved require @awaits_its_programs()
   proved require every each in candidates { @roster.members.get(each.id) == each }
@@ -201,7 +204,10 @@ fn Succession.pick_successors(edit self, now: Duration, candidates: [Member]) {
 
   // A successor only answers for those that were seen to end well.
   @answerable.retain(id => not @roster.get(id).has_succeeded())
-  @elect(now, candidates, alongside: @incumbents())
+  @elect(now, candidates, lines, alongside: @incumbents())
+  for id in @stage.awaited {
+    if lines.get(id) is some(line) { @lines[id] = line }
+  }
 }
 
 fn Succession.await_supervisors(edit self, now: Duration) {
@@ -319,7 +325,13 @@ fn Succession.supervisors(self) -> List<Id> {
   @roster.running().map(each => each.id).filter(id => elders.has(id))
 }
 
-fn Succession.elect(edit self, now: Duration, candidates: [Member], alongside: [Id]) {
+fn Succession.elect(
+  edit self,
+  now: Duration,
+  candidates: [Member],
+  lines: Map<Id, Id>,
+  alongside: [Id],
+) {
   require not candidates.is_empty()
   proved require every each in candidates { @roster.members.get(each.id) == each }
   claim @has_placed_all(candidates)
@@ -354,24 +366,12 @@ fn Succession.elect(edit self, now: Duration, candidates: [Member], alongside: [
     @latecomers.has(id) or (not @is_named(id) and @awaits_the_name())
   }
 
-  winners = weighing.leaders(candidates)
-  elected = Set.of(winners.map(each => each.id))
-  losers = candidates.filter(each => not elected.has(each.id))
-  crashed = losers.filter(each => weighing.crashed_unweighed(each, winners[0]))
-  undecided = @roster.ids_where(other => winners.any(winner => may_follow(other, winner)))
-  @appoint(now, winners + crashed, weighing.reason(winners[0], losers), alongside, undecided)
+  contest = Contest.new(candidates, lines)
+  winners = candidates.filter(each => contest.picks(each))
+  undecided = @roster.ids_where(each => contest.may_follow(each))
+  @appoint(now, winners, contest.reason(candidates), alongside, undecided)
 
-  younger = losers.filter(each => weighing.lost_by_age(each, winners[0])).map(each => each.id)
-  prove every each in candidates {
-    if each.is_running() and not candidates.any(rival => weighing.outweighs(rival, each)) {
-      elected.has(each.id) or younger.has(each.id)
-    }
-  } by {
-    prove candidates.has(winners[0])
-    prove weighing.lost_by_age(each, winners[0])
-  }
-
-  prove every id in younger { candidates.any(each => each.id == id) }
+  younger = candidates.filter(each => contest.is_late(each)).map(each => each.id)
   @list_latecomers(younger)
 }
 
@@ -416,18 +416,9 @@ fn Succession.appoint(
   awaited = alongside.filter(id => not ids.has(id)) + ids
   @begin(Stage { role: :program(reason), began: now, awaited })
   @answerable += ids
-  if reason is :pid_file or are_named { @identified.extend(ids) }
+  hinted = winners.filter(each => reason is :pid_file or each.signs.is_named)
+  @identified.extend(hinted.map(each => each.id))
 
   // The launcher may be picked after it has ended, and then it too may have a successor.
   @spent.retain(id => not ids.has(id))
-}
-
-// Age decides who goes first, but is too weak a reason to stop waiting for the younger.
-fn may_follow(other: Member, winner: Member) -> Bool {
-  may_have_started(winner, other) or weighing.lost_by_age(other, winner)
-}
-
-// A winner that has already gone may have been one more launcher.
-fn may_have_started(winner: Member, other: Member) -> Bool {
-  winner.has_stepped_aside() and winner.id < other.id
 }

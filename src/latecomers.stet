@@ -82,13 +82,17 @@ fn Succession.list_early_successors(edit self) {
 fn Succession.early_successors(self) -> List<Id> {
   claim every id in result { not @on_record.has(id) }
 
-  gone = @latecomers.filter(id => {
-    @roster.get(id).has_stepped_aside() and not @stage.awaited.has(id) and not @spent.has(id)
-  })
-
+  gone = @gone_before_their_turn()
   @unweighed_orphans().filter(id => {
     not @roster.get(id).signs.is_helper
       and gone.any(worker => @roster.was_left_by(id, worker, margin: @rules.settle))
+  })
+}
+
+// The latecomers that may have handed over without ever being awaited.
+fn Succession.gone_before_their_turn(self) -> List<Id> {
+  @latecomers.filter(id => {
+    @roster.get(id).has_stepped_aside() and not @stage.awaited.has(id) and not @spent.has(id)
   })
 }
 

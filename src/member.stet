@@ -12,6 +12,8 @@ pub data Member {
   depth: Size = 0,
   // The last parent that it was seen to have in the launch.
   parent: Id? = none,
+  // Once it's an orphan, the last topmost ancestor that it was seen beneath.
+  former_elder: Id? = none,
   // The number of its process group.
   group: Int = 0,
   signs: Signs = Signs {},

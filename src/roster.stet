@@ -83,6 +83,55 @@ pub fn Roster.was_left_by(self, id: Id, parent: Id, margin: Duration) -> Bool {
   }
 }
 
+// Its last parent, or the elder above that if the parent has been forgotten.
+pub fn Roster.forebear(self, id: Id) -> Id? {
+  process = @get(id)
+  if process.parent is some(parent) and @members.has(parent) { return parent }
+  if process.former_elder is some(elder) and @members.has(elder) { elder } else { none }
+}
+
+// All that these were seen to descend from, including those that have since ended.
+pub fn Roster.ancestors(self, ids: [Id]) -> Set<Id> {
+  var found = Set<Id>()
+  for id in ids {
+    var last = id
+    while @forebear(last) is some(next) and found.add(next) { last = next }
+  }
+
+  found
+}
+
+// The last that's reached by going up from a process, without getting to any of `landmarks`.
+pub fn Roster.topmost_below(self, landmarks: Set<Id>, id: Id) -> Id {
+  var last = id, passed = Set.of([id])
+  while @forebear(last) is some(next) and not landmarks.has(next) and passed.add(next) {
+    last = next
+  }
+
+  last
+}
+
+// Those that could have left an orphan while they ran, since a process beneath them has ended.
+pub fn Roster.bereaved(self) -> Set<Id> {
+  ended = @ids_where(each => not each.is_running())
+  reapers = @ids_where(each => each.may_have_reaped)
+  reapers.union(@ancestors(ended.keys() + reapers.keys()))
+}
+
+// Those of `suspects` that an orphan could have come from, if nobody saw which did.
+pub fn Roster.possible_sources(
+  self,
+  id: Id,
+  suspects: [Id],
+  bereaved: Set<Id>,
+  margin: Duration,
+) -> List<Id> {
+  // Anyone can ask another server to start a process.
+  if @get(id).evidence is not :descent { return suspects }
+  latest_ending = @first_seen[id] + margin
+  suspects.filter(each => bereaved.has(each) or @ended_before(each, latest_ending))
+}
+
 // Which of `earlier` a process came from. If it wasn't seen to descend from one, that's taken to be
 // the one that ended nearest to when it turned up.
 pub fn Roster.origin(self, id: Id, earlier: [Id]) -> Id? {
@@ -205,6 +254,7 @@ pub spec fn is_last_sighting(present: [Member], at: Int) -> Bool {
 // Nor does another parent's zombie come back to life by being adopted.
 fn merge(earlier: Member, sighting: Member) -> Member {
   var merged = Member { ..sighting, parent: sighting.parent else earlier.parent }
+  merged.former_elder = if earlier.depth > 0 { earlier.elder } else { earlier.former_elder }
   if sighting.is_running() and not sighting.is_exiting { return merged }
   merged.ending = sighting.ending else earlier.ending
   if sighting.name == earlier.name { merged.signs = earlier.signs }

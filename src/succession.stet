@@ -1,6 +1,6 @@
 // Decides who is awaited, from the launcher to the last of its successors. It's given one look at
 // the launch after another, and never touches the system itself.
-part election, forwarding, go_betweens, latecomers, succession_terms, time_limit
+part election, forwarding, go_betweens, latecomers, lines, succession_terms, time_limit
 
 import unix { SignalKind }
 import ./ending { Ending, Outcome }
@@ -10,7 +10,7 @@ import ./pid_file { PidFile, Reading }
 import ./process { Id }
 import ./relay { Delivery, Forwarded, Relay }
 import ./roster { Roster }
-import ./weighing { Reason }
+import ./weighing { Contest, Reason }
 
 pub data Rules {
   // How long a successor has to appear, and to show its signs, after an awaited process ends.
@@ -89,6 +89,8 @@ pub type Succession {
   unnamed_rivals: Set<Id> = Set(),
   // Those that come from a failed program. Having the expected name doesn't make them latecomers.
   debris: Set<Id> = Set(),
+  // For each successor, the line that it was picked from.
+  lines: Map<Id, Id> = Map(),
   // Who the pid files named when they were last obeyed.
   followed_holders: List<Id> = [],
   // Who was awaited, or handing over, when signals were last sent.

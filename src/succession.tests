@@ -215,6 +215,51 @@ test "when two of a tie hand over together, one's successor doesn't push out the
   expect story.see([ended(top(5), :exited(5))]) == :exited(5)
 }
 
+test "nor does it by having the expected name, then or later, if hints picked the tie" {
+  var story = Story.new(with_name)
+  story.expect_awaited([ended(launcher), top(2, named), top(3, named)], [2, 3])
+  successors = [top(4, each(named, Signs {})), top(5)]
+  story.expect_awaited([ended(top(2)), ended(top(3))] + successors, [4, 5])
+  story.expect_awaited([top(4, named), top(5)], [4, 5])
+  expect story.see([ended(top(4)), ended(top(5), :exited(5))]) == :exited(5)
+}
+
+test "unseen orphans are weighed together if the other in the tie can't have left them" {
+  may_have_reaped = each(true, false)
+  other = Member { ..top(3), may_have_reaped }
+  var story = Story.new()
+  story.expect_awaited([ended(launcher), top(2), other], [2, 3])
+  awaited: List<Int> = if may_have_reaped { [3, 4, 5] } else { [3, 4] }
+  story.expect_awaited([ended(top(2)), other, top(4, listening), top(5)], awaited)
+}
+
+test "an orphan that could have come from either is weighed against its own descendants" {
+  var story = Story.new()
+  story.expect_awaited([ended(launcher), top(2), top(3)], [2, 3])
+  orphans = [top(4), top(5), below(top(5), 6), below(top(5), 7)]
+  expect story.glimpse([ended(top(2)), ended(top(3))] + orphans) is none
+  story.expect_awaited([top(4), ended(top(5)), top(6, listening), top(7)], [4, 6])
+  expect story.see([ended(top(4)), ended(top(6)), top(7)]) == :exited(0)
+}
+
+test "neither a latecomer nor its successor pushes out the older one's successor" {
+  late = top(3, listening, start_ticks: 900)
+  worker = each(late, top(5, listening, start_ticks: 900))
+  var story = Story.new()
+  story.expect_awaited([ended(launcher), top(2, listening), late], [2])
+  if worker != late { story.expect_awaited([top(2), ended(late), worker], [2]) }
+  story.expect_awaited([ended(top(2)), top(4), worker], [4, worker.id.pid])
+}
+
+test "a beaten rival's orphan can lose to the successor, but can't push it out" {
+  is_listening = each(true, false)
+  var story = Story.new()
+  story.expect_awaited([ended(launcher), top(2, listening), top(3), below(top(3), 4)], [2])
+  orphans = [top(4, Signs { is_listening }), top(5, Signs { holds_lock: true })]
+  awaited: List<Int> = if is_listening { [4, 5] } else { [5] }
+  story.expect_awaited([ended(top(2)), ended(top(3))] + orphans, awaited)
+}
+
 test "a crashed program's workers aren't its successors" {
   var story = Story.new()
   story.expect_awaited([ended(launcher), top(2), below(top(2), 3)], [2])

@@ -1,6 +1,7 @@
 // Picks the likeliest real program from several candidates.
 import unix { SignalKind }
 import ./member { Member }
+import ./process { Id }
 
 // Processes that start within two seconds are as old as each other. A launcher starts
 // several in a row, and their order then says nothing about which one matters.
@@ -133,10 +134,52 @@ pub fn lost_by_age(loser: Member, leader: Member) -> Bool {
 
 // Whether a candidate that lost had failed, and would have tied with a leader but for open files. A
 // dead process has none to show. One that SIGTERM killed is taken to have been stopped on purpose.
-pub fn crashed_unweighed(loser: Member, leader: Member) -> Bool {
+fn crashed_unweighed(loser: Member, leader: Member) -> Bool {
   loser.has_failed()
     and loser.ending != :killed(SignalKind.term.number)
     and loser.signs.is_named == leader.signs.is_named
     and loser.signs.is_helper == leader.signs.is_helper
     and loser.depth <= leader.depth
+}
+
+// A winner that has already gone may have been one more launcher.
+pub fn may_have_started(winner: Member, other: Member) -> Bool {
+  winner.has_stepped_aside() and winner.id < other.id
+}
+
+// A choice among candidates. One that's in a line is only weighed against the others in that line,
+// and one that's in none is weighed against everyone.
+pub type Contest { lines: Map<Id, Id>, leaders_by_line: Map<Id?, List<Member>> }
+
+pub fn Contest.new(candidates: [Member], take lines: Map<Id, Id>) -> Contest {
+  var by_line = candidates.group_by(each => copy lines.get(each.id))
+  by_line[none] = candidates
+  for _, edit rivals in by_line { rivals = leaders(rivals) }
+  Contest { lines, leaders_by_line: by_line }
+}
+
+// The leaders of those that it's weighed against.
+fn Contest.leaders_for(self, process: Member) -> [Member] {
+  @leaders_by_line[@lines.get(process.id)]
+}
+
+fn Contest.is_leader(self, candidate: Member) -> Bool { @leaders_for(candidate).has(candidate) }
+
+pub fn Contest.picks(self, candidate: Member) -> Bool {
+  @is_leader(candidate) or crashed_unweighed(candidate, @leaders_for(candidate)[0])
+}
+
+pub fn Contest.is_late(self, candidate: Member) -> Bool {
+  not @is_leader(candidate) and lost_by_age(candidate, @leaders_for(candidate)[0])
+}
+
+// Whether it may yet succeed a leader. Age decides who goes first, but is too weak a reason to stop
+// waiting for the younger.
+pub fn Contest.may_follow(self, process: Member) -> Bool {
+  @leaders_for(process)
+    .any(leader => may_have_started(leader, process) or lost_by_age(process, leader))
+}
+
+pub fn Contest.reason(self, candidates: [Member]) -> Reason {
+  reason(@leaders_by_line[none][0], candidates.filter(each => not @is_leader(each)))
 }

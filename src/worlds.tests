@@ -27,7 +27,9 @@ pub fn World.exit(edit self, process: Member, is_clean: Bool) {
 }
 
 pub fn World.end(edit self, process: Member, how: Ending) {
-  if not @parents.has(process.id) { @collected.push(ended(process, how)) }
+  may_have_reaped = @running.any(each => each.id == process.id and each.may_have_reaped)
+  zombie = ended(Member { ..process, may_have_reaped }, how)
+  if not @parents.has(process.id) { @collected.push(zombie) }
   for edit each in @running {
     if @parents.get(process.id) == each.id { each.may_have_reaped = true }
   }

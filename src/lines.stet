@@ -1,0 +1,40 @@
+// Works out which program each possible successor comes from. Those from the same one are its line.
+part of succession
+
+// Gives a line the id of its program, or of the orphan that heads it if that could have come from
+// several. A latecomer is in no line, and nor is an orphan that was seen to come from a beaten
+// rival.
+fn Succession.lines_of(self, candidates: [Member]) -> Map<Id, Id> {
+  var lines = Map<Id, Id>()
+  if @stage.role is :launcher { return lines }
+
+  awaited = @stage.awaited.filter(id => not @spent.has(id))
+  workers = Set.of(awaited + @latecomers)
+  gone_early = @gone_before_their_turn()
+  bereaved = @roster.bereaved()
+
+  // Coming from a supervisor or the launcher doesn't say which program an orphan follows.
+  above = @roster.ancestors(awaited).union(Set.of([@launcher]))
+  landmarks = workers.union(above).union(@passed_over)
+  for each in candidates {
+    if workers.has(each.id) { continue }
+    head = @roster.topmost_below(landmarks, each.id)
+    if @roster.forebear(head) is some(source) {
+      if workers.has(source) { lines[each.id] = source }
+      if workers.has(source) or not above.has(source) { continue }
+    }
+
+    likely = @roster.possible_sources(head, awaited, bereaved, margin: @rules.settle)
+      + gone_early.filter(worker => @roster.was_left_by(head, worker, margin: @rules.settle))
+    sources = if likely.is_empty() { awaited } else { likely }
+    lines[each.id] = if sources is [only] { only } else { head }
+  }
+
+  lines
+}
+
+// The successors of several programs answer for work that a hint has picked. If a name overturned
+// them, one could push out another.
+fn Succession.continues_a_hinted_tie(self) -> Bool {
+  not @identified.is_empty() and Set.of(@answerable.filter_map(id => @lines.get(id))).size > 1
+}
