@@ -19,6 +19,7 @@ type Story {
 const no_hints = Rules { settle: 500ms }
 const with_name = Rules { settle: 500ms, expects_name: true }
 const with_pid_file = Rules { settle: 500ms, pid_file_names: ["pid"] }
+const with_both_hints = Rules { ..with_pid_file, expects_name: true }
 
 fn Story.new(rules: Rules = no_hints) -> Story {
   Story { line: Succession.new(rules, launcher.id) }
@@ -371,8 +372,7 @@ test "nor one whose name couldn't be read as it exited" {
 
 test "a new orphan with the expected name is a latecomer, unless a pid file names the program" {
   has_pid_file = each(false, true)
-  var story =
-    Story.new(if has_pid_file { Rules { ..with_pid_file, expects_name: true } } else { with_name })
+  var story = Story.new(if has_pid_file { with_both_hints } else { with_name })
   story.write_pid_file(3)
   story.expect_awaited([ended(launcher), top(2), below(top(2), 3, named)], [3])
   story.expect_awaited([ended(top(2)), top(3, named), top(4, named)], [3])
@@ -392,8 +392,7 @@ test "nor is a worker that's orphaned one look before its master's failure is co
 
 test "a beaten rival that takes the name is a latecomer, unless a pid file names the program" {
   has_pid_file = each(false, true)
-  var story =
-    Story.new(if has_pid_file { Rules { ..with_pid_file, expects_name: true } } else { with_name })
+  var story = Story.new(if has_pid_file { with_both_hints } else { with_name })
   story.write_pid_file(2)
   story.expect_awaited([ended(launcher), top(2, named), top(3)], [2])
   renamed = Member { ..top(3, named), name: "job" }
@@ -572,6 +571,22 @@ test "a pid file outweighs every other sign" {
   story.write_pid_file(3)
   story.expect_awaited([ended(launcher), top(2, named), top(3), top(4)], [3])
   expect story.see([top(2, named), ended(top(3)), top(4)]) == :exited(0)
+}
+
+test "a rival that had the name when it lost doesn't hide the program's unknown ending" {
+  var story = Story.new(with_both_hints)
+  story.write_pid_file(4)
+  story.expect_awaited([ended(launcher), top(2), top(3, named), below(top(2), 4, named)], [4])
+  story.expect_awaited([top(2), top(3, named)], [2])
+  expect story.see([ended(top(2)), top(3, named)]) == :unknown
+}
+
+test "nor does it displace the program's successor" {
+  var story = Story.new(with_both_hints)
+  story.write_pid_file(2)
+  story.expect_awaited([ended(launcher), top(2), top(3, named)], [2])
+  story.expect_awaited([ended(top(2)), top(3, named), top(4)], [4])
+  expect story.see([top(3, named), ended(top(4), :exited(5))]) == :exited(5)
 }
 
 test "a rewritten pid file is a handover, which may be taken back" {

@@ -86,5 +86,26 @@ class PidFiles(Scene):
         self.expect_exit(UNKNOWN)
         self.expect_log(f"left running: job[{self.pid('b')}]")
 
+    def test_a_beaten_rival_with_the_name_does_not_hide_an_unknown_ending(self):
+        self.program("other")
+        self.launch("(./job main 5; ./other gate 0) & ./job rival 0 &",
+                    "-p", "main.up", "-n", "job")
+        self.expect_awaited("main")
+        self.release("main")
+        self.expect_log("may start the program again")
+        self.release("gate")
+        self.expect_exit(UNKNOWN)
+
+    def test_nor_does_it_displace_a_successor(self):
+        self.program("other")
+        self.launch("(./other gate 0; ./other next 5 &) & echo $! > pid; ./job rival 0 &",
+                    "-p", "pid", "-n", "job")
+        self.expect_log("named in a pid file")
+        self.release("gate")
+        self.expect_awaited("next")
+        self.expect_still_waiting()
+        self.release("next")
+        self.expect_exit(5)
+
 
 unittest.main(failfast=True)
