@@ -2042,3 +2042,61 @@ test "each program in a tie keeps its own best successors, whatever the others l
   for each in successors { drill.world.exit(each, is_clean: each.id != failed) }
   expect drill.outcome() == :exited(u8(failed.pid))
 }
+
+type Defeat = by_pid_file | by_late_pid_file | by_socket
+type Place = at_top | beneath_shell | beneath_supervisor | beneath_worker
+type Sequel = nothing | successor | cancel
+
+data Rivalry {
+  defeat: Defeat,
+  place: Place,
+  is_orphaned: Bool,
+  is_supervised: Bool,
+  sequel: Sequel,
+  is_clean: Bool,
+}
+
+// Who is awaited at each look after the rival's defeat, and how the work ends.
+fn play(rivalry: Rivalry, is_rival_named: Bool) -> (List<List<Id>>, Ending) {
+  var drill = Drill {
+    story: Story.new(if rivalry.defeat is :by_socket { with_name } else { with_both_hints }),
+  }
+
+  supervisor = if rivalry.is_supervised { drill.start(launcher) } else { launcher }
+  program = drill.start(supervisor, Signs { ..named, is_listening: rivalry.defeat is :by_socket })
+  shell = drill.start(if rivalry.place is :beneath_worker { program } else { launcher })
+  parent = match rivalry.place {
+    :at_top => launcher
+    :beneath_supervisor => supervisor
+    :beneath_shell | :beneath_worker => shell
+  }
+
+  _ = drill.start(parent, Signs { is_named: is_rival_named })
+  drill.world.exit(launcher, is_clean: true)
+  if rivalry.defeat is :by_late_pid_file { drill.expect_waiting(10) }
+  drill.story.write_pid_file(program.id.pid)
+  drill.expect_waiting(10)
+
+  var awaited = List<List<Id>>()
+  for turn in 0..100 {
+    if turn == 0 and rivalry.is_orphaned and rivalry.place is :beneath_shell {
+      drill.world.exit(shell, is_clean: true)
+    }
+
+    if turn == 9 and rivalry.sequel is :cancel { drill.story.line.receive(:term) }
+    if turn == 9 and rivalry.sequel is :successor { _ = drill.start(program, listening) }
+    if turn == 10 { drill.world.exit(program, rivalry.is_clean) }
+    if turn == 30 {
+      for each in copy drill.world.running { drill.world.exit(each, is_clean: false) }
+    }
+
+    if drill.turn() is some(outcome) { return (awaited, outcome) }
+    awaited.push(drill.story.line.incumbents())
+  }
+
+  panic("it's still waiting, though every process has ended")
+}
+
+test "once a rival has lost, the name that it had changes nothing" (rivalry: Rivalry) {
+  expect play(rivalry, is_rival_named: true) == play(rivalry, is_rival_named: false)
+}
