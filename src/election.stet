@@ -80,6 +80,7 @@ fn Succession.follow_holders(edit self, now: Duration) {
   undecided =
     @roster.ids_where(other => winners.any(winner => weighing.may_have_started(winner, other)))
   @appoint(now, winners, :pid_file, successors, undecided)
+  @note_named_losers(@roster.running(), undecided)
   prove not holders.is_empty()
   prove @stage.awaited.has(holders[0]) and not @spent.has(holders[0])
 }
@@ -90,7 +91,7 @@ fn Succession.has_a_holder_handed_over(self) -> Bool {
 
 fn Succession.may_take_over(self, process: Member) -> Bool {
   is_supervisor = @stage.role is :supervisor and @stage.awaited.has(process.id)
-  not is_supervisor and not @is_unwanted_restart(process)
+  not is_supervisor and not @is_unwanted_restart(process) and not @has_spent_its_name(process.id)
 }
 
 // If each restart were followed, a request to stop would never reach the supervisor behind them.
@@ -373,6 +374,7 @@ fn Succession.elect(
 
   younger = candidates.filter(each => contest.is_late(each)).map(each => each.id)
   @list_latecomers(younger)
+  @note_named_losers(candidates, undecided)
 }
 
 // The others at the top of the tree are passed over, except for latecomers and the `undecided`.

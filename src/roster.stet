@@ -101,6 +101,20 @@ pub fn Roster.ancestors(self, ids: [Id]) -> Set<Id> {
   found
 }
 
+// Those that were seen to descend from any of these, and that pass the test, as all between do.
+pub fn Roster.descendants(self, take ids: List<Id>, passes: fn(Member) -> Bool) -> Set<Id> {
+  var found = Set<Id>()
+  if ids.is_empty() { return found }
+  children = @ids_where(passes).keys().group_by(id => @forebear(id))
+  while ids.pop() is some(parent) {
+    for child in children.get(parent) else [] {
+      if found.add(child) { ids.push(child) }
+    }
+  }
+
+  found
+}
+
 // The last that's reached by going up from a process, without getting to any of `landmarks`.
 pub fn Roster.topmost_below(self, landmarks: Set<Id>, id: Id) -> Id {
   var last = id, passed = Set.of([id])
@@ -259,6 +273,11 @@ fn merge(earlier: Member, sighting: Member) -> Member {
   merged.ending = sighting.ending else earlier.ending
   if sighting.name == earlier.name { merged.signs = earlier.signs }
   merged
+}
+
+// This lasts until the next update.
+pub fn Roster.ignore_names(edit self, ids: Set<Id>) {
+  for id in ids { @members[id].signs.is_named = false }
 }
 
 pub fn Roster.forget(edit self, id: Id) {

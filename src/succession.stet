@@ -1,6 +1,6 @@
 // Decides who is awaited, from the launcher to the last of its successors. It's given one look at
 // the launch after another, and never touches the system itself.
-part election, forwarding, go_betweens, latecomers, lines, succession_terms, time_limit
+part election, forwarding, go_betweens, latecomers, lines, losers, succession_terms, time_limit
 
 import unix { SignalKind }
 import ./ending { Ending, Outcome }
@@ -87,6 +87,11 @@ pub type Succession {
   passed_over: Set<Id> = Set(),
   // Those of them that lacked the expected name when they lost. Taking it makes them latecomers.
   unnamed_rivals: Set<Id> = Set(),
+  // Those that had it when they lost by more than age, wherever they were in the tree. It doesn't
+  // let them take over.
+  named_losers: Set<Id> = Set(),
+  // Those of them that didn't come from a program. They're treated as if they lacked it.
+  nameless: Set<Id> = Set(),
   // Those that come from a failed program. Having the expected name doesn't make them latecomers.
   debris: Set<Id> = Set(),
   // For each successor, the line that it was picked from.
@@ -271,6 +276,7 @@ fn Succession.take_in(edit self, survey: Survey) {
   }
 
   @roster.update(survey.now, survey.members)
+  @roster.ignore_names(@nameless)
   kin = @roster.members.keys()
   for at, reading in survey.readings {
     invariant every file in @pid_files {
@@ -546,6 +552,8 @@ fn Succession.forget_ended_before(edit self, time: Duration) {
     @roster.forget(each.id)
     @passed_over.swap_remove(each.id)
     @unnamed_rivals.swap_remove(each.id)
+    @named_losers.swap_remove(each.id)
+    @nameless.swap_remove(each.id)
     @debris.swap_remove(each.id)
   }
 

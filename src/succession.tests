@@ -589,6 +589,43 @@ test "nor does it displace the program's successor" {
   expect story.see([top(3, named), ended(top(4), :exited(5))]) == :exited(5)
 }
 
+test "nor does a worker that it starts later, unlike a rival that only takes the name then" {
+  had_name = each(true, false)
+  var story = Story.new(with_both_hints)
+  story.write_pid_file(2)
+  rival = top(3, Signs { is_named: had_name })
+  story.expect_awaited([ended(launcher), top(2), rival], [2])
+  story.expect_awaited([ended(top(2)), rival, top(4)], [4])
+  story.expect_awaited(
+    [top(3, named), top(4), below(rival, 5, named)],
+    [if had_name { 4 } else { 3 }],
+  )
+}
+
+test "one beneath an older rival has lost, even if the pid file's holder had already gone" {
+  var story = Story.new(with_both_hints)
+  story.write_pid_file(3)
+  story.expect_awaited(
+    [ended(launcher), top(2), ended(top(3)), below(top(2), 4, named), top(5)],
+    [5],
+  )
+}
+
+test "a restart is followed by its name, though its supervisor lost with that name" {
+  supervisor = top(2, named)
+  var story = Story.new(with_both_hints)
+  story.write_pid_file(3)
+  story.expect_awaited([ended(launcher), supervisor, below(supervisor, 3, named)], [3])
+  story.expect_awaited([supervisor, below(supervisor, 4, named)], [4])
+}
+
+test "the name still picks a successor among the children of a pid file's holder" {
+  var story = Story.new(with_both_hints)
+  story.write_pid_file(2)
+  story.expect_awaited([ended(launcher), top(2), below(top(2), 3, named), below(top(2), 4)], [2])
+  story.expect_awaited([ended(top(2)), top(3, named), top(4, listening)], [3])
+}
+
 test "a rewritten pid file is a handover, which may be taken back" {
   var story = Story.new(with_pid_file)
   story.write_pid_file(2)

@@ -142,9 +142,10 @@ fn crashed_unweighed(loser: Member, leader: Member) -> Bool {
     and loser.depth <= leader.depth
 }
 
-// A winner that has already gone may have been one more launcher.
+// A winner that has already gone may have been one more launcher, though not of a process beneath
+// an older rival.
 pub fn may_have_started(winner: Member, other: Member) -> Bool {
-  winner.has_stepped_aside() and winner.id < other.id
+  winner.has_stepped_aside() and winner.id < other.id and winner.elder <= other.elder
 }
 
 // A choice among candidates. One that's in a line is only weighed against the others in that line,
