@@ -626,6 +626,14 @@ test "the name still picks a successor among the children of a pid file's holder
   story.expect_awaited([ended(top(2)), top(3, named), top(4, listening)], [3])
 }
 
+test "what a rival leaves after losing to a pid file has lost too" {
+  var story = Story.new(with_pid_file)
+  story.write_pid_file(2)
+  story.expect_awaited([ended(launcher), top(2), top(3)], [2])
+  story.expect_awaited([top(2), ended(top(3)), top(4)], [2])
+  expect story.see([ended(top(2)), top(4)]) == :exited(0)
+}
+
 test "a rewritten pid file is a handover, which may be taken back" {
   var story = Story.new(with_pid_file)
   story.write_pid_file(2)

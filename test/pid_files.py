@@ -107,5 +107,17 @@ class PidFiles(Scene):
         self.release("next")
         self.expect_exit(5)
 
+    def test_what_a_beaten_rival_leaves_has_lost_too(self):
+        self.launch("./job main 0 & (./job seen 8 & ./job gate 0; ./job stray 9 &) &",
+                    "-p", "main.up")
+        self.expect_awaited("main", "named in a pid file")
+        self.release("gate")
+        self.pid("stray")
+        self.expect_still_waiting()
+        self.release("main")
+        self.expect_exit(0)
+        for tag in ["seen", "stray"]:
+            self.expect_log(f"left running: job[{self.pid(tag)}]")
+
 
 unittest.main(failfast=True)
