@@ -2145,3 +2145,45 @@ fn play(rivalry: Rivalry, is_rival_named: Bool) -> (List<List<Id>>, Ending) {
 test "once a rival has lost, the name that it had changes nothing" (rivalry: Rivalry) {
   expect play(rivalry, is_rival_named: true) == play(rivalry, is_rival_named: false)
 }
+
+// The rival hands over along `links`, and a hint may then point to the last of them.
+test "nothing that comes from a rival follows a pid file's program, unless a hint points to it" (
+  links: [Link; 3],
+  hint: Hint,
+  is_clean: Bool,
+  own_handover: Link?,
+) {
+  var drill = Drill { story: Story.new(with_both_hints) }
+  var program = drill.start(launcher), stray = drill.start(launcher, listening)
+  drill.world.exit(launcher, is_clean: true)
+  drill.story.write_pid_file(program.id.pid)
+  drill.expect_waiting(10)
+  for link in links {
+    drill.expect_waiting(3 * link.lifetime)
+    next = drill.start(stray, listening)
+    if link.is_seen_forking { drill.expect_waiting(1) }
+    drill.world.exit(stray, is_clean)
+    stray = next
+  }
+
+  if hint is :late_name | :late_pid_file { drill.expect_waiting(10) }
+  if hint is :name | :late_name { drill.give_name(stray) }
+  if hint is :pid_file | :late_pid_file { drill.story.write_pid_file(stray.id.pid) }
+  drill.expect_waiting(1)
+  if hint is not :no_hint {
+    drill.world.exit(program, is_clean: true)
+    drill.expect_waiting(10)
+    program = stray
+  }
+
+  // The program's own successor is followed, even if it turns up just as the rival ends.
+  if own_handover is some(link) {
+    drill.expect_waiting(link.lifetime)
+    program = drill.hand_over(program, link.is_seen_forking)
+    drill.expect_waiting(10)
+  }
+
+  expect drill.story.line.incumbents() == [program.id]
+  drill.world.exit(program, is_clean: true)
+  expect drill.outcome() == :exited(0)
+}
