@@ -85,7 +85,7 @@ Each process gets the signal once, however many awaited processes share its grou
 
 **Handovers.** When the program ends without a failure, what it leaves behind is weighed in the same way. A successor is weighed only against others from the same program, and an orphan that could have come from several only against its own descendants. A rewritten pid file is a handover too.
 
-**Beaten rivals.** A name that a rival already had when it lost by more than age gives it no second chance.
+**Beaten rivals.** A name that a rival already had when it lost by more than age gives it no second chance. What a rival beside the program leaves after losing to a pid file has lost too, unless a hint points to it. That includes an orphan whose parent nobody saw, if it turns up within the settling time of that rival's ending, while the program still runs.
 
 **Pid files.** If one of them never names a process of the launch, because it's missing, empty, stale or refused, a success becomes unknown. A failure stands, and the wait gets no longer. The reason names the file, as does `pid_files` in the JSON report's `result`.
 
@@ -106,6 +106,7 @@ NOTES.md has the finer rules.
 - An orphan that was never a candidate doesn't count, unless it's a late worker or follows one. So `(sleep 1; setsid -f ./job; sleep 2; true) &` gives 0 even if the job crashes at once.
 - Counting an early crash is a guess. A side job that fails before the choice fails the launch, as does one that's stopped by another signal than SIGTERM, or that catches SIGTERM and exits with an error. A server doesn't count if SIGTERM killed it, if only its parent saw it fail, or if it was still starting up when it lost.
 - Which program an orphan comes from is a guess, if nobody saw its parent. It could be any in the tie that had ended by a settling time after it turned up, or beneath which some process has ended. So in a tie, a side process that would have lost to its own program's successor may be awaited too, and its ending counts.
+- That such an orphan comes from a pid file's beaten rival is a guess too. If the program detaches its own successor within the settling time of a loser's ending, and runs on past both, that successor isn't followed without a hint. A rival's unseen orphan can still be taken for the successor if it turns up at another time, or during a handover.
 - SIGHUP isn't forwarded if waitreal runs under nohup.
 - A bare client of another server, such as `docker run -d`, is taken for the program unless a hint is given, since its work carries neither the marker nor the pipe.
 - Work that overruns its limit and ends while waitreal alone is suspended hasn't timed out, since Linux doesn't say when a process ended.

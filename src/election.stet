@@ -81,6 +81,7 @@ fn Succession.follow_holders(edit self, now: Duration) {
     @roster.ids_where(other => winners.any(winner => weighing.may_have_started(winner, other)))
   @appoint(now, winners, :pid_file, successors, undecided)
   @note_named_losers(@roster.running(), undecided)
+  @cast_out_rivals(now, undecided)
   prove not holders.is_empty()
   prove @stage.awaited.has(holders[0]) and not @spent.has(holders[0])
 }
@@ -303,10 +304,11 @@ fn Succession.may_inherit(self, process: Member, was_stopped: Bool) -> Bool {
     process.depth == 0
   }
 
+  needs_hint = process.signs.is_helper or was_stopped or @outcasts.has(process.id)
   is_in_line
     and process.id != @launcher
     and not @passed_over.has(process.id)
-    and (process.signs.is_named or not (process.signs.is_helper or was_stopped))
+    and (process.signs.is_named or not needs_hint)
 }
 
 fn Succession.is_due_a_turn(self, process: Member, was_stopped: Bool) -> Bool {

@@ -115,6 +115,10 @@ pub fn Roster.descendants(self, take ids: List<Id>, passes: fn(Member) -> Bool) 
   found
 }
 
+pub fn Roster.with_descendants(self, ids: [Id]) -> Set<Id> {
+  Set.of(ids).union(@descendants(ids, _ => true))
+}
+
 // The last that's reached by going up from a process, without getting to any of `landmarks`.
 pub fn Roster.topmost_below(self, landmarks: Set<Id>, id: Id) -> Id {
   var last = id, passed = Set.of([id])

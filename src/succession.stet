@@ -92,6 +92,10 @@ pub type Succession {
   named_losers: Set<Id> = Set(),
   // Those of them that didn't come from a program. They're treated as if they lacked it.
   nameless: Set<Id> = Set(),
+  // The rivals beside the program that lost to a pid file, all that come from them, and when they
+  // lost. Only a hint makes one a successor.
+  outcasts: Set<Id> = Set(),
+  cast_out_at: Duration = 0s,
   // Those that come from a failed program. Having the expected name doesn't make them latecomers.
   debris: Set<Id> = Set(),
   // For each successor, the line that it was picked from.
@@ -342,6 +346,7 @@ fn Succession.react(edit self, now: Duration) {
   @list_named_orphans()
   @list_early_successors()
   @pass_over_debris()
+  @trace_outcasts()
   @reconsider(now)
 }
 
@@ -554,6 +559,7 @@ fn Succession.forget_ended_before(edit self, time: Duration) {
     @unnamed_rivals.swap_remove(each.id)
     @named_losers.swap_remove(each.id)
     @nameless.swap_remove(each.id)
+    @outcasts.swap_remove(each.id)
     @debris.swap_remove(each.id)
   }
 

@@ -634,6 +634,38 @@ test "what a rival leaves after losing to a pid file has lost too" {
   expect story.see([ended(top(2)), top(4)]) == :exited(0)
 }
 
+test "so has the unseen orphan of a rival beneath that one, but not of a later command" {
+  start_ticks = each(0, 900)
+  inner = Member { ..below(top(3), 4), id: top(4, start_ticks: start_ticks).id }
+  var story = Story.new(with_pid_file)
+  story.write_pid_file(2)
+  story.expect_awaited([ended(launcher), top(2), top(3), inner], [2])
+  story.expect_awaited([top(2), top(3), top(5)], [2])
+  expect (story.see([ended(top(2)), top(3), top(5)]) is none) == (start_ticks > 0)
+}
+
+test "an orphan may be the successor if it turns up long after that, or as the program exits" {
+  var story = Story.new(with_pid_file)
+  story.write_pid_file(2)
+  story.expect_awaited([ended(launcher), top(2), top(3)], [2])
+  if each(true, false) {
+    story.expect_awaited([top(2), ended(top(3))], [2])
+    story.expect_awaited([top(2), top(4)], [2])
+  } else {
+    expect story.glimpse([exiting(top(2)), ended(top(3)), top(4)]) is none
+  }
+
+  story.expect_awaited([ended(top(2)), top(4)], [4])
+}
+
+test "the program's own ancestor isn't a rival beside it" {
+  var story = Story.new(with_pid_file)
+  story.write_pid_file(3)
+  story.expect_awaited([ended(launcher), top(2), below(top(2), 3), below(top(2), 4)], [3])
+  story.expect_awaited([ended(top(2)), top(3), top(5)], [3])
+  story.expect_awaited([ended(top(3)), top(5)], [5])
+}
+
 test "a rewritten pid file is a handover, which may be taken back" {
   var story = Story.new(with_pid_file)
   story.write_pid_file(2)

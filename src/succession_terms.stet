@@ -130,7 +130,8 @@ spec fn Succession.is_in_line(self, process: Member) -> Bool {
   }
 
   is_new = not @on_record.has(id) or (@latecomers.has(id) and not @stage.awaited.has(id))
-  is_new and process.depth == 0 and not @passed_over.has(id)
+  has_lost = @passed_over.has(id) or (@outcasts.has(id) and not process.signs.is_named)
+  is_new and process.depth == 0 and not has_lost
 }
 
 // It's in line to follow that one. A program that was sent SIGTERM may have obeyed instead.
