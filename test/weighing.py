@@ -86,5 +86,19 @@ class Weighing(Scene):
         self.launch("(sleep 60 & echo $! > spinner); ./server real 0 & kill $(cat spinner)")
         self.expect_picked("listens on a socket")
 
+    def launch_with_tunnel(self, script):
+        self.program("server", SERVER)
+        self.program("tunnel", "#!/bin/sh\n./server link 0; true\n")
+        self.launch(script, "--helper", "tunnel")
+
+    def test_the_child_of_a_helper_is_not_the_program(self):
+        self.launch_with_tunnel("./tunnel & ./job real 0 &")
+        self.expect_picked("the others are helpers")
+
+    def test_not_even_if_no_job_was_started(self):
+        self.launch_with_tunnel("./tunnel & exit 1")
+        self.expect_exit(UNKNOWN)
+        self.expect_log(f"left running: server[{self.pid('link')}]")
+
 
 unittest.main(failfast=True)
