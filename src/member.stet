@@ -30,6 +30,8 @@ pub data Member {
 pub data Signs {
   is_named: Bool = false,
   is_helper: Bool = false,
+  // `--helper` names it. A helper that's only known, such as ssh-agent, may run the program itself.
+  is_users_helper: Bool = false,
   is_listening: Bool = false,
   holds_lock: Bool = false,
 }

@@ -34,9 +34,11 @@ pub data Names { expected: List<Text> = [], helpers: List<Text> = [] }
 // `command_line` has a zero byte after each argument, as /proc gives it.
 pub fn Names.signs(self, short_name: Str, command_line: [u8]) -> Signs {
   long_names = names_in(command_line)
+  is_users_helper = @helpers.any(name => goes_by(name, short_name, long_names))
   Signs {
     is_named: @expected.any(name => goes_by(name, short_name, long_names)),
-    is_helper: (known_helpers + @helpers).any(name => goes_by(name, short_name, long_names)),
+    is_helper: is_users_helper or known_helpers.any(name => goes_by(name, short_name, long_names)),
+    is_users_helper,
   }
 }
 

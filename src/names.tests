@@ -21,6 +21,7 @@ test "the user's helpers are added to the known ones" {
   names = Names { helpers: ["sidecar"] }
   expect names.signs(each("tee", "sidecar"), []).is_helper
   expect not names.signs("sleep", []).is_helper
+  expect names.signs("sidecar", []).is_users_helper and not names.signs("tee", []).is_users_helper
 }
 
 test "neither code nor an option's value is taken for the script" {

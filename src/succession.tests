@@ -8,6 +8,7 @@ import ./worlds { World, launcher }
 
 const named = Signs { is_named: true }
 const listening = Signs { is_listening: true }
+const users_helper = Signs { is_helper: true, is_users_helper: true }
 const hup_and_term = SignalSet { bits: 0x4001 }
 
 type Story {
@@ -2218,4 +2219,43 @@ test "nothing that comes from a rival follows a pid file's program, unless a hin
   expect drill.story.line.incumbents() == [program.id]
   drill.world.exit(program, is_clean: true)
   expect drill.outcome() == :exited(0)
+}
+
+// Its parent is one of those before it, of which the first is the helper.
+data Attendant { parent: Slot, is_listening: Bool, lifetime: Slot?, is_clean: Bool }
+
+test "nothing beneath one of the user's helpers is awaited, signalled or counted" (
+  attendants: [Attendant; 5],
+  has_job: Bool,
+  hands_over: Bool,
+  is_cancelled: Bool,
+) {
+  var drill = Drill { story: Story.new() }
+  var helpers: List<Member> = [drill.start(launcher, users_helper)]
+  for Attendant { parent, is_listening, .. } in attendants[1..] {
+    helpers.push(drill.start(helpers[parent % helpers.size], Signs { is_listening }))
+  }
+
+  var job = if has_job { drill.start(launcher) } else { launcher }
+  for turn in 0..20 {
+    drill.expect_waiting(1)
+    for at, each in attendants {
+      if each.lifetime.map(time => 4 * time) == turn {
+        drill.world.exit(helpers[at], each.is_clean)
+      }
+    }
+
+    if turn == 4 { drill.world.exit(launcher, is_clean: true) }
+    if turn == 8 and not has_job {
+      expect drill.outcome() == :unknown
+      return
+    }
+  }
+
+  if hands_over { job = drill.hand_over(job, is_seen_forking: false) }
+  if is_cancelled { drill.story.line.receive(:term) }
+  drill.expect_waiting(10)
+  drill.world.exit(job, is_clean: true)
+  expect drill.outcome() == :exited(0)
+  expect drill.sent == if is_cancelled { [Delivery { to: job.id, kind: :term }] } else { [] }
 }
