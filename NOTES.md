@@ -32,6 +32,7 @@ Picking the program:
 - A pid file or an expected name that turns up later overturns a guess or a tie. But once a hint has matched, a name doesn't overturn the successors of several programs. Open files only count when a choice is being made.
 - Linux's own name for a process stops at 15 bytes. A longer name matches on that much, unless the process's arguments spell out another.
 - Helpers alone aren't a program, unless the launcher is a helper itself or a hint points to one.
+- A process that was seen beneath a `--helper` stays a helper when it's orphaned, and so is what's seen beneath it. That stops at a process that a hint points to or whose ending counts, so that this can still hand over. The helpers that are known already pass nothing down, since some of them run the program.
 - A process that's older than the launch never belongs to it.
 - If the wrapper had children before the launch, an orphan that wasn't seen descending from the launcher needs the marker or the pipe, and a lone launcher needs a hint. Otherwise every adopted orphan belongs, which for process 1 is every orphan in its container.
 

@@ -22,7 +22,7 @@ They go before the launcher. The first three can be repeated.
 |-|-|
 | `-p`, `--pid-file FILE` | Where the launch writes the real program's process number |
 | `-n`, `--name NAME` | What the real program, or its script, is called |
-| `--helper NAME` | A program that only runs beside the real one. Some, such as tee and ssh-agent, are known already (src/names.stet) |
+| `--helper NAME` | A program that only runs beside the real one. Whatever is seen beneath it is a helper too, unless it's the launcher or a hint points to either. Some, such as tee and ssh-agent, are known already (src/names.stet) |
 | `--settle TIME` | How long a successor has to appear after an awaited process ends. The default is `500ms` |
 | `--timeout TIME` | Send SIGTERM if the work is still running this long after the launcher's start, and give 124 |
 | `--grace TIME` | Send SIGKILL to a process that's still running this long after waitreal sent it SIGTERM. The default is `10s` with `--timeout` or `--stop-leftovers`, and otherwise nothing is killed |
@@ -107,6 +107,7 @@ NOTES.md has the finer rules.
 - Counting an early crash is a guess. A side job that fails before the choice fails the launch, as does one that's stopped by another signal than SIGTERM, or that catches SIGTERM and exits with an error. A server doesn't count if SIGTERM killed it, if only its parent saw it fail, or if it was still starting up when it lost.
 - Which program an orphan comes from is a guess, if nobody saw its parent. It could be any in the tie that had ended by a settling time after it turned up, or beneath which some process has ended. So in a tie, a side process that would have lost to its own program's successor may be awaited too, and its ending counts.
 - That such an orphan comes from a pid file's beaten rival is a guess too. If the program detaches its own successor within the settling time of a loser's ending, and runs on past both, that successor isn't followed without a hint. A rival's unseen orphan can still be taken for the successor if it turns up at another time, or during a handover.
+- A child that a `--helper` detaches between two looks is never seen beneath it, so it needs a `--helper` of its own.
 - SIGHUP isn't forwarded if waitreal runs under nohup.
 - A bare client of another server, such as `docker run -d`, is taken for the program unless a hint is given, since its work carries neither the marker nor the pipe.
 - Work that overruns its limit and ends while waitreal alone is suspended hasn't timed out, since Linux doesn't say when a process ended.

@@ -1,6 +1,6 @@
 // The launch's processes over time, including some that have ended.
 import ./ending { Ending }
-import ./member { Member }
+import ./member { Member, Signs }
 import ./process { Id }
 
 pub type Roster {
@@ -279,9 +279,9 @@ fn merge(earlier: Member, sighting: Member) -> Member {
   merged
 }
 
-// This lasts until the next update.
-pub fn Roster.ignore_names(edit self, ids: Set<Id>) {
-  for id in ids { @members[id].signs.is_named = false }
+// For a running process, this lasts until the next update.
+pub fn Roster.amend_signs(edit self, ids: Set<Id>, amend: fn(Signs) -> Signs) {
+  for id in ids { @members[id].signs = amend(@members[id].signs) }
 }
 
 pub fn Roster.forget(edit self, id: Id) {

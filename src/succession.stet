@@ -1,11 +1,19 @@
 // Decides who is awaited, from the launcher to the last of its successors. It's given one look at
 // the launch after another, and never touches the system itself.
-part election, forwarding, go_betweens, latecomers, lines, losers, succession_terms, time_limit
+part election
+part forwarding
+part go_betweens
+part helpers
+part latecomers
+part lines
+part losers
+part succession_terms
+part time_limit
 
 import unix { SignalKind }
 import ./ending { Ending, Outcome }
 import ./groups { Groups }
-import ./member { Member }
+import ./member { Member, Signs }
 import ./pid_file { PidFile, Reading }
 import ./process { Id }
 import ./relay { Delivery, Forwarded, Relay }
@@ -98,6 +106,8 @@ pub type Succession {
   cast_out_at: Duration = 0s,
   // Those that come from a failed program. Having the expected name doesn't make them latecomers.
   debris: Set<Id> = Set(),
+  // Those that are helpers because they were seen beneath one.
+  attendants: Set<Id> = Set(),
   // For each successor, the line that it was picked from.
   lines: Map<Id, Id> = Map(),
   // Who the pid files named when they were last obeyed.
@@ -280,7 +290,7 @@ fn Succession.take_in(edit self, survey: Survey) {
   }
 
   @roster.update(survey.now, survey.members)
-  @roster.ignore_names(@nameless)
+  @roster.amend_signs(@nameless, signs => Signs { ..signs, is_named: false })
   kin = @roster.members.keys()
   for at, reading in survey.readings {
     invariant every file in @pid_files {
@@ -294,6 +304,9 @@ fn Succession.take_in(edit self, survey: Survey) {
 
     @pid_files[at].update(reading, survey.now, kin)
   }
+
+  @attendants = @traced_attendants()
+  @roster.amend_signs(@attendants, signs => Signs { ..signs, is_helper: true })
 }
 
 // Makes the changes that don't wait for a settling time.
@@ -561,6 +574,7 @@ fn Succession.forget_ended_before(edit self, time: Duration) {
     @nameless.swap_remove(each.id)
     @outcasts.swap_remove(each.id)
     @debris.swap_remove(each.id)
+    @attendants.swap_remove(each.id)
   }
 
   // Without this step, the claim about the launcher needs a long search.

@@ -1,5 +1,4 @@
 import system
-import ./member { Signs }
 import ./narrator { Narrator }
 import ./process { SignalSet }
 import ./report
@@ -713,6 +712,39 @@ test "nor does the success of a process with the wrong name" {
   story.expect_awaited([ended(launcher), top(2)], [2])
   expect story.see([ended(top(2))]) == :unknown
   expect story.line.doubt() == :name_not_found
+}
+
+test "a helper's child may be the program if that's the launcher, or only a known helper" {
+  is_launcher = each(true, false)
+  helper = if is_launcher { top(1, users_helper) } else { top(2, Signs { is_helper: true }) }
+  above: List<Member> = if is_launcher { [helper] } else { [launcher, helper] }
+  var story = Story.new()
+  story.expect_awaited(above + [below(helper, 3), top(4)], [1])
+  story.expect_awaited(above.map(each => ended(each)) + [top(3), top(4)], [3, 4])
+}
+
+test "a helper or its child can hand over once a hint points to it" {
+  (pid, is_named) = (each(2, 3), each(true, false))
+  helper = top(2, users_helper)
+  var tree: List<Member> = [helper, below(helper, 3), below(below(helper, 3), 4)]
+  var story = Story.new(if is_named { with_name } else { with_pid_file })
+  story.expect_awaited([ended(launcher), top(5)] + tree, [5])
+  story.write_pid_file(pid)
+  tree[pid - 2].signs.is_named = is_named
+  story.expect_awaited(tree, [pid])
+  if pid == 2 {
+    story.expect_awaited([ended(top(2)), top(3), below(top(3), 4)], [3])
+  }
+
+  story.expect_awaited([ended(top(2)), ended(top(3)), top(4)], [4])
+}
+
+test "so can a program whose parent only turns into a helper later" {
+  server = below(top(2), 3, listening)
+  var story = Story.new()
+  story.expect_awaited([ended(launcher), top(2), server], [3])
+  story.expect_awaited([top(2, users_helper), server, below(server, 4)], [3])
+  story.expect_awaited([top(2, users_helper), top(4)], [4])
 }
 
 test "the workers of a launcher that stays in the foreground aren't all kept" {
