@@ -1203,6 +1203,18 @@ test "a subshell that dies just before the launcher doesn't hide its job's failu
   expect story.see([ended(top(3), :exited(7))]) == :exited(7)
 }
 
+test "the job of a supervisor that the group's signal kills gets it, and is awaited" {
+  job = in_group(top(4), 4)
+  var story = Story.new(with_groups)
+  tree = [top(2), below(top(2), 3, listening), in_group(below(top(2), 4), 4)]
+  story.expect_awaited([ended(launcher)] + tree, [3])
+  expect story.send([:term]) == "term>3 term>2"
+  story.expect_awaited([ended(top(2), :killed(15)), top(3), job], [3, 4])
+  expect story.send() == "term>4" and not story.line.stage.is_tie()
+  story.expect_awaited([ended(top(3)), job], [4])
+  expect story.see([ended(job, :exited(7))]) == :exited(0)
+}
+
 type Slot = Int where 0 <= it <= 4
 
 type Happening =

@@ -3,7 +3,7 @@
 import signal
 import unittest
 
-from harness import SURVIVOR, Scene
+from harness import LISTEN, SURVIVOR, Scene, job_that
 
 NEAR_AND_FAR = "(./job near 9 & setsid ./job far 9 & exec ./job main 3) &"
 
@@ -98,6 +98,16 @@ class Groups(Scene):
         self.expect_awaited("next")
         self.send(signal.SIGUSR1, once_up=["old", "new"])
         self.finish(["next"], 5, old="", new="USR1", next="USR1")
+
+    def test_the_jobs_of_a_killed_supervisor_are_awaited_but_do_not_count(self):
+        self.program("server", job_that(LISTEN, SURVIVOR))
+        self.launch("(./server main 3 & ./job near 8 & setsid ./job far 9; true) &", "--group")
+        self.expect_awaited("main")
+        self.send(signal.SIGTERM, once_up=["near", "far"])
+        self.expect_got("main", "TERM")
+        self.expect_got("far", "TERM")
+        self.release("main")
+        self.finish(["near", "far"], 3, main="TERM", near="TERM", far="TERM")
 
 
 unittest.main(failfast=True)

@@ -27,8 +27,8 @@ SURVIVOR = JOB.replace(
     '$SIG{$_} = sub { append("$tag.got", $_[0]) } for qw(TERM USR1 USR2);\nappend("$tag.up"')
 
 
-def job_that(setup):
-    return JOB.replace("sub append", setup + ";\nsub append")
+def job_that(setup, job=JOB):
+    return job.replace("sub append", setup + ";\nsub append")
 
 
 LISTEN = "use IO::Socket; my $s = IO::Socket::INET->new(LocalAddr => '127.0.0.1', Listen => 1)"
