@@ -2303,3 +2303,63 @@ test "nothing beneath one of the user's helpers is awaited, signalled or counted
   expect drill.outcome() == :exited(0)
   expect drill.sent == if is_cancelled { [Delivery { to: job.id, kind: :term }] } else { [] }
 }
+
+// The server is beneath a chain of shells, which die in any order. Each node is beneath one of
+// those or an earlier node, and may be in a group of its own.
+test "in whatever order a group's signal kills a server's supervisors, their work is awaited" (
+  shell_delays: [Slot; 2],
+  descendants: [(Node, Bool); 5],
+  server_delay: Slot,
+  is_clean: Bool,
+  is_stop: Bool,
+) {
+  kind = if is_stop { SignalKind.term } else { SignalKind.hup }
+  var drill = Drill { story: Story.new(with_groups) }
+  var tree = List<Node>(), processes = List<Member>()
+  for delay in shell_delays {
+    processes.push(drill.start(processes.last() else launcher))
+    tree.push(Node { parent: 0, reaction: :dies, delay, is_helper: false })
+  }
+
+  server = drill.start(processes[1], listening)
+  for (node, moves) in descendants {
+    parent = copy processes[node.parent % tree.size]
+    signs = Signs { is_helper: node.is_helper }
+    processes.push(
+      if moves { drill.start_apart(parent, signs) } else { drill.start(parent, signs) }
+    )
+    tree.push(node)
+  }
+
+  drill.world.exit(launcher, is_clean: true)
+  for edit shell in drill.world.running[..2] { shell.fatal_signals = hup_and_term }
+  drill.expect_waiting(10)
+  drill.story.line.receive(kind)
+
+  var last_turns = Map<Int, Int>()
+  for turn in 0..200 {
+    for at, each in processes {
+      if drill.signals_to(each).is_empty() { continue }
+      if last_turns.get_or_insert(at, turn + 4 * tree[at].delay) != turn { continue }
+      if not drill.world.running.any(other => other.id == each.id) { continue }
+      if tree[at].reaction is :dies {
+        drill.world.end(each, :killed(kind.number))
+      } else {
+        drill.world.wind_up(each, tree[at].reaction is :succeeds_later)
+      }
+    }
+
+    if turn == 1 + 4 * server_delay { drill.world.exit(server, is_clean) }
+    if drill.turn() is some(outcome) {
+      work = expected_fate(tree, 0, kind, has_shell: false).0.map(at => copy processes[at])
+      expect (work + [server]).all(each => drill.signals_to(each) == [kind])
+      expect not drill.world.running.any(each => work.any(job => job.id == each.id))
+      code = if is_clean { u8(0) } else { u8(server.id.pid) }
+      is_seen = shell_delays[1] <= server_delay
+      expect outcome == if is_seen { :exited(code) } else { :unknown }
+      return
+    }
+  }
+
+  panic("it's still waiting, though the work has ended")
+}
