@@ -69,7 +69,8 @@ With `--group`:
 - Supervisors, beaten rivals and debris in the group get the signal too, as with Ctrl-C. So a SIGHUP that's meant as a reload kills any of them that doesn't catch it.
 - All of the awaited processes that are due a signal get it first, and then the rest of their groups, from the top of the tree down.
 - A signal that's passed on, kept or repeated for a later awaited process goes to that one's group too, to those that haven't had it. That can include a command that another has since started to clean up. If the later one has had it already, nothing is sent.
-- Getting a signal through the group doesn't make a process awaited, or its ending count. A late worker that has had one that way is awaited just when it would otherwise have been sent it.
+- If the group's signal kills any ancestor of a guessed program, that one's children take its place at once, whatever their group. They're listed beside the program, in a stage whose reason is `go_between`, but don't make it a tie. An ancestor above that one is still awaited as a supervisor.
+- Otherwise, getting a signal through the group doesn't make a process awaited, and it never makes its ending count. A late worker that has had one that way is awaited just when it would otherwise have been sent it.
 - A process that got SIGTERM through the group has been told to stop, so its ending isn't a handover.
 - If a go-between's signal also reaches processes beneath it, and they end too soon to take its place, their orphans count as its children. That leaves out the orphans of a helper, or of one that a hint points to, and any that are awaited by then.
 - A process that the signal kills just before the launcher isn't a candidate, if a job from beneath it takes a place.

@@ -67,6 +67,8 @@ With `--group`, each signal that's forwarded to an awaited process, including a 
 
 Each process gets the signal once, however many awaited processes share its group, and not again on taking a go-between's place or becoming a successor or a leftover. Such a SIGTERM starts a grace like any other. But getting a signal doesn't make a process awaited, or its ending count, so add `--stop-leftovers` to see every grace through.
 
+If the signal kills the program's supervisor, and no hint pointed to the program, the supervisor's children get the signal once and are awaited, whatever their group. Their endings don't count.
+
 ## How it decides
 **Who belongs to the launch.** waitreal adopts its descendants' orphans, so it keeps track of a daemon and sees its exit status. The launch also inherits a marker (`WAITREAL_LAUNCH`) and a pipe, which identify a process that some other server starts on its behalf. Only a parent can see an exit status, so for such a process, or one that a shell collects, it's unknown.
 

@@ -324,7 +324,8 @@ fn Succession.supervisors(self) -> List<Id> {
   claim every id in result { @roster.is_running(id) }
   claim not (result.is_empty() and @has_a_supervisor())
 
-  elders = Set.of((@stage.awaited + @answerable + @holders()).map(id => @roster.get(id).elder))
+  beneath = @stage.awaited + @answerable + @holders() + @overseers.keys()
+  elders = Set.of(beneath.map(id => @roster.get(id).elder))
   @roster.running().map(each => each.id).filter(id => elders.has(id))
 }
 

@@ -128,8 +128,8 @@ fn Succession.serve_awaited(edit self, now: Duration) -> List<Delivery> {
   @relay.deliveries(awaited, @departed().map(each => each.id), now)
 }
 
-// The relay isn't told who else gets a signal, so it owes the same to the same processes, and a
-// late worker is still called up for a signal that it has had through its group.
+// Of the others that get a signal, the relay is only told of supervisors, which may be go-betweens.
+// So a late worker is still called up for a signal that it has had through its group.
 fn Succession.serve_groups(edit self, now: Duration) -> List<Delivery> {
   claim every at, delivery in result {
     @roster.is_running(delivery.to)
@@ -152,6 +152,7 @@ fn Succession.serve_groups(edit self, now: Duration) -> List<Delivery> {
   claim @relay.is_stopping == old @relay.is_stopping
   claim @relay.held == old @relay.held or @stage.awaited.any(id => @roster.is_running(id))
 
+  @trace_overseers()
   fresh = copy @relay.held
   owed = @serve_awaited(now)
   prove every to in @stage.awaited {
@@ -164,7 +165,24 @@ fn Succession.serve_groups(edit self, now: Duration) -> List<Delivery> {
   if owed.is_empty() { return [] }
   due = @groups.deliveries(fresh, owed, @roster)
   if not @is_unsettled() { @groups.forget_superseded() }
+  @note_signaled_overseers(due, now)
   due
+}
+
+// One that has had a signal is kept, since that may kill the shell between it and the program.
+fn Succession.trace_overseers(edit self) {
+  elders = Set.of(@answerable.map(id => @roster.get(id).elder))
+  signaled = Set.of(@overseers.keys().filter(id => @relay.has_signaled(id)))
+  @overseers = @roster.ancestors(@answerable)
+  @overseers.retain(id => elders.has(@roster.get(id).elder) or signaled.has(id))
+}
+
+fn Succession.note_signaled_overseers(edit self, sent: [Delivery], now: Duration) {
+  for Delivery { to, kind } in sent {
+    if @overseers.has(to) and not @stage.awaited.has(to) {
+      @relay.note_shared(@roster.get(to), kind, now)
+    }
+  }
 }
 
 // Those that have just been picked are owed the signals that came during the handover. For the

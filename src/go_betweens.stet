@@ -89,7 +89,7 @@ proof fn replacing_outlasts(
 // as a subshell does. There's no settling time, or its children could miss the next signal.
 fn Succession.replace_go_betweens(edit self, now: Duration, suspects: [Id]) {
   proved require @awaits_its_programs(), every id in @spent { not @roster.is_running(id) }
-  proved require every id in suspects { @stage.awaited.has(id) }
+  proved require every id in suspects { @on_record.has(id) }
   claim @has_passed_signals_on(old self)
   claim every id in suspects {
     if @roster.members.get(id) is some(each) and (old self).is_go_between(each, @pid_files) {
@@ -157,7 +157,7 @@ fn Succession.await_stand_ins(edit self, now: Duration, children: [Id]) {
 }
 
 fn Succession.hand_down_all(edit self, now: Duration, suspects: [Id]) -> List<Id> {
-  proved require every id in suspects { @stage.awaited.has(id) }
+  proved require every id in suspects { @on_record.has(id) }
   claim @has_passed_signals_on(old self) and @has_added_stand_ins(result, old self)
   claim result.is_empty() or suspects.any(id => @may_be_go_between(id))
   claim every id in suspects {
@@ -244,6 +244,17 @@ proof fn stand_ins_add_up(
   }
 }
 
+// With `--group`, a signal can kill a supervisor before its turn to be awaited. These are the ones
+// that have just died so, if the program is a guess.
+fn Succession.killed_supervisors(self, now: Duration) -> List<Id> {
+  if not @identified.is_empty() { return [] }
+  @overseers.keys().filter(id => {
+    not @stage.awaited.has(id)
+      and not @roster.ended_before(id, now)
+      and not @relay.last_signals(@roster.get(id)).is_empty()
+  })
+}
+
 // A supervisor is as much of a guess as the program that it outlived.
 fn Succession.is_guess(self, process: Member) -> Bool {
   if @stage.role is :supervisor { return @identified.is_empty() }
@@ -260,7 +271,7 @@ fn Succession.is_guess(self, process: Member) -> Bool {
 
 // If a forwarded signal killed the process, this puts its children in its place and returns them.
 fn Succession.hand_down(edit self, now: Duration, process: Member) -> List<Id> {
-  proved require @stage.awaited.has(process.id), @roster.members.get(process.id) == process
+  proved require @on_record.has(process.id), @roster.members.get(process.id) == process
   claim @has_passed_signals_on(old self) and @has_added_stand_ins(result, old self)
   claim if any kind: SignalKind { (old @relay).has_killed(process, kind) } {
     @has_taken_orphans_of(process.id)
@@ -323,6 +334,8 @@ fn Succession.stand_ins(self, go_between: Id, fatal: Forwarded, now: Duration) -
 
   orphans = @orphans_of(go_between, fatal, now)
     .filter(each => not each.signs.is_helper and not @roster.ended_before(each.id, now))
+    // A program that has died along with its supervisor doesn't take that one's place.
+    .filter(each => each.is_running() or not @answerable.has(each.id))
     .map(each => each.id)
   orphans
     .filter(id => id != @launcher and not @stage.awaited.has(id) and not @replaced.has(id))

@@ -181,6 +181,12 @@ pub fn Relay.note_killed(edit self, id: Id, now: Duration) {
   @doomed[id] = :kill
 }
 
+// The process isn't awaited, and was sent that signal through its group.
+pub fn Relay.note_shared(edit self, process: Member, kind: SignalKind, now: Duration) {
+  @note_sent(Delivery { to: process.id, kind }, now)
+  if process.fatal_signals.has(kind) and not @doomed.has(process.id) { @doomed[process.id] = kind }
+}
+
 fn Relay.note_sent(edit self, delivery: Delivery, now: Duration) {
   claim identical(self, Relay { ..old self, sent: @sent })
   claim every to: Id {
@@ -311,6 +317,8 @@ fn Relay.has_had_latest(self, id: Id, kind: SignalKind) -> Bool {
   came_after = @received_after.get(kind) else return false
   (@sent.get(id) else []).any(each => each.kind == kind and each.last_look > came_after)
 }
+
+pub fn Relay.has_signaled(self, id: Id) -> Bool { @sent.has(id) }
 
 pub fn Relay.has_told_to_stop(self, id: Id) -> Bool {
   claim result == @was_sent(id, :term)

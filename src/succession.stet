@@ -50,9 +50,11 @@ pub data Stage {
   awaited: List<Id>,
   // Those that became latecomers in it.
   latecomers: List<Id> = [],
+  // How many of those awaited only stand in for a supervisor, so that their endings don't count.
+  uncounted: Size = 0,
 }
 
-pub fn Stage.is_tie(self) -> Bool { @role is :program(_) and @awaited.size > 1 }
+pub fn Stage.is_tie(self) -> Bool { @role is :program(_) and @awaited.size - @uncounted > 1 }
 
 // Why the ending of the work is unknown.
 pub table Doubt  | description: Str {
@@ -108,6 +110,8 @@ pub type Succession {
   debris: Set<Id> = Set(),
   // Those that are helpers because they were seen beneath one.
   attendants: Set<Id> = Set(),
+  // With `--group`, the programs' ancestors, which a signal can reach before they're awaited.
+  overseers: Set<Id> = Set(),
   // For each successor, the line that it was picked from.
   lines: Map<Id, Id> = Map(),
   // Who the pid files named when they were last obeyed.
@@ -348,7 +352,10 @@ fn Succession.react(edit self, now: Duration) {
   }
 
   @take_back(now)
-  @replace_go_betweens(now, @stage.awaited.filter(id => not @roster.ended_before(id, now)))
+  suspects =
+    @stage.awaited.filter(id => not @roster.ended_before(id, now)) + @killed_supervisors(now)
+  @on_record.extend(suspects)
+  @replace_go_betweens(now, suspects)
   if @stage.role is :launcher { return }
   prove if (old self).is_sure() {
     @stage.role is :program(_)
@@ -509,6 +516,7 @@ fn Succession.take_back(edit self, now: Duration) {
 
 fn Succession.begin(edit self, take stage: Stage) {
   @on_record.extend(stage.awaited)
+  stage.uncounted = stage.awaited.count(id => @replaced.has(id) and not @answerable.has(id))
   @past_stages.push(replace(edit @stage, stage))
 }
 
@@ -574,6 +582,7 @@ fn Succession.forget_ended_before(edit self, time: Duration) {
     @nameless.swap_remove(each.id)
     @outcasts.swap_remove(each.id)
     @debris.swap_remove(each.id)
+    @overseers.swap_remove(each.id)
     @attendants.swap_remove(each.id)
   }
 

@@ -1352,7 +1352,10 @@ test "nothing is sent twice, left untold or given up, when signals kill and /pro
 }
 
 fn expect_told(line: Succession, told: [Text], json: Str) {
-  ties = line.stages_from(0).filter(stage => stage.role is :program(_) and stage.awaited.size > 1)
+  ties = line.stages_from(0).filter(stage => {
+    stage.role is :program(_) and stage.awaited.size - stage.uncounted > 1
+  })
+
   expect json.count(`"is_tie":true`) == ties.size
   for tie in ties {
     labels = tie.awaited.map(id => "p{id.pid}[{id.pid}]")
@@ -2350,7 +2353,16 @@ test "in whatever order a group's signal kills a server's supervisors, their wor
     }
 
     if turn == 1 + 4 * server_delay { drill.world.exit(server, is_clean) }
-    if drill.turn() is some(outcome) {
+    conclusion = drill.turn()
+
+    // After SIGHUP, one that ends well hands over, and any orphan may be taken for its successor.
+    if drill.story.line.answerable != [server.id] {
+      expect not is_stop
+        and not drill.story.line.answerable.any(id => drill.story.line.replaced.has(id))
+      return
+    }
+
+    if conclusion is some(outcome) {
       work = expected_fate(tree, 0, kind, has_shell: false).0.map(at => copy processes[at])
       expect (work + [server]).all(each => drill.signals_to(each) == [kind])
       expect not drill.world.running.any(each => work.any(job => job.id == each.id))
