@@ -133,7 +133,7 @@ fn Succession.fill_vacancy(edit self, now: Duration) {
   if candidates.is_empty() { return @await_supervisors(now) }
   @pick_successors(now, candidates, lines)
   prove if (old self).is_choice_due(now) { @has_placed_the_line(old self) } by {
-    placing_candidates_places_the_line(old self, self, candidates)
+    placing_candidates_places_the_line(old self, self, candidates, lines)
   }
 }
 
@@ -142,21 +142,21 @@ fn Succession.fill_vacancy(edit self, now: Duration) {
 spec fn Succession.has_placed_the_line(self, earlier: Succession) -> Bool {
   every id, each in earlier.roster.members {
     is_beaten = any _, rival in earlier.roster.members {
-      earlier.is_rival(rival) and weighing.beats(rival, each)
+      earlier.may_push_out(rival, each) and weighing.beats(rival, each)
     }
 
     is_outweighed = any _, rival in earlier.roster.members {
-      earlier.is_rival(rival) and weighing.outweighs(rival, each)
+      earlier.may_push_out(rival, each) and weighing.outweighs(rival, each)
     }
 
     not earlier.may_fill_vacancy(each) or @has_placed(id, is_beaten, is_outweighed)
   }
 }
 
-spec fn Succession.has_placed_all(self, candidates: [Member]) -> Bool {
+spec fn Succession.has_placed_all(self, candidates: [Member], lines: Map<Id, Id>) -> Bool {
   every each in candidates {
-    is_beaten = candidates.any(rival => weighing.beats(rival, each))
-    is_outweighed = candidates.any(rival => weighing.outweighs(rival, each))
+    is_beaten = weighing.is_beaten(each, candidates, lines)
+    is_outweighed = weighing.is_outweighed(each, candidates, lines)
     not each.is_running() or @has_placed(each.id, is_beaten, is_outweighed)
   }
 }
@@ -170,6 +170,7 @@ proof fn placing_candidates_places_the_line(
   earlier: Succession,
   later: Succession,
   candidates: [Member],
+  lines: Map<Id, Id>,
 ) {
   require every _, each in earlier.roster.members {
     not earlier.may_fill_vacancy(each) or candidates.has(each)
@@ -177,7 +178,8 @@ proof fn placing_candidates_places_the_line(
 
   require candidates.size == 1 or every each in candidates { earlier.is_rival(each) }
   require every each in candidates { earlier.roster.members.get(each.id) == each }
-  require later.has_placed_all(candidates)
+  require earlier.puts_children_in_line(candidates, lines)
+  require later.has_placed_all(candidates, lines)
   claim later.has_placed_the_line(earlier)
 }
 
@@ -197,7 +199,7 @@ fn Succession.pick_successors(edit self, now: Duration, candidates: [Member], li
   require not candidates.is_empty()
   proved require @awaits_its_programs()
   proved require every each in candidates { @roster.members.get(each.id) == each }
-  claim @has_placed_all(candidates) and @has_dropped_nobody(old self)
+  claim @has_placed_all(candidates, lines) and @has_dropped_nobody(old self)
   claim @awaits_its_programs() and @is_waiting()
   claim every id in @spent { (old @spent).has(id) }
   claim (old self).counts(@launcher)
@@ -338,7 +340,7 @@ fn Succession.elect(
 ) {
   require not candidates.is_empty()
   proved require every each in candidates { @roster.members.get(each.id) == each }
-  claim @has_placed_all(candidates)
+  claim @has_placed_all(candidates, lines)
 
   // A failure counts too, if it came before the choice.
   claim every each in candidates {
@@ -358,6 +360,7 @@ fn Succession.elect(
   claim @stage.role is :program(_)
   claim candidates.any(each => @stage.awaited.has(each.id) and not @spent.has(each.id))
   claim every id in alongside { @stage.awaited.has(id) }
+  claim every id in @stage.awaited { @named_losers.has(id) == (old @named_losers).has(id) }
   claim every id in @stage.awaited { alongside.has(id) or candidates.any(each => each.id == id) }
   claim every id in @spent { (old @spent).has(id) }
   claim every id in old @answerable { @answerable.has(id) }
@@ -370,14 +373,11 @@ fn Succession.elect(
     @latecomers.has(id) or (not @is_named(id) and @awaits_the_name())
   }
 
-  contest = Contest.new(candidates, lines)
-  winners = candidates.filter(each => contest.picks(each))
-  undecided = @roster.ids_where(each => contest.may_follow(each))
-  @appoint(now, winners, contest.reason(candidates), alongside, undecided)
-
-  younger = candidates.filter(each => contest.is_late(each)).map(each => each.id)
-  @list_latecomers(younger)
-  @note_named_losers(candidates, undecided)
+  choice = weighing.choose(candidates, lines, everyone: @roster.members.values())
+  @appoint(now, choice.picked, choice.reason, alongside, choice.undecided)
+  prove @stage.awaited.has(choice.picked[0].id) and candidates.has(choice.picked[0])
+  @list_latecomers(choice.late.map(each => each.id))
+  @note_named_losers(candidates, choice.undecided)
 }
 
 // The others at the top of the tree are passed over, except for latecomers and the `undecided`.

@@ -178,7 +178,12 @@ fn Succession.trace_overseers(edit self) {
 }
 
 fn Succession.note_signaled_overseers(edit self, sent: [Delivery], now: Duration) {
+  claim @relay.held == old @relay.held and @relay.is_stopping == old @relay.is_stopping
+  claim every id in @stage.awaited { @relay.is_due_the_same(id, old @relay) }
+
   for Delivery { to, kind } in sent {
+    invariant every id in @stage.awaited { @relay.is_due_the_same(id, old @relay) }
+
     if @overseers.has(to) and not @stage.awaited.has(to) {
       @relay.note_shared(@roster.get(to), kind, now)
     }

@@ -89,7 +89,6 @@ proof fn replacing_outlasts(
 // as a subshell does. There's no settling time, or its children could miss the next signal.
 fn Succession.replace_go_betweens(edit self, now: Duration, suspects: [Id]) {
   proved require @awaits_its_programs(), every id in @spent { not @roster.is_running(id) }
-  proved require every id in suspects { @on_record.has(id) }
   claim @has_passed_signals_on(old self)
   claim every id in suspects {
     if @roster.members.get(id) is some(each) and (old self).is_go_between(each, @pid_files) {
@@ -157,7 +156,6 @@ fn Succession.await_stand_ins(edit self, now: Duration, children: [Id]) {
 }
 
 fn Succession.hand_down_all(edit self, now: Duration, suspects: [Id]) -> List<Id> {
-  proved require every id in suspects { @on_record.has(id) }
   claim @has_passed_signals_on(old self) and @has_added_stand_ins(result, old self)
   claim result.is_empty() or suspects.any(id => @may_be_go_between(id))
   claim every id in suspects {
@@ -187,7 +185,8 @@ fn Succession.hand_down_all(edit self, now: Duration, suspects: [Id]) -> List<Id
     if not @is_guess(suspect) { continue }
     spec earlier = self
     prove every kind: SignalKind {
-      @relay.has_killed(suspect, kind) == (old @relay).has_killed(suspect, kind)
+      not @stage.awaited.has(suspect.id)
+        or @relay.has_killed(suspect, kind) == (old @relay).has_killed(suspect, kind)
     }
 
     more = @hand_down(now, suspect)
@@ -247,6 +246,8 @@ proof fn stand_ins_add_up(
 // With `--group`, a signal can kill a supervisor before its turn to be awaited. These are the ones
 // that have just died so, if the program is a guess.
 fn Succession.killed_supervisors(self, now: Duration) -> List<Id> {
+  claim every id in result { not @roster.is_running(id) and @identified.is_empty() }
+
   if not @identified.is_empty() { return [] }
   @overseers.keys().filter(id => {
     not @stage.awaited.has(id)
@@ -271,7 +272,7 @@ fn Succession.is_guess(self, process: Member) -> Bool {
 
 // If a forwarded signal killed the process, this puts its children in its place and returns them.
 fn Succession.hand_down(edit self, now: Duration, process: Member) -> List<Id> {
-  proved require @on_record.has(process.id), @roster.members.get(process.id) == process
+  proved require @roster.members.get(process.id) == process
   claim @has_passed_signals_on(old self) and @has_added_stand_ins(result, old self)
   claim if any kind: SignalKind { (old @relay).has_killed(process, kind) } {
     @has_taken_orphans_of(process.id)
@@ -282,6 +283,7 @@ fn Succession.hand_down(edit self, now: Duration, process: Member) -> List<Id> {
   signals = @relay.last_signals(process)
   fatal = signals.first() else return []
   children = @stand_ins(process.id, fatal, now)
+  @on_record.add(process.id)
   @on_record.extend(children)
   if process.id == @launcher { @answerable += children }
   if process.id == @launcher or @interrupted.has(process.id) { @interrupted.extend(children) }
@@ -333,13 +335,18 @@ fn Succession.stand_ins(self, go_between: Id, fatal: Forwarded, now: Duration) -
   }
 
   orphans = @orphans_of(go_between, fatal, now)
-    .filter(each => not each.signs.is_helper and not @roster.ended_before(each.id, now))
-    // A program that has died along with its supervisor doesn't take that one's place.
-    .filter(each => each.is_running() or not @answerable.has(each.id))
+    .filter(each => @may_stand_in(each, now))
     .map(each => each.id)
   orphans
     .filter(id => id != @launcher and not @stage.awaited.has(id) and not @replaced.has(id))
     .sorted()
+}
+
+// One that has just died may be a go-between too. But if that's the program, dying along with its
+// supervisor, it already has a place.
+fn Succession.may_stand_in(self, orphan: Member, now: Duration) -> Bool {
+  is_in_time = not @roster.ended_before(orphan.id, now) and not @answerable.has(orphan.id)
+  not orphan.signs.is_helper and (orphan.is_running() or is_in_time)
 }
 
 fn Succession.orphans_of(self, go_between: Id, fatal: Forwarded, now: Duration) -> List<Member> {

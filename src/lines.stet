@@ -5,6 +5,9 @@ part of succession
 // several. A latecomer is in no line, and nor is an orphan that was seen to come from a beaten
 // rival.
 fn Succession.lines_of(self, candidates: [Member]) -> Map<Id, Id> {
+  proved require every each in candidates { @roster.members.get(each.id) == each }
+  claim @puts_children_in_line(candidates, result)
+
   var lines = Map<Id, Id>()
   if @stage.role is :launcher { return lines }
 
@@ -16,7 +19,9 @@ fn Succession.lines_of(self, candidates: [Member]) -> Map<Id, Id> {
   // Coming from a supervisor or the launcher doesn't say which program an orphan follows.
   above = @roster.ancestors(awaited).union(Set.of([@launcher]))
   landmarks = workers.union(above).union(@passed_over)
-  for each in candidates {
+  for at, each in candidates {
+    invariant @puts_children_in_line(candidates[..at], lines)
+
     if workers.has(each.id) { continue }
     head = @roster.topmost_below(landmarks, each.id)
     if @roster.forebear(head) is some(source) {

@@ -3,6 +3,8 @@ part of succession
 
 // Call this once the winners have been appointed, and the latecomers listed.
 fn Succession.note_named_losers(edit self, contenders: [Member], undecided: Set<Id>) {
+  claim every id in @stage.awaited { @named_losers.has(id) == (old @named_losers).has(id) }
+
   workers = Set.of(@stage.awaited + @latecomers)
   losers = contenders
     .filter(each => each.is_running() and each.signs.is_named)
@@ -18,6 +20,8 @@ fn Succession.note_named_losers(edit self, contenders: [Member], undecided: Set<
 // It lost with the name that it has, or is a worker or a subshell of a rival that did. One beneath
 // a supervisor may be a restart.
 fn Succession.has_spent_its_name(self, id: Id) -> Bool {
+  claim result or not @named_losers.has(id)
+
   if @named_losers.has(id) { return true }
   rivals = @roster.ancestors([id]).difference(@roster.ancestors(@answerable))
   rivals.any(rival => @nameless.has(rival) and @roster.get(rival).is_running())

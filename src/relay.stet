@@ -183,12 +183,16 @@ pub fn Relay.note_killed(edit self, id: Id, now: Duration) {
 
 // The process isn't awaited, and was sent that signal through its group.
 pub fn Relay.note_shared(edit self, process: Member, kind: SignalKind, now: Duration) {
+  claim identical(self, Relay { ..old self, sent: @sent, doomed: @doomed })
+  claim every id: Id { id == process.id or @is_due_the_same(id, old self) }
+
   @note_sent(Delivery { to: process.id, kind }, now)
   if process.fatal_signals.has(kind) and not @doomed.has(process.id) { @doomed[process.id] = kind }
 }
 
 fn Relay.note_sent(edit self, delivery: Delivery, now: Duration) {
   claim identical(self, Relay { ..old self, sent: @sent })
+  claim every id: Id { id == delivery.to or @sent.get(id) == (old @sent).get(id) }
   claim every to: Id {
     every kind: SignalKind {
       @was_sent(to, kind) == ((old self).was_sent(to, kind) or delivery == Delivery { to, kind })

@@ -121,6 +121,12 @@ pub fn Roster.with_descendants(self, ids: [Id]) -> Set<Id> {
 
 // The last that's reached by going up from a process, without getting to any of `landmarks`.
 pub fn Roster.topmost_below(self, landmarks: Set<Id>, id: Id) -> Id {
+  claim if @members.get(id)?.parent is some(parent)
+      and @members.has(parent)
+      and landmarks.has(parent) {
+    result == id
+  }
+
   var last = id, passed = Set.of([id])
   while @forebear(last) is some(next) and not landmarks.has(next) and passed.add(next) {
     last = next
@@ -281,7 +287,18 @@ fn merge(earlier: Member, sighting: Member) -> Member {
 
 // For a running process, this lasts until the next update.
 pub fn Roster.amend_signs(edit self, ids: Set<Id>, amend: fn(Signs) -> Signs) {
-  for id in ids { @members[id].signs = amend(@members[id].signs) }
+  claim every id: Id {
+    @members.has(id) == (old @members).has(id) and @ending_of(id) == (old self).ending_of(id)
+  }
+
+  for id in ids {
+    invariant every other: Id { @members.has(other) == (old @members).has(other) }
+    invariant every other, each in @members {
+      each.id == other and each.ending == (old self).ending_of(other)
+    }
+
+    @members[id].signs = amend(@members[id].signs)
+  }
 }
 
 pub fn Roster.forget(edit self, id: Id) {

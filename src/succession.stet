@@ -18,7 +18,7 @@ import ./pid_file { PidFile, Reading }
 import ./process { Id }
 import ./relay { Delivery, Forwarded, Relay }
 import ./roster { Roster }
-import ./weighing { Contest, Reason }
+import ./weighing { Reason }
 
 pub data Rules {
   // How long a successor has to appear, and to show its signs, after an awaited process ends.
@@ -354,7 +354,6 @@ fn Succession.react(edit self, now: Duration) {
   @take_back(now)
   suspects =
     @stage.awaited.filter(id => not @roster.ended_before(id, now)) + @killed_supervisors(now)
-  @on_record.extend(suspects)
   @replace_go_betweens(now, suspects)
   if @stage.role is :launcher { return }
   prove if (old self).is_sure() {
@@ -522,6 +521,7 @@ fn Succession.begin(edit self, take stage: Stage) {
 
 // A service may start millions of processes in its life, so those that can't matter are dropped.
 fn Succession.forget_ended_before(edit self, time: Duration) {
+  claim every id in @named_losers { (old @named_losers).has(id) }
   claim every id, each in @roster.members { (old @roster.members).get(id) == each }
   claim every id, each in old @roster.members {
     if each.is_running() or @on_record.has(id) { @roster.members.get(id) == each }
@@ -542,6 +542,7 @@ fn Succession.forget_ended_before(edit self, time: Duration) {
   var kinds_kept = Set<(weighing.Weight, Ending?)>()
   everyone = @roster.members.values()
   for at, each in everyone {
+    invariant every id in @named_losers { (old @named_losers).has(id) }
     invariant every id, kept in @roster.members { (old @roster.members).get(id) == kept }
     invariant every kept in everyone[at..] { @roster.members.has(kept.id) }
     invariant every id, kept in old @roster.members {

@@ -94,7 +94,8 @@ spec fn Succession.may_trust_launcher(self) -> Bool {
 spec fn Succession.follows_the_name(self) -> Bool {
   (any id in @stage.awaited { @is_named(id) and @roster.is_running(id) })
     and every id in @stage.awaited {
-      (@is_named(id) or @interrupted.has(id)) and @roster.is_running(id)
+      has_fresh_name = @is_named(id) and not @named_losers.has(id)
+      (has_fresh_name or @interrupted.has(id)) and @roster.is_running(id)
     }
 }
 
@@ -156,6 +157,27 @@ spec fn Succession.is_rival(self, process: Member) -> Bool {
 
   is_due = process.is_running() and @latecomers.has(id) and not @stage.awaited.has(id)
   not @passed_over.has(id) and (is_due or (not @on_record.has(id) and process.depth == 0))
+}
+
+// The child of one awaited program never stands in the way of another's.
+spec fn Succession.may_push_out(self, rival: Member, process: Member) -> Bool {
+  are_apart =
+    @awaited_parent(process) is some(own) and @awaited_parent(rival) is some(other) and own != other
+  @is_rival(rival) and not are_apart
+}
+
+// The awaited process that it was last seen directly beneath, if it has no part of its own yet.
+spec fn Succession.awaited_parent(self, process: Member) -> Id? {
+  parent = try process.parent
+  is_new = @stage.role is not :launcher and not @on_record.has(process.id)
+  is_awaited = @stage.awaited.has(parent) and @roster.members.has(parent) and not @spent.has(parent)
+  if is_new and is_awaited { parent } else { none }
+}
+
+spec fn Succession.puts_children_in_line(self, candidates: [Member], lines: Map<Id, Id>) -> Bool {
+  every each in candidates {
+    if @awaited_parent(each) is some(parent) { lines.get(each.id) == parent }
+  }
 }
 
 // The settling time is over for all that have departed.

@@ -148,39 +148,121 @@ pub fn may_have_started(winner: Member, other: Member) -> Bool {
   winner.has_stepped_aside() and winner.id < other.id and winner.elder <= other.elder
 }
 
-// A choice among candidates. One that's in a line is only weighed against the others in that line,
-// and one that's in none is weighed against everyone.
-pub type Contest { lines: Map<Id, Id>, leaders_by_line: Map<Id?, List<Member>> }
+// `late` has those that lost by age alone, and `undecided` all that may yet follow a leader.
+pub data Choice { picked: List<Member>, reason: Reason, late: List<Member>, undecided: Set<Id> }
 
-pub fn Contest.new(candidates: [Member], take lines: Map<Id, Id>) -> Contest {
-  var by_line = candidates.group_by(each => copy lines.get(each.id))
-  by_line[none] = candidates
-  for _, edit rivals in by_line { rivals = leaders(rivals) }
-  Contest { lines, leaders_by_line: by_line }
+// A candidate that's in a line is only weighed against the others in that line, and one that's in
+// none is weighed against all.
+pub spec fn faces(line: Id?, rival: Member, lines: Map<Id, Id>) -> Bool {
+  line is none or lines.get(rival.id) == line
 }
 
-// The leaders of those that it's weighed against.
-fn Contest.leaders_for(self, process: Member) -> [Member] {
-  @leaders_by_line[@lines.get(process.id)]
+pub spec fn is_beaten(each: Member, candidates: [Member], lines: Map<Id, Id>) -> Bool {
+  candidates.any(rival => faces(lines.get(each.id), rival, lines) and beats(rival, each))
 }
 
-fn Contest.is_leader(self, candidate: Member) -> Bool { @leaders_for(candidate).has(candidate) }
-
-pub fn Contest.picks(self, candidate: Member) -> Bool {
-  @is_leader(candidate) or crashed_unweighed(candidate, @leaders_for(candidate)[0])
+pub spec fn is_outweighed(each: Member, candidates: [Member], lines: Map<Id, Id>) -> Bool {
+  candidates.any(rival => faces(lines.get(each.id), rival, lines) and outweighs(rival, each))
 }
 
-pub fn Contest.is_late(self, candidate: Member) -> Bool {
-  not @is_leader(candidate) and lost_by_age(candidate, @leaders_for(candidate)[0])
+pub fn choose(candidates: [Member], lines: Map<Id, Id>, everyone: [Member]) -> Choice {
+  require not candidates.is_empty()
+  claim not result.picked.is_empty()
+  claim every each in result.picked + result.late { candidates.has(each) }
+  claim every each in candidates {
+    each.has_stepped_aside() or is_beaten(each, candidates, lines) or result.picked.has(each)
+  }
+
+  claim every each in candidates {
+    if each.is_running() and not is_outweighed(each, candidates, lines) {
+      result.picked.has(each) or result.late.has(each)
+    }
+  }
+
+  claim every each in candidates {
+    if each.has_failed() and each.ending != :killed(15) {
+      result.picked.has(each) or candidates.any(rival => outweighs_without_files(rival, each))
+    }
+  }
+
+  best = leaders_by_line(candidates, lines)
+  prove every each in candidates {
+    each.has_stepped_aside()
+      or is_beaten(each, candidates, lines)
+      or best[lines.get(each.id)].has(each)
+  } by {
+    prove are_leaders(best[lines.get(each.id)], lines.get(each.id), candidates, lines)
+  }
+
+  losers = candidates.filter(each => not best[lines.get(each.id)].has(each))
+  picked = candidates.filter(each => {
+    ahead = best[lines.get(each.id)]
+    ahead.has(each) or crashed_unweighed(each, ahead[0])
+  })
+
+  undecided =
+    everyone.filter(each => best[lines.get(each.id)].any(leader => may_follow(each, leader)))
+  prove every each in candidates {
+    leader = best[lines.get(each.id)][0]
+    candidates.has(leader)
+      and faces(lines.get(each.id), leader, lines)
+      and not outweighs(each, leader)
+  }
+
+  spec first = best[lines.get(candidates[0].id)][0]
+  prove picked.has(best[lines.get(first.id)][0])
+  Choice {
+    picked,
+    reason: reason(best[none][0], losers),
+    late: losers.filter(each => lost_by_age(each, best[lines.get(each.id)][0])),
+    undecided: Set.of(undecided.map(each => each.id)),
+  }
 }
 
-// Whether it may yet succeed a leader. Age decides who goes first, but is too weak a reason to stop
-// waiting for the younger.
-pub fn Contest.may_follow(self, process: Member) -> Bool {
-  @leaders_for(process)
-    .any(leader => may_have_started(leader, process) or lost_by_age(process, leader))
+fn leaders_by_line(candidates: [Member], lines: Map<Id, Id>) -> Map<Id?, List<Member>> {
+  require not candidates.is_empty()
+  claim every each in candidates { result.has(lines.get(each.id)) }
+  claim every line, best in result { are_leaders(best, line, candidates, lines) }
+
+  var fields = candidates.group_by(each => copy lines.get(each.id))
+  fields[none] = candidates
+  prove every line, field in fields {
+    not field.is_empty() and every each: Member {
+      field.has(each) == (candidates.has(each) and faces(line, each, lines))
+    }
+  }
+
+  var best = Map<Id?, List<Member>>()
+  for line, field in fields {
+    invariant every other, found in best { are_leaders(found, other, candidates, lines) }
+    invariant every other, _ in fields { _rest.has(other) or best.has(other) }
+
+    ahead = leaders(field)
+    prove every each: Member {
+      field.has(each) == (candidates.has(each) and faces(line, each, lines))
+    }
+
+    prove are_leaders(ahead, line, candidates, lines)
+    best[line] = ahead
+  }
+
+  best
 }
 
-pub fn Contest.reason(self, candidates: [Member]) -> Reason {
-  reason(@leaders_by_line[none][0], candidates.filter(each => not @is_leader(each)))
+spec fn are_leaders(best: [Member], line: Id?, candidates: [Member], lines: Map<Id, Id>) -> Bool {
+  not best.is_empty()
+    and (every each in best { candidates.has(each) and faces(line, each, lines) })
+    and (every each in best {
+      every rival in candidates { not (faces(line, rival, lines) and beats(rival, each)) }
+    })
+    and every each in candidates {
+      if faces(line, each, lines) and not each.has_stepped_aside() and not best.has(each) {
+        candidates.any(rival => faces(line, rival, lines) and beats(rival, each))
+      }
+    }
+}
+
+// Age decides who goes first, but is too weak a reason to stop waiting for the younger.
+fn may_follow(other: Member, leader: Member) -> Bool {
+  may_have_started(leader, other) or lost_by_age(other, leader)
 }
