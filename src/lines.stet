@@ -2,8 +2,8 @@
 part of succession
 
 // Gives a line the id of its program, or of the orphan that heads it if that could have come from
-// several. A latecomer is in no line, and nor is an orphan that was seen to come from a beaten
-// rival.
+// several. An orphan that was seen to come from a beaten rival is in no line, and nor is a
+// latecomer that no program has left.
 fn Succession.lines_of(self, candidates: [Member]) -> Map<Id, Id> {
   proved require every each in candidates { @roster.members.get(each.id) == each }
   claim @puts_children_in_line(candidates, result)
@@ -22,12 +22,14 @@ fn Succession.lines_of(self, candidates: [Member]) -> Map<Id, Id> {
   for at, each in candidates {
     invariant @puts_children_in_line(candidates[..at], lines)
 
-    if workers.has(each.id) { continue }
     head = @roster.topmost_below(landmarks, each.id)
     if @roster.forebear(head) is some(source) {
       if workers.has(source) { lines[each.id] = source }
       if workers.has(source) or not above.has(source) { continue }
     }
+
+    is_left = awaited.any(id => @roster.was_left_by(head, id, margin: @rules.settle))
+    if workers.has(each.id) and not is_left { continue }
 
     likely = @roster.possible_sources(head, awaited, bereaved, margin: @rules.settle)
       + gone_early.filter(worker => @roster.was_left_by(head, worker, margin: @rules.settle))

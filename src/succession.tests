@@ -252,6 +252,16 @@ test "neither a latecomer nor its successor pushes out the older one's successor
   story.expect_awaited([ended(top(2)), top(4), worker], [4, worker.id.pid])
 }
 
+test "a successor that became a latecomer by its name still beats what else its program leaves" {
+  var story = Story.new(with_name)
+  story.expect_awaited([ended(launcher), top(2, named), top(3, named)], [2, 3])
+  if each(true, false) {
+    story.expect_awaited([top(2, named), top(3, named), below(top(2), 4), below(top(2), 5)], [2, 3])
+  }
+
+  story.expect_awaited([ended(top(2)), top(3, named), top(4, named), top(5)], [3, 4])
+}
+
 test "a beaten rival's orphan can lose to the successor, but can't push it out" {
   is_listening = each(true, false)
   var story = Story.new()
