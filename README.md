@@ -91,7 +91,7 @@ If the signal kills the program's supervisor, and no hint pointed to the program
 
 **Pid files.** If one of them never names a process of the launch, because it's missing, empty, stale or refused, a success becomes unknown. A failure stands, and the wait gets no longer. The reason names the file, as does `pid_files` in the JSON report's `result`.
 
-**Late workers.** A candidate that lost by age alone is part of the work, even if it ends before the older one. So is a new orphan that's seen to have the expected name, or a beaten rival that takes it, while a program that `--name` picked is awaited and no pid file names one, unless it's a failed program's debris. Its ending counts as in a tie: the result is the failure of the oldest that failed, or else unknown if any is unknown, or else success. Its failure doesn't cut short the wait for the older one. The JSON report lists it under its stage's `latecomers`, along with any successor of its own that ends before its turn. Each stays in the report, and in memory, until the wait is over.
+**Late workers.** A candidate that lost by age alone is part of the work, even if it ends before the older one. So is a new orphan that's seen to have the expected name and hasn't already lost with it, or a beaten rival that takes it, while a program that `--name` picked is awaited and no pid file names one, unless it's a failed program's debris. Its ending counts as in a tie: the result is the failure of the oldest that failed, or else unknown if any is unknown, or else success. Its failure doesn't cut short the wait for the older one. The JSON report lists it under its stage's `latecomers`, along with any successor of its own that ends before its turn. Each stays in the report, and in memory, until the wait is over.
 
 A running late worker, or the successor that it has left, gets each forwarded signal without waiting for its turn. From then on it's awaited as one of a tie, however the older one ends, and it can be a go-between. That starts a stage whose `reason` is `signaled`.
 
@@ -130,25 +130,26 @@ Finding every descendant, searching the right processes for the marker and the p
 
 **Waiting** (src/succession.stet, src/election.stet, src/weighing.stet)
 - The wait for the work goes on exactly while an awaited process is running, or has ended and its successors are yet to be looked for, or a late worker has been found that's owed a signal.
-- A program that was picked is awaited while it runs. A running process only stops being awaited when any of the pid files names a new process, or when it's a guess and another has the expected name. A successor that no hint points to is a guess, even if a hint pointed to its predecessor.
-- Weighing never picks a candidate that another beats on points 2 to 6 or on age. Each running candidate that nobody beats is awaited and its ending counts, so a tie is awaited in full. One that loses by age alone becomes a late worker.
-- That goes for successors too. The wait doesn't end while a possible successor is running, unless that has been passed over, or its predecessor failed or was sent SIGTERM. It isn't proved that each program in a tie keeps a successor of its own.
+- A program that was picked is awaited while it runs. A running process only stops being awaited when any of the pid files names a new process, or when it's a guess and another has the expected name, and isn't recorded as having lost with it. A successor that no hint points to is a guess, even if a hint pointed to its predecessor.
+- No candidate wins if one that it's weighed against beats it on points 2 to 6 or on age. Each running candidate that nobody beats is awaited and its ending counts, so a tie is awaited in full. One that loses by age alone becomes a late worker.
+- That goes for successors too. The wait doesn't end while a possible successor is running, unless that has been passed over, or its predecessor failed or was sent SIGTERM. One that was seen as an awaited program's child never loses to one that was seen as another's.
 - Nor does the wait end while a program's supervisor is running. That's the topmost ancestor that the program was last seen to have.
 - When the pid files name others, each of those that's running is awaited. That can be put off only while the launcher is awaited, or after SIGTERM.
 
-Who is passed over, as a beaten rival or as debris, is only tested. So are which orphans of a cancelled launcher's children are candidates, that no hint unseats those children, keeping one pid file's successors when another changes, following a supervisor's restarts, point 7, that a late name does overturn a guess, and that a successor is looked for on time.
+Who is passed over, as a beaten rival, a loser's orphan, a helper's descendant or debris, is only tested. So are which program any other orphan comes from, that a late name doesn't push out another program's successor, recording who lost with the name and ignoring it afterward, which orphans of a cancelled launcher's children are candidates, that no hint unseats those children, keeping one pid file's successors when another changes, following a supervisor's restarts, point 7, that a late name does overturn a guess, and that a successor is looked for on time.
 
 **The result** (src/succession.stet, src/roster.stet, src/observer.stet)
 - A status is only recorded if the wrapper collected it for that process's number. A process that vanishes without one has an unknown ending.
 - A launch that has timed out gives 124, and so is never a success. The rest of this list is about those that haven't.
 - A result that isn't unknown is the recorded ending of a picked program whose ending still counts, or of a late worker, or else a cancelled launcher's death. It's a success only if all such programs, and every late worker that has ended, exited with 0. If any of them is recorded as having failed, it's a failure. Only a success gives exit code 0.
+- A candidate that has failed by the time that it's weighed comes to count, unless SIGTERM killed it or another beats it on point 2, 3 or 5.
 - It's a success only if each pid file has named a process of the launch.
 - Once the launcher is seen to have died of a forwarded signal, it's never a success. No other ending counts as its being cancelled.
 - Otherwise the launcher's status only comes to count if a hint points to it, or if there are no hints, it collected no child, and no other candidate was seen.
-- A program's failure or unknown ending goes on counting until a hint points to another program. If a hint pointed to it and it was seen to fail, that takes a change in the pid files. An unknown ending has no such protection: the proof lets any running process with the expected name replace it, restart or not.
+- A program's failure or unknown ending goes on counting until a hint points to another program. If a hint pointed to it and it was seen to fail, that takes a change in the pid files. An unknown ending has no such protection: the proof lets any running process with the expected name replace it, restart or not, unless that one is recorded as having lost with the name.
 - A late worker stays on the list until the pid files name a new holder, or an awaited process has the expected name and it hasn't.
 
-Finding a late worker's successors and the orphans and rivals with the expected name, which of several failures is given, and that work which succeeded gives 0 and not unknown, are only tested.
+That every early failure is among the candidates, finding a late worker's successors and the orphans and rivals with the expected name, which of several failures is given, and that work which succeeded gives 0 and not unknown, are only tested.
 
 **Signals** (src/forwarding.stet, src/relay.stet, src/go_betweens.stet, src/watch.stet)
 - Until the work is over, forwarded signals go only to awaited processes that are running, or with `--group` to their groups, and are held while there are none. Each of those awaited is sent a signal at least as many times as the wrapper got it. Without `--group`, it's also sent all that were kept for it from a handover.
@@ -167,7 +168,7 @@ Telling that a signal killed a process whose status nobody saw, go-betweens furt
 
 That no process gets the same signal twice is only partly proved. The wrapper numbers your signals, as the first SIGHUP, the second and so on, and it's proved that until the work is over, no process is sent the same one twice. That a signal which goes to a later process keeps the right number, and so isn't doubled or lost, is only tested.
 
-Also only tested are that such a signal reaches the later process's group, that a leftover gets no second SIGTERM, reading a process's group, the order within a group, awaiting a late worker that has had the signal, and finding a job whose subshell died before the go-between.
+Also only tested are that such a signal reaches the later process's group, that a leftover gets no second SIGTERM, reading a process's group, the order within a group, awaiting a late worker that has had the signal, finding a job whose subshell died before the go-between, and putting a killed supervisor's children in its place.
 
 **Limits, graces and leftovers** (src/time_limit.stet, src/grace.stet, src/sweep.stet, src/watch.stet)
 - A check of the limit times the launch out just if the limit has passed, an awaited process is running, and no SIGTERM has come before. One SIGTERM is then held for forwarding.
@@ -177,4 +178,4 @@ Also only tested are that such a signal reaches the later process's group, that 
 Working out when the limit passes, checking it at each look, looking on time, that a SIGKILL that's due is sent and counts as forwarded, that each leftover gets SIGTERM and your signals, trying a refused one again, waiting for one that's exiting, and not waiting for one that's out of reach are only tested. Refusals are only tested against a fake kernel. Passing over a leftover that /proc hides isn't tested.
 
 ## What's tested
-Everything else is only tested too: reading /proc and pid files, names and open files, starting the launcher, the reports, and that a full standard error holds nothing up. src/succession.tests plays generated launches, cancellations, hidden processes, several pid files, staggered workers, handovers amid signals, named orphans, renamed rivals and process groups. src/watch.tests plays launches that resist SIGTERM, and the scripts in test/ use real processes. They need Python 3 and Perl.
+Everything else is only tested too: reading /proc and pid files, names and open files, starting the launcher, the reports, and that a full standard error holds nothing up. src/succession.tests plays generated launches, cancellations, hidden processes, several pid files, staggered workers, handovers amid signals, named orphans, renamed rivals, process groups, early crashes, ties with unlike successors, losers' names and orphans, helpers' descendants and killed supervisors. src/watch.tests plays launches that resist SIGTERM, and the scripts in test/ use real processes. They need Python 3 and Perl.

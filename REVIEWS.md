@@ -1,5 +1,7 @@
 # Reviews
 
+Bugs 1, 2, 3, 9, 10 and 11 have been fixed. The others are open.
+
 ## 2027-01-08, at 92b4acb
 I read all of the code, and ran the built program on real processes: cancels with and without `--group`, ties that hand over, hints together, one wrapper inside another, stale and linked pid files, linked reports, bytes that aren't UTF-8, closed streams, huge times, and a program whose first thread exits. In 700 random launches with `--group` and random signals, none panicked, hung or gave a job more signals than were sent. Cancelling a group of 2,000 nested go-betweens took 1.5 s. I didn't try refused signals, a /proc that hides processes, `docker run -d`, Ctrl-C at a terminal, or the two races in README.md's limits on `--group`.
 
