@@ -131,8 +131,8 @@ Finding every descendant, searching the right processes for the marker and the p
 **Waiting** (src/succession.stet, src/election.stet, src/weighing.stet)
 - The wait for the work goes on exactly while an awaited process is running, or has ended and its successors are yet to be looked for, or a late worker has been found that's owed a signal.
 - A program that was picked is awaited while it runs. A running process only stops being awaited when any of the pid files names a new process, or when it's a guess and another has the expected name, and isn't recorded as having lost with it. A successor that no hint points to is a guess, even if a hint pointed to its predecessor.
-- No candidate wins if one that it's weighed against beats it on points 2 to 6 or on age. Each running candidate that nobody beats is awaited and its ending counts, so a tie is awaited in full. One that loses by age alone becomes a late worker.
-- That goes for successors too. The wait doesn't end while a possible successor is running, unless that has been passed over, or its predecessor failed or was sent SIGTERM. One that was seen as an awaited program's child never loses to one that was seen as another's.
+- Unless it has failed, a candidate is never picked if one that it's weighed against beats it on points 2 to 6 or on age. Each running candidate that nobody beats is awaited and its ending counts, so a tie is awaited in full. One that loses by age alone becomes a late worker.
+- That goes for successors too. The wait doesn't end while a possible successor is running, unless that has been passed over, or its predecessor failed or was sent SIGTERM. If two new orphans were seen as the children of different awaited programs, neither pushes out the other.
 - Nor does the wait end while a program's supervisor is running. That's the topmost ancestor that the program was last seen to have.
 - When the pid files name others, each of those that's running is awaited. That can be put off only while the launcher is awaited, or after SIGTERM.
 

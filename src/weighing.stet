@@ -169,6 +169,7 @@ pub fn choose(candidates: [Member], lines: Map<Id, Id>, everyone: [Member]) -> C
   require not candidates.is_empty()
   claim not result.picked.is_empty()
   claim every each in result.picked + result.late { candidates.has(each) }
+  claim every each in result.picked { each.has_failed() or not is_beaten(each, candidates, lines) }
   claim every each in candidates {
     each.has_stepped_aside() or is_beaten(each, candidates, lines) or result.picked.has(each)
   }
