@@ -328,6 +328,9 @@ fn Succession.supervisors(self) -> List<Id> {
 
   beneath = @stage.awaited + @answerable + @holders() + @overseers.keys()
   elders = Set.of(beneath.map(id => @roster.get(id).elder))
+
+  // Without this step, the second claim needs a long search.
+  prove every id in @answerable { beneath.has(id) and elders.has(@roster.get(id).elder) }
   @roster.running().map(each => each.id).filter(id => elders.has(id))
 }
 

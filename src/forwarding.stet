@@ -182,8 +182,6 @@ fn Succession.note_signaled_overseers(edit self, sent: [Delivery], now: Duration
   claim every id in @stage.awaited { @relay.is_due_the_same(id, old @relay) }
 
   for Delivery { to, kind } in sent {
-    invariant every id in @stage.awaited { @relay.is_due_the_same(id, old @relay) }
-
     if @overseers.has(to) and not @stage.awaited.has(to) {
       @relay.note_shared(@roster.get(to), kind, now)
     }

@@ -296,18 +296,7 @@ fn Succession.take_in(edit self, survey: Survey) {
   @roster.update(survey.now, survey.members)
   @roster.amend_signs(@nameless, signs => Signs { ..signs, is_named: false })
   kin = @roster.members.keys()
-  for at, reading in survey.readings {
-    invariant every file in @pid_files {
-      if file.holder is some(id) { @roster.members.has(id) }
-    }
-
-    invariant @pid_files.size == (old @pid_files).size
-    invariant every other, file in old @pid_files {
-      file.holder is none or @pid_files[other].holder is not none
-    }
-
-    @pid_files[at].update(reading, survey.now, kin)
-  }
+  for at, reading in survey.readings { @pid_files[at].update(reading, survey.now, kin) }
 
   @attendants = @traced_attendants()
   @roster.amend_signs(@attendants, signs => Signs { ..signs, is_helper: true })
