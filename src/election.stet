@@ -328,10 +328,15 @@ fn Succession.supervisors(self) -> List<Id> {
 
   beneath = @stage.awaited + @answerable + @holders() + @overseers.keys()
   elders = Set.of(beneath.map(id => @roster.get(id).elder))
+  running = @roster.running().map(each => each.id)
 
-  // Without this step, the second claim needs a long search.
-  prove every id in @answerable { beneath.has(id) and elders.has(@roster.get(id).elder) }
-  @roster.running().map(each => each.id).filter(id => elders.has(id))
+  // Without these steps, the second claim needs a long search.
+  prove every id: Id { not @roster.is_running(id) or running.has(id) }
+  prove every id in @answerable {
+    @roster.members.get(id) is some(each) and elders.has(each.elder)
+  }
+
+  running.filter(id => elders.has(id))
 }
 
 fn Succession.elect(
