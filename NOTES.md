@@ -1,8 +1,7 @@
 # Notes
 
 ## Open questions about the spec
-- **Does rule 16 cover a rival that's running when it loses by open files, and only fails afterward?** It's taken not to. That one had the chance to show a socket or a lock, so it's a leftover, and `sh -c './job 1 5 & ./server 3 0 &'` gives the server's 0.
-- **Does rule 17 keep `--name` from settling a tie of guesses?** It's taken not to. Until a hint has matched, a process with the expected name still overturns the whole tie, even if it's the successor of one of them.
+None.
 
 ## Rules that must always hold
 1. I'm never told that the work is over while the program that was picked is still running.
@@ -20,8 +19,8 @@
 13. I'm never told that work which timed out succeeded.
 14. With `--stop-leftovers`, I get no result while a process of my launch that the wrapper can see and signal is running.
 15. With `--group`, the wrapper gives no process the same signal of mine twice.
-16. I'm never told that the work succeeded when a candidate that lost only by open files was seen to fail, other than by SIGTERM.
-17. When programs in a tie hand over, one's successor never pushes out another's.
+16. I'm never told that the work succeeded when a candidate that lost only by open files had already been seen to fail when it was weighed, other than by SIGTERM.
+17. When programs in a tie hand over, one's successor never pushes out another's. But until a hint has matched, a process with the expected name overturns the whole tie, even if it's the successor of one of them.
 18. A rival never replaces the program, or hides its ending, by a name that it had when it lost by more than age.
 
 ## Other rules
@@ -30,6 +29,7 @@ Picking the program:
 - A launcher that leaves nothing behind is the program if a pid file or `--name` points to it, or if neither option was given and it never had a child. Otherwise the result is unknown, even if the launcher failed, since a child that it collected may have been the real program.
 - Age favors the older, by more than two seconds. The younger is still awaited afterward, unless the older failed and no signal was forwarded.
 - A pid file or an expected name that turns up later overturns a guess or a tie. But once a hint has matched, a name doesn't overturn the successors of several programs. Open files only count when a choice is being made.
+- A rival at the top of the tree that's running when it loses by open files is a leftover, even if it fails afterward. So `sh -c './job 1 5 & ./server 3 0 &'` gives the server's 0.
 - Linux's own name for a process stops at 15 bytes. A longer name matches on that much, unless the process's arguments spell out another.
 - Helpers alone aren't a program, unless the launcher is a helper itself or a hint points to one.
 - A process that was seen beneath a `--helper` stays a helper when it's orphaned, and so is what's seen beneath it. That stops at a process that a hint points to or whose ending counts, so that this can still hand over. The helpers that are known already pass nothing down, since some of them run the program.

@@ -83,7 +83,7 @@ If the signal kills the program's supervisor, and no hint pointed to the program
 7. It's still running or has failed, unlike the middle process of a double fork.
 8. It's more than two seconds older.
 
-**Early crashes.** A dead process has no open files. So a candidate that was seen to fail, and then loses only by point 4 or 6, is reported and counts as in a tie, unless SIGTERM killed it. The winner is still awaited.
+**Early crashes.** A dead process has no open files. So a candidate that has already been seen to fail when it's weighed, and loses only by point 4 or 6, is reported and counts as in a tie, unless SIGTERM killed it. The winner is still awaited.
 
 **Handovers.** When the program ends without a failure, what it leaves behind is weighed in the same way. A successor is weighed only against others from the same program, and an orphan that could have come from several only against its own descendants. A rewritten pid file is a handover too.
 
