@@ -428,6 +428,26 @@ test "nor debris that takes the name after a later choice" {
   expect story.see([top(4, named), ended(top(5, named))]) == :exited(3)
 }
 
+test "a named worker that was beneath its start script at the choice counts once it's orphaned" {
+  program = top(2, Signs { ..named, is_listening: each(false, true) })
+  var story = Story.new(with_name)
+  story.expect_awaited([ended(launcher), program, top(3), below(top(3), 4, named)], [2])
+  story.expect_awaited([program, ended(top(3)), top(4, named)], [2])
+  story.expect_awaited([program, ended(top(4, named), :exited(5))], [2])
+  expect story.see([ended(program)]) == :exited(5)
+}
+
+test "it gets a cancel once, and is then awaited" {
+  program = top(2, named)
+  var story = Story.new(with_name)
+  story.expect_awaited([ended(launcher), program, top(3), below(top(3), 4, named)], [2])
+  story.expect_awaited([program, ended(top(3)), top(4, named)], [2])
+  expect story.send([:term]) == "term>2 term>4"
+  story.expect_awaited([ended(program), top(4, named)], [4])
+  expect story.send() == ""
+  expect story.see([ended(top(4, named), :exited(7))]) == :exited(7)
+}
+
 test "a latecomer keeps its turn when a successor outweighs it" {
   var story = Story.new()
   late = top(3, start_ticks: 900)
