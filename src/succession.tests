@@ -2146,6 +2146,10 @@ test "no socket or lock hides a failure that came before the choice, unless that
 
 data Heir { is_listening: Bool, holds_lock: Bool }
 
+fn Heir.signs(self, is_named: Bool) -> Signs {
+  Signs { is_named, is_listening: @is_listening, holds_lock: @holds_lock }
+}
+
 // How a program's heirs start: as its children, beneath a shell that it collects, or unseen.
 type Descent = seen | through_shell | unseen | detached_unseen
 
@@ -2254,6 +2258,75 @@ fn play(rivalry: Rivalry, is_rival_named: Bool) -> (List<List<Id>>, Ending) {
 
 test "once a rival has lost, the name that it had changes nothing" (rivalry: Rivalry) {
   expect play(rivalry, is_rival_named: true) == play(rivalry, is_rival_named: false)
+}
+
+type Starter = script | nested_script
+
+// Its start script leaves it after `pause`, which at the most is just before the program ends.
+data SlowStart { starter: Starter, pause: Slot, lifetime: Slot, is_clean: Bool }
+
+fn SlowStart.last_turn(self) -> Int { 5 * @pause + 10 * @lifetime }
+
+test "each named worker that a start script leaves while the program runs is part of the work" (
+  starts: [SlowStart; 3],
+  files: Heir,
+  is_named_late: Bool,
+  sequel: Sequel,
+  successor: (Heir, Bool),
+  is_clean: Bool,
+  signals_groups: Bool,
+) {
+  var drill = Drill { story: Story.new(Rules { ..with_name, signals_groups }) }
+  program = drill.start(launcher, files.signs(is_named: not is_named_late))
+  subshell = drill.start(launcher)
+  scripts = starts.map(start => {
+    drill.start(if start.starter is :script { launcher } else { subshell })
+  })
+
+  workers = scripts.map(script => drill.start(script, Signs { is_named: not is_named_late }))
+  var work = [program.id] + workers.map(each => each.id), failed = List<Id>()
+  drill.world.exit(launcher, is_clean: true)
+  drill.expect_waiting(10)
+  for edit each in drill.world.running { each.signs.is_named = work.has(each.id) }
+  drill.expect_waiting(1)
+
+  var last = program
+  for turn in 0..100 {
+    for at, start in starts {
+      if turn == 5 * start.pause { drill.world.exit(scripts[at], start.is_clean) }
+      if turn != start.last_turn() { continue }
+      drill.world.exit(workers[at], start.is_clean)
+      if not start.is_clean { failed.push(workers[at].id) }
+    }
+
+    if turn == 12 and sequel is :cancel { drill.story.line.receive(:term) }
+    if turn == 20 and sequel is :successor {
+      last = drill.start(program, successor.0.signs(is_named: successor.1))
+      work.push(last.id)
+      drill.world.exit(program, is_clean: true)
+    }
+
+    if turn == if sequel is :successor { 40 } else { 20 } {
+      drill.world.exit(last, is_clean)
+      if not is_clean { failed.push(last.id) }
+    }
+
+    outcome = drill.turn() else continue
+    expect outcome == :exited(failed.min().map(id => u8(id.pid)) else 0)
+
+    // Only the program's failure ends the wait early, and not after a cancel.
+    is_abandoned = drill.world.running.any(each => work.has(each.id))
+    expect not is_abandoned or (failed.has(last.id) and sequel is not :cancel)
+    for at, each in workers {
+      is_in_reach = starts[at].last_turn() > 12 and (starts[at].lifetime > 0 or signals_groups)
+      expect drill.signals_to(each).size == if sequel is :cancel and is_in_reach { 1 } else { 0 }
+      expect drill.told.any(news => news.contains("[{each.id.pid}] has the expected name, so"))
+    }
+
+    return
+  }
+
+  panic("it's still waiting, though the work has ended")
 }
 
 // The rival hands over along `links`, and a hint may then point to the last of them.
