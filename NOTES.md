@@ -1,7 +1,7 @@
 # Notes
 
 ## Open questions about the spec
-None.
+- **Do rules 19 and 20 cover a worker that its start script left before the choice, and that then lost to a socket or a lock?** They're taken not to, since it lost at the top of the tree, and so gets no second chance. Beside a named server, a worker with a slow start script therefore counts, and one with a quick script doesn't.
 
 ## Rules that must always hold
 1. I'm never told that the work is over while the program that was picked is still running.
@@ -22,6 +22,8 @@ None.
 16. I'm never told that the work succeeded when a candidate that lost only by open files had already been seen to fail when it was weighed, other than by SIGTERM.
 17. When programs in a tie hand over, one's successor never pushes out another's. But until a hint has matched, a process with the expected name overturns the whole tie, even if it's the successor of one of them.
 18. A rival never replaces the program, or hides its ending, by a name that it had when it lost by more than age.
+19. With `--name` and no pid file, I'm never told that the work succeeded when a named worker that its start script left, while the named program ran, was seen to fail.
+20. When I cancel, each such worker that's running gets my signal once, and is awaited.
 
 ## Other rules
 Picking the program:
@@ -49,7 +51,8 @@ Handovers and the result:
 - An orphan that was seen to come from a beaten rival has to hold its own against every other candidate, and pushes out no program's successor. Once that rival has been gone for the settling time, the orphan is treated as one whose parent nobody saw.
 - A candidate that has lost by age alone goes on counting, even if the older one's successor outweighs it. Only a pid file, or an expected name that another has and it lacks, rules it out. It never pushes that successor out. If it hands over before its turn, what it leaves is weighed when the older one ends, as the successors of another program. Any of that which ends first, and isn't a helper, counts as a late worker. That includes an orphan whose parent nobody saw, if it turned up within the settling time of the handover.
 - A beaten rival that takes the expected name is a late worker if it's seen with that name while a program that the name picked is running. That includes a guess that the name overturned, but not a rival that already had the name when it lost.
-- A process that had an expected name when it lost by more than age, even beneath a shell, is from then on treated as if it had none. Nor can its own workers take over by that name while it runs. For a descendant of the program, the name still counts when successors are weighed.
+- A process that had an expected name when it lost by more than age is from then on treated as if it had none. But one that was beneath another then becomes a late worker, and has its name back, if it's seen as an orphan with that name while a program that the name picked is running or in its settling time. No pid file may name a program, and it mustn't be debris.
+- Neither kind can take over by that name, and nor can its own workers while it runs. For a descendant of the program, the name still counts when successors are weighed.
 - A rival beside a pid file's program is any process that was running at the choice, and is neither its ancestor nor its descendant. Whatever comes from one has lost, through any number of handovers. Who has lost is worked out again when the pid files change.
 - A failed program's debris, which the expected name doesn't make a late worker, is what it left and whatever is seen beneath that. It includes an orphan whose parent nobody saw, if that turned up within the settling time of the failure.
 - An ancestor that outlives the program is awaited as a supervisor, after any successors, since it may restart it. Its own status isn't used. A restart is followed by its pid file or its name, and then only the new run counts.

@@ -87,11 +87,11 @@ If the signal kills the program's supervisor, and no hint pointed to the program
 
 **Handovers.** When the program ends without a failure, what it leaves behind is weighed in the same way. A successor is weighed only against others from the same program, and an orphan that could have come from several only against its own descendants. A rewritten pid file is a handover too.
 
-**Beaten rivals.** A name that a rival already had when it lost by more than age gives it no second chance. What a rival beside the program leaves after losing to a pid file has lost too, unless a hint points to it. That includes an orphan whose parent nobody saw, if it turns up within the settling time of that rival's ending, while the program still runs.
+**Beaten rivals.** A name that a rival already had gives it no second chance if it lost to a pid file, or by more than age at the top of the process tree. One that was still beneath another, such as its start script, can be a late worker once it's orphaned, but never replaces the program by that name. What a rival beside the program leaves after losing to a pid file has lost too, unless a hint points to it. That includes an orphan whose parent nobody saw, if it turns up within the settling time of that rival's ending, while the program still runs.
 
 **Pid files.** If one of them never names a process of the launch, because it's missing, empty, stale or refused, a success becomes unknown. A failure stands, and the wait gets no longer. The reason names the file, as does `pid_files` in the JSON report's `result`.
 
-**Late workers.** A candidate that lost by age alone is part of the work, even if it ends before the older one. So is a new orphan that's seen to have the expected name and hasn't already lost with it, or a beaten rival that takes it, while a program that `--name` picked is awaited and no pid file names one, unless it's a failed program's debris. Its ending counts as in a tie: the result is the failure of the oldest that failed, or else unknown if any is unknown, or else success. Its failure doesn't cut short the wait for the older one. The JSON report lists it under its stage's `latecomers`, along with any successor of its own that ends before its turn. Each stays in the report, and in memory, until the wait is over.
+**Late workers.** A candidate that lost by age alone is part of the work, even if it ends before the older one. So is a new orphan that's seen to have the expected name, even if it lost a choice while it was beneath another, or a beaten rival that takes that name, while a program that `--name` picked is awaited and no pid file names one, unless it's a failed program's debris. Its ending counts as in a tie: the result is the failure of the oldest that failed, or else unknown if any is unknown, or else success. Its failure doesn't cut short the wait for the older one. The JSON report lists it under its stage's `latecomers`, along with any successor of its own that ends before its turn. Each stays in the report, and in memory, until the wait is over.
 
 A running late worker, or the successor that it has left, gets each forwarded signal without waiting for its turn. From then on it's awaited as one of a tie, however the older one ends, and it can be a go-between. That starts a stage whose `reason` is `signaled`.
 

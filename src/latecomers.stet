@@ -15,13 +15,15 @@ fn Succession.list_latecomers(edit self, ids: [Id]) {
 }
 
 // The name picked the program, so an orphan that turns up with it is part of the work too, and so
-// is a beaten rival that takes it.
+// is a beaten rival that takes it. That includes an orphan that lost while it was beneath another.
 fn Succession.list_named_orphans(edit self) {
   claim every id in old @latecomers { @latecomers.has(id) }
   claim @latecomers.has(@launcher) == (old @latecomers).has(@launcher)
   claim @stage.awaited == old @stage.awaited and @stage.role == old @stage.role
 
-  if not @holders().is_empty() or not @incumbents().any(id => @identified.has(id)) { return }
+  programs = @stage.awaited.filter(id => @identified.has(id) and not @spent.has(id))
+  if not @holders().is_empty() or programs.is_empty() { return }
+  is_running = programs.any(id => @roster.get(id).is_running())
   @trace_debris()
   workers = (@unweighed_orphans() + @idle_rivals()).filter(id => {
     orphan = @roster.get(id)
@@ -29,14 +31,20 @@ fn Succession.list_named_orphans(edit self) {
     // A parent's status may only come at the next look, and show that this is debris.
     is_undecided =
       orphan.parent is some(parent) and @roster.members.get(parent)?.is_running() == true
-    orphan.signs.is_named and not @debris.has(id) and not is_undecided
+
+    // Once the program has ended, a name that isn't ignored is left to the coming choice.
+    has_name = (orphan.signs.is_named and is_running)
+      or (orphan.signs.has_ignored_name and @nested_losers.has(id))
+    has_name and not @debris.has(id) and not is_undecided
   })
 
   for id in workers {
     @passed_over.swap_remove(id)
     @unnamed_rivals.swap_remove(id)
+    @nameless.swap_remove(id)
   }
 
+  @roster.amend_signs(Set.of(workers), signs => signs.heeding_name())
   @list_latecomers(workers)
 }
 

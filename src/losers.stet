@@ -14,7 +14,9 @@ fn Succession.note_named_losers(edit self, contenders: [Member], undecided: Set<
 
   // A program's own child may be left as its successor, and that's a new choice.
   own = @roster.with_descendants(workers.keys())
-  @nameless.extend(losers.filter(id => not own.has(id)))
+  rivals = losers.filter(id => not own.has(id))
+  @nameless.extend(rivals)
+  @nested_losers.extend(rivals.filter(id => @roster.get(id).depth > 0))
 }
 
 // It lost with the name that it has, or is a worker or a subshell of a rival that did. One beneath
@@ -24,7 +26,9 @@ fn Succession.has_spent_its_name(self, id: Id) -> Bool {
 
   if @named_losers.has(id) { return true }
   rivals = @roster.ancestors([id]).difference(@roster.ancestors(@answerable))
-  rivals.any(rival => @nameless.has(rival) and @roster.get(rival).is_running())
+  rivals.any(rival => {
+    (@nameless.has(rival) or @nested_losers.has(rival)) and @roster.get(rival).is_running()
+  })
 }
 
 // Call this once the pid files' holders have been appointed. It starts afresh, since a holder may

@@ -102,6 +102,8 @@ pub type Succession {
   named_losers: Set<Id> = Set(),
   // Those of them that didn't come from a program. They're treated as if they lacked it.
   nameless: Set<Id> = Set(),
+  // Those of these that were beneath another then. Each has its name back if it's made a latecomer.
+  nested_losers: Set<Id> = Set(),
   // The rivals beside the program that lost to a pid file, all that come from them, and when they
   // lost. Only a hint makes one a successor.
   outcasts: Set<Id> = Set(),
@@ -294,7 +296,7 @@ fn Succession.take_in(edit self, survey: Survey) {
   }
 
   @roster.update(survey.now, survey.members)
-  @roster.amend_signs(@nameless, signs => Signs { ..signs, is_named: false })
+  @roster.amend_signs(@nameless, signs => signs.ignoring_name())
   kin = @roster.members.keys()
   for at, reading in survey.readings { @pid_files[at].update(reading, survey.now, kin) }
 
@@ -570,6 +572,7 @@ fn Succession.forget_ended_before(edit self, time: Duration) {
     @unnamed_rivals.swap_remove(each.id)
     @named_losers.swap_remove(each.id)
     @nameless.swap_remove(each.id)
+    @nested_losers.swap_remove(each.id)
     @outcasts.swap_remove(each.id)
     @debris.swap_remove(each.id)
     @overseers.swap_remove(each.id)

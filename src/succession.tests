@@ -448,6 +448,42 @@ test "it gets a cancel once, and is then awaited" {
   expect story.see([ended(top(4, named), :exited(7))]) == :exited(7)
 }
 
+test "neither it nor its own worker takes over from a program whose ending is unknown" {
+  program = below(top(2), 4, Signs { ..named, is_listening: true })
+  var story = Story.new(with_name)
+  story.expect_awaited([ended(launcher), top(2), top(3), program, below(top(3), 5, named)], [4])
+  story.expect_awaited([top(2), ended(top(3)), program, top(5, named)], [4])
+
+  // A successor that fails leaves the late worker no turn, so the supervisor is awaited.
+  successor = top(6, program.signs)
+  others = [top(2), top(5, named), below(top(5), 7, named)]
+  story.expect_awaited(others + [successor], [6])
+  story.expect_awaited(others + [ended(successor, :exited(3))], [2])
+  expect story.line.answerable == [program.id, successor.id]
+}
+
+test "it isn't a latecomer if it's debris, or no longer has the name" {
+  is_debris = each(true, false)
+  script = top(3, Signs { is_named: is_debris })
+  var story = Story.new(with_name)
+  story.expect_awaited([ended(launcher), top(2, named), top(3), below(top(3), 4, named)], [2])
+  story.expect_awaited([top(2, named), script, below(script, 4, named)], [2])
+  story.expect_awaited([top(2, named), ended(script, :exited(1)), top(4, script.signs)], [2])
+  expect story.send([:term]) == "term>2"
+}
+
+test "it is one if it's orphaned during a handover, but not once a guess is awaited" {
+  is_in_time = each(true, false)
+  starting = [top(3), below(top(3), 4, named)]
+  successor = top(5, listening)
+  var story = Story.new(with_name)
+  story.expect_awaited([ended(launcher), top(2, named)] + starting, [2])
+  expect story.glimpse([ended(top(2, named)), successor] + starting) is none
+  if not is_in_time { story.expect_awaited([successor] + starting, [5]) }
+  awaited: List<Int> = if is_in_time { [4, 5] } else { [5] }
+  story.expect_awaited([ended(top(3)), top(4, named), successor], awaited)
+}
+
 test "a latecomer keeps its turn when a successor outweighs it" {
   var story = Story.new()
   late = top(3, start_ticks: 900)
@@ -2205,6 +2241,7 @@ test "each program in a tie keeps its own best successors, whatever the others l
 type Defeat = by_pid_file | by_late_pid_file | by_socket
 type Place = at_top | beneath_shell | beneath_supervisor | beneath_worker
 type Sequel = nothing | successor | cancel
+type Naming = unnamed | before_defeat | after_defeat
 
 data Rivalry {
   defeat: Defeat,
@@ -2216,7 +2253,7 @@ data Rivalry {
 }
 
 // Who is awaited at each look after the rival's defeat, and how the work ends.
-fn play(rivalry: Rivalry, is_rival_named: Bool) -> (List<List<Id>>, Ending) {
+fn play(rivalry: Rivalry, naming: Naming) -> (List<List<Id>>, Ending) {
   var drill = Drill {
     story: Story.new(if rivalry.defeat is :by_socket { with_name } else { with_both_hints }),
   }
@@ -2230,11 +2267,12 @@ fn play(rivalry: Rivalry, is_rival_named: Bool) -> (List<List<Id>>, Ending) {
     :beneath_shell | :beneath_worker => shell
   }
 
-  _ = drill.start(parent, Signs { is_named: is_rival_named })
+  rival = drill.start(parent, Signs { is_named: naming is :before_defeat })
   drill.world.exit(launcher, is_clean: true)
   if rivalry.defeat is :by_late_pid_file { drill.expect_waiting(10) }
   drill.story.write_pid_file(program.id.pid)
   drill.expect_waiting(10)
+  if naming is :after_defeat { drill.give_name(rival) } else { drill.expect_waiting(1) }
 
   var awaited = List<List<Id>>()
   for turn in 0..100 {
@@ -2256,8 +2294,13 @@ fn play(rivalry: Rivalry, is_rival_named: Bool) -> (List<List<Id>>, Ending) {
   panic("it's still waiting, though every process has ended")
 }
 
-test "once a rival has lost, the name that it had changes nothing" (rivalry: Rivalry) {
-  expect play(rivalry, is_rival_named: true) == play(rivalry, is_rival_named: false)
+test "the name that a rival lost with changes nothing, unless it's a new orphan's" (
+  rivalry: Rivalry,
+) {
+  is_late_worker =
+    rivalry.defeat is :by_socket and rivalry.place is :beneath_shell and rivalry.is_orphaned
+  expect play(rivalry, :before_defeat)
+    == play(rivalry, if is_late_worker { :after_defeat } else { :unnamed })
 }
 
 type Starter = script | nested_script
@@ -2320,7 +2363,8 @@ test "each named worker that a start script leaves while the program runs is par
     for at, each in workers {
       is_in_reach = starts[at].last_turn() > 12 and (starts[at].lifetime > 0 or signals_groups)
       expect drill.signals_to(each).size == if sequel is :cancel and is_in_reach { 1 } else { 0 }
-      expect drill.told.any(news => news.contains("[{each.id.pid}] has the expected name, so"))
+      expect drill.story.line.latecomers.has(each.id)
+      expect drill.told.any(news => news.contains("[{each.id.pid}]"))
     }
 
     return
