@@ -484,6 +484,26 @@ test "it is one if it's orphaned during a handover, but not once a guess is awai
   story.expect_awaited([ended(top(3)), top(4, named), successor], awaited)
 }
 
+test "it doesn't push out the successor, even if the program ran its start script" {
+  program = top(2, named)
+  script = below(program, 3)
+  var story = Story.new(with_name)
+  story.expect_awaited([ended(launcher), program, script, below(script, 4, named)], [2])
+  story.expect_awaited([program, top(4, named)], [2])
+  story.expect_awaited([ended(program), top(4, named), top(5)], [4, 5])
+  expect story.see([ended(top(4, named)), ended(top(5), :exited(5))]) == :exited(5)
+}
+
+test "nor does its turn rule out the failed successor of another late worker" {
+  program = top(2, named)
+  var story = Story.new(with_name)
+  story.expect_awaited([ended(launcher), program, top(3), below(top(3), 4, named)], [2])
+  story.expect_awaited([program, ended(top(3)), top(4, named), top(5, named)], [2])
+  story.expect_awaited([program, top(4, named), ended(top(5)), ended(top(6), :exited(5))], [2])
+  story.expect_awaited([ended(program), top(4, named)], [4])
+  expect story.see([ended(top(4, named))]) == :exited(5)
+}
+
 test "a latecomer keeps its turn when a successor outweighs it" {
   var story = Story.new()
   late = top(3, start_ticks: 900)
