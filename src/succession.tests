@@ -2323,19 +2323,25 @@ test "the name that a rival lost with changes nothing, unless it's a new orphan'
     == play(rivalry, if is_late_worker { :after_defeat } else { :unnamed })
 }
 
-type Starter = script | nested_script
+type Starter = launcher | subshell | program
 
-// Its start script leaves it after `pause`, which at the most is just before the program ends.
-data SlowStart { starter: Starter, pause: Slot, lifetime: Slot, is_clean: Bool }
+// If `hands_over`, it leaves a successor, which ends at once.
+data SlowStart { starter: Starter, pause: Slot, lifetime: Slot, hands_over: Bool, is_clean: Bool }
 
-fn SlowStart.last_turn(self) -> Int { 5 * @pause + 10 * @lifetime }
+// This may be the turn that the program ends, unless it would then be that one's own orphan.
+fn SlowStart.turn_left(self) -> Int {
+  @pause * if @starter is :program { 4 } else { 5 }
+}
+
+fn SlowStart.last_turn(self) -> Int { @turn_left() + 10 * @lifetime }
 
 test "each named worker that a start script leaves while the program runs is part of the work" (
   starts: [SlowStart; 3],
   files: Heir,
   is_named_late: Bool,
   sequel: Sequel,
-  successor: (Heir, Bool),
+  successor: Heir,
+  is_successor_named: Bool,
   is_clean: Bool,
   signals_groups: Bool,
 ) {
@@ -2343,7 +2349,11 @@ test "each named worker that a start script leaves while the program runs is par
   program = drill.start(launcher, files.signs(is_named: not is_named_late))
   subshell = drill.start(launcher)
   scripts = starts.map(start => {
-    drill.start(if start.starter is :script { launcher } else { subshell })
+    drill.start(match start.starter {
+      :launcher => launcher
+      :subshell => subshell
+      :program => program
+    })
   })
 
   workers = scripts.map(script => drill.start(script, Signs { is_named: not is_named_late }))
@@ -2353,18 +2363,26 @@ test "each named worker that a start script leaves while the program runs is par
   for edit each in drill.world.running { each.signs.is_named = work.has(each.id) }
   drill.expect_waiting(1)
 
+  // An unnamed orphan is no successor after SIGTERM, and the program's named one would rule it out.
+  needs_name = sequel is :cancel or (sequel is :successor and is_successor_named)
   var last = program
   for turn in 0..100 {
     for at, start in starts {
-      if turn == 5 * start.pause { drill.world.exit(scripts[at], start.is_clean) }
+      if turn == start.turn_left() { drill.world.exit(scripts[at], start.is_clean) }
       if turn != start.last_turn() { continue }
-      drill.world.exit(workers[at], start.is_clean)
-      if not start.is_clean { failed.push(workers[at].id) }
+      var finisher = workers[at]
+      if start.hands_over {
+        finisher = drill.start(workers[at], Signs { is_named: needs_name })
+        drill.world.exit(workers[at], is_clean: true)
+      }
+
+      drill.world.exit(finisher, start.is_clean)
+      if not start.is_clean { failed.push(finisher.id) }
     }
 
     if turn == 12 and sequel is :cancel { drill.story.line.receive(:term) }
     if turn == 20 and sequel is :successor {
-      last = drill.start(program, successor.0.signs(is_named: successor.1))
+      last = drill.start(program, successor.signs(is_successor_named))
       work.push(last.id)
       drill.world.exit(program, is_clean: true)
     }
