@@ -52,7 +52,7 @@ Handovers and the result:
 - A candidate that has lost by age alone goes on counting, even if the older one's successor outweighs it. Only a pid file, or an expected name that another has and it lacks, rules it out. It never pushes that successor out. If it hands over before its turn, what it leaves is weighed when the older one ends, as the successors of another program. Any of that which ends first, and isn't a helper, counts as a late worker. That includes an orphan whose parent nobody saw, if it turned up within the settling time of the handover.
 - A beaten rival that takes the expected name is a late worker if it's seen with that name while a program that the name picked is running. That includes a guess that the name overturned, but not a rival that already had the name when it lost.
 - A process that had an expected name when it lost by more than age is from then on treated as if it had none. But one that was beneath another then becomes a late worker, and has its name back, if it's seen as an orphan with that name while a program that the name picked is running or in its settling time. No pid file may name a program, and it mustn't be debris.
-- Neither kind can take over by that name, and nor can its own workers while it runs. For a descendant of the program, the name still counts when successors are weighed.
+- Neither kind can take over by that name, and nor can its own workers while it runs. For what the program itself leaves by ending, the name still counts when successors are weighed. But a late worker that lost with the name, and was orphaned before that, pushes out no successor even if it descends from the program. Nor does its turn rule out an unnamed late worker.
 - A rival beside a pid file's program is any process that was running at the choice, and is neither its ancestor nor its descendant. Whatever comes from one has lost, through any number of handovers. Who has lost is worked out again when the pid files change.
 - A failed program's debris, which the expected name doesn't make a late worker, is what it left and whatever is seen beneath that. It includes an orphan whose parent nobody saw, if that turned up within the settling time of the failure.
 - An ancestor that outlives the program is awaited as a supervisor, after any successors, since it may restart it. Its own status isn't used. A restart is followed by its pid file or its name, and then only the new run counts.

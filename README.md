@@ -87,7 +87,7 @@ If the signal kills the program's supervisor, and no hint pointed to the program
 
 **Handovers.** When the program ends without a failure, what it leaves behind is weighed in the same way. A successor is weighed only against others from the same program, and an orphan that could have come from several only against its own descendants. A rewritten pid file is a handover too.
 
-**Beaten rivals.** A name that a rival already had gives it no second chance if it lost to a pid file, or by more than age at the top of the process tree. One that was still beneath another, such as its start script, can be a late worker once it's orphaned, but never replaces the program by that name. What a rival beside the program leaves after losing to a pid file has lost too, unless a hint points to it. That includes an orphan whose parent nobody saw, if it turns up within the settling time of that rival's ending, while the program still runs.
+**Beaten rivals.** A name that a rival already had gives it no second chance if it lost to a pid file, or by more than age at the top of the process tree. One that was still beneath another, such as its start script, can be a late worker once it's orphaned, but never replaces the program or pushes out its successor. What a rival beside the program leaves after losing to a pid file has lost too, unless a hint points to it. That includes an orphan whose parent nobody saw, if it turns up within the settling time of that rival's ending, while the program still runs.
 
 **Pid files.** If one of them never names a process of the launch, because it's missing, empty, stale or refused, a success becomes unknown. A failure stands, and the wait gets no longer. The reason names the file, as does `pid_files` in the JSON report's `result`.
 

@@ -417,7 +417,9 @@ fn Succession.appoint(
 
   // Only a hint can rule out a latecomer.
   are_named = winners.all(each => each.signs.is_named)
-  if are_named { @latecomers.retain(id => @roster.get(id).signs.is_named) }
+  if are_named and not winners.all(each => @is_readmitted(each.id)) {
+    @latecomers.retain(id => @roster.get(id).signs.is_named)
+  }
 
   for id, other in @roster.members {
     if other.depth > 0 or @latecomers.has(id) or undecided.has(id) { continue }

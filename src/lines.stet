@@ -24,7 +24,9 @@ fn Succession.lines_of(self, candidates: [Member]) -> Map<Id, Id> {
 
     head = @roster.topmost_below(landmarks, each.id)
     if @roster.forebear(head) is some(source) {
-      if workers.has(source) { lines[each.id] = source }
+      is_beside = @is_readmitted(each.id)
+        and not [head, each.id].any(id => @roster.was_left_by(id, source, margin: @rules.settle))
+      if workers.has(source) and not is_beside { lines[each.id] = source }
       if workers.has(source) or not above.has(source) { continue }
     }
 

@@ -31,6 +31,9 @@ fn Succession.has_spent_its_name(self, id: Id) -> Bool {
   })
 }
 
+// It's part of the work though it lost with the name, so that name mustn't push anyone out.
+fn Succession.is_readmitted(self, id: Id) -> Bool { @named_losers.has(id) and @latecomers.has(id) }
+
 // Call this once the pid files' holders have been appointed. It starts afresh, since a holder may
 // come from one that had lost before.
 fn Succession.cast_out_rivals(edit self, now: Duration, undecided: Set<Id>) {
