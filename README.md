@@ -106,6 +106,7 @@ NOTES.md has the finer rules.
 ## Limits
 - A script that works wholly in the foreground needs `--name`, with the script's name. Otherwise its result is unknown, since a child that it collected may have been the real program.
 - An orphan that was never a candidate doesn't count, unless it's a late worker or follows one. So `(sleep 1; setsid -f ./job; sleep 2; true) &` gives 0 even if the job crashes at once.
+- A named worker that lost beneath its start script is only a late worker once that script has left it. Until then, a signal only reaches it through `--group`, and if the script collects it, its ending doesn't count.
 - Counting an early crash is a guess. A side job that fails before the choice fails the launch, as does one that's stopped by another signal than SIGTERM, or that catches SIGTERM and exits with an error. A server doesn't count if SIGTERM killed it, if only its parent saw it fail, or if it was still starting up when it lost.
 - Which program an orphan comes from is a guess, if nobody saw its parent. It could be any in the tie that had ended by a settling time after it turned up, or beneath which some process has ended. So in a tie, a side process that would have lost to its own program's successor may be awaited too, and its ending counts.
 - That such an orphan comes from a pid file's beaten rival is a guess too. If the program detaches its own successor within the settling time of a loser's ending, and runs on past both, that successor isn't followed without a hint. A rival's unseen orphan can still be taken for the successor if it turns up at another time, or during a handover.
@@ -136,7 +137,7 @@ Finding every descendant, searching the right processes for the marker and the p
 - Nor does the wait end while a program's supervisor is running. That's the topmost ancestor that the program was last seen to have.
 - When the pid files name others, each of those that's running is awaited. That can be put off only while the launcher is awaited, or after SIGTERM.
 
-Who is passed over, as a beaten rival, a loser's orphan, a helper's descendant or debris, is only tested. So are which program any other orphan comes from, that a late name doesn't push out another program's successor, recording who lost with the name and ignoring it afterward, which orphans of a cancelled launcher's children are candidates, that no hint unseats those children, keeping one pid file's successors when another changes, following a supervisor's restarts, point 7, that a late name does overturn a guess, and that a successor is looked for on time.
+Who is passed over, as a beaten rival, a loser's orphan, a helper's descendant or debris, is only tested. So are which program any other orphan comes from, that a late name doesn't push out another program's successor, recording who lost with the name and ignoring it afterward, that such a late worker pushes out no successor, which orphans of a cancelled launcher's children are candidates, that no hint unseats those children, keeping one pid file's successors when another changes, following a supervisor's restarts, point 7, that a late name does overturn a guess, and that a successor is looked for on time.
 
 **The result** (src/succession.stet, src/roster.stet, src/observer.stet)
 - A status is only recorded if the wrapper collected it for that process's number. A process that vanishes without one has an unknown ending.
@@ -147,9 +148,10 @@ Who is passed over, as a beaten rival, a loser's orphan, a helper's descendant o
 - Once the launcher is seen to have died of a forwarded signal, it's never a success. No other ending counts as its being cancelled.
 - Otherwise the launcher's status only comes to count if a hint points to it, or if there are no hints, it collected no child, and no other candidate was seen.
 - A program's failure or unknown ending goes on counting until a hint points to another program. If a hint pointed to it and it was seen to fail, that takes a change in the pid files. An unknown ending has no such protection: the proof lets any running process with the expected name replace it, restart or not, unless that one is recorded as having lost with the name.
+- When late workers are looked for, while a program that `--name` picked is running and no pid file names one, each new orphan with the name becomes one, unless it's debris or has been passed over. That includes one that's recorded as having lost while it was beneath another.
 - A late worker stays on the list until the pid files name a new holder, or an awaited process has the expected name and it hasn't.
 
-That every early failure is among the candidates, finding a late worker's successors and the orphans and rivals with the expected name, which of several failures is given, and that work which succeeded gives 0 and not unknown, are only tested.
+That every early failure is among the candidates, looking for late workers at each look, telling debris, keeping track of a loser's name until it's orphaned, counting one that's orphaned during a handover, finding a late worker's successors and the rivals that take the expected name, which of several failures is given, and that work which succeeded gives 0 and not unknown, are only tested.
 
 **Signals** (src/forwarding.stet, src/relay.stet, src/go_betweens.stet, src/watch.stet)
 - Until the work is over, forwarded signals go only to awaited processes that are running, or with `--group` to their groups, and are held while there are none. Each of those awaited is sent a signal at least as many times as the wrapper got it. Without `--group`, it's also sent all that were kept for it from a handover.
@@ -178,4 +180,4 @@ Also only tested are that such a signal reaches the later process's group, that 
 Working out when the limit passes, checking it at each look, looking on time, that a SIGKILL that's due is sent and counts as forwarded, that each leftover gets SIGTERM and your signals, trying a refused one again, waiting for one that's exiting, and not waiting for one that's out of reach are only tested. Refusals are only tested against a fake kernel. Passing over a leftover that /proc hides isn't tested.
 
 ## What's tested
-Everything else is only tested too: reading /proc and pid files, names and open files, starting the launcher, the reports, and that a full standard error holds nothing up. src/succession.tests plays generated launches, cancellations, hidden processes, several pid files, staggered workers, handovers amid signals, named orphans, renamed rivals, process groups, early crashes, ties with unlike successors, losers' names and orphans, helpers' descendants and killed supervisors. src/watch.tests plays launches that resist SIGTERM, and the scripts in test/ use real processes. They need Python 3 and Perl.
+Everything else is only tested too: reading /proc and pid files, names and open files, starting the launcher, the reports, and that a full standard error holds nothing up. src/succession.tests plays generated launches, cancellations, hidden processes, several pid files, staggered workers, handovers amid signals, named orphans, renamed rivals, process groups, early crashes, ties with unlike successors, losers' names and orphans, slow start scripts, helpers' descendants and killed supervisors. src/watch.tests plays launches that resist SIGTERM, and the scripts in test/ use real processes. They need Python 3 and Perl.

@@ -17,9 +17,17 @@ fn Succession.list_latecomers(edit self, ids: [Id]) {
 // The name picked the program, so an orphan that turns up with it is part of the work too, and so
 // is a beaten rival that takes it. That includes an orphan that lost while it was beneath another.
 fn Succession.list_named_orphans(edit self) {
+  proved require every id in @spent { not @roster.is_running(id) }
+  claim @roster.has_only_gained_names_since(old @roster)
+  claim @roster.members.get(@launcher) == (old @roster).members.get(@launcher)
   claim every id in old @latecomers { @latecomers.has(id) }
   claim @latecomers.has(@launcher) == (old @latecomers).has(@launcher)
   claim @stage.awaited == old @stage.awaited and @stage.role == old @stage.role
+
+  // No new orphan with the name is missed, unless it's debris.
+  claim every id, _ in old @roster.members {
+    not (old self).is_new_named_worker(id) or @latecomers.has(id) or @debris.has(id)
+  }
 
   programs = @stage.awaited.filter(id => @identified.has(id) and not @spent.has(id))
   if not @holders().is_empty() or programs.is_empty() { return }
@@ -38,13 +46,20 @@ fn Succession.list_named_orphans(edit self) {
     has_name and not @debris.has(id) and not is_undecided
   })
 
+  prove every id, _ in @roster.members {
+    if (old self).is_new_named_worker(id) { workers.has(id) or @debris.has(id) }
+  } by {
+    prove is_running
+    prove @unweighed_orphans().has(id)
+  }
+
   for id in workers {
     @passed_over.swap_remove(id)
     @unnamed_rivals.swap_remove(id)
     @nameless.swap_remove(id)
   }
 
-  @roster.amend_signs(Set.of(workers), signs => signs.heeding_name())
+  @roster.heed_names(workers)
   @list_latecomers(workers)
 }
 

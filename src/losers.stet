@@ -5,6 +5,15 @@ part of succession
 fn Succession.note_named_losers(edit self, contenders: [Member], undecided: Set<Id>) {
   claim every id in @stage.awaited { @named_losers.has(id) == (old @named_losers).has(id) }
 
+  // One that loses its name while it's beneath another can always get it back.
+  claim every id in @nameless {
+    (old @nameless).has(id) or @nested_losers.has(id) or @roster.members.get(id)?.depth == 0
+  }
+
+  claim every id in @nested_losers {
+    (old @nested_losers).has(id) or @roster.members.get(id)?.depth != 0
+  }
+
   workers = Set.of(@stage.awaited + @latecomers)
   losers = contenders
     .filter(each => each.is_running() and each.signs.is_named)

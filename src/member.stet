@@ -42,8 +42,8 @@ pub fn Signs.ignoring_name(self) -> Signs {
   Signs { ..self, is_named: false, has_ignored_name: @is_named or @has_ignored_name }
 }
 
-pub fn Signs.heeding_name(self) -> Signs {
-  Signs { ..self, is_named: @is_named or @has_ignored_name, has_ignored_name: false }
+pub fn Member.heeding_name(self) -> Member {
+  Member { ..self, signs: Signs { ..@signs, is_named: true, has_ignored_name: false } }
 }
 
 pub fn Member.is_running(self) -> Bool { @ending is none }

@@ -301,6 +301,31 @@ pub fn Roster.amend_signs(edit self, ids: Set<Id>, amend: fn(Signs) -> Signs) {
   }
 }
 
+// Each of these has the expected name, though that may have been ignored until now.
+pub fn Roster.heed_names(edit self, ids: [Id]) {
+  claim @has_only_gained_names_since(old self)
+  claim every id: Id { ids.has(id) or @members.get(id) == (old @members).get(id) }
+
+  for id in ids {
+    invariant every other: Id { @members.has(other) == (old @members).has(other) }
+    invariant every other, was in old @members {
+      @members[other] == was or (ids.has(other) and @members[other] == was.heeding_name())
+    }
+
+    @members[id] = @members[id].heeding_name()
+  }
+}
+
+pub spec fn Roster.has_only_gained_names_since(self, earlier: Roster) -> Bool {
+  identical(@noticed_ending, earlier.noticed_ending)
+    and (every id: Id {
+      @members.has(id) == earlier.members.has(id) and @ending_of(id) == earlier.ending_of(id)
+    })
+    and every id, each in @members {
+      earlier.members.get(id) is some(was) and (each == was or each == was.heeding_name())
+    }
+}
+
 pub fn Roster.forget(edit self, id: Id) {
   claim every other: Id {
     @members.get(other) == if other == id { none } else { (old @members).get(other) }

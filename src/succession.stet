@@ -306,6 +306,8 @@ fn Succession.take_in(edit self, survey: Survey) {
 
 // Makes the changes that don't wait for a settling time.
 fn Succession.react(edit self, now: Duration) {
+  claim @roster.has_only_gained_names_since(old @roster)
+  claim @roster.members.get(@launcher) == (old @roster).members.get(@launcher)
   claim @awaits_its_programs()
   claim (@stage.role is :launcher) == (old @stage.role is :launcher)
   claim every id in @spent { (old @spent).has(id) and not @roster.is_running(id) }
@@ -353,7 +355,17 @@ fn Succession.react(edit self, now: Duration) {
       and @identified.has((old @stage.awaited)[0])
   }
 
+  spec placed = self
   @list_named_orphans()
+  prove every id, each in @roster.members {
+    if not @roster.ended_before(id, now) and (old self).is_go_between(each, @pid_files) {
+      @has_replaced(id, old self)
+    }
+  } by {
+    prove (old self).is_go_between(placed.roster.members[id], @pid_files)
+    prove placed.has_replaced(id, old self)
+  }
+
   @list_early_successors()
   @pass_over_debris()
   @trace_outcasts()

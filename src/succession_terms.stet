@@ -111,6 +111,19 @@ spec fn Succession.is_named(self, id: Id) -> Bool {
   @roster.members.get(id) is some(each) and each.signs.is_named
 }
 
+// It's a new orphan with the expected name, which it hasn't lost with at the top of the tree. A
+// program that the name picked is running, and no pid file names one.
+spec fn Succession.is_new_named_worker(self, id: Id) -> Bool {
+  orphan = @roster.members.get(id) else return false
+  is_left = orphan.depth == 0 and not (orphan.parent is some(parent) and @roster.is_running(parent))
+  is_left
+    and not @on_record.has(id)
+    and not @passed_over.has(id)
+    and (orphan.signs.is_named or (orphan.signs.has_ignored_name and @nested_losers.has(id)))
+    and @pid_files.all(file => file.holder is none)
+    and any program in @stage.awaited { @identified.has(program) and @roster.is_running(program) }
+}
+
 spec fn Succession.awaits_the_holders(self) -> Bool {
   every file in @pid_files {
     if file.holder is some(id) and @roster.is_running(id) { @answerable.has(id) }
