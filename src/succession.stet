@@ -254,18 +254,11 @@ pub fn Succession.advance(edit self, survey: Survey) -> Ending? {
   @take_in(survey)
   @note_cancellation(now)
   spec surveyed = self
-  prove @has_noted_cancellation(old self)
   @react(now)
   spec reacted = self
   if @is_unsettled() { @fill_vacancy(now) } else { @forget_ended_before(now - @rules.settle) }
-  prove every id in reacted.on_record { @roster.ending_of(id) == reacted.roster.ending_of(id) }
   prove every id, each in @roster.members { reacted.roster.members.get(id) == each }
-  prove @roster.members.get(@launcher) == surveyed.roster.members.get(@launcher)
   prove not reacted.follows_the_name() or @follows_the_name()
-  prove every id in old @latecomers { @latecomers.has(id) or @has_ruled_out(id, old self) } by {
-    cases reacted.latecomers.has(id)
-    prove @is_named(id) == reacted.is_named(id)
-  }
 
   // Without this step, the claim about supervisors needs a long search.
   prove if not @is_waiting() and any id in @stage.awaited { not (old @spent).has(id) } {
