@@ -5,7 +5,7 @@ part of succession
 fn Succession.note_named_losers(edit self, contenders: [Member], undecided: Set<Id>) {
   claim every id in @stage.awaited { @named_losers.has(id) == (old @named_losers).has(id) }
 
-  // One that loses its name while it's beneath another can always get it back.
+  // Of those whose names come to be ignored, just the ones beneath another are marked as nested.
   claim every id in @nameless {
     (old @nameless).has(id) or @nested_losers.has(id) or @roster.members.get(id)?.depth == 0
   }
