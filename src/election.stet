@@ -3,37 +3,37 @@ part of succession
 
 // A guess gives way as soon as a pid file or the expected name points to a process.
 fn Succession.reconsider(edit self, now: Duration) {
-  proved require @awaits_its_programs(), every id in @spent { not @roster.is_running(id) }
+  proved require @awaits_its_programs(), every id in @settled { not @roster.is_running(id) }
   claim @awaits_its_programs()
   claim @relay.is_stopping or @followed_holders == @holders()
   claim identical(self, old self)
     or if @followed_holders == old @followed_holders {
       @follows_the_name()
         and not (old @stage.role is :program(_)
-          and (old @stage.awaited).any(id => (old @identified).has(id)))
+          and (old @stage.awaited).any(id => (old @hinted).has(id)))
     } else {
       @followed_holders == @holders() and @awaits_the_holders()
     }
 
   claim @has_kept_sure_failures(old self)
   claim @stage.role is not :launcher or identical(self, old self)
-  claim every id in @spent { (old @spent).has(id) }
-  claim every id in old @latecomers { @latecomers.has(id) or @has_ruled_out(id, old self) }
-  claim (old self).counts(@launcher) or not @counts(@launcher) or @is_hinted_at(@launcher)
+  claim every id in @settled { (old @settled).has(id) }
+  claim every id in old @late_workers { @late_workers.has(id) or @has_ruled_out(id, old self) }
+  claim (old self).counts(@launcher) or not @counts(@launcher) or @is_pointed_to(@launcher)
 
   if @has_new_holders()
       and not @roster.get_all(@holders()).any(each => @is_unwanted_restart(each)) {
     return @follow_holders(now)
   }
 
-  is_hinted = @stage.awaited.any(id => @identified.has(id)) or @continues_a_hinted_tie()
+  is_hinted = @stage.awaited.any(id => @hinted.has(id)) or @continues_a_hinted_tie()
   if @stage.role is :program(_) and is_hinted { return }
   named = @roster.running().filter(each => each.signs.is_named and @may_take_over(each))
   if named.is_empty() { return }
 
   // The failure of another in a tie is no guess, if a hint pointed to that one.
   @answerable.retain(id => {
-    @interrupted.has(id) or (@identified.has(id) and @roster.get(id).has_failed())
+    @interrupted.has(id) or (@hinted.has(id) and @roster.get(id).has_failed())
   })
 
   @elect(now, named, lines: Map(), alongside: @incumbents().filter(id => @interrupted.has(id)))
@@ -45,7 +45,7 @@ fn Succession.has_new_holders(self) -> Bool { @holders() != @followed_holders }
 
 // The user named each of the files, so their holders aren't weighed against each other.
 fn Succession.follow_holders(edit self, now: Duration) {
-  proved require @awaits_its_programs(), every id in @spent { not @roster.is_running(id) }
+  proved require @awaits_its_programs(), every id in @settled { not @roster.is_running(id) }
   proved require @has_new_holders()
   claim @followed_holders == @holders() and @stage.role == :program(:pid_file)
   claim every id in @followed_holders { @stage.awaited.has(id) }
@@ -59,9 +59,9 @@ fn Succession.follow_holders(edit self, now: Duration) {
 
   claim @awaits_its_programs()
   claim @is_waiting()
-  claim every id in @spent { (old @spent).has(id) }
-  claim every id in @latecomers {
-    (old @latecomers).has(id) and (old self).has_a_holder_handed_over()
+  claim every id in @settled { (old @settled).has(id) }
+  claim every id in @late_workers {
+    (old @late_workers).has(id) and (old self).has_a_holder_handed_over()
   }
 
   holders = @holders()
@@ -71,11 +71,11 @@ fn Succession.follow_holders(edit self, now: Duration) {
     @answerable.retain(id => @interrupted.has(id) or not named.has(id))
   } else {
     @answerable.retain(id => @interrupted.has(id))
-    @latecomers.clear()
+    @late_workers.clear()
   }
 
   @followed_holders = holders
-  successors = @stage.awaited.filter(id => @answerable.has(id) and not @spent.has(id))
+  successors = @stage.awaited.filter(id => @answerable.has(id) and not @settled.has(id))
   winners = @roster.get_all(holders)
   undecided =
     @roster.ids_where(other => winners.any(winner => weighing.may_have_started(winner, other)))
@@ -83,7 +83,7 @@ fn Succession.follow_holders(edit self, now: Duration) {
   @note_named_losers(@roster.running(), undecided)
   @cast_out_rivals(now, undecided)
   prove not holders.is_empty()
-  prove @stage.awaited.has(holders[0]) and not @spent.has(holders[0])
+  prove @stage.awaited.has(holders[0]) and not @settled.has(holders[0])
 }
 
 fn Succession.has_a_holder_handed_over(self) -> Bool {
@@ -92,7 +92,9 @@ fn Succession.has_a_holder_handed_over(self) -> Bool {
 
 fn Succession.may_take_over(self, process: Member) -> Bool {
   is_supervisor = @stage.role is :supervisor and @stage.awaited.has(process.id)
-  not is_supervisor and not @is_unwanted_restart(process) and not @has_spent_its_name(process.id)
+  not is_supervisor
+    and not @is_unwanted_restart(process)
+    and not @has_lost_with_its_name(process.id)
 }
 
 // If each restart were followed, a request to stop would never reach the supervisor behind them.
@@ -101,7 +103,7 @@ fn Succession.is_unwanted_restart(self, process: Member) -> Bool {
 }
 
 fn Succession.fill_vacancy(edit self, now: Duration) {
-  proved require @awaits_its_programs(), every id in @spent { not @roster.is_running(id) }
+  proved require @awaits_its_programs(), every id in @settled { not @roster.is_running(id) }
 
   // Once the settling time is over, the pid files or the line decide who comes next.
   claim if (old self).is_choice_due(now) and @followed_holders == old @followed_holders {
@@ -128,7 +130,7 @@ fn Succession.fill_vacancy(edit self, now: Duration) {
   candidates = if @stage.role is :launcher { @first_candidates() } else { @heirs(departed) }
   prove every _, each in @roster.members { not @may_fill_vacancy(each) or candidates.has(each) }
   lines = @lines_of(candidates)
-  @spent.extend(departed.map(each => each.id))
+  @settled.extend(departed.map(each => each.id))
   if @stage.role is :launcher and @has_new_holders() { return @follow_holders(now) }
   if candidates.is_empty() { return @await_supervisors(now) }
   @pick_successors(now, candidates, lines)
@@ -163,7 +165,7 @@ spec fn Succession.has_placed_all(self, candidates: [Member], lines: Map<Id, Id>
 
 spec fn Succession.has_placed(self, id: Id, is_beaten: Bool, is_outweighed: Bool) -> Bool {
   is_picked = @stage.awaited.has(id) and @answerable.has(id)
-  is_picked or is_outweighed or (is_beaten and @latecomers.has(id))
+  is_picked or is_outweighed or (is_beaten and @late_workers.has(id))
 }
 
 proof fn placing_candidates_places_the_line(
@@ -190,8 +192,8 @@ spec fn Succession.has_dropped_nobody(self, earlier: Succession) -> Bool {
     and (every id in earlier.answerable {
       @answerable.has(id) or @roster.ending_of(id) == :exited(0)
     })
-    and (every id in earlier.latecomers {
-      @latecomers.has(id) or (not @is_named(id) and @awaits_the_name())
+    and (every id in earlier.late_workers {
+      @late_workers.has(id) or (not @is_named(id) and @awaits_the_name())
     })
 }
 
@@ -201,7 +203,7 @@ fn Succession.pick_successors(edit self, now: Duration, candidates: [Member], li
   proved require every each in candidates { @roster.members.get(each.id) == each }
   claim @has_placed_all(candidates, lines) and @has_dropped_nobody(old self)
   claim @awaits_its_programs() and @is_waiting()
-  claim every id in @spent { (old @spent).has(id) }
+  claim every id in @settled { (old @settled).has(id) }
   claim (old self).counts(@launcher)
     or not @counts(@launcher)
     or candidates.any(each => each.id == @launcher)
@@ -294,7 +296,7 @@ fn Succession.pass_over_debris(edit self) {
   for id, each in @roster.members {
     if each.depth > 0 or @on_record.has(id) or @passed_over.has(id) { continue }
     parent = each.parent else continue
-    has_part = @answerable.has(parent) or @latecomers.has(parent)
+    has_part = @answerable.has(parent) or @late_workers.has(parent)
     if has_part and @roster.get(parent).has_failed() { @passed_over.add(id) }
   }
 }
@@ -315,7 +317,10 @@ fn Succession.may_inherit(self, process: Member, was_stopped: Bool) -> Bool {
 
 fn Succession.is_due_a_turn(self, process: Member, was_stopped: Bool) -> Bool {
   id = process.id
-  if not process.is_running() or not @latecomers.has(id) or @stage.awaited.has(id) { return false }
+  if not process.is_running() or not @late_workers.has(id) or @stage.awaited.has(id) {
+    return false
+  }
+
   if process.depth == 0 { return true }
 
   // A supervisor goes before a guess, since it may be restarting the older one.
@@ -326,7 +331,7 @@ fn Succession.supervisors(self) -> List<Id> {
   claim every id in result { @roster.is_running(id) }
   claim not (result.is_empty() and @has_a_supervisor())
 
-  beneath = @stage.awaited + @answerable + @holders() + @overseers.keys()
+  beneath = @stage.awaited + @answerable + @holders() + @future_supervisors.keys()
   elders = Set.of(beneath.map(id => @roster.get(id).elder))
   running = @roster.running().map(each => each.id)
 
@@ -366,29 +371,29 @@ fn Succession.elect(
   }
 
   claim @stage.role is :program(_)
-  claim candidates.any(each => @stage.awaited.has(each.id) and not @spent.has(each.id))
+  claim candidates.any(each => @stage.awaited.has(each.id) and not @settled.has(each.id))
   claim every id in alongside { @stage.awaited.has(id) }
   claim every id in @stage.awaited { @named_losers.has(id) == (old @named_losers).has(id) }
   claim every id in @stage.awaited { alongside.has(id) or candidates.any(each => each.id == id) }
-  claim every id in @spent { (old @spent).has(id) }
+  claim every id in @settled { (old @settled).has(id) }
   claim every id in old @answerable { @answerable.has(id) }
   claim every id in @answerable { (old @answerable).has(id) or @stage.awaited.has(id) }
   claim every id: Id {
     (old self).counts(id) or not @counts(id) or candidates.any(each => each.id == id)
   }
 
-  claim every id in old @latecomers {
-    @latecomers.has(id) or (not @is_named(id) and @awaits_the_name())
+  claim every id in old @late_workers {
+    @late_workers.has(id) or (not @is_named(id) and @awaits_the_name())
   }
 
   choice = weighing.choose(candidates, lines, everyone: @roster.members.values())
   @appoint(now, choice.picked, choice.reason, alongside, choice.undecided)
   prove @stage.awaited.has(choice.picked[0].id) and candidates.has(choice.picked[0])
-  @list_latecomers(choice.late.map(each => each.id))
+  @list_late_workers(choice.late.map(each => each.id))
   @note_named_losers(candidates, choice.undecided)
 }
 
-// The others at the top of the tree are passed over, except for latecomers and the `undecided`.
+// The others at the top of the tree are passed over, except for late workers and the `undecided`.
 fn Succession.appoint(
   edit self,
   now: Duration,
@@ -407,22 +412,22 @@ fn Succession.appoint(
 
   claim @stage.role == :program(reason)
   claim every id: Id {
-    @spent.has(id) == ((old @spent).has(id) and not winners.any(each => each.id == id))
+    @settled.has(id) == ((old @settled).has(id) and not winners.any(each => each.id == id))
   }
 
-  claim every id in @latecomers { (old @latecomers).has(id) }
-  claim every id in old @latecomers {
-    @latecomers.has(id) or (not @is_named(id) and winners.all(each => each.signs.is_named))
+  claim every id in @late_workers { (old @late_workers).has(id) }
+  claim every id in old @late_workers {
+    @late_workers.has(id) or (not @is_named(id) and winners.all(each => each.signs.is_named))
   }
 
-  // Only a hint can rule out a latecomer.
+  // Only a hint can rule out a late worker.
   are_named = winners.all(each => each.signs.is_named)
   if are_named and not winners.all(each => @is_readmitted(each.id)) {
-    @latecomers.retain(id => @roster.get(id).signs.is_named)
+    @late_workers.retain(id => @roster.get(id).signs.is_named)
   }
 
   for id, other in @roster.members {
-    if other.depth > 0 or @latecomers.has(id) or undecided.has(id) { continue }
+    if other.depth > 0 or @late_workers.has(id) or undecided.has(id) { continue }
     has_just_lost = @passed_over.add(id) or @stage.awaited.has(id)
     if has_just_lost and not other.signs.is_named { @unnamed_rivals.add(id) }
   }
@@ -432,8 +437,8 @@ fn Succession.appoint(
   @begin(Stage { role: :program(reason), began: now, awaited })
   @answerable += ids
   hinted = winners.filter(each => reason is :pid_file or each.signs.is_named)
-  @identified.extend(hinted.map(each => each.id))
+  @hinted.extend(hinted.map(each => each.id))
 
   // The launcher may be picked after it has ended, and then it too may have a successor.
-  @spent.retain(id => not ids.has(id))
+  @settled.retain(id => not ids.has(id))
 }

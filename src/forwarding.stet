@@ -31,7 +31,7 @@ pub fn Succession.deliveries(edit self, now: Duration) -> List<Delivery> {
   claim every delivery in result { delivery.kind is not :kill }
 
   // Every running worker whose ending counts gets each signal, and is awaited from then on.
-  claim every to in @answerable + @latecomers {
+  claim every to in @answerable + @late_workers {
     every kind in old @relay.held {
       not @roster.is_running(to) or (result.has(Delivery { to, kind }) and @stage.awaited.has(to))
     }
@@ -64,7 +64,7 @@ pub fn Succession.deliveries(edit self, now: Duration) -> List<Delivery> {
   claim @has_only_added_to(old self)
 
   @catch_up_successors()
-  @call_up_latecomers(now)
+  @call_up_late_workers(now)
   if @rules.signals_groups { @serve_groups(now) } else { @serve_awaited(now) }
 }
 
@@ -98,7 +98,7 @@ spec fn Succession.may_catch_up(self, id: Id) -> Bool {
 spec fn Succession.has_only_added_to(self, earlier: Succession) -> Bool {
   (every id in earlier.stage.awaited { @stage.awaited.has(id) or not @roster.is_running(id) })
     and (every id in earlier.answerable { @answerable.has(id) })
-    and @latecomers == earlier.latecomers
+    and @late_workers == earlier.late_workers
     and @counts(@launcher) == earlier.counts(@launcher)
     and @cancelled_by == earlier.cancelled_by
 }
@@ -122,7 +122,7 @@ fn Succession.serve_awaited(edit self, now: Duration) -> List<Delivery> {
   claim @relay.is_stopping == old @relay.is_stopping
   claim @relay.held == old @relay.held or @stage.awaited.any(id => @roster.is_running(id))
 
-  @served = @stage.awaited.filter(id => not @spent.has(id))
+  @served = @stage.awaited.filter(id => not @settled.has(id))
   awaited = @incumbents()
   @relay.foresee_deaths(@roster.get_all(awaited))
   @relay.deliveries(awaited, @departed().map(each => each.id), now)
@@ -152,7 +152,7 @@ fn Succession.serve_groups(edit self, now: Duration) -> List<Delivery> {
   claim @relay.is_stopping == old @relay.is_stopping
   claim @relay.held == old @relay.held or @stage.awaited.any(id => @roster.is_running(id))
 
-  @trace_overseers()
+  @trace_future_supervisors()
   fresh = copy @relay.held
   owed = @serve_awaited(now)
   prove every to in @stage.awaited {
@@ -165,24 +165,24 @@ fn Succession.serve_groups(edit self, now: Duration) -> List<Delivery> {
   if owed.is_empty() { return [] }
   due = @groups.deliveries(fresh, owed, @roster)
   if not @is_unsettled() { @groups.forget_superseded() }
-  @note_signaled_overseers(due, now)
+  @note_signaled_future_supervisors(due, now)
   due
 }
 
 // One that has had a signal is kept, since that may kill the shell between it and the program.
-fn Succession.trace_overseers(edit self) {
+fn Succession.trace_future_supervisors(edit self) {
   elders = Set.of(@answerable.map(id => @roster.get(id).elder))
-  signaled = Set.of(@overseers.keys().filter(id => @relay.has_signaled(id)))
-  @overseers = @roster.ancestors(@answerable)
-  @overseers.retain(id => elders.has(@roster.get(id).elder) or signaled.has(id))
+  signaled = Set.of(@future_supervisors.keys().filter(id => @relay.has_signaled(id)))
+  @future_supervisors = @roster.ancestors(@answerable)
+  @future_supervisors.retain(id => elders.has(@roster.get(id).elder) or signaled.has(id))
 }
 
-fn Succession.note_signaled_overseers(edit self, sent: [Delivery], now: Duration) {
+fn Succession.note_signaled_future_supervisors(edit self, sent: [Delivery], now: Duration) {
   claim @relay.held == old @relay.held and @relay.is_stopping == old @relay.is_stopping
   claim every id in @stage.awaited { @relay.is_due_the_same(id, old @relay) }
 
   for Delivery { to, kind } in sent {
-    if @overseers.has(to) and not @stage.awaited.has(to) {
+    if @future_supervisors.has(to) and not @stage.awaited.has(to) {
       @relay.note_shared(@roster.get(to), kind, now)
     }
   }
@@ -206,7 +206,7 @@ fn Succession.catch_up_successors(edit self) {
 
   if not @served.any(id => @relay.has_missed(id)) { return }
   served = Set.of(@served)
-  late = @latecomers.filter(id => @roster.get(id).is_running())
+  late = @late_workers.filter(id => @roster.get(id).is_running())
   prove @cancelled_by is not none or @served.any(other => (old @relay).has_missed(other))
   for id in @stage.awaited + late {
     invariant @relay.held == old @relay.held and @relay.is_stopping == old @relay.is_stopping
@@ -216,7 +216,7 @@ fn Succession.catch_up_successors(edit self) {
       }
     }
 
-    if served.has(id) or @spent.has(id) or @replaced.has(id) { continue }
+    if served.has(id) or @settled.has(id) or @replaced.has(id) { continue }
     predecessor = if is_first { @launcher } else { @roster.origin(id, @served) else continue }
     @relay.pass_on_missed(predecessor, to: id)
   }

@@ -5,8 +5,8 @@ part of succession
 spec fn Succession.is_go_between(self, process: Member, files: [PidFile]) -> Bool {
   is_guess = match @stage.role {
     :launcher => not process.signs.is_named and not files.any(file => file.holder == process.id)
-    :program(_) => not @identified.has(process.id) and not process.signs.is_named
-    :supervisor => @identified.is_empty()
+    :program(_) => not @hinted.has(process.id) and not process.signs.is_named
+    :supervisor => @hinted.is_empty()
   }
 
   is_guess
@@ -88,7 +88,7 @@ proof fn replacing_outlasts(
 // A guess that's killed by a forwarded signal may only have stood between the wrapper and the work,
 // as a subshell does. There's no settling time, or its children could miss the next signal.
 fn Succession.replace_go_betweens(edit self, now: Duration, suspects: [Id]) {
-  proved require @awaits_its_programs(), every id in @spent { not @roster.is_running(id) }
+  proved require @awaits_its_programs(), every id in @settled { not @roster.is_running(id) }
   claim @has_passed_signals_on(old self)
   claim every id in suspects {
     if @roster.members.get(id) is some(each) and (old self).is_go_between(each, @pid_files) {
@@ -120,11 +120,11 @@ fn Succession.replace_go_betweens(edit self, now: Duration, suspects: [Id]) {
 }
 
 spec fn Succession.may_be_go_between(self, id: Id) -> Bool {
-  not @roster.is_running(id) and (@stage.role is not :program(_) or not @identified.has(id))
+  not @roster.is_running(id) and (@stage.role is not :program(_) or not @hinted.has(id))
 }
 
 fn Succession.await_stand_ins(edit self, now: Duration, children: [Id]) {
-  proved require every id in @spent { not @roster.is_running(id) }
+  proved require every id in @settled { not @roster.is_running(id) }
   claim every id in children { @stage.awaited.has(id) }
   claim every id in old @stage.awaited { not @roster.is_running(id) or @stage.awaited.has(id) }
   claim (@stage.role is :launcher) == (old @stage.role is :launcher)
@@ -138,7 +138,7 @@ fn Succession.await_stand_ins(edit self, now: Duration, children: [Id]) {
 
   others = @stage.awaited.filter(id => {
     other = @roster.get(id)
-    not @spent.has(id)
+    not @settled.has(id)
       and not other.has_failed()
       and @relay.cause_of_death(id, other.ending) is none
   })
@@ -246,10 +246,10 @@ proof fn stand_ins_add_up(
 // With `--group`, a signal can kill a supervisor before its turn to be awaited. These are the ones
 // that have just died so, if the program is a guess.
 fn Succession.killed_supervisors(self, now: Duration) -> List<Id> {
-  claim every id in result { not @roster.is_running(id) and @identified.is_empty() }
+  claim every id in result { not @roster.is_running(id) and @hinted.is_empty() }
 
-  if not @identified.is_empty() { return [] }
-  @overseers.keys().filter(id => {
+  if not @hinted.is_empty() { return [] }
+  @future_supervisors.keys().filter(id => {
     not @stage.awaited.has(id)
       and not @roster.ended_before(id, now)
       and not @relay.last_signals(@roster.get(id)).is_empty()
@@ -258,13 +258,13 @@ fn Succession.killed_supervisors(self, now: Duration) -> List<Id> {
 
 // A supervisor is as much of a guess as the program that it outlived.
 fn Succession.is_guess(self, process: Member) -> Bool {
-  if @stage.role is :supervisor { return @identified.is_empty() }
+  if @stage.role is :supervisor { return @hinted.is_empty() }
 
   // Nobody has been picked by a hint while the launcher's stage lasts.
   is_pointed_to = if @stage.role is :launcher {
     @holders().has(process.id)
   } else {
-    @identified.has(process.id)
+    @hinted.has(process.id)
   }
 
   not is_pointed_to and not process.signs.is_named

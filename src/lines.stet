@@ -3,7 +3,7 @@ part of succession
 
 // Gives a line the id of its program, or of the orphan that heads it if that could have come from
 // several. An orphan that was seen to come from a beaten rival is in no line, and nor is a
-// latecomer that no program has left.
+// late worker that no program has left.
 fn Succession.lines_of(self, candidates: [Member]) -> Map<Id, Id> {
   proved require every each in candidates { @roster.members.get(each.id) == each }
   claim @puts_children_in_line(candidates, result)
@@ -11,8 +11,8 @@ fn Succession.lines_of(self, candidates: [Member]) -> Map<Id, Id> {
   var lines = Map<Id, Id>()
   if @stage.role is :launcher { return lines }
 
-  awaited = @stage.awaited.filter(id => not @spent.has(id))
-  workers = Set.of(awaited + @latecomers)
+  awaited = @stage.awaited.filter(id => not @settled.has(id))
+  workers = Set.of(awaited + @late_workers)
   gone_early = @gone_before_their_turn()
   bereaved = @roster.bereaved()
 
@@ -45,5 +45,5 @@ fn Succession.lines_of(self, candidates: [Member]) -> Map<Id, Id> {
 // The successors of several programs answer for work that a hint has picked. If a name overturned
 // them, one could push out another.
 fn Succession.continues_a_hinted_tie(self) -> Bool {
-  not @identified.is_empty() and Set.of(@answerable.filter_map(id => @lines.get(id))).size > 1
+  not @hinted.is_empty() and Set.of(@answerable.filter_map(id => @lines.get(id))).size > 1
 }

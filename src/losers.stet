@@ -1,7 +1,7 @@
 // Keeps those that lost a choice from coming back, by their names or through their orphans.
 part of succession
 
-// Call this once the winners have been appointed, and the latecomers listed.
+// Call this once the winners have been appointed, and the late workers listed.
 fn Succession.note_named_losers(edit self, contenders: [Member], undecided: Set<Id>) {
   claim every id in @stage.awaited { @named_losers.has(id) == (old @named_losers).has(id) }
 
@@ -14,7 +14,7 @@ fn Succession.note_named_losers(edit self, contenders: [Member], undecided: Set<
     (old @nested_losers).has(id) or @roster.members.get(id)?.depth != 0
   }
 
-  workers = Set.of(@stage.awaited + @latecomers)
+  workers = Set.of(@stage.awaited + @late_workers)
   losers = contenders
     .filter(each => each.is_running() and each.signs.is_named)
     .map(each => each.id)
@@ -30,7 +30,7 @@ fn Succession.note_named_losers(edit self, contenders: [Member], undecided: Set<
 
 // It lost with the name that it has, or is a worker or a subshell of a rival that did. One beneath
 // a supervisor may be a restart.
-fn Succession.has_spent_its_name(self, id: Id) -> Bool {
+fn Succession.has_lost_with_its_name(self, id: Id) -> Bool {
   claim result or not @named_losers.has(id)
 
   if @named_losers.has(id) { return true }
@@ -41,12 +41,14 @@ fn Succession.has_spent_its_name(self, id: Id) -> Bool {
 }
 
 // It's part of the work though it lost with the name, so that name mustn't push anyone out.
-fn Succession.is_readmitted(self, id: Id) -> Bool { @named_losers.has(id) and @latecomers.has(id) }
+fn Succession.is_readmitted(self, id: Id) -> Bool {
+  @named_losers.has(id) and @late_workers.has(id)
+}
 
 // Call this once the pid files' holders have been appointed. It starts afresh, since a holder may
 // come from one that had lost before.
 fn Succession.cast_out_rivals(edit self, now: Duration, undecided: Set<Id>) {
-  workers = @stage.awaited + @latecomers
+  workers = @stage.awaited + @late_workers
   kin = @roster.ancestors(workers).union(@roster.with_descendants(workers))
   @outcasts = @roster.ids_where(each => each.is_running()).difference(kin.union(undecided))
   @cast_out_at = now
@@ -55,7 +57,7 @@ fn Succession.cast_out_rivals(edit self, now: Duration, undecided: Set<Id>) {
 // Descendants are marked at each look, since those that they come from are soon forgotten.
 fn Succession.trace_outcasts(edit self) {
   if @outcasts.is_empty() { return }
-  recalled = (@stage.awaited + @latecomers).filter(id => @outcasts.has(id))
+  recalled = (@stage.awaited + @late_workers).filter(id => @outcasts.has(id))
   still_out = @outcasts.difference(@roster.with_descendants(recalled)).keys()
   @outcasts = @roster.with_descendants(still_out + @unseen_orphans_of(still_out))
 }

@@ -12,7 +12,7 @@ import ./sweep { Sweep }
 pub type Narrator {
   stages_told: Size = 0,
   introduced: Set<Id> = Set(),
-  latecomers_told: Set<Id> = Set(),
+  late_workers_told: Set<Id> = Set(),
   leftovers_told: Set<Id> = Set(),
   endings_told: Map<Id, Ending> = Map(),
   // The last thing said against each pid file, by its position.
@@ -29,13 +29,13 @@ pub fn Narrator.news(edit self, line: Succession) -> List<Text> {
   for stage in line.stages_from(@stages_told) {
     news += @new_replacements(line, stage)
     news.push(describe_stage(stage, line.roster.get_all(stage.awaited)))
-    for latecomer in line.roster.get_all(stage.latecomers) {
-      news.push("{label(latecomer)} lost by age alone, so its ending counts too")
+    for late_worker in line.roster.get_all(stage.late_workers) {
+      news.push("{label(late_worker)} lost by age alone, so its ending counts too")
     }
 
     @stages_told += 1
-    @introduced.extend(stage.awaited + stage.latecomers)
-    @latecomers_told.extend(stage.latecomers)
+    @introduced.extend(stage.awaited + stage.late_workers)
+    @late_workers_told.extend(stage.late_workers)
     news += @new_endings(line.roster)
   }
 
@@ -43,8 +43,8 @@ pub fn Narrator.news(edit self, line: Succession) -> List<Text> {
   news += @new_replacements(line, line.stage)
   @introduced.extend(line.stage.awaited)
 
-  for id in line.latecomers {
-    if @latecomers_told.has(id) or line.stage.awaited.has(id) { continue }
+  for id in line.late_workers {
+    if @late_workers_told.has(id) or line.stage.awaited.has(id) { continue }
     @introduced.add(id)
     worker = line.roster.get(id)
     why = if worker.signs.is_named { "has the expected name" } else { "was left by a late worker" }
@@ -52,7 +52,7 @@ pub fn Narrator.news(edit self, line: Succession) -> List<Text> {
   }
 
   // One that a name has ruled out is news again if it takes that name.
-  @latecomers_told = Set.of(line.latecomers)
+  @late_workers_told = Set.of(line.late_workers)
   news + @new_endings(line.roster) + @new_timeout(line)
 }
 

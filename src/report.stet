@@ -23,7 +23,7 @@ data StageEntry {
   reason: Text?,
   is_tie: Bool,
   processes: List<ProcessEntry>,
-  // This is left out if there are none.
+  // The late workers. This is left out if there are none.
   latecomers: List<ProcessEntry>?,
 }
 
@@ -72,14 +72,14 @@ fn result_entry(line: Succession, outcome: Outcome) -> EndingEntry {
 }
 
 fn stage_entry(line: Succession, latest: Roster, stage: Stage) -> StageEntry {
-  latecomers = stage.latecomers.map(id => process_entry(line, latest.get(id)))
+  late_workers = stage.late_workers.map(id => process_entry(line, latest.get(id)))
   StageEntry {
     role: role_name(stage.role),
     after_ms: (stage.began - line.launcher.started()).ms(),
     reason: if stage.role is :program(reason) { reason.name } else { none },
     is_tie: stage.is_tie(),
     processes: stage.awaited.map(id => process_entry(line, latest.get(id))),
-    latecomers: if latecomers.is_empty() { none } else { latecomers },
+    latecomers: if late_workers.is_empty() { none } else { late_workers },
   }
 }
 

@@ -4,7 +4,7 @@ part election
 part forwarding
 part go_betweens
 part helpers
-part latecomers
+part late_workers
 part lines
 part losers
 part succession_terms
@@ -48,8 +48,8 @@ pub data Stage {
   role: Role,
   began: Duration,
   awaited: List<Id>,
-  // Those that became latecomers in it.
-  latecomers: List<Id> = [],
+  // Those that became late workers in it.
+  late_workers: List<Id> = [],
   // How many of those awaited only stand in for a supervisor, so that their endings don't count.
   uncounted: Size = 0,
 }
@@ -79,7 +79,7 @@ pub type Succession {
   pub readonly answerable: List<Id> = [],
   // Those that lost by age alone or turned up with the program's name, and their successors that
   // ended before anyone weighed them. Their endings count too, even if their turn never comes.
-  pub readonly latecomers: List<Id> = [],
+  pub readonly late_workers: List<Id> = [],
   // For each process that took the place of a go-between, that go-between.
   pub readonly replaced: Map<Id, Id> = Map(),
   pub readonly has_timed_out: Bool = false,
@@ -87,33 +87,35 @@ pub type Succession {
   cancelled_by: SignalKind? = none,
   // Those that took the launcher's place then, or the place of one of these. No hint unseats them.
   interrupted: Set<Id> = Set(),
-  // Every process that has been awaited, or has been a latecomer.
+  // Every process that has been awaited, or has been a late worker.
   on_record: Set<Id>,
   // Those of them that were picked by the user's hints, and not by a guess.
-  identified: Set<Id> = Set(),
-  // Those of them that have ended, and whose successors have been looked for.
-  spent: Set<Id> = Set(),
+  hinted: Set<Id> = Set(),
+  // Those of them that have ended, and whose successors were looked for after the settling time.
+  settled: Set<Id> = Set(),
   // Those that lost to the program. They don't become its successors just by outliving it.
   passed_over: Set<Id> = Set(),
-  // Those of them that lacked the expected name when they lost. Taking it makes them latecomers.
+  // Those of them that lacked the expected name when they lost. Taking it makes them late workers.
   unnamed_rivals: Set<Id> = Set(),
   // Those that had it when they lost by more than age, wherever they were in the tree. It doesn't
   // let them take over.
   named_losers: Set<Id> = Set(),
   // Those of them that didn't come from a program. They're treated as if they lacked it.
   nameless: Set<Id> = Set(),
-  // Those of these that were beneath another then. Each has its name back if it's made a latecomer.
+  // Those of these that were beneath another then. Each has its name back if it's made a late
+  // worker.
   nested_losers: Set<Id> = Set(),
   // The rivals beside the program that lost to a pid file, all that come from them, and when they
   // lost. Only a hint makes one a successor.
   outcasts: Set<Id> = Set(),
   cast_out_at: Duration = 0s,
-  // Those that come from a failed program. Having the expected name doesn't make them latecomers.
+  // Those that come from a failed program. Having the expected name doesn't make them late workers.
   debris: Set<Id> = Set(),
   // Those that are helpers because they were seen beneath one.
-  attendants: Set<Id> = Set(),
-  // With `--group`, the programs' ancestors, which a signal can reach before they're awaited.
-  overseers: Set<Id> = Set(),
+  helpers_descendants: Set<Id> = Set(),
+  // With `--group`, the programs' ancestors. One is only a supervisor once it has outlived the
+  // program, but a signal can reach it before that.
+  future_supervisors: Set<Id> = Set(),
   // For each successor, the line that it was picked from.
   lines: Map<Id, Id> = Map(),
   // Who the pid files named when they were last obeyed.
@@ -135,7 +137,7 @@ pub type Succession {
   claim @on_record.has(@launcher)
   claim every id in @stage.awaited { @on_record.has(id) }
   claim every id in @answerable { @on_record.has(id) }
-  claim every id in @latecomers { @on_record.has(id) }
+  claim every id in @late_workers { @on_record.has(id) }
   claim every id, go_between in @replaced { @on_record.has(id) and @on_record.has(go_between) }
 
 // The first survey has to include the launcher.
@@ -161,7 +163,7 @@ pub fn Succession.advance(edit self, survey: Survey) -> Ending? {
   }
 
   claim if result is some(how) and how is not :unknown {
-    @is_cancellation(how) or any id in @answerable + @latecomers { @roster.get(id).ending == how }
+    @is_cancellation(how) or any id in @answerable + @late_workers { @roster.get(id).ending == how }
   }
 
   claim if result is some(:exited(0)) {
@@ -176,13 +178,13 @@ pub fn Succession.advance(edit self, survey: Survey) -> Ending? {
 
   // No late worker's failure is lost, and a success never covers for its unknown ending.
   claim if result is some(how) {
-    every id in @latecomers {
+    every id in @late_workers {
       if @roster.get(id).has_failed() { how.is_failure() }
     }
   }
 
   claim if result is some(:exited(0)) {
-    every id in @latecomers { @roster.get(id).ending is none | some(:exited(0)) }
+    every id in @late_workers { @roster.get(id).ending is none | some(:exited(0)) }
   }
 
   // It's never a success once one of the wrapper's signals has killed the launcher.
@@ -205,13 +207,13 @@ pub fn Succession.advance(edit self, survey: Survey) -> Ending? {
 
   // It doesn't end while a successor runs, unless what came before that has failed or was stopped.
   claim every id in @stage.awaited {
-    if result is not none and not (old @spent).has(id) {
+    if result is not none and not (old @settled).has(id) {
       every _, each in @roster.members { not @may_succeed(each, id) }
     }
   }
 
   // Nor does it end while anything that may restart one of the programs runs.
-  claim if result is not none and any id in @stage.awaited { not (old @spent).has(id) } {
+  claim if result is not none and any id in @stage.awaited { not (old @settled).has(id) } {
     not @has_a_supervisor()
   }
 
@@ -224,7 +226,7 @@ pub fn Succession.advance(edit self, survey: Survey) -> Ending? {
     or (@followed_holders == @holders() and @awaits_the_holders())
 
   // A late worker stays on the list until a hint rules it out.
-  claim every id in old @latecomers { @latecomers.has(id) or @has_ruled_out(id, old self) }
+  claim every id in old @late_workers { @late_workers.has(id) or @has_ruled_out(id, old self) }
 
   // The launcher's status only comes to count if it's the program itself.
   claim (old self).counts(@launcher) or not @counts(@launcher) or @may_trust_launcher()
@@ -261,7 +263,7 @@ pub fn Succession.advance(edit self, survey: Survey) -> Ending? {
   prove not reacted.follows_the_name() or @follows_the_name()
 
   // Without this step, the claim about supervisors needs a long search.
-  prove if not @is_waiting() and any id in @stage.awaited { not (old @spent).has(id) } {
+  prove if not @is_waiting() and any id in @stage.awaited { not (old @settled).has(id) } {
     reacted.is_unsettled()
   }
 
@@ -293,8 +295,8 @@ fn Succession.take_in(edit self, survey: Survey) {
   kin = @roster.members.keys()
   for at, reading in survey.readings { @pid_files[at].update(reading, survey.now, kin) }
 
-  @attendants = @traced_attendants()
-  @roster.amend_signs(@attendants, signs => Signs { ..signs, is_helper: true })
+  @helpers_descendants = @traced_helpers_descendants()
+  @roster.amend_signs(@helpers_descendants, signs => Signs { ..signs, is_helper: true })
 }
 
 // Makes the changes that don't wait for a settling time.
@@ -303,7 +305,7 @@ fn Succession.react(edit self, now: Duration) {
   claim @roster.members.get(@launcher) == (old @roster).members.get(@launcher)
   claim @awaits_its_programs()
   claim (@stage.role is :launcher) == (old @stage.role is :launcher)
-  claim every id in @spent { (old @spent).has(id) and not @roster.is_running(id) }
+  claim every id in @settled { (old @settled).has(id) and not @roster.is_running(id) }
 
   claim if @stage.role is :launcher {
     @followed_holders == old @followed_holders
@@ -320,13 +322,13 @@ fn Succession.react(edit self, now: Duration) {
 
   claim every id in old @answerable { @answerable.has(id) or @has_followed_a_hint(old self) }
   claim @has_kept_sure_failures(old self)
-  claim every id in old @latecomers {
-    @latecomers.has(id)
+  claim every id in old @late_workers {
+    @late_workers.has(id)
       or @followed_holders != old @followed_holders
       or (not @is_named(id) and @follows_the_name())
   }
 
-  claim (old self).counts(@launcher) or not @counts(@launcher) or @is_hinted_at(@launcher)
+  claim (old self).counts(@launcher) or not @counts(@launcher) or @is_pointed_to(@launcher)
 
   claim @has_passed_signals_on(old self)
   claim every id, each in @roster.members {
@@ -345,7 +347,7 @@ fn Succession.react(edit self, now: Duration) {
   prove if (old self).is_sure() {
     @stage.role is :program(_)
       and @stage.awaited.has((old @stage.awaited)[0])
-      and @identified.has((old @stage.awaited)[0])
+      and @hinted.has((old @stage.awaited)[0])
   }
 
   spec placed = self
@@ -414,18 +416,19 @@ fn Succession.departed(self) -> List<Member> {
     if @has_departed(id) { result.any(each => each.id == id) }
   }
 
-  @roster.get_all(@stage.awaited).filter(each => not each.is_running() and not @spent.has(each.id))
+  @roster.get_all(@stage.awaited)
+    .filter(each => not each.is_running() and not @settled.has(each.id))
 }
 
 fn Succession.conclusion(self) -> Ending? {
   claim (result is none) == @is_waiting()
   claim result is none or every id in @stage.awaited { not @roster.get(id).is_running() }
   claim if result is some(how) and how is not :unknown {
-    @is_cancellation(how) or any id in @answerable + @latecomers { @roster.get(id).ending == how }
+    @is_cancellation(how) or any id in @answerable + @late_workers { @roster.get(id).ending == how }
   }
 
   claim if result is some(how) {
-    every id in @answerable + @latecomers {
+    every id in @answerable + @late_workers {
       if @roster.members.get(id) is some(each) and each.ending is some(own) {
         (how.is_failure() or not own.is_failure()) and (own.is_success() or not how.is_success())
       }
@@ -437,7 +440,7 @@ fn Succession.conclusion(self) -> Ending? {
   }
 
   claim if result is some(:exited(0)) {
-    every id in @latecomers { @roster.get(id).ending is none | some(:exited(0)) }
+    every id in @late_workers { @roster.get(id).ending is none | some(:exited(0)) }
   }
 
   claim @cancelled_by is none or result is not some(:exited(0))
@@ -457,11 +460,11 @@ fn Succession.combined_ending(self) -> Ending {
 
 // Those whose endings make up the ending of the work, oldest first.
 fn Succession.counted(self) -> List<Id> {
-  claim every id in result { @answerable.has(id) or @latecomers.has(id) }
+  claim every id in result { @answerable.has(id) or @late_workers.has(id) }
   claim every id in @answerable { result.has(id) }
-  claim every id in @latecomers { @roster.get(id).is_running() or result.has(id) }
+  claim every id in @late_workers { @roster.get(id).is_running() or result.has(id) }
 
-  ended = @latecomers.filter(id => not @roster.get(id).is_running())
+  ended = @late_workers.filter(id => not @roster.get(id).is_running())
   (@answerable + ended).sorted_by(id => @seniority(id))
 }
 
@@ -480,7 +483,7 @@ pub fn Succession.doubt(self) -> Doubt? {
     :unknown => :unobserved
     :exited(0) if @pid_files.any(file => file.verdict is :never_seen(_)) => :missed_program
     :exited(0) if @pid_files.any(file => file.holder is none) => :no_holder
-    :exited(0) if @rules.expects_name and @identified.is_empty() => :name_not_found
+    :exited(0) if @rules.expects_name and @hinted.is_empty() => :name_not_found
     else => none
   }
 }
@@ -497,12 +500,12 @@ pub fn Succession.doubted_files(self) -> List<Text> {
 fn Succession.take_back(edit self, now: Duration) {
   claim @awaits_its_programs()
   claim every id in old @stage.awaited { @stage.awaited.has(id) }
-  claim every id in @spent { (old @spent).has(id) and not @roster.is_running(id) }
+  claim every id in @settled { (old @settled).has(id) and not @roster.is_running(id) }
   claim @stage.role == old @stage.role
   claim every id in @stage.awaited { (old @stage.awaited).has(id) or @roster.is_running(id) }
   claim every id: Id { @on_record.has(id) == (old @on_record).has(id) }
 
-  @spent.retain(id => not @roster.get(id).is_running())
+  @settled.retain(id => not @roster.get(id).is_running())
   awaited = Set.of(@stage.awaited)
   returned = @answerable.filter(id => @roster.get(id).is_running() and not awaited.has(id))
   if returned.is_empty() { return }
@@ -580,8 +583,8 @@ fn Succession.forget_ended_before(edit self, time: Duration) {
     @nested_losers.swap_remove(each.id)
     @outcasts.swap_remove(each.id)
     @debris.swap_remove(each.id)
-    @overseers.swap_remove(each.id)
-    @attendants.swap_remove(each.id)
+    @future_supervisors.swap_remove(each.id)
+    @helpers_descendants.swap_remove(each.id)
   }
 
   // Without this step, the claim about the launcher needs a long search.

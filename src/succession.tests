@@ -243,7 +243,7 @@ test "an orphan that could have come from either is weighed against its own desc
   expect story.see([ended(top(4)), ended(top(6)), top(7)]) == :exited(0)
 }
 
-test "neither a latecomer nor its successor pushes out the older one's successor" {
+test "neither a late worker nor its successor pushes out the older one's successor" {
   late = top(3, listening, start_ticks: 900)
   worker = each(late, top(5, listening, start_ticks: 900))
   var story = Story.new()
@@ -252,7 +252,7 @@ test "neither a latecomer nor its successor pushes out the older one's successor
   story.expect_awaited([ended(top(2)), top(4), worker], [4, worker.id.pid])
 }
 
-test "a successor that became a latecomer by its name still beats what else its program leaves" {
+test "a successor that became a late worker by its name still beats what else its program leaves" {
   var story = Story.new(with_name)
   story.expect_awaited([ended(launcher), top(2, named), top(3, named)], [2, 3])
   if each(true, false) {
@@ -297,7 +297,7 @@ test "a rival that only lost by age has its turn" {
   story.expect_awaited([ended(top(2)), younger], [3])
 }
 
-test "a latecomer's early ending counts, after a handover or a request to stop too" {
+test "a late worker's early ending counts, after a handover or a request to stop too" {
   how = each(Ending.exited(3), :unknown)
   var story = Story.new()
   late = top(3, start_ticks: 900)
@@ -308,7 +308,7 @@ test "a latecomer's early ending counts, after a handover or a request to stop t
   expect story.see([ended(top(4))]) == how
 }
 
-test "a latecomer has no turn if the older failed, and no signal was forwarded" {
+test "a late worker has no turn if the older failed, and no signal was forwarded" {
   var story = Story.new()
   late = top(3, start_ticks: 900)
   story.expect_awaited([ended(launcher), top(2), late], [2])
@@ -316,7 +316,7 @@ test "a latecomer has no turn if the older failed, and no signal was forwarded" 
   expect story.see([ended(top(2), :exited(2)), late]) == :exited(2)
 }
 
-test "a latecomer gets a signal before its turn, and is then awaited however the older ends" {
+test "a late worker gets a signal before its turn, and is then awaited however the older ends" {
   older: u8 = each(0, 2)
   var story = Story.new()
   late = top(3, start_ticks: 900)
@@ -336,7 +336,7 @@ test "a late go-between isn't said to tie with the child that has taken its plac
   expect story.send() == "hup>4" and not story.line.stage.is_tie()
 }
 
-test "a latecomer's successor is a go-between even if it dies just as a choice is made" {
+test "a late worker's successor is a go-between even if it dies just as a choice is made" {
   var story = Story.new()
   late = top(3, start_ticks: 900)
   story.expect_awaited([ended(launcher), top(2), late], [2])
@@ -349,7 +349,7 @@ test "a latecomer's successor is a go-between even if it dies just as a choice i
   expect story.see([ended(top(5), :exited(7))]) == :exited(7)
 }
 
-test "a hint that turns up later rules a latecomer out" {
+test "a hint that turns up later rules a late worker out" {
   rules = each(with_name, with_pid_file)
   var story = Story.new(rules)
   late = top(3, start_ticks: 900)
@@ -361,7 +361,7 @@ test "a hint that turns up later rules a latecomer out" {
   expect story.see([ended(program)]) == :exited(0)
 }
 
-test "a name doesn't rule out a latecomer that has it" {
+test "a name doesn't rule out a late worker that has it" {
   var story = Story.new(with_name)
   late = top(3, named, start_ticks: 900)
   story.expect_awaited([ended(launcher), top(2, named), late], [2])
@@ -380,7 +380,7 @@ test "nor one whose name couldn't be read as it exited" {
   expect story.see([ended(top(4, named))]) == :exited(3)
 }
 
-test "a new orphan with the expected name is a latecomer, unless a pid file names the program" {
+test "a new orphan with the expected name is a late worker, unless a pid file names the program" {
   has_pid_file = each(false, true)
   var story = Story.new(if has_pid_file { with_both_hints } else { with_name })
   story.write_pid_file(3)
@@ -400,7 +400,7 @@ test "nor is a worker that's orphaned one look before its master's failure is co
   expect story.see([ended(master, :killed(15)), top(3, named)]) == :killed(15)
 }
 
-test "a beaten rival that takes the name is a latecomer, unless a pid file names the program" {
+test "a beaten rival that takes the name is a late worker, unless a pid file names the program" {
   has_pid_file = each(false, true)
   var story = Story.new(if has_pid_file { with_both_hints } else { with_name })
   story.write_pid_file(2)
@@ -462,7 +462,7 @@ test "neither it nor its own worker takes over from a program whose ending is un
   expect story.line.answerable == [program.id, successor.id]
 }
 
-test "it isn't a latecomer if it's debris, or no longer has the name" {
+test "it isn't a late worker if it's debris, or no longer has the name" {
   is_debris = each(true, false)
   script = top(3, Signs { is_named: is_debris })
   var story = Story.new(with_name)
@@ -504,7 +504,7 @@ test "nor does its turn rule out the failed successor of another late worker" {
   expect story.see([ended(top(4, named))]) == :exited(5)
 }
 
-test "a latecomer keeps its turn when a successor outweighs it" {
+test "a late worker keeps its turn when a successor outweighs it" {
   var story = Story.new()
   late = top(3, start_ticks: 900)
   story.expect_awaited([ended(launcher), top(2), late], [2])
@@ -521,7 +521,7 @@ test "a successor that loses by age counts too, unlike one that loses by more" {
   expect story.see([ended(top(3))]) == :exited(4)
 }
 
-test "a latecomer beneath a shell has its turn after the older one's supervisor" {
+test "a late worker beneath a shell has its turn after the older one's supervisor" {
   var story = Story.new()
   late = Member { ..below(top(3), 5, listening), id: top(5, start_ticks: 900).id }
   story.expect_awaited([ended(launcher), top(2), top(3), below(top(2), 4, listening), late], [4])
@@ -541,12 +541,12 @@ test "with the expected name it goes first, as it does once it's told to stop" {
   story.expect_awaited([top(2), top(3)], [2, 3])
 }
 
-test "a latecomer that loses twice is reported once" {
+test "a late worker that loses twice is reported once" {
   var story = Story.new()
   later = [top(3, start_ticks: 900), top(4, start_ticks: 1800)]
   story.expect_awaited([ended(launcher), top(2)] + later, [2])
   story.expect_awaited([ended(top(2))] + later, [3])
-  expect story.line.stages_from(0).flat_map(stage => copy stage.latecomers)
+  expect story.line.stages_from(0).flat_map(stage => copy stage.late_workers)
     == later.map(each => each.id)
 }
 
@@ -600,7 +600,7 @@ test "what a program leaves when it's told to stop isn't a successor" {
   expect story.see([ended(top(2)), top(3)]) == :exited(0)
 }
 
-test "a request to stop that comes between the older and a latecomer reaches the latecomer" {
+test "a request to stop that comes between the older and a late worker reaches the late worker" {
   var story = Story.new()
   late = top(3, start_ticks: 900)
   story.expect_awaited([ended(launcher), top(2), late], [2])
@@ -1425,7 +1425,7 @@ test "nothing is sent twice, left untold or given up, when signals kill and /pro
     if outcome is some(how) {
       expect how != :exited(1)
       expect not (how.is_success() and trial.sent.any(each => each.to == launcher.id))
-      expect not (trial.received.has(:term) and in_sight.any(id => line.latecomers.has(id)))
+      expect not (trial.received.has(:term) and in_sight.any(id => line.late_workers.has(id)))
       expect not in_sight.any(id => line.answerable.has(id) or line.holders().has(id))
       expect_told(line, told, report.render(line, :ended(how)))
       return
@@ -1448,7 +1448,7 @@ fn expect_told(line: Succession, told: [Text], json: Str) {
     expect told.has("tie, so waiting for all of {labels.join(", ")}")
   }
 
-  for id in line.answerable + line.latecomers {
+  for id in line.answerable + line.late_workers {
     expect told.any(news => news.contains("p{id.pid}[{id.pid}]"))
     expect json.contains("\"pid\":{id.pid},")
   }
@@ -1631,7 +1631,7 @@ test "services with a pid file each end as a tie does, in whatever order they wr
       expect outcome is not :unknown
 
       // A daemon that has only lost by age has no turn after a failure.
-      expect not world.running.any(each => not line.latecomers.has(each.id))
+      expect not world.running.any(each => not line.late_workers.has(each.id))
       return
     }
   }
@@ -2006,7 +2006,7 @@ test "of the orphans that turn up beside a named program, the named count unless
     drill.expect_waiting(10)
   }
 
-  expect drill.story.line.latecomers == counted
+  expect drill.story.line.late_workers == counted
   if is_cancelled {
     drill.story.line.receive(:term)
     drill.expect_waiting(1)
@@ -2401,7 +2401,7 @@ test "each named worker that a start script leaves while the program runs is par
     for at, each in workers {
       is_in_reach = starts[at].last_turn() > 12 and (starts[at].lifetime > 0 or signals_groups)
       expect drill.signals_to(each).size == if sequel is :cancel and is_in_reach { 1 } else { 0 }
-      expect drill.story.line.latecomers.has(each.id)
+      expect drill.story.line.late_workers.has(each.id)
       expect drill.told.any(news => news.contains("[{each.id.pid}]"))
     }
 
@@ -2454,24 +2454,24 @@ test "nothing that comes from a rival follows a pid file's program, unless a hin
 }
 
 // Its parent is one of those before it, of which the first is the helper.
-data Attendant { parent: Slot, is_listening: Bool, lifetime: Slot?, is_clean: Bool }
+data Descendant { parent: Slot, is_listening: Bool, lifetime: Slot?, is_clean: Bool }
 
 test "nothing beneath one of the user's helpers is awaited, signalled or counted" (
-  attendants: [Attendant; 5],
+  descendants: [Descendant; 5],
   has_job: Bool,
   hands_over: Bool,
   is_cancelled: Bool,
 ) {
   var drill = Drill { story: Story.new() }
   var helpers: List<Member> = [drill.start(launcher, users_helper)]
-  for Attendant { parent, is_listening, .. } in attendants[1..] {
+  for Descendant { parent, is_listening, .. } in descendants[1..] {
     helpers.push(drill.start(helpers[parent % helpers.size], Signs { is_listening }))
   }
 
   var job = if has_job { drill.start(launcher) } else { launcher }
   for turn in 0..20 {
     drill.expect_waiting(1)
-    for at, each in attendants {
+    for at, each in descendants {
       if each.lifetime.map(time => 4 * time) == turn {
         drill.world.exit(helpers[at], each.is_clean)
       }

@@ -24,17 +24,17 @@ spec fn Succession.has_recorded(self, survey: Survey, earlier: Roster) -> Bool {
 
 // It has reacted to its last survey.
 pub spec fn Succession.is_up_to_date(self) -> Bool {
-  @awaits_its_programs() and every id in @spent { not @roster.is_running(id) }
+  @awaits_its_programs() and every id in @settled { not @roster.is_running(id) }
 }
 
 // It's awaited and has ended, and its successors are yet to be looked for.
 spec fn Succession.has_departed(self, id: Id) -> Bool {
-  @stage.awaited.has(id) and @roster.ending_of(id) is not none and not @spent.has(id)
+  @stage.awaited.has(id) and @roster.ending_of(id) is not none and not @settled.has(id)
 }
 
 // Since `earlier`, the pid files have named others, or the expected name has overturned a guess.
 spec fn Succession.has_overruled(self, id: Id, earlier: Succession) -> Bool {
-  was_guess = earlier.stage.role is not :program(_) or not earlier.identified.has(id)
+  was_guess = earlier.stage.role is not :program(_) or not earlier.hinted.has(id)
   @followed_holders != earlier.followed_holders or (was_guess and @follows_the_name())
 }
 
@@ -50,7 +50,7 @@ spec fn Succession.has_followed_a_hint(self, earlier: Succession) -> Bool {
 spec fn Succession.has_kept_sure_failures(self, earlier: Succession) -> Bool {
   @followed_holders != earlier.followed_holders or every id in earlier.answerable {
     has_failed = @roster.ending_of(id) is some(how) and how.is_failure()
-    @answerable.has(id) or not has_failed or not earlier.identified.has(id)
+    @answerable.has(id) or not has_failed or not earlier.hinted.has(id)
   }
 }
 
@@ -58,7 +58,7 @@ spec fn Succession.has_kept_sure_failures(self, earlier: Succession) -> Bool {
 spec fn Succession.is_sure(self) -> Bool {
   @stage.role is :program(_)
     and not @stage.awaited.is_empty()
-    and @stage.awaited.all(id => @identified.has(id))
+    and @stage.awaited.all(id => @hinted.has(id))
 }
 
 // The signal is recorded if one has killed the launcher since `earlier`, and only if one has.
@@ -76,11 +76,11 @@ spec fn Succession.is_cancellation(self, how: Ending) -> Bool {
   @cancelled_by is some(kind) and how is :killed(number) and number == kind.number
 }
 
-spec fn Succession.counts(self, id: Id) -> Bool { @answerable.has(id) or @latecomers.has(id) }
+spec fn Succession.counts(self, id: Id) -> Bool { @answerable.has(id) or @late_workers.has(id) }
 
 // A hint points to it, or else there are no hints and nothing else could have been the program.
 spec fn Succession.may_trust_launcher(self) -> Bool {
-  if @is_hinted_at(@launcher) { return true }
+  if @is_pointed_to(@launcher) { return true }
   if @rules.expects_name or not @rules.pid_file_names.is_empty() { return false }
   @rules.sees_every_orphan and every id, each in @roster.members {
     if id == @launcher {
@@ -103,7 +103,7 @@ spec fn Succession.awaits_the_name(self) -> Bool {
   any id in @stage.awaited { @is_named(id) }
 }
 
-spec fn Succession.is_hinted_at(self, id: Id) -> Bool {
+spec fn Succession.is_pointed_to(self, id: Id) -> Bool {
   @is_named(id) or @pid_files.any(file => file.holder == id)
 }
 
@@ -121,7 +121,7 @@ spec fn Succession.is_new_named_worker(self, id: Id) -> Bool {
     and not @passed_over.has(id)
     and (orphan.signs.is_named or (orphan.signs.has_ignored_name and @nested_losers.has(id)))
     and @pid_files.all(file => file.holder is none)
-    and any program in @stage.awaited { @identified.has(program) and @roster.is_running(program) }
+    and any program in @stage.awaited { @hinted.has(program) and @roster.is_running(program) }
 }
 
 spec fn Succession.awaits_the_holders(self) -> Bool {
@@ -143,7 +143,7 @@ spec fn Succession.is_in_line(self, process: Member) -> Bool {
     return not (process.depth == 0 and process.parent is some(parent) and @interrupted.has(parent))
   }
 
-  is_new = not @on_record.has(id) or (@latecomers.has(id) and not @stage.awaited.has(id))
+  is_new = not @on_record.has(id) or (@late_workers.has(id) and not @stage.awaited.has(id))
   has_lost = @passed_over.has(id) or (@outcasts.has(id) and not process.signs.is_named)
   is_new and process.depth == 0 and not has_lost
 }
@@ -168,7 +168,7 @@ spec fn Succession.is_rival(self, process: Member) -> Bool {
       or (id != @launcher and (process.is_running() or process.depth == 0))
   }
 
-  is_due = process.is_running() and @latecomers.has(id) and not @stage.awaited.has(id)
+  is_due = process.is_running() and @late_workers.has(id) and not @stage.awaited.has(id)
   not @passed_over.has(id) and (is_due or (not @on_record.has(id) and process.depth == 0))
 }
 
@@ -183,7 +183,8 @@ spec fn Succession.may_push_out(self, rival: Member, process: Member) -> Bool {
 spec fn Succession.awaited_parent(self, process: Member) -> Id? {
   parent = try process.parent
   is_new = @stage.role is not :launcher and not @on_record.has(process.id)
-  is_awaited = @stage.awaited.has(parent) and @roster.members.has(parent) and not @spent.has(parent)
+  is_awaited =
+    @stage.awaited.has(parent) and @roster.members.has(parent) and not @settled.has(parent)
   if is_new and is_awaited { parent } else { none }
 }
 

@@ -83,7 +83,7 @@ pub fn leaders(candidates: [Member]) -> List<Member> {
 
   contenders = heaviest(candidates)
   lasting = contenders.filter(each => not each.has_stepped_aside())
-  if lasting.is_empty() { contenders } else { without_latecomers(lasting) }
+  if lasting.is_empty() { contenders } else { without_the_much_younger(lasting) }
 }
 
 fn heaviest(candidates: [Member]) -> List<Member> {
@@ -101,7 +101,7 @@ fn heaviest(candidates: [Member]) -> List<Member> {
 }
 
 // Only running processes are compared, or a failed first attempt would beat the retry that worked.
-fn without_latecomers(candidates: [Member]) -> List<Member> {
+fn without_the_much_younger(candidates: [Member]) -> List<Member> {
   running = candidates.filter(each => each.is_running())
   oldest = running.min_by(each => each.id.start_ticks) else return candidates
   latest_start = oldest.id.start_ticks + age_margin_ticks

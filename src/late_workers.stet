@@ -1,35 +1,35 @@
 // Keeps track of the workers whose endings count, though their turn to be awaited hasn't come.
 part of succession
 
-fn Succession.list_latecomers(edit self, ids: [Id]) {
+fn Succession.list_late_workers(edit self, ids: [Id]) {
   claim every id: Id {
-    @latecomers.has(id) == ((old @latecomers).has(id) or ids.has(id))
+    @late_workers.has(id) == ((old @late_workers).has(id) or ids.has(id))
   }
 
   claim @stage.awaited == old @stage.awaited and @stage.role == old @stage.role
 
-  added = ids.filter(id => not @latecomers.has(id)).sorted()
-  @stage.latecomers += added
-  @latecomers += added
+  added = ids.filter(id => not @late_workers.has(id)).sorted()
+  @stage.late_workers += added
+  @late_workers += added
   @on_record.extend(ids)
 }
 
 // The name picked the program, so an orphan that turns up with it is part of the work too, and so
 // is a beaten rival that takes it. That includes an orphan that lost while it was beneath another.
 fn Succession.list_named_orphans(edit self) {
-  proved require every id in @spent { not @roster.is_running(id) }
+  proved require every id in @settled { not @roster.is_running(id) }
   claim @roster.has_only_gained_names_since(old @roster)
   claim @roster.members.get(@launcher) == (old @roster).members.get(@launcher)
-  claim every id in old @latecomers { @latecomers.has(id) }
-  claim @latecomers.has(@launcher) == (old @latecomers).has(@launcher)
+  claim every id in old @late_workers { @late_workers.has(id) }
+  claim @late_workers.has(@launcher) == (old @late_workers).has(@launcher)
   claim @stage.awaited == old @stage.awaited and @stage.role == old @stage.role
 
   // No new orphan with the name is missed, unless it's debris.
   claim every id, _ in old @roster.members {
-    not (old self).is_new_named_worker(id) or @latecomers.has(id) or @debris.has(id)
+    not (old self).is_new_named_worker(id) or @late_workers.has(id) or @debris.has(id)
   }
 
-  programs = @stage.awaited.filter(id => @identified.has(id) and not @spent.has(id))
+  programs = @stage.awaited.filter(id => @hinted.has(id) and not @settled.has(id))
   if not @holders().is_empty() or programs.is_empty() { return }
   is_running = programs.any(id => @roster.get(id).is_running())
   @trace_debris()
@@ -60,20 +60,20 @@ fn Succession.list_named_orphans(edit self) {
   }
 
   @roster.heed_names(workers)
-  @list_latecomers(workers)
+  @list_late_workers(workers)
 }
 
 // Those that lost without the expected name, and have been given no part in the work since.
 fn Succession.idle_rivals(self) -> List<Id> {
   @unnamed_rivals.keys().filter(id => {
-    id != @launcher and not @identified.has(id) and not @answerable.has(id)
+    id != @launcher and not @hinted.has(id) and not @answerable.has(id)
   })
 }
 
 // Descendants are marked as they're seen, since their parents may be forgotten by the time that
 // they're orphaned.
 fn Succession.trace_debris(edit self) {
-  failed = (@answerable + @latecomers).filter(id => @roster.get(id).has_failed())
+  failed = (@answerable + @late_workers).filter(id => @roster.get(id).has_failed())
   for id, each in @roster.members {
     if @on_record.has(id) { continue }
     is_left = each.depth == 0
@@ -88,20 +88,20 @@ fn Succession.unweighed_orphans(self) -> List<Id> {
   })
 }
 
-// A latecomer may hand over before its turn. What it leaves is only weighed when the older one
+// A late worker may hand over before its turn. What it leaves is only weighed when the older one
 // ends, so any of that which ends first is listed in its stead.
 fn Succession.list_early_successors(edit self) {
-  claim every id in old @latecomers { @latecomers.has(id) }
-  claim @latecomers.has(@launcher) == (old @latecomers).has(@launcher)
+  claim every id in old @late_workers { @late_workers.has(id) }
+  claim @late_workers.has(@launcher) == (old @late_workers).has(@launcher)
   claim @stage.awaited == old @stage.awaited and @stage.role == old @stage.role
 
   successors = @early_successors().filter(id => not @roster.get(id).is_running())
   if successors.is_empty() { return }
-  @list_latecomers(successors)
+  @list_late_workers(successors)
   @list_early_successors()
 }
 
-// What latecomers have left before their turn, and nobody has weighed yet.
+// What late workers have left before their turn, and nobody has weighed yet.
 fn Succession.early_successors(self) -> List<Id> {
   claim every id in result { not @on_record.has(id) }
 
@@ -112,19 +112,19 @@ fn Succession.early_successors(self) -> List<Id> {
   })
 }
 
-// The latecomers that may have handed over without ever being awaited.
+// The late workers that may have handed over without ever being awaited.
 fn Succession.gone_before_their_turn(self) -> List<Id> {
-  @latecomers.filter(id => {
-    @roster.get(id).has_stepped_aside() and not @stage.awaited.has(id) and not @spent.has(id)
+  @late_workers.filter(id => {
+    @roster.get(id).has_stepped_aside() and not @stage.awaited.has(id) and not @settled.has(id)
   })
 }
 
-// A signal doesn't wait for a latecomer's turn. From then on, it's awaited as one of a tie.
-fn Succession.call_up_latecomers(edit self, now: Duration) {
+// A signal doesn't wait for a late worker's turn. From then on, it's awaited as one of a tie.
+fn Succession.call_up_late_workers(edit self, now: Duration) {
   proved require @is_up_to_date()
   claim @awaits_its_programs() and @has_only_added_to(old self)
   claim @relay.has_only_passed_on_since(old @relay)
-  claim every id in @latecomers {
+  claim every id in @late_workers {
     not @roster.is_running(id) or @relay.held.is_empty() or @stage.awaited.has(id)
   }
 
@@ -139,25 +139,25 @@ fn Succession.call_up_latecomers(edit self, now: Duration) {
 
   due = @due_a_signal(now)
   if due.is_empty() { return }
-  others = @stage.awaited.filter(id => not @spent.has(id))
+  others = @stage.awaited.filter(id => not @settled.has(id))
   role = if @stage.role is :program(_) { Role.program(:signaled) } else { @stage.role }
   @begin(Stage { role, began: now, awaited: others + due })
   @answerable += due
-  @identified.extend(due.filter(id => @roster.get(id).signs.is_named))
+  @hinted.extend(due.filter(id => @roster.get(id).signs.is_named))
   @replace_go_betweens(now, due)
 }
 
-// The latecomers and their successors that are owed a signal, and aren't awaited yet.
+// The late workers and their successors that are owed a signal, and aren't awaited yet.
 fn Succession.due_a_signal(self, now: Duration) -> List<Id> {
-  claim every id in result { @latecomers.has(id) or not @on_record.has(id) }
-  claim every id in @latecomers {
+  claim every id in result { @late_workers.has(id) or not @on_record.has(id) }
+  claim every id in @late_workers {
     if @roster.is_running(id) and not @relay.held.is_empty() {
       result.has(id) or @answerable.has(id) or @stage.awaited.has(id)
     }
   }
 
   have_had_turn = Set.of(@stage.awaited + @answerable)
-  (@latecomers + @early_successors()).filter(id => {
+  (@late_workers + @early_successors()).filter(id => {
     each = @roster.get(id)
     if have_had_turn.has(id) or @roster.ended_before(id, now) { return false }
 
