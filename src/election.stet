@@ -105,9 +105,9 @@ fn Succession.is_unwanted_restart(self, process: Member) -> Bool {
 fn Succession.fill_vacancy(edit self, now: Duration) {
   proved require @awaits_its_programs(), every id in @settled { not @roster.is_running(id) }
 
-  // Once the settling time is over, the pid files or the line decide who comes next.
+  // Once the settling time is over, the pid files or the candidates decide who comes next.
   claim if (old self).is_choice_due(now) and @followed_holders == old @followed_holders {
-    @has_placed_the_line(old self)
+    @has_placed_the_eligible(old self)
   }
 
   claim @followed_holders == old @followed_holders
@@ -134,14 +134,14 @@ fn Succession.fill_vacancy(edit self, now: Duration) {
   if @stage.role is :launcher and @has_new_holders() { return @follow_holders(now) }
   if candidates.is_empty() { return @await_supervisors(now) }
   @pick_successors(now, candidates, lines)
-  prove if (old self).is_choice_due(now) { @has_placed_the_line(old self) } by {
-    placing_candidates_places_the_line(old self, self, candidates, lines)
+  prove if (old self).is_choice_due(now) { @has_placed_the_eligible(old self) } by {
+    placing_candidates_places_the_eligible(old self, self, candidates, lines)
   }
 }
 
-// Everyone in line that no rival beats is awaited, so a tie is awaited in full. One that loses by
+// Everyone eligible that no rival beats is awaited, so a tie is awaited in full. One that loses by
 // age alone is a late worker.
-spec fn Succession.has_placed_the_line(self, earlier: Succession) -> Bool {
+spec fn Succession.has_placed_the_eligible(self, earlier: Succession) -> Bool {
   every id, each in earlier.roster.members {
     is_beaten = any _, rival in earlier.roster.members {
       earlier.may_push_out(rival, each) and weighing.beats(rival, each)
@@ -168,7 +168,7 @@ spec fn Succession.has_placed(self, id: Id, is_beaten: Bool, is_outweighed: Bool
   is_picked or is_outweighed or (is_beaten and @late_workers.has(id))
 }
 
-proof fn placing_candidates_places_the_line(
+proof fn placing_candidates_places_the_eligible(
   earlier: Succession,
   later: Succession,
   candidates: [Member],
@@ -180,9 +180,9 @@ proof fn placing_candidates_places_the_line(
 
   require candidates.size == 1 or every each in candidates { earlier.is_rival(each) }
   require every each in candidates { earlier.roster.members.get(each.id) == each }
-  require earlier.puts_children_in_line(candidates, lines)
+  require earlier.puts_children_in_their_lines(candidates, lines)
   require later.has_placed_all(candidates, lines)
-  claim later.has_placed_the_line(earlier)
+  claim later.has_placed_the_eligible(earlier)
 }
 
 // All that's lost is a success that a successor answers for, or a late worker that a name rules
@@ -227,7 +227,7 @@ fn Succession.await_supervisors(edit self, now: Duration) {
 
 fn Succession.first_candidates(self) -> List<Member> {
   proved require @stage.role is :launcher
-  claim every _, each in @roster.members { not @is_in_line(each) or result.has(each) }
+  claim every _, each in @roster.members { not @is_eligible(each) or result.has(each) }
   claim every each in result { @roster.members.get(each.id) == each }
   claim every each in result { @is_rival(each) or result == [each] }
   claim every each in result { each.id != @launcher or @may_trust_launcher() }
@@ -302,14 +302,14 @@ fn Succession.pass_over_debris(edit self) {
 }
 
 fn Succession.may_inherit(self, process: Member, was_stopped: Bool) -> Bool {
-  is_in_line = if @on_record.has(process.id) {
+  is_next = if @on_record.has(process.id) {
     @is_due_a_turn(process, was_stopped)
   } else {
     process.depth == 0
   }
 
   needs_hint = process.signs.is_helper or was_stopped or @outcasts.has(process.id)
-  is_in_line
+  is_next
     and process.id != @launcher
     and not @passed_over.has(process.id)
     and (process.signs.is_named or not needs_hint)

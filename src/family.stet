@@ -110,11 +110,11 @@ pub fn Family.trace(edit self, table: [Stat], tokens: Map<Id, Evidence>) -> List
       if direct.has(earlier.id) { kin.any(each => each.stat == earlier) }
     }
 
-    line = ancestry(stat, by_pid, proof_only(table))
-    depth = line.find_last_where(id => direct.has(id)) else continue
-    proof evidence_descends(self, line, table, tokens, 0, depth)
+    chain = ancestry(stat, by_pid, proof_only(table))
+    depth = chain.find_last_where(id => direct.has(id)) else continue
+    proof evidence_descends(self, chain, table, tokens, 0, depth)
     evidence = @known.get(stat.id) else if depth > 0 { :descent } else { direct[stat.id] }
-    kin.push(Kin { stat, evidence, elder: line[depth], depth, parent: line[..depth + 1].get(1) })
+    kin.push(Kin { stat, evidence, elder: chain[depth], depth, parent: chain[..depth + 1].get(1) })
   }
 
   @known = Map.of(kin, each => (each.stat.id, each.evidence))
@@ -141,38 +141,38 @@ fn ancestry(stat: Stat, by_pid: Map<Int, Stat>, table: ProofOnly<[Stat]>) -> Lis
     is_parent(result[at], result[at - 1], table) and by_pid.get(result[at].pid)?.id == result[at]
   }
 
-  var line: List<Id> = [stat.id], next = stat.parent, child_start = stat.id.start_ticks
-  while line.size < by_pid.size and by_pid.get(next) is some(parent) {
-    invariant child_start == line[line.size - 1].start_ticks
-    invariant table.any(each => each.id == line[line.size - 1] and each.parent == next)
+  var chain: List<Id> = [stat.id], next = stat.parent, child_start = stat.id.start_ticks
+  while chain.size < by_pid.size and by_pid.get(next) is some(parent) {
+    invariant child_start == chain[chain.size - 1].start_ticks
+    invariant table.any(each => each.id == chain[chain.size - 1] and each.parent == next)
 
     if parent.id.start_ticks > child_start { break }
-    line.push(parent.id)
+    chain.push(parent.id)
     next = parent.parent
     child_start = parent.id.start_ticks
   }
 
-  line
+  chain
 }
 
-// Evidence for the ancestor at `top` of a line is evidence for the one at `at`.
+// Evidence for the ancestor at `top` of a chain is evidence for the one at `at`.
 proof fn evidence_descends(
   family: Family,
-  line: [Id],
+  chain: [Id],
   table: [Stat],
   tokens: Map<Id, Evidence>,
   at: Int,
   top: Int,
 ) {
-  require 0 <= at <= top < line.size
-  require every id in line {
+  require 0 <= at <= top < chain.size
+  require every id in chain {
     family.could_include(id) and table.any(stat => stat.id == id)
   }
 
-  require every up in 1..line.size { is_parent(line[up], line[up - 1], table) }
-  require family.has_evidence(line[top], table, tokens, 0)
-  claim family.has_evidence(line[at], table, tokens, top - at)
+  require every up in 1..chain.size { is_parent(chain[up], chain[up - 1], table) }
+  require family.has_evidence(chain[top], table, tokens, 0)
+  claim family.has_evidence(chain[at], table, tokens, top - at)
   decreases top - at
 
-  if at < top { evidence_descends(family, line, table, tokens, at + 1, top) }
+  if at < top { evidence_descends(family, chain, table, tokens, at + 1, top) }
 }

@@ -6,7 +6,7 @@ part of succession
 // late worker that no program has left.
 fn Succession.lines_of(self, candidates: [Member]) -> Map<Id, Id> {
   proved require every each in candidates { @roster.members.get(each.id) == each }
-  claim @puts_children_in_line(candidates, result)
+  claim @puts_children_in_their_lines(candidates, result)
 
   var lines = Map<Id, Id>()
   if @stage.role is :launcher { return lines }
@@ -20,7 +20,7 @@ fn Succession.lines_of(self, candidates: [Member]) -> Map<Id, Id> {
   above = @roster.ancestors(awaited).union(Set.of([@launcher]))
   landmarks = workers.union(above).union(@passed_over)
   for at, each in candidates {
-    invariant @puts_children_in_line(candidates[..at], lines)
+    invariant @puts_children_in_their_lines(candidates[..at], lines)
 
     head = @roster.topmost_below(landmarks, each.id)
     if @roster.forebear(head) is some(source) {

@@ -23,37 +23,37 @@ pub type Narrator {
 pub fn Narrator.new() -> Narrator { Narrator {} }
 
 // What has happened since the last call.
-pub fn Narrator.news(edit self, line: Succession) -> List<Text> {
-  var news = @new_endings(line.roster)
-  news += @new_objections(line.pid_files)
-  for stage in line.stages_from(@stages_told) {
-    news += @new_replacements(line, stage)
-    news.push(describe_stage(stage, line.roster.get_all(stage.awaited)))
-    for late_worker in line.roster.get_all(stage.late_workers) {
+pub fn Narrator.news(edit self, succession: Succession) -> List<Text> {
+  var news = @new_endings(succession.roster)
+  news += @new_objections(succession.pid_files)
+  for stage in succession.stages_from(@stages_told) {
+    news += @new_replacements(succession, stage)
+    news.push(describe_stage(stage, succession.roster.get_all(stage.awaited)))
+    for late_worker in succession.roster.get_all(stage.late_workers) {
       news.push("{label(late_worker)} lost by age alone, so its ending counts too")
     }
 
     @stages_told += 1
     @introduced.extend(stage.awaited + stage.late_workers)
     @late_workers_told.extend(stage.late_workers)
-    news += @new_endings(line.roster)
+    news += @new_endings(succession.roster)
   }
 
   // Those that take the launcher's place have no stage of their own.
-  news += @new_replacements(line, line.stage)
-  @introduced.extend(line.stage.awaited)
+  news += @new_replacements(succession, succession.stage)
+  @introduced.extend(succession.stage.awaited)
 
-  for id in line.late_workers {
-    if @late_workers_told.has(id) or line.stage.awaited.has(id) { continue }
+  for id in succession.late_workers {
+    if @late_workers_told.has(id) or succession.stage.awaited.has(id) { continue }
     @introduced.add(id)
-    worker = line.roster.get(id)
+    worker = succession.roster.get(id)
     why = if worker.signs.is_named { "has the expected name" } else { "was left by a late worker" }
     news.push("{label(worker)} {why}, so its ending counts too")
   }
 
   // One that a name has ruled out is news again if it takes that name.
-  @late_workers_told = Set.of(line.late_workers)
-  news + @new_endings(line.roster) + @new_timeout(line)
+  @late_workers_told = Set.of(succession.late_workers)
+  news + @new_endings(succession.roster) + @new_timeout(succession)
 }
 
 // The same, once the work is over and its leftovers are being stopped.
@@ -65,8 +65,8 @@ pub fn Narrator.sweep_news(edit self, cleanup: Sweep) -> List<Text> {
   news + @new_endings(cleanup.roster)
 }
 
-fn Narrator.new_timeout(edit self, line: Succession) -> List<Text> {
-  if @is_timeout_told or not line.has_timed_out { return [] }
+fn Narrator.new_timeout(edit self, succession: Succession) -> List<Text> {
+  if @is_timeout_told or not succession.has_timed_out { return [] }
   @is_timeout_told = true
   ["timed out, so sending SIGTERM"]
 }
@@ -84,10 +84,10 @@ fn Narrator.new_endings(edit self, roster: Roster) -> List<Text> {
   news
 }
 
-fn Narrator.new_replacements(self, line: Succession, stage: Stage) -> List<Text> {
+fn Narrator.new_replacements(self, succession: Succession, stage: Stage) -> List<Text> {
   stage.awaited.filter(id => not @introduced.has(id)).filter_map(id => {
-    go_between = line.roster.get(try line.replaced.get(id))
-    "{label(line.roster.get(id))} takes the place of {label(go_between)}"
+    go_between = succession.roster.get(try succession.replaced.get(id))
+    "{label(succession.roster.get(id))} takes the place of {label(go_between)}"
   })
 }
 
@@ -119,19 +119,19 @@ pub fn kills(killed: [Member]) -> List<Text> {
 }
 
 // `latest` is the roster as of the very last look.
-pub fn closing(line: Succession, latest: Roster, outcome: Outcome) -> List<Text> {
+pub fn closing(succession: Succession, latest: Roster, outcome: Outcome) -> List<Text> {
   leftovers = latest.running().map(each => "left running: {label(each)}")
-  unwritten = line.pid_files
+  unwritten = succession.pid_files
     .filter(file => file.verdict is :unwritten)
     .map(file => "{printf.replace_control_chars(file.name)} was never written")
-  unwritten + leftovers + ["result: {describe_outcome(line, outcome)}"]
+  unwritten + leftovers + ["result: {describe_outcome(succession, outcome)}"]
 }
 
-fn describe_outcome(line: Succession, outcome: Outcome) -> Text {
+fn describe_outcome(succession: Succession, outcome: Outcome) -> Text {
   :ended(how) = outcome else return "timed out"
-  files = line.doubted_files().map(name => printf.replace_control_chars(name))
+  files = succession.doubted_files().map(name => printf.replace_control_chars(name))
   see = if files.is_empty() { "" } else { "; see {files.join(", ")}" }
-  why = if line.doubt() is some(doubt) { " ({doubt.description}{see})" } else { "" }
+  why = if succession.doubt() is some(doubt) { " ({doubt.description}{see})" } else { "" }
   "{describe_ending(how)}{why}"
 }
 

@@ -41,54 +41,54 @@ data PidFileEntry { file: Text, verdict: Text, accepted_pid: Int? }
 
 pub fn before_launch() -> Text { json.encode(Report {}) + "\n" }
 
-pub fn render(line: Succession, outcome: Outcome?, cleanup: read Sweep? = none) -> Text {
-  latest = cleanup?.roster else line.roster
+pub fn render(succession: Succession, outcome: Outcome?, cleanup: read Sweep? = none) -> Text {
+  latest = cleanup?.roster else succession.roster
   var report = Report {
-    succession: line.stages_from(0).map(stage => stage_entry(line, latest, stage)),
-    pid_files: line.pid_files.map(file => PidFileEntry {
+    succession: succession.stages_from(0).map(stage => stage_entry(succession, latest, stage)),
+    pid_files: succession.pid_files.map(file => PidFileEntry {
       file: file.name,
       verdict: verdict_name(file.verdict),
       accepted_pid: file.holder?.pid,
     }),
-    stopped: cleanup.map(done => done.stopped.map(id => process_entry(line, latest.get(id)))),
+    stopped: cleanup.map(done => done.stopped.map(id => process_entry(succession, latest.get(id)))),
   }
 
   if outcome is some(known) {
-    report.left_running = latest.running().map(each => process_entry(line, each))
-    report.result = result_entry(line, known)
+    report.left_running = latest.running().map(each => process_entry(succession, each))
+    report.result = result_entry(succession, known)
   }
 
   json.encode(report) + "\n"
 }
 
-fn result_entry(line: Succession, outcome: Outcome) -> EndingEntry {
+fn result_entry(succession: Succession, outcome: Outcome) -> EndingEntry {
   :ended(how) = outcome else return EndingEntry { status: "timed_out" }
-  files = line.doubted_files()
+  files = succession.doubted_files()
   EndingEntry {
     ..ending_entry(how),
-    why: line.doubt()?.name,
+    why: succession.doubt()?.name,
     pid_files: if files.is_empty() { none } else { files },
   }
 }
 
-fn stage_entry(line: Succession, latest: Roster, stage: Stage) -> StageEntry {
-  late_workers = stage.late_workers.map(id => process_entry(line, latest.get(id)))
+fn stage_entry(succession: Succession, latest: Roster, stage: Stage) -> StageEntry {
+  late_workers = stage.late_workers.map(id => process_entry(succession, latest.get(id)))
   StageEntry {
     role: role_name(stage.role),
-    after_ms: (stage.began - line.launcher.started()).ms(),
+    after_ms: (stage.began - succession.launcher.started()).ms(),
     reason: if stage.role is :program(reason) { reason.name } else { none },
     is_tie: stage.is_tie(),
-    processes: stage.awaited.map(id => process_entry(line, latest.get(id))),
+    processes: stage.awaited.map(id => process_entry(succession, latest.get(id))),
     latecomers: if late_workers.is_empty() { none } else { late_workers },
   }
 }
 
-fn process_entry(line: Succession, process: Member) -> ProcessEntry {
+fn process_entry(succession: Succession, process: Member) -> ProcessEntry {
   ProcessEntry {
     pid: process.id.pid,
     name: process.name,
     evidence: process.evidence.name,
-    replaces_pid: line.replaced.get(process.id)?.pid,
+    replaces_pid: succession.replaced.get(process.id)?.pid,
     ending: process.ending.map(how => ending_entry(how)),
   }
 }

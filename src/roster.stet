@@ -159,13 +159,13 @@ pub fn Roster.possible_sources(
 // Which of `earlier` a process came from. If it wasn't seen to descend from one, that's taken to be
 // the one that ended nearest to when it turned up.
 pub fn Roster.origin(self, id: Id, earlier: [Id]) -> Id? {
-  var line: List<Id> = [id]
-  while @members.get(line[line.size - 1])?.parent is some(parent) and not line.has(parent) {
+  var chain: List<Id> = [id]
+  while @members.get(chain[chain.size - 1])?.parent is some(parent) and not chain.has(parent) {
     if earlier.has(parent) { return parent }
-    line.push(parent)
+    chain.push(parent)
   }
 
-  appeared = try line.filter_map(each => @first_seen.get(each)).min()
+  appeared = try chain.filter_map(each => @first_seen.get(each)).min()
   ended = earlier.filter(each => @noticed_ending.has(each))
   ended.min_by(each => max(@noticed_ending[each] - appeared, appeared - @noticed_ending[each]))
 }

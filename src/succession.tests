@@ -11,7 +11,7 @@ const users_helper = Signs { is_helper: true, is_users_helper: true }
 const hup_and_term = SignalSet { bits: 0x4001 }
 
 type Story {
-  line: Succession,
+  succession: Succession,
   now: Duration = 0s,
   reading: Reading = Reading { contents: :nothing },
 }
@@ -22,7 +22,7 @@ const with_pid_file = Rules { settle: 500ms, pid_file_names: ["pid"] }
 const with_both_hints = Rules { ..with_pid_file, expects_name: true }
 
 fn Story.new(rules: Rules = no_hints) -> Story {
-  Story { line: Succession.new(rules, launcher.id) }
+  Story { succession: Succession.new(rules, launcher.id) }
 }
 
 fn Story.write_pid_file(edit self, pid: Int) {
@@ -32,7 +32,11 @@ fn Story.write_pid_file(edit self, pid: Int) {
 // Takes one survey, a tenth of a second after the last.
 fn Story.glimpse(edit self, members: [Member]) -> Ending? {
   @now += 100ms
-  @line.advance(Survey { now: @now, members, readings: @line.pid_files.map(_ => @reading) })
+  @succession.advance(Survey {
+    now: @now,
+    members,
+    readings: @succession.pid_files.map(_ => @reading),
+  })
 }
 
 // Sees these processes, and then nothing changes for three seconds.
@@ -47,12 +51,12 @@ fn Story.see(edit self, members: [Member]) -> Ending? {
 
 fn Story.expect_awaited(edit self, members: [Member], pids: [Int]) {
   expect @see(members) is none
-  expect @line.incumbents().map(id => Int(id.pid)) == pids
+  expect @succession.incumbents().map(id => Int(id.pid)) == pids
 }
 
 fn Story.send(edit self, kinds: [SignalKind] = []) -> Text {
-  for kind in kinds { @line.receive(kind) }
-  @line.deliveries(@now).map(delivery => "{delivery.kind}>{delivery.to.pid}").join(" ")
+  for kind in kinds { @succession.receive(kind) }
+  @succession.deliveries(@now).map(delivery => "{delivery.kind}>{delivery.to.pid}").join(" ")
 }
 
 test "the program's status is given, and not the launcher's" {
@@ -140,7 +144,7 @@ test "a service's many short children aren't kept" {
   var story = Story.new()
   story.expect_awaited([ended(launcher), top(2)], [2])
   for pid in 3..500 { _ = story.glimpse([top(2), below(top(2), pid)]) }
-  expect story.line.roster.members.size < 12
+  expect story.succession.roster.members.size < 12
 }
 
 test "handovers are followed, one after another" {
@@ -333,7 +337,7 @@ test "a late go-between isn't said to tie with the child that has taken its plac
   story.expect_awaited([ended(launcher), top(2), late, below(late, 4)], [2])
   expect story.send([:hup]) == "hup>2 hup>3"
   expect story.glimpse([ended(top(2), :killed(1)), ended(late, :killed(1)), top(4)]) is none
-  expect story.send() == "hup>4" and not story.line.stage.is_tie()
+  expect story.send() == "hup>4" and not story.succession.stage.is_tie()
 }
 
 test "a late worker's successor is a go-between even if it dies just as a choice is made" {
@@ -343,7 +347,7 @@ test "a late worker's successor is a go-between even if it dies just as a choice
   story.expect_awaited([top(2), ended(late), top(4), below(top(4), 5)], [2])
   expect story.glimpse([ended(top(2)), top(4), below(top(4), 5)]) is none
   story.now += 1s
-  story.line.receive(:hup)
+  story.succession.receive(:hup)
   expect story.glimpse([ended(top(4), :killed(1)), top(5)]) is none
   expect story.send() == "hup>5"
   expect story.see([ended(top(5), :exited(7))]) == :exited(7)
@@ -459,7 +463,7 @@ test "neither it nor its own worker takes over from a program whose ending is un
   others = [top(2), top(5, named), below(top(5), 7, named)]
   story.expect_awaited(others + [successor], [6])
   story.expect_awaited(others + [ended(successor, :exited(3))], [2])
-  expect story.line.answerable == [program.id, successor.id]
+  expect story.succession.answerable == [program.id, successor.id]
 }
 
 test "it isn't a late worker if it's debris, or no longer has the name" {
@@ -536,7 +540,7 @@ test "with the expected name it goes first, as it does once it's told to stop" {
   story.expect_awaited([ended(launcher), top(2), top(3), below(top(2), 4, named), late], [4])
   if is_stopped { expect story.send([:term]) == "term>4 term>5" }
   for _ in 0..7 { expect story.glimpse([top(2), top(3), late]) is none }
-  expect story.line.stages_from(2)[0].awaited.filter(id => id.pid != 4) == [late.id]
+  expect story.succession.stages_from(2)[0].awaited.filter(id => id.pid != 4) == [late.id]
   story.expect_awaited([top(2), top(3), late], [5])
   story.expect_awaited([top(2), top(3)], [2, 3])
 }
@@ -546,7 +550,7 @@ test "a late worker that loses twice is reported once" {
   later = [top(3, start_ticks: 900), top(4, start_ticks: 1800)]
   story.expect_awaited([ended(launcher), top(2)] + later, [2])
   story.expect_awaited([ended(top(2))] + later, [3])
-  expect story.line.stages_from(0).flat_map(stage => copy stage.late_workers)
+  expect story.succession.stages_from(0).flat_map(stage => copy stage.late_workers)
     == later.map(each => each.id)
 }
 
@@ -572,7 +576,7 @@ test "a parent that outlives the program is awaited, but doesn't speak for it" {
   story.expect_awaited([ended(launcher), top(2), below(top(2), 3, listening)], [3])
   story.expect_awaited([top(2)], [2])
   expect story.see([ended(top(2), :exited(each(0, 1)))]) == :unknown
-  expect story.line.doubt() == :unobserved
+  expect story.succession.doubt() == :unobserved
 }
 
 test "it's still awaited if the program left a successor" {
@@ -594,7 +598,7 @@ test "nor does it speak for the program by having its name" {
 
 test "what a program leaves when it's told to stop isn't a successor" {
   var story = Story.new()
-  story.line.receive(:term)
+  story.succession.receive(:term)
   story.expect_awaited([ended(launcher), top(2), below(top(2), 3)], [2])
   expect story.send() == "term>2"
   expect story.see([ended(top(2)), top(3)]) == :exited(0)
@@ -648,7 +652,7 @@ test "restarts are followed, until the supervisor itself has to be stopped" {
   var story = Story.new()
   story.expect_awaited([ended(launcher), top(2), below(top(2), 3, named)], [3])
   story.expect_awaited([top(2), below(top(2), 4, named)], [4])
-  story.line.receive(:term)
+  story.succession.receive(:term)
   story.expect_awaited([top(2), below(top(2), 5, named)], [2])
 }
 
@@ -775,7 +779,7 @@ test "a process that a pid file named, and that was never seen, casts doubt on a
   story.write_pid_file(9)
   story.expect_awaited([ended(launcher), top(2)], [2])
   expect story.see([ended(top(2))]) == :unknown
-  expect story.line.doubt() == :missed_program
+  expect story.succession.doubt() == :missed_program
 }
 
 test "so does a pid file that's never written, though a failure stands" {
@@ -797,7 +801,7 @@ test "nor does the success of a process with the wrong name" {
   var story = Story.new(with_name)
   story.expect_awaited([ended(launcher), top(2)], [2])
   expect story.see([ended(top(2))]) == :unknown
-  expect story.line.doubt() == :name_not_found
+  expect story.succession.doubt() == :name_not_found
 }
 
 test "a helper's child may be the program if that's the launcher, or only a known helper" {
@@ -836,14 +840,14 @@ test "so can a program whose parent only turns into a helper later" {
 test "the workers of a launcher that stays in the foreground aren't all kept" {
   var story = Story.new(with_name)
   for pid in 2..500 { _ = story.glimpse([launcher, below(launcher, pid, named)]) }
-  expect story.line.roster.members.size < 12
+  expect story.succession.roster.members.size < 12
 }
 
 test "a request to stop reaches a pid file's new holder through its parent" {
   var story = Story.new(with_pid_file)
   story.write_pid_file(2)
   story.expect_awaited([ended(launcher), top(2), top(3)], [2])
-  story.line.receive(:term)
+  story.succession.receive(:term)
   story.write_pid_file(4)
   story.expect_awaited([ended(top(2)), top(3), below(top(3), 4)], [3])
   story.expect_awaited([ended(top(3), :killed(15)), top(4)], [4])
@@ -869,7 +873,7 @@ test "a go-between's child that has had the signal only gets it again if the wra
   expect story.send([:term]) == "term>4"
   story.write_pid_file(2)
   story.expect_awaited([ended(top(2)), top(3), below(top(3), 4)], [3])
-  if is_repeated { story.line.receive(:term) }
+  if is_repeated { story.succession.receive(:term) }
   expect story.send() == "term>3"
   story.expect_awaited([ended(top(3), :killed(15)), top(4)], [4])
   expect story.send() == if is_repeated { "term>4" } else { "" }
@@ -892,7 +896,7 @@ test "a go-between's child isn't said to tie with one that has long since ended"
   story.expect_awaited([top(2), ended(top(3)), below(top(2), 4)], [2])
   expect story.send([:hup]) == "hup>2"
   story.expect_awaited([ended(top(2), :killed(1)), top(4)], [4])
-  expect not story.line.stage.is_tie()
+  expect not story.succession.stage.is_tie()
 }
 
 test "a program that a hint pointed to, or that fails in another way, is no go-between" {
@@ -949,7 +953,7 @@ test "a signal to the whole group may kill go-betweens before it's forwarded" {
   inner = below(top(2), 3)
   story.expect_awaited([ended(launcher), top(2), inner, below(inner, 4)], [2])
   expect story.send() == ""
-  story.line.receive(:hup)
+  story.succession.receive(:hup)
   story.expect_awaited([ended(top(2), :killed(1)), ended(top(3), :killed(1)), top(4)], [4])
   expect story.send() == "hup>4"
   expect story.see([ended(top(4), :exited(7))]) == :exited(7)
@@ -982,7 +986,7 @@ test "the job of a go-between beneath a restart loop is stopped, and then the lo
   story.expect_awaited([ended(launcher), top(2), server, below(server, 4)], [3])
   expect story.send([:term]) == "term>3"
   story.expect_awaited([top(2), top(4)], [4])
-  expect story.send() == "term>4" and not story.line.stage.is_tie()
+  expect story.send() == "term>4" and not story.succession.stage.is_tie()
   story.expect_awaited([top(2), ended(top(4))], [2])
   expect story.send() == "term>2"
   expect story.see([ended(top(2), :killed(15))]) == :unknown
@@ -1080,7 +1084,7 @@ test "the signal that killed the launcher reaches a daemon whose pid file names 
   expect sent == "hup>3"
 }
 
-fn Story.kill(edit self, process: Member) { @line.note_killed([process.id], @now) }
+fn Story.kill(edit self, process: Member) { @succession.note_killed([process.id], @now) }
 
 test "a go-between that outlasts its grace passes on SIGTERM, and has failed" {
   code: u8 = each(0, 7)
@@ -1130,7 +1134,7 @@ test "a launcher that outlasts its grace is cancelled, and its step and daemon g
 const deadline = 1m
 const with_deadline = Rules { ..no_hints, deadline }
 
-fn Story.times_out(edit self) -> Bool { @line.enforce_deadline(@now) }
+fn Story.times_out(edit self) -> Bool { @succession.enforce_deadline(@now) }
 
 test "a launcher or a program that's running at the deadline gets one SIGTERM, and has timed out" {
   members: List<Member> = if each(true, false) { [launcher] } else { [ended(launcher), top(2)] }
@@ -1143,7 +1147,7 @@ test "a launcher or a program that's running at the deadline gets one SIGTERM, a
   expect story.times_out() and not story.times_out()
   expect story.send() == "term>{awaited.id.pid}"
   how = story.see([ended(awaited, each(Ending.exited(0), :exited(7), :unknown))])
-  expect how.map(own => story.line.outcome(own)) == :timed_out
+  expect how.map(own => story.succession.outcome(own)) == :timed_out
 }
 
 test "a launch that has been sent SIGTERM doesn't time out, but no other signal saves it" {
@@ -1296,7 +1300,7 @@ test "the job of a supervisor that the group's signal kills gets it, and is awai
   story.expect_awaited([ended(launcher)] + tree, [3])
   expect story.send([:term]) == "term>3 term>2"
   story.expect_awaited([ended(top(2), :killed(15)), top(3), job], [3, 4])
-  expect story.send() == "term>4" and not story.line.stage.is_tie()
+  expect story.send() == "term>4" and not story.succession.stage.is_tie()
   story.expect_awaited([ended(top(3)), job], [4])
   expect story.see([ended(job, :exited(7))]) == :exited(0)
 }
@@ -1325,7 +1329,7 @@ test "whatever happens, the wait ends, and with an honest status" (
         :fork(slot, signs) => world.fork(running[slot % running.size], signs, story.now)
         :exit(slot, is_clean) => world.exit(running[slot % running.size], is_clean)
         :write_pid(slot) => story.write_pid_file(slot + 1)
-        :stop => story.line.receive(:term)
+        :stop => story.succession.receive(:term)
         :wait(slot) => story.now += 600ms * slot
       }
     }
@@ -1336,8 +1340,8 @@ test "whatever happens, the wait ends, and with an honest status" (
     if story.glimpse(members) is some(outcome) {
       expect observed.has(outcome)
       expect outcome != :exited(1) or was_launcher_in_file
-      expect not world.running.any(each => story.line.stage.awaited.has(each.id))
-      expect not world.running.any(each => story.line.holders().has(each.id))
+      expect not world.running.any(each => story.succession.stage.awaited.has(each.id))
+      expect not world.running.any(each => story.succession.holders().has(each.id))
       return
     }
   }
@@ -1374,7 +1378,7 @@ fn Trial.apply(edit self, upset: Upset) {
     :signal(is_stop) => {
       kind = if is_stop { SignalKind.term } else { SignalKind.hup }
       @received.push(kind)
-      @story.line.receive(kind)
+      @story.succession.receive(kind)
     }
     :hide(slot) => @hidden.add(running[slot % running.size].id)
     :show_all => @hidden.clear()
@@ -1391,7 +1395,7 @@ fn Trial.survey(edit self) -> List<Member> {
 
 // Every third process survives its signals.
 fn Trial.deliver(edit self) {
-  for delivery in @story.line.deliveries(@story.now) {
+  for delivery in @story.succession.deliveries(@story.now) {
     @sent.push(delivery)
     expect @sent.count(each => each == delivery) <= @received.count(each => each == delivery.kind)
     target = copy @world.running.first_where(each => each.id == delivery.to)
@@ -1418,16 +1422,16 @@ test "nothing is sent twice, left untold or given up, when signals kill and /pro
     trial.apply(upsets.get(turn) else :exit(0, is_clean: true))
     members = trial.survey()
     outcome = trial.story.glimpse(members)
-    line = trial.story.line
-    told += teller.news(line)
+    succession = trial.story.succession
+    told += teller.news(succession)
     in_sight = members.filter(each => each.is_running()).map(each => each.id)
-    expect in_sight.all(id => line.incumbents().has(id) or not line.answerable.has(id))
+    expect in_sight.all(id => succession.incumbents().has(id) or not succession.answerable.has(id))
     if outcome is some(how) {
       expect how != :exited(1)
       expect not (how.is_success() and trial.sent.any(each => each.to == launcher.id))
-      expect not (trial.received.has(:term) and in_sight.any(id => line.late_workers.has(id)))
-      expect not in_sight.any(id => line.answerable.has(id) or line.holders().has(id))
-      expect_told(line, told, report.render(line, :ended(how)))
+      expect not (trial.received.has(:term) and in_sight.any(id => succession.late_workers.has(id)))
+      expect not in_sight.any(id => succession.answerable.has(id) or succession.holders().has(id))
+      expect_told(succession, told, report.render(succession, :ended(how)))
       return
     }
 
@@ -1437,8 +1441,8 @@ test "nothing is sent twice, left untold or given up, when signals kill and /pro
   panic("it's still waiting, though every process has ended")
 }
 
-fn expect_told(line: Succession, told: [Text], json: Str) {
-  ties = line.stages_from(0).filter(stage => {
+fn expect_told(succession: Succession, told: [Text], json: Str) {
+  ties = succession.stages_from(0).filter(stage => {
     stage.role is :program(_) and stage.awaited.size - stage.uncounted > 1
   })
 
@@ -1448,7 +1452,7 @@ fn expect_told(line: Succession, told: [Text], json: Str) {
     expect told.has("tie, so waiting for all of {labels.join(", ")}")
   }
 
-  for id in line.answerable + line.late_workers {
+  for id in succession.answerable + succession.late_workers {
     expect told.any(news => news.contains("p{id.pid}[{id.pid}]"))
     expect json.contains("\"pid\":{id.pid},")
   }
@@ -1507,9 +1511,9 @@ test "a signal reaches the work beneath whatever it kills, and that work is awai
   processes = copy world.running[first..]
   (reached, expected) = expected_fate(tree, 0, kind, is_beneath_shell)
   var got = List<Delivery>(), exit_turns = Map<Int, Int>()
-  story.line.receive(kind)
+  story.succession.receive(kind)
   for turn in 0..100 {
-    for delivery in story.line.deliveries(story.now) {
+    for delivery in story.succession.deliveries(story.now) {
       got.push(delivery)
       at = delivery.to.pid - processes[0].id.pid
       if tree[at].reaction is :dies {
@@ -1604,7 +1608,8 @@ data Service { writes_at: Slot, hands_over_after: Slot?, lifetime: Slot, is_clea
 test "services with a pid file each end as a tie does, in whatever order they write them" (
   services: [Service; 3],
 ) {
-  var line = Succession.new(Rules { ..no_hints, pid_file_names: ["a", "b", "c"] }, launcher.id)
+  var succession =
+    Succession.new(Rules { ..no_hints, pid_file_names: ["a", "b", "c"] }, launcher.id)
   var world = World {}, readings = services.map(_ => Reading { contents: :nothing })
   for _ in services { world.fork(launcher, Signs {}, 0s) }
   world.exit(launcher, is_clean: true)
@@ -1626,12 +1631,12 @@ test "services with a pid file each end as a tie does, in whatever order they wr
       if turn == 100 + 10 * service.lifetime { world.exit(workers[at], service.is_clean) }
     }
 
-    if line.advance(Survey { now, members: world.survey(), readings }) is some(outcome) {
+    if succession.advance(Survey { now, members: world.survey(), readings }) is some(outcome) {
       expect outcome.is_success() == services.all(service => service.is_clean)
       expect outcome is not :unknown
 
       // A daemon that has only lost by age has no turn after a failure.
-      expect not world.running.any(each => not line.late_workers.has(each.id))
+      expect not world.running.any(each => not succession.late_workers.has(each.id))
       return
     }
   }
@@ -1697,11 +1702,11 @@ test "a late worker's last successor speaks for it, whenever the older one ends"
 
     if turn == due { world.exit(worker, is_clean) }
     outcome = story.glimpse(world.survey())
-    told += teller.news(story.line)
+    told += teller.news(story.succession)
     if outcome is some(how) {
       expect how == :exited(if is_clean { u8(0) } else { u8(worker.id.pid) })
       expect world.running.is_empty()
-      expect_told(story.line, told, report.render(story.line, :ended(how)))
+      expect_told(story.succession, told, report.render(story.succession, :ended(how)))
       return
     }
   }
@@ -1727,16 +1732,16 @@ fn Drill.start(edit self, parent: Member, signs: Signs = Signs {}) -> Member {
 fn Drill.turn(edit self, mortal: [Member] = []) -> Ending? {
   outcome = @story.glimpse(@world.survey())
   if outcome is none {
-    for delivery in @story.line.deliveries(@story.now) {
+    for delivery in @story.succession.deliveries(@story.now) {
       @sent.push(delivery)
       victim = mortal.first_where(each => each.id == delivery.to) else continue
       @world.end(victim, :killed(delivery.kind.number))
     }
   }
 
-  @told += @teller.news(@story.line)
+  @told += @teller.news(@story.succession)
   if outcome is some(how) {
-    expect_told(@story.line, @told, report.render(@story.line, :ended(how)))
+    expect_told(@story.succession, @told, report.render(@story.succession, :ended(how)))
   }
 
   outcome
@@ -1792,7 +1797,7 @@ test "a signal reaches each staggered worker at once, and then all of them are a
     if shift.handover is some(link) {
       workers[at] = drill.hand_over(workers[at], link.is_seen_forking)
       drill.expect_waiting(1 + link.lifetime)
-      while drill.story.line.is_unsettled() { drill.expect_waiting(1) }
+      while drill.story.succession.is_unsettled() { drill.expect_waiting(1) }
     }
 
     rank = workers[at].id
@@ -1813,7 +1818,7 @@ test "a signal reaches each staggered worker at once, and then all of them are a
     drill.expect_waiting(2 + turns)
   }
 
-  drill.story.line.receive(kind)
+  drill.story.succession.receive(kind)
   if is_to_group {
     for each in mortal { drill.world.end(each, :killed(kind.number)) }
   }
@@ -1848,8 +1853,8 @@ test "each line of a tie gets each signal once and in order, whenever it hands o
   var successors = Map<Int, Member>(), received = List<SignalKind>()
   var received_before = Map<Int, Size>()
   for turn in 0..30 {
-    for at, line in lines {
-      link = line else continue
+    for at, handover in lines {
+      link = handover else continue
       if turn == 3 * link.lifetime + if link.is_seen_forking { 0 } else { 1 } {
         successors[at] = drill.start(tie[at], tie[at].signs)
         received_before[at] = received.size
@@ -1861,7 +1866,7 @@ test "each line of a tie gets each signal once and in order, whenever it hands o
     for each in interruptions.filter(each => turn == 4 * each.after) {
       kind = if each.is_reload { SignalKind.hup } else { SignalKind.usr1 }
       received.push(kind)
-      drill.story.line.receive(kind)
+      drill.story.succession.receive(kind)
     }
 
     drill.expect_waiting(1)
@@ -1912,7 +1917,7 @@ test "when a signal kills the launcher, the work beneath it and its daemon get i
   mortal = reached.filter(at => tree[at].reaction is :dies).map(at => copy processes[at])
   jobs = reached.filter(at => tree[at].reaction is not :dies).sorted_by(at => tree[at].delay)
   drill.expect_waiting(2)
-  drill.story.line.receive(kind)
+  drill.story.succession.receive(kind)
   if is_to_group {
     for each in mortal.reversed() { drill.world.end(each, :killed(kind.number)) }
   }
@@ -2006,9 +2011,9 @@ test "of the orphans that turn up beside a named program, the named count unless
     drill.expect_waiting(10)
   }
 
-  expect drill.story.line.late_workers == counted
+  expect drill.story.succession.late_workers == counted
   if is_cancelled {
-    drill.story.line.receive(:term)
+    drill.story.succession.receive(:term)
     drill.expect_waiting(1)
     expect drill.sent.map(each => each.to) == [program.id] + lasting.map(each => each.id)
   }
@@ -2049,7 +2054,7 @@ test "of the rivals that the name beats, sooner or later, just those that take i
     if not rival.outlives_program { drill.world.exit(processes[at], rival.is_clean) }
   }
 
-  if is_signaled { drill.story.line.receive(:hup) }
+  if is_signaled { drill.story.succession.receive(:hup) }
   drill.expect_waiting(10)
   expect drill.told.count(news => news.contains("has the expected name, so"))
     == rivals.count(rival => rival.takes_name)
@@ -2095,7 +2100,7 @@ test "in whatever order a group's signal ends them, the work beneath a go-betwee
   }
 
   drill.expect_waiting(10)
-  drill.story.line.receive(kind)
+  drill.story.succession.receive(kind)
   drill.expect_waiting(1)
   expect drill.sent[0].to == processes[0].id
   expect processes.all(each => drill.signals_to(each).is_empty() == (each.group != 0))
@@ -2121,13 +2126,13 @@ test "in whatever order a group's signal ends them, the work beneath a go-betwee
     }
 
     if drill.turn() is some(outcome) {
-      line = drill.story.line
+      succession = drill.story.succession
 
       // An early orphan may first be picked as the successor of one that ended well after SIGHUP.
       var due = expected_fate(tree, 0, kind, has_shell: false).0
       for at in 1..tree.size {
         id = processes[at].id
-        if not is_stop and line.on_record.has(id) and not line.replaced.has(id) {
+        if not is_stop and succession.on_record.has(id) and not succession.replaced.has(id) {
           due.retain(other => not expected_fate(tree, at, kind, has_shell: false).0.has(other))
         }
       }
@@ -2138,16 +2143,16 @@ test "in whatever order a group's signal ends them, the work beneath a go-betwee
 
       // Nobody takes a place over the head of an ancestor that has taken one.
       for at, each in processes {
-        go_between = line.replaced.get(each.id) else continue
+        go_between = succession.replaced.get(each.id) else continue
         var above = tree[at].parent % at
         while processes[above].id != go_between {
-          expect above > 0 and not line.replaced.has(processes[above].id)
+          expect above > 0 and not succession.replaced.has(processes[above].id)
           above = tree[above].parent % above
         }
       }
 
       // An unknown stands if a launcher leaves no program, or one that a helper then collects.
-      is_unseen = is_launcher and line.doubt() is some(:no_program | :unobserved)
+      is_unseen = is_launcher and succession.doubt() is some(:no_program | :unobserved)
       expect if is_unseen { outcome is :unknown } else { outcome.is_failure() }
       return
     }
@@ -2252,7 +2257,7 @@ test "each program in a tie keeps its own best successors, whatever the others l
     drill.expect_waiting(1)
   }
 
-  expect drill.story.line.incumbents() == successors.map(each => each.id)
+  expect drill.story.succession.incumbents() == successors.map(each => each.id)
   failed = successors[failing % successors.size].id
   for each in successors { drill.world.exit(each, is_clean: each.id != failed) }
   expect drill.outcome() == :exited(u8(failed.pid))
@@ -2300,7 +2305,7 @@ fn play(rivalry: Rivalry, naming: Naming) -> (List<List<Id>>, Ending) {
       drill.world.exit(shell, is_clean: true)
     }
 
-    if turn == 9 and rivalry.sequel is :cancel { drill.story.line.receive(:term) }
+    if turn == 9 and rivalry.sequel is :cancel { drill.story.succession.receive(:term) }
     if turn == 9 and rivalry.sequel is :successor { _ = drill.start(program, listening) }
     if turn == 10 { drill.world.exit(program, rivalry.is_clean) }
     if turn == 30 {
@@ -2308,7 +2313,7 @@ fn play(rivalry: Rivalry, naming: Naming) -> (List<List<Id>>, Ending) {
     }
 
     if drill.turn() is some(outcome) { return (awaited, outcome) }
-    awaited.push(drill.story.line.incumbents())
+    awaited.push(drill.story.succession.incumbents())
   }
 
   panic("it's still waiting, though every process has ended")
@@ -2380,7 +2385,7 @@ test "each named worker that a start script leaves while the program runs is par
       if not start.is_clean { failed.push(finisher.id) }
     }
 
-    if turn == 12 and sequel is :cancel { drill.story.line.receive(:term) }
+    if turn == 12 and sequel is :cancel { drill.story.succession.receive(:term) }
     if turn == 20 and sequel is :successor {
       last = drill.start(program, successor.signs(is_successor_named))
       work.push(last.id)
@@ -2401,7 +2406,7 @@ test "each named worker that a start script leaves while the program runs is par
     for at, each in workers {
       is_in_reach = starts[at].last_turn() > 12 and (starts[at].lifetime > 0 or signals_groups)
       expect drill.signals_to(each).size == if sequel is :cancel and is_in_reach { 1 } else { 0 }
-      expect drill.story.line.late_workers.has(each.id)
+      expect drill.story.succession.late_workers.has(each.id)
       expect drill.told.any(news => news.contains("[{each.id.pid}]"))
     }
 
@@ -2448,7 +2453,7 @@ test "nothing that comes from a rival follows a pid file's program, unless a hin
     drill.expect_waiting(10)
   }
 
-  expect drill.story.line.incumbents() == [program.id]
+  expect drill.story.succession.incumbents() == [program.id]
   drill.world.exit(program, is_clean: true)
   expect drill.outcome() == :exited(0)
 }
@@ -2485,7 +2490,7 @@ test "nothing beneath one of the user's helpers is awaited, signalled or counted
   }
 
   if hands_over { job = drill.hand_over(job, is_seen_forking: false) }
-  if is_cancelled { drill.story.line.receive(:term) }
+  if is_cancelled { drill.story.succession.receive(:term) }
   drill.expect_waiting(10)
   drill.world.exit(job, is_clean: true)
   expect drill.outcome() == :exited(0)
@@ -2522,7 +2527,7 @@ test "in whatever order a group's signal kills a server's supervisors, their wor
   drill.world.exit(launcher, is_clean: true)
   for edit shell in drill.world.running[..2] { shell.fatal_signals = hup_and_term }
   drill.expect_waiting(10)
-  drill.story.line.receive(kind)
+  drill.story.succession.receive(kind)
 
   var last_turns = Map<Int, Int>()
   for turn in 0..200 {
@@ -2541,9 +2546,9 @@ test "in whatever order a group's signal kills a server's supervisors, their wor
     conclusion = drill.turn()
 
     // After SIGHUP, one that ends well hands over, and any orphan may be taken for its successor.
-    if drill.story.line.answerable != [server.id] {
+    if drill.story.succession.answerable != [server.id] {
       expect not is_stop
-        and not drill.story.line.answerable.any(id => drill.story.line.replaced.has(id))
+        and not drill.story.succession.answerable.any(id => drill.story.succession.replaced.has(id))
       return
     }
 

@@ -135,7 +135,7 @@ spec fn Succession.may_hand_over(self, id: Id) -> Bool {
 }
 
 // It's running, and nothing but a rival can keep it from being picked at the next vacancy.
-spec fn Succession.is_in_line(self, process: Member) -> Bool {
+spec fn Succession.is_eligible(self, process: Member) -> Bool {
   id = process.id
   is_wanted = process.signs.is_named or not process.signs.is_helper
   if not process.is_running() or id == @launcher or not is_wanted { return false }
@@ -148,10 +148,10 @@ spec fn Succession.is_in_line(self, process: Member) -> Bool {
   is_new and process.depth == 0 and not has_lost
 }
 
-// It's in line to follow that one. A program that was sent SIGTERM may have obeyed instead.
+// It's eligible to follow that one. A program that was sent SIGTERM may have obeyed instead.
 spec fn Succession.may_succeed(self, process: Member, id: Id) -> Bool {
   was_stopped = @relay.was_sent(id, :term) or @groups.has_reached(id, :term)
-  @is_in_line(process)
+  @is_eligible(process)
     and @may_hand_over(id)
     and (@stage.role is :launcher or process.signs.is_named or not was_stopped)
 }
@@ -160,7 +160,7 @@ spec fn Succession.may_fill_vacancy(self, process: Member) -> Bool {
   any id in @stage.awaited { @has_departed(id) and @may_succeed(process, id) }
 }
 
-// Only these can stand in the way of one that's in line.
+// Only these can stand in the way of one that's eligible.
 spec fn Succession.is_rival(self, process: Member) -> Bool {
   id = process.id
   if @stage.role is :launcher {
@@ -188,7 +188,11 @@ spec fn Succession.awaited_parent(self, process: Member) -> Id? {
   if is_new and is_awaited { parent } else { none }
 }
 
-spec fn Succession.puts_children_in_line(self, candidates: [Member], lines: Map<Id, Id>) -> Bool {
+spec fn Succession.puts_children_in_their_lines(
+  self,
+  candidates: [Member],
+  lines: Map<Id, Id>,
+) -> Bool {
   every each in candidates {
     if @awaited_parent(each) is some(parent) { lines.get(each.id) == parent }
   }

@@ -104,37 +104,37 @@ pub fn follow(
     signals_groups: wishes.signals_groups,
   }
 
-  var line = Succession.new(rules, launched.id)
+  var succession = Succession.new(rules, launched.id)
   var lookout = Observer.new(launched, wishes.names, wishes.pid_sources)
   var graces = Graces.new(wishes.grace)
   var teller = Narrator.new()
   var is_unsettled = false
   loop {
-    invariant every id, _ in line.roster.members { was_traced(id) }
-    invariant line.has_timed_out == (Succession.enforce_deadline returned true)
+    invariant every id, _ in succession.roster.members { was_traced(id) }
+    invariant succession.has_timed_out == (Succession.enforce_deadline returned true)
 
     survey = lookout.survey(edit launched, is_choosing: is_unsettled)
 
     // A signal to the whole group may have come during the survey, and killed a go-between.
-    was_interrupted = receive(signals, edit line, patience: 0s)
-    conclusion = line.advance(survey)
-    prove every id, _ in line.roster.members { was_traced(id) }
+    was_interrupted = receive(signals, edit succession, patience: 0s)
+    conclusion = succession.advance(survey)
+    prove every id, _ in succession.roster.members { was_traced(id) }
     killed = if conclusion is none {
-      signal_work(edit line, survey.now, edit graces, edit errors)
+      signal_work(edit succession, survey.now, edit graces, edit errors)
     } else {
       []
     }
 
-    has_just_timed_out = line.enforce_deadline(survey.now)
+    has_just_timed_out = succession.enforce_deadline(survey.now)
 
-    is_unsettled = line.is_unsettled()
-    news = teller.news(line) + narrator.kills(line.roster.get_all(killed))
+    is_unsettled = succession.is_unsettled()
+    news = teller.news(succession) + narrator.kills(succession.roster.get_all(killed))
     tell(edit errors, wishes, news)
     if conclusion is some(how) {
-      outcome = line.outcome(how)
+      outcome = succession.outcome(how)
       cleanup = if wishes.stops_leftovers {
         stop_leftovers(
-          line,
+          succession,
           edit launched,
           lookout,
           teller,
@@ -147,24 +147,29 @@ pub fn follow(
         none
       }
 
-      tell(edit errors, wishes, narrator.closing(line, cleanup?.roster else line.roster, outcome))
-      save_report(wishes, line, outcome, cleanup)
+      tell(
+        edit errors,
+        wishes,
+        narrator.closing(succession, cleanup?.roster else succession.roster, outcome),
+      )
+      save_report(wishes, succession, outcome, cleanup)
       return outcome
     }
 
-    if not news.is_empty() { save_progress(wishes, line, none, edit errors) }
+    if not news.is_empty() { save_progress(wishes, succession, none, edit errors) }
 
     // It may have been SIGCHLD, for an ending that the survey was too early to see.
     if was_interrupted or has_just_timed_out { continue }
-    alarms = [rules.deadline, graces.next_end(line.roster, survey.now)].filter_map(time => time)
+    alarms =
+      [rules.deadline, graces.next_end(succession.roster, survey.now)].filter_map(time => time)
     alarm = alarms.filter(time => time > survey.now).min()
-    _ = receive(signals, edit line, pause(is_unsettled, survey.now, alarm))
+    _ = receive(signals, edit succession, pause(is_unsettled, survey.now, alarm))
   }
 }
 
 // Carries on from the look at which the work was over, until all that can be stopped have gone.
 fn stop_leftovers(
-  line: Succession,
+  succession: Succession,
   edit launched: Launch,
   take lookout: Observer,
   take teller: Narrator,
@@ -187,7 +192,7 @@ fn stop_leftovers(
     }
   }
 
-  var cleanup = Sweep.new(line.roster), patience = 0s
+  var cleanup = Sweep.new(succession.roster), patience = 0s
   loop {
     received = next_signals(signals, patience)
 
@@ -197,7 +202,7 @@ fn stop_leftovers(
     news = teller.sweep_news(cleanup) + narrator.kills(cleanup.roster.get_all(killed))
     tell(edit errors, wishes, news)
     if cleanup.is_over() { return cleanup }
-    if not news.is_empty() { save_progress(wishes, line, cleanup, edit errors) }
+    if not news.is_empty() { save_progress(wishes, succession, cleanup, edit errors) }
 
     alarm = graces.next_end(cleanup.roster, survey.now)
     patience = if cleanup.is_clear() {
@@ -219,9 +224,9 @@ spec fn was_overdue(pid: Int, start_ticks: Int) -> Bool {
 }
 
 // Returns whether any signal came.
-fn receive(signals: sockets.SignalQueue, edit line: Succession, patience: Duration) -> Bool {
+fn receive(signals: sockets.SignalQueue, edit succession: Succession, patience: Duration) -> Bool {
   kinds = next_signals(signals, patience)
-  for kind in kinds { line.receive(kind) }
+  for kind in kinds { succession.receive(kind) }
   not kinds.is_empty()
 }
 
@@ -234,16 +239,16 @@ fn next_signals(signals: sockets.SignalQueue, patience: Duration) -> List<unix.S
 
 // These two send all that's due after a survey, and return those that were sent SIGKILL.
 fn signal_work(
-  edit line: Succession,
+  edit succession: Succession,
   now: Duration,
   edit graces: Graces,
   edit errors: Outlet,
 ) -> List<Id> {
-  proved require line.is_up_to_date()
+  proved require succession.is_up_to_date()
 
-  send_all(line.deliveries(now), edit graces, edit errors)
-  killed = kill_overdue(line.roster, now, edit graces, edit errors)
-  line.note_killed(killed, now)
+  send_all(succession.deliveries(now), edit graces, edit errors)
+  killed = kill_overdue(succession.roster, now, edit graces, edit errors)
+  succession.note_killed(killed, now)
   killed
 }
 
@@ -373,12 +378,17 @@ fn pause(is_unsettled: Bool, last_look: Duration, alarm: Duration?) -> Duration 
 }
 
 // A full disk is no reason to stop waiting. It's only a failure if the last save meets it.
-fn save_progress(wishes: Wishes, line: Succession, cleanup: read Sweep?, edit errors: Outlet) {
-  save_report(wishes, line, none, cleanup) catch e { errors.add("{e}") }
+fn save_progress(
+  wishes: Wishes,
+  succession: Succession,
+  cleanup: read Sweep?,
+  edit errors: Outlet,
+) {
+  save_report(wishes, succession, none, cleanup) catch e { errors.add("{e}") }
 }
 
-fn save_report(wishes: Wishes, line: Succession, outcome: Outcome?, cleanup: read Sweep?) {
-  if wishes.report_file is some(path) { io.save(path, report.render(line, outcome, cleanup)) }
+fn save_report(wishes: Wishes, succession: Succession, outcome: Outcome?, cleanup: read Sweep?) {
+  if wishes.report_file is some(path) { io.save(path, report.render(succession, outcome, cleanup)) }
 }
 
 fn tell(edit errors: Outlet, wishes: Wishes, news: [Text]) {

@@ -128,7 +128,12 @@ fn Play.look(edit self) -> Survey {
 data Script { cancel: Slot?, pid_file_writes: [(Slot, Slot)?; 2], signals_groups: Bool = false }
 
 // Plays until the work is over, and returns whether it should have timed out.
-fn Play.run_work(edit self, edit line: Succession, script: Script, deadline: Duration?) -> Bool {
+fn Play.run_work(
+  edit self,
+  edit succession: Succession,
+  script: Script,
+  deadline: Duration?,
+) -> Bool {
   var is_cancelled = false, is_late = false, reading = Reading { contents: :nothing }
   var ever_awaited = Set<Int>(), requests_served = 0
   loop {
@@ -140,17 +145,17 @@ fn Play.run_work(edit self, edit line: Succession, script: Script, deadline: Dur
     }
 
     if script.cancel is some(second) and tick * @ticks == 1s * second {
-      line.receive(:term)
+      succession.receive(:term)
       is_cancelled = true
     }
 
-    readings = line.pid_files.map(_ => reading)
-    if line.advance(Survey { ..survey, readings }) is not none { return is_late }
-    _ = signal_work(edit line, now(), edit @graces, edit @errors)
-    _ = line.enforce_deadline(now())
+    readings = succession.pid_files.map(_ => reading)
+    if succession.advance(Survey { ..survey, readings }) is not none { return is_late }
+    _ = signal_work(edit succession, now(), edit @graces, edit @errors)
+    _ = succession.enforce_deadline(now())
     @expect_graces_kept()
 
-    awaited = line.stage.awaited.filter(id => @is_running(id)).map(id => Int(id.pid))
+    awaited = succession.stage.awaited.filter(id => @is_running(id)).map(id => Int(id.pid))
     ever_awaited.extend(awaited)
     expect script.signals_groups or ProcessControl.sent.all(each => ever_awaited.has(each.pid))
     requests = [is_late, is_cancelled].count(was_made => was_made)
@@ -172,8 +177,8 @@ fn Play.run_work(edit self, edit line: Succession, script: Script, deadline: Dur
 }
 
 // The wrapper is sent SIGHUP before the first look.
-fn Play.run_sweep(edit self, line: Succession) {
-  var cleanup = Sweep.new(line.roster), seen = Set<Id>()
+fn Play.run_sweep(edit self, succession: Succession) {
+  var cleanup = Sweep.new(succession.roster), seen = Set<Id>()
   var received: List<SignalKind> = [:hup, :chld]
   earlier = copy ProcessControl.sent
   while not cleanup.is_over() {
@@ -213,13 +218,13 @@ test "whatever a launch does about SIGTERM, its limit and graces are kept, and n
     signals_groups: script.signals_groups,
   }
 
-  var line = Succession.new(rules, launcher.id)
-  is_late = play.run_work(edit line, script, deadline)
-  expect line.outcome(:exited(0)).exit_code() == if is_late { 124 } else { 0 }
+  var succession = Succession.new(rules, launcher.id)
+  is_late = play.run_work(edit succession, script, deadline)
+  expect succession.outcome(:exited(0)).exit_code() == if is_late { 124 } else { 0 }
 
   // It takes two graces at most, since one that's handed over to doesn't hand over again.
   began = now()
-  play.run_sweep(line)
+  play.run_sweep(succession)
   expect now() - began <= 600ms * (grace + 1) + tick * 5
 }
 
@@ -227,10 +232,10 @@ test "a leftover that can't be signalled is tried at each look, and reported as 
   node = Node { parent: 0, reaction: :dies, lifetime: none, signs: Signs { is_helper: true } }
   nodes = [Node { ..node, lifetime: 0 }, Node { ..node, reaction: :is_foreign }]
   var play = Play.new(nodes + [nodes[1]], 400ms)
-  var line = Succession.new(Rules { settle: 0s }, launcher.id)
-  _ = play.run_work(edit line, Script { cancel: none, pid_file_writes: [none, none] }, none)
+  var succession = Succession.new(Rules { settle: 0s }, launcher.id)
+  _ = play.run_work(edit succession, Script { cancel: none, pid_file_writes: [none, none] }, none)
 
-  var cleanup = Sweep.new(line.roster)
+  var cleanup = Sweep.new(succession.roster)
   while not cleanup.is_over() {
     survey = play.look()
     _ = signal_leftovers(edit cleanup, survey, [], edit play.graces, edit play.errors)
@@ -238,8 +243,8 @@ test "a leftover that can't be signalled is tried at each look, and reported as 
   }
 
   expect tick * play.ticks < 2s
-  expect narrator.closing(line, cleanup.roster, :timed_out)
+  expect narrator.closing(succession, cleanup.roster, :timed_out)
     == ["left running: p4[4]", "result: timed out"]
-  json = report.render(line, :timed_out, cleanup)
+  json = report.render(succession, :timed_out, cleanup)
   expect json.contains(`"stopped":[{"pid":3,`) and json.contains(`}}],"left_running":[{"pid":4,`)
 }
