@@ -1,4 +1,13 @@
 // Tells the relay who is to get the wrapper's signals.
+//
+// Three records say what has been sent, and none can stand in for another:
+// - The relay's has what a process was sent for its own part in the work. It decides what that one
+//   is still owed, and whether a signal killed it. A signal that a late worker only had through its
+//   group stays owed, since being owed one is what makes it awaited.
+// - With `--group`, the groups' has what went to everyone, by number. It drops what the relay owes
+//   a process that has already had it, so that nothing arrives twice.
+// - The graces' (grace.stet) has the SIGTERMs that the system really took, and when. The other two
+//   are written before anything is sent, and end with the work.
 part of succession
 
 pub fn Succession.receive(edit self, kind: SignalKind) {
@@ -14,9 +23,10 @@ pub fn Succession.note_killed(edit self, ids: [Id], now: Duration) {
   for id in ids { @relay.note_killed(id, now) }
 }
 
-// One that got SIGTERM through its group may have ended before the relay heard of it.
+// This needs both records. The groups' is empty without `--group`, and the relay's lacks a process
+// that got SIGTERM through its group and ended before it was awaited.
 fn Succession.has_told_to_stop(self, id: Id) -> Bool {
-  @relay.has_told_to_stop(id) or @groups.has_reached(id, :term)
+  @relay.has_sent_term(id) or @groups.has_reached(id, :term)
 }
 
 // The signals to send after the survey at `now`. Call this whenever `advance` has returned none.
@@ -128,8 +138,8 @@ fn Succession.serve_awaited(edit self, now: Duration) -> List<Delivery> {
   @relay.deliveries(awaited, @departed().map(each => each.id), now)
 }
 
-// Of the others that get a signal, the relay is only told of supervisors, which may be go-betweens.
-// So a late worker is still called up for a signal that it has had through its group.
+// Of the others that get a signal, the relay is only told of future supervisors, which may be
+// go-betweens.
 fn Succession.serve_groups(edit self, now: Duration) -> List<Delivery> {
   claim every at, delivery in result {
     @roster.is_running(delivery.to)
@@ -142,7 +152,7 @@ fn Succession.serve_groups(edit self, now: Duration) -> List<Delivery> {
       if @roster.is_running(to) {
         result.count_of(Delivery { to, kind }) >= (old @relay.held).count_of(kind)
           and ((old @relay).times_due(to, kind) == 0
-            or @groups.has_had_latest(Delivery { to, kind }))
+            or @groups.has_had_latest_number(Delivery { to, kind }))
           and @relay.times_due(to, kind) == 0
       }
     }

@@ -14,8 +14,10 @@ pub type Groups {
   // How many of each kind have come, and how many had come when the superseded were last forgotten.
   received: Map<SignalKind, Int> = Map(),
   oldest_kept: Map<SignalKind, Int> = Map(),
+  // Who has had which of them, so that nobody gets one twice.
   sent: Set<Dispatch> = Set(),
-  // The kinds that each process has been sent, and how it looked when it was first sent each.
+  // The kinds that each process has been sent, and how it looked when it was first sent each. This
+  // outlasts `sent`, since a go-between may die long after its signal was superseded.
   reached: Map<Delivery, Member> = Map(),
   // All that `deliveries` has ever returned, including what's since been forgotten.
   history: ProofOnly<List<Dispatch>> = proof_only([]),
@@ -66,7 +68,7 @@ pub fn Groups.deliveries(
   }
 
   // An awaited process only goes without a signal that it has had.
-  claim every each in due { @has_had_latest(each) }
+  claim every each in due { @has_had_latest_number(each) }
   claim every each: Delivery {
     result.count_of(each) >= min(due.count_of(each), fresh.count_of(each.kind))
   }
@@ -122,7 +124,8 @@ pub fn Groups.deliveries(
   admitted
 }
 
-pub spec fn Groups.has_had_latest(self, delivery: Delivery) -> Bool {
+// Whether it has been given the wrapper's latest signal of that kind, awaited or not.
+pub spec fn Groups.has_had_latest_number(self, delivery: Delivery) -> Bool {
   @history.has(Dispatch { delivery, number: @latest(delivery.kind) })
 }
 
@@ -261,7 +264,9 @@ fn Groups.admit(edit self, wanted: [Dispatch]) -> List<Dispatch> {
 // Call this when nothing is being kept for a successor. Only the latest signal of each kind can
 // then be passed on or repeated.
 pub fn Groups.forget_superseded(edit self) {
-  claim every each: Delivery { @has_had_latest(each) == (old self).has_had_latest(each) }
+  claim every each: Delivery {
+    @has_had_latest_number(each) == (old self).has_had_latest_number(each)
+  }
 
   @oldest_kept = @received
   @sent.retain(each => each.number == @received[each.delivery.kind])

@@ -26,7 +26,8 @@ pub type Relay {
   missed: Map<Id, List<SignalKind>> = Map(),
   // SIGTERM asks for the work to stop, so each later successor gets one too.
   pub readonly is_stopping: Bool = false,
-  // What each process has been sent, in order, with only the latest of each kind.
+  // What each process has been sent, in order, with only the latest of each kind. This leaves out
+  // most of what goes through a group, for the reason at the top of forwarding.stet.
   sent: Map<Id, List<Forwarded>> = Map(),
   // The last look before the latest signal of each kind came.
   received_after: Map<SignalKind, Duration> = Map(),
@@ -65,7 +66,7 @@ pub spec fn Relay.times_due(self, to: Id, kind: SignalKind) -> Int {
   waiting = @times_waiting(to, kind)
   if waiting > 0 { return waiting }
   has_missed_stop = kind is :term and @is_stopping and not @was_sent(to, :term)
-  is_owed = @was_passed_on(to, kind) and not @has_had_latest(to, kind)
+  is_owed = @was_passed_on(to, kind) and not @was_sent_since_it_came(to, kind)
   if is_owed or has_missed_stop { 1 } else { 0 }
 }
 
@@ -254,7 +255,7 @@ fn Relay.owed_to(self, id: Id) -> List<SignalKind> {
     inherited.count_of(kind) == if @was_passed_on(id, kind) { 1 } else { 0 }
   }
 
-  passed_on = inherited.filter(kind => not @has_had_latest(id, kind))
+  passed_on = inherited.filter(kind => not @was_sent_since_it_came(id, kind))
   waiting = @waiting_for(id)
   extra = passed_on.filter(kind => not waiting.has(kind))
   prove every kind: SignalKind { waiting.has(kind) == (@times_waiting(id, kind) > 0) }
@@ -268,7 +269,7 @@ fn Relay.owed_to(self, id: Id) -> List<SignalKind> {
       }
   }
 
-  missed_stop = @is_stopping and not @has_told_to_stop(id) and not owed.has(:term)
+  missed_stop = @is_stopping and not @has_sent_term(id) and not owed.has(:term)
   if missed_stop { owed + [SignalKind.term] } else { owed }
 }
 
@@ -314,8 +315,9 @@ pub fn Relay.pass_on_missed(edit self, predecessor: Id, to: Id) {
   if @sent.has(to) { @passed_on[to] = Set.of(kinds) } else { @missed[to] = kinds }
 }
 
-// A go-between's child may have been awaited before, and had the signal then.
-fn Relay.has_had_latest(self, id: Id, kind: SignalKind) -> Bool {
+// Whether it has been sent that kind since the wrapper last got one. A go-between's child may have
+// been awaited before, and had the signal then.
+fn Relay.was_sent_since_it_came(self, id: Id, kind: SignalKind) -> Bool {
   claim not result or @was_sent(id, kind)
 
   came_after = @received_after.get(kind) else return false
@@ -324,7 +326,7 @@ fn Relay.has_had_latest(self, id: Id, kind: SignalKind) -> Bool {
 
 pub fn Relay.has_signaled(self, id: Id) -> Bool { @sent.has(id) }
 
-pub fn Relay.has_told_to_stop(self, id: Id) -> Bool {
+pub fn Relay.has_sent_term(self, id: Id) -> Bool {
   claim result == @was_sent(id, :term)
 
   (@sent.get(id) else []).any(each => each.kind is :term)
