@@ -1,6 +1,8 @@
 // Decides who is awaited, from the launcher to the last of its successors. It's given one look at
 // the launch after another, and never touches the system itself.
+part conclusion
 part election
+part forgetting
 part forwarding
 part go_betweens
 part helpers
@@ -55,15 +57,6 @@ pub data Stage {
 }
 
 pub fn Stage.is_tie(self) -> Bool { @role is :program(_) and @awaited.size - @uncounted > 1 }
-
-// Why the ending of the work is unknown.
-pub table Doubt  | description: Str {
-  no_program     | "no real program was found, and the launcher's status doesn't speak for one"
-  unobserved     | "only the parent of the real program could see it"
-  missed_program | "a pid file named a process that ended unseen"
-  no_holder      | "a pid file never named a process of the launch"
-  name_not_found | "no process had the expected name"
-}
 
 // One look at the launch, with a reading for each pid file.
 pub data Survey { now: Duration, members: List<Member>, readings: List<Reading> = [] }
@@ -420,82 +413,6 @@ fn Succession.departed(self) -> List<Member> {
     .filter(each => not each.is_running() and not @settled.has(each.id))
 }
 
-fn Succession.conclusion(self) -> Ending? {
-  claim (result is none) == @is_waiting()
-  claim result is none or every id in @stage.awaited { not @roster.get(id).is_running() }
-  claim if result is some(how) and how is not :unknown {
-    @is_cancellation(how) or any id in @answerable + @late_workers { @roster.get(id).ending == how }
-  }
-
-  claim if result is some(how) {
-    every id in @answerable + @late_workers {
-      if @roster.members.get(id) is some(each) and each.ending is some(own) {
-        (how.is_failure() or not own.is_failure()) and (own.is_success() or not how.is_success())
-      }
-    }
-  }
-
-  claim if result is some(:exited(0)) {
-    every id in @answerable { @roster.get(id).has_succeeded() }
-  }
-
-  claim if result is some(:exited(0)) {
-    every id in @late_workers { @roster.get(id).ending is none | some(:exited(0)) }
-  }
-
-  claim @cancelled_by is none or result is not some(:exited(0))
-  claim if result is some(:exited(0)) {
-    every file in @pid_files { file.holder is not none }
-  }
-
-  if not @incumbents().is_empty() or @is_unsettled() { return none }
-  if @doubt() is not none { return :unknown }
-  how = @combined_ending()
-  if how.is_success() and @cancelled_by is some(kind) { :killed(kind.number) } else { how }
-}
-
-fn Succession.combined_ending(self) -> Ending {
-  ending.combine(@counted().map(id => @roster.get(id).ending else panic("it was awaited")))
-}
-
-// Those whose endings make up the ending of the work, oldest first.
-fn Succession.counted(self) -> List<Id> {
-  claim every id in result { @answerable.has(id) or @late_workers.has(id) }
-  claim every id in @answerable { result.has(id) }
-  claim every id in @late_workers { @roster.get(id).is_running() or result.has(id) }
-
-  ended = @late_workers.filter(id => not @roster.get(id).is_running())
-  (@answerable + ended).sorted_by(id => @seniority(id))
-}
-
-// A process that took the place of a go-between ranks as that one did, unless that was the
-// launcher.
-fn Succession.seniority(self, id: Id) -> Id {
-  var first = id
-  while @replaced.get(first) is some(go_between) and go_between != @launcher { first = go_between }
-  first
-}
-
-// Ask this once `advance` has returned an ending.
-pub fn Succession.doubt(self) -> Doubt? {
-  if @counted().is_empty() { return :no_program }
-  match @combined_ending() {
-    :unknown => :unobserved
-    :exited(0) if @pid_files.any(file => file.verdict is :never_seen(_)) => :missed_program
-    :exited(0) if @pid_files.any(file => file.holder is none) => :no_holder
-    :exited(0) if @rules.expects_name and @hinted.is_empty() => :name_not_found
-    else => none
-  }
-}
-
-// The names of the pid files that the doubt is about.
-pub fn Succession.doubted_files(self) -> List<Text> {
-  if @doubt() is not some(:missed_program | :no_holder) { return [] }
-  @pid_files
-    .filter(file => file.holder is none or file.verdict is :never_seen(_))
-    .map(file => copy file.name)
-}
-
 // A process that /proc hides is taken to have ended, but it may be seen running again.
 fn Succession.take_back(edit self, now: Duration) {
   claim @awaits_its_programs()
@@ -516,77 +433,4 @@ fn Succession.begin(edit self, take stage: Stage) {
   @on_record.extend(stage.awaited)
   stage.uncounted = stage.awaited.count(id => @replaced.has(id) and not @answerable.has(id))
   @past_stages.push(replace(edit @stage, stage))
-}
-
-// A service may start millions of processes in its life, so those that can't matter are dropped.
-fn Succession.forget_ended_before(edit self, time: Duration) {
-  claim every id in @named_losers { (old @named_losers).has(id) }
-  claim every id, each in @roster.members { (old @roster.members).get(id) == each }
-  claim every id, each in old @roster.members {
-    if each.is_running() or @on_record.has(id) { @roster.members.get(id) == each }
-  }
-
-  // While the launcher runs, no kind of ending is lost, so it isn't later taken to have been alone.
-  claim if @stage.role is :launcher {
-    every id, each in old @roster.members {
-      if id != @launcher and not is_errand(each) {
-        any other, kept in @roster.members {
-          other != @launcher and not is_errand(kept) and kept.ending == each.ending
-        }
-      }
-    }
-  }
-
-  holders = @holders()
-  var kinds_kept = Set<(weighing.Weight, Ending?)>()
-  everyone = @roster.members.values()
-  for at, each in everyone {
-    invariant every id in @named_losers { (old @named_losers).has(id) }
-    invariant every id, kept in @roster.members { (old @roster.members).get(id) == kept }
-    invariant every kept in everyone[at..] { @roster.members.has(kept.id) }
-    invariant every id, kept in old @roster.members {
-      if kept.is_running() or @on_record.has(id) or holders.has(id) { @roster.members.has(id) }
-    }
-
-    invariant every kind in kinds_kept {
-      any kept in everyone[..at] {
-        @roster.members.has(kept.id)
-          and kept.id != @launcher
-          and not is_errand(kept)
-          and kept.ending == kind.1
-      }
-    }
-
-    invariant if @stage.role is :launcher {
-      every gone in everyone[..at] {
-        @roster.members.has(gone.id)
-          or is_errand(gone)
-          or kinds_kept.has((weighing.weight(gone), gone.ending))
-      }
-    }
-
-    is_needed = @on_record.has(each.id) or holders.has(each.id)
-    if is_needed or not @roster.ended_before(each.id, time) { continue }
-
-    // While the launcher runs, any of them may yet be picked. But one of each kind will do.
-    kind = (weighing.weight(each), each.ending)
-    if @stage.role is :launcher and not is_errand(each) and not kinds_kept.has(kind) {
-      kinds_kept.add(kind)
-      continue
-    }
-
-    @roster.forget(each.id)
-    @passed_over.swap_remove(each.id)
-    @unnamed_rivals.swap_remove(each.id)
-    @named_losers.swap_remove(each.id)
-    @nameless.swap_remove(each.id)
-    @nested_losers.swap_remove(each.id)
-    @outcasts.swap_remove(each.id)
-    @debris.swap_remove(each.id)
-    @future_supervisors.swap_remove(each.id)
-    @helpers_descendants.swap_remove(each.id)
-  }
-
-  // Without this step, the claim about the launcher needs a long search.
-  prove every id, each in old @roster.members { each.id == id and everyone.has(each) }
 }

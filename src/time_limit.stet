@@ -22,8 +22,3 @@ pub fn Succession.enforce_deadline(edit self, now: Duration) -> Bool {
   @receive(:term)
   true
 }
-
-// `how` is the ending that `advance` returned.
-pub fn Succession.outcome(self, how: Ending) -> Outcome {
-  if @has_timed_out { :timed_out } else { :ended(how) }
-}
