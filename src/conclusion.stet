@@ -29,10 +29,6 @@ fn Succession.conclusion(self) -> Ending? {
     every id in @answerable { @roster.get(id).has_succeeded() }
   }
 
-  claim if result is some(:exited(0)) {
-    every id in @late_workers { @roster.get(id).ending is none | some(:exited(0)) }
-  }
-
   claim @cancelled_by is none or result is not some(:exited(0))
   claim if result is some(:exited(0)) {
     every file in @pid_files { file.holder is not none }

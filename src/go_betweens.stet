@@ -30,6 +30,15 @@ spec fn Succession.has_replaced(self, go_between: Id, earlier: Succession) -> Bo
   }
 }
 
+// If it was a go-between at `earlier`, its orphans have taken its place, unless a hint has just
+// pointed elsewhere.
+spec fn Succession.has_seen_past(self, process: Member, earlier: Succession) -> Bool {
+  not earlier.is_go_between(process, @pid_files)
+    or @has_replaced(process.id, earlier)
+    or @followed_holders != earlier.followed_holders
+    or @follows_the_name()
+}
+
 // Those that take its place answer for the work.
 spec fn Succession.hands_down_a_part(self, go_between: Id) -> Bool {
   go_between == @launcher or @answerable.has(go_between)

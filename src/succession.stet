@@ -238,11 +238,7 @@ pub fn Succession.advance(edit self, survey: Survey) -> Ending? {
   // The job beneath a go-between takes its place, and is owed the signal that killed it.
   claim @has_passed_signals_on(old self)
   claim every id, each in @roster.members {
-    if (old @roster).is_running(id) and (old self).is_go_between(each, @pid_files) {
-      @has_replaced(id, old self)
-        or @followed_holders != old @followed_holders
-        or @follows_the_name()
-    }
+    if (old @roster).is_running(id) { @has_seen_past(each, old self) }
   }
 
   now = survey.now
@@ -262,15 +258,13 @@ pub fn Succession.advance(edit self, survey: Survey) -> Ending? {
 
   proof passing_outlasts(old self, surveyed, reacted, self)
   prove every id, each in @roster.members {
-    if (old @roster).is_running(id) and (old self).is_go_between(each, @pid_files) {
-      @has_replaced(id, old self)
-        or @followed_holders != old @followed_holders
-        or @follows_the_name()
-    }
+    if (old @roster).is_running(id) { @has_seen_past(each, old self) }
   } by {
-    prove surveyed.is_go_between(each, @pid_files) and not surveyed.roster.ended_before(id, now)
-    if reacted.has_replaced(id, surveyed) and @followed_holders == old @followed_holders {
-      replacing_outlasts(id, old self, surveyed, reacted, self)
+    if (old self).is_go_between(each, @pid_files) {
+      prove surveyed.is_go_between(each, @pid_files) and not surveyed.roster.ended_before(id, now)
+      if reacted.has_replaced(id, surveyed) and @followed_holders == old @followed_holders {
+        replacing_outlasts(id, old self, surveyed, reacted, self)
+      }
     }
   }
 
@@ -325,11 +319,7 @@ fn Succession.react(edit self, now: Duration) {
 
   claim @has_passed_signals_on(old self)
   claim every id, each in @roster.members {
-    if not @roster.ended_before(id, now) and (old self).is_go_between(each, @pid_files) {
-      @has_replaced(id, old self)
-        or @followed_holders != old @followed_holders
-        or @follows_the_name()
-    }
+    if not @roster.ended_before(id, now) { @has_seen_past(each, old self) }
   }
 
   @take_back(now)
