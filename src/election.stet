@@ -80,7 +80,7 @@ fn Succession.follow_holders(edit self, now: Duration) {
   undecided =
     @roster.ids_where(other => winners.any(winner => weighing.may_have_started(winner, other)))
   @appoint(now, winners, :pid_file, successors, undecided)
-  @note_named_losers(@roster.running(), undecided)
+  @note_lost_names(@roster.running(), undecided)
   @cast_out_rivals(now, undecided)
   prove not holders.is_empty()
   prove @stage.awaited.has(holders[0]) and not @settled.has(holders[0])
@@ -94,7 +94,7 @@ fn Succession.may_take_over(self, process: Member) -> Bool {
   is_supervisor = @stage.role is :supervisor and @stage.awaited.has(process.id)
   not is_supervisor
     and not @is_unwanted_restart(process)
-    and not @has_lost_with_its_name(process.id)
+    and not @losers.bars_takeover(process.id, @answerable, @roster)
 }
 
 // If each restart were followed, a request to stop would never reach the supervisor behind them.
@@ -294,10 +294,10 @@ fn Succession.heirs(self, departed: [Member]) -> List<Member> {
 // Nor may such debris pass for the successor of another in the tie.
 fn Succession.pass_over_debris(edit self) {
   for id, each in @roster.members {
-    if each.depth > 0 or @on_record.has(id) or @passed_over.has(id) { continue }
+    if each.depth > 0 or @on_record.has(id) or @losers.has_passed_over(id) { continue }
     parent = each.parent else continue
     has_part = @answerable.has(parent) or @late_workers.has(parent)
-    if has_part and @roster.get(parent).has_failed() { @passed_over.add(id) }
+    if has_part and @roster.get(parent).has_failed() { @losers.note_debris(id) }
   }
 }
 
@@ -308,10 +308,10 @@ fn Succession.may_inherit(self, process: Member, was_stopped: Bool) -> Bool {
     process.depth == 0
   }
 
-  needs_hint = process.signs.is_helper or was_stopped or @outcasts.has(process.id)
+  needs_hint = process.signs.is_helper or was_stopped or @losers.outcasts.has(process.id)
   is_next
     and process.id != @launcher
-    and not @passed_over.has(process.id)
+    and not @losers.has_passed_over(process.id)
     and (process.signs.is_named or not needs_hint)
 }
 
@@ -373,7 +373,10 @@ fn Succession.elect(
   claim @stage.role is :program(_)
   claim candidates.any(each => @stage.awaited.has(each.id) and not @settled.has(each.id))
   claim every id in alongside { @stage.awaited.has(id) }
-  claim every id in @stage.awaited { @named_losers.has(id) == (old @named_losers).has(id) }
+  claim every id in @stage.awaited {
+    @losers.lost_names.has(id) == (old @losers.lost_names).has(id)
+  }
+
   claim every id in @stage.awaited { alongside.has(id) or candidates.any(each => each.id == id) }
   claim every id in @settled { (old @settled).has(id) }
   claim every id in old @answerable { @answerable.has(id) }
@@ -390,10 +393,10 @@ fn Succession.elect(
   @appoint(now, choice.picked, choice.reason, alongside, choice.undecided)
   prove @stage.awaited.has(choice.picked[0].id) and candidates.has(choice.picked[0])
   @list_late_workers(choice.late.map(each => each.id))
-  @note_named_losers(candidates, choice.undecided)
+  @note_lost_names(candidates, choice.undecided)
 }
 
-// The others at the top of the tree are passed over, except for late workers and the `undecided`.
+// The `undecided` haven't won, but may yet follow a winner.
 fn Succession.appoint(
   edit self,
   now: Duration,
@@ -421,17 +424,9 @@ fn Succession.appoint(
   }
 
   // Only a hint can rule out a late worker.
-  are_named = winners.all(each => each.signs.is_named)
-  if are_named and not winners.all(each => @is_readmitted(each.id)) {
-    @late_workers.retain(id => @roster.get(id).signs.is_named)
-  }
+  if @rules_out_the_unnamed(winners) { @late_workers.retain(id => @roster.get(id).signs.is_named) }
 
-  for id, other in @roster.members {
-    if other.depth > 0 or @late_workers.has(id) or undecided.has(id) { continue }
-    has_just_lost = @passed_over.add(id) or @stage.awaited.has(id)
-    if has_just_lost and not other.signs.is_named { @unnamed_rivals.add(id) }
-  }
-
+  @pass_over_rivals(undecided)
   ids = winners.map(each => each.id).sorted()
   awaited = alongside.filter(id => not ids.has(id)) + ids
   @begin(Stage { role: :program(reason), began: now, awaited })

@@ -2,7 +2,7 @@
 part of succession
 
 fn Succession.forget_ended_before(edit self, time: Duration) {
-  claim every id in @named_losers { (old @named_losers).has(id) }
+  claim every id, _ in @losers.lost_names { (old @losers.lost_names).has(id) }
   claim every id, each in @roster.members { (old @roster.members).get(id) == each }
   claim every id, each in old @roster.members {
     if each.is_running() or @on_record.has(id) { @roster.members.get(id) == each }
@@ -23,7 +23,7 @@ fn Succession.forget_ended_before(edit self, time: Duration) {
   var kinds_kept = Set<(weighing.Weight, Ending?)>()
   everyone = @roster.members.values()
   for at, each in everyone {
-    invariant every id in @named_losers { (old @named_losers).has(id) }
+    invariant every id, _ in @losers.lost_names { (old @losers.lost_names).has(id) }
     invariant every id, kept in @roster.members { (old @roster.members).get(id) == kept }
     invariant every kept in everyone[at..] { @roster.members.has(kept.id) }
     invariant every id, kept in old @roster.members {
@@ -58,13 +58,7 @@ fn Succession.forget_ended_before(edit self, time: Duration) {
     }
 
     @roster.forget(each.id)
-    @passed_over.swap_remove(each.id)
-    @unnamed_rivals.swap_remove(each.id)
-    @named_losers.swap_remove(each.id)
-    @nameless.swap_remove(each.id)
-    @nested_losers.swap_remove(each.id)
-    @outcasts.swap_remove(each.id)
-    @debris.swap_remove(each.id)
+    @losers.forget(each.id)
     @future_supervisors.swap_remove(each.id)
     @helpers_descendants.swap_remove(each.id)
   }

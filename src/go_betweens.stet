@@ -156,7 +156,7 @@ fn Succession.await_stand_ins(edit self, now: Duration, children: [Id]) {
   if others.is_empty() {
     spared = Set.of(@early_successors())
     for id, each in @roster.members {
-      if each.depth == 0 and not spared.has(id) { @passed_over.add(id) }
+      if each.depth == 0 and not spared.has(id) { @losers.note_debris(id) }
     }
   }
 

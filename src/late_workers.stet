@@ -26,7 +26,9 @@ fn Succession.list_named_orphans(edit self) {
 
   // No new orphan with the name is missed, unless it's debris.
   claim every id, _ in old @roster.members {
-    not (old self).is_new_named_worker(id) or @late_workers.has(id) or @debris.has(id)
+    not (old self).is_new_named_worker(id)
+      or @late_workers.has(id)
+      or @losers.suspected_debris.has(id)
   }
 
   programs = @stage.awaited.filter(id => @hinted.has(id) and not @settled.has(id))
@@ -42,30 +44,25 @@ fn Succession.list_named_orphans(edit self) {
 
     // Once the program has ended, a name that isn't ignored is left to the coming choice.
     has_name = (orphan.signs.is_named and is_running)
-      or (orphan.signs.has_ignored_name and @nested_losers.has(id))
-    has_name and not @debris.has(id) and not is_undecided
+      or (orphan.signs.has_ignored_name and @losers.may_give_name_back(id))
+    has_name and not @losers.suspected_debris.has(id) and not is_undecided
   })
 
   prove every id, _ in @roster.members {
-    if (old self).is_new_named_worker(id) { workers.has(id) or @debris.has(id) }
+    if (old self).is_new_named_worker(id) { workers.has(id) or @losers.suspected_debris.has(id) }
   } by {
     prove is_running
     prove @unweighed_orphans().has(id)
   }
 
-  for id in workers {
-    @passed_over.swap_remove(id)
-    @unnamed_rivals.swap_remove(id)
-    @nameless.swap_remove(id)
-  }
-
+  @losers.readmit(workers)
   @roster.heed_names(workers)
   @list_late_workers(workers)
 }
 
 // Those that lost without the expected name, and have been given no part in the work since.
 fn Succession.idle_rivals(self) -> List<Id> {
-  @unnamed_rivals.keys().filter(id => {
+  @losers.beaten_unnamed().filter(id => {
     id != @launcher and not @hinted.has(id) and not @answerable.has(id)
   })
 }
@@ -78,13 +75,15 @@ fn Succession.trace_debris(edit self) {
     if @on_record.has(id) { continue }
     is_left = each.depth == 0
       and failed.any(program => @roster.was_left_by(id, program, margin: @rules.settle))
-    if is_left or (@debris.has(each.elder) and not @on_record.has(each.elder)) { @debris.add(id) }
+    if is_left or (@losers.suspected_debris.has(each.elder) and not @on_record.has(each.elder)) {
+      @losers.suspect_as_debris(id)
+    }
   }
 }
 
 fn Succession.unweighed_orphans(self) -> List<Id> {
   @roster.members.keys().filter(id => {
-    not @on_record.has(id) and not @passed_over.has(id) and @roster.get(id).depth == 0
+    not @on_record.has(id) and not @losers.has_passed_over(id) and @roster.get(id).depth == 0
   })
 }
 

@@ -18,15 +18,16 @@ fn Succession.lines_of(self, candidates: [Member]) -> Map<Id, Id> {
 
   // Coming from a supervisor or the launcher doesn't say which program an orphan follows.
   above = @roster.ancestors(awaited).union(Set.of([@launcher]))
-  landmarks = workers.union(above).union(@passed_over)
+  landmarks = workers.union(above).union(Set.of(@losers.defeats.keys()))
   for at, each in candidates {
     invariant @puts_children_in_their_lines(candidates[..at], lines)
 
     head = @roster.topmost_below(landmarks, each.id)
     if @roster.forebear(head) is some(source) {
-      is_beside = @is_readmitted(each.id)
-        and not [head, each.id].any(id => @roster.was_left_by(id, source, margin: @rules.settle))
-      if workers.has(source) and not is_beside { lines[each.id] = source }
+      if workers.has(source) and not @works_beside(each.id, head, source) {
+        lines[each.id] = source
+      }
+
       if workers.has(source) or not above.has(source) { continue }
     }
 

@@ -1,84 +1,120 @@
-// Keeps those that lost a choice from coming back, by their names or through their orphans.
-part of succession
+// Who has lost, and how. Only this module changes that record, and rivals.stet and debris.stet say
+// when. It answers four questions about a process, and no answer settles another:
+// - Has it been passed over, so that it can't be a successor? That's its `Defeat`.
+// - Did it lose with the expected name, and what's that name worth now? That's its `LostName`.
+// - Is it an outcast, which only a hint can make a successor?
+// - Is it suspected of being debris, so that the name can't make it a late worker?
+import ./member { Member }
+import ./process { Id }
+import ./roster { Roster }
 
-// Call this once the winners have been appointed, and the late workers listed.
-fn Succession.note_named_losers(edit self, contenders: [Member], undecided: Set<Id>) {
-  claim every id in @stage.awaited { @named_losers.has(id) == (old @named_losers).has(id) }
+// Why a process at the top of the tree was passed over. A winner has one too, so that it doesn't
+// come back once it has been unseated.
+pub type Defeat =
+  | beaten          // It was there at a choice, with the expected name.
+  | beaten_unnamed  // It lacked the name then, so taking it makes it a late worker.
+  | debris          // A failed program left it.
 
-  // Of those whose names come to be ignored, just the ones beneath another are marked as nested.
-  claim every id in @nameless {
-    (old @nameless).has(id) or @nested_losers.has(id) or @roster.members.get(id)?.depth == 0
+// What became of the expected name of one that lost with it by more than age, wherever it was in
+// the tree. In none of these does the name let it take over from a program.
+pub type LostName =
+  | kept                    // It comes from a worker, and may yet be weighed as a successor.
+  | ignored                 // It was a rival at the top of the tree.
+  | ignored_until_orphaned  // It was a rival beneath another, such as its start script.
+  | given_back              // It was that, and has since been readmitted as a late worker.
+
+pub type Losers {
+  pub readonly defeats: Map<Id, Defeat> = Map(),
+  pub readonly lost_names: Map<Id, LostName> = Map(),
+  // The rivals beside the program that lost to a pid file, all that come from them, and when they
+  // lost.
+  pub readonly outcasts: Set<Id> = Set(),
+  pub readonly cast_out_at: Duration = 0s,
+  pub readonly suspected_debris: Set<Id> = Set(),
+  // The names that `lost_names` said to ignore when this look began. One that's lost during a look
+  // counts until the next, so that a choice doesn't change the signs that it was made by.
+  pub readonly ignored_names: Set<Id> = Set(),
+}
+
+pub fn Losers.new() -> Losers { Losers {} }
+
+pub fn Losers.begin_look(edit self) {
+  @ignored_names = Set.of(@lost_names.filter_map((id, name) => {
+    if name is :ignored | :ignored_until_orphaned { id } else { none }
+  }))
+}
+
+pub fn Losers.has_passed_over(self, id: Id) -> Bool { @defeats.has(id) }
+
+pub fn Losers.beaten_unnamed(self) -> List<Id> {
+  @defeats.filter_map((id, defeat) => if defeat is :beaten_unnamed { id } else { none })
+}
+
+// One that has lost without the name keeps its second chance, whatever it's called later.
+pub fn Losers.note_beaten(edit self, id: Id, is_named: Bool) {
+  if not is_named {
+    @defeats[id] = :beaten_unnamed
+  } else if not @defeats.has(id) {
+    @defeats[id] = :beaten
   }
+}
 
-  claim every id in @nested_losers {
-    (old @nested_losers).has(id) or @roster.members.get(id)?.depth != 0
+pub fn Losers.note_debris(edit self, id: Id) {
+  if not @defeats.has(id) { @defeats[id] = :debris }
+}
+
+pub fn Losers.suspect_as_debris(edit self, id: Id) { @suspected_debris.add(id) }
+
+pub fn Losers.note_lost_name(edit self, loser: Member, comes_from_worker: Bool) {
+  earlier = copy @lost_names.get(loser.id)
+  @lost_names[loser.id] = if comes_from_worker {
+    earlier else :kept
+  } else if loser.depth > 0 or earlier is some(:ignored_until_orphaned | :given_back) {
+    :ignored_until_orphaned
+  } else {
+    :ignored
   }
-
-  workers = Set.of(@stage.awaited + @late_workers)
-  losers = contenders
-    .filter(each => each.is_running() and each.signs.is_named)
-    .map(each => each.id)
-    .filter(id => not workers.has(id) and not undecided.has(id))
-  @named_losers.extend(losers)
-
-  // A program's own child may be left as its successor, and that's a new choice.
-  own = @roster.with_descendants(workers.keys())
-  rivals = losers.filter(id => not own.has(id))
-  @nameless.extend(rivals)
-  @nested_losers.extend(rivals.filter(id => @roster.get(id).depth > 0))
 }
 
 // It lost with the name that it has, or is a worker or a subshell of a rival that did. One beneath
-// a supervisor may be a restart.
-fn Succession.has_lost_with_its_name(self, id: Id) -> Bool {
-  claim result or not @named_losers.has(id)
+// a supervisor of the `programs` may be a restart.
+pub fn Losers.bars_takeover(self, id: Id, programs: [Id], roster: Roster) -> Bool {
+  claim result or not @lost_names.has(id)
 
-  if @named_losers.has(id) { return true }
-  rivals = @roster.ancestors([id]).difference(@roster.ancestors(@answerable))
-  rivals.any(rival => {
-    (@nameless.has(rival) or @nested_losers.has(rival)) and @roster.get(rival).is_running()
+  if @lost_names.has(id) { return true }
+  roster.ancestors([id]).difference(roster.ancestors(programs)).any(rival => {
+    @lost_names.get(rival) is some(name) and name is not :kept and roster.get(rival).is_running()
   })
 }
 
-// It's part of the work though it lost with the name, so that name mustn't push anyone out.
-fn Succession.is_readmitted(self, id: Id) -> Bool {
-  @named_losers.has(id) and @late_workers.has(id)
+pub fn Losers.may_give_name_back(self, id: Id) -> Bool {
+  @lost_names.get(id) is some(:ignored_until_orphaned)
 }
 
-// Call this once the pid files' holders have been appointed. It starts afresh, since a holder may
-// come from one that had lost before.
-fn Succession.cast_out_rivals(edit self, now: Duration, undecided: Set<Id>) {
-  workers = @stage.awaited + @late_workers
-  kin = @roster.ancestors(workers).union(@roster.with_descendants(workers))
-  @outcasts = @roster.ids_where(each => each.is_running()).difference(kin.union(undecided))
+// These have become late workers by the expected name. One that lost with it has it back at once.
+pub fn Losers.readmit(edit self, ids: [Id]) {
+  for id in ids {
+    @defeats.swap_remove(id)
+    @ignored_names.swap_remove(id)
+    if @may_give_name_back(id) { @lost_names[id] = :given_back }
+  }
+}
+
+// This starts afresh, since a pid file's new holder may come from one that had lost before.
+pub fn Losers.cast_out(edit self, take rivals: Set<Id>, now: Duration) {
+  @outcasts = rivals
   @cast_out_at = now
 }
 
-// Descendants are marked at each look, since those that they come from are soon forgotten.
-fn Succession.trace_outcasts(edit self) {
-  if @outcasts.is_empty() { return }
-  recalled = (@stage.awaited + @late_workers).filter(id => @outcasts.has(id))
-  still_out = @outcasts.difference(@roster.with_descendants(recalled)).keys()
-  @outcasts = @roster.with_descendants(still_out + @unseen_orphans_of(still_out))
+// The outcasts are now these and their descendants. Those are marked at each look, since the ones
+// that they come from are soon forgotten.
+pub fn Losers.trace_outcasts(edit self, ids: [Id], roster: Roster) {
+  @outcasts = roster.with_descendants(ids)
 }
 
-// Once a program has stopped running, an orphan whose parent nobody saw may be its successor.
-fn Succession.unseen_orphans_of(self, outcasts: [Id]) -> List<Id> {
-  is_handing_over = @departed().any(each => each.has_stepped_aside())
-    or @incumbents().any(id => @roster.get(id).is_exiting)
-  if is_handing_over or @stage.role is :supervisor { return [] }
-
-  // A script's later commands end all the time, and a supervisor's may come before a restart.
-  rivals = outcasts.filter(id => {
-    each = @roster.get(id)
-    each.depth == 0 or (id.started() <= @cast_out_at and @outcasts.has(each.elder))
-  })
-
-  spared = Set.of(@early_successors())
-  @unweighed_orphans().filter(id => {
-    @roster.get(id).parent is none
-      and not @outcasts.has(id)
-      and not spared.has(id)
-      and rivals.any(rival => @roster.was_left_by(id, rival, margin: @rules.settle))
-  })
+pub fn Losers.forget(edit self, id: Id) {
+  @defeats.swap_remove(id)
+  @lost_names.swap_remove(id)
+  @outcasts.swap_remove(id)
+  @suspected_debris.swap_remove(id)
 }

@@ -8,13 +8,14 @@ part go_betweens
 part helpers
 part late_workers
 part lines
-part losers
+part rivals
 part succession_terms
 part time_limit
 
 import unix { SignalKind }
 import ./ending { Ending, Outcome }
 import ./groups { Groups }
+import ./losers { Losers }
 import ./member { Member, Signs }
 import ./pid_file { PidFile, Reading }
 import ./process { Id }
@@ -86,24 +87,7 @@ pub type Succession {
   hinted: Set<Id> = Set(),
   // Those of them that have ended, and whose successors were looked for after the settling time.
   settled: Set<Id> = Set(),
-  // Those that lost to the program. They don't become its successors just by outliving it.
-  passed_over: Set<Id> = Set(),
-  // Those of them that lacked the expected name when they lost. Taking it makes them late workers.
-  unnamed_rivals: Set<Id> = Set(),
-  // Those that had it when they lost by more than age, wherever they were in the tree. It doesn't
-  // let them take over.
-  named_losers: Set<Id> = Set(),
-  // Those of them that didn't come from a program. They're treated as if they lacked it.
-  nameless: Set<Id> = Set(),
-  // Those of these that were beneath another then. Each has its name back if it's made a late
-  // worker.
-  nested_losers: Set<Id> = Set(),
-  // The rivals beside the program that lost to a pid file, all that come from them, and when they
-  // lost. Only a hint makes one a successor.
-  outcasts: Set<Id> = Set(),
-  cast_out_at: Duration = 0s,
-  // Those that come from a failed program. Having the expected name doesn't make them late workers.
-  debris: Set<Id> = Set(),
+  losers: Losers = Losers.new(),
   // Those that are helpers because they were seen beneath one.
   helpers_descendants: Set<Id> = Set(),
   // With `--group`, the programs' ancestors. One is only a supervisor once it has outlived the
@@ -278,7 +262,8 @@ fn Succession.take_in(edit self, survey: Survey) {
   }
 
   @roster.update(survey.now, survey.members)
-  @roster.amend_signs(@nameless, signs => signs.ignoring_name())
+  @losers.begin_look()
+  @roster.amend_signs(@losers.ignored_names, signs => signs.ignoring_name())
   kin = @roster.members.keys()
   for at, reading in survey.readings { @pid_files[at].update(reading, survey.now, kin) }
 

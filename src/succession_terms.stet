@@ -94,7 +94,7 @@ spec fn Succession.may_trust_launcher(self) -> Bool {
 spec fn Succession.follows_the_name(self) -> Bool {
   (any id in @stage.awaited { @is_named(id) and @roster.is_running(id) })
     and every id in @stage.awaited {
-      has_fresh_name = @is_named(id) and not @named_losers.has(id)
+      has_fresh_name = @is_named(id) and not @losers.lost_names.has(id)
       (has_fresh_name or @interrupted.has(id)) and @roster.is_running(id)
     }
 }
@@ -118,8 +118,9 @@ spec fn Succession.is_new_named_worker(self, id: Id) -> Bool {
   is_left = orphan.depth == 0 and not (orphan.parent is some(parent) and @roster.is_running(parent))
   is_left
     and not @on_record.has(id)
-    and not @passed_over.has(id)
-    and (orphan.signs.is_named or (orphan.signs.has_ignored_name and @nested_losers.has(id)))
+    and not @losers.has_passed_over(id)
+    and (orphan.signs.is_named
+      or (orphan.signs.has_ignored_name and @losers.may_give_name_back(id)))
     and @pid_files.all(file => file.holder is none)
     and any program in @stage.awaited { @hinted.has(program) and @roster.is_running(program) }
 }
@@ -144,7 +145,8 @@ spec fn Succession.is_eligible(self, process: Member) -> Bool {
   }
 
   is_new = not @on_record.has(id) or (@late_workers.has(id) and not @stage.awaited.has(id))
-  has_lost = @passed_over.has(id) or (@outcasts.has(id) and not process.signs.is_named)
+  has_lost =
+    @losers.has_passed_over(id) or (@losers.outcasts.has(id) and not process.signs.is_named)
   is_new and process.depth == 0 and not has_lost
 }
 
@@ -169,7 +171,7 @@ spec fn Succession.is_rival(self, process: Member) -> Bool {
   }
 
   is_due = process.is_running() and @late_workers.has(id) and not @stage.awaited.has(id)
-  not @passed_over.has(id) and (is_due or (not @on_record.has(id) and process.depth == 0))
+  not @losers.has_passed_over(id) and (is_due or (not @on_record.has(id) and process.depth == 0))
 }
 
 // The child of one awaited program never stands in the way of another's.
