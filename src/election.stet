@@ -28,7 +28,7 @@ fn Succession.reconsider(edit self, now: Duration) {
 
   is_hinted = @stage.awaited.any(id => @hinted.has(id)) or @continues_a_hinted_tie()
   if @stage.role is :program(_) and is_hinted { return }
-  named = @roster.running().filter(each => each.signs.is_named and @may_take_over(each))
+  named = @roster.running().filter(each => @losers.has_name(each) and @may_take_over(each))
   if named.is_empty() { return }
 
   // The failure of another in a tie is no guess, if a hint pointed to that one.
@@ -133,9 +133,10 @@ fn Succession.fill_vacancy(edit self, now: Duration) {
   @settled.extend(departed.map(each => each.id))
   if @stage.role is :launcher and @has_new_holders() { return @follow_holders(now) }
   if candidates.is_empty() { return @await_supervisors(now) }
-  @pick_successors(now, candidates, lines)
+  weighed = candidates.map(each => @losers.as_weighed(each))
+  @pick_successors(now, weighed, lines)
   prove if (old self).is_choice_due(now) { @has_placed_the_eligible(old self) } by {
-    placing_candidates_places_the_eligible(old self, self, candidates, lines)
+    placing_candidates_places_the_eligible(old self, self, candidates, weighed, lines)
   }
 }
 
@@ -143,12 +144,15 @@ fn Succession.fill_vacancy(edit self, now: Duration) {
 // age alone is a late worker.
 spec fn Succession.has_placed_the_eligible(self, earlier: Succession) -> Bool {
   every id, each in earlier.roster.members {
+    weighed = earlier.losers.as_weighed(each)
     is_beaten = any _, rival in earlier.roster.members {
-      earlier.may_push_out(rival, each) and weighing.beats(rival, each)
+      earlier.may_push_out(rival, each)
+        and weighing.beats(earlier.losers.as_weighed(rival), weighed)
     }
 
     is_outweighed = any _, rival in earlier.roster.members {
-      earlier.may_push_out(rival, each) and weighing.outweighs(rival, each)
+      earlier.may_push_out(rival, each)
+        and weighing.outweighs(earlier.losers.as_weighed(rival), weighed)
     }
 
     not earlier.may_fill_vacancy(each) or @has_placed(id, is_beaten, is_outweighed)
@@ -172,6 +176,7 @@ proof fn placing_candidates_places_the_eligible(
   earlier: Succession,
   later: Succession,
   candidates: [Member],
+  weighed: [Member],
   lines: Map<Id, Id>,
 ) {
   require every _, each in earlier.roster.members {
@@ -181,7 +186,8 @@ proof fn placing_candidates_places_the_eligible(
   require candidates.size == 1 or every each in candidates { earlier.is_rival(each) }
   require every each in candidates { earlier.roster.members.get(each.id) == each }
   require earlier.puts_children_in_their_lines(candidates, lines)
-  require later.has_placed_all(candidates, lines)
+  require weighed == candidates.map(each => earlier.losers.as_weighed(each))
+  require later.has_placed_all(weighed, lines)
   claim later.has_placed_the_eligible(earlier)
 }
 
@@ -200,7 +206,7 @@ spec fn Succession.has_dropped_nobody(self, earlier: Succession) -> Bool {
 fn Succession.pick_successors(edit self, now: Duration, candidates: [Member], lines: Map<Id, Id>) {
   require not candidates.is_empty()
   proved require @awaits_its_programs()
-  proved require every each in candidates { @roster.members.get(each.id) == each }
+  proved require every each in candidates { @weighed(each.id) == each }
   claim @has_placed_all(candidates, lines) and @has_dropped_nobody(old self)
   claim @awaits_its_programs() and @is_waiting()
   claim every id in @settled { (old @settled).has(id) }
@@ -235,7 +241,7 @@ fn Succession.first_candidates(self) -> List<Member> {
   others = @roster.members.values().filter(each => each.id != @launcher and not is_errand(each))
   found = others.filter(each => not @is_left_by_cancel(each) and not @was_bypassed(each))
   launcher = @roster.get(@launcher)
-  if launcher.signs.is_named { return found + [launcher] }
+  if @losers.has_name(launcher) { return found + [launcher] }
 
   // If it collected a child, that may have been the real program, and its own status says nothing.
   is_alone = others.is_empty() and not launcher.may_have_reaped
@@ -312,7 +318,7 @@ fn Succession.may_inherit(self, process: Member, was_stopped: Bool) -> Bool {
   is_next
     and process.id != @launcher
     and not @losers.has_passed_over(process.id)
-    and (process.signs.is_named or not needs_hint)
+    and (@losers.has_name(process) or not needs_hint)
 }
 
 fn Succession.is_due_a_turn(self, process: Member, was_stopped: Bool) -> Bool {
@@ -324,7 +330,7 @@ fn Succession.is_due_a_turn(self, process: Member, was_stopped: Bool) -> Bool {
   if process.depth == 0 { return true }
 
   // A supervisor goes before a guess, since it may be restarting the older one.
-  not was_stopped and (process.signs.is_named or @supervisors().is_empty())
+  not was_stopped and (@losers.has_name(process) or @supervisors().is_empty())
 }
 
 fn Succession.supervisors(self) -> List<Id> {
@@ -352,7 +358,7 @@ fn Succession.elect(
   alongside: [Id],
 ) {
   require not candidates.is_empty()
-  proved require every each in candidates { @roster.members.get(each.id) == each }
+  proved require every each in candidates { @weighed(each.id) == each }
   claim @has_placed_all(candidates, lines)
 
   // A failure counts too, if it came before the choice.
@@ -389,7 +395,8 @@ fn Succession.elect(
     @late_workers.has(id) or (not @is_named(id) and @awaits_the_name())
   }
 
-  choice = weighing.choose(candidates, lines, everyone: @roster.members.values())
+  everyone = @roster.members.map((_, each) => @losers.as_weighed(each))
+  choice = weighing.choose(candidates, lines, everyone)
   @appoint(now, choice.picked, choice.reason, alongside, choice.undecided)
   prove @stage.awaited.has(choice.picked[0].id) and candidates.has(choice.picked[0])
   @list_late_workers(choice.late.map(each => each.id))
@@ -420,18 +427,20 @@ fn Succession.appoint(
 
   claim every id in @late_workers { (old @late_workers).has(id) }
   claim every id in old @late_workers {
-    @late_workers.has(id) or (not @is_named(id) and winners.all(each => each.signs.is_named))
+    @late_workers.has(id) or (not @is_named(id) and winners.all(each => @losers.has_name(each)))
   }
 
   // Only a hint can rule out a late worker.
-  if @rules_out_the_unnamed(winners) { @late_workers.retain(id => @roster.get(id).signs.is_named) }
+  if @rules_out_the_unnamed(winners) {
+    @late_workers.retain(id => @losers.has_name(@roster.get(id)))
+  }
 
   @pass_over_rivals(undecided)
   ids = winners.map(each => each.id).sorted()
   awaited = alongside.filter(id => not ids.has(id)) + ids
   @begin(Stage { role: :program(reason), began: now, awaited })
   @answerable += ids
-  hinted = winners.filter(each => reason is :pid_file or each.signs.is_named)
+  hinted = winners.filter(each => reason is :pid_file or @losers.has_name(each))
   @hinted.extend(hinted.map(each => each.id))
 
   // The launcher may be picked after it has ended, and then it too may have a successor.

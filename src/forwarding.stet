@@ -173,7 +173,7 @@ fn Succession.serve_groups(edit self, now: Duration) -> List<Delivery> {
   }
 
   if owed.is_empty() { return [] }
-  due = @groups.deliveries(fresh, owed, @roster)
+  due = @groups.deliveries(fresh, owed, @roster, @losers)
   if not @is_unsettled() { @groups.forget_superseded() }
   @note_signaled_future_supervisors(due, now)
   due

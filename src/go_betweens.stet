@@ -33,7 +33,7 @@ spec fn Succession.has_replaced(self, go_between: Id, earlier: Succession) -> Bo
 // If it was a go-between at `earlier`, its orphans have taken its place, unless a hint has just
 // pointed elsewhere.
 spec fn Succession.has_seen_past(self, process: Member, earlier: Succession) -> Bool {
-  not earlier.is_go_between(process, @pid_files)
+  not earlier.is_go_between(@losers.as_weighed(process), @pid_files)
     or @has_replaced(process.id, earlier)
     or @followed_holders != earlier.followed_holders
     or @follows_the_name()
@@ -100,7 +100,7 @@ fn Succession.replace_go_betweens(edit self, now: Duration, suspects: [Id]) {
   proved require @awaits_its_programs(), every id in @settled { not @roster.is_running(id) }
   claim @has_passed_signals_on(old self)
   claim every id in suspects {
-    if @roster.members.get(id) is some(each) and (old self).is_go_between(each, @pid_files) {
+    if @weighed(id) is some(each) and (old self).is_go_between(each, @pid_files) {
       @has_replaced(id, old self)
     }
   }
@@ -168,7 +168,7 @@ fn Succession.hand_down_all(edit self, now: Duration, suspects: [Id]) -> List<Id
   claim @has_passed_signals_on(old self) and @has_added_stand_ins(result, old self)
   claim result.is_empty() or suspects.any(id => @may_be_go_between(id))
   claim every id in suspects {
-    if @roster.members.get(id) is some(each) and (old self).is_go_between(each, @pid_files) {
+    if @weighed(id) is some(each) and (old self).is_go_between(each, @pid_files) {
       every child, job in @roster.members {
         if is_orphan_of(job, id) and not (old @on_record).has(child) {
           result.has(child) and @replaced.get(child) == id
@@ -186,7 +186,7 @@ fn Succession.hand_down_all(edit self, now: Duration, suspects: [Id]) -> List<Id
     invariant @has_passed_signals_on(old self) and @has_added_stand_ins(children, old self)
     invariant children.is_empty() or suspects.any(id => @may_be_go_between(id))
     invariant every id in suspects[..at] {
-      if @roster.members.get(id) is some(each) and (old self).is_go_between(each, @pid_files) {
+      if @weighed(id) is some(each) and (old self).is_go_between(each, @pid_files) {
         @has_taken_orphans_of(id)
       }
     }
@@ -276,7 +276,7 @@ fn Succession.is_guess(self, process: Member) -> Bool {
     @hinted.has(process.id)
   }
 
-  not is_pointed_to and not process.signs.is_named
+  not is_pointed_to and not @losers.has_name(process)
 }
 
 // If a forwarded signal killed the process, this puts its children in its place and returns them.
@@ -388,7 +388,8 @@ fn Succession.cut_off_from(self, go_between: Id, kind: SignalKind, now: Duration
   })
 }
 
-// It could have been a go-between too, if it hadn't ended too soon to be awaited.
+// It could have been a go-between too, if it hadn't ended too soon to be awaited. `process` is how
+// it was weighed when it was signalled.
 fn Succession.has_missed_its_turn(self, process: Member, now: Duration) -> Bool {
   id = process.id
   is_pointed_to = process.signs.is_named or @holders().has(id)

@@ -2,6 +2,7 @@
 // signalled by itself, since a group can also hold strangers, the wrapper, and some that have had
 // the signal already.
 import unix { SignalKind }
+import ./losers { Losers }
 import ./member { Member }
 import ./process { Id }
 import ./relay { Delivery }
@@ -56,6 +57,7 @@ pub fn Groups.deliveries(
   fresh: [SignalKind],
   due: [Delivery],
   roster: Roster,
+  losers: Losers,
 ) -> List<Delivery> {
   claim @history.map(each => each.delivery) == (old @history).map(each => each.delivery) + result
 
@@ -120,7 +122,7 @@ pub fn Groups.deliveries(
     distinct_numbers_add_up(dispatches, each, @latest(each.kind), count)
   }
 
-  @note_reached(admitted, roster)
+  @note_reached(admitted, roster, losers)
   admitted
 }
 
@@ -273,11 +275,13 @@ pub fn Groups.forget_superseded(edit self) {
 }
 
 // A service's children come and go, so one that the roster has dropped is only kept as a parent.
-fn Groups.note_reached(edit self, deliveries: [Delivery], roster: Roster) {
+fn Groups.note_reached(edit self, deliveries: [Delivery], roster: Roster, losers: Losers) {
   parents = Set.of((roster.members.values() + @reached.values()).filter_map(each => each.parent))
   @reached.retain((_, each) => roster.members.has(each.id) or parents.has(each.id))
   for delivery in deliveries {
-    if not @reached.has(delivery) { @reached[delivery] = roster.get(delivery.to) }
+    if not @reached.has(delivery) {
+      @reached[delivery] = losers.as_weighed(roster.get(delivery.to))
+    }
   }
 }
 

@@ -9,7 +9,7 @@ fn Groups.send(
   var roster = Roster.new()
   roster.update(0s, members)
   owed = due.map(((kind, pid)) => Delivery { to: top(pid).id, kind })
-  @deliveries(fresh, owed, roster).map(each => "{each.kind}>{each.to.pid}").join(" ")
+  @deliveries(fresh, owed, roster, Losers.new()).map(each => "{each.kind}>{each.to.pid}").join(" ")
 }
 
 test "the awaited go first, and then those that are running in their groups, from the top down" {

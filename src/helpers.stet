@@ -7,7 +7,7 @@ fn Succession.traced_helpers_descendants(self) -> Set<Id> {
   helpers = @roster.ids_where(each => each.signs.is_users_helper and each.id != @launcher)
   if helpers.is_empty() and @helpers_descendants.is_empty() { return Set() }
 
-  pointed_to = @roster.ids_where(each => each.signs.is_named).union(Set.of(@holders()))
+  pointed_to = @roster.ids_where(each => @losers.has_name(each)).union(Set.of(@holders()))
   exempt = pointed_to.union(Set.of(@answerable + @late_workers))
   cleared = helpers.intersection(pointed_to).union(@helpers_descendants.intersection(exempt))
   kept = @helpers_descendants.difference(@roster.with_descendants(cleared.keys()))

@@ -18,14 +18,13 @@ fn Succession.list_late_workers(edit self, ids: [Id]) {
 // is a beaten rival that takes it. That includes an orphan that lost while it was beneath another.
 fn Succession.list_named_orphans(edit self) {
   proved require every id in @settled { not @roster.is_running(id) }
-  claim @roster.has_only_gained_names_since(old @roster)
-  claim @roster.members.get(@launcher) == (old @roster).members.get(@launcher)
+  claim @has_only_given_names_back(old self)
   claim every id in old @late_workers { @late_workers.has(id) }
   claim @late_workers.has(@launcher) == (old @late_workers).has(@launcher)
   claim @stage.awaited == old @stage.awaited and @stage.role == old @stage.role
 
   // No new orphan with the name is missed, unless it's debris.
-  claim every id, _ in old @roster.members {
+  claim every id, _ in @roster.members {
     not (old self).is_new_named_worker(id)
       or @late_workers.has(id)
       or @losers.suspected_debris.has(id)
@@ -35,19 +34,7 @@ fn Succession.list_named_orphans(edit self) {
   if not @holders().is_empty() or programs.is_empty() { return }
   is_running = programs.any(id => @roster.get(id).is_running())
   @trace_debris()
-  workers = (@unweighed_orphans() + @idle_rivals()).filter(id => {
-    orphan = @roster.get(id)
-
-    // A parent's status may only come at the next look, and show that this is debris.
-    is_undecided =
-      orphan.parent is some(parent) and @roster.members.get(parent)?.is_running() == true
-
-    // Once the program has ended, a name that isn't ignored is left to the coming choice.
-    has_name = (orphan.signs.is_named and is_running)
-      or (orphan.signs.has_ignored_name and @losers.may_give_name_back(id))
-    has_name and not @losers.suspected_debris.has(id) and not is_undecided
-  })
-
+  workers = (@unweighed_orphans() + @idle_rivals()).filter(id => @joins_by_name(id, is_running))
   prove every id, _ in @roster.members {
     if (old self).is_new_named_worker(id) { workers.has(id) or @losers.suspected_debris.has(id) }
   } by {
@@ -56,8 +43,19 @@ fn Succession.list_named_orphans(edit self) {
   }
 
   @losers.readmit(workers)
-  @roster.heed_names(workers)
   @list_late_workers(workers)
+}
+
+fn Succession.joins_by_name(self, id: Id, is_program_running: Bool) -> Bool {
+  orphan = @roster.get(id)
+
+  // A parent's status may only come at the next look, and show that this is debris.
+  is_undecided = orphan.parent is some(parent) and @roster.members.get(parent)?.is_running() == true
+
+  // Once the program has ended, a name that isn't ignored is left to the coming choice.
+  name_counts = (is_program_running and @losers.has_name(orphan))
+    or (orphan.signs.is_named and @losers.may_give_name_back(id))
+  name_counts and not @losers.suspected_debris.has(id) and not is_undecided
 }
 
 // Those that lost without the expected name, and have been given no part in the work since.
@@ -142,7 +140,7 @@ fn Succession.call_up_late_workers(edit self, now: Duration) {
   role = if @stage.role is :program(_) { Role.program(:signaled) } else { @stage.role }
   @begin(Stage { role, began: now, awaited: others + due })
   @answerable += due
-  @hinted.extend(due.filter(id => @roster.get(id).signs.is_named))
+  @hinted.extend(due.filter(id => @losers.has_name(@roster.get(id))))
   @replace_go_betweens(now, due)
 }
 

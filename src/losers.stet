@@ -4,7 +4,7 @@
 // - Did it lose with the expected name, and what's that name worth now? That's its `LostName`.
 // - Is it an outcast, which only a hint can make a successor?
 // - Is it suspected of being debris, so that the name can't make it a late worker?
-import ./member { Member }
+import ./member { Member, Signs }
 import ./process { Id }
 import ./roster { Roster }
 
@@ -42,6 +42,16 @@ pub fn Losers.begin_look(edit self) {
   @ignored_names = Set.of(@lost_names.filter_map((id, name) => {
     if name is :ignored | :ignored_until_orphaned { id } else { none }
   }))
+}
+
+// It has the expected name, and that isn't being ignored.
+pub fn Losers.has_name(self, process: Member) -> Bool {
+  process.signs.is_named and not @ignored_names.has(process.id)
+}
+
+// A copy for code that only goes by the signs.
+pub fn Losers.as_weighed(self, process: Member) -> Member {
+  Member { ..process, signs: Signs { ..process.signs, is_named: @has_name(process) } }
 }
 
 pub fn Losers.has_passed_over(self, id: Id) -> Bool { @defeats.has(id) }
@@ -93,6 +103,10 @@ pub fn Losers.may_give_name_back(self, id: Id) -> Bool {
 
 // These have become late workers by the expected name. One that lost with it has it back at once.
 pub fn Losers.readmit(edit self, ids: [Id]) {
+  claim every id: Id {
+    @ignored_names.has(id) == ((old @ignored_names).has(id) and not ids.has(id))
+  }
+
   for id in ids {
     @defeats.swap_remove(id)
     @ignored_names.swap_remove(id)

@@ -28,22 +28,13 @@ pub data Member {
 
 // What speaks for or against its being the real program.
 pub data Signs {
+  // It has the expected name. After the first choice, ask `Losers.has_name` whether that counts.
   is_named: Bool = false,
-  // It has the expected name, but is treated as if it hadn't, since it lost a choice with it.
-  has_ignored_name: Bool = false,
   is_helper: Bool = false,
   // `--helper` names it. A helper that's only known, such as ssh-agent, may run the program itself.
   is_users_helper: Bool = false,
   is_listening: Bool = false,
   holds_lock: Bool = false,
-}
-
-pub fn Signs.ignoring_name(self) -> Signs {
-  Signs { ..self, is_named: false, has_ignored_name: @is_named or @has_ignored_name }
-}
-
-pub fn Member.heeding_name(self) -> Member {
-  Member { ..self, signs: Signs { ..@signs, is_named: true, has_ignored_name: false } }
 }
 
 pub fn Member.is_running(self) -> Bool { @ending is none }

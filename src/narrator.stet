@@ -47,7 +47,8 @@ pub fn Narrator.news(edit self, succession: Succession) -> List<Text> {
     if @late_workers_told.has(id) or succession.stage.awaited.has(id) { continue }
     @introduced.add(id)
     worker = succession.roster.get(id)
-    why = if worker.signs.is_named { "has the expected name" } else { "was left by a late worker" }
+    is_named = succession.losers.has_name(worker)
+    why = if is_named { "has the expected name" } else { "was left by a late worker" }
     news.push("{label(worker)} {why}, so its ending counts too")
   }
 

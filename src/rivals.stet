@@ -7,7 +7,7 @@ fn Succession.pass_over_rivals(edit self, undecided: Set<Id>) {
   for id, other in @roster.members {
     if other.depth > 0 or @late_workers.has(id) or undecided.has(id) { continue }
     is_news = not @losers.has_passed_over(id) or @stage.awaited.has(id)
-    if is_news { @losers.note_beaten(id, is_named: other.signs.is_named) }
+    if is_news { @losers.note_beaten(id, is_named: @losers.has_name(other)) }
   }
 }
 
@@ -31,7 +31,7 @@ fn Succession.note_lost_names(edit self, contenders: [Member], undecided: Set<Id
 
   workers = Set.of(@stage.awaited + @late_workers)
   beaten = contenders
-    .filter(each => each.is_running() and each.signs.is_named)
+    .filter(each => each.is_running() and @losers.has_name(each))
     .map(each => each.id)
     .filter(id => not workers.has(id) and not undecided.has(id))
 
@@ -51,7 +51,7 @@ fn Succession.is_readmitted(self, id: Id) -> Bool {
 // Winners that all have the expected name rule out the late workers that lack it, unless they're
 // only readmitted workers having their turn.
 fn Succession.rules_out_the_unnamed(self, winners: [Member]) -> Bool {
-  winners.all(each => each.signs.is_named) and not winners.all(each => @is_readmitted(each.id))
+  winners.all(each => @losers.has_name(each)) and not winners.all(each => @is_readmitted(each.id))
 }
 
 // A readmitted worker that comes from `program`, by way of `head`, isn't weighed against that

@@ -1,6 +1,6 @@
 // The launch's processes over time, including some that have ended.
 import ./ending { Ending }
-import ./member { Member, Signs }
+import ./member { Member }
 import ./process { Id }
 
 pub type Roster {
@@ -286,7 +286,7 @@ fn merge(earlier: Member, sighting: Member) -> Member {
 }
 
 // For a running process, this lasts until the next update.
-pub fn Roster.amend_signs(edit self, ids: Set<Id>, amend: fn(Signs) -> Signs) {
+pub fn Roster.mark_as_helpers(edit self, ids: Set<Id>) {
   claim every id: Id {
     @members.has(id) == (old @members).has(id) and @ending_of(id) == (old self).ending_of(id)
   }
@@ -297,33 +297,8 @@ pub fn Roster.amend_signs(edit self, ids: Set<Id>, amend: fn(Signs) -> Signs) {
       each.id == other and each.ending == (old self).ending_of(other)
     }
 
-    @members[id].signs = amend(@members[id].signs)
+    @members[id].signs.is_helper = true
   }
-}
-
-// Each of these has the expected name, though that may have been ignored until now.
-pub fn Roster.heed_names(edit self, ids: [Id]) {
-  claim @has_only_gained_names_since(old self)
-  claim every id: Id { ids.has(id) or @members.get(id) == (old @members).get(id) }
-
-  for id in ids {
-    invariant every other: Id { @members.has(other) == (old @members).has(other) }
-    invariant every other, was in old @members {
-      @members[other] == was or (ids.has(other) and @members[other] == was.heeding_name())
-    }
-
-    @members[id] = @members[id].heeding_name()
-  }
-}
-
-pub spec fn Roster.has_only_gained_names_since(self, earlier: Roster) -> Bool {
-  identical(@noticed_ending, earlier.noticed_ending)
-    and (every id: Id {
-      @members.has(id) == earlier.members.has(id) and @ending_of(id) == earlier.ending_of(id)
-    })
-    and every id, each in @members {
-      earlier.members.get(id) is some(was) and (each == was or each == was.heeding_name())
-    }
 }
 
 pub fn Roster.forget(edit self, id: Id) {

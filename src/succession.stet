@@ -16,7 +16,7 @@ import unix { SignalKind }
 import ./ending { Ending, Outcome }
 import ./groups { Groups }
 import ./losers { Losers }
-import ./member { Member, Signs }
+import ./member { Member }
 import ./pid_file { PidFile, Reading }
 import ./process { Id }
 import ./relay { Delivery, Forwarded, Relay }
@@ -87,7 +87,7 @@ pub type Succession {
   hinted: Set<Id> = Set(),
   // Those of them that have ended, and whose successors were looked for after the settling time.
   settled: Set<Id> = Set(),
-  losers: Losers = Losers.new(),
+  pub readonly losers: Losers = Losers.new(),
   // Those that are helpers because they were seen beneath one.
   helpers_descendants: Set<Id> = Set(),
   // With `--group`, the programs' ancestors. One is only a supervisor once it has outlived the
@@ -244,8 +244,9 @@ pub fn Succession.advance(edit self, survey: Survey) -> Ending? {
   prove every id, each in @roster.members {
     if (old @roster).is_running(id) { @has_seen_past(each, old self) }
   } by {
-    if (old self).is_go_between(each, @pid_files) {
-      prove surveyed.is_go_between(each, @pid_files) and not surveyed.roster.ended_before(id, now)
+    if (old self).is_go_between(@losers.as_weighed(each), @pid_files) {
+      prove surveyed.is_go_between(reacted.losers.as_weighed(each), @pid_files)
+        and not surveyed.roster.ended_before(id, now)
       if reacted.has_replaced(id, surveyed) and @followed_holders == old @followed_holders {
         replacing_outlasts(id, old self, surveyed, reacted, self)
       }
@@ -263,18 +264,16 @@ fn Succession.take_in(edit self, survey: Survey) {
 
   @roster.update(survey.now, survey.members)
   @losers.begin_look()
-  @roster.amend_signs(@losers.ignored_names, signs => signs.ignoring_name())
   kin = @roster.members.keys()
   for at, reading in survey.readings { @pid_files[at].update(reading, survey.now, kin) }
 
   @helpers_descendants = @traced_helpers_descendants()
-  @roster.amend_signs(@helpers_descendants, signs => Signs { ..signs, is_helper: true })
+  @roster.mark_as_helpers(@helpers_descendants)
 }
 
 // Makes the changes that don't wait for a settling time.
 fn Succession.react(edit self, now: Duration) {
-  claim @roster.has_only_gained_names_since(old @roster)
-  claim @roster.members.get(@launcher) == (old @roster).members.get(@launcher)
+  claim @has_only_given_names_back(old self)
   claim @awaits_its_programs()
   claim (@stage.role is :launcher) == (old @stage.role is :launcher)
   claim every id in @settled { (old @settled).has(id) and not @roster.is_running(id) }
@@ -321,11 +320,10 @@ fn Succession.react(edit self, now: Duration) {
   spec placed = self
   @list_named_orphans()
   prove every id, each in @roster.members {
-    if not @roster.ended_before(id, now) and (old self).is_go_between(each, @pid_files) {
-      @has_replaced(id, old self)
-    }
+    was_go_between = (old self).is_go_between(@losers.as_weighed(each), @pid_files)
+    if not @roster.ended_before(id, now) and was_go_between { @has_replaced(id, old self) }
   } by {
-    prove (old self).is_go_between(placed.roster.members[id], @pid_files)
+    prove (old self).is_go_between(placed.losers.as_weighed(each), @pid_files)
     prove placed.has_replaced(id, old self)
   }
 

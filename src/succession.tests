@@ -1,4 +1,5 @@
 import system
+import ./member { Signs }
 import ./narrator { Narrator }
 import ./process { SignalSet }
 import ./report

@@ -108,7 +108,19 @@ spec fn Succession.is_pointed_to(self, id: Id) -> Bool {
 }
 
 spec fn Succession.is_named(self, id: Id) -> Bool {
-  @roster.members.get(id) is some(each) and each.signs.is_named
+  @roster.members.get(id) is some(each)
+    and each.signs.is_named
+    and not @losers.ignored_names.has(id)
+}
+
+spec fn Succession.weighed(self, id: Id) -> Member? {
+  @losers.as_weighed(try @roster.members.get(id))
+}
+
+// No name has come to be ignored since `earlier`, and the launcher's is as it was.
+spec fn Succession.has_only_given_names_back(self, earlier: Succession) -> Bool {
+  (every id in @losers.ignored_names { earlier.losers.ignored_names.has(id) })
+    and @losers.ignored_names.has(@launcher) == earlier.losers.ignored_names.has(@launcher)
 }
 
 // It's a new orphan with the expected name, which it hasn't lost with at the top of the tree. A
@@ -119,8 +131,8 @@ spec fn Succession.is_new_named_worker(self, id: Id) -> Bool {
   is_left
     and not @on_record.has(id)
     and not @losers.has_passed_over(id)
-    and (orphan.signs.is_named
-      or (orphan.signs.has_ignored_name and @losers.may_give_name_back(id)))
+    and orphan.signs.is_named
+    and (@is_named(id) or @losers.lost_names.get(id) is some(:ignored_until_orphaned))
     and @pid_files.all(file => file.holder is none)
     and any program in @stage.awaited { @hinted.has(program) and @roster.is_running(program) }
 }
@@ -138,7 +150,7 @@ spec fn Succession.may_hand_over(self, id: Id) -> Bool {
 // It's running, and nothing but a rival can keep it from being picked at the next vacancy.
 spec fn Succession.is_eligible(self, process: Member) -> Bool {
   id = process.id
-  is_wanted = process.signs.is_named or not process.signs.is_helper
+  is_wanted = @losers.has_name(process) or not process.signs.is_helper
   if not process.is_running() or id == @launcher or not is_wanted { return false }
   if @stage.role is :launcher {
     return not (process.depth == 0 and process.parent is some(parent) and @interrupted.has(parent))
@@ -146,7 +158,7 @@ spec fn Succession.is_eligible(self, process: Member) -> Bool {
 
   is_new = not @on_record.has(id) or (@late_workers.has(id) and not @stage.awaited.has(id))
   has_lost =
-    @losers.has_passed_over(id) or (@losers.outcasts.has(id) and not process.signs.is_named)
+    @losers.has_passed_over(id) or (@losers.outcasts.has(id) and not @losers.has_name(process))
   is_new and process.depth == 0 and not has_lost
 }
 
@@ -155,14 +167,14 @@ spec fn Succession.may_succeed(self, process: Member, id: Id) -> Bool {
   was_stopped = @relay.was_sent(id, :term) or @groups.has_reached(id, :term)
   @is_eligible(process)
     and @may_hand_over(id)
-    and (@stage.role is :launcher or process.signs.is_named or not was_stopped)
+    and (@stage.role is :launcher or @losers.has_name(process) or not was_stopped)
 }
 
 spec fn Succession.may_fill_vacancy(self, process: Member) -> Bool {
   any id in @stage.awaited { @has_departed(id) and @may_succeed(process, id) }
 }
 
-// Only these can stand in the way of one that's eligible.
+// Only these can stand in the way of one that's eligible. No name is lost before the first choice.
 spec fn Succession.is_rival(self, process: Member) -> Bool {
   id = process.id
   if @stage.role is :launcher {
