@@ -257,16 +257,6 @@ fn is_errand(process: Member) -> Bool {
   not process.is_running() and process.depth > 0 and not process.signs.is_named
 }
 
-// The work beneath a cancelled launcher may fail or stop before the first choice. What it leaves is
-// debris, unless that would have been picked over it.
-fn Succession.is_left_by_cancel(self, process: Member) -> Bool {
-  id = process.parent else return false
-  if process.depth > 0 or not @interrupted.has(id) or @interrupted.has(process.id) { return false }
-  parent = @roster.get(id)
-  (parent.has_failed() or @has_told_to_stop(id))
-    and weighing.weight(process) <= weighing.weight(parent)
-}
-
 // The group's signal killed it before the launcher, and the job beneath it has taken a place.
 fn Succession.was_bypassed(self, process: Member) -> Bool {
   kind = relay.as_passed_on(@cancelled_by else return false)
@@ -295,16 +285,6 @@ fn Succession.heirs(self, departed: [Member]) -> List<Member> {
   // One that ends after it's sent SIGTERM is taken to have obeyed, and not to have handed over.
   was_stopped = departed.all(each => each.has_failed() or @has_told_to_stop(each.id))
   @roster.members.values().filter(each => @may_inherit(each, was_stopped))
-}
-
-// Nor may such debris pass for the successor of another in the tie.
-fn Succession.pass_over_debris(edit self) {
-  for id, each in @roster.members {
-    if each.depth > 0 or @on_record.has(id) or @losers.has_passed_over(id) { continue }
-    parent = each.parent else continue
-    has_part = @answerable.has(parent) or @late_workers.has(parent)
-    if has_part and @roster.get(parent).has_failed() { @losers.note_debris(id) }
-  }
 }
 
 fn Succession.may_inherit(self, process: Member, was_stopped: Bool) -> Bool {

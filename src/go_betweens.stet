@@ -152,14 +152,7 @@ fn Succession.await_stand_ins(edit self, now: Duration, children: [Id]) {
       and @relay.cause_of_death(id, other.ending) is none
   })
 
-  // As after any failure, whatever else is left is debris, unless a late worker left it.
-  if others.is_empty() {
-    spared = Set.of(@early_successors())
-    for id, each in @roster.members {
-      if each.depth == 0 and not spared.has(id) { @losers.note_debris(id) }
-    }
-  }
-
+  if others.is_empty() { @pass_over_all_as_debris() }
   role = if @stage.role is :supervisor { Role.supervisor } else { Role.program(:go_between) }
   @begin(Stage { role, began: now, awaited: others + children })
 }

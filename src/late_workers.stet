@@ -33,7 +33,7 @@ fn Succession.list_named_orphans(edit self) {
   programs = @stage.awaited.filter(id => @hinted.has(id) and not @settled.has(id))
   if not @holders().is_empty() or programs.is_empty() { return }
   is_running = programs.any(id => @roster.get(id).is_running())
-  @trace_debris()
+  @suspect_debris()
   workers = (@unweighed_orphans() + @idle_rivals()).filter(id => @joins_by_name(id, is_running))
   prove every id, _ in @roster.members {
     if (old self).is_new_named_worker(id) { workers.has(id) or @losers.suspected_debris.has(id) }
@@ -63,20 +63,6 @@ fn Succession.idle_rivals(self) -> List<Id> {
   @losers.beaten_unnamed().filter(id => {
     id != @launcher and not @hinted.has(id) and not @answerable.has(id)
   })
-}
-
-// Descendants are marked as they're seen, since their parents may be forgotten by the time that
-// they're orphaned.
-fn Succession.trace_debris(edit self) {
-  failed = (@answerable + @late_workers).filter(id => @roster.get(id).has_failed())
-  for id, each in @roster.members {
-    if @on_record.has(id) { continue }
-    is_left = each.depth == 0
-      and failed.any(program => @roster.was_left_by(id, program, margin: @rules.settle))
-    if is_left or (@losers.suspected_debris.has(each.elder) and not @on_record.has(each.elder)) {
-      @losers.suspect_as_debris(id)
-    }
-  }
 }
 
 fn Succession.unweighed_orphans(self) -> List<Id> {

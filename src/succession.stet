@@ -1,6 +1,7 @@
 // Decides who is awaited, from the launcher to the last of its successors. It's given one look at
 // the launch after another, and never touches the system itself.
 part conclusion
+part debris
 part election
 part forgetting
 part forwarding
