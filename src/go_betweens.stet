@@ -336,7 +336,7 @@ fn Succession.stand_ins(self, go_between: Id, fatal: Forwarded, now: Duration) -
     if is_orphan_of(job, go_between) and is_free { result.has(id) }
   }
 
-  orphans = @orphans_of(go_between, fatal, now)
+  orphans = @left_by_go_between(go_between, fatal, now)
     .filter(each => @may_stand_in(each, now))
     .map(each => each.id)
   orphans
@@ -351,7 +351,13 @@ fn Succession.may_stand_in(self, orphan: Member, now: Duration) -> Bool {
   not orphan.signs.is_helper and (orphan.is_running() or is_in_time)
 }
 
-fn Succession.orphans_of(self, go_between: Id, fatal: Forwarded, now: Duration) -> List<Member> {
+// The roster's guess, corrected by what the group's signal has shown.
+fn Succession.left_by_go_between(
+  self,
+  go_between: Id,
+  fatal: Forwarded,
+  now: Duration,
+) -> List<Member> {
   claim every _, job in @roster.members { not is_orphan_of(job, go_between) or result.has(job) }
   claim every each in result {
     if @direct_parent(each.id) is some(parent) { parent == go_between }

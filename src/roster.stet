@@ -1,4 +1,6 @@
 // The launch's processes over time, including some that have ended.
+part orphans
+
 import ./ending { Ending }
 import ./member { Member }
 import ./process { Id }
@@ -47,40 +49,6 @@ pub fn Roster.top_down(self) -> List<Id> {
 // Whether the process was already known to have ended before that time.
 pub fn Roster.ended_before(self, id: Id, time: Duration) -> Bool {
   @noticed_ending.get(id) is some(noticed) and noticed < time
-}
-
-// The children that a process left behind. It may have started some since `last_look`, or have been
-// collecting one, so this includes new orphans with no known parent or one that has just gone.
-pub fn Roster.orphans_of(self, parent: Id, last_look: Duration) -> List<Member> {
-  claim every _, each in @members {
-    if each.parent == parent and each.depth == 0 { result.has(each) }
-  }
-
-  claim every each in result { @members.get(each.id) == each }
-  claim every each in result {
-    if each.parent is some(last) { last == parent or @members.get(last)?.elder == parent }
-  }
-
-  @members.filter_map((id, each) => {
-    is_child = match each.parent {
-      some(last) => last == parent or @was_collected_below(last, parent, since: last_look)
-      none => @first_seen[id] > last_look
-    }
-
-    if is_child and each.depth == 0 { each } else { none }
-  })
-}
-
-// Whether it's an orphan of one that has ended. If nobody saw its parent, that's taken to be so if
-// it turned up within `margin` of that ending.
-pub fn Roster.was_left_by(self, id: Id, parent: Id, margin: Duration) -> Bool {
-  orphan = @get(id)
-  noticed = @noticed_ending.get(parent) else return false
-  if orphan.depth > 0 { return false }
-  match orphan.parent {
-    some(last) => last == parent or @was_collected_below(last, parent, since: noticed)
-    none => noticed - margin <= @first_seen[id] <= noticed + margin
-  }
 }
 
 // Its last parent, or the elder above that if the parent has been forgotten.
@@ -133,46 +101,6 @@ pub fn Roster.topmost_below(self, landmarks: Set<Id>, id: Id) -> Id {
   }
 
   last
-}
-
-// Those that could have left an orphan while they ran, since a process beneath them has ended.
-pub fn Roster.bereaved(self) -> Set<Id> {
-  ended = @ids_where(each => not each.is_running())
-  reapers = @ids_where(each => each.may_have_reaped)
-  reapers.union(@ancestors(ended.keys() + reapers.keys()))
-}
-
-// Those of `suspects` that an orphan could have come from, if nobody saw which did.
-pub fn Roster.possible_sources(
-  self,
-  id: Id,
-  suspects: [Id],
-  bereaved: Set<Id>,
-  margin: Duration,
-) -> List<Id> {
-  // Anyone can ask another server to start a process.
-  if @get(id).evidence is not :descent { return suspects }
-  latest_ending = @first_seen[id] + margin
-  suspects.filter(each => bereaved.has(each) or @ended_before(each, latest_ending))
-}
-
-// Which of `earlier` a process came from. If it wasn't seen to descend from one, that's taken to be
-// the one that ended nearest to when it turned up.
-pub fn Roster.origin(self, id: Id, earlier: [Id]) -> Id? {
-  var chain: List<Id> = [id]
-  while @members.get(chain[chain.size - 1])?.parent is some(parent) and not chain.has(parent) {
-    if earlier.has(parent) { return parent }
-    chain.push(parent)
-  }
-
-  appeared = try chain.filter_map(each => @first_seen.get(each)).min()
-  ended = earlier.filter(each => @noticed_ending.has(each))
-  ended.min_by(each => max(@noticed_ending[each] - appeared, appeared - @noticed_ending[each]))
-}
-
-fn Roster.was_collected_below(self, id: Id, elder: Id, since: Duration) -> Bool {
-  noticed = @noticed_ending.get(id) else return false
-  noticed >= since and @get(id).elder == elder
 }
 
 // `present` has all of the launch's processes that could be seen at `now`.
