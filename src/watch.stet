@@ -1,4 +1,7 @@
 // The loop that keeps the wrapper in the foreground until the real program has ended.
+part leftovers
+part sending
+
 import io
 import sockets
 import unix
@@ -167,60 +170,8 @@ pub fn follow(
   }
 }
 
-// Carries on from the look at which the work was over, until all that can be stopped have gone.
-fn stop_leftovers(
-  succession: Succession,
-  edit launched: Launch,
-  take lookout: Observer,
-  take teller: Narrator,
-  edit graces: Graces,
-  wishes: Wishes,
-  signals: sockets.SignalQueue,
-  edit errors: Outlet,
-) -> Sweep {
-  claim before ProcessControl.signal_exact(pid, start_ticks, kind) {
-    (kind is not :kill or was_overdue(pid, start_ticks))
-      and any Family.trace returned kin {
-        kin.any(each => each.stat.id.pid == pid and each.stat.id.start_ticks == start_ticks)
-      }
-  }
-
-  // It only ends if all that the last look shows running are out of reach.
-  claim if succeeds {
-    last Observer.survey returned look and every at, each in look.members {
-      not sweep.is_seen_running(look.members, at) or graces.unreachable.has(each.id)
-    }
-  }
-
-  var cleanup = Sweep.new(succession.roster), patience = 0s
-  loop {
-    received = next_signals(signals, patience)
-
-    // The look that may be the last searches every stranger again.
-    survey = lookout.survey(edit launched, is_choosing: cleanup.is_clear(), is_work_over: true)
-    killed = signal_leftovers(edit cleanup, survey, received, edit graces, edit errors)
-    news = teller.sweep_news(cleanup) + narrator.kills(cleanup.roster.get_all(killed))
-    tell(edit errors, wishes, news)
-    if cleanup.is_over() { return cleanup }
-    if not news.is_empty() { save_progress(wishes, succession, cleanup, edit errors) }
-
-    alarm = graces.next_end(cleanup.roster, survey.now)
-    patience = if cleanup.is_clear() {
-      0s
-    } else {
-      pause(is_unsettled: false, last_look: survey.now, alarm: alarm)
-    }
-  }
-}
-
 spec fn was_traced(id: Id) -> Bool {
   any Family.trace returned kin { kin.any(each => each.stat.id == id) }
-}
-
-spec fn was_overdue(pid: Int, start_ticks: Int) -> Bool {
-  any Graces.overdue returned ids {
-    ids.any(id => id.pid == pid and id.start_ticks == start_ticks)
-  }
 }
 
 // Returns whether any signal came.
@@ -237,7 +188,7 @@ fn next_signals(signals: sockets.SignalQueue, patience: Duration) -> List<unix.S
   kinds
 }
 
-// These two send all that's due after a survey, and return those that were sent SIGKILL.
+// Sends all that's due after a survey, and returns those that were sent SIGKILL.
 fn signal_work(
   edit succession: Succession,
   now: Duration,
@@ -250,119 +201,6 @@ fn signal_work(
   killed = kill_overdue(succession.roster, now, edit graces, edit errors)
   succession.note_killed(killed, now)
   killed
-}
-
-fn signal_leftovers(
-  edit cleanup: Sweep,
-  survey: Survey,
-  received: [unix.SignalKind],
-  edit graces: Graces,
-  edit errors: Outlet,
-) -> List<Id> {
-  claim before ProcessControl.signal_exact(pid, start_ticks, kind) {
-    (kind is not :kill or was_overdue(pid, start_ticks))
-      and survey.members.any(each => each.id.pid == pid and each.id.start_ticks == start_ticks)
-  }
-
-  claim every at, each in survey.members {
-    if cleanup.is_clear() and sweep.is_seen_running(survey.members, at) {
-      graces.unreachable.has(each.id)
-    }
-  }
-
-  cleanup.take_in(survey.now, survey.members)
-  send_all(cleanup.deliveries(received), edit graces, edit errors)
-  for to in cleanup.leftovers() {
-    if not graces.began.has(to) {
-      insist(Delivery { to, kind: :term }, edit graces, edit errors)
-    }
-  }
-
-  killed = kill_overdue(cleanup.roster, survey.now, edit graces, edit errors)
-  cleanup.take_stock(graces)
-  killed
-}
-
-fn send_all(due: [Delivery], edit graces: Graces, edit errors: Outlet) {
-  claim before ProcessControl.signal_exact(pid, start_ticks, _) {
-    due.any(each => each.to.pid == pid and each.to.start_ticks == start_ticks)
-  }
-
-  // Each is sent once, in order, and one that can't be sent doesn't hold up the rest.
-  claim ProcessControl.signal_exact.calls.size == due.size
-  claim every at, call in ProcessControl.signal_exact.calls {
-    call.args.pid == due[at].to.pid and call.args.what == due[at].kind
-  }
-
-  for delivery in due {
-    if send(delivery, edit graces) is :refused(details) { errors.add("can't forward {details}") }
-  }
-}
-
-// Returns those that were sent SIGKILL.
-fn kill_overdue(
-  roster: Roster,
-  now: Duration,
-  edit graces: Graces,
-  edit errors: Outlet,
-) -> List<Id> {
-  overdue = graces.overdue(roster, now)
-  for to in overdue {
-    insist(Delivery { to, kind: :kill }, edit graces, edit errors)
-  }
-
-  overdue.filter(id => graces.killed.has(id))
-}
-
-// Sends a signal that's tried at each look until it gets through, so a refusal is only told once.
-fn insist(delivery: Delivery, edit graces: Graces, edit errors: Outlet) {
-  is_retry = graces.unreachable.has(delivery.to)
-  if send(delivery, edit graces) is :refused(details) and not is_retry {
-    errors.add("can't send {details}")
-  }
-}
-
-type Attempt = sent | gone | refused(details: Text)
-
-// The start time goes with the number, so that a stranger who has been given it isn't hit.
-fn send(delivery: Delivery, edit graces: Graces) -> Attempt {
-  claim before ProcessControl.signal_exact(pid, start_ticks, kind) {
-    pid == delivery.to.pid and start_ticks == delivery.to.start_ticks and kind == delivery.kind
-  }
-
-  // A grace starts at a time that's read after SIGTERM has gone, and is never restarted.
-  claim before procfs.time_since_boot() { ProcessControl.signal_exact returned :done }
-  claim every id, start in old graces.began { graces.began.get(id) == start }
-  claim every id, start in graces.began {
-    (old graces.began).has(id)
-      or (delivery == Delivery { to: id, kind: :term }
-        and last procfs.time_since_boot returned time
-        and time == start)
-  }
-
-  claim if delivery.kind is :term and ProcessControl.signal_exact returned :done {
-    graces.began.has(delivery.to)
-  }
-
-  // A process is only out of reach if the system has refused to signal it.
-  claim every id in graces.unreachable {
-    (old graces.unreachable).has(id)
-      or (id == delivery.to and ProcessControl.signal_exact returned :failed(_))
-  }
-
-  to = delivery.to
-  match ProcessControl.signal_exact(to.pid, to.start_ticks, delivery.kind) {
-    :done => {
-      graces.note_sent(delivery, procfs.time_since_boot())
-      :sent
-    }
-    :failed(:missing) => :gone
-    :failed(cause) => {
-      graces.note_refused(delivery)
-      name = narrator.signal_name(delivery.kind.number)
-      :refused("{name} to process {to.pid}: {cause}")
-    }
-  }
 }
 
 // How long to rest after the survey at `last_look`. The next one comes no later than `alarm`.
