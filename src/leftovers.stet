@@ -2,13 +2,9 @@
 part of watch
 
 // Carries on from the look at which the work was over, until all that can be stopped have gone.
-fn stop_leftovers(
+fn Watch.stop_leftovers(
+  edit self,
   succession: Succession,
-  edit launched: Launch,
-  take lookout: Observer,
-  take teller: Narrator,
-  edit graces: Graces,
-  wishes: Wishes,
   signals: sockets.SignalQueue,
   edit errors: Outlet,
 ) -> Sweep {
@@ -22,7 +18,7 @@ fn stop_leftovers(
   // It only ends if all that the last look shows running are out of reach.
   claim if succeeds {
     last Observer.survey returned look and every at, each in look.members {
-      not sweep.is_seen_running(look.members, at) or graces.unreachable.has(each.id)
+      not sweep.is_seen_running(look.members, at) or @graces.unreachable.has(each.id)
     }
   }
 
@@ -31,14 +27,14 @@ fn stop_leftovers(
     received = next_signals(signals, patience)
 
     // The look that may be the last searches every stranger again.
-    survey = lookout.survey(edit launched, is_choosing: cleanup.is_clear(), is_work_over: true)
-    killed = signal_leftovers(edit cleanup, survey, received, edit graces, edit errors)
-    news = teller.sweep_news(cleanup) + narrator.kills(cleanup.roster.get_all(killed))
-    tell(edit errors, wishes, news)
+    survey = @observer.survey(edit @launched, is_choosing: cleanup.is_clear(), is_work_over: true)
+    killed = signal_leftovers(edit cleanup, survey, received, edit @graces, edit errors)
+    news = @narrator.sweep_news(cleanup) + narrator.kills(cleanup.roster.get_all(killed))
+    @tell(news, edit errors)
     if cleanup.is_over() { return cleanup }
-    if not news.is_empty() { save_progress(wishes, succession, cleanup, edit errors) }
+    if not news.is_empty() { @save_progress(succession, cleanup, edit errors) }
 
-    alarm = graces.next_end(cleanup.roster, survey.now)
+    alarm = @graces.next_end(cleanup.roster, survey.now)
     patience = if cleanup.is_clear() {
       0s
     } else {

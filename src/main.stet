@@ -64,8 +64,8 @@ fn run(options: Options, signals: sockets.SignalQueue, edit errors: Outlet) -> u
   // This finds a bad path before anything runs, and does away with an earlier run's result.
   if wishes.report_file is some(path) { io.save(path, report.before_launch()) }
 
-  var launched = Launch.start(options.launcher.setting(), options.arguments.texts())
-  watch.follow(edit launched, wishes, signals, edit errors).exit_code()
+  launched = Launch.start(options.launcher.setting(), options.arguments.texts())
+  watch.follow(launched, wishes, signals, edit errors).exit_code()
 }
 
 fn main() -> u8 {

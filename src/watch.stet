@@ -44,8 +44,17 @@ pub data Wishes {
   report_file: Path?,
 }
 
+// What lasts from the wait for the work into the wait for its leftovers.
+type Watch {
+  wishes: Wishes,
+  launched: Launch,
+  observer: Observer,
+  graces: Graces,
+  narrator: Narrator = Narrator.new(),
+}
+
 pub fn follow(
-  edit launched: Launch,
+  take launched: Launch,
   wishes: Wishes,
   signals: sockets.SignalQueue,
   edit errors: Outlet,
@@ -91,12 +100,15 @@ pub fn follow(
   claim never uses Graces.note_refused except [send]
 
   // If leftovers are to be stopped, no result is told, saved or returned until they have been.
-  claim before narrator.closing(_, _, _) { not wishes.stops_leftovers or stop_leftovers returned _ }
-  claim before report.render(_, known, _) {
-    known is none or not wishes.stops_leftovers or stop_leftovers returned _
+  claim before narrator.closing(_, _, _) {
+    not wishes.stops_leftovers or Watch.stop_leftovers returned _
   }
 
-  claim if succeeds and wishes.stops_leftovers { stop_leftovers returned _ }
+  claim before report.render(_, known, _) {
+    known is none or not wishes.stops_leftovers or Watch.stop_leftovers returned _
+  }
+
+  claim if succeeds and wishes.stops_leftovers { Watch.stop_leftovers returned _ }
 
   rules = Rules {
     settle: wishes.settle,
@@ -108,22 +120,21 @@ pub fn follow(
   }
 
   var succession = Succession.new(rules, launched.id)
-  var lookout = Observer.new(launched, wishes.names, wishes.pid_sources)
-  var graces = Graces.new(wishes.grace)
-  var teller = Narrator.new()
+  observer = Observer.new(launched, wishes.names, wishes.pid_sources)
+  var watch = Watch { wishes, launched, observer, graces: Graces.new(wishes.grace) }
   var is_unsettled = false
   loop {
     invariant every id, _ in succession.roster.members { was_traced(id) }
     invariant succession.has_timed_out == (Succession.enforce_deadline returned true)
 
-    survey = lookout.survey(edit launched, is_choosing: is_unsettled)
+    survey = watch.observer.survey(edit watch.launched, is_choosing: is_unsettled)
 
     // A signal to the whole group may have come during the survey, and killed a go-between.
     was_interrupted = receive(signals, edit succession, patience: 0s)
     conclusion = succession.advance(survey)
     prove every id, _ in succession.roster.members { was_traced(id) }
     killed = if conclusion is none {
-      signal_work(edit succession, survey.now, edit graces, edit errors)
+      signal_work(edit succession, survey.now, edit watch.graces, edit errors)
     } else {
       []
     }
@@ -131,40 +142,28 @@ pub fn follow(
     has_just_timed_out = succession.enforce_deadline(survey.now)
 
     is_unsettled = succession.is_unsettled()
-    news = teller.news(succession) + narrator.kills(succession.roster.get_all(killed))
-    tell(edit errors, wishes, news)
+    news = watch.narrator.news(succession) + narrator.kills(succession.roster.get_all(killed))
+    watch.tell(news, edit errors)
     if conclusion is some(how) {
       outcome = succession.outcome(how)
       cleanup = if wishes.stops_leftovers {
-        stop_leftovers(
-          succession,
-          edit launched,
-          lookout,
-          teller,
-          edit graces,
-          wishes,
-          signals,
-          edit errors,
-        )
+        watch.stop_leftovers(succession, signals, edit errors)
       } else {
         none
       }
 
-      tell(
-        edit errors,
-        wishes,
-        narrator.closing(succession, cleanup?.roster else succession.roster, outcome),
-      )
-      save_report(wishes, succession, outcome, cleanup)
+      latest = cleanup?.roster else succession.roster
+      watch.tell(narrator.closing(succession, latest, outcome), edit errors)
+      watch.save_report(succession, outcome, cleanup)
       return outcome
     }
 
-    if not news.is_empty() { save_progress(wishes, succession, none, edit errors) }
+    if not news.is_empty() { watch.save_progress(succession, none, edit errors) }
 
     // It may have been SIGCHLD, for an ending that the survey was too early to see.
     if was_interrupted or has_just_timed_out { continue }
-    alarms =
-      [rules.deadline, graces.next_end(succession.roster, survey.now)].filter_map(time => time)
+    grace_end = watch.graces.next_end(succession.roster, survey.now)
+    alarms = [rules.deadline, grace_end].filter_map(time => time)
     alarm = alarms.filter(time => time > survey.now).min()
     _ = receive(signals, edit succession, pause(is_unsettled, survey.now, alarm))
   }
@@ -216,21 +215,18 @@ fn pause(is_unsettled: Bool, last_look: Duration, alarm: Duration?) -> Duration 
 }
 
 // A full disk is no reason to stop waiting. It's only a failure if the last save meets it.
-fn save_progress(
-  wishes: Wishes,
-  succession: Succession,
-  cleanup: read Sweep?,
-  edit errors: Outlet,
-) {
-  save_report(wishes, succession, none, cleanup) catch e { errors.add("{e}") }
+fn Watch.save_progress(self, succession: Succession, cleanup: read Sweep?, edit errors: Outlet) {
+  @save_report(succession, none, cleanup) catch e { errors.add("{e}") }
 }
 
-fn save_report(wishes: Wishes, succession: Succession, outcome: Outcome?, cleanup: read Sweep?) {
-  if wishes.report_file is some(path) { io.save(path, report.render(succession, outcome, cleanup)) }
+fn Watch.save_report(self, succession: Succession, outcome: Outcome?, cleanup: read Sweep?) {
+  if @wishes.report_file is some(path) {
+    io.save(path, report.render(succession, outcome, cleanup))
+  }
 }
 
-fn tell(edit errors: Outlet, wishes: Wishes, news: [Text]) {
-  if not wishes.is_quiet {
+fn Watch.tell(self, news: [Text], edit errors: Outlet) {
+  if not @wishes.is_quiet {
     for item in news { errors.add(item) }
   }
 
