@@ -67,7 +67,7 @@ test "the program's status is given, and not the launcher's" {
   expect story.see([ended(top(2), :exited(7))]) == :exited(7)
 }
 
-test "a double fork that's over before the first look" {
+test "a double fork that's over before the first look gives the daemon's status" {
   var story = Story.new()
   expect story.see([ended(launcher), ended(top(2)), ended(top(3), :exited(7))]) == :exited(7)
 }
@@ -104,7 +104,7 @@ test "a program that vanishes has an unknown ending" {
   expect story.see([]) == :unknown
 }
 
-test "one that's seen again gets a new settling time when it next vanishes" {
+test "a vanished program that's seen again gets a new settling time when it next vanishes" {
   var story = Story.new()
   story.expect_awaited([ended(launcher), top(2)], [2])
   for _ in 0..2 {
@@ -163,7 +163,7 @@ test "a successor that fails just before its predecessor ends still counts" {
   expect story.see([ended(top(2))]) == :exited(9)
 }
 
-test "it counts for as long as the settling time, and no longer" {
+test "a successor's failure counts if its predecessor ends within the settling time, and no later" {
   looks = each(4, 7)
   var story = Story.new()
   story.expect_awaited([ended(launcher), top(2)], [2])
@@ -181,7 +181,7 @@ test "one of a tie can hand over while the other runs on" {
   expect story.see([ended(top(5))]) == :exited(6)
 }
 
-test "its successor gets a signal that came during that handover" {
+test "a successor in a tie gets a signal that came during its handover" {
   var story = Story.new()
   story.expect_awaited([ended(launcher), top(2), top(3)], [2, 3])
   expect story.glimpse([ended(top(2)), top(3), top(4)]) is none
@@ -191,7 +191,7 @@ test "its successor gets a signal that came during that handover" {
   expect story.send() == ""
 }
 
-test "so does a successor after a double fork, or one that loses by age" {
+test "a signal from a handover reaches a successor after a double fork, and one that loses by age" {
   var story = Story.new()
   late = top(6, start_ticks: 900)
   story.expect_awaited([ended(launcher), top(2), top(3), below(top(2), 4)], [2, 3])
@@ -201,7 +201,7 @@ test "so does a successor after a double fork, or one that loses by age" {
   expect story.send() == "hup>5 hup>6"
 }
 
-test "but not one that had it while it was awaited before" {
+test "a successor that had a handover's signal while it was awaited before doesn't get it again" {
   var story = Story.new(with_pid_file)
   story.expect_awaited([ended(launcher), top(2), top(3)], [2, 3])
   expect story.glimpse([ended(top(2)), top(3)]) is none
@@ -221,7 +221,7 @@ test "when two of a tie hand over together, one's successor doesn't push out the
   expect story.see([ended(top(5), :exited(5))]) == :exited(5)
 }
 
-test "nor does it by having the expected name, then or later, if hints picked the tie" {
+test "if hints picked a tie, one's successor doesn't push out another's by the name, then or later" {
   var story = Story.new(with_name)
   story.expect_awaited([ended(launcher), top(2, named), top(3, named)], [2, 3])
   successors = [top(4, each(named, Signs {})), top(5)]
@@ -282,7 +282,7 @@ test "a crashed program's workers aren't its successors" {
   expect story.see([ended(top(2), :killed(11)), top(3)]) == :killed(11)
 }
 
-test "nor are they the successors of the other in its tie" {
+test "a crashed program's workers aren't the successors of the other in its tie" {
   var story = Story.new()
   story.expect_awaited([ended(launcher), top(2), top(3), below(top(2), 4)], [2, 3])
   story.expect_awaited([ended(top(2), :killed(11)), top(3), top(4)], [3])
@@ -375,7 +375,7 @@ test "a name doesn't rule out a late worker that has it" {
   expect story.see([ended(top(4, named))]) == :exited(3)
 }
 
-test "nor one whose name couldn't be read as it exited" {
+test "a name doesn't rule out a late worker whose own name couldn't be read as it exited" {
   var story = Story.new(with_name)
   late = top(3, named, start_ticks: 900)
   story.expect_awaited([ended(launcher), top(2, named), late], [2])
@@ -395,7 +395,7 @@ test "a new orphan with the expected name is a late worker, unless a pid file na
   expect story.see([ended(top(3, named))]) == if has_pid_file { :exited(0) } else { :exited(5) }
 }
 
-test "nor is a worker that's orphaned one look before its master's failure is collected" {
+test "a named orphan that's seen one look before its master's failure is no late worker" {
   master = top(2, named)
   var story = Story.new(with_name)
   story.expect_awaited([ended(launcher), master, below(master, 3, named)], [2])
@@ -415,7 +415,7 @@ test "a beaten rival that takes the name is a late worker, unless a pid file nam
   expect story.see([ended(top(2, named))]) == if has_pid_file { :exited(0) } else { :exited(5) }
 }
 
-test "but not one that had the name when it lost" {
+test "a rival that had the name when it lost at the top of the tree is no late worker" {
   server = top(2, Signs { ..named, is_listening: true })
   var story = Story.new(with_name)
   story.expect_awaited([ended(launcher), server, top(3, named)], [2])
@@ -423,7 +423,7 @@ test "but not one that had the name when it lost" {
   expect story.see([ended(server)]) == :exited(0)
 }
 
-test "nor debris that takes the name after a later choice" {
+test "debris that takes the name after a later choice is no late worker" {
   crasher = top(3, named)
   var story = Story.new(with_name)
   story.expect_awaited([ended(launcher), top(2, named), crasher, below(crasher, 4)], [2, 3])
@@ -442,7 +442,7 @@ test "a named worker that was beneath its start script at the choice counts once
   expect story.see([ended(program)]) == :exited(5)
 }
 
-test "it gets a cancel once, and is then awaited" {
+test "a named worker that its start script leaves gets a cancel once, and is then awaited" {
   program = top(2, named)
   var story = Story.new(with_name)
   story.expect_awaited([ended(launcher), program, top(3), below(top(3), 4, named)], [2])
@@ -453,7 +453,7 @@ test "it gets a cancel once, and is then awaited" {
   expect story.see([ended(top(4, named), :exited(7))]) == :exited(7)
 }
 
-test "neither it nor its own worker takes over from a program whose ending is unknown" {
+test "neither a readmitted worker nor its child takes over from a program whose ending is unknown" {
   program = below(top(2), 4, Signs { ..named, is_listening: true })
   var story = Story.new(with_name)
   story.expect_awaited([ended(launcher), top(2), top(3), program, below(top(3), 5, named)], [4])
@@ -467,7 +467,7 @@ test "neither it nor its own worker takes over from a program whose ending is un
   expect story.succession.answerable == [program.id, successor.id]
 }
 
-test "it isn't a late worker if it's debris, or no longer has the name" {
+test "a start script's orphan is no late worker if it's debris, or no longer has the name" {
   is_debris = each(true, false)
   script = top(3, Signs { is_named: is_debris })
   var story = Story.new(with_name)
@@ -477,7 +477,7 @@ test "it isn't a late worker if it's debris, or no longer has the name" {
   expect story.send([:term]) == "term>2"
 }
 
-test "it is one if it's orphaned during a handover, but not once a guess is awaited" {
+test "a start script's named orphan counts if it's left in a handover, but not beside a guess" {
   is_in_time = each(true, false)
   starting = [top(3), below(top(3), 4, named)]
   successor = top(5, listening)
@@ -489,7 +489,7 @@ test "it is one if it's orphaned during a handover, but not once a guess is awai
   story.expect_awaited([ended(top(3)), top(4, named), successor], awaited)
 }
 
-test "it doesn't push out the successor, even if the program ran its start script" {
+test "a readmitted worker doesn't push out the successor, even if the program ran its start script" {
   program = top(2, named)
   script = below(program, 3)
   var story = Story.new(with_name)
@@ -499,7 +499,7 @@ test "it doesn't push out the successor, even if the program ran its start scrip
   expect story.see([ended(top(4, named)), ended(top(5), :exited(5))]) == :exited(5)
 }
 
-test "nor does its turn rule out the failed successor of another late worker" {
+test "a readmitted worker's turn doesn't rule out the failed successor of another late worker" {
   program = top(2, named)
   var story = Story.new(with_name)
   story.expect_awaited([ended(launcher), program, top(3), below(top(3), 4, named)], [2])
@@ -534,7 +534,7 @@ test "a late worker beneath a shell has its turn after the older one's superviso
   story.expect_awaited([ended(top(2)), top(3), late], [5])
 }
 
-test "with the expected name it goes first, as it does once it's told to stop" {
+test "a named late worker beneath a shell goes before the older one's supervisor, stopped or not" {
   is_stopped = each(true, false)
   var story = Story.new(with_name)
   late = Member { ..below(top(3), 5, named), id: top(5, start_ticks: 900).id }
@@ -580,7 +580,7 @@ test "a parent that outlives the program is awaited, but doesn't speak for it" {
   expect story.succession.doubt() == :unobserved
 }
 
-test "it's still awaited if the program left a successor" {
+test "a supervisor is still awaited if the program left a successor" {
   var story = Story.new()
   story.expect_awaited([ended(launcher), top(2), below(top(2), 3, listening)], [3])
   story.expect_awaited([top(2), top(4), below(top(2), 5, listening)], [4])
@@ -588,7 +588,7 @@ test "it's still awaited if the program left a successor" {
   expect story.see([ended(top(2))]) == :unknown
 }
 
-test "nor does it speak for the program by having its name" {
+test "a supervisor doesn't speak for the program by having its name" {
   var story = Story.new(with_name)
   parent = top(2, named)
   program = below(parent, 3, Signs { ..named, is_listening: true })
@@ -672,7 +672,7 @@ test "a rival that had the name when it lost doesn't hide the program's unknown 
   expect story.see([ended(top(2)), top(3, named)]) == :unknown
 }
 
-test "nor does it displace the program's successor" {
+test "a rival that had the name when it lost doesn't displace the program's successor" {
   var story = Story.new(with_both_hints)
   story.write_pid_file(2)
   story.expect_awaited([ended(launcher), top(2), top(3, named)], [2])
@@ -680,7 +680,7 @@ test "nor does it displace the program's successor" {
   expect story.see([top(3, named), ended(top(4), :exited(5))]) == :exited(5)
 }
 
-test "nor does a worker that it starts later, unlike a rival that only takes the name then" {
+test "a rival's named worker displaces no successor, unless the rival only takes the name then" {
   had_name = each(true, false)
   var story = Story.new(with_both_hints)
   story.write_pid_file(2)
@@ -693,7 +693,7 @@ test "nor does a worker that it starts later, unlike a rival that only takes the
   )
 }
 
-test "one beneath an older rival has lost, even if the pid file's holder had already gone" {
+test "a process beneath an older rival has lost, even if the pid file's holder had already gone" {
   var story = Story.new(with_both_hints)
   story.write_pid_file(3)
   story.expect_awaited(
@@ -725,7 +725,7 @@ test "what a rival leaves after losing to a pid file has lost too" {
   expect story.see([ended(top(2)), top(4)]) == :exited(0)
 }
 
-test "so has the unseen orphan of a rival beneath that one, but not of a later command" {
+test "a nested rival's unseen orphan has lost to the pid file too, but a later command's hasn't" {
   start_ticks = each(0, 900)
   inner = Member { ..below(top(3), 4), id: top(4, start_ticks: start_ticks).id }
   var story = Story.new(with_pid_file)
@@ -735,7 +735,7 @@ test "so has the unseen orphan of a rival beneath that one, but not of a later c
   expect (story.see([ended(top(2)), top(3), top(5)]) is none) == (start_ticks > 0)
 }
 
-test "an orphan may be the successor if it turns up long after that, or as the program exits" {
+test "an orphan may succeed if it turns up long after a rival's ending, or as the program exits" {
   var story = Story.new(with_pid_file)
   story.write_pid_file(2)
   story.expect_awaited([ended(launcher), top(2), top(3)], [2])
@@ -749,7 +749,7 @@ test "an orphan may be the successor if it turns up long after that, or as the p
   story.expect_awaited([ended(top(2)), top(4)], [4])
 }
 
-test "the program's own ancestor isn't a rival beside it" {
+test "the ancestor of a pid file's program isn't a rival beside it" {
   var story = Story.new(with_pid_file)
   story.write_pid_file(3)
   story.expect_awaited([ended(launcher), top(2), below(top(2), 3), below(top(2), 4)], [3])
@@ -783,7 +783,7 @@ test "a process that a pid file named, and that was never seen, casts doubt on a
   expect story.succession.doubt() == :missed_program
 }
 
-test "so does a pid file that's never written, though a failure stands" {
+test "a pid file that's never written casts doubt on a success, though a failure stands" {
   code: u8 = each(0, 4)
   var story = Story.new(with_pid_file)
   story.expect_awaited([ended(launcher), top(2)], [2])
@@ -798,7 +798,7 @@ test "a helper's success doesn't stand in for a program that was missed" {
   expect agent.see([ended(top(1, helper)), ended(top(2, helper))]) == :exited(0)
 }
 
-test "nor does the success of a process with the wrong name" {
+test "the success of a process with the wrong name doesn't stand in for the program" {
   var story = Story.new(with_name)
   story.expect_awaited([ended(launcher), top(2)], [2])
   expect story.see([ended(top(2))]) == :unknown
@@ -830,7 +830,7 @@ test "a helper or its child can hand over once a hint points to it" {
   story.expect_awaited([ended(top(2)), ended(top(3)), top(4)], [4])
 }
 
-test "so can a program whose parent only turns into a helper later" {
+test "a program whose parent only turns into a helper later can still hand over" {
   server = below(top(2), 3, listening)
   var story = Story.new()
   story.expect_awaited([ended(launcher), top(2), server], [3])
@@ -912,7 +912,7 @@ test "a program that a hint pointed to, or that fails in another way, is no go-b
   expect story.send() == ""
 }
 
-test "nor is one beneath a shell that could survive the signal when it was sent" {
+test "a program beneath a shell is no go-between if it could survive the signal when that was sent" {
   var story = Story.new()
   server = below(top(2), 3, listening)
   story.expect_awaited([ended(launcher), top(2), server, below(server, 4)], [3])
@@ -925,7 +925,7 @@ test "nor is one beneath a shell that could survive the signal when it was sent"
   expect story.see([ended(top(2)), top(4)]) == :unknown
 }
 
-test "nor is the supervisor of such a program" {
+test "the supervisor of a program that a hint pointed to is no go-between" {
   var story = Story.new(with_name)
   story.expect_awaited([ended(launcher), top(2), below(top(2), 3, named)], [3])
   story.expect_awaited([top(2), below(top(2), 4)], [2])
@@ -933,7 +933,7 @@ test "nor is the supervisor of such a program" {
   expect story.see([ended(top(2), :killed(1)), top(4)]) == :unknown
 }
 
-test "nor is a guess that has taken the expected name by the time that it dies" {
+test "a guess that has taken the expected name by the time that it dies is no go-between" {
   var story = Story.new(with_name)
   story.expect_awaited([ended(launcher), top(2), below(top(2), 3)], [2])
   expect story.send([:hup]) == "hup>2"
@@ -941,7 +941,7 @@ test "nor is a guess that has taken the expected name by the time that it dies" 
   expect story.see([ended(renamed, :killed(1)), top(3)]) == :killed(1)
 }
 
-test "nor is one that was dead before the signal came" {
+test "a program that was dead before the signal came is no go-between" {
   var story = Story.new()
   story.expect_awaited([ended(launcher), top(2), below(top(2), 3)], [2])
   expect story.glimpse([ended(top(2), :killed(15)), top(3)]) is none
@@ -1003,7 +1003,7 @@ test "a signal that kills the launcher reaches its child, and the result is no s
   expect story.see([ended(top(2))]) == :killed(kind.number)
 }
 
-test "nor is it a success if a hint points to the launcher, though no child takes its place" {
+test "cancelling a launcher that a hint points to is no success, though no child takes its place" {
   rules = each(with_name, with_pid_file)
   hinted = top(1, Signs { is_named: rules.expects_name })
   server = top(3, Signs { ..hinted.signs, is_listening: true })
@@ -1018,7 +1018,7 @@ test "nor is it a success if a hint points to the launcher, though no child take
   expect story.see([top(2), ended(server)]) == :killed(15)
 }
 
-test "a launcher that ends in any other way hasn't been cancelled" {
+test "a launcher that doesn't die of a forwarded signal hasn't been cancelled" {
   how = each(Ending.exited(0), :exited(129), :killed(15))
   var story = Story.new()
   story.expect_awaited([launcher, below(launcher, 2)], [1])
@@ -1054,7 +1054,7 @@ test "a cancelled launcher's child leaves only debris if it fails or obeys, and 
   expect outcome == if how.is_success() { :killed(15) } else { how }
 }
 
-test "a server beneath that child is picked and gets the signal, whether or not the child stays" {
+test "a server beneath a cancelled launcher's child is picked and signalled, even if that stays" {
   step = below(launcher, 2)
   var story = Story.new()
   story.expect_awaited([launcher, step, below(step, 3)], [1])
@@ -1099,7 +1099,7 @@ test "a go-between that outlasts its grace passes on SIGTERM, and has failed" {
     == if code == 0 { :killed(9) } else { :exited(7) }
 }
 
-test "so does one whose ending only a shell sees, though that stays unknown" {
+test "a go-between that outlasts its grace beneath a shell passes on SIGTERM, and stays unknown" {
   var story = Story.new()
   server = below(top(2), 3, listening)
   story.expect_awaited([ended(launcher), top(2), server, below(server, 4)], [3])
@@ -1110,7 +1110,7 @@ test "so does one whose ending only a shell sees, though that stays unknown" {
   expect story.see([ended(top(4))]) == :unknown
 }
 
-test "but not one that a hint pointed to, or that someone else killed" {
+test "a program that SIGKILL ends is no go-between if it's hinted, or if someone else sent that" {
   is_named = each(true, false)
   program = top(2, Signs { is_named })
   var story = Story.new(with_name)
@@ -1174,7 +1174,7 @@ test "a deadline in the settling time only counts if a running successor is then
   expect story.times_out() == not is_helper
 }
 
-test "or if a signal makes a late worker awaited" {
+test "a deadline in the settling time counts if a signal makes a late worker awaited" {
   late = top(3, start_ticks: 900)
   var story = Story.new(with_deadline)
   story.expect_awaited([ended(launcher), top(2), late], [2])
@@ -1215,7 +1215,7 @@ test "a successor in a tie gets just those of the kept signals that the group di
   expect story.send() == "hup>4 hup>4"
 }
 
-test "one that becomes a late worker after its group was cancelled is awaited all the same" {
+test "a rival that becomes a late worker after its group was cancelled is awaited all the same" {
   var story = Story.new(Rules { ..with_groups, expects_name: true })
   story.expect_awaited([ended(launcher), top(2, named), top(3)], [2])
   expect story.send([:term]) == "term>2 term>3"
@@ -1264,7 +1264,7 @@ test "a job takes a slow go-between's place if the signal killed the subshell be
   }
 }
 
-test "but not if that subshell only had some other signal" {
+test "a job takes no go-between's place if the subshell between them only had some other signal" {
   inner = below(top(2), 3)
   var story = Story.new(with_groups)
   story.expect_awaited([ended(launcher), top(2), inner, below(inner, 4)], [2])
