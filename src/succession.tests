@@ -221,7 +221,7 @@ test "when two of a tie hand over together, one's successor doesn't push out the
   expect story.see([ended(top(5), :exited(5))]) == :exited(5)
 }
 
-test "if hints picked a tie, one's successor doesn't push out another's by the name, then or later" {
+test "if hints picked a tie, one's successor never pushes out another's by having the name" {
   var story = Story.new(with_name)
   story.expect_awaited([ended(launcher), top(2, named), top(3, named)], [2, 3])
   successors = [top(4, each(named, Signs {})), top(5)]
@@ -489,7 +489,7 @@ test "a start script's named orphan counts if it's left in a handover, but not b
   story.expect_awaited([ended(top(3)), top(4, named), successor], awaited)
 }
 
-test "a readmitted worker doesn't push out the successor, even if the program ran its start script" {
+test "a readmitted worker doesn't push out the successor, even if the program ran its script" {
   program = top(2, named)
   script = below(program, 3)
   var story = Story.new(with_name)
@@ -912,7 +912,7 @@ test "a program that a hint pointed to, or that fails in another way, is no go-b
   expect story.send() == ""
 }
 
-test "a program beneath a shell is no go-between if it could survive the signal when that was sent" {
+test "a program beneath a shell is no go-between if it could survive the signal as it was sent" {
   var story = Story.new()
   server = below(top(2), 3, listening)
   story.expect_awaited([ended(launcher), top(2), server, below(server, 4)], [3])
@@ -1308,49 +1308,7 @@ test "the job of a supervisor that the group's signal kills gets it, and is awai
 
 type Slot = Int where 0 <= it <= 4
 
-type Happening =
-  | fork(Slot, Signs)
-  | exit(Slot, is_clean: Bool)
-  | write_pid(Slot)
-  | stop
-  | wait(Slot)
-
-test "whatever happens, the wait ends, and with an honest status" (
-  happenings: [Happening; 24],
-  has_pid_file: Bool,
-) {
-  var story = Story.new(if has_pid_file { with_pid_file } else { no_hints }), world = World {}
-  world.fork(launcher, Signs {}, 0s)
-  var observed: List<Ending> = [:unknown], was_launcher_in_file = false
-  for turn in 0..200 {
-    happening = happenings.get(turn) else :exit(0, is_clean: true)
-    running = copy world.running
-    if not running.is_empty() {
-      match happening {
-        :fork(slot, signs) => world.fork(running[slot % running.size], signs, story.now)
-        :exit(slot, is_clean) => world.exit(running[slot % running.size], is_clean)
-        :write_pid(slot) => story.write_pid_file(slot + 1)
-        :stop => story.succession.receive(:term)
-        :wait(slot) => story.now += 600ms * slot
-      }
-    }
-
-    if happening is :write_pid(0) { was_launcher_in_file = has_pid_file }
-    members = world.survey()
-    observed += members.filter_map(each => each.ending)
-    if story.glimpse(members) is some(outcome) {
-      expect observed.has(outcome)
-      expect outcome != :exited(1) or was_launcher_in_file
-      expect not world.running.any(each => story.succession.stage.awaited.has(each.id))
-      expect not world.running.any(each => story.succession.holders().has(each.id))
-      return
-    }
-  }
-
-  panic("it's still waiting, though every process has ended")
-}
-
-type Upset =
+type Event =
   | fork(Slot, Signs)
   | exit(Slot, is_clean: Bool)
   | write_pid(Slot)
@@ -1360,27 +1318,15 @@ type Upset =
   | regroup(Slot, group: Slot)
   | wait(Slot)
 
-// A launch in which signals kill, and /proc may hide a process that isn't the wrapper's child.
-type Trial {
-  story: Story,
-  world: World = World {},
-  hidden: Set<Id> = Set(),
-  received: List<SignalKind> = [],
-  sent: List<Delivery> = [],
-}
-
-fn Trial.apply(edit self, upset: Upset) {
+// A pid file names one of five processes, from `lowest_pid` on.
+fn Drill.apply(edit self, event: Event, lowest_pid: Int = 2) {
   running = copy @world.running
   if running.is_empty() { return }
-  match upset {
-    :fork(slot, signs) => @world.fork(running[slot % running.size], signs, @story.now)
+  match event {
+    :fork(slot, signs) => _ = @start(running[slot % running.size], signs)
     :exit(slot, is_clean) => @world.exit(running[slot % running.size], is_clean)
-    :write_pid(slot) => @story.write_pid_file(slot + 2)
-    :signal(is_stop) => {
-      kind = if is_stop { SignalKind.term } else { SignalKind.hup }
-      @received.push(kind)
-      @story.succession.receive(kind)
-    }
+    :write_pid(slot) => @story.write_pid_file(lowest_pid + slot)
+    :signal(is_stop) => @receive(if is_stop { :term } else { :hup })
     :hide(slot) => @hidden.add(running[slot % running.size].id)
     :show_all => @hidden.clear()
     :regroup(slot, group) => @world.running[slot % running.size].group = group
@@ -1388,55 +1334,60 @@ fn Trial.apply(edit self, upset: Upset) {
   }
 }
 
-fn Trial.survey(edit self) -> List<Member> {
-  members = @world.survey()
-  @hidden.retain(id => members.any(each => each.id == id and each.depth > 0))
-  members.filter(each => not @hidden.has(each.id))
-}
+type PlainEvent = Event
+  where it is :fork(_, _) | :exit(_, _) | :write_pid(_) | :signal(true) | :wait(_)
 
-// Every third process survives its signals.
-fn Trial.deliver(edit self) {
-  for delivery in @story.succession.deliveries(@story.now) {
-    @sent.push(delivery)
-    expect @sent.count(each => each == delivery) <= @received.count(each => each == delivery.kind)
-    target = copy @world.running.first_where(each => each.id == delivery.to)
-    if target is some(process) and process.id.pid % 3 != 0 {
-      @world.end(process, :killed(delivery.kind.number))
+test "whatever happens, the wait ends, and with an honest status" (
+  events: [PlainEvent; 24],
+  has_pid_file: Bool,
+) {
+  var drill = Drill { story: Story.new(if has_pid_file { with_pid_file } else { no_hints }) }
+  _ = drill.start(launcher)
+  var observed: List<Ending> = [:unknown], was_launcher_in_file = false
+  for turn in 0..200 {
+    event = events.get(turn) else :exit(0, is_clean: true)
+    drill.apply(event, lowest_pid: 1)
+    if event is :write_pid(0) { was_launcher_in_file = has_pid_file }
+    observed += drill.world.collected.filter_map(each => each.ending)
+    if drill.look() is some(outcome) {
+      succession = drill.story.succession
+      expect observed.has(outcome)
+      expect outcome != :exited(1) or was_launcher_in_file
+      expect not drill.world.running.any(each => succession.stage.awaited.has(each.id))
+      expect not drill.world.running.any(each => succession.holders().has(each.id))
+      return
     }
   }
+
+  panic("it's still waiting, though every process has ended")
 }
 
 // The launcher starts the first few in a row. Those that listen are picked over their parents.
 test "nothing is sent twice, left untold or given up, when signals kill and /proc hides" (
   first: [(Slot, Bool); 4],
-  upsets: [Upset; 30],
+  events: [Event; 30],
   has_pid_file: Bool,
   launcher_stays: Bool,
   signals_groups: Bool,
 ) {
   hints = if has_pid_file { with_pid_file } else { no_hints }
-  var trial = Trial { story: Story.new(Rules { ..hints, signals_groups }) }
-  var teller = Narrator.new(), told = List<Text>()
-  for (slot, is_listening) in first { trial.apply(:fork(slot, Signs { is_listening })) }
-  if not launcher_stays { trial.world.exit(launcher, is_clean: false) }
+  var drill = Drill { story: Story.new(Rules { ..hints, signals_groups }) }
+  for (slot, is_listening) in first { drill.apply(:fork(slot, Signs { is_listening })) }
+  if not launcher_stays { drill.world.exit(launcher, is_clean: false) }
   for turn in 0..300 {
-    trial.apply(upsets.get(turn) else :exit(0, is_clean: true))
-    members = trial.survey()
-    outcome = trial.story.glimpse(members)
-    succession = trial.story.succession
-    told += teller.news(succession)
-    in_sight = members.filter(each => each.is_running()).map(each => each.id)
-    expect in_sight.all(id => succession.incumbents().has(id) or not succession.answerable.has(id))
-    if outcome is some(how) {
-      expect how != :exited(1)
-      expect not (how.is_success() and trial.sent.any(each => each.to == launcher.id))
-      expect not (trial.received.has(:term) and in_sight.any(id => succession.late_workers.has(id)))
+    drill.apply(events.get(turn) else :exit(0, is_clean: true))
+
+    // Every third process survives its signals.
+    mortal = drill.world.running.filter(each => each.id.pid % 3 != 0)
+    if drill.turn(mortal) is some(outcome) {
+      succession = drill.story.succession
+      in_sight = drill.in_sight()
+      expect outcome != :exited(1)
+      expect not (outcome.is_success() and drill.sent.any(each => each.to == launcher.id))
+      expect not (drill.received.has(:term) and in_sight.any(id => succession.late_workers.has(id)))
       expect not in_sight.any(id => succession.answerable.has(id) or succession.holders().has(id))
-      expect_told(succession, told, report.render(succession, :ended(how)))
       return
     }
-
-    trial.deliver()
   }
 
   panic("it's still waiting, though every process has ended")
@@ -1719,6 +1670,9 @@ test "a late worker's last successor speaks for it, whenever the older one ends"
 type Drill {
   story: Story,
   world: World = World {},
+  // /proc may hide a process that isn't the wrapper's child.
+  hidden: Set<Id> = Set(),
+  received: List<SignalKind> = [],
   sent: List<Delivery> = [],
   teller: Narrator = Narrator.new(),
   told: List<Text> = [],
@@ -1729,17 +1683,41 @@ fn Drill.start(edit self, parent: Member, signs: Signs = Signs {}) -> Member {
   @world.running[@world.running.size - 1]
 }
 
-// Those in `mortal` die of any signal, and the rest carry on.
-fn Drill.turn(edit self, mortal: [Member] = []) -> Ending? {
-  outcome = @story.glimpse(@world.survey())
-  if outcome is none {
-    for delivery in @story.succession.deliveries(@story.now) {
-      @sent.push(delivery)
-      victim = mortal.first_where(each => each.id == delivery.to) else continue
-      @world.end(victim, :killed(delivery.kind.number))
+fn Drill.receive(edit self, kind: SignalKind) {
+  @received.push(kind)
+  @story.succession.receive(kind)
+}
+
+fn Drill.in_sight(self) -> List<Id> {
+  @world.running.map(each => each.id).filter(id => not @hidden.has(id))
+}
+
+// Every running program that can be seen has to be awaited afterward.
+fn Drill.look(edit self) -> Ending? {
+  members = @world.survey()
+  @hidden.retain(id => members.any(each => each.id == id and each.depth > 0))
+  outcome = @story.glimpse(members.filter(each => not @hidden.has(each.id)))
+  succession = @story.succession
+  expect @in_sight().all(id => succession.incumbents().has(id) or not succession.answerable.has(id))
+  outcome
+}
+
+// No process may get a signal more often than the wrapper did.
+fn Drill.deliver(edit self, mortal: [Member]) {
+  for delivery in @story.succession.deliveries(@story.now) {
+    @sent.push(delivery)
+    expect @sent.count(each => each == delivery) <= @received.count(each => each == delivery.kind)
+    target = copy @world.running.first_where(each => each.id == delivery.to)
+    if target is some(process) and mortal.any(each => each.id == process.id) {
+      @world.end(process, :killed(delivery.kind.number))
     }
   }
+}
 
+// Those in `mortal` die of any signal, and the rest carry on.
+fn Drill.turn(edit self, mortal: [Member] = []) -> Ending? {
+  outcome = @look()
+  if outcome is none { @deliver(mortal) }
   @told += @teller.news(@story.succession)
   if outcome is some(how) {
     expect_told(@story.succession, @told, report.render(@story.succession, :ended(how)))
@@ -1819,7 +1797,7 @@ test "a signal reaches each staggered worker at once, and then all of them are a
     drill.expect_waiting(2 + turns)
   }
 
-  drill.story.succession.receive(kind)
+  drill.receive(kind)
   if is_to_group {
     for each in mortal { drill.world.end(each, :killed(kind.number)) }
   }
@@ -1851,36 +1829,33 @@ test "each line of a tie gets each signal once and in order, whenever it hands o
   drill.world.exit(launcher, is_clean: true)
   drill.expect_waiting(10)
 
-  var successors = Map<Int, Member>(), received = List<SignalKind>()
-  var received_before = Map<Int, Size>()
+  var successors = Map<Int, Member>(), received_before = Map<Int, Size>()
   for turn in 0..30 {
     for at, handover in lines {
       link = handover else continue
       if turn == 3 * link.lifetime + if link.is_seen_forking { 0 } else { 1 } {
         successors[at] = drill.start(tie[at], tie[at].signs)
-        received_before[at] = received.size
+        received_before[at] = drill.received.size
       }
 
       if turn == 3 * link.lifetime + 1 { drill.world.exit(tie[at], is_clean: true) }
     }
 
     for each in interruptions.filter(each => turn == 4 * each.after) {
-      kind = if each.is_reload { SignalKind.hup } else { SignalKind.usr1 }
-      received.push(kind)
-      drill.story.succession.receive(kind)
+      drill.receive(if each.is_reload { :hup } else { :usr1 })
     }
 
     drill.expect_waiting(1)
     for each in tie {
-      if drill.world.running.has(each) { expect drill.signals_to(each) == received }
+      if drill.world.running.has(each) { expect drill.signals_to(each) == drill.received }
     }
   }
 
   for at, successor in successors {
     if signals_groups {
-      expect drill.signals_to(successor) == received[received_before[at]..]
+      expect drill.signals_to(successor) == drill.received[received_before[at]..]
     } else {
-      expect drill.signals_to(tie[at]) + drill.signals_to(successor) == received
+      expect drill.signals_to(tie[at]) + drill.signals_to(successor) == drill.received
     }
   }
 }
@@ -1918,7 +1893,7 @@ test "when a signal kills the launcher, the work beneath it and its daemon get i
   mortal = reached.filter(at => tree[at].reaction is :dies).map(at => copy processes[at])
   jobs = reached.filter(at => tree[at].reaction is not :dies).sorted_by(at => tree[at].delay)
   drill.expect_waiting(2)
-  drill.story.succession.receive(kind)
+  drill.receive(kind)
   if is_to_group {
     for each in mortal.reversed() { drill.world.end(each, :killed(kind.number)) }
   }
@@ -2014,7 +1989,7 @@ test "of the orphans that turn up beside a named program, the named count unless
 
   expect drill.story.succession.late_workers == counted
   if is_cancelled {
-    drill.story.succession.receive(:term)
+    drill.receive(:term)
     drill.expect_waiting(1)
     expect drill.sent.map(each => each.to) == [program.id] + lasting.map(each => each.id)
   }
@@ -2055,7 +2030,7 @@ test "of the rivals that the name beats, sooner or later, just those that take i
     if not rival.outlives_program { drill.world.exit(processes[at], rival.is_clean) }
   }
 
-  if is_signaled { drill.story.succession.receive(:hup) }
+  if is_signaled { drill.receive(:hup) }
   drill.expect_waiting(10)
   expect drill.told.count(news => news.contains("has the expected name, so"))
     == rivals.count(rival => rival.takes_name)
@@ -2101,7 +2076,7 @@ test "in whatever order a group's signal ends them, the work beneath a go-betwee
   }
 
   drill.expect_waiting(10)
-  drill.story.succession.receive(kind)
+  drill.receive(kind)
   drill.expect_waiting(1)
   expect drill.sent[0].to == processes[0].id
   expect processes.all(each => drill.signals_to(each).is_empty() == (each.group != 0))
@@ -2306,7 +2281,7 @@ fn play(rivalry: Rivalry, naming: Naming) -> (List<List<Id>>, Ending) {
       drill.world.exit(shell, is_clean: true)
     }
 
-    if turn == 9 and rivalry.sequel is :cancel { drill.story.succession.receive(:term) }
+    if turn == 9 and rivalry.sequel is :cancel { drill.receive(:term) }
     if turn == 9 and rivalry.sequel is :successor { _ = drill.start(program, listening) }
     if turn == 10 { drill.world.exit(program, rivalry.is_clean) }
     if turn == 30 {
@@ -2386,7 +2361,7 @@ test "each named worker that a start script leaves while the program runs is par
       if not start.is_clean { failed.push(finisher.id) }
     }
 
-    if turn == 12 and sequel is :cancel { drill.story.succession.receive(:term) }
+    if turn == 12 and sequel is :cancel { drill.receive(:term) }
     if turn == 20 and sequel is :successor {
       last = drill.start(program, successor.signs(is_successor_named))
       work.push(last.id)
@@ -2491,7 +2466,7 @@ test "nothing beneath one of the user's helpers is awaited, signalled or counted
   }
 
   if hands_over { job = drill.hand_over(job, is_seen_forking: false) }
-  if is_cancelled { drill.story.succession.receive(:term) }
+  if is_cancelled { drill.receive(:term) }
   drill.expect_waiting(10)
   drill.world.exit(job, is_clean: true)
   expect drill.outcome() == :exited(0)
@@ -2528,7 +2503,7 @@ test "in whatever order a group's signal kills a server's supervisors, their wor
   drill.world.exit(launcher, is_clean: true)
   for edit shell in drill.world.running[..2] { shell.fatal_signals = hup_and_term }
   drill.expect_waiting(10)
-  drill.story.succession.receive(kind)
+  drill.receive(kind)
 
   var last_turns = Map<Int, Int>()
   for turn in 0..200 {
