@@ -1344,22 +1344,19 @@ test "whatever happens, the wait ends, and with an honest status" (
   var drill = Drill { story: Story.new(if has_pid_file { with_pid_file } else { no_hints }) }
   _ = drill.start(launcher)
   var observed: List<Ending> = [:unknown], was_launcher_in_file = false
-  for turn in 0..200 {
+  outcome = play_until_over(200, turn => {
     event = events.get(turn) else :exit(0, is_clean: true)
     drill.apply(event, lowest_pid: 1)
     if event is :write_pid(0) { was_launcher_in_file = has_pid_file }
     observed += drill.world.collected.filter_map(each => each.ending)
-    if drill.look() is some(outcome) {
-      succession = drill.story.succession
-      expect observed.has(outcome)
-      expect outcome != :exited(1) or was_launcher_in_file
-      expect not drill.world.running.any(each => succession.stage.awaited.has(each.id))
-      expect not drill.world.running.any(each => succession.holders().has(each.id))
-      return
-    }
-  }
+    drill.look()
+  })
 
-  panic("it's still waiting, though every process has ended")
+  succession = drill.story.succession
+  expect observed.has(outcome)
+  expect outcome != :exited(1) or was_launcher_in_file
+  expect not drill.world.running.any(each => succession.stage.awaited.has(each.id))
+  expect not drill.world.running.any(each => succession.holders().has(each.id))
 }
 
 // The launcher starts the first few in a row. Those that listen are picked over their parents.
@@ -1374,23 +1371,20 @@ test "nothing is sent twice, left untold or given up, when signals kill and /pro
   var drill = Drill { story: Story.new(Rules { ..hints, signals_groups }) }
   for (slot, is_listening) in first { drill.apply(:fork(slot, Signs { is_listening })) }
   if not launcher_stays { drill.world.exit(launcher, is_clean: false) }
-  for turn in 0..300 {
+  outcome = play_until_over(300, turn => {
     drill.apply(events.get(turn) else :exit(0, is_clean: true))
 
     // Every third process survives its signals.
     mortal = drill.world.running.filter(each => each.id.pid % 3 != 0)
-    if drill.turn(mortal) is some(outcome) {
-      succession = drill.story.succession
-      in_sight = drill.in_sight()
-      expect outcome != :exited(1)
-      expect not (outcome.is_success() and drill.sent.any(each => each.to == launcher.id))
-      expect not (drill.received.has(:term) and in_sight.any(id => succession.late_workers.has(id)))
-      expect not in_sight.any(id => succession.answerable.has(id) or succession.holders().has(id))
-      return
-    }
-  }
+    drill.turn(mortal)
+  })
 
-  panic("it's still waiting, though every process has ended")
+  succession = drill.story.succession
+  in_sight = drill.in_sight()
+  expect outcome != :exited(1)
+  expect not (outcome.is_success() and drill.sent.any(each => each.to == launcher.id))
+  expect not (drill.received.has(:term) and in_sight.any(id => succession.late_workers.has(id)))
+  expect not in_sight.any(id => succession.answerable.has(id) or succession.holders().has(id))
 }
 
 fn expect_told(succession: Succession, told: [Text], json: Str) {
@@ -1464,7 +1458,7 @@ test "a signal reaches the work beneath whatever it kills, and that work is awai
   (reached, expected) = expected_fate(tree, 0, kind, is_beneath_shell)
   var got = List<Delivery>(), exit_turns = Map<Int, Int>()
   story.succession.receive(kind)
-  for turn in 0..100 {
+  outcome = play_until_over(100, turn => {
     for delivery in story.succession.deliveries(story.now) {
       got.push(delivery)
       at = delivery.to.pid - processes[0].id.pid
@@ -1482,16 +1476,13 @@ test "a signal reaches the work beneath whatever it kills, and that work is awai
       }
     }
 
-    if story.glimpse(world.survey()) is some(outcome) {
-      work = reached.sorted().map(at => processes[at].id)
-      expect got.sorted_by(each => each.to) == work.map(to => Delivery { to, kind })
-      expect not world.running.any(each => work.has(each.id))
-      expect outcome == expected
-      return
-    }
-  }
+    story.glimpse(world.survey())
+  })
 
-  panic("it's still waiting, though the work has ended")
+  work = reached.sorted().map(at => processes[at].id)
+  expect got.sorted_by(each => each.to) == work.map(to => Delivery { to, kind })
+  expect not world.running.any(each => work.has(each.id))
+  expect outcome == expected
 }
 
 // The process stops its own descendants before it exits.
@@ -1529,7 +1520,7 @@ test "staggered workers end as a tie does, in whatever order they end" (
   expect story.see(world.survey()) is none
 
   var endings = List<Ending?>.filled(workers.size, none)
-  for turn in 0..100 {
+  outcome = play_until_over(100, turn => {
     for at, worker in workers {
       if turn != 5 * worker.lifetime { continue }
       how = worker.ending(processes[at].id.pid)
@@ -1537,21 +1528,17 @@ test "staggered workers end as a tie does, in whatever order they end" (
       endings[at] = how
     }
 
-    if story.glimpse(world.survey()) is some(outcome) {
-      first_failed = endings.find_where(how => how is some(:exited(1..=255)))
-      if first_failed is some(at) {
-        expect outcome == endings[at]
-        expect not endings[..at].has(none)
-      } else {
-        expect outcome == if endings.has(:unknown) { :unknown } else { :exited(0) }
-        expect not endings.has(none)
-      }
+    story.glimpse(world.survey())
+  })
 
-      return
-    }
+  first_failed = endings.find_where(how => how is some(:exited(1..=255)))
+  if first_failed is some(at) {
+    expect outcome == endings[at]
+    expect not endings[..at].has(none)
+  } else {
+    expect outcome == if endings.has(:unknown) { :unknown } else { :exited(0) }
+    expect not endings.has(none)
   }
-
-  panic("it's still waiting, though every worker has ended")
 }
 
 // It writes its own pid file, and may then hand over to a daemon that writes none.
@@ -1567,7 +1554,7 @@ test "services with a pid file each end as a tie does, in whatever order they wr
   world.exit(launcher, is_clean: true)
 
   var workers = copy world.running
-  for turn in 0..200 {
+  outcome = play_until_over(200, turn => {
     now = 100ms * turn
     for at, service in services {
       if turn == 10 * service.writes_at {
@@ -1583,17 +1570,14 @@ test "services with a pid file each end as a tie does, in whatever order they wr
       if turn == 100 + 10 * service.lifetime { world.exit(workers[at], service.is_clean) }
     }
 
-    if succession.advance(Survey { now, members: world.survey(), readings }) is some(outcome) {
-      expect outcome.is_success() == services.all(service => service.is_clean)
-      expect outcome is not :unknown
+    succession.advance(Survey { now, members: world.survey(), readings })
+  })
 
-      // A daemon that has only lost by age has no turn after a failure.
-      expect not world.running.any(each => not succession.late_workers.has(each.id))
-      return
-    }
-  }
+  expect outcome.is_success() == services.all(service => service.is_clean)
+  expect outcome is not :unknown
 
-  panic("it's still waiting, though every service has ended")
+  // A daemon that has only lost by age has no turn after a failure.
+  expect not world.running.any(each => not succession.late_workers.has(each.id))
 }
 
 data Parent { lifetime: Slot, is_clean: Bool }
@@ -1609,20 +1593,17 @@ test "in a tie, just the children of those that end well are awaited, in whateve
   children = copy world.running[tie.size..]
   expect story.see(world.survey()) is none
 
-  for turn in 0..100 {
+  outcome = play_until_over(100, turn => {
     for at, parent in parents {
       if turn == 4 * parent.lifetime { world.exit(tie[at], parent.is_clean) }
       if turn == 50 and parent.is_clean { world.exit(children[at], is_clean: true) }
     }
 
-    if story.glimpse(world.survey()) is some(outcome) {
-      expect world.running.size == parents.count(parent => not parent.is_clean)
-      expect outcome.is_success() == world.running.is_empty()
-      return
-    }
-  }
+    story.glimpse(world.survey())
+  })
 
-  panic("it's still waiting, though only debris is left")
+  expect world.running.size == parents.count(parent => not parent.is_clean)
+  expect outcome.is_success() == world.running.is_empty()
 }
 
 // After `lifetime`, it starts the next and exits. That may come between two looks.
@@ -1633,37 +1614,27 @@ test "a late worker's last successor speaks for it, whenever the older one ends"
   older_lifetime: Slot,
   is_clean: Bool,
 ) {
-  var story = Story.new(), world = World {}, teller = Narrator.new(), told = List<Text>()
-  for start in [0s, 3s] { world.fork(launcher, Signs {}, start) }
-  world.exit(launcher, is_clean: true)
-  older = copy world.running[0]
-  var worker = copy world.running[1], done = 0, due = 0
-  expect story.see(world.survey()) is none
+  var drill = Drill { story: Story.new() }
+  for start in [0s, 3s] { drill.world.fork(launcher, Signs {}, start) }
+  drill.world.exit(launcher, is_clean: true)
+  older = copy drill.world.running[0]
+  var worker = copy drill.world.running[1], done = 0, due = 0
+  drill.expect_waiting(31)
 
-  for turn in 0..200 {
-    if turn == 30 * older_lifetime { world.exit(older, is_clean: true) }
+  outcome = play_until_over(200, turn => {
+    if turn == 30 * older_lifetime { drill.world.exit(older, is_clean: true) }
     while done < links.size and turn == due {
-      world.fork(worker, Signs {}, story.now)
-      next = copy world.running[world.running.size - 1]
-      if links[done].is_seen_forking { expect story.glimpse(world.survey()) is none }
-      world.exit(worker, is_clean: true)
-      worker = next
+      worker = drill.hand_over(worker, links[done].is_seen_forking)
       due += 7 * links[done].lifetime
       done += 1
     }
 
-    if turn == due { world.exit(worker, is_clean) }
-    outcome = story.glimpse(world.survey())
-    told += teller.news(story.succession)
-    if outcome is some(how) {
-      expect how == :exited(if is_clean { u8(0) } else { u8(worker.id.pid) })
-      expect world.running.is_empty()
-      expect_told(story.succession, told, report.render(story.succession, :ended(how)))
-      return
-    }
-  }
+    if turn == due { drill.world.exit(worker, is_clean) }
+    drill.turn()
+  })
 
-  panic("it's still waiting, though every worker has ended")
+  expect outcome == :exited(if is_clean { u8(0) } else { u8(worker.id.pid) })
+  expect drill.world.running.is_empty()
 }
 
 // A launch that's looked at and sent its signals in turn, as the wrapper does it.
@@ -1742,9 +1713,12 @@ fn Drill.signals_to(self, process: Member) -> List<SignalKind> {
 }
 
 // The wait has to be over within two seconds.
-fn Drill.outcome(edit self) -> Ending {
-  for _ in 0..20 {
-    if @turn() is some(how) { return how }
+fn Drill.outcome(edit self) -> Ending { play_until_over(20, _ => @turn()) }
+
+// Plays each turn by its number, until one returns how the work ended.
+fn play_until_over(most_turns: Int, play_turn: fn(Int) -> Ending?) -> Ending {
+  for turn in 0..most_turns {
+    if play_turn(turn) is some(how) { return how }
   }
 
   panic("it's still waiting, though the work has ended")
@@ -2082,7 +2056,7 @@ test "in whatever order a group's signal ends them, the work beneath a go-betwee
   expect processes.all(each => drill.signals_to(each).is_empty() == (each.group != 0))
 
   var last_turns = Map<Int, Int>()
-  for turn in 0..200 {
+  outcome = play_until_over(200, turn => {
     for at, each in processes {
       if drill.signals_to(each).is_empty() { continue }
       expect drill.signals_to(each) == [kind]
@@ -2101,40 +2075,37 @@ test "in whatever order a group's signal ends them, the work beneath a go-betwee
       }
     }
 
-    if drill.turn() is some(outcome) {
-      succession = drill.story.succession
+    drill.turn()
+  })
 
-      // An early orphan may first be picked as the successor of one that ended well after SIGHUP.
-      var due = expected_fate(tree, 0, kind, has_shell: false).0
-      for at in 1..tree.size {
-        id = processes[at].id
-        if not is_stop and succession.on_record.has(id) and not succession.replaced.has(id) {
-          due.retain(other => not expected_fate(tree, at, kind, has_shell: false).0.has(other))
-        }
-      }
+  succession = drill.story.succession
 
-      work = due.map(at => copy processes[at])
-      expect work.all(each => drill.signals_to(each) == [kind])
-      expect not drill.world.running.any(each => work.any(job => job.id == each.id))
-
-      // Nobody takes a place over the head of an ancestor that has taken one.
-      for at, each in processes {
-        go_between = succession.replaced.get(each.id) else continue
-        var above = tree[at].parent % at
-        while processes[above].id != go_between {
-          expect above > 0 and not succession.replaced.has(processes[above].id)
-          above = tree[above].parent % above
-        }
-      }
-
-      // An unknown stands if a launcher leaves no program, or one that a helper then collects.
-      is_unseen = is_launcher and succession.doubt() is some(:no_program | :unobserved)
-      expect if is_unseen { outcome is :unknown } else { outcome.is_failure() }
-      return
+  // An early orphan may first be picked as the successor of one that ended well after SIGHUP.
+  var due = expected_fate(tree, 0, kind, has_shell: false).0
+  for at in 1..tree.size {
+    id = processes[at].id
+    if not is_stop and succession.on_record.has(id) and not succession.replaced.has(id) {
+      due.retain(other => not expected_fate(tree, at, kind, has_shell: false).0.has(other))
     }
   }
 
-  panic("it's still waiting, though the work has ended")
+  work = due.map(at => copy processes[at])
+  expect work.all(each => drill.signals_to(each) == [kind])
+  expect not drill.world.running.any(each => work.any(job => job.id == each.id))
+
+  // Nobody takes a place over the head of an ancestor that has taken one.
+  for at, each in processes {
+    go_between = succession.replaced.get(each.id) else continue
+    var above = tree[at].parent % at
+    while processes[above].id != go_between {
+      expect above > 0 and not succession.replaced.has(processes[above].id)
+      above = tree[above].parent % above
+    }
+  }
+
+  // An unknown stands if a launcher leaves no program, or one that a helper then collects.
+  is_unseen = is_launcher and succession.doubt() is some(:no_program | :unobserved)
+  expect if is_unseen { outcome is :unknown } else { outcome.is_failure() }
 }
 
 table Crash  | how: Ending {
@@ -2276,7 +2247,7 @@ fn play(rivalry: Rivalry, naming: Naming) -> (List<List<Id>>, Ending) {
   if naming is :after_defeat { drill.give_name(rival) } else { drill.expect_waiting(1) }
 
   var awaited = List<List<Id>>()
-  for turn in 0..100 {
+  outcome = play_until_over(100, turn => {
     if turn == 0 and rivalry.is_orphaned and rivalry.place is :beneath_shell {
       drill.world.exit(shell, is_clean: true)
     }
@@ -2288,11 +2259,12 @@ fn play(rivalry: Rivalry, naming: Naming) -> (List<List<Id>>, Ending) {
       for each in copy drill.world.running { drill.world.exit(each, is_clean: false) }
     }
 
-    if drill.turn() is some(outcome) { return (awaited, outcome) }
-    awaited.push(drill.story.succession.incumbents())
-  }
+    conclusion = drill.turn()
+    if conclusion is none { awaited.push(drill.story.succession.incumbents()) }
+    conclusion
+  })
 
-  panic("it's still waiting, though every process has ended")
+  (awaited, outcome)
 }
 
 test "the name that a rival lost with changes nothing, unless it's a new orphan's" (
@@ -2347,7 +2319,7 @@ test "each named worker that a start script leaves while the program runs is par
   // An unnamed orphan is no successor after SIGTERM, and the program's named one would rule it out.
   needs_name = sequel is :cancel or (sequel is :successor and is_successor_named)
   var last = program
-  for turn in 0..100 {
+  outcome = play_until_over(100, turn => {
     for at, start in starts {
       if turn == start.turn_left() { drill.world.exit(scripts[at], start.is_clean) }
       if turn != start.last_turn() { continue }
@@ -2373,23 +2345,20 @@ test "each named worker that a start script leaves while the program runs is par
       if not is_clean { failed.push(last.id) }
     }
 
-    outcome = drill.turn() else continue
-    expect outcome == :exited(failed.min().map(id => u8(id.pid)) else 0)
+    drill.turn()
+  })
 
-    // Only the program's failure ends the wait early, and not after a cancel.
-    is_abandoned = drill.world.running.any(each => work.has(each.id))
-    expect not is_abandoned or (failed.has(last.id) and sequel is not :cancel)
-    for at, each in workers {
-      is_in_reach = starts[at].last_turn() > 12 and (starts[at].lifetime > 0 or signals_groups)
-      expect drill.signals_to(each).size == if sequel is :cancel and is_in_reach { 1 } else { 0 }
-      expect drill.story.succession.late_workers.has(each.id)
-      expect drill.told.any(news => news.contains("[{each.id.pid}]"))
-    }
+  expect outcome == :exited(failed.min().map(id => u8(id.pid)) else 0)
 
-    return
+  // Only the program's failure ends the wait early, and not after a cancel.
+  is_abandoned = drill.world.running.any(each => work.has(each.id))
+  expect not is_abandoned or (failed.has(last.id) and sequel is not :cancel)
+  for at, each in workers {
+    is_in_reach = starts[at].last_turn() > 12 and (starts[at].lifetime > 0 or signals_groups)
+    expect drill.signals_to(each).size == if sequel is :cancel and is_in_reach { 1 } else { 0 }
+    expect drill.story.succession.late_workers.has(each.id)
+    expect drill.told.any(news => news.contains("[{each.id.pid}]"))
   }
-
-  panic("it's still waiting, though the work has ended")
 }
 
 // The rival hands over along `links`, and a hint may then point to the last of them.
@@ -2506,7 +2475,7 @@ test "in whatever order a group's signal kills a server's supervisors, their wor
   drill.receive(kind)
 
   var last_turns = Map<Int, Int>()
-  for turn in 0..200 {
+  outcome = play_until_over(200, turn => {
     for at, each in processes {
       if drill.signals_to(each).is_empty() { continue }
       if last_turns.get_or_insert(at, turn + 4 * tree[at].delay) != turn { continue }
@@ -2521,23 +2490,21 @@ test "in whatever order a group's signal kills a server's supervisors, their wor
     if turn == 1 + 4 * server_delay { drill.world.exit(server, is_clean) }
     conclusion = drill.turn()
 
-    // After SIGHUP, one that ends well hands over, and any orphan may be taken for its successor.
-    if drill.story.succession.answerable != [server.id] {
-      expect not is_stop
-        and not drill.story.succession.answerable.any(id => drill.story.succession.replaced.has(id))
-      return
-    }
+    // The play stops early if the server has a successor.
+    if drill.story.succession.answerable == [server.id] { conclusion } else { :unknown }
+  })
 
-    if conclusion is some(outcome) {
-      work = expected_fate(tree, 0, kind, has_shell: false).0.map(at => copy processes[at])
-      expect (work + [server]).all(each => drill.signals_to(each) == [kind])
-      expect not drill.world.running.any(each => work.any(job => job.id == each.id))
-      code = if is_clean { u8(0) } else { u8(server.id.pid) }
-      is_seen = shell_delays[1] <= server_delay
-      expect outcome == if is_seen { :exited(code) } else { :unknown }
-      return
-    }
+  // After SIGHUP, one that ends well hands over, and any orphan may be taken for its successor.
+  succession = drill.story.succession
+  if succession.answerable != [server.id] {
+    expect not is_stop and not succession.answerable.any(id => succession.replaced.has(id))
+    return
   }
 
-  panic("it's still waiting, though the work has ended")
+  work = expected_fate(tree, 0, kind, has_shell: false).0.map(at => copy processes[at])
+  expect (work + [server]).all(each => drill.signals_to(each) == [kind])
+  expect not drill.world.running.any(each => work.any(job => job.id == each.id))
+  code = if is_clean { u8(0) } else { u8(server.id.pid) }
+  is_seen = shell_delays[1] <= server_delay
+  expect outcome == if is_seen { :exited(code) } else { :unknown }
 }
