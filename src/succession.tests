@@ -1,64 +1,13 @@
 import system
+import ./drills { Drill, Event, Hint, Link, OpenFiles, Sequel, Slot, play_until_over }
 import ./member { Signs }
-import ./narrator { Narrator }
-import ./process { SignalSet }
-import ./report
 import ./samples { below, ended, exiting, in_group, top }
+import ./stories {
+  Story, hup_and_term, listening, named, no_hints, users_helper, with_both_hints, with_groups,
+  with_name, with_pid_file,
+}
+import ./trees { Node, expected_fate }
 import ./worlds { World, launcher }
-
-const named = Signs { is_named: true }
-const listening = Signs { is_listening: true }
-const users_helper = Signs { is_helper: true, is_users_helper: true }
-const hup_and_term = SignalSet { bits: 0x4001 }
-
-type Story {
-  succession: Succession,
-  now: Duration = 0s,
-  reading: Reading = Reading { contents: :nothing },
-}
-
-const no_hints = Rules { settle: 500ms }
-const with_name = Rules { settle: 500ms, expects_name: true }
-const with_pid_file = Rules { settle: 500ms, pid_file_names: ["pid"] }
-const with_both_hints = Rules { ..with_pid_file, expects_name: true }
-
-fn Story.new(rules: Rules = no_hints) -> Story {
-  Story { succession: Succession.new(rules, launcher.id) }
-}
-
-fn Story.write_pid_file(edit self, pid: Int) {
-  @reading.contents = :number(pid, system.FileTime.from_seconds(@now.seconds()))
-}
-
-// Takes one survey, a tenth of a second after the last.
-fn Story.glimpse(edit self, members: [Member]) -> Ending? {
-  @now += 100ms
-  @succession.advance(Survey {
-    now: @now,
-    members,
-    readings: @succession.pid_files.map(_ => @reading),
-  })
-}
-
-// Sees these processes, and then nothing changes for three seconds.
-fn Story.see(edit self, members: [Member]) -> Ending? {
-  var outcome = @glimpse(members)
-  for _ in 0..30 {
-    if outcome is none { outcome = @glimpse(members.filter(m => m.is_running())) }
-  }
-
-  outcome
-}
-
-fn Story.expect_awaited(edit self, members: [Member], pids: [Int]) {
-  expect @see(members) is none
-  expect @succession.incumbents().map(id => Int(id.pid)) == pids
-}
-
-fn Story.send(edit self, kinds: [SignalKind] = []) -> Text {
-  for kind in kinds { @succession.receive(kind) }
-  @succession.deliveries(@now).map(delivery => "{delivery.kind}>{delivery.to.pid}").join(" ")
-}
 
 test "the program's status is given, and not the launcher's" {
   var story = Story.new()
@@ -1085,8 +1034,6 @@ test "the signal that killed the launcher reaches a daemon whose pid file names 
   expect sent == "hup>3"
 }
 
-fn Story.kill(edit self, process: Member) { @succession.note_killed([process.id], @now) }
-
 test "a go-between that outlasts its grace passes on SIGTERM, and has failed" {
   code: u8 = each(0, 7)
   var story = Story.new()
@@ -1135,8 +1082,6 @@ test "a launcher that outlasts its grace is cancelled, and its step and daemon g
 const deadline = 1m
 const with_deadline = Rules { ..no_hints, deadline }
 
-fn Story.times_out(edit self) -> Bool { @succession.enforce_deadline(@now) }
-
 test "a launcher or a program that's running at the deadline gets one SIGTERM, and has timed out" {
   members: List<Member> = if each(true, false) { [launcher] } else { [ended(launcher), top(2)] }
   awaited = members[members.size - 1]
@@ -1182,8 +1127,6 @@ test "a deadline in the settling time counts if a signal makes a late worker awa
   expect story.glimpse([ended(top(2), :exited(2)), late]) is none and not story.times_out()
   expect story.send([:hup]) == "hup>3" and story.times_out()
 }
-
-const with_groups = Rules { ..no_hints, signals_groups: true }
 
 test "a go-between's child only gets its signal if the group didn't bring it" {
   var story = Story.new(with_groups)
@@ -1306,34 +1249,6 @@ test "the job of a supervisor that the group's signal kills gets it, and is awai
   expect story.see([ended(job, :exited(7))]) == :exited(0)
 }
 
-type Slot = Int where 0 <= it <= 4
-
-type Event =
-  | fork(Slot, Signs)
-  | exit(Slot, is_clean: Bool)
-  | write_pid(Slot)
-  | signal(is_stop: Bool)
-  | hide(Slot)
-  | show_all
-  | regroup(Slot, group: Slot)
-  | wait(Slot)
-
-// A pid file names one of five processes, from `lowest_pid` on.
-fn Drill.apply(edit self, event: Event, lowest_pid: Int = 2) {
-  running = copy @world.running
-  if running.is_empty() { return }
-  match event {
-    :fork(slot, signs) => _ = @start(running[slot % running.size], signs)
-    :exit(slot, is_clean) => @world.exit(running[slot % running.size], is_clean)
-    :write_pid(slot) => @story.write_pid_file(lowest_pid + slot)
-    :signal(is_stop) => @receive(if is_stop { :term } else { :hup })
-    :hide(slot) => @hidden.add(running[slot % running.size].id)
-    :show_all => @hidden.clear()
-    :regroup(slot, group) => @world.running[slot % running.size].group = group
-    :wait(slot) => @story.now += 600ms * slot
-  }
-}
-
 type PlainEvent = Event
   where it is :fork(_, _) | :exit(_, _) | :write_pid(_) | :signal(true) | :wait(_)
 
@@ -1385,45 +1300,6 @@ test "nothing is sent twice, left untold or given up, when signals kill and /pro
   expect not (outcome.is_success() and drill.sent.any(each => each.to == launcher.id))
   expect not (drill.received.has(:term) and in_sight.any(id => succession.late_workers.has(id)))
   expect not in_sight.any(id => succession.answerable.has(id) or succession.holders().has(id))
-}
-
-fn expect_told(succession: Succession, told: [Text], json: Str) {
-  ties = succession.stages_from(0).filter(stage => {
-    stage.role is :program(_) and stage.awaited.size - stage.uncounted > 1
-  })
-
-  expect json.count(`"is_tie":true`) == ties.size
-  for tie in ties {
-    labels = tie.awaited.map(id => "p{id.pid}[{id.pid}]")
-    expect told.has("tie, so waiting for all of {labels.join(", ")}")
-  }
-
-  for id in succession.answerable + succession.late_workers {
-    expect told.any(news => news.contains("p{id.pid}[{id.pid}]"))
-    expect json.contains("\"pid\":{id.pid},")
-  }
-}
-
-type Reaction = dies | succeeds_later | fails_later
-
-// A process in a tree, whose parent is one of those before it. The first one is awaited.
-data Node { parent: Slot, reaction: Reaction, delay: Slot, is_helper: Bool }
-
-fn children_to_tell(tree: [Node], at: Int) -> List<Int> {
-  List
-    .filled_by(tree.size, child => child)
-    .filter(child => child > 0 and tree[child].parent % child == at and not tree[child].is_helper)
-}
-
-// The nodes that a signal has to reach from this one, and how their work then ends.
-fn expected_fate(tree: [Node], at: Int, kind: SignalKind, has_shell: Bool) -> (List<Int>, Ending) {
-  if tree[at].reaction is :succeeds_later { return ([at], :exited(0)) }
-  pid = at + if has_shell { 3 } else { 2 }
-  if tree[at].reaction is :fails_later { return ([at], :exited(u8(pid))) }
-  fates = children_to_tell(tree, at).map(child => expected_fate(tree, child, kind, has_shell))
-  failures = fates.map(fate => fate.1).filter(how => how != :exited(0))
-  death: Ending = if at == 0 and has_shell { :unknown } else { :killed(kind.number) }
-  (fates.flat_map(fate => copy fate.0) + [at], failures.first() else death)
 }
 
 test "a signal reaches the work beneath whatever it kills, and that work is awaited" (
@@ -1483,13 +1359,6 @@ test "a signal reaches the work beneath whatever it kills, and that work is awai
   expect got.sorted_by(each => each.to) == work.map(to => Delivery { to, kind })
   expect not world.running.any(each => work.has(each.id))
   expect outcome == expected
-}
-
-// The process stops its own descendants before it exits.
-fn World.wind_up(edit self, process: Member, is_clean: Bool) {
-  children = @running.filter(each => @parents.get(each.id) == process.id)
-  for child in children { @wind_up(child, is_clean: true) }
-  @exit(process, is_clean)
 }
 
 type Fate = succeeds | crashes | vanishes
@@ -1606,9 +1475,6 @@ test "in a tie, just the children of those that end well are awaited, in whateve
   expect outcome.is_success() == world.running.is_empty()
 }
 
-// After `lifetime`, it starts the next and exits. That may come between two looks.
-data Link { lifetime: Slot, is_seen_forking: Bool }
-
 test "a late worker's last successor speaks for it, whenever the older one ends" (
   links: [Link; 3],
   older_lifetime: Slot,
@@ -1635,93 +1501,6 @@ test "a late worker's last successor speaks for it, whenever the older one ends"
 
   expect outcome == :exited(if is_clean { u8(0) } else { u8(worker.id.pid) })
   expect drill.world.running.is_empty()
-}
-
-// A launch that's looked at and sent its signals in turn, as the wrapper does it.
-type Drill {
-  story: Story,
-  world: World = World {},
-  // /proc may hide a process that isn't the wrapper's child.
-  hidden: Set<Id> = Set(),
-  received: List<SignalKind> = [],
-  sent: List<Delivery> = [],
-  teller: Narrator = Narrator.new(),
-  told: List<Text> = [],
-}
-
-fn Drill.start(edit self, parent: Member, signs: Signs = Signs {}) -> Member {
-  @world.fork(parent, signs, @story.now)
-  @world.running[@world.running.size - 1]
-}
-
-fn Drill.receive(edit self, kind: SignalKind) {
-  @received.push(kind)
-  @story.succession.receive(kind)
-}
-
-fn Drill.in_sight(self) -> List<Id> {
-  @world.running.map(each => each.id).filter(id => not @hidden.has(id))
-}
-
-// Every running program that can be seen has to be awaited afterward.
-fn Drill.look(edit self) -> Ending? {
-  members = @world.survey()
-  @hidden.retain(id => members.any(each => each.id == id and each.depth > 0))
-  outcome = @story.glimpse(members.filter(each => not @hidden.has(each.id)))
-  succession = @story.succession
-  expect @in_sight().all(id => succession.incumbents().has(id) or not succession.answerable.has(id))
-  outcome
-}
-
-// No process may get a signal more often than the wrapper did.
-fn Drill.deliver(edit self, mortal: [Member]) {
-  for delivery in @story.succession.deliveries(@story.now) {
-    @sent.push(delivery)
-    expect @sent.count(each => each == delivery) <= @received.count(each => each == delivery.kind)
-    target = copy @world.running.first_where(each => each.id == delivery.to)
-    if target is some(process) and mortal.any(each => each.id == process.id) {
-      @world.end(process, :killed(delivery.kind.number))
-    }
-  }
-}
-
-// Those in `mortal` die of any signal, and the rest carry on.
-fn Drill.turn(edit self, mortal: [Member] = []) -> Ending? {
-  outcome = @look()
-  if outcome is none { @deliver(mortal) }
-  @told += @teller.news(@story.succession)
-  if outcome is some(how) {
-    expect_told(@story.succession, @told, report.render(@story.succession, :ended(how)))
-  }
-
-  outcome
-}
-
-fn Drill.expect_waiting(edit self, turns: Int, mortal: [Member] = []) {
-  for _ in 0..turns { expect @turn(mortal) is none }
-}
-
-fn Drill.hand_over(edit self, process: Member, is_seen_forking: Bool) -> Member {
-  successor = @start(process, process.signs)
-  if is_seen_forking { @expect_waiting(1) }
-  @world.exit(process, is_clean: true)
-  successor
-}
-
-fn Drill.signals_to(self, process: Member) -> List<SignalKind> {
-  @sent.filter(each => each.to == process.id).map(each => each.kind)
-}
-
-// The wait has to be over within two seconds.
-fn Drill.outcome(edit self) -> Ending { play_until_over(20, _ => @turn()) }
-
-// Plays each turn by its number, until one returns how the work ended.
-fn play_until_over(most_turns: Int, play_turn: fn(Int) -> Ending?) -> Ending {
-  for turn in 0..most_turns {
-    if play_turn(turn) is some(how) { return how }
-  }
-
-  panic("it's still waiting, though the work has ended")
 }
 
 // If `is_go_between`, a signal kills it, and a job beneath it does the work.
@@ -1833,8 +1612,6 @@ test "each line of a tie gets each signal once and in order, whenever it hands o
     }
   }
 }
-
-type Hint = no_hint | name | pid_file | late_name | late_pid_file
 
 test "when a signal kills the launcher, the work beneath it and its daemon get it and are awaited" (
   descendants: [Node; 5],
@@ -1974,14 +1751,6 @@ test "of the orphans that turn up beside a named program, the named count unless
   expect drill.outcome() == (failures.first() else :exited(0))
 }
 
-fn Drill.give_name(edit self, process: Member) {
-  for edit each in @world.running {
-    if each.id == process.id { each.signs.is_named = true }
-  }
-
-  @expect_waiting(1)
-}
-
 data Rival { gap: Slot, takes_name: Bool, outlives_program: Bool, is_clean: Bool }
 
 test "of the rivals that the name beats, sooner or later, just those that take it count" (
@@ -2021,10 +1790,6 @@ test "of the rivals that the name beats, sooner or later, just those that take i
 
   blamed = rivals.find_where(rival => rival.takes_name and not rival.is_clean)
   expect drill.outcome() == :exited(blamed.map(at => u8(processes[at].id.pid)) else 0)
-}
-
-fn Drill.start_apart(edit self, parent: Member, signs: Signs) -> Member {
-  @start(in_group(parent, @world.last_pid + 1), signs)
 }
 
 // Each ends `delay` after its signal. So one that dies may outlast its children, as a shell does
@@ -2152,23 +1917,17 @@ test "no socket or lock hides a failure that came before the choice, unless that
   expect drill.outcome() == (counted.first().map(each => each.1) else :exited(0))
 }
 
-data Heir { is_listening: Bool, holds_lock: Bool }
-
-fn Heir.signs(self, is_named: Bool) -> Signs {
-  Signs { is_named, is_listening: @is_listening, holds_lock: @holds_lock }
-}
-
 // How a program's heirs start: as its children, beneath a shell that it collects, or unseen.
 type Descent = seen | through_shell | unseen | detached_unseen
 
-data Estate { heirs: [Heir; 2], descent: Descent, lifetime: Slot }
+data Estate { heirs: [OpenFiles; 2], descent: Descent, lifetime: Slot }
 
 // Returns the heirs that have to be picked.
 fn Drill.start_heirs(edit self, program: Member, estate: Estate) -> List<Member> {
   has_shell = estate.descent is :through_shell | :detached_unseen
   parent = if has_shell { @start(program) } else { copy program }
   var heirs = List<Member>()
-  for Heir { is_listening, holds_lock } in estate.heirs {
+  for OpenFiles { is_listening, holds_lock } in estate.heirs {
     heirs.push(@start(parent, Signs { is_listening, holds_lock }))
   }
 
@@ -2212,7 +1971,6 @@ test "each program in a tie keeps its own best successors, whatever the others l
 
 type Defeat = by_pid_file | by_late_pid_file | by_socket
 type Place = at_top | beneath_shell | beneath_supervisor | beneath_worker
-type Sequel = nothing | successor | cancel
 type Naming = unnamed | before_defeat | after_defeat
 
 data Rivalry {
@@ -2290,10 +2048,10 @@ fn SlowStart.last_turn(self) -> Int { @turn_left() + 10 * @lifetime }
 
 test "each named worker that a start script leaves while the program runs is part of the work" (
   starts: [SlowStart; 3],
-  files: Heir,
+  files: OpenFiles,
   is_named_late: Bool,
   sequel: Sequel,
-  successor: Heir,
+  successor: OpenFiles,
   is_successor_named: Bool,
   is_clean: Bool,
   signals_groups: Bool,

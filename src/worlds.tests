@@ -38,6 +38,13 @@ pub fn World.end(edit self, process: Member, how: Ending) {
   @parents.retain((_, parent) => parent != process.id)
 }
 
+// The process stops its own descendants before it exits.
+pub fn World.wind_up(edit self, process: Member, is_clean: Bool) {
+  children = @running.filter(each => @parents.get(each.id) == process.id)
+  for child in children { @wind_up(child, is_clean: true) }
+  @exit(process, is_clean)
+}
+
 pub fn World.survey(edit self) -> List<Member> {
   var members = replace(edit @collected, []) + @running
   for edit each in members {
