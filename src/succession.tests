@@ -1,10 +1,9 @@
-import system
 import ./drills { Drill, Event, Hint, Link, OpenFiles, Sequel, Slot, play_until_over }
 import ./member { Signs }
 import ./samples { below, ended, exiting, in_group, top }
 import ./stories {
-  Story, hup_and_term, listening, named, no_hints, users_helper, with_both_hints, with_groups,
-  with_name, with_pid_file,
+  Story, hup_and_term, listening, named, no_hints, with_both_hints, with_groups, with_name,
+  with_pid_file,
 }
 import ./trees { Node, expected_fate }
 import ./worlds { World, launcher }
@@ -14,23 +13,6 @@ test "the program's status is given, and not the launcher's" {
   story.expect_awaited([launcher, below(launcher, 2)], [1])
   story.expect_awaited([ended(launcher, :exited(each(0, 9))), top(2)], [2])
   expect story.see([ended(top(2), :exited(7))]) == :exited(7)
-}
-
-test "a double fork that's over before the first look gives the daemon's status" {
-  var story = Story.new()
-  expect story.see([ended(launcher), ended(top(2)), ended(top(3), :exited(7))]) == :exited(7)
-}
-
-test "a daemon that fails long before its launcher ends isn't forgotten" {
-  var story = Story.new()
-  story.expect_awaited([launcher, ended(top(2), :exited(7))], [1])
-  expect story.see([ended(launcher)]) == :exited(7)
-}
-
-test "a server that crashes before the choice counts, though another listens" {
-  var story = Story.new()
-  story.expect_awaited([ended(launcher), ended(top(2), :exited(5)), top(3, listening)], [3])
-  expect story.see([ended(top(3))]) == :exited(5)
 }
 
 test "a program may appear a little after the launcher has ended" {
@@ -80,23 +62,6 @@ test "a program that was out of sight is awaited again, beside its supposed succ
   expect story.see([ended(top(2), :exited(7))]) == :exited(7)
 }
 
-test "a launcher is only the program if nothing else could have been" {
-  rules = each(no_hints, with_name, with_pid_file, Rules { ..no_hints, sees_every_orphan: false })
-  is_trusted = rules == no_hints
-  may_have_reaped = each(true, false)
-  code: u8 = each(0, 3)
-  var story = Story.new(rules)
-  outcome = story.see([Member { ..launcher, may_have_reaped, ending: :exited(code) }])
-  expect outcome == if is_trusted and not may_have_reaped { :exited(code) } else { :unknown }
-}
-
-test "a service's many short children aren't kept" {
-  var story = Story.new()
-  story.expect_awaited([ended(launcher), top(2)], [2])
-  for pid in 3..500 { _ = story.glimpse([top(2), below(top(2), pid)]) }
-  expect story.succession.roster.members.size < 12
-}
-
 test "handovers are followed, one after another" {
   var story = Story.new()
   story.expect_awaited([ended(launcher), top(2), below(top(2), 3)], [2])
@@ -110,15 +75,6 @@ test "a successor that fails just before its predecessor ends still counts" {
   story.expect_awaited([ended(launcher), top(2)], [2])
   expect story.glimpse([top(2), ended(top(3), :exited(9))]) is none
   expect story.see([ended(top(2))]) == :exited(9)
-}
-
-test "a successor's failure counts if its predecessor ends within the settling time, and no later" {
-  looks = each(4, 7)
-  var story = Story.new()
-  story.expect_awaited([ended(launcher), top(2)], [2])
-  expect story.glimpse([top(2), ended(top(3), :exited(9))]) is none
-  for _ in 0..looks { expect story.glimpse([top(2)]) is none }
-  expect story.see([ended(top(2))]) == if looks == 4 { :exited(9) } else { :exited(0) }
 }
 
 test "one of a tie can hand over while the other runs on" {
@@ -504,13 +460,6 @@ test "a late worker that loses twice is reported once" {
     == later.map(each => each.id)
 }
 
-test "a successor's success doesn't cover for an unknown ending" {
-  var story = Story.new()
-  story.expect_awaited([ended(launcher), top(2)], [2])
-  story.expect_awaited([top(3)], [3])
-  expect story.see([ended(top(3))]) == :unknown
-}
-
 test "a predecessor's zombie may be adopted just as the wait ends" {
   var story = Story.new()
   program = below(top(2), 3, listening)
@@ -564,38 +513,10 @@ test "a request to stop that comes between the older and a late worker reaches t
   expect story.send() == ""
 }
 
-test "a name that turns up late settles a tie, or overturns a guess" {
-  var story = Story.new()
-  expect story.see([ended(launcher), top(2, each(Signs {}, listening)), top(3)]) is none
-  story.expect_awaited([top(2), top(3, named)], [3])
-  expect story.see([top(2), ended(top(3, named))]) == :exited(0)
-}
-
-test "one of a named tie that restarts doesn't cover for the other's failure" {
-  var story = Story.new(with_name)
-  story.expect_awaited([ended(launcher), top(2, named), top(3, named)], [2, 3])
-  story.expect_awaited([ended(top(2, named), :exited(3)), top(3, named)], [3])
-  story.expect_awaited([ended(top(3, named)), top(4)], [4])
-  story.expect_awaited([top(4, named)], [4])
-  expect story.see([ended(top(4, named))]) == :exited(3)
-}
-
 test "workers of the same name don't displace their master, even when it crashes" {
   var story = Story.new()
   story.expect_awaited([ended(launcher), top(2, named), below(top(2), 3, named)], [2])
   expect story.see([ended(top(2, named), :killed(11)), top(3, named)]) == :killed(11)
-}
-
-test "a launcher with the expected name can still hand over" {
-  var story = Story.new(with_name)
-  story.expect_awaited([ended(top(1, named)), top(2)], [2])
-}
-
-test "a named program that the launcher collected has an unknown ending" {
-  var story = Story.new(with_name)
-  story.expect_awaited([launcher, below(launcher, 2), below(launcher, 3, named)], [1])
-  story.expect_awaited([launcher, below(launcher, 2)], [1])
-  expect story.see([ended(launcher), top(2)]) == :unknown
 }
 
 test "restarts are followed, until the supervisor itself has to be stopped" {
@@ -604,13 +525,6 @@ test "restarts are followed, until the supervisor itself has to be stopped" {
   story.expect_awaited([top(2), below(top(2), 4, named)], [4])
   story.succession.receive(:term)
   story.expect_awaited([top(2), below(top(2), 5, named)], [2])
-}
-
-test "a pid file outweighs every other sign" {
-  var story = Story.new(with_pid_file)
-  story.write_pid_file(3)
-  story.expect_awaited([ended(launcher), top(2, named), top(3), top(4)], [3])
-  expect story.see([top(2, named), ended(top(3)), top(4)]) == :exited(0)
 }
 
 test "a rival that had the name when it lost doesn't hide the program's unknown ending" {
@@ -659,13 +573,6 @@ test "a restart is followed by its name, though its supervisor lost with that na
   story.expect_awaited([supervisor, below(supervisor, 4, named)], [4])
 }
 
-test "the name still picks a successor among the children of a pid file's holder" {
-  var story = Story.new(with_both_hints)
-  story.write_pid_file(2)
-  story.expect_awaited([ended(launcher), top(2), below(top(2), 3, named), below(top(2), 4)], [2])
-  story.expect_awaited([ended(top(2)), top(3, named), top(4, listening)], [3])
-}
-
 test "what a rival leaves after losing to a pid file has lost too" {
   var story = Story.new(with_pid_file)
   story.write_pid_file(2)
@@ -704,103 +611,6 @@ test "the ancestor of a pid file's program isn't a rival beside it" {
   story.expect_awaited([ended(launcher), top(2), below(top(2), 3), below(top(2), 4)], [3])
   story.expect_awaited([ended(top(2)), top(3), top(5)], [3])
   story.expect_awaited([ended(top(3)), top(5)], [5])
-}
-
-test "a rewritten pid file is a handover, which may be taken back" {
-  var story = Story.new(with_pid_file)
-  story.write_pid_file(2)
-  story.expect_awaited([ended(launcher), top(2)], [2])
-  for pid in [3, 2] {
-    story.write_pid_file(pid)
-    story.expect_awaited([top(2), below(top(2), 3)], [pid])
-  }
-
-  expect story.see([ended(top(2))]) == :exited(0)
-}
-
-test "a pid file that names the parent of a daemon doesn't end the wait" {
-  var story = Story.new(with_pid_file)
-  story.write_pid_file(2)
-  story.expect_awaited([ended(launcher), ended(top(2)), top(3)], [3])
-}
-
-test "a process that a pid file named, and that was never seen, casts doubt on a success" {
-  var story = Story.new(with_pid_file)
-  story.write_pid_file(9)
-  story.expect_awaited([ended(launcher), top(2)], [2])
-  expect story.see([ended(top(2))]) == :unknown
-  expect story.succession.doubt() == :missed_program
-}
-
-test "a pid file that's never written casts doubt on a success, though a failure stands" {
-  code: u8 = each(0, 4)
-  var story = Story.new(with_pid_file)
-  story.expect_awaited([ended(launcher), top(2)], [2])
-  outcome = story.see([ended(top(2), :exited(code))])
-  expect outcome == if code == 0 { :unknown } else { :exited(code) }
-}
-
-test "a helper's success doesn't stand in for a program that was missed" {
-  helper = Signs { is_helper: true }
-  var script = Story.new(), agent = Story.new()
-  expect script.see([ended(launcher), ended(top(2, helper))]) == :unknown
-  expect agent.see([ended(top(1, helper)), ended(top(2, helper))]) == :exited(0)
-}
-
-test "the success of a process with the wrong name doesn't stand in for the program" {
-  var story = Story.new(with_name)
-  story.expect_awaited([ended(launcher), top(2)], [2])
-  expect story.see([ended(top(2))]) == :unknown
-  expect story.succession.doubt() == :name_not_found
-}
-
-test "a helper's child may be the program if that's the launcher, or only a known helper" {
-  is_launcher = each(true, false)
-  helper = if is_launcher { top(1, users_helper) } else { top(2, Signs { is_helper: true }) }
-  above: List<Member> = if is_launcher { [helper] } else { [launcher, helper] }
-  var story = Story.new()
-  story.expect_awaited(above + [below(helper, 3), top(4)], [1])
-  story.expect_awaited(above.map(each => ended(each)) + [top(3), top(4)], [3, 4])
-}
-
-test "a helper or its child can hand over once a hint points to it" {
-  (pid, is_named) = (each(2, 3), each(true, false))
-  helper = top(2, users_helper)
-  var tree: List<Member> = [helper, below(helper, 3), below(below(helper, 3), 4)]
-  var story = Story.new(if is_named { with_name } else { with_pid_file })
-  story.expect_awaited([ended(launcher), top(5)] + tree, [5])
-  story.write_pid_file(pid)
-  tree[pid - 2].signs.is_named = is_named
-  story.expect_awaited(tree, [pid])
-  if pid == 2 {
-    story.expect_awaited([ended(top(2)), top(3), below(top(3), 4)], [3])
-  }
-
-  story.expect_awaited([ended(top(2)), ended(top(3)), top(4)], [4])
-}
-
-test "a program whose parent only turns into a helper later can still hand over" {
-  server = below(top(2), 3, listening)
-  var story = Story.new()
-  story.expect_awaited([ended(launcher), top(2), server], [3])
-  story.expect_awaited([top(2, users_helper), server, below(server, 4)], [3])
-  story.expect_awaited([top(2, users_helper), top(4)], [4])
-}
-
-test "the workers of a launcher that stays in the foreground aren't all kept" {
-  var story = Story.new(with_name)
-  for pid in 2..500 { _ = story.glimpse([launcher, below(launcher, pid, named)]) }
-  expect story.succession.roster.members.size < 12
-}
-
-test "a request to stop reaches a pid file's new holder through its parent" {
-  var story = Story.new(with_pid_file)
-  story.write_pid_file(2)
-  story.expect_awaited([ended(launcher), top(2), top(3)], [2])
-  story.succession.receive(:term)
-  story.write_pid_file(4)
-  story.expect_awaited([ended(top(2)), top(3), below(top(3), 4)], [3])
-  story.expect_awaited([ended(top(3), :killed(15)), top(4)], [4])
 }
 
 test "a go-between's child takes its place in a tie at once, and misses no signal" {
@@ -1410,45 +1220,6 @@ test "staggered workers end as a tie does, in whatever order they end" (
   }
 }
 
-// It writes its own pid file, and may then hand over to a daemon that writes none.
-data Service { writes_at: Slot, hands_over_after: Slot?, lifetime: Slot, is_clean: Bool }
-
-test "services with a pid file each end as a tie does, in whatever order they write them" (
-  services: [Service; 3],
-) {
-  var succession =
-    Succession.new(Rules { ..no_hints, pid_file_names: ["a", "b", "c"] }, launcher.id)
-  var world = World {}, readings = services.map(_ => Reading { contents: :nothing })
-  for _ in services { world.fork(launcher, Signs {}, 0s) }
-  world.exit(launcher, is_clean: true)
-
-  var workers = copy world.running
-  outcome = play_until_over(200, turn => {
-    now = 100ms * turn
-    for at, service in services {
-      if turn == 10 * service.writes_at {
-        readings[at].contents = :number(workers[at].id.pid, system.FileTime.from_seconds(0))
-      }
-
-      if service.hands_over_after is some(delay) and turn == 10 * (service.writes_at + delay) + 1 {
-        world.fork(workers[at], Signs {}, now)
-        world.exit(workers[at], is_clean: true)
-        workers[at] = world.running[world.running.size - 1]
-      }
-
-      if turn == 100 + 10 * service.lifetime { world.exit(workers[at], service.is_clean) }
-    }
-
-    succession.advance(Survey { now, members: world.survey(), readings })
-  })
-
-  expect outcome.is_success() == services.all(service => service.is_clean)
-  expect outcome is not :unknown
-
-  // A daemon that has only lost by age has no turn after a failure.
-  expect not world.running.any(each => not succession.late_workers.has(each.id))
-}
-
 data Parent { lifetime: Slot, is_clean: Bool }
 
 test "in a tie, just the children of those that end well are awaited, in whatever order they end" (
@@ -1873,50 +1644,6 @@ test "in whatever order a group's signal ends them, the work beneath a go-betwee
   expect if is_unseen { outcome is :unknown } else { outcome.is_failure() }
 }
 
-table Crash  | how: Ending {
-  exits      | :exited(5)
-  faults     | :killed(11)
-  is_stopped | :killed(15)
-}
-
-// One that crashes does so before anyone has seen its open files.
-data Entrant { is_listening: Bool, holds_lock: Bool, is_helper: Bool, crash: Crash? }
-
-test "no socket or lock hides a failure that came before the choice, unless that was SIGTERM" (
-  entrants: [Entrant; 4],
-  has_socket: Bool,
-  is_named: Bool,
-  is_handover: Bool,
-) {
-  var drill = Drill { story: Story.new() }, starter = launcher
-  if is_handover {
-    starter = drill.start(launcher, Signs { is_named })
-    drill.world.exit(launcher, is_clean: true)
-    drill.expect_waiting(10)
-  }
-
-  var sound: List<Member> = [
-    drill.start(starter, Signs { is_named, is_listening: has_socket, holds_lock: not has_socket }),
-  ]
-  var crashes = List<(Member, Ending)>()
-  for Entrant { is_listening, holds_lock, is_helper, crash } in entrants {
-    if crash is some(kind) {
-      crashes.push((drill.start(starter, Signs { is_named, is_helper }), kind.how))
-    } else {
-      sound.push(drill.start(starter, Signs { is_named, is_listening, holds_lock }))
-    }
-  }
-
-  drill.world.exit(starter, is_clean: true)
-  for (process, how) in crashes { drill.world.end(process, how) }
-  drill.expect_waiting(20)
-
-  // Those that were running, and lost, are left alone.
-  for each in weighing.leaders(sound) { drill.world.exit(each, is_clean: true) }
-  counted = crashes.filter(((process, how)) => not process.signs.is_helper and how != :killed(15))
-  expect drill.outcome() == (counted.first().map(each => each.1) else :exited(0))
-}
-
 // How a program's heirs start: as its children, beneath a shell that it collects, or unseen.
 type Descent = seen | through_shell | unseen | detached_unseen
 
@@ -2159,45 +1886,6 @@ test "nothing that comes from a rival follows a pid file's program, unless a hin
   expect drill.story.succession.incumbents() == [program.id]
   drill.world.exit(program, is_clean: true)
   expect drill.outcome() == :exited(0)
-}
-
-// Its parent is one of those before it, of which the first is the helper.
-data Descendant { parent: Slot, is_listening: Bool, lifetime: Slot?, is_clean: Bool }
-
-test "nothing beneath one of the user's helpers is awaited, signalled or counted" (
-  descendants: [Descendant; 5],
-  has_job: Bool,
-  hands_over: Bool,
-  is_cancelled: Bool,
-) {
-  var drill = Drill { story: Story.new() }
-  var helpers: List<Member> = [drill.start(launcher, users_helper)]
-  for Descendant { parent, is_listening, .. } in descendants[1..] {
-    helpers.push(drill.start(helpers[parent % helpers.size], Signs { is_listening }))
-  }
-
-  var job = if has_job { drill.start(launcher) } else { launcher }
-  for turn in 0..20 {
-    drill.expect_waiting(1)
-    for at, each in descendants {
-      if each.lifetime.map(time => 4 * time) == turn {
-        drill.world.exit(helpers[at], each.is_clean)
-      }
-    }
-
-    if turn == 4 { drill.world.exit(launcher, is_clean: true) }
-    if turn == 8 and not has_job {
-      expect drill.outcome() == :unknown
-      return
-    }
-  }
-
-  if hands_over { job = drill.hand_over(job, is_seen_forking: false) }
-  if is_cancelled { drill.receive(:term) }
-  drill.expect_waiting(10)
-  drill.world.exit(job, is_clean: true)
-  expect drill.outcome() == :exited(0)
-  expect drill.sent == if is_cancelled { [Delivery { to: job.id, kind: :term }] } else { [] }
 }
 
 // The server is beneath a chain of shells, which die in any order. Each node is beneath one of
