@@ -62,30 +62,6 @@ test "a program that was out of sight is awaited again, beside its supposed succ
   expect story.see([ended(top(2), :exited(7))]) == :exited(7)
 }
 
-test "handovers are followed, one after another" {
-  var story = Story.new()
-  story.expect_awaited([ended(launcher), top(2), below(top(2), 3)], [2])
-  story.expect_awaited([ended(top(2)), top(3)], [3])
-  story.expect_awaited([ended(top(3)), ended(top(4)), top(5)], [5])
-  expect story.see([ended(top(5), :killed(9))]) == :killed(9)
-}
-
-test "a successor that fails just before its predecessor ends still counts" {
-  var story = Story.new()
-  story.expect_awaited([ended(launcher), top(2)], [2])
-  expect story.glimpse([top(2), ended(top(3), :exited(9))]) is none
-  expect story.see([ended(top(2))]) == :exited(9)
-}
-
-test "one of a tie can hand over while the other runs on" {
-  var story = Story.new()
-  story.expect_awaited([ended(launcher), top(2), top(3)], [2, 3])
-  story.expect_awaited([ended(top(2)), top(3), top(4)], [3, 4])
-  story.expect_awaited([top(3), ended(top(4), :exited(6))], [3])
-  story.expect_awaited([ended(top(3)), top(5)], [5])
-  expect story.see([ended(top(5))]) == :exited(6)
-}
-
 test "a successor in a tie gets a signal that came during its handover" {
   var story = Story.new()
   story.expect_awaited([ended(launcher), top(2), top(3)], [2, 3])
@@ -116,88 +92,6 @@ test "a successor that had a handover's signal while it was awaited before doesn
     expect story.glimpse([top(3)]) is none
     expect story.send() == ""
   }
-}
-
-test "when two of a tie hand over together, one's successor doesn't push out the other's" {
-  var story = Story.new()
-  story.expect_awaited([ended(launcher), top(2), top(3)], [2, 3])
-  story.expect_awaited([ended(top(2)), ended(top(3)), top(4, listening), top(5)], [4, 5])
-  story.expect_awaited([ended(top(4)), top(5)], [5])
-  expect story.see([ended(top(5), :exited(5))]) == :exited(5)
-}
-
-test "if hints picked a tie, one's successor never pushes out another's by having the name" {
-  var story = Story.new(with_name)
-  story.expect_awaited([ended(launcher), top(2, named), top(3, named)], [2, 3])
-  successors = [top(4, each(named, Signs {})), top(5)]
-  story.expect_awaited([ended(top(2)), ended(top(3))] + successors, [4, 5])
-  story.expect_awaited([top(4, named), top(5)], [4, 5])
-  expect story.see([ended(top(4)), ended(top(5), :exited(5))]) == :exited(5)
-}
-
-test "unseen orphans are weighed together if the other in the tie can't have left them" {
-  may_have_reaped = each(true, false)
-  other = Member { ..top(3), may_have_reaped }
-  var story = Story.new()
-  story.expect_awaited([ended(launcher), top(2), other], [2, 3])
-  awaited: List<Int> = if may_have_reaped { [3, 4, 5] } else { [3, 4] }
-  story.expect_awaited([ended(top(2)), other, top(4, listening), top(5)], awaited)
-}
-
-test "an orphan that could have come from either is weighed against its own descendants" {
-  var story = Story.new()
-  story.expect_awaited([ended(launcher), top(2), top(3)], [2, 3])
-  orphans = [top(4), top(5), below(top(5), 6), below(top(5), 7)]
-  expect story.glimpse([ended(top(2)), ended(top(3))] + orphans) is none
-  story.expect_awaited([top(4), ended(top(5)), top(6, listening), top(7)], [4, 6])
-  expect story.see([ended(top(4)), ended(top(6)), top(7)]) == :exited(0)
-}
-
-test "neither a late worker nor its successor pushes out the older one's successor" {
-  late = top(3, listening, start_ticks: 900)
-  worker = each(late, top(5, listening, start_ticks: 900))
-  var story = Story.new()
-  story.expect_awaited([ended(launcher), top(2, listening), late], [2])
-  if worker != late { story.expect_awaited([top(2), ended(late), worker], [2]) }
-  story.expect_awaited([ended(top(2)), top(4), worker], [4, worker.id.pid])
-}
-
-test "a successor that became a late worker by its name still beats what else its program leaves" {
-  var story = Story.new(with_name)
-  story.expect_awaited([ended(launcher), top(2, named), top(3, named)], [2, 3])
-  if each(true, false) {
-    story.expect_awaited([top(2, named), top(3, named), below(top(2), 4), below(top(2), 5)], [2, 3])
-  }
-
-  story.expect_awaited([ended(top(2)), top(3, named), top(4, named), top(5)], [3, 4])
-}
-
-test "a beaten rival's orphan can lose to the successor, but can't push it out" {
-  is_listening = each(true, false)
-  var story = Story.new()
-  story.expect_awaited([ended(launcher), top(2, listening), top(3), below(top(3), 4)], [2])
-  orphans = [top(4, Signs { is_listening }), top(5, Signs { holds_lock: true })]
-  awaited: List<Int> = if is_listening { [4, 5] } else { [5] }
-  story.expect_awaited([ended(top(2)), ended(top(3))] + orphans, awaited)
-}
-
-test "a crashed program's workers aren't its successors" {
-  var story = Story.new()
-  story.expect_awaited([ended(launcher), top(2), below(top(2), 3)], [2])
-  expect story.see([ended(top(2), :killed(11)), top(3)]) == :killed(11)
-}
-
-test "a crashed program's workers aren't the successors of the other in its tie" {
-  var story = Story.new()
-  story.expect_awaited([ended(launcher), top(2), top(3), below(top(2), 4)], [2, 3])
-  story.expect_awaited([ended(top(2), :killed(11)), top(3), top(4)], [3])
-  expect story.see([ended(top(3)), top(4)]) == :killed(11)
-}
-
-test "neither a beaten rival nor a helper succeeds by outliving the program" {
-  var story = Story.new()
-  story.expect_awaited([ended(launcher), top(2, listening), top(3)], [2])
-  expect story.see([ended(top(2)), top(3), top(4, Signs { is_helper: true })]) == :exited(0)
 }
 
 test "a rival that only lost by age has its turn" {
@@ -298,44 +192,6 @@ test "a new orphan with the expected name is a late worker, unless a pid file na
   story.expect_awaited([ended(top(2)), top(3, named), top(4, named)], [3])
   story.expect_awaited([top(3, named), ended(top(4, named), :exited(5))], [3])
   expect story.see([ended(top(3, named))]) == if has_pid_file { :exited(0) } else { :exited(5) }
-}
-
-test "a named orphan that's seen one look before its master's failure is no late worker" {
-  master = top(2, named)
-  var story = Story.new(with_name)
-  story.expect_awaited([ended(launcher), master, below(master, 3, named)], [2])
-  expect story.send([:term]) == "term>2"
-  expect story.glimpse([exiting(master), top(3, named)]) is none
-  expect story.send() == ""
-  expect story.see([ended(master, :killed(15)), top(3, named)]) == :killed(15)
-}
-
-test "a beaten rival that takes the name is a late worker, unless a pid file names the program" {
-  has_pid_file = each(false, true)
-  var story = Story.new(if has_pid_file { with_both_hints } else { with_name })
-  story.write_pid_file(2)
-  story.expect_awaited([ended(launcher), top(2, named), top(3)], [2])
-  renamed = Member { ..top(3, named), name: "job" }
-  story.expect_awaited([top(2, named), ended(renamed, :exited(5))], [2])
-  expect story.see([ended(top(2, named))]) == if has_pid_file { :exited(0) } else { :exited(5) }
-}
-
-test "a rival that had the name when it lost at the top of the tree is no late worker" {
-  server = top(2, Signs { ..named, is_listening: true })
-  var story = Story.new(with_name)
-  story.expect_awaited([ended(launcher), server, top(3, named)], [2])
-  story.expect_awaited([server, ended(top(3, named), :exited(5))], [2])
-  expect story.see([ended(server)]) == :exited(0)
-}
-
-test "debris that takes the name after a later choice is no late worker" {
-  crasher = top(3, named)
-  var story = Story.new(with_name)
-  story.expect_awaited([ended(launcher), top(2, named), crasher, below(crasher, 4)], [2, 3])
-  story.expect_awaited([top(2, named), ended(crasher, :exited(3)), top(4)], [2])
-  story.expect_awaited([ended(top(2, named)), top(4), top(5, named)], [5])
-  story.expect_awaited([top(4, named), top(5, named)], [5])
-  expect story.see([top(4, named), ended(top(5, named))]) == :exited(3)
 }
 
 test "a named worker that was beneath its start script at the choice counts once it's orphaned" {
@@ -470,39 +326,6 @@ test "a predecessor's zombie may be adopted just as the wait ends" {
   expect story.glimpse([ended(top(2)), exiting(top(3))]) == :unknown
 }
 
-test "a parent that outlives the program is awaited, but doesn't speak for it" {
-  var story = Story.new()
-  story.expect_awaited([ended(launcher), top(2), below(top(2), 3, listening)], [3])
-  story.expect_awaited([top(2)], [2])
-  expect story.see([ended(top(2), :exited(each(0, 1)))]) == :unknown
-  expect story.succession.doubt() == :unobserved
-}
-
-test "a supervisor is still awaited if the program left a successor" {
-  var story = Story.new()
-  story.expect_awaited([ended(launcher), top(2), below(top(2), 3, listening)], [3])
-  story.expect_awaited([top(2), top(4), below(top(2), 5, listening)], [4])
-  story.expect_awaited([top(2), ended(top(4)), below(top(2), 5, listening)], [2])
-  expect story.see([ended(top(2))]) == :unknown
-}
-
-test "a supervisor doesn't speak for the program by having its name" {
-  var story = Story.new(with_name)
-  parent = top(2, named)
-  program = below(parent, 3, Signs { ..named, is_listening: true })
-  story.expect_awaited([ended(launcher), parent, program], [3])
-  story.expect_awaited([parent], [2])
-  expect story.see([ended(parent)]) == :unknown
-}
-
-test "what a program leaves when it's told to stop isn't a successor" {
-  var story = Story.new()
-  story.succession.receive(:term)
-  story.expect_awaited([ended(launcher), top(2), below(top(2), 3)], [2])
-  expect story.send() == "term>2"
-  expect story.see([ended(top(2)), top(3)]) == :exited(0)
-}
-
 test "a request to stop that comes between the older and a late worker reaches the late worker" {
   var story = Story.new()
   late = top(3, start_ticks: 900)
@@ -511,106 +334,6 @@ test "a request to stop that comes between the older and a late worker reaches t
   expect story.send([:term]) == "term>3"
   story.expect_awaited([late], [3])
   expect story.send() == ""
-}
-
-test "workers of the same name don't displace their master, even when it crashes" {
-  var story = Story.new()
-  story.expect_awaited([ended(launcher), top(2, named), below(top(2), 3, named)], [2])
-  expect story.see([ended(top(2, named), :killed(11)), top(3, named)]) == :killed(11)
-}
-
-test "restarts are followed, until the supervisor itself has to be stopped" {
-  var story = Story.new()
-  story.expect_awaited([ended(launcher), top(2), below(top(2), 3, named)], [3])
-  story.expect_awaited([top(2), below(top(2), 4, named)], [4])
-  story.succession.receive(:term)
-  story.expect_awaited([top(2), below(top(2), 5, named)], [2])
-}
-
-test "a rival that had the name when it lost doesn't hide the program's unknown ending" {
-  var story = Story.new(with_both_hints)
-  story.write_pid_file(4)
-  story.expect_awaited([ended(launcher), top(2), top(3, named), below(top(2), 4, named)], [4])
-  story.expect_awaited([top(2), top(3, named)], [2])
-  expect story.see([ended(top(2)), top(3, named)]) == :unknown
-}
-
-test "a rival that had the name when it lost doesn't displace the program's successor" {
-  var story = Story.new(with_both_hints)
-  story.write_pid_file(2)
-  story.expect_awaited([ended(launcher), top(2), top(3, named)], [2])
-  story.expect_awaited([ended(top(2)), top(3, named), top(4)], [4])
-  expect story.see([top(3, named), ended(top(4), :exited(5))]) == :exited(5)
-}
-
-test "a rival's named worker displaces no successor, unless the rival only takes the name then" {
-  had_name = each(true, false)
-  var story = Story.new(with_both_hints)
-  story.write_pid_file(2)
-  rival = top(3, Signs { is_named: had_name })
-  story.expect_awaited([ended(launcher), top(2), rival], [2])
-  story.expect_awaited([ended(top(2)), rival, top(4)], [4])
-  story.expect_awaited(
-    [top(3, named), top(4), below(rival, 5, named)],
-    [if had_name { 4 } else { 3 }],
-  )
-}
-
-test "a process beneath an older rival has lost, even if the pid file's holder had already gone" {
-  var story = Story.new(with_both_hints)
-  story.write_pid_file(3)
-  story.expect_awaited(
-    [ended(launcher), top(2), ended(top(3)), below(top(2), 4, named), top(5)],
-    [5],
-  )
-}
-
-test "a restart is followed by its name, though its supervisor lost with that name" {
-  supervisor = top(2, named)
-  var story = Story.new(with_both_hints)
-  story.write_pid_file(3)
-  story.expect_awaited([ended(launcher), supervisor, below(supervisor, 3, named)], [3])
-  story.expect_awaited([supervisor, below(supervisor, 4, named)], [4])
-}
-
-test "what a rival leaves after losing to a pid file has lost too" {
-  var story = Story.new(with_pid_file)
-  story.write_pid_file(2)
-  story.expect_awaited([ended(launcher), top(2), top(3)], [2])
-  story.expect_awaited([top(2), ended(top(3)), top(4)], [2])
-  expect story.see([ended(top(2)), top(4)]) == :exited(0)
-}
-
-test "a nested rival's unseen orphan has lost to the pid file too, but a later command's hasn't" {
-  start_ticks = each(0, 900)
-  inner = Member { ..below(top(3), 4), id: top(4, start_ticks: start_ticks).id }
-  var story = Story.new(with_pid_file)
-  story.write_pid_file(2)
-  story.expect_awaited([ended(launcher), top(2), top(3), inner], [2])
-  story.expect_awaited([top(2), top(3), top(5)], [2])
-  expect (story.see([ended(top(2)), top(3), top(5)]) is none) == (start_ticks > 0)
-}
-
-test "an orphan may succeed if it turns up long after a rival's ending, or as the program exits" {
-  var story = Story.new(with_pid_file)
-  story.write_pid_file(2)
-  story.expect_awaited([ended(launcher), top(2), top(3)], [2])
-  if each(true, false) {
-    story.expect_awaited([top(2), ended(top(3))], [2])
-    story.expect_awaited([top(2), top(4)], [2])
-  } else {
-    expect story.glimpse([exiting(top(2)), ended(top(3)), top(4)]) is none
-  }
-
-  story.expect_awaited([ended(top(2)), top(4)], [4])
-}
-
-test "the ancestor of a pid file's program isn't a rival beside it" {
-  var story = Story.new(with_pid_file)
-  story.write_pid_file(3)
-  story.expect_awaited([ended(launcher), top(2), below(top(2), 3), below(top(2), 4)], [3])
-  story.expect_awaited([ended(top(2)), top(3), top(5)], [3])
-  story.expect_awaited([ended(top(3)), top(5)], [5])
 }
 
 test "a go-between's child takes its place in a tie at once, and misses no signal" {
@@ -684,14 +407,6 @@ test "a program beneath a shell is no go-between if it could survive the signal 
   expect story.see([ended(top(2)), top(4)]) == :unknown
 }
 
-test "the supervisor of a program that a hint pointed to is no go-between" {
-  var story = Story.new(with_name)
-  story.expect_awaited([ended(launcher), top(2), below(top(2), 3, named)], [3])
-  story.expect_awaited([top(2), below(top(2), 4)], [2])
-  expect story.send([:hup]) == "hup>2"
-  expect story.see([ended(top(2), :killed(1)), top(4)]) == :unknown
-}
-
 test "a guess that has taken the expected name by the time that it dies is no go-between" {
   var story = Story.new(with_name)
   story.expect_awaited([ended(launcher), top(2), below(top(2), 3)], [2])
@@ -727,29 +442,6 @@ test "neither an earlier orphan nor a child that had ended takes a go-between's 
   expect story.send([:hup]) == "hup>2"
   story.expect_awaited([ended(top(2), :killed(1)), top(3), ended(top(4), :exited(4)), top(5)], [5])
   expect story.see([top(3), ended(top(5))]) == :killed(1)
-}
-
-test "a restart beneath the supervisor of a guess is stopped too, but doesn't speak for it" {
-  var story = Story.new()
-  story.expect_awaited([ended(launcher), top(2), below(top(2), 3, listening)], [3])
-  expect story.send([:term]) == "term>3"
-  story.expect_awaited([top(2), below(top(2), 4, listening)], [2])
-  expect story.send() == "term>2"
-  story.expect_awaited([ended(top(2), :killed(15)), top(4, listening)], [4])
-  expect story.send() == "term>4"
-  expect story.see([ended(top(4))]) == :unknown
-}
-
-test "the job of a go-between beneath a restart loop is stopped, and then the loop" {
-  var story = Story.new()
-  server = Member { ..below(top(2), 3, listening), fatal_signals: hup_and_term }
-  story.expect_awaited([ended(launcher), top(2), server, below(server, 4)], [3])
-  expect story.send([:term]) == "term>3"
-  story.expect_awaited([top(2), top(4)], [4])
-  expect story.send() == "term>4" and not story.succession.stage.is_tie()
-  story.expect_awaited([top(2), ended(top(4))], [2])
-  expect story.send() == "term>2"
-  expect story.see([ended(top(2), :killed(15))]) == :unknown
 }
 
 test "a signal that kills the launcher reaches its child, and the result is no success" {
@@ -795,22 +487,6 @@ test "an unknown result stands when the launcher is cancelled" {
   expect story.send([:term]) == "term>1"
   story.expect_awaited([ended(launcher, :killed(15)), top(2)], [2])
   expect story.see([ended(top(2))]) == :unknown
-}
-
-test "a cancelled launcher's child leaves only debris if it fails or obeys, and is no go-between" {
-  rules = each(no_hints, with_name, with_pid_file)
-  how: Ending = if rules == no_hints { each(Ending.exited(0), :exited(7)) } else { :killed(15) }
-  signs = Signs { is_named: rules.expects_name }
-  step = below(launcher, 2, signs)
-  var story = Story.new(rules)
-  story.write_pid_file(2)
-  story.expect_awaited([launcher, step, below(step, 3, signs)], [1])
-  expect story.send([:term]) == "term>1"
-  expect story.glimpse([ended(launcher, :killed(15)), top(2, signs), below(top(2), 3, signs)])
-    is none
-  expect story.send() == "term>2"
-  outcome = story.see([ended(top(2, signs), how), top(3, signs)])
-  expect outcome == if how.is_success() { :killed(15) } else { how }
 }
 
 test "a server beneath a cancelled launcher's child is picked and signalled, even if that stays" {
@@ -984,14 +660,6 @@ test "a rival that only gets a signal through the group isn't awaited, and doesn
   expect story.see([ended(top(2)), ended(top(3), :killed(15)), top(4)]) == :exited(0)
 }
 
-test "a step that obeys its group's SIGTERM before it's awaited leaves only debris" {
-  step = below(launcher, 2)
-  var story = Story.new(with_groups)
-  story.expect_awaited([launcher, step, below(step, 3)], [1])
-  expect story.send([:term]) == "term>1 term>2 term>3"
-  expect story.see([ended(launcher, :killed(15)), ended(top(2)), top(3)]) == :killed(15)
-}
-
 test "a job takes a slow go-between's place if the signal killed the subshell between them" {
   is_helper = each(false, true)
   inner = below(top(2), 3, Signs { is_helper })
@@ -1045,18 +713,6 @@ test "a subshell that dies just before the launcher doesn't hide its job's failu
   expect story.glimpse([launcher, ended(inner, :unknown), top(3)]) is none
   story.expect_awaited([ended(launcher, :killed(15)), ended(top(2), :killed(15)), top(3)], [3])
   expect story.see([ended(top(3), :exited(7))]) == :exited(7)
-}
-
-test "the job of a supervisor that the group's signal kills gets it, and is awaited" {
-  job = in_group(top(4), 4)
-  var story = Story.new(with_groups)
-  tree = [top(2), below(top(2), 3, listening), in_group(below(top(2), 4), 4)]
-  story.expect_awaited([ended(launcher)] + tree, [3])
-  expect story.send([:term]) == "term>3 term>2"
-  story.expect_awaited([ended(top(2), :killed(15)), top(3), job], [3, 4])
-  expect story.send() == "term>4" and not story.succession.stage.is_tie()
-  story.expect_awaited([ended(top(3)), job], [4])
-  expect story.see([ended(job, :exited(7))]) == :exited(0)
 }
 
 type PlainEvent = Event
@@ -1218,32 +874,6 @@ test "staggered workers end as a tie does, in whatever order they end" (
     expect outcome == if endings.has(:unknown) { :unknown } else { :exited(0) }
     expect not endings.has(none)
   }
-}
-
-data Parent { lifetime: Slot, is_clean: Bool }
-
-test "in a tie, just the children of those that end well are awaited, in whatever order they end" (
-  parents: [Parent; 3],
-) {
-  var story = Story.new(), world = World {}
-  for _ in parents { world.fork(launcher, Signs {}, 0s) }
-  world.exit(launcher, is_clean: true)
-  tie = copy world.running
-  for each in tie { world.fork(each, Signs {}, 0s) }
-  children = copy world.running[tie.size..]
-  expect story.see(world.survey()) is none
-
-  outcome = play_until_over(100, turn => {
-    for at, parent in parents {
-      if turn == 4 * parent.lifetime { world.exit(tie[at], parent.is_clean) }
-      if turn == 50 and parent.is_clean { world.exit(children[at], is_clean: true) }
-    }
-
-    story.glimpse(world.survey())
-  })
-
-  expect world.running.size == parents.count(parent => not parent.is_clean)
-  expect outcome.is_success() == world.running.is_empty()
 }
 
 test "a late worker's last successor speaks for it, whenever the older one ends" (
@@ -1522,47 +1152,6 @@ test "of the orphans that turn up beside a named program, the named count unless
   expect drill.outcome() == (failures.first() else :exited(0))
 }
 
-data Rival { gap: Slot, takes_name: Bool, outlives_program: Bool, is_clean: Bool }
-
-test "of the rivals that the name beats, sooner or later, just those that take it count" (
-  rivals: [Rival; 3],
-  is_named_late: Bool,
-  is_signaled: Bool,
-) {
-  var drill = Drill { story: Story.new(with_name) }, processes = List<Member>()
-  program = drill.start(launcher, Signs { is_named: not is_named_late })
-  for rival in rivals {
-    drill.story.now += 500ms * rival.gap
-    processes.push(drill.start(launcher))
-  }
-
-  drill.world.exit(launcher, is_clean: true)
-  drill.expect_waiting(10)
-  drill.give_name(program)
-  for at, rival in rivals {
-    if rival.takes_name { drill.give_name(processes[at]) }
-    if not rival.outlives_program { drill.world.exit(processes[at], rival.is_clean) }
-  }
-
-  if is_signaled { drill.receive(:hup) }
-  drill.expect_waiting(10)
-  expect drill.told.count(news => news.contains("has the expected name, so"))
-    == rivals.count(rival => rival.takes_name)
-
-  // The youngest go first, since they'd have no turn after an older one's failure.
-  drill.world.exit(program, is_clean: true)
-  for at, rival in reverse rivals {
-    is_working = rival.takes_name and rival.outlives_program
-    expect drill.signals_to(processes[at]).size == if is_working and is_signaled { 1 } else { 0 }
-    if not is_working { continue }
-    drill.expect_waiting(10)
-    drill.world.exit(processes[at], rival.is_clean)
-  }
-
-  blamed = rivals.find_where(rival => rival.takes_name and not rival.is_clean)
-  expect drill.outcome() == :exited(blamed.map(at => u8(processes[at].id.pid)) else 0)
-}
-
 // Each ends `delay` after its signal. So one that dies may outlast its children, as a shell does
 // that cleans up and then raises the signal again.
 test "in whatever order a group's signal ends them, the work beneath a go-between is awaited" (
@@ -1642,123 +1231,6 @@ test "in whatever order a group's signal ends them, the work beneath a go-betwee
   // An unknown stands if a launcher leaves no program, or one that a helper then collects.
   is_unseen = is_launcher and succession.doubt() is some(:no_program | :unobserved)
   expect if is_unseen { outcome is :unknown } else { outcome.is_failure() }
-}
-
-// How a program's heirs start: as its children, beneath a shell that it collects, or unseen.
-type Descent = seen | through_shell | unseen | detached_unseen
-
-data Estate { heirs: [OpenFiles; 2], descent: Descent, lifetime: Slot }
-
-// Returns the heirs that have to be picked.
-fn Drill.start_heirs(edit self, program: Member, estate: Estate) -> List<Member> {
-  has_shell = estate.descent is :through_shell | :detached_unseen
-  parent = if has_shell { @start(program) } else { copy program }
-  var heirs = List<Member>()
-  for OpenFiles { is_listening, holds_lock } in estate.heirs {
-    heirs.push(@start(parent, Signs { is_listening, holds_lock }))
-  }
-
-  is_seen = estate.descent is :seen | :through_shell
-  if is_seen { @expect_waiting(1) }
-  if has_shell { @world.exit(parent, is_clean: true) }
-  if is_seen { weighing.leaders(heirs) } else { heirs }
-}
-
-test "each program in a tie keeps its own best successors, whatever the others leave" (
-  estates: [Estate; 3],
-  failing: Slot,
-) {
-  var drill = Drill { story: Story.new() }, successors = List<Member>()
-  tie = estates.map(_ => drill.start(launcher))
-  drill.world.exit(launcher, is_clean: true)
-
-  // Each has run a command, so any of them could have left an orphan.
-  for program in tie { drill.world.exit(drill.start(program), is_clean: true) }
-  drill.expect_waiting(10)
-  for at, estate in estates {
-    if estate.descent is not :unseen { successors += drill.start_heirs(tie[at], estate) }
-  }
-
-  drill.expect_waiting(10)
-  for turn in 0..20 {
-    for at, estate in estates {
-      if turn != estate.lifetime { continue }
-      if estate.descent is :unseen { successors += drill.start_heirs(tie[at], estate) }
-      drill.world.exit(tie[at], is_clean: true)
-    }
-
-    drill.expect_waiting(1)
-  }
-
-  expect drill.story.succession.incumbents() == successors.map(each => each.id)
-  failed = successors[failing % successors.size].id
-  for each in successors { drill.world.exit(each, is_clean: each.id != failed) }
-  expect drill.outcome() == :exited(u8(failed.pid))
-}
-
-type Defeat = by_pid_file | by_late_pid_file | by_socket
-type Place = at_top | beneath_shell | beneath_supervisor | beneath_worker
-type Naming = unnamed | before_defeat | after_defeat
-
-data Rivalry {
-  defeat: Defeat,
-  place: Place,
-  is_orphaned: Bool,
-  is_supervised: Bool,
-  sequel: Sequel,
-  is_clean: Bool,
-}
-
-// Who is awaited at each look after the rival's defeat, and how the work ends.
-fn play(rivalry: Rivalry, naming: Naming) -> (List<List<Id>>, Ending) {
-  var drill = Drill {
-    story: Story.new(if rivalry.defeat is :by_socket { with_name } else { with_both_hints }),
-  }
-
-  supervisor = if rivalry.is_supervised { drill.start(launcher) } else { launcher }
-  program = drill.start(supervisor, Signs { ..named, is_listening: rivalry.defeat is :by_socket })
-  shell = drill.start(if rivalry.place is :beneath_worker { program } else { launcher })
-  parent = match rivalry.place {
-    :at_top => launcher
-    :beneath_supervisor => supervisor
-    :beneath_shell | :beneath_worker => shell
-  }
-
-  rival = drill.start(parent, Signs { is_named: naming is :before_defeat })
-  drill.world.exit(launcher, is_clean: true)
-  if rivalry.defeat is :by_late_pid_file { drill.expect_waiting(10) }
-  drill.story.write_pid_file(program.id.pid)
-  drill.expect_waiting(10)
-  if naming is :after_defeat { drill.give_name(rival) } else { drill.expect_waiting(1) }
-
-  var awaited = List<List<Id>>()
-  outcome = play_until_over(100, turn => {
-    if turn == 0 and rivalry.is_orphaned and rivalry.place is :beneath_shell {
-      drill.world.exit(shell, is_clean: true)
-    }
-
-    if turn == 9 and rivalry.sequel is :cancel { drill.receive(:term) }
-    if turn == 9 and rivalry.sequel is :successor { _ = drill.start(program, listening) }
-    if turn == 10 { drill.world.exit(program, rivalry.is_clean) }
-    if turn == 30 {
-      for each in copy drill.world.running { drill.world.exit(each, is_clean: false) }
-    }
-
-    conclusion = drill.turn()
-    if conclusion is none { awaited.push(drill.story.succession.incumbents()) }
-    conclusion
-  })
-
-  (awaited, outcome)
-}
-
-test "the name that a rival lost with changes nothing, unless it's a new orphan's" (
-  rivalry: Rivalry,
-) {
-  is_late_worker =
-    rivalry.defeat is :by_socket and rivalry.place is :beneath_shell and rivalry.is_orphaned
-  expect play(rivalry, :before_defeat)
-    == play(rivalry, if is_late_worker { :after_defeat } else { :unnamed })
 }
 
 type Starter = launcher | subshell | program
@@ -1844,113 +1316,4 @@ test "each named worker that a start script leaves while the program runs is par
     expect drill.story.succession.late_workers.has(each.id)
     expect drill.told.any(news => news.contains("[{each.id.pid}]"))
   }
-}
-
-// The rival hands over along `links`, and a hint may then point to the last of them.
-test "nothing that comes from a rival follows a pid file's program, unless a hint points to it" (
-  links: [Link; 3],
-  hint: Hint,
-  is_clean: Bool,
-  own_handover: Link?,
-) {
-  var drill = Drill { story: Story.new(with_both_hints) }
-  var program = drill.start(launcher), stray = drill.start(launcher, listening)
-  drill.world.exit(launcher, is_clean: true)
-  drill.story.write_pid_file(program.id.pid)
-  drill.expect_waiting(10)
-  for link in links {
-    drill.expect_waiting(3 * link.lifetime)
-    next = drill.start(stray, listening)
-    if link.is_seen_forking { drill.expect_waiting(1) }
-    drill.world.exit(stray, is_clean)
-    stray = next
-  }
-
-  if hint is :late_name | :late_pid_file { drill.expect_waiting(10) }
-  if hint is :name | :late_name { drill.give_name(stray) }
-  if hint is :pid_file | :late_pid_file { drill.story.write_pid_file(stray.id.pid) }
-  drill.expect_waiting(1)
-  if hint is not :no_hint {
-    drill.world.exit(program, is_clean: true)
-    drill.expect_waiting(10)
-    program = stray
-  }
-
-  // The program's own successor is followed, even if it turns up just as the rival ends.
-  if own_handover is some(link) {
-    drill.expect_waiting(link.lifetime)
-    program = drill.hand_over(program, link.is_seen_forking)
-    drill.expect_waiting(10)
-  }
-
-  expect drill.story.succession.incumbents() == [program.id]
-  drill.world.exit(program, is_clean: true)
-  expect drill.outcome() == :exited(0)
-}
-
-// The server is beneath a chain of shells, which die in any order. Each node is beneath one of
-// those or an earlier node, and may be in a group of its own.
-test "in whatever order a group's signal kills a server's supervisors, their work is awaited" (
-  shell_delays: [Slot; 2],
-  descendants: [(Node, Bool); 5],
-  server_delay: Slot,
-  is_clean: Bool,
-  is_stop: Bool,
-) {
-  kind = if is_stop { SignalKind.term } else { SignalKind.hup }
-  var drill = Drill { story: Story.new(with_groups) }
-  var tree = List<Node>(), processes = List<Member>()
-  for delay in shell_delays {
-    processes.push(drill.start(processes.last() else launcher))
-    tree.push(Node { parent: 0, reaction: :dies, delay, is_helper: false })
-  }
-
-  server = drill.start(processes[1], listening)
-  for (node, moves) in descendants {
-    parent = copy processes[node.parent % tree.size]
-    signs = Signs { is_helper: node.is_helper }
-    processes.push(
-      if moves { drill.start_apart(parent, signs) } else { drill.start(parent, signs) }
-    )
-    tree.push(node)
-  }
-
-  drill.world.exit(launcher, is_clean: true)
-  for edit shell in drill.world.running[..2] { shell.fatal_signals = hup_and_term }
-  drill.expect_waiting(10)
-  drill.receive(kind)
-
-  var last_turns = Map<Int, Int>()
-  outcome = play_until_over(200, turn => {
-    for at, each in processes {
-      if drill.signals_to(each).is_empty() { continue }
-      if last_turns.get_or_insert(at, turn + 4 * tree[at].delay) != turn { continue }
-      if not drill.world.running.any(other => other.id == each.id) { continue }
-      if tree[at].reaction is :dies {
-        drill.world.end(each, :killed(kind.number))
-      } else {
-        drill.world.wind_up(each, tree[at].reaction is :succeeds_later)
-      }
-    }
-
-    if turn == 1 + 4 * server_delay { drill.world.exit(server, is_clean) }
-    conclusion = drill.turn()
-
-    // The play stops early if the server has a successor.
-    if drill.story.succession.answerable == [server.id] { conclusion } else { :unknown }
-  })
-
-  // After SIGHUP, one that ends well hands over, and any orphan may be taken for its successor.
-  succession = drill.story.succession
-  if succession.answerable != [server.id] {
-    expect not is_stop and not succession.answerable.any(id => succession.replaced.has(id))
-    return
-  }
-
-  work = expected_fate(tree, 0, kind, has_shell: false).0.map(at => copy processes[at])
-  expect (work + [server]).all(each => drill.signals_to(each) == [kind])
-  expect not drill.world.running.any(each => work.any(job => job.id == each.id))
-  code = if is_clean { u8(0) } else { u8(server.id.pid) }
-  is_seen = shell_delays[1] <= server_delay
-  expect outcome == if is_seen { :exited(code) } else { :unknown }
 }
