@@ -1,7 +1,6 @@
 #!/usr/bin/env python3
 """SIGKILL for a process that outlasts its grace."""
 import signal
-import time
 import unittest
 
 from harness import SURVIVOR, Scene
@@ -12,26 +11,20 @@ class Graces(Scene):
         super().setUp()
         self.program("job", SURVIVOR)
 
-    def cancel(self, seconds, code):
-        """The wrapper has to take at least that long to exit."""
-        began = time.monotonic()
-        self.wrapper.terminate()
-        self.expect_exit(code)
-        self.assertGreaterEqual(time.monotonic() - began, seconds)
-
     def test_only_sigterm_starts_the_clock(self):
         self.launch("./job a 0 &", "--grace", "1s")
         self.expect_awaited("a")
         self.wrapper.send_signal(signal.SIGUSR1)
         self.expect_still_waiting()
-        self.cancel(seconds=1, code=137)
+        sent_at = self.cancel()
+        self.expect_exit(137, not_before=sent_at + 1)
         self.expect_got("a", "USR1", "TERM")
         self.expect_log(f"sent SIGKILL to job[{self.pid('a')}]")
 
     def test_a_launcher_and_a_go_between_pass_on_sigterm_with_a_new_grace(self):
         self.launch("trap : TERM; (trap : TERM; ./job a 0; true); true", "--grace", "700ms")
-        self.pid("a")
-        self.cancel(seconds=2.1, code=137)
+        sent_at = self.cancel(once_up=["a"])
+        self.expect_exit(137, not_before=sent_at + 2.1)
         self.expect_got("a", "TERM")
         self.assertEqual(self.read("log").count("sent SIGKILL"), 3)
 

@@ -14,24 +14,6 @@ class Groups(Scene):
         self.program("job", SURVIVOR)
         self.program("side", SURVIVOR)
 
-    def send(self, number, once_up):
-        for tag in once_up:
-            self.pid(tag)
-        self.wrapper.send_signal(number)
-
-    def finish(self, awaited, code, **got):
-        """Each job has to get just the signals given for it, however long the wait goes on."""
-        def check():
-            for tag, signals in got.items():
-                self.expect_got(tag, *signals.split())
-
-        check()
-        self.expect_still_waiting()
-        for tag in awaited:
-            self.release(tag)
-        self.expect_exit(code)
-        check()
-
     def test_a_script_that_times_out_cleans_up_once_its_step_has_stopped(self):
         self.write("run.sh", "trap 'sleep 1 && echo cleaned up > out; exit 0' TERM\n"
                    "./job step 0\necho next step > out\n")
@@ -44,20 +26,20 @@ class Groups(Scene):
         self.launch(NEAR_AND_FAR, "--group", "-p", "main.up")
         self.expect_awaited("main")
         self.spawn("./job", "stranger", "0")
-        self.send(signal.SIGUSR1, once_up=["near", "far", "stranger"])
+        self.cancel(signal.SIGUSR1, once_up=["near", "far", "stranger"])
         self.finish(["main"], 3, main="USR1", near="USR1", far="", stranger="")
 
     def test_nobody_else_is_reached_without_the_option(self):
         self.launch(NEAR_AND_FAR, "-p", "main.up")
         self.expect_awaited("main")
-        self.send(signal.SIGUSR1, once_up=["near", "far"])
+        self.cancel(signal.SIGUSR1, once_up=["near", "far"])
         self.finish(["main"], 3, main="USR1", near="", far="")
 
     def test_a_tie_and_its_helper_get_each_signal_once(self):
         self.launch("setsid sh -c './side side 9 & ./job a 0 & ./job b 0 &' &",
                     "--group", "--helper", "side")
         self.expect_log("tie")
-        self.send(signal.SIGUSR1, once_up=["side", "a", "b"])
+        self.cancel(signal.SIGUSR1, once_up=["side", "a", "b"])
         for tag in ["side", "a", "b"]:
             self.expect_got(tag, "USR1")
         self.wrapper.send_signal(signal.SIGUSR1)
@@ -66,7 +48,7 @@ class Groups(Scene):
     def test_a_job_does_not_get_it_again_on_taking_a_place(self):
         self.launch("setsid sh -c './job a 7; echo next step > out' &", "--group")
         self.expect_log("waiting for")
-        self.send(signal.SIGTERM, once_up=["a"])
+        self.cancel(once_up=["a"])
         self.expect_awaited("a")
         self.finish(["a"], 7, a="TERM")
         self.assertEqual(self.read("out"), "")
@@ -75,7 +57,7 @@ class Groups(Scene):
         self.write("run.sh", "trap 'sleep 2; trap - TERM; kill $$' TERM\n(./job a 7; true)\ntrue\n")
         self.launch("sh run.sh &", "--group", "--grace", "1m")
         self.expect_log("waiting for")
-        self.send(signal.SIGTERM, once_up=["a"])
+        self.cancel(once_up=["a"])
         self.expect_awaited("a")
         self.finish(["a"], 7, a="TERM")
 
@@ -96,14 +78,14 @@ class Groups(Scene):
         self.expect_log("waiting for")
         self.release("first")
         self.expect_awaited("next")
-        self.send(signal.SIGUSR1, once_up=["old", "new"])
+        self.cancel(signal.SIGUSR1, once_up=["old", "new"])
         self.finish(["next"], 5, old="", new="USR1", next="USR1")
 
     def test_the_jobs_of_a_killed_supervisor_are_awaited_but_do_not_count(self):
         self.program("server", job_that(LISTEN, SURVIVOR))
         self.launch("(./server main 3 & ./job near 8 & setsid ./job far 9; true) &", "--group")
         self.expect_awaited("main")
-        self.send(signal.SIGTERM, once_up=["near", "far"])
+        self.cancel(once_up=["near", "far"])
         self.expect_got("main", "TERM")
         self.expect_got("far", "TERM")
         self.release("main")

@@ -1,6 +1,8 @@
 """Runs the built program on real processes. Each test gets an empty folder."""
+import json
 import os
 import re
+import signal
 import subprocess
 import tempfile
 import time
@@ -21,16 +23,17 @@ for (1..3000) { last if -e "$tag.go" or not -e "running"; select(undef, undef, u
 exit $code;
 """
 
-# Like a job, but it survives these signals, and notes each in TAG.got.
-SURVIVOR = JOB.replace(
-    'append("$tag.up"',
-    '$SIG{$_} = sub { append("$tag.got", $_[0]) } for qw(TERM USR1 USR2);\nappend("$tag.up"')
-
 
 def job_that(setup, job=JOB):
     return job.replace("sub append", setup + ";\nsub append")
 
 
+def survivor_of(signals):
+    """Like a job, but it survives these signals, and notes each in TAG.got."""
+    return job_that(f'$SIG{{$_}} = sub {{ append("$tag.got", $_[0]) }} for qw({signals})')
+
+
+SURVIVOR = survivor_of("TERM USR1 USR2")
 LISTEN = "use IO::Socket; my $s = IO::Socket::INET->new(LocalAddr => '127.0.0.1', Listen => 1)"
 SERVER = job_that(LISTEN)
 
@@ -83,6 +86,38 @@ class Scene(unittest.TestCase):
     def release(self, tag):
         self.write(tag + ".go", "")
 
+    def cancel(self, kind=signal.SIGTERM, once_up=(), once_told=""):
+        """Signals the wrapper once those jobs have started and it has said that. Returns when."""
+        for tag in once_up:
+            self.pid(tag)
+        self.expect_log(once_told)
+        sent_at = time.monotonic()
+        self.wrapper.send_signal(kind)
+        return sent_at
+
+    def end_in_turn(self, first, *others):
+        """Releases the jobs one by one. The wrapper has to wait for the last."""
+        self.release(first)
+        for tag in others:
+            self.expect_still_waiting()
+            self.release(tag)
+
+    def finish(self, awaited, code, **got):
+        """The wrapper has to wait for each of `awaited` in turn, and exit with `code`. Each job in
+        `got` has to get just the signals given for it, however long the wait goes on."""
+        def check():
+            for tag, signals in got.items():
+                self.expect_got(tag, *signals.split())
+
+        check()
+        self.expect_still_waiting()
+        self.end_in_turn(*awaited)
+        self.expect_exit(code)
+        check()
+
+    def report(self):
+        return json.loads(self.read("report"))
+
     def expect_log(self, text):
         self.until(lambda: text in self.read("log"))
 
@@ -97,6 +132,7 @@ class Scene(unittest.TestCase):
         time.sleep(1.5)
         self.assertIsNone(self.wrapper.poll(), self.read("log"))
 
-    def expect_exit(self, code):
+    def expect_exit(self, code, not_before=0):
         self.until(lambda: self.wrapper.poll() is not None)
         self.assertEqual(self.wrapper.returncode, code, self.read("log"))
+        self.assertGreaterEqual(time.monotonic(), not_before)

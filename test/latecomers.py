@@ -6,40 +6,38 @@ from harness import SURVIVOR, Scene
 
 
 class Latecomers(Scene):
-    def end_in_turn(self, *tags):
-        self.expect_awaited("first")
-        for tag in tags:
-            self.release(tag)
-            self.expect_still_waiting()
-        self.release("first")
-
     def test_a_failure_counts_but_does_not_cut_the_wait_short(self):
         self.launch("./job first 0 & sleep 2.5; ./job late 3 &")
-        self.end_in_turn("late")
+        self.expect_awaited("first")
+        self.end_in_turn("late", "first")
         self.expect_exit(3)
         self.expect_log(f"job[{self.pid('late')}] ended: exit code 3")
 
     def test_the_oldest_failure_is_the_result(self):
         self.launch("./job first 0 & sleep 2.5; ./job late 4 & sleep 0.1; ./job later 5 &",
                     "--name", "job")
-        self.end_in_turn("later", "late")
+        self.expect_awaited("first")
+        self.end_in_turn("later", "late", "first")
         self.expect_exit(4)
 
     def test_one_that_lost_to_a_pid_file_does_not_count(self):
         self.launch("./job first 0 & echo $! > x.pid; sleep 2.5; ./job late 3 &", "-p", "x.pid")
-        self.end_in_turn("late")
+        self.expect_awaited("first")
+        self.end_in_turn("late", "first")
         self.expect_exit(0)
 
     def test_a_beaten_rival_that_takes_the_name_counts(self):
         self.launch("./job first 0 & (sleep 3; exec ./job late 5) &", "--name", "job")
         self.expect_log(f"job[{self.pid('late')}] has the expected name")
-        self.end_in_turn("late")
+        self.expect_awaited("first")
+        self.end_in_turn("late", "first")
         self.expect_exit(5)
 
     def test_the_failure_of_its_successor_counts_too(self):
         self.launch("./job first 0 & sleep 2.5; (./job starter 0; ./job late 3 &) &",
                     "--report", "report")
-        self.end_in_turn("starter", "late")
+        self.expect_awaited("first")
+        self.end_in_turn("starter", "late", "first")
         self.expect_exit(3)
         self.expect_log(f"job[{self.pid('late')}] ended: exit code 3")
         self.assertIn(f'"pid":{self.pid("late")},', self.read("report"))

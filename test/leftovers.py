@@ -1,6 +1,5 @@
 #!/usr/bin/env python3
 """Stopping what's left once the work is over."""
-import json
 import os
 import signal
 import sys
@@ -14,9 +13,6 @@ class Leftovers(Scene):
     def sweep(self, script, *options):
         self.program("survivor", SURVIVOR)
         self.launch(script, "--stop-leftovers", "--report", "report", *options)
-
-    def report(self):
-        return json.loads(self.read("report"))
 
     def endings(self):
         return {each["pid"]: each.get("ending") for each in self.report()["stopped"]}
@@ -55,8 +51,7 @@ class Leftovers(Scene):
         self.expect_awaited("a")
         began = time.monotonic()
         self.release("a")
-        self.expect_exit(0)
-        self.assertGreaterEqual(time.monotonic() - began, 10)
+        self.expect_exit(0, not_before=began + 10)
         self.assertEqual(self.endings(), {self.pid("side"): {"status": "killed", "signal": 9}})
 
     def test_one_that_a_server_started_is_stopped_and_a_stranger_is_not(self):

@@ -1,6 +1,5 @@
 #!/usr/bin/env python3
 """The report in JSON."""
-import json
 import unittest
 from unittest.mock import ANY
 
@@ -8,9 +7,6 @@ from harness import UNKNOWN, Scene
 
 
 class Report(Scene):
-    def report(self):
-        return json.loads(self.read("report"))
-
     def process(self, tag, name, ending):
         return {"pid": self.pid(tag), "name": name, "evidence": "descent", "ending": ending}
 

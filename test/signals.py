@@ -5,16 +5,12 @@ import os
 import signal
 import unittest
 
-from harness import JOB, PROGRAM, SURVIVOR, Scene
-
-# Like a job, but it notes two of its signals in TAG.got.
-LISTENER = JOB.replace('append("$tag.up"',
-                       '$SIG{USR1} = $SIG{USR2} = sub { append("$tag.got", $_[0]) };\nappend("$tag.up"')
+from harness import PROGRAM, SURVIVOR, Scene, survivor_of
 
 
 class Signals(Scene):
     def test_signals_reach_all_of_a_tie_and_nobody_else(self):
-        self.program("job", LISTENER)
+        self.program("job", survivor_of("USR1 USR2"))
         outsider = self.spawn("./job", "outsider", "0")
         self.launch("./job a 0 & (./job worker 0 & exec ./job b 0) &")
         self.expect_log("tie")
@@ -29,7 +25,7 @@ class Signals(Scene):
         self.assertIsNone(outsider.poll())
 
     def test_a_signal_is_held_until_the_program_is_picked(self):
-        self.program("job", LISTENER)
+        self.program("job", survivor_of("USR1 USR2"))
         self.launch("./job a 0 &")
         self.expect_log("ended")
         self.wrapper.send_signal(signal.SIGUSR1)
@@ -68,7 +64,7 @@ class Signals(Scene):
         self.expect_exit(143)
 
     def test_a_successor_in_a_tie_gets_a_signal_from_its_handover(self):
-        self.program("job", LISTENER)
+        self.program("job", survivor_of("USR1 USR2"))
         self.launch("./job a 0 & (./job new 0 & exec ./job old 0) &")
         self.expect_log("tie")
         self.release("old")
@@ -90,7 +86,7 @@ class Signals(Scene):
         self.expect_exit(7)
 
     def test_a_hangup_is_not_forwarded_under_nohup(self):
-        self.program("job", SURVIVOR.replace("qw(TERM", "qw(HUP"))
+        self.program("job", survivor_of("HUP USR1 USR2"))
         self.wrapper = self.spawn("nohup", PROGRAM, "--quiet", "./job", "a", "0")
         self.pid("a")
         self.wrapper.send_signal(signal.SIGHUP)

@@ -27,11 +27,6 @@ class StartScripts(Scene):
     def expect_counted(self, tag):
         self.expect_log(f"job[{self.pid(tag)}] has the expected name, so its ending counts too")
 
-    def end_in_turn(self, earlier, later):
-        self.release(earlier)
-        self.expect_still_waiting()
-        self.release(later)
-
     def expect_both_stopped(self, code):
         self.expect_got("late", "TERM")
         self.end_in_turn("first", "late")

@@ -1,6 +1,5 @@
 #!/usr/bin/env python3
 """The time limit on a launch."""
-import json
 import time
 import unittest
 
@@ -24,7 +23,7 @@ class Timeouts(Scene):
             f"waitreal: job[{self.pid('a')}] ended: exit code 0",
             "waitreal: result: timed out",
         ])
-        report = json.loads(self.read("report"))
+        report = self.report()
         self.assertEqual(report["result"], {"status": "timed_out"})
         self.assertEqual(report["succession"][1]["processes"][0]["ending"],
                          {"status": "exited", "code": 0})
@@ -42,8 +41,7 @@ class Timeouts(Scene):
     def test_the_grace_is_ten_seconds_and_leftovers_are_left_alone(self):
         began = time.monotonic()
         self.launch("./job a 0 & ./job side 0 &", "--timeout", "2s", "-p", "a.up")
-        self.expect_exit(124)
-        self.assertGreaterEqual(time.monotonic() - began, 12)
+        self.expect_exit(124, not_before=began + 12)
         self.expect_log(f"job[{self.pid('a')}] ended: killed by SIGKILL")
         self.expect_log(f"left running: job[{self.pid('side')}]")
         self.expect_got("side")
