@@ -54,7 +54,7 @@ class GoBetweens(Scene):
         self.cancel(once_up=["a"], once_told="waiting for")
         self.expect_left_alone(143)
 
-    def test_nor_is_one_that_somebody_else_kills(self):
+    def test_a_program_that_somebody_else_kills_is_no_go_between(self):
         self.launch("sh -c './job a 7 & ./job gate 0; kill $$' &")
         self.expect_log("waiting for")
         self.release("gate")
@@ -66,7 +66,7 @@ class GoBetweens(Scene):
         self.cancel(once_up=["a"], once_told="waiting for")
         self.finish(["a"], 7, a="TERM")
 
-    def test_but_not_if_it_handles_the_signal(self):
+    def test_a_program_beneath_a_shell_that_handles_the_signal_is_no_go_between(self):
         self.program("server", SERVER_ABOVE_JOB)
         self.launch("(./server TERM; true) &")
         self.cancel(once_up=["a"], once_told="waiting for")

@@ -50,7 +50,7 @@ class Handovers(Scene):
     def test_two_of_a_tie_hand_over_together(self):
         self.hand_over_together()
 
-    def test_so_do_the_holders_of_two_pid_files(self):
+    def test_the_holders_of_two_pid_files_hand_over_together(self):
         self.hand_over_together("-p", "a", "-p", "b")
 
 

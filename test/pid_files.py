@@ -96,7 +96,7 @@ class PidFiles(Scene):
         self.release("gate")
         self.expect_exit(UNKNOWN)
 
-    def test_nor_does_it_displace_a_successor(self):
+    def test_a_beaten_rival_with_the_name_does_not_displace_a_successor(self):
         self.program("other")
         self.launch("(./other gate 0; ./other next 5 &) & echo $! > pid; ./job rival 0 &",
                     "-p", "pid", "-n", "job")

@@ -49,7 +49,7 @@ class Report(Scene):
              "processes": [{**self.process("a", "job", killed), "replaces_pid": shell}]},
         ])
 
-    def test_both_reports_show_a_latecomer_and_its_ending(self):
+    def test_both_reports_show_a_late_worker_and_its_ending(self):
         self.launch("./job a 0 & sleep 2.5; ./job b 3 &", "--report", "report")
         self.expect_log(f"job[{self.pid('b')}] lost by age alone")
         self.release("b")

@@ -5,7 +5,7 @@ import os
 import signal
 import unittest
 
-from harness import PROGRAM, SURVIVOR, Scene, survivor_of
+from harness import PROGRAM, Scene, survivor_of
 
 
 class Signals(Scene):
@@ -72,18 +72,6 @@ class Signals(Scene):
         self.wrapper.send_signal(signal.SIGUSR1)
         self.expect_got("new", "USR1")
         self.expect_got("a", "USR1")
-
-    def test_a_cancelled_late_worker_gives_its_failure(self):
-        self.program("job", SURVIVOR)
-        self.launch("./job first 0 & sleep 2.5; ./job late 7 &")
-        self.expect_awaited("first")
-        self.pid("late")
-        self.wrapper.terminate()
-        for tag in ["first", "late"]:
-            self.expect_still_waiting()
-            self.expect_got(tag, "TERM")
-            self.release(tag)
-        self.expect_exit(7)
 
     def test_a_hangup_is_not_forwarded_under_nohup(self):
         self.program("job", survivor_of("HUP USR1 USR2"))

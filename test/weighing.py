@@ -54,18 +54,6 @@ class Weighing(Scene):
         self.launch("./job other 1 & ./locker real 0 &")
         self.expect_picked("holds a file lock")
 
-    def test_the_failure_of_a_later_orphan_with_the_name_counts(self):
-        self.launch("(./job real 0 & until [ -e gate.go ]; do sleep 0.1; done; ./job late 5 &) &",
-                    "--name", "job")
-        self.addCleanup(self.release, "gate")
-        self.expect_awaited("real", "has the expected name")
-        self.release("gate")
-        self.expect_log(f"job[{self.pid('late')}] has the expected name, so its ending counts too")
-        self.release("late")
-        self.expect_still_waiting()
-        self.release("real")
-        self.expect_exit(5)
-
     def test_a_server_that_crashes_at_once_counts_beside_one_that_listens(self):
         self.program("server", SERVER)
         self.launch("setsid -f sh -c 'exit 5'; ./server sound 0 &")
@@ -74,14 +62,14 @@ class Weighing(Scene):
         self.release("sound")
         self.expect_exit(5)
 
-    def test_so_does_one_whose_own_worker_listens(self):
+    def test_a_server_that_crashes_at_once_counts_though_its_own_worker_listens(self):
         self.program("master", job_that(LISTEN + "; exit 5 if fork"))
         self.launch("./master worker 0 &")
         self.expect_log("tie")
         self.release("worker")
         self.expect_exit(5)
 
-    def test_but_not_a_spinner_that_the_launcher_stops(self):
+    def test_a_spinner_that_the_launcher_stops_does_not_count(self):
         self.program("server", SERVER)
         self.launch("(sleep 60 & echo $! > spinner); ./server real 0 & kill $(cat spinner)")
         self.expect_picked("listens on a socket")
@@ -95,7 +83,7 @@ class Weighing(Scene):
         self.launch_with_tunnel("./tunnel & ./job real 0 &")
         self.expect_picked("the others are helpers")
 
-    def test_not_even_if_no_job_was_started(self):
+    def test_the_child_of_a_helper_is_not_the_program_even_if_no_job_was_started(self):
         self.launch_with_tunnel("./tunnel & exit 1")
         self.expect_exit(UNKNOWN)
         self.expect_log(f"left running: server[{self.pid('link')}]")

@@ -1,11 +1,14 @@
 #!/usr/bin/env python3
-"""Workers that start so late that they lose by age."""
+"""Workers that lose by age alone, or that turn up later with the expected name.
+
+start_scripts.py has those that were beneath another process when the program was picked.
+"""
 import unittest
 
 from harness import SURVIVOR, Scene
 
 
-class Latecomers(Scene):
+class LateWorkers(Scene):
     def test_a_failure_counts_but_does_not_cut_the_wait_short(self):
         self.launch("./job first 0 & sleep 2.5; ./job late 3 &")
         self.expect_awaited("first")
@@ -52,6 +55,30 @@ class Latecomers(Scene):
         self.release("late")
         self.expect_exit(143)
         self.expect_got("late", "TERM")
+
+    def test_the_failure_of_a_later_orphan_with_the_name_counts(self):
+        self.launch("(./job real 0 & until [ -e gate.go ]; do sleep 0.1; done; ./job late 5 &) &",
+                    "--name", "job")
+        self.addCleanup(self.release, "gate")
+        self.expect_awaited("real", "has the expected name")
+        self.release("gate")
+        self.expect_log(f"job[{self.pid('late')}] has the expected name, so its ending counts too")
+        self.release("late")
+        self.expect_still_waiting()
+        self.release("real")
+        self.expect_exit(5)
+
+    def test_a_cancelled_late_worker_gives_its_failure(self):
+        self.program("job", SURVIVOR)
+        self.launch("./job first 0 & sleep 2.5; ./job late 7 &")
+        self.expect_awaited("first")
+        self.pid("late")
+        self.wrapper.terminate()
+        for tag in ["first", "late"]:
+            self.expect_still_waiting()
+            self.expect_got(tag, "TERM")
+            self.release(tag)
+        self.expect_exit(7)
 
 
 unittest.main(failfast=True)
