@@ -53,5 +53,16 @@ class Handovers(Scene):
     def test_the_holders_of_two_pid_files_hand_over_together(self):
         self.hand_over_together("-p", "a", "-p", "b")
 
+    def test_only_the_new_run_counts_when_a_supervisor_restarts_the_named_program(self):
+        self.program("pause")
+        self.launch("(./job first 5; ./pause before 0; ./job second 0 & ./pause after 0) &",
+                    "--name", "job")
+        self.expect_awaited("first")
+        self.release("first")
+        self.expect_log("may start the program again")
+        self.release("before")
+        self.expect_awaited("second")
+        self.finish(["after", "second"], 0)
+
 
 unittest.main(failfast=True)

@@ -119,5 +119,12 @@ class PidFiles(Scene):
         for tag in ["seen", "stray"]:
             self.expect_log(f"left running: job[{self.pid(tag)}]")
 
+    def test_a_file_that_stays_stale_makes_a_success_unknown(self):
+        self.write("a.pid", "1\n")
+        self.launch("./job a 0 &", "-p", "a.pid")
+        self.expect_log("ignoring a.pid: it's from before this launch")
+        self.expect_awaited("a")
+        self.finish(["a"], UNKNOWN)
+
 
 unittest.main(failfast=True)

@@ -77,5 +77,21 @@ class StartScripts(Scene):
         self.expect_exit(0)
         self.expect_log(f"left running: job[{self.pid('late')}]")
 
+    def test_it_does_not_push_out_the_successor_of_the_program_that_started_it(self):
+        self.program("main", "#!/bin/sh\necho $$ > first.up\n"
+                     "./start late 0; ./check gate 0; ./check next 5 &")
+        self.launch_with_worker("./main &", "--name", "main")
+        self.expect_still_waiting()
+        self.release("gate")
+        self.expect_log("tie")
+        self.finish(["late", "next"], 5, late="")
+
+    def test_one_that_was_left_before_the_choice_and_lost_to_a_socket_does_not_count(self):
+        self.program("server", SERVER)
+        self.release("early-start")
+        self.launch("./server first 0 & ./start early 5", "--name", "job", "--name", "server")
+        self.expect_awaited("first", "listens on a socket")
+        self.finish(["early", "first"], 0, early="")
+
 
 unittest.main(failfast=True)

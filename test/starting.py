@@ -42,5 +42,14 @@ class Starting(Scene):
                 self.assertEqual(self.read("out" + number), number + "\n")
         self.assertEqual(self.shell(""" "$0" sh -c 'echo >&3' 3>/dev/null""").returncode, 0)
 
+    def test_a_missing_launcher_is_said_not_to_be_found(self):
+        run = self.shell('"$0" ./no-such-launcher')
+        self.assertEqual((run.returncode, run.stdout), (127, ""))
+        self.assertIn("not found", run.stderr)
+
+    def test_a_command_that_reads_its_input_and_fails(self):
+        run = self.shell("""echo hello | "$0" sh -c 'read word; echo got $word; exit 3'""")
+        self.assertEqual((run.returncode, run.stdout), (3, "got hello\n"))
+
 
 unittest.main(failfast=True)

@@ -88,5 +88,14 @@ class Weighing(Scene):
         self.expect_exit(UNKNOWN)
         self.expect_log(f"left running: server[{self.pid('link')}]")
 
+    def test_a_script_that_works_in_the_foreground_is_found_by_its_name(self):
+        self.write("nightly.sh", "sleep 1\necho done\nexit 4\n")
+        run = self.shell('"$0" -n nightly.sh sh nightly.sh')
+        self.assertEqual((run.returncode, run.stdout), (4, "done\n"))
+
+    def test_the_failure_of_a_helper_in_a_pipeline_does_not_count(self):
+        self.launch("./job real 0 | cat - no-such-file &")
+        self.expect_picked("the others are helpers")
+
 
 unittest.main(failfast=True)
