@@ -100,7 +100,8 @@ fn Succession.replace_go_betweens(edit self, now: Duration, suspects: [Id]) {
   proved require @awaits_its_programs(), every id in @settled { not @roster.is_running(id) }
   claim @has_passed_signals_on(old self)
   claim every id in suspects {
-    if @weighed(id) is some(each) and (old self).is_go_between(each, @pid_files) {
+    if @roster.members.get(id) is some(each)
+        and (old self).is_go_between(@losers.as_weighed(each), @pid_files) {
       @has_replaced(id, old self)
     }
   }
@@ -161,7 +162,8 @@ fn Succession.hand_down_all(edit self, now: Duration, suspects: [Id]) -> List<Id
   claim @has_passed_signals_on(old self) and @has_added_stand_ins(result, old self)
   claim result.is_empty() or suspects.any(id => @may_be_go_between(id))
   claim every id in suspects {
-    if @weighed(id) is some(each) and (old self).is_go_between(each, @pid_files) {
+    if @roster.members.get(id) is some(each)
+        and (old self).is_go_between(@losers.as_weighed(each), @pid_files) {
       every child, job in @roster.members {
         if is_orphan_of(job, id) and not (old @on_record).has(child) {
           result.has(child) and @replaced.get(child) == id
@@ -179,7 +181,8 @@ fn Succession.hand_down_all(edit self, now: Duration, suspects: [Id]) -> List<Id
     invariant @has_passed_signals_on(old self) and @has_added_stand_ins(children, old self)
     invariant children.is_empty() or suspects.any(id => @may_be_go_between(id))
     invariant every id in suspects[..at] {
-      if @weighed(id) is some(each) and (old self).is_go_between(each, @pid_files) {
+      if @roster.members.get(id) is some(each)
+          and (old self).is_go_between(@losers.as_weighed(each), @pid_files) {
         @has_taken_orphans_of(id)
       }
     }

@@ -17,17 +17,7 @@ fn Succession.note_lost_names(edit self, contenders: [Member], undecided: Set<Id
     @losers.lost_names.has(id) == (old @losers.lost_names).has(id)
   }
 
-  // Only a name that was lost beneath another can be given back, and any such name can.
-  claim every id, name in @losers.lost_names {
-    earlier = (old @losers.lost_names).get(id)
-    is_at_top = @roster.members.get(id)?.depth == 0
-    earlier == name or match name {
-      :kept => earlier is none
-      :ignored => is_at_top
-      :ignored_until_orphaned => not is_at_top or earlier is some(:given_back)
-      :given_back => false
-    }
-  }
+  claim @has_noted_where_names_were_lost(old @losers)
 
   workers = Set.of(@stage.awaited + @late_workers)
   beaten = contenders
@@ -38,7 +28,24 @@ fn Succession.note_lost_names(edit self, contenders: [Member], undecided: Set<Id
   // A program's own child may be left as its successor, and that's a new choice.
   own = @roster.with_descendants(workers.keys())
   for id in beaten {
+    invariant @has_noted_where_names_were_lost(old @losers)
+
     @losers.note_lost_name(@roster.get(id), comes_from_worker: own.has(id))
+  }
+}
+
+// Of the names that have come to be ignored since `earlier`, just those that were lost beneath
+// another, then or before, can be given back.
+spec fn Succession.has_noted_where_names_were_lost(self, earlier: Losers) -> Bool {
+  every id: Id {
+    was = earlier.lost_names.get(id)
+    is_at_top = @roster.members.get(id)?.depth == 0
+    @losers.lost_names.get(id) == was or match @losers.lost_names.get(id) {
+      some(:kept) => was is none
+      some(:ignored) => is_at_top
+      some(:ignored_until_orphaned) => not is_at_top or was is some(:given_back)
+      some(:given_back) | none => false
+    }
   }
 }
 
