@@ -23,7 +23,7 @@ fn Succession.list_named_orphans(edit self) {
   claim @late_workers.has(@launcher) == (old @late_workers).has(@launcher)
   claim @stage.awaited == old @stage.awaited and @stage.role == old @stage.role
 
-  // No new orphan with the name is missed, unless it's debris.
+  // No new orphan with the name is missed, unless it's suspected of being debris.
   claim every id, _ in @roster.members {
     not (old self).is_new_named_worker(id)
       or @late_workers.has(id)

@@ -1,5 +1,5 @@
-// Who has lost, and how. Only this module changes that record, and rivals.stet and debris.stet say
-// when. It answers four questions about a process, and no answer settles another:
+// Who has lost, and how. Only this module changes that record, mostly at the word of rivals.stet
+// and debris.stet. It answers four questions about a process, and no answer settles another:
 // - Has it been passed over, so that it can't be a successor? That's its `Defeat`.
 // - Did it lose with the expected name, and what's that name worth now? That's its `LostName`.
 // - Is it an outcast, which only a hint can make a successor?

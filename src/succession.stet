@@ -1,5 +1,6 @@
 // Decides who is awaited, from the launcher to the last of its successors. It's given one look at
-// the launch after another, and never touches the system itself.
+// the launch after another, and never touches the system itself. This file has its state and the
+// steps of a look, and each part has the rules on one subject.
 part conclusion
 part debris
 part election
