@@ -46,11 +46,17 @@ pub fn Losers.begin_look(edit self) {
 
 // It has the expected name, and that isn't being ignored.
 pub fn Losers.has_name(self, process: Member) -> Bool {
+  claim result == if @ignored_names.has(process.id) { false } else { process.signs.is_named }
+
   process.signs.is_named and not @ignored_names.has(process.id)
 }
 
 // A copy for code that only goes by the signs.
 pub fn Losers.as_weighed(self, process: Member) -> Member {
+  claim result.signs.is_named == @has_name(process)
+  claim Member { ..result, signs: Signs { ..result.signs, is_named: process.signs.is_named } }
+    == process
+
   Member { ..process, signs: Signs { ..process.signs, is_named: @has_name(process) } }
 }
 

@@ -130,7 +130,7 @@ spec fn Succession.is_new_named_worker(self, id: Id) -> Bool {
   is_left = orphan.depth == 0 and not (orphan.parent is some(parent) and @roster.is_running(parent))
   is_left
     and not @on_record.has(id)
-    and not @losers.has_passed_over(id)
+    and not @losers.defeats.has(id)
     and orphan.signs.is_named
     and (@is_named(id) or @losers.lost_names.get(id) is some(:ignored_until_orphaned))
     and @pid_files.all(file => file.holder is none)
@@ -157,8 +157,7 @@ spec fn Succession.is_eligible(self, process: Member) -> Bool {
   }
 
   is_new = not @on_record.has(id) or (@late_workers.has(id) and not @stage.awaited.has(id))
-  has_lost =
-    @losers.has_passed_over(id) or (@losers.outcasts.has(id) and not @losers.has_name(process))
+  has_lost = @losers.defeats.has(id) or (@losers.outcasts.has(id) and not @losers.has_name(process))
   is_new and process.depth == 0 and not has_lost
 }
 
@@ -183,7 +182,7 @@ spec fn Succession.is_rival(self, process: Member) -> Bool {
   }
 
   is_due = process.is_running() and @late_workers.has(id) and not @stage.awaited.has(id)
-  not @losers.has_passed_over(id) and (is_due or (not @on_record.has(id) and process.depth == 0))
+  not @losers.defeats.has(id) and (is_due or (not @on_record.has(id) and process.depth == 0))
 }
 
 // The child of one awaited program never stands in the way of another's.
