@@ -66,8 +66,9 @@ fn Succession.idle_rivals(self) -> List<Id> {
 }
 
 fn Succession.unweighed_orphans(self) -> List<Id> {
-  @roster.members.keys().filter(id => {
-    not @on_record.has(id) and not @losers.has_passed_over(id) and @roster.get(id).depth == 0
+  @roster.members.filter_map((id, each) => {
+    is_unweighed = each.depth == 0 and not @on_record.has(id) and not @losers.has_passed_over(id)
+    if is_unweighed { id } else { none }
   })
 }
 
